@@ -1,0 +1,101 @@
+// The chip's registers, sampling schedule and burst format, from CHIP.md.
+
+import crc
+
+pub const identity_register: u8 = 0x00
+pub const control_register: u8 = 0x01
+pub const queue_register: u8 = 0x02
+pub const identity: u8 = 0x6d
+
+pub const queue_capacity = 512
+pub const counts_per_g = 4096
+pub const counts_per_degree = 32
+
+// The most records that fit in one of a board's transfers.
+pub const max_burst_records = 30
+pub const max_burst_bytes = 12 + 8 * max_burst_records
+
+pub type Tick = Int where 0 <= it < 1 << 40
+pub type Counts = [i16; 3]
+pub type Kind = acceleration | rotation
+
+// How many samples the chip takes in a second. A rate's position is its code in CONTROL.
+pub type Rate = hz800 | hz400 | hz200 | hz100 | hz50
+
+// The ticks from one sample to the next.
+pub fn Rate.period(self) -> Int { 2 << Int(self) }
+
+pub data Rates { acceleration: Rate = :hz200, rotation: Rate = :hz400 }
+
+// The value of CONTROL that runs the chip at these rates.
+pub fn Rates.control(self) -> u8 { u8(0x80 + 16 * Int(@rotation) + Int(@acceleration)) }
+
+// How many samples of a kind the chip has taken, up to and including this tick.
+pub fn Rates.taken_by(self, kind: Kind, tick: Tick) -> Int {
+  match kind {
+    :acceleration => (tick + @acceleration.period() - 1) >> (Int(@acceleration) + 1)
+    :rotation => tick >> (Int(@rotation) + 1)
+  }
+}
+
+pub fn Rates.is_due(self, kind: Kind, tick: Tick) -> Bool {
+  match kind {
+    :acceleration => (tick & (@acceleration.period() - 1)) == 1
+    :rotation => tick > 0 and (tick & (@rotation.period() - 1)) == 0
+  }
+}
+
+pub data Header {
+  tick: Tick = 0,
+  control: u8 = 0,
+  level: Int where 0 <= it <= queue_capacity = 0,
+  has_overflowed: Bool = false,
+}
+
+pub data Record { kind: Kind, tick: Tick, counts: Counts }
+
+pub fn burst_size(records: Int) -> Int {
+  require 0 <= records <= max_burst_records
+
+  12 + 8 * records
+}
+
+// Returns none if the burst was damaged on its way.
+pub fn parse_header(burst: [u8]) -> Header? {
+  require burst.size >= 12
+
+  end = burst.size - 4
+  if crc.crc32(0, burst[..end]) != burst.load_le32(end) { return none }
+  status = burst.load_le16(6)
+  level = Int(status & 0x3ff)
+  if level > queue_capacity { return none }
+  tick = Int(burst.load_le32(0)) + (Int(burst[4]) << 32)
+  Header { tick, control: burst[5], level, has_overflowed: status >= 0x8000 }
+}
+
+// Reads a record of a burst that began at tick `now`. Returns none if it isn't a sample.
+pub fn parse_record(burst: [u8; max_burst_bytes], slot: Int, now: Tick) -> Record? {
+  require 0 <= slot < max_burst_records
+
+  at = 8 + 8 * slot
+  word = Int(burst.load_le16(at))
+  kind: Kind = match word / 0x4000 {
+    1 => :acceleration
+    2 => :rotation
+    else => return none
+  }
+
+  // The record's tick is the latest one, up to now, that ends in the record's 14 bits.
+  age = (now + 0x4000 - word % 0x4000) % 0x4000
+  counts = [
+    i16.wrap(burst.load_le16(at + 2)),
+    i16.wrap(burst.load_le16(at + 4)),
+    i16.wrap(burst.load_le16(at + 6)),
+  ]
+  Record { kind, tick: try Tick.of(now - age), counts }
+}
+
+// Whether the chip may have felt more than it can report.
+pub fn is_clipped(counts: Counts) -> Bool {
+  counts.any(count => count == -32_768 or count == 32_767)
+}
