@@ -1,0 +1,59 @@
+// Turns the chip's ticks into times on the board's clock.
+//
+// Every burst says which tick was current at some moment of its transfer, so that tick began no
+// later than the transfer's end, and at most a tick before its start. The estimate is only moved
+// when it falls outside those bounds. A transfer that was held up has wide bounds, so it does no
+// harm.
+
+import ../board { Micros }
+import ./chip { Tick }
+
+// The datasheet allows 3% either way. The estimate gets 5%, so that it can settle from both sides.
+const nominal_tick_nanos = 625_000
+const min_tick_nanos = 593_750
+const max_tick_nanos = 656_250
+
+// The length of a tick is averaged over about five seconds, so that it follows the temperature.
+const averaging_ticks = 8192
+
+pub type Timebase {
+  pub readonly tick: Tick = 0,            // The latest tick that was observed.
+  nanos: Int where 0 <= it < 1000 << 52,  // When that tick began.
+  tick_nanos: Int where min_tick_nanos <= it <= max_tick_nanos = nominal_tick_nanos,
+  // Corrections too small to change tick_nanos yet.
+  carry: Int where -(1 << 40) < it < 1 << 40 = 0,
+  pub readonly latest: Int,  // The last timestamp that was given out.
+}
+
+// Starts from a tick 0 that began between two readings of the clock.
+pub fn Timebase.new(before: Micros, after: Micros) -> Timebase {
+  Timebase { nanos: (before + after) * 500, latest: before }
+}
+
+// Takes in that `tick` was current at some moment between two readings of the clock.
+pub fn Timebase.observe(edit self, tick: Tick, before: Micros, after: Micros) {
+  require tick >= @tick and before <= after
+
+  elapsed = tick - @tick
+  predicted = @nanos + elapsed * @tick_nanos
+  corrected = predicted.clamp(before * 1000 - max_tick_nanos, after * 1000)
+
+  // The error built up because the ticks behind it were longer or shorter than was thought.
+  span = max(max(elapsed, min(tick, averaging_ticks)), 1)
+  error = corrected - predicted + @carry
+  @tick_nanos = (@tick_nanos + error / span).clamp(min_tick_nanos, max_tick_nanos)
+  @carry = error % span
+  @nanos = corrected
+  @tick = tick
+}
+
+// Gives out the timestamp of a tick that has begun.
+pub fn Timebase.stamp(edit self, tick: Tick) -> Int {
+  require tick <= @tick
+
+  // A correction may move the estimate back past a timestamp that's already out.
+  estimate = (@nanos - (@tick - tick) * @tick_nanos) / 1000
+  earliest = @latest.checked_add(1) else panic("timestamps take 292,000 years to run out")
+  @latest = max(estimate, earliest)
+  @latest
+}
