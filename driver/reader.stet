@@ -1,0 +1,140 @@
+// Drains the chip's queue in bursts, and turns its records into timestamped readings and gaps.
+//
+// A loss is found by comparing each record's tick with the schedule, and not from a flag. So it's
+// counted exactly, whether the queue overflowed or a transfer went wrong.
+
+import ../board { Board, Micros }
+import ./chip { Counts, Header, Kind, Rates, Tick, max_burst_bytes, max_burst_records }
+import ./timebase { Timebase }
+
+pub type ReadError = no_answer | wrong_chip(u8) | damaged | clock_went_back
+
+pub ReadError is Shown {
+  fn text(self) -> Text {
+    match self {
+      :no_answer => "the sensor didn't answer"
+      :wrong_chip(identity) => "the sensor isn't an MS6: its identity is 0x{Int(identity).hex(2)}"
+      :damaged => "the sensor's data was damaged"
+      :clock_went_back => "the board's clock went back"
+    }
+  }
+}
+
+pub data Reading { kind: Kind, time: Int, counts: Counts }
+
+// How many samples of each kind are missing.
+pub data Lost { accelerations: Int, rotations: Int }
+
+pub type Cause = overflow(Lost) | bus_error(Lost)
+
+// The samples from after `since`, up to `time`, are missing.
+pub data Gap { since: Int, time: Int, cause: Cause }
+
+pub type Entry = reading(Reading) | gap(Gap)
+
+type Slot = Int where 0 <= it <= max_burst_records
+
+pub type Reader {
+  rates: Rates,
+  timebase: Timebase,
+  clock: Micros,         // The board's latest reading.
+  reported: Tick = 0,    // Every sample up to this tick has been returned, or covered by a gap.
+  unread: Size? = none,  // The records that this pass has yet to fetch. It's none between passes.
+  burst: [u8; max_burst_bytes] = [0; max_burst_bytes],
+  slot: Slot = 0,  // The burst's next record.
+  end: Slot = 0,
+  has_overflowed: Bool = false,  // Whether the queue overflowed just before this burst.
+}
+
+// Checks that the chip is the right one, and starts it sampling.
+pub fn Reader.start<B: Board>(edit board: B, rates: Rates) -> Reader fails ReadError {
+  var identity = [u8(0)]
+  if not board.read(chip.identity_register, edit identity) { fail :no_answer }
+  if identity[0] != chip.identity { fail :wrong_chip(identity[0]) }
+
+  before = board.now()
+  if not board.write(chip.control_register, rates.control()) { fail :no_answer }
+  after = clock_since(edit board, before)
+  Reader { rates, timebase: Timebase(before, after), clock: after }
+}
+
+fn clock_since<B: Board>(edit board: B, earlier: Micros) -> Micros fails ReadError {
+  now = board.now()
+  if now < earlier { fail :clock_went_back }
+  now
+}
+
+// Returns the next entry, or none at the end of a pass. A pass fetches as many records as were
+// queued when it began, so it ends even if the chip is faster than the caller.
+pub fn Reader.next<B: Board>(edit self, edit board: B) -> Entry? fails ReadError {
+  while @slot >= @end {
+    // Taking `unread` ends the pass, unless the transfer succeeds.
+    match @unread.take() {
+      none => @unread = @fetch(edit board, 0).level
+      some(0) => return none
+      some(unread) => {
+        records = min(unread, max_burst_records)
+        _ = @fetch(edit board, records)
+        @unread = unread - records
+      }
+    }
+  }
+
+  @next_in_burst()
+}
+
+fn Reader.fetch<B: Board>(edit self, edit board: B, records: Slot) -> Header fails ReadError {
+  size = chip.burst_size(records)
+  before = clock_since(edit board, @clock)
+  if not board.read(chip.queue_register, edit @burst[..size]) { fail :no_answer }
+  @clock = clock_since(edit board, before)
+
+  header = chip.parse_header(@burst[..size]) else fail :damaged
+  if header.tick < @timebase.tick { fail :damaged }
+  @timebase.observe(header.tick, before, @clock)
+  @slot = 0
+  @end = min(records, header.level)
+  @has_overflowed = header.has_overflowed
+  header
+}
+
+// Returns the burst's next record, or first the gap before it.
+fn Reader.next_in_burst(edit self) -> Entry fails ReadError {
+  require @slot < @end
+
+  record = @sound_record() else {
+    @slot += 1
+    fail :damaged
+  }
+
+  lost = @due_before(record.tick)
+  if lost.accelerations > 0 or lost.rotations > 0 {
+    since = @timebase.latest
+    @reported = record.tick - 1
+    cause: Cause = if @has_overflowed { :overflow(lost) } else { :bus_error(lost) }
+    return :gap(Gap { since, time: @timebase.stamp(@reported), cause })
+  }
+
+  @slot += 1
+  @reported = record.tick
+  :reading(Reading { kind: record.kind, time: @timebase.stamp(record.tick), counts: record.counts })
+}
+
+// Returns the burst's next record, unless a working chip couldn't have sent it.
+fn Reader.sound_record(self) -> chip.Record? {
+  require @slot < @end
+
+  record = try chip.parse_record(@burst, @slot, @timebase.tick)
+  if record.tick > @reported and @rates.is_due(record.kind, record.tick) { record } else { none }
+}
+
+// Counts the samples that were due after the last one reported, and before this tick.
+fn Reader.due_before(self, tick: Tick) -> Lost {
+  require tick > @reported
+
+  Lost {
+    accelerations: @rates.taken_by(:acceleration, tick - 1)
+      - @rates.taken_by(:acceleration, @reported),
+    rotations: @rates.taken_by(:rotation, tick - 1) - @rates.taken_by(:rotation, @reported),
+  }
+}
