@@ -25,7 +25,8 @@ pub data Reading { kind: Kind, time: Int, counts: Counts }
 // How many samples of each kind are missing.
 pub data Lost { accelerations: Int, rotations: Int }
 
-pub type Cause = overflow(Lost) | bus_error(Lost)
+// A chip that loses power stops counting, so there's no count after a restart.
+pub type Cause = overflow(Lost) | bus_error(Lost) | restart
 
 // The samples from after `since`, up to `time`, are missing.
 pub data Gap { since: Int, time: Int, cause: Cause }
@@ -44,6 +45,7 @@ pub type Reader {
   slot: Slot = 0,  // The burst's next record.
   end: Slot = 0,
   has_overflowed: Bool = false,  // Whether the queue overflowed just before this burst.
+  needs_restart: Bool = false,
 }
 
 // Checks that the chip is the right one, and starts it sampling.
@@ -53,9 +55,14 @@ pub fn Reader.start<B: Board>(edit board: B, rates: Rates) -> Reader fails ReadE
   if identity[0] != chip.identity { fail :wrong_chip(identity[0]) }
 
   before = board.now()
-  if not board.write(chip.control_register, rates.control()) { fail :no_answer }
-  after = clock_since(edit board, before)
+  after = start_sampling(edit board, rates, before)
   Reader { rates, timebase: Timebase(before, after), clock: after }
+}
+
+// Begins tick 0, and returns the time when that's done.
+fn start_sampling<B: Board>(edit board: B, rates: Rates, before: Micros) -> Micros fails ReadError {
+  if not board.write(chip.control_register, rates.control()) { fail :no_answer }
+  clock_since(edit board, before)
 }
 
 fn clock_since<B: Board>(edit board: B, earlier: Micros) -> Micros fails ReadError {
@@ -68,9 +75,11 @@ fn clock_since<B: Board>(edit board: B, earlier: Micros) -> Micros fails ReadErr
 // queued when it began, so it ends even if the chip is faster than the caller.
 pub fn Reader.next<B: Board>(edit self, edit board: B) -> Entry? fails ReadError {
   while @slot >= @end {
+    if @needs_restart { return :gap(@restart(edit board)) }
+
     // Taking `unread` ends the pass, unless the transfer succeeds.
     match @unread.take() {
-      none => @unread = @fetch(edit board, 0).level
+      none => @unread = @fetch(edit board, 0)
       some(0) => return none
       some(unread) => {
         records = min(unread, max_burst_records)
@@ -83,19 +92,38 @@ pub fn Reader.next<B: Board>(edit self, edit board: B) -> Entry? fails ReadError
   @next_in_burst()
 }
 
-fn Reader.fetch<B: Board>(edit self, edit board: B, records: Slot) -> Header fails ReadError {
+// Reads a burst, and returns how many records were queued.
+fn Reader.fetch<B: Board>(edit self, edit board: B, records: Slot) -> Size fails ReadError {
   size = chip.burst_size(records)
   before = clock_since(edit board, @clock)
   if not board.read(chip.queue_register, edit @burst[..size]) { fail :no_answer }
   @clock = clock_since(edit board, before)
 
   header = chip.parse_header(@burst[..size]) else fail :damaged
-  if header.tick < @timebase.tick { fail :damaged }
+  if header.control != @rates.control() or header.tick < @timebase.tick {
+    @needs_restart = true
+    return 0
+  }
+
   @timebase.observe(header.tick, before, @clock)
   @slot = 0
   @end = min(records, header.level)
   @has_overflowed = header.has_overflowed
-  header
+  header.level
+}
+
+fn Reader.restart<B: Board>(edit self, edit board: B) -> Gap fails ReadError {
+  // A write that fails may still have reached the chip, so needs_restart stays set until one
+  // succeeds.
+  before = clock_since(edit board, @clock)
+  @clock = start_sampling(edit board, @rates, before)
+  @needs_restart = false
+  @unread = 0  // The pass ends here, or a chip that never starts would keep it going forever.
+  @reported = 0
+
+  since = @timebase.latest
+  @timebase.restart(before, @clock)
+  Gap { since, time: @timebase.stamp(0), cause: :restart }
 }
 
 // Returns the burst's next record, or first the gap before it.

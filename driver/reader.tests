@@ -63,6 +63,29 @@ test "a failed or damaged burst is a failure, and then a gap" {
   panic("the read should have failed")
 }
 
+test "a chip that loses power is started again, after a gap" {
+  var (reader, board) = started()
+  board.advance(2500)
+  _ = drain(edit reader, edit board)
+  board.brown_out()
+  board.advance(50_000)
+  expect drain(edit reader, edit board)
+    == [:gap(Gap { since: 2500, time: 52_500, cause: :restart })]
+  board.advance(625)
+  expect drain(edit reader, edit board)
+    == [:reading(Reading { kind: :acceleration, time: 53_125, counts: [0, 0, 4096] })]
+}
+
+test "a restart that isn't acknowledged is made again" {
+  var (reader, board) = started()
+  board.brown_out()
+  _ = reader.fetch(edit board, 0)
+  board.next_fault = :unacknowledged
+  expect reader.next(edit board) fails :no_answer
+  board.advance(10_000)
+  expect causes(drain(edit reader, edit board)) == [:restart]
+}
+
 test "a pass ends even if the bus is slower than the chip" {
   var (reader, board) = started()
   board.micros_per_byte = 1000
@@ -104,6 +127,12 @@ test "a record that's repeated, off the schedule or untagged is refused, and the
   expect reader.next(edit board) is some(:reading(Reading { kind: :acceleration, .. }))
   expect reader.next(edit board) fails :damaged
   expect reader.next(edit board) is some(:reading(Reading { kind: :rotation, .. }))
+}
+
+test "a chip that ignores its settings gives one gap in each pass" {
+  var board = Canned {}
+  var reader = Reader.start(edit board, Rates { rotation: :hz50 })
+  for _ in 0..3 { expect causes(drain(edit reader, edit board)) == [:restart] }
 }
 
 test "a clock that goes back is refused" {

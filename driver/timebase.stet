@@ -30,6 +30,11 @@ pub fn Timebase.new(before: Micros, after: Micros) -> Timebase {
   Timebase { nanos: (before + after) * 500, latest: before }
 }
 
+// Starts again from a new tick 0. Timestamps carry on from the last one.
+pub fn Timebase.restart(edit self, before: Micros, after: Micros) {
+  self = Timebase { ..Timebase(before, after), latest: @latest }
+}
+
 // Takes in that `tick` was current at some moment between two readings of the clock.
 pub fn Timebase.observe(edit self, tick: Tick, before: Micros, after: Micros) {
   require tick >= @tick and before <= after
