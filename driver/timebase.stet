@@ -21,7 +21,7 @@ pub type Timebase {
   nanos: Int where 0 <= it < 1000 << 52,  // When that tick began.
   tick_nanos: Int where min_tick_nanos <= it <= max_tick_nanos = nominal_tick_nanos,
   // Corrections too small to change tick_nanos yet.
-  carry: Int where -(1 << 40) < it < 1 << 40 = 0,
+  carry: Int where -averaging_ticks < it < averaging_ticks = 0,
   pub readonly latest: Int,  // The last timestamp that was given out.
 }
 
@@ -47,7 +47,9 @@ pub fn Timebase.observe(edit self, tick: Tick, before: Micros, after: Micros) {
   span = max(max(elapsed, min(tick, averaging_ticks)), 1)
   error = corrected - predicted + @carry
   @tick_nanos = (@tick_nanos + error / span).clamp(min_tick_nanos, max_tick_nanos)
-  @carry = error % span
+
+  // What's left over from a long pause would count for too much in the shorter span that follows.
+  @carry = if span <= averaging_ticks { error % span } else { 0 }
   @nanos = corrected
   @tick = tick
 }

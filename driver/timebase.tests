@@ -39,6 +39,14 @@ test "a transfer that's held up doesn't disturb the timestamps" {
   expect bench.poll(20_000, delay: 300_000) <= 200
 }
 
+test "seeing the same tick again after a long pause changes nothing" {
+  var timebase = Timebase(0, 0)
+  timebase.observe(151_009, 95_700_000, 95_700_000)
+  learned = timebase.tick_nanos
+  timebase.observe(151_009, 95_700_000, 95_700_000)
+  expect timebase.tick_nanos == learned
+}
+
 test "the estimate follows a clock that jumps ahead" {
   var timebase = Timebase(0, 0)
   timebase.observe(100, 1_000_000_000, 1_000_000_000)
