@@ -23,22 +23,22 @@ pub type Kind = acceleration | rotation
 pub type Rate = hz800 | hz400 | hz200 | hz100 | hz50
 
 // The ticks from one sample to the next.
-pub fn Rate.period(self) -> Int { 2 << Int(self) }
+internal fn Rate.period(self) -> Int { 2 << Int(self) }
 
 pub data Rates { acceleration: Rate = :hz200, rotation: Rate = :hz400 }
 
 // The value of CONTROL that runs the chip at these rates.
-pub fn Rates.control(self) -> u8 { u8(0x80 + 16 * Int(@rotation) + Int(@acceleration)) }
+internal fn Rates.control(self) -> u8 { u8(0x80 + 16 * Int(@rotation) + Int(@acceleration)) }
 
 // How many samples of a kind the chip has taken, up to and including this tick.
-pub fn Rates.taken_by(self, kind: Kind, tick: Tick) -> Int {
+internal fn Rates.taken_by(self, kind: Kind, tick: Tick) -> Int {
   match kind {
     :acceleration => (tick + @acceleration.period() - 1) >> (Int(@acceleration) + 1)
     :rotation => tick >> (Int(@rotation) + 1)
   }
 }
 
-pub fn Rates.is_due(self, kind: Kind, tick: Tick) -> Bool {
+internal fn Rates.is_due(self, kind: Kind, tick: Tick) -> Bool {
   match kind {
     :acceleration => (tick & (@acceleration.period() - 1)) == 1
     :rotation => tick > 0 and (tick & (@rotation.period() - 1)) == 0

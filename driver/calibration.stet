@@ -1,0 +1,46 @@
+// What's known about one chip's errors, and how to take them out of its samples.
+
+import json { Json }
+import ./chip { counts_per_degree, counts_per_g }
+
+pub const one_g = 1_000_000
+
+// These leave room beyond the datasheet's limits. A chip outside them is broken.
+pub const max_offset = 200_000
+pub const max_scale_error = 100_000
+pub const max_bias = 4000
+
+pub type Offset = Int where -max_offset <= it <= max_offset
+pub type Scale = Int where one_g - max_scale_error <= it <= one_g + max_scale_error
+pub type Bias = Int where -max_bias <= it <= max_bias
+
+// Each array is for x, y and z. The defaults correct nothing.
+pub data Calibration {
+  offset: [Offset; 3] = [0; 3],    // What the axis reads at 0 g, in micro-g.
+  scale: [Scale; 3] = [one_g; 3],  // How much more it reads at 1 g.
+  bias: [Bias; 3] = [0; 3],        // The rotation that it reads at rest, in millidegrees a second.
+}
+
+pub Calibration is Json
+
+// Returns the true acceleration, in micro-g.
+pub fn Calibration.acceleration(self, axis: Int, count: i16) -> i32 {
+  require 0 <= axis < 3
+
+  above_zero = Int(count) * one_g - @offset[axis] * counts_per_g
+  i32(divide_rounded(above_zero * one_g, @scale[axis] * counts_per_g))
+}
+
+// Returns the true rotation, in millidegrees a second.
+pub fn Calibration.rotation(self, axis: Int, count: i16) -> i32 {
+  require 0 <= axis < 3
+
+  i32(divide_rounded(Int(count) * 1000, counts_per_degree) - @bias[axis])
+}
+
+// Ties go away from zero, so that rounding adds no drift in either direction.
+pub fn divide_rounded(amount: Int, by: Int) -> Int {
+  require -(1 << 62) < amount < 1 << 62 and 0 < by < 1 << 62
+
+  (amount + amount.sign() * (by / 2)) / by
+}
