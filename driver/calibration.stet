@@ -10,6 +10,7 @@ pub const max_offset = 200_000
 pub const max_scale_error = 100_000
 pub const max_bias = 4000
 
+pub type MicroG = Int where -8 * one_g <= it <= 8 * one_g  // The range of the chip.
 pub type Offset = Int where -max_offset <= it <= max_offset
 pub type Scale = Int where one_g - max_scale_error <= it <= one_g + max_scale_error
 pub type Bias = Int where -max_bias <= it <= max_bias

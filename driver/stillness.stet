@@ -4,7 +4,7 @@
 // phases of 0.32 s, its middle four are averaged into a Rest. The first and last are left out, as
 // they may hold the faint end of one movement or the start of the next.
 
-import ./calibration { Bias, divide_rounded, max_bias, one_g }
+import ./calibration { Bias, MicroG, divide_rounded, max_bias, one_g }
 import ./chip { Counts, Kind, Rate, Rates, counts_per_degree, counts_per_g }
 
 const phase_ticks = 512
@@ -20,7 +20,7 @@ const max_gravity = counts_per_g * 13 / 10
 const max_resting_rotation = max_bias * counts_per_degree / 1000
 
 // The uncorrected means of a still period, in micro-g and in millidegrees a second.
-pub type Rest { pub readonly acceleration: [Int; 3], pub readonly rotation: [Bias; 3] }
+pub type Rest { pub readonly acceleration: [MicroG; 3], pub readonly rotation: [Bias; 3] }
 
 // One kind of sample's part of the current stretch.
 type Channel {

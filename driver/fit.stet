@@ -1,0 +1,125 @@
+// Fits the accelerometer's offsets and scales to six resting positions.
+
+import ./calibration { MicroG, Offset, Scale, divide_rounded, max_offset, max_scale_error, one_g }
+
+// The side of the robot that faces up. The descriptions are for a chip with x forward and z up.
+pub table Side | description: Str {
+  x_up         | "nose up"
+  x_down       | "nose down"
+  y_up         | "left side up"
+  y_down       | "right side up"
+  z_up         | "upright"
+  z_down       | "upside down"
+}
+
+pub type FitError = missing(Side) | implausible
+
+pub FitError is Shown {
+  fn text(self) -> Text {
+    match self {
+      :missing(side) => "the robot hasn't rested {side.description} ({side.name})"
+      :implausible => "no working sensor would give these six readings"
+    }
+  }
+}
+
+pub data Fit { offset: [Offset; 3], scale: [Scale; 3] }
+
+// What the chip read at rest, uncorrected.
+pub type Position = [MicroG; 3]
+
+// A position for each Side, in order.
+pub type Positions = [Position?; 6]
+
+// The most that may be read across the axis that's up. With any chip, that allows a lean of 12°.
+const max_lean = 375_000
+
+// Each round of the fit removes much of the error, so this many leave only that of rounding.
+const rounds = 64
+
+// How far from 1 g a corrected position may be.
+const tolerance = 100
+
+// Returns none if the robot leans too far to be on any side.
+pub fn side_of(position: Position) -> Side? {
+  [x, y, z] = position
+  if faces(x, y, z) {
+    return if x > 0 { :x_up } else { :x_down }
+  }
+
+  if faces(y, x, z) {
+    return if y > 0 { :y_up } else { :y_down }
+  }
+
+  if faces(z, x, y) {
+    return if z > 0 { :z_up } else { :z_down }
+  }
+
+  none
+}
+
+fn faces(along: MicroG, across: MicroG, other: MicroG) -> Bool {
+  along.abs() > max_lean and across * across + other * other <= max_lean * max_lean
+}
+
+pub fn first_missing(positions: Positions) -> Side? {
+  for side in Side.all {
+    if positions[Int(side)] is none { return side }
+  }
+
+  none
+}
+
+// Finds the offsets and scales that make each position read 1 g.
+//
+// The usual way takes each axis to feel a full 1 g when it's up. But a robot on its bumpers leans,
+// and 10° would make the scale 1.5% too small. So each round uses the fit so far to work out the
+// lean from the other two axes.
+pub fn fit(positions: Positions) -> Fit fails FitError {
+  if first_missing(positions) is some(side) { fail :missing(side) }
+  var all: [Position; 6] = [[0; 3]; 6]
+  for at in 0..6 { all[at] = positions[at] else panic("no side is missing") }
+
+  var guess = Fit { offset: [0; 3], scale: [one_g; 3] }
+  for _ in 0..rounds {
+    for axis in 0..3 { guess.refine(axis, all[2 * axis], all[2 * axis + 1]) }
+  }
+
+  if not all.all(position => guess.reads_one_g(position)) { fail :implausible }
+  guess
+}
+
+fn Fit.refine(edit self, axis: Int, up: Position, down: Position) fails FitError {
+  require 0 <= axis < 3
+
+  felt_up = @gravity_along(axis, up) else fail :implausible
+  felt_down = @gravity_along(axis, down) else fail :implausible
+
+  // An early guess may overshoot, so it's held in range. If the answer really lies outside, the
+  // last guess won't read 1 g.
+  scale = divide_rounded((up[axis] - down[axis]) * one_g, felt_up + felt_down)
+  @scale[axis] = scale.clamp(one_g - max_scale_error, one_g + max_scale_error)
+  offset = up[axis] - divide_rounded(@scale[axis] * felt_up, one_g)
+  @offset[axis] = offset.clamp(-max_offset, max_offset)
+}
+
+// The part of 1 g that the other two axes leave for this one.
+fn Fit.gravity_along(self, axis: Int, position: Position) -> Int? {
+  require 0 <= axis < 3
+
+  across = @corrected((axis + 1) % 3, position)
+  other = @corrected((axis + 2) % 3, position)
+  squared = one_g * one_g - across * across - other * other
+  if squared > 0 { squared.isqrt() } else { none }
+}
+
+fn Fit.corrected(self, axis: Int, position: Position) -> Int {
+  require 0 <= axis < 3
+
+  divide_rounded((position[axis] - @offset[axis]) * one_g, @scale[axis])
+}
+
+fn Fit.reads_one_g(self, position: Position) -> Bool {
+  (x, y, z) = (@corrected(0, position), @corrected(1, position), @corrected(2, position))
+  ((x * x + y * y + z * z).isqrt() - one_g).abs() <= tolerance
+}
