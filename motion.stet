@@ -4,12 +4,15 @@ pub module
 
 import ./board { Board }
 import ./driver/calibration
+import ./driver/calibrator { Calibrator }
 import ./driver/chip
+import ./driver/fit
 import ./driver/reader { Reader, Reading }
 
 pub type Bias = calibration.Bias
 pub type Calibration = calibration.Calibration
 pub type Cause = reader.Cause
+pub type FitError = fit.FitError
 pub type Gap = reader.Gap
 pub type Lost = reader.Lost
 pub type Offset = calibration.Offset
@@ -17,6 +20,7 @@ pub type Rate = chip.Rate
 pub type Rates = chip.Rates
 pub type ReadError = reader.ReadError
 pub type Scale = calibration.Scale
+pub type Side = fit.Side
 
 pub data Settings { rates: Rates = Rates {}, calibration: Calibration = Calibration {} }
 
@@ -39,22 +43,52 @@ pub fn Event.time(self) -> Int {
   }
 }
 
-pub type Sensor { reader: Reader, calibration: Calibration }
+pub type Sensor { reader: Reader, calibrator: Calibrator }
 
 // Checks that the chip is there, and starts it sampling. Pass the same board to `next`.
 pub fn Sensor.start<B: Board>(edit board: B, settings: Settings = Settings {}) -> Sensor
     fails ReadError {
-  Sensor { reader: Reader.start(edit board, settings.rates), calibration: settings.calibration }
+  Sensor {
+    reader: Reader.start(edit board, settings.rates),
+    calibrator: Calibrator(settings.rates, settings.calibration),
+  }
 }
 
 // Returns the next event, or none once it has returned all that were waiting. After a failure, just
 // call it again. Whatever was lost then comes as a gap.
 pub fn Sensor.next<B: Board>(edit self, edit board: B) -> Event? fails ReadError {
-  match try @reader.next(edit board) {
-    :reading(reading) => corrected(reading, @calibration)
+  entry = try @reader.next(edit board)
+  @calibrator.add(entry)
+  match entry {
+    :reading(reading) => corrected(reading, @calibrator.calibration)
     :gap(gap) => :gap(gap)
   }
 }
+
+// The calibration that's being applied. Save it, and put it in the Settings at the next start.
+pub fn Sensor.calibration(self) -> Calibration { @calibrator.calibration }
+
+// Returns the calibration that the six sides give, or says why there isn't one. The sensor applies
+// it by itself as soon as there is.
+pub fn Sensor.fit(self) -> Calibration fails FitError { @calibrator.fitted() }
+
+pub fn Sensor.has_rested_on(self, side: Side) -> Bool {
+  @calibrator.positions[Int(side)] is not none
+}
+
+// Starts collecting the six sides again. The calibration stays until they give a new one.
+pub fn Sensor.forget_sides(edit self) { @calibrator.forget_sides() }
+
+// Freezes the calibration until `end_run`, so that readings don't shift in the middle of a match.
+pub fn Sensor.begin_run(edit self) { @calibrator.begin_run() }
+
+pub fn Sensor.end_run(edit self) { @calibrator.end_run() }
+
+// When the rotation bias was last measured. It's none if that hasn't happened since the start.
+pub fn Sensor.bias_time(self) -> Int? { @calibrator.bias_time }
+
+// Whether the last 0.32 s or more of samples show no movement.
+pub fn Sensor.is_still(self) -> Bool { @calibrator.is_still() }
 
 fn corrected(reading: Reading, by: Calibration) -> Event {
   time = reading.time

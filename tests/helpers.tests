@@ -1,4 +1,4 @@
-import motion { Event, Sensor, Settings }
+import motion { Event, Sensor, Settings, Side }
 import motion/simulator { Flaws, Simulator }
 
 // A sensor on a simulated board, as a user would have it.
@@ -19,4 +19,18 @@ pub fn Robot.run(edit self, millis: Int) -> List<Event> {
   }
 
   events
+}
+
+// Tumbles the robot, and puts it down on a side.
+pub fn Robot.turn_to(edit self, side: Side) {
+  @board.rotation = [90_000, -40_000, 10_000]
+  _ = @run(200)
+  @board.rotation = [0; 3]
+  @board.acceleration = [0; 3]
+  @board.acceleration[Int(side) / 2] = if Int(side) % 2 == 0 { 1_000_000 } else { -1_000_000 }
+}
+
+pub fn Robot.rest_on(edit self, side: Side) {
+  @turn_to(side)
+  _ = @run(2100)
 }

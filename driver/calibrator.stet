@@ -1,0 +1,64 @@
+// Keeps the calibration up to date from the rests that the robot happens to take.
+
+import ./calibration { Calibration }
+import ./fit { FitError, Positions, fit, side_of }
+import ./reader { Entry }
+import ./stillness { Detector, Rest }
+import ./chip { Rates }
+
+pub type Calibrator {
+  detector: Detector,
+  pub readonly calibration: Calibration,
+  pub readonly bias_time: Int? = none,  // When the bias was last measured.
+  pub readonly positions: Positions = [none; 6],
+  pub readonly is_fitted: Bool = false,  // Whether the calibration comes from these positions.
+  pub readonly is_in_run: Bool = false,
+}
+
+pub fn Calibrator.new(rates: Rates, calibration: Calibration) -> Calibrator {
+  Calibrator { detector: Detector(rates), calibration }
+}
+
+pub fn Calibrator.add(edit self, entry: Entry) {
+  match entry {
+    :gap(_) => @detector.interrupt()  // The robot may have moved unseen.
+    :reading(reading) => {
+      rest = @detector.add(reading.kind, reading.counts) else return
+      if not @is_in_run { @learn(rest, reading.time) }
+    }
+  }
+}
+
+fn Calibrator.learn(edit self, rest: Rest, time: Int) {
+  @calibration.bias = rest.rotation
+  @bias_time = time
+  if @is_fitted { return }
+
+  side = side_of(rest.acceleration) else return
+  @positions[Int(side)] = rest.acceleration
+
+  // If the fit is refused, the old calibration stays. The caller can ask `fitted` for the reason.
+  @calibration = @fitted() catch FitError(_) { return }
+  @is_fitted = true
+}
+
+// The calibration that the recorded positions give.
+pub fn Calibrator.fitted(self) -> Calibration fails FitError {
+  found = fit(@positions)
+  Calibration { offset: found.offset, scale: found.scale, bias: @calibration.bias }
+}
+
+pub fn Calibrator.begin_run(edit self) { @is_in_run = true }
+
+pub fn Calibrator.end_run(edit self) {
+  // A robot that's driving may turn slowly and steadily, which would pass for bias.
+  if @is_in_run { @detector.interrupt() }
+  @is_in_run = false
+}
+
+pub fn Calibrator.forget_sides(edit self) {
+  @positions = [none; 6]
+  @is_fitted = false
+}
+
+pub fn Calibrator.is_still(self) -> Bool { @detector.is_still }

@@ -1,0 +1,143 @@
+import motion { Calibration, Rate, Rates, Settings, Side }
+import random
+import motion/simulator { Flaws, typical_flaws }
+import ./helpers { Robot }
+
+fn has_bias(calibration: Calibration, bias: [Int; 3], within: Int = 40) -> Bool {
+  3.all_below(axis => (calibration.bias[axis] - bias[axis]).abs() <= within)
+}
+
+test "resting on six sides, in any order, finds the chip's errors" (seed: u8) {
+  flaws = Flaws { ..typical_flaws, seed }
+  var robot = Robot(flaws), sides = copy Side.all[..], rng = random.new(seed)
+  rng.shuffle(edit sides)
+  for side in sides {
+    expect robot.sensor.calibration().scale == Calibration {}.scale
+    robot.rest_on(side)
+  }
+
+  found = robot.sensor.calibration()
+  expect robot.sensor.fit() == found and has_bias(found, flaws.bias)
+  for axis in 0..3 {
+    expect (found.offset[axis] - flaws.offset[axis]).abs() <= 1500
+    expect (found.scale[axis] - 1_000_000 - flaws.scale_ppm[axis]).abs() <= 1500
+  }
+}
+
+test "a chip at every limit of the datasheet can be calibrated, at any rates" {
+  sign = each(1, -1)
+  rate = each(Rate.hz50, :hz800)
+  flaws = Flaws {
+    offset: [sign * 100_000; 3],
+    scale_ppm: [sign * 50_000; 3],
+    bias: [sign * 3000; 3],
+    acceleration_noise: 15_000,
+    rotation_noise: 400,
+    tick_nanos: 625_000 + sign * 18_750,
+  }
+
+  var robot = Robot(flaws, Settings { rates: Rates { acceleration: rate, rotation: rate } })
+  for side in Side.all { robot.rest_on(side) }
+  expect robot.sensor.fit() succeeds
+}
+
+test "a fit names the side that's missing, even if the robot was carried through it" {
+  var robot = Robot(typical_flaws)
+  skipped = each(Side.all)
+  for side in Side.all {
+    robot.turn_to(side)
+    _ = robot.run(if side == skipped { 1500 } else { 2100 })
+  }
+
+  expect robot.sensor.fit() fails :missing(named) and named == skipped
+  expect Side.all.all(side => robot.sensor.has_rested_on(side) == (side != skipped))
+  expect robot.sensor.calibration().scale == Calibration {}.scale
+}
+
+data Jolt { after_millis: u16 where it < 3000, axis: u8 where it < 3, is_turn: Bool, size: u8 }
+type Jolts = List<Jolt> where it.size <= 8
+
+// The chip has no noise, so one jolted sample in a mean would show.
+test "jolts leave no trace in the calibration" (jolts: Jolts) {
+  var robot = Robot(Flaws { bias: [1000, -2000, 500] })
+  for jolt in jolts {
+    _ = robot.run(jolt.after_millis)
+    if jolt.is_turn {
+      robot.board.rotation[jolt.axis] = 1100 + Int(jolt.size) * 100
+    } else {
+      robot.board.rotation = [900; 3]  // This alone would be too little to notice.
+      robot.board.acceleration[jolt.axis] += 50_000 + Int(jolt.size) * 1000
+    }
+
+    _ = robot.run(200)
+    (robot.board.rotation, robot.board.acceleration) = ([0; 3], [0, 0, 1_000_000])
+    bias = robot.sensor.calibration().bias
+    expect bias == if robot.sensor.bias_time() is none { [0, 0, 0] } else { [1000, -2000, 500] }
+  }
+
+  _ = robot.run(2100)
+  expect robot.sensor.calibration().bias == [1000, -2000, 500]
+}
+
+test "a gap interrupts a rest" {
+  var robot = Robot(typical_flaws)
+  _ = robot.run(600)
+  robot.board.advance(1_000_000)
+  _ = robot.run(1000)
+  expect robot.sensor.bias_time() is none
+  _ = robot.run(200)
+  expect robot.sensor.bias_time() is not none
+}
+
+test "the bias follows the chip between runs, and not during one" {
+  var robot = Robot(typical_flaws)
+  _ = robot.run(2100)
+  before = robot.sensor.calibration()
+  expect has_bias(before, typical_flaws.bias)
+
+  robot.sensor.begin_run()
+  robot.board.flaws.bias = [1600, -1900, 2000]  // The chip warms up.
+  _ = robot.run(5000)
+  expect robot.sensor.is_still() and robot.sensor.calibration() == before
+
+  robot.sensor.end_run()
+  _ = robot.run(1800)
+  expect robot.sensor.calibration() == before
+  _ = robot.run(200)
+  expect has_bias(robot.sensor.calibration(), [1600, -1900, 2000])
+}
+
+test "no side is recorded during a run" {
+  var robot = Robot(typical_flaws)
+  robot.sensor.begin_run()
+  robot.rest_on(:x_up)
+  expect not robot.sensor.has_rested_on(:x_up)
+}
+
+test "a fit is kept until its sides are forgotten, and then until there's a new one" {
+  var robot = Robot()
+  for side in Side.all { robot.rest_on(side) }
+  robot.board.flaws.offset = [125_000, 0, 0]
+  robot.rest_on(:x_up)
+  robot.sensor.forget_sides()
+  expect robot.sensor.fit() fails :missing(:x_up)
+  for side in Side.all {
+    expect robot.sensor.calibration() == Calibration {}
+    robot.rest_on(side)
+  }
+
+  expect robot.sensor.calibration() == Calibration { offset: [125_000, 0, 0] }
+}
+
+test "a refused fit changes nothing, and the bad side can be done again" {
+  var robot = Robot(Flaws { offset: [250_000, 0, 0] })
+  for side in Side.all {
+    robot.rest_on(side)
+    robot.board.flaws.offset = [0; 3]
+  }
+
+  expect robot.sensor.fit() fails :implausible
+  expect robot.sensor.calibration() == Calibration {}
+  robot.rest_on(:x_up)
+  expect robot.sensor.fit() == Calibration {}
+}
