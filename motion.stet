@@ -7,6 +7,7 @@ import ./driver/calibration
 import ./driver/calibrator { Calibrator }
 import ./driver/chip
 import ./driver/fit
+import ./driver/guidance
 import ./driver/reader { Reader, Reading }
 
 pub type Bias = calibration.Bias
@@ -14,6 +15,7 @@ pub type Calibration = calibration.Calibration
 pub type Cause = reader.Cause
 pub type FitError = fit.FitError
 pub type Gap = reader.Gap
+pub type Guidance = guidance.Guidance
 pub type Lost = reader.Lost
 pub type Offset = calibration.Offset
 pub type Rate = chip.Rate
@@ -71,6 +73,9 @@ pub fn Sensor.calibration(self) -> Calibration { @calibrator.calibration }
 // Returns the calibration that the six sides give, or says why there isn't one. The sensor applies
 // it by itself as soon as there is.
 pub fn Sensor.fit(self) -> Calibration fails FitError { @calibrator.fitted() }
+
+// The next step of the six-sided calibration. It prints as a sentence.
+pub fn Sensor.guidance(self) -> Guidance { @calibrator.guidance() }
 
 pub fn Sensor.has_rested_on(self, side: Side) -> Bool {
   @calibrator.positions[Int(side)] is not none

@@ -1,10 +1,11 @@
 // Keeps the calibration up to date from the rests that the robot happens to take.
 
 import ./calibration { Calibration }
-import ./fit { FitError, Positions, fit, side_of }
+import ./chip { Rates }
+import ./fit { FitError, Positions, first_missing, fit, side_of }
+import ./guidance { Guidance }
 import ./reader { Entry }
 import ./stillness { Detector, Rest }
-import ./chip { Rates }
 
 pub type Calibrator {
   detector: Detector,
@@ -62,3 +63,12 @@ pub fn Calibrator.forget_sides(edit self) {
 }
 
 pub fn Calibrator.is_still(self) -> Bool { @detector.is_still }
+
+pub fn Calibrator.guidance(self) -> Guidance {
+  if @is_fitted { return :done }
+  if @is_in_run { return :in_run }
+  wanted = first_missing(@positions) else return :poor_fit
+  position = @detector.position() else return :turn_to(wanted)
+  side = side_of(position) else return :straighten
+  if @positions[Int(side)] is none { :hold_still(side) } else { :turn_to(wanted) }
+}

@@ -54,7 +54,12 @@ fn Channel.add(edit self, counts: Counts, spread: Int) -> Bool {
   true
 }
 
-pub type Detector { acceleration: Channel, rotation: Channel, pub readonly is_still: Bool = false }
+pub type Detector {
+  acceleration: Channel,
+  rotation: Channel,
+  pub readonly is_still: Bool = false,
+  gravity: Counts = [0; 3],  // The latest acceleration.
+}
 
 pub fn Detector.new(rates: Rates) -> Detector {
   Detector { acceleration: Channel(rates.acceleration), rotation: Channel(rates.rotation) }
@@ -79,12 +84,21 @@ pub fn Detector.add(edit self, kind: Kind, counts: Counts) -> Rest? {
     return none
   }
 
+  if kind is :acceleration { @gravity = counts }
   if @rotation.seen >= @rotation.phase { @is_still = true }
   if not (@acceleration.is_full() and @rotation.is_full()) { return none }
   rest = rest_of(@acceleration, @rotation)
   @acceleration.clear()
   @rotation.clear()
   rest
+}
+
+// Roughly how the robot lies, in uncorrected micro-g, if it's still.
+pub fn Detector.position(self) -> [MicroG; 3]? {
+  if not @is_still { return none }
+  var position: [MicroG; 3] = [0; 3]
+  for axis in 0..3 { position[axis] = Int(@gravity[axis]) * one_g / counts_per_g }
+  position
 }
 
 fn could_be_gravity(counts: Counts) -> Bool {

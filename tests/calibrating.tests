@@ -112,6 +112,7 @@ test "no side is recorded during a run" {
   robot.sensor.begin_run()
   robot.rest_on(:x_up)
   expect not robot.sensor.has_rested_on(:x_up)
+  expect robot.sensor.guidance() == :in_run
 }
 
 test "a fit is kept until its sides are forgotten, and then until there's a new one" {
@@ -137,7 +138,30 @@ test "a refused fit changes nothing, and the bad side can be done again" {
   }
 
   expect robot.sensor.fit() fails :implausible
+  expect robot.sensor.guidance() == :poor_fit
   expect robot.sensor.calibration() == Calibration {}
   robot.rest_on(:x_up)
   expect robot.sensor.fit() == Calibration {}
+}
+
+test "following the guidance finishes the calibration" {
+  var robot = Robot(typical_flaws)
+  for side in Side.all {
+    expect robot.sensor.guidance() == :turn_to(side)
+    robot.turn_to(side)
+    _ = robot.run(400)
+    expect robot.sensor.guidance() == :hold_still(side)
+    _ = robot.run(1700)
+  }
+
+  expect robot.sensor.guidance() == :done
+}
+
+test "a robot that's propped on an edge is told so, and still gives a bias" {
+  var robot = Robot(typical_flaws)
+  robot.board.acceleration = [707_000, 0, 707_000]
+  _ = robot.run(2100)
+  expect robot.sensor.guidance() == :straighten
+  expect not Side.all.any(side => robot.sensor.has_rested_on(side))
+  expect has_bias(robot.sensor.calibration(), typical_flaws.bias)
 }
