@@ -1,0 +1,92 @@
+// Calibrates a simulated robot by following the guidance, and then drives a short match.
+
+import json
+import motion { Event, Guidance, Sensor, Side }
+import motion/simulator { Simulator, typical_flaws }
+
+// What a robot's program might work out from the events.
+type Pose { tilt: F64 = 0.0, heading: F64 = 0.0, turned_at: Int? = none }
+
+fn Pose.update(edit self, event: Event) {
+  match event {
+    :acceleration(sample) => {
+      tilt = F64(sample.x).atan2(F64(sample.z)).to_degrees()
+      @tilt += (tilt - @tilt) * 0.05  // Smooths out the noise.
+    }
+    :rotation(sample) => {
+      if @turned_at is some(earlier) {
+        @heading += F64(sample.z) * F64(sample.time - earlier) / 1e9
+      }
+
+      @turned_at = sample.time
+    }
+    :gap(gap) => {
+      Console.print("  No samples for {(gap.time - gap.since) / 1000} ms: {gap.cause}")
+      @turned_at = none  // Nobody knows how it turned meanwhile.
+    }
+  }
+}
+
+type Robot { board: Simulator, sensor: Sensor, pose: Pose = Pose {}, shown: Guidance? = none }
+
+// The control loop, which runs every 20 ms.
+fn Robot.run(edit self, millis: Int) {
+  end = @board.time + millis * 1000
+  while @board.time < end {
+    @board.advance(min(20_000, end - @board.time))
+    while @sensor.next(edit @board) is some(event) { @pose.update(event) }
+  }
+}
+
+fn Robot.put_on(edit self, side: Side) {
+  @board.rotation = [120_000, 60_000, 0]
+  @run(500)
+  @board.rotation = [0; 3]
+  @board.acceleration = [0; 3]
+  @board.acceleration[Int(side) / 2] = if Int(side) % 2 == 0 { 1_000_000 } else { -1_000_000 }
+}
+
+fn Robot.calibrate(edit self) {
+  while @shown is not some(:done) {
+    guidance = @sensor.guidance()
+    if @shown != guidance { Console.print("  {guidance}") }
+    @shown = guidance
+    if guidance is :turn_to(side) { @put_on(side) }
+    @run(400)
+  }
+}
+
+// Turns left by 90°, drives onto a 10° ramp, and waits.
+fn Robot.play_match(edit self) {
+  @pose = Pose {}
+  @sensor.begin_run()
+  @run(1000)
+  @board.rotation = [0, 0, 45_000]
+  @run(2000)
+  @board.rotation = [0; 3]
+  @board.acceleration = [173_648, 0, 984_808]
+  @run(12_000)
+  Console.print("  Heading {@pose.heading.to_fixed(1)}°, tilt {@pose.tilt.to_fixed(1)}°")
+  @sensor.end_run()
+}
+
+fn main() {
+  var board = Simulator(typical_flaws)
+  sensor = Sensor.start(edit board)
+  var robot = Robot { board, sensor }
+
+  Console.print("A 90° turn and a 10° ramp, uncalibrated:")
+  robot.play_match()
+
+  Console.print("Calibrating:")
+  robot.calibrate()
+  Console.print("  {json.encode(robot.sensor.calibration())}")
+
+  Console.print("The same match again:")
+  robot.put_on(:z_up)
+  robot.play_match()
+
+  Console.print("The program stalls for two seconds:")
+  robot.board.advance(2_000_000)
+  robot.run(20)
+}
