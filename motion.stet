@@ -59,6 +59,12 @@ pub fn Sensor.start<B: Board>(edit board: B, settings: Settings = Settings {}) -
 // Returns the next event, or none once it has returned all that were waiting. After a failure, just
 // call it again. Whatever was lost then comes as a gap.
 pub fn Sensor.next<B: Board>(edit self, edit board: B) -> Event? fails ReadError {
+  claim if succeeds and result is some(event) {
+    (old self).latest_time() < event.time() == @latest_time()
+  } else {
+    @latest_time() == (old self).latest_time()
+  }
+
   entry = try @reader.next(edit board)
   @calibrator.add(entry)
   match entry {
@@ -66,6 +72,9 @@ pub fn Sensor.next<B: Board>(edit self, edit board: B) -> Event? fails ReadError
     :gap(gap) => :gap(gap)
   }
 }
+
+// The time of the latest event, or of the start if there hasn't been one.
+pub fn Sensor.latest_time(self) -> Int { @reader.latest_time() }
 
 // The calibration that's being applied. Save it, and put it in the Settings at the next start.
 pub fn Sensor.calibration(self) -> Calibration { @calibrator.calibration }

@@ -33,6 +33,13 @@ pub data Gap { since: Int, time: Int, cause: Cause }
 
 pub type Entry = reading(Reading) | gap(Gap)
 
+pub fn Entry.time(self) -> Int {
+  match self {
+    :reading(reading) => reading.time
+    :gap(gap) => gap.time
+  }
+}
+
 type Slot = Int where 0 <= it <= max_burst_records
 
 pub type Reader {
@@ -71,10 +78,21 @@ fn clock_since<B: Board>(edit board: B, earlier: Micros) -> Micros fails ReadErr
   now
 }
 
+pub fn Reader.latest_time(self) -> Int { @timebase.latest }
+
 // Returns the next entry, or none at the end of a pass. A pass fetches as many records as were
 // queued when it began, so it ends even if the chip is faster than the caller.
 pub fn Reader.next<B: Board>(edit self, edit board: B) -> Entry? fails ReadError {
+  claim if succeeds and result is some(entry) {
+    (old self).latest_time() < entry.time() == @latest_time()
+  } else {
+    @latest_time() == (old self).latest_time()
+  }
+
   while @slot >= @end {
+    invariant @latest_time() == (old self).latest_time()
+    decreases @unread else chip.queue_capacity + 1
+
     if @needs_restart { return :gap(@restart(edit board)) }
 
     // Taking `unread` ends the pass, unless the transfer succeeds.

@@ -1,0 +1,68 @@
+// This file is only here for its proofs, and the package's users can't import it.
+//
+// A generic function is proved for the types that it's given. So this gives the driver a board that
+// may answer anything at all, and what's proved with it holds for every board.
+
+import ./board { Board, Micros }
+import ./motion { Event, Sensor, Settings }
+
+pub data Answer { bytes: [u8; 252], is_acknowledged: Bool, time: Micros }
+
+// Each call takes the next answer, whatever was asked.
+pub data AnyBoard { answers: List<Answer>, used: Size }
+
+fn AnyBoard.answer(edit self) -> Answer? {
+  answer = try @answers.get(@used)
+  @used += 1
+  answer
+}
+
+AnyBoard is Board {
+  fn read(edit self, _register: u8, edit bytes: [u8]) -> Bool {
+    answer = @answer() else return false
+    size = min(bytes.size, answer.bytes.size)
+    bytes[..size].copy_from(answer.bytes[..size])
+    answer.is_acknowledged
+  }
+
+  fn write(edit self, _register: u8, _value: u8) -> Bool { @answer()?.is_acknowledged else false }
+  fn now(edit self) -> Micros { @answer()?.time else 0 }
+}
+
+pub fn start(edit board: AnyBoard, settings: Settings) -> Sensor {
+  Sensor.start(edit board, settings)
+}
+
+// On Sensor.next itself, these claims would also forbid a user's board to allocate or to wait.
+pub fn next(edit sensor: Sensor, edit board: AnyBoard) -> Event? {
+  claim never allocates
+  claim never frees
+  claim terminates
+
+  sensor.next(edit board)
+}
+
+pub type Call = next | begin_run | end_run | forget_sides
+
+// Timestamps always increase, whatever is called and whatever fails in between.
+pub fn events_of(edit sensor: Sensor, edit board: AnyBoard, calls: [Call]) -> List<Event> {
+  claim every at in 1..result.size { result[at - 1].time() < result[at].time() }
+
+  var events = List<Event>()
+  for call in calls {
+    invariant every at in 1..events.size { events[at - 1].time() < events[at].time() }
+    invariant if events.last() is some(latest) { latest.time() <= sensor.latest_time() }
+
+    match call {
+      :next => {
+        event = sensor.next(edit board) catch _ { continue }
+        events.push(event else continue)
+      }
+      :begin_run => sensor.begin_run()
+      :end_run => sensor.end_run()
+      :forget_sides => sensor.forget_sides()
+    }
+  }
+
+  events
+}
