@@ -39,9 +39,15 @@ pub fn Calibration.rotation(self, axis: Int, count: i16) -> i32 {
   i32(divide_rounded(Int(count) * 1000, counts_per_degree) - @bias[axis])
 }
 
+// Whether `quotient` is as near to amount / by as a whole number can be.
+pub spec fn is_rounded(quotient: Int, amount: Int, by: Int) -> Bool {
+  -by <= 2 * (quotient * by - amount) <= by
+}
+
 // Ties go away from zero, so that rounding adds no drift in either direction.
 pub fn divide_rounded(amount: Int, by: Int) -> Int {
   require -(1 << 62) < amount < 1 << 62 and 0 < by < 1 << 62
+  claim is_rounded(result, amount, by)
 
   (amount + amount.sign() * (by / 2)) / by
 }

@@ -4,7 +4,7 @@
 // phases of 0.32 s, its middle four are averaged into a Rest. The first and last are left out, as
 // they may hold the faint end of one movement or the start of the next.
 
-import ./calibration { Bias, MicroG, divide_rounded, max_bias, one_g }
+import ./calibration { Bias, MicroG, divide_rounded, is_rounded, max_bias, one_g }
 import ./chip { Counts, Kind, Rate, Rates, counts_per_degree, counts_per_g }
 
 const phase_ticks = 512
@@ -19,17 +19,56 @@ const min_gravity = counts_per_g * 7 / 10
 const max_gravity = counts_per_g * 13 / 10
 const max_resting_rotation = max_bias * counts_per_degree / 1000
 
-// The uncorrected means of a still period, in micro-g and in millidegrees a second.
-pub type Rest { pub readonly acceleration: [MicroG; 3], pub readonly rotation: [Bias; 3] }
+// What "no movement" means, for the proofs. No two samples differ by more than the spread, and each
+// could come from a chip at rest.
+spec fn is_steady(samples: [Counts], spread: Int) -> Bool {
+  every a in samples {
+    every b in samples {
+      every axis in 0..3 { a[axis] - b[axis] <= spread }
+    }
+  }
+}
+
+spec fn shows_no_movement(accelerations: [Counts], rotations: [Counts]) -> Bool {
+  is_steady(accelerations, acceleration_spread)
+    and is_steady(rotations, rotation_spread)
+    and accelerations.all(counts => could_be_gravity(counts))
+    and rotations.all(counts => could_be_bias(counts))
+}
+
+spec fn total(samples: [Counts], axis: Int) -> Int { samples.sum(counts => counts[axis]) }
+
+// Whether `mean` is that of the middle four of six phases, with `unit` to every `per` counts.
+spec fn is_middle_mean(
+  mean: Int,
+  samples: [Counts],
+  phase: Int,
+  axis: Int,
+  unit: Int,
+  per: Int,
+) -> Bool {
+  0 < 6 * phase <= samples.size
+    and is_rounded(mean, total(samples[phase..5 * phase], axis) * unit, 4 * phase * per)
+}
 
 // One kind of sample's part of the current stretch.
-type Channel {
-  phase: Int where 16 <= it <= 256,  // The samples in a phase.
-  seen: Int = 0,  // This stops at six phases, while the other channel catches up.
+pub type Channel {
+  pub readonly phase: Int where 16 <= it <= 256,  // The samples in a phase.
+  // This stops at six phases, while the other channel catches up.
+  seen: Int where 0 <= it <= 1536 = 0,
   low: Counts = [32_767; 3],
   high: Counts = [-32_768; 3],
   sum: [Int; 3] = [0; 3],  // Of the middle phases.
+  pub readonly samples: ProofOnly<List<Counts>> = proof_only([]),
 }
+  claim @seen == min(@samples.size, 6 * @phase)
+  claim every counts in @samples {
+    every axis in 0..3 { @low[axis] <= counts[axis] <= @high[axis] }
+  }
+  claim every axis in 0..3 {
+    @sum[axis] == total(@samples[min(@seen, @phase)..min(@seen, 5 * @phase)], axis)
+  }
+  claim every axis in 0..3 { -32_768 * @seen <= @sum[axis] <= 32_767 * @seen }
 
 fn Channel.new(rate: Rate) -> Channel { Channel { phase: phase_ticks / rate.period() } }
 
@@ -39,6 +78,13 @@ fn Channel.is_full(self) -> Bool { @seen == 6 * @phase }
 
 // Adds a sample, unless that would make an axis vary by more than `spread`.
 fn Channel.add(edit self, counts: Counts, spread: Int) -> Bool {
+  claim @phase == old @phase
+  claim if result {
+    @samples == old @samples + [counts] and is_steady(@samples, spread)
+  } else {
+    identical(self, old self)
+  }
+
   for axis in 0..3 {
     if Int(max(@high[axis], counts[axis])) - min(@low[axis], counts[axis]) > spread { return false }
   }
@@ -50,23 +96,71 @@ fn Channel.add(edit self, counts: Counts, spread: Int) -> Bool {
     if is_measured { @sum[axis] += counts[axis] }
   }
 
-  if not @is_full() { @seen += 1 }
+  @seen = min(@seen + 1, 6 * @phase)
+  @samples = proof_only(@samples + [counts])
   true
 }
 
+// The mean of the middle phases, with `unit` to every `per` counts.
+fn Channel.mean(self, axis: Int, unit: Int, per: Int) -> Int {
+  require 0 <= axis < 3 and 0 < unit <= one_g and 0 < per <= counts_per_g
+  claim if @is_full() { is_middle_mean(result, @samples, @phase, axis, unit, per) }
+
+  divide_rounded(@sum[axis] * unit, 4 * @phase * per)
+}
+
+// The uncorrected means of a still period, in micro-g and in millidegrees a second. The calibration
+// learns from nothing else.
+pub type Rest {
+  pub readonly acceleration: [MicroG; 3],
+  pub readonly rotation: [Bias; 3],
+  pub readonly accelerations: ProofOnly<Channel>,
+  pub readonly rotations: ProofOnly<Channel>,
+}
+  claim shows_no_movement(@accelerations.samples, @rotations.samples)
+  claim every axis in 0..3 {
+    is_middle_mean(
+      @acceleration[axis],
+      @accelerations.samples,
+      @accelerations.phase,
+      axis,
+      one_g,
+      counts_per_g,
+    )
+  }
+  claim every axis in 0..3 {
+    is_middle_mean(
+      @rotation[axis],
+      @rotations.samples,
+      @rotations.phase,
+      axis,
+      1000,
+      counts_per_degree,
+    )
+  }
+
 pub type Detector {
-  acceleration: Channel,
-  rotation: Channel,
+  pub readonly acceleration: Channel,
+  pub readonly rotation: Channel,
   pub readonly is_still: Bool = false,
   gravity: Counts = [0; 3],  // The latest acceleration.
 }
+  claim shows_no_movement(@acceleration.samples, @rotation.samples)
+
+pub spec fn Detector.is_empty(self) -> Bool {
+  @acceleration.samples.size == 0 and @rotation.samples.size == 0
+}
 
 pub fn Detector.new(rates: Rates) -> Detector {
+  claim result.is_empty()
+
   Detector { acceleration: Channel(rates.acceleration), rotation: Channel(rates.rotation) }
 }
 
 // Drops the current stretch, because the robot moved or may have.
 pub fn Detector.interrupt(edit self) {
+  claim @is_empty() and not @is_still
+
   @acceleration.clear()
   @rotation.clear()
   @is_still = false
@@ -74,6 +168,15 @@ pub fn Detector.interrupt(edit self) {
 
 // Takes in a sample, and returns the Rest that it completes, if any.
 pub fn Detector.add(edit self, kind: Kind, counts: Counts) -> Rest? {
+  // A sample either joins the stretch or ends it. None is skipped, so no stretch spans a movement.
+  spec accelerations = old @acceleration.samples + if kind is :acceleration { [counts] } else { [] }
+  spec rotations = old @rotation.samples + if kind is :rotation { [counts] } else { [] }
+
+  claim @is_empty() or (@acceleration.samples == accelerations and @rotation.samples == rotations)
+  claim if result is some(rest) {
+    rest.accelerations.samples == accelerations and rest.rotations.samples == rotations
+  }
+
   is_quiet = match kind {
     :acceleration => could_be_gravity(counts) and @acceleration.add(counts, acceleration_spread)
     :rotation => could_be_bias(counts) and @rotation.add(counts, rotation_spread)
@@ -87,10 +190,33 @@ pub fn Detector.add(edit self, kind: Kind, counts: Counts) -> Rest? {
   if kind is :acceleration { @gravity = counts }
   if @rotation.seen >= @rotation.phase { @is_still = true }
   if not (@acceleration.is_full() and @rotation.is_full()) { return none }
-  rest = rest_of(@acceleration, @rotation)
+  rest = @rest()
   @acceleration.clear()
   @rotation.clear()
   rest
+}
+
+fn Detector.rest(self) -> Rest {
+  require @acceleration.is_full() and @rotation.is_full()
+
+  Rest {
+    acceleration: [@mean_acceleration(0), @mean_acceleration(1), @mean_acceleration(2)],
+    rotation: [@mean_rotation(0), @mean_rotation(1), @mean_rotation(2)],
+    accelerations: proof_only(@acceleration),
+    rotations: proof_only(@rotation),
+  }
+}
+
+fn Detector.mean_acceleration(self, axis: Int) -> MicroG {
+  require 0 <= axis < 3 and @acceleration.is_full()
+
+  @acceleration.mean(axis, one_g, counts_per_g)
+}
+
+fn Detector.mean_rotation(self, axis: Int) -> Bias {
+  require 0 <= axis < 3 and @rotation.is_full()
+
+  @rotation.mean(axis, 1000, counts_per_degree)
 }
 
 // Roughly how the robot lies, in uncorrected micro-g, if it's still.
@@ -109,16 +235,4 @@ fn could_be_gravity(counts: Counts) -> Bool {
 
 fn could_be_bias(counts: Counts) -> Bool {
   counts.all(count => -max_resting_rotation <= count <= max_resting_rotation)
-}
-
-fn rest_of(acceleration: Channel, rotation: Channel) -> Rest {
-  var rest = Rest { acceleration: [0; 3], rotation: [0; 3] }
-  for axis in 0..3 {
-    rest.acceleration[axis] =
-      divide_rounded(acceleration.sum[axis] * one_g, 4 * acceleration.phase * counts_per_g)
-    rest.rotation[axis] =
-      divide_rounded(rotation.sum[axis] * 1000, 4 * rotation.phase * counts_per_degree)
-  }
-
-  rest
 }

@@ -2,6 +2,8 @@ const level: Counts = [0, 0, 4096]
 const drift: Counts = [32, -64, 16]
 const stretch = 6 * 512
 
+data Means { acceleration: [MicroG; 3], rotation: [Bias; 3] }
+
 // Gives the detector the samples of some ticks, and returns the rests that it finds. `change` may
 // alter each sample.
 fn Detector.feed(
@@ -9,25 +11,27 @@ fn Detector.feed(
   ticks: Int,
   change: fn(Int, Kind, edit Counts),
   rates: Rates = Rates {},
-) -> List<Rest> {
-  var rests = List<Rest>()
+) -> List<Means> {
+  var rests = List<Means>()
   for tick in 1..=ticks {
     for kind in Kind.all {
       if not rates.is_due(kind, tick) { continue }
       var counts = if kind is :acceleration { level } else { drift }
       change(tick, kind, edit counts)
-      if @add(kind, counts) is some(rest) { rests.push(rest) }
+      if @add(kind, counts) is some(rest) {
+        rests.push(Means { acceleration: rest.acceleration, rotation: rest.rotation })
+      }
     }
   }
 
   rests
 }
 
-fn Detector.hold(edit self, ticks: Int, rates: Rates = Rates {}) -> List<Rest> {
+fn Detector.hold(edit self, ticks: Int, rates: Rates = Rates {}) -> List<Means> {
   @feed(ticks, (_, _, edit _) => {}, rates)
 }
 
-const clean = Rest { acceleration: [0, 0, 1_000_000], rotation: [1000, -2000, 500] }
+const clean = Means { acceleration: [0, 0, 1_000_000], rotation: [1000, -2000, 500] }
 
 test "a rest takes 1.92 seconds, at any rates" {
   rates = Rates { acceleration: each(Rate.all), rotation: each(Rate.all) }
