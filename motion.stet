@@ -65,6 +65,11 @@ pub fn Sensor.next<B: Board>(edit self, edit board: B) -> Event? fails ReadError
     @latest_time() == (old self).latest_time()
   }
 
+  // The calibrator sees every entry, and a run's calibration is frozen.
+  claim after Reader.next returned some(entry) { Calibrator.add(entry: entry) called }
+  claim @is_in_run() == (old self).is_in_run()
+  claim if @is_in_run() { @calibration() == (old self).calibration() }
+
   entry = try @reader.next(edit board)
   @calibrator.add(entry)
   match entry {
@@ -81,7 +86,12 @@ pub fn Sensor.calibration(self) -> Calibration { @calibrator.calibration }
 
 // Returns the calibration that the six sides give, or says why there isn't one. The sensor applies
 // it by itself as soon as there is.
-pub fn Sensor.fit(self) -> Calibration fails FitError { @calibrator.fitted() }
+pub fn Sensor.fit(self) -> Calibration fails FitError {
+  claim (fails :missing(_)) == any side: Side { not @has_rested_on(side) }
+  claim if fails :missing(side) { not @has_rested_on(side) }
+
+  @calibrator.fitted()
+}
 
 // The next step of the six-sided calibration. It prints as a sentence.
 pub fn Sensor.guidance(self) -> Guidance { @calibrator.guidance() }
@@ -97,6 +107,8 @@ pub fn Sensor.forget_sides(edit self) { @calibrator.forget_sides() }
 pub fn Sensor.begin_run(edit self) { @calibrator.begin_run() }
 
 pub fn Sensor.end_run(edit self) { @calibrator.end_run() }
+
+pub fn Sensor.is_in_run(self) -> Bool { @calibrator.is_in_run }
 
 // When the rotation bias was last measured. It's none if that hasn't happened since the start.
 pub fn Sensor.bias_time(self) -> Int? { @calibrator.bias_time }

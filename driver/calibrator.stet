@@ -2,7 +2,7 @@
 
 import ./calibration { Calibration }
 import ./chip { Rates }
-import ./fit { FitError, Positions, first_missing, fit, side_of }
+import ./fit { FitError, Positions, Side, first_missing, fit, side_of }
 import ./guidance { Guidance }
 import ./reader { Entry }
 import ./stillness { Detector, Rest }
@@ -21,6 +21,17 @@ pub fn Calibrator.new(rates: Rates, calibration: Calibration) -> Calibrator {
 }
 
 pub fn Calibrator.add(edit self, entry: Entry) {
+  // The detector sees every reading, and no stretch spans a gap.
+  claim match entry {
+    :reading(reading) => Detector.add(kind: reading.kind, counts: reading.counts) called
+    :gap(_) => @detector.is_empty()
+  }
+
+  // Nothing is learned but from a Rest, and nothing during a run.
+  claim @is_in_run == old @is_in_run and if @is_in_run { @knows_same_as(old self) }
+  claim @knows_same_as(old self)
+    or any Detector.add returned some(rest) { @has_learned(old self, rest) }
+
   match entry {
     :gap(_) => @detector.interrupt()  // The robot may have moved unseen.
     :reading(reading) => {
@@ -30,7 +41,25 @@ pub fn Calibrator.add(edit self, entry: Entry) {
   }
 }
 
+spec fn Calibrator.knows_same_as(self, earlier: Calibrator) -> Bool {
+  @calibration == earlier.calibration and @positions == earlier.positions
+}
+
+spec fn Calibrator.has_learned(self, earlier: Calibrator, rest: Rest) -> Bool {
+  is_refitted = @calibration.offset != earlier.calibration.offset
+    or @calibration.scale != earlier.calibration.scale
+  @calibration.bias == rest.rotation
+    and (every at in 0..6 {
+      @positions[at] == earlier.positions[at] or @positions[at] == rest.acceleration
+    })
+    and if is_refitted {
+      every side: Side { @positions[Int(side)] is not none }
+    }
+}
+
 fn Calibrator.learn(edit self, rest: Rest, time: Int) {
+  claim @has_learned(old self, rest) and @is_in_run == old @is_in_run
+
   @calibration.bias = rest.rotation
   @bias_time = time
   if @is_fitted { return }

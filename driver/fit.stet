@@ -63,6 +63,11 @@ fn faces(along: MicroG, across: MicroG, other: MicroG) -> Bool {
 }
 
 pub fn first_missing(positions: Positions) -> Side? {
+  claim match result {
+    some(side) => positions[Int(side)] is none
+    none => every side: Side { positions[Int(side)] is not none }
+  }
+
   for side in Side.all {
     if positions[Int(side)] is none { return side }
   }
@@ -76,6 +81,9 @@ pub fn first_missing(positions: Positions) -> Side? {
 // and 10° would make the scale 1.5% too small. So each round uses the fit so far to work out the
 // lean from the other two axes.
 pub fn fit(positions: Positions) -> Fit fails FitError {
+  claim (fails :missing(_)) == any side: Side { positions[Int(side)] is none }
+  claim if fails :missing(side) { positions[Int(side)] is none }
+
   if first_missing(positions) is some(side) { fail :missing(side) }
   var all: [Position; 6] = [[0; 3]; 6]
   for at in 0..6 { all[at] = positions[at] else panic("no side is missing") }
@@ -91,6 +99,7 @@ pub fn fit(positions: Positions) -> Fit fails FitError {
 
 fn Fit.refine(edit self, axis: Int, up: Position, down: Position) fails FitError {
   require 0 <= axis < 3
+  claim succeeds or fails :implausible
 
   felt_up = @gravity_along(axis, up) else fail :implausible
   felt_down = @gravity_along(axis, down) else fail :implausible
