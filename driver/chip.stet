@@ -30,6 +30,47 @@ pub data Rates { acceleration: Rate = :hz200, rotation: Rate = :hz400 }
 // The value of CONTROL that runs the chip at these rates.
 internal fn Rates.control(self) -> u8 { u8(0x80 + 16 * Int(@rotation) + Int(@acceleration)) }
 
+// The schedule in the datasheet's words, for the proofs.
+pub spec fn is_sampled(rates: Rates, kind: Kind, tick: Int) -> Bool {
+  tick >= 1 and match kind {
+    :acceleration => phase_of(tick, rates.acceleration) == 1
+    :rotation => phase_of(tick, rates.rotation) == 0
+  }
+}
+
+spec fn phase_of(tick: Int, rate: Rate) -> Int {
+  match rate {
+    :hz800 => tick % 2
+    :hz400 => tick % 4
+    :hz200 => tick % 8
+    :hz100 => tick % 16
+    :hz50 => tick % 32
+  }
+}
+
+// The number of samples of a kind after one tick, up to and including another.
+pub spec fn samples_between(rates: Rates, kind: Kind, after: Int, through: Int) -> Int {
+  range_list(after + 1, through + 1).count(tick => is_sampled(rates, kind, tick))
+}
+
+pub proof fn counts_samples(rates: Rates, kind: Kind, after: Tick, through: Tick) {
+  require after <= through
+  claim samples_between(rates, kind, after, through)
+    == rates.taken_by(kind, through) - rates.taken_by(kind, after)
+  decreases through
+
+  if after < through {
+    counts_samples(rates, kind, after, through - 1)
+    counts_one_tick(rates, kind, through)
+  }
+}
+
+proof fn counts_one_tick(rates: Rates, kind: Kind, tick: Tick) {
+  require tick >= 1
+  claim rates.taken_by(kind, tick)
+    == rates.taken_by(kind, tick - 1) + Int(is_sampled(rates, kind, tick))
+}
+
 // How many samples of a kind the chip has taken, up to and including this tick.
 internal fn Rates.taken_by(self, kind: Kind, tick: Tick) -> Int {
   match kind {
@@ -39,6 +80,8 @@ internal fn Rates.taken_by(self, kind: Kind, tick: Tick) -> Int {
 }
 
 internal fn Rates.is_due(self, kind: Kind, tick: Tick) -> Bool {
+  claim result == is_sampled(self, kind, tick)
+
   match kind {
     :acceleration => (tick & (@acceleration.period() - 1)) == 1
     :rotation => tick > 0 and (tick & (@rotation.period() - 1)) == 0

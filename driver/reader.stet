@@ -80,6 +80,33 @@ fn clock_since<B: Board>(edit board: B, earlier: Micros) -> Micros fails ReadErr
 
 pub fn Reader.latest_time(self) -> Int { @timebase.latest }
 
+// Whether an entry is the whole truth about the ticks after `earlier`, up to the last one reported.
+spec fn Reader.accounts_for(self, entry: Entry, earlier: Int) -> Bool {
+  match entry {
+    :reading(reading) => earlier < @reported
+      and @was_received(reading)
+      and chip.is_sampled(@rates, reading.kind, @reported)
+      and every kind: Kind {
+        chip.samples_between(@rates, kind, earlier, @reported - 1) == 0
+      }
+    :gap(gap) => match gap.cause {
+      :overflow(lost) | :bus_error(lost) => lost.accelerations + lost.rotations > 0
+        and lost.accelerations == chip.samples_between(@rates, :acceleration, earlier, @reported)
+        and lost.rotations == chip.samples_between(@rates, :rotation, earlier, @reported)
+      :restart => @reported == 0
+    }
+  }
+}
+
+// Whether a reading is the record that was last taken from the burst.
+spec fn Reader.was_received(self, reading: Reading) -> Bool {
+  0 < @slot <= @end
+    and chip.parse_record(@burst, @slot - 1, @timebase.tick) is some(record)
+    and record.tick == @reported
+    and record.kind == reading.kind
+    and record.counts == reading.counts
+}
+
 // Returns the next entry, or none at the end of a pass. A pass fetches as many records as were
 // queued when it began, so it ends even if the chip is faster than the caller.
 pub fn Reader.next<B: Board>(edit self, edit board: B) -> Entry? fails ReadError {
@@ -89,7 +116,15 @@ pub fn Reader.next<B: Board>(edit self, edit board: B) -> Entry? fails ReadError
     @latest_time() == (old self).latest_time()
   }
 
+  // Every sample that the chip took is returned once, or else counted in one gap.
+  claim if succeeds and result is some(entry) {
+    @accounts_for(entry, old @reported)
+  } else {
+    @reported == old @reported
+  }
+
   while @slot >= @end {
+    invariant @reported == old @reported
     invariant @latest_time() == (old self).latest_time()
     decreases @unread else chip.queue_capacity + 1
 
@@ -177,7 +212,11 @@ fn Reader.sound_record(self) -> chip.Record? {
 // Counts the samples that were due after the last one reported, and before this tick.
 fn Reader.due_before(self, tick: Tick) -> Lost {
   require tick > @reported
+  claim result.accelerations == chip.samples_between(@rates, :acceleration, @reported, tick - 1)
+  claim result.rotations == chip.samples_between(@rates, :rotation, @reported, tick - 1)
 
+  proof chip.counts_samples(@rates, :acceleration, @reported, tick - 1)
+  proof chip.counts_samples(@rates, :rotation, @reported, tick - 1)
   Lost {
     accelerations: @rates.taken_by(:acceleration, tick - 1)
       - @rates.taken_by(:acceleration, @reported),
