@@ -4,6 +4,7 @@
 // may answer anything at all, and what's proved with it holds for every board.
 
 import ./board { Board, Micros }
+import ./driver/timebase
 import ./motion { Event, Sensor, Settings }
 
 pub data Answer { bytes: [u8; 252], is_acknowledged: Bool, time: Micros }
@@ -38,6 +39,7 @@ pub fn next(edit sensor: Sensor, edit board: AnyBoard) -> Event? {
   claim never allocates
   claim never frees
   claim terminates
+  claim never panics except [timebase.out_of_timestamps]
 
   sensor.next(edit board)
 }

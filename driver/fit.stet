@@ -28,6 +28,8 @@ pub data Fit { offset: [Offset; 3], scale: [Scale; 3] }
 // What the chip read at rest, uncorrected.
 pub type Position = [MicroG; 3]
 
+type Corrected = Int where -10 * one_g <= it <= 10 * one_g
+
 // A position for each Side, in order.
 pub type Positions = [Position?; 6]
 
@@ -122,7 +124,7 @@ fn Fit.gravity_along(self, axis: Int, position: Position) -> Int? {
   if squared > 0 { squared.isqrt() } else { none }
 }
 
-fn Fit.corrected(self, axis: Int, position: Position) -> Int {
+fn Fit.corrected(self, axis: Int, position: Position) -> Corrected {
   require 0 <= axis < 3
 
   divide_rounded((position[axis] - @offset[axis]) * one_g, @scale[axis])

@@ -60,7 +60,9 @@ pub fn Timebase.stamp(edit self, tick: Tick) -> Int {
 
   // A correction may move the estimate back past a timestamp that's already out.
   estimate = (@nanos - (@tick - tick) * @tick_nanos) / 1000
-  earliest = @latest.checked_add(1) else panic("timestamps take 292,000 years to run out")
+  earliest = @latest.checked_add(1) else out_of_timestamps()
   @latest = max(estimate, earliest)
   @latest
 }
+
+pub fn out_of_timestamps() -> never { panic("timestamps take 292,000 years to run out") }
