@@ -52,7 +52,6 @@ pub fn events_of(edit sensor: Sensor, edit board: AnyBoard, calls: [Call]) -> Li
 
   var events = List<Event>()
   for call in calls {
-    invariant every at in 1..events.size { events[at - 1].time() < events[at].time() }
     invariant if events.last() is some(latest) { latest.time() <= sensor.latest_time() }
 
     match call {

@@ -216,7 +216,7 @@ fn Reader.due_before(self, tick: Tick) -> Lost {
   claim result.rotations == chip.samples_between(@rates, :rotation, @reported, tick - 1)
 
   proof chip.counts_samples(@rates, :acceleration, @reported, tick - 1)
-  proof chip.counts_samples(@rates, :rotation, @reported, tick - 1)
+  proof chip.counts_samples(@rates, :rotation, @reported, tick - 1)  // Both kinds count alike.
   Lost {
     accelerations: @rates.taken_by(:acceleration, tick - 1)
       - @rates.taken_by(:acceleration, @reported),
