@@ -15,6 +15,11 @@ pub type Calibrator {
   pub readonly is_fitted: Bool = false,  // Whether the calibration comes from these positions.
   pub readonly is_in_run: Bool = false,
 }
+  // Only `add` can teach it anything.
+  claim every pub method except [add] {
+    @calibration == old @calibration
+      and (@positions == old @positions or @positions.all(position => position is none))
+  }
 
 pub fn Calibrator.new(rates: Rates, calibration: Calibration) -> Calibrator {
   Calibrator { detector: Detector(rates), calibration }
