@@ -11,3 +11,15 @@
 4. An overflow, or any other loss, is reported as a gap, and no sample is invented or repeated.
 5. The read loop never allocates, and nothing that arrives on the bus can crash it.
 6. The calibration doesn't change during a run.
+
+## Other rules
+- A rest takes 1.92 s, and only its middle 1.28 s is averaged. A gap, or the end of a run, starts it again.
+- The latest rest's bias replaces the one before.
+- If several sides are missing, a fit names the first in `Side`'s order.
+- Until a fit is accepted, a new rest on a side replaces the old one. After that, rests only update the bias, until `forget_sides`.
+- A fit that needs an offset over 0.2 g, or a scale more than 10% off, is refused as implausible, and the old calibration stays.
+- A saved calibration doesn't include its sides, so the guidance starts afresh with each `Sensor.start`.
+- A pass of `next` returns only as many samples as were queued when it began, so it ends even on a slow bus.
+- A gap is reported when the first sample after it arrives. If both an overflow and a bus error caused it, it names just one, and counts all that was lost.
+- While the board's clock reads earlier than it has before, `next` fails and reads no more from the chip.
+- A sample at the end of the chip's range is passed on, marked `is_clipped`.
