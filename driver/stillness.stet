@@ -15,25 +15,38 @@ const rotation_spread = counts_per_degree
 
 // A movement can be steady too, such as a fall or a turn on the spot. These are the limits of what
 // the chip's errors could explain.
-const min_gravity = counts_per_g * 7 / 10
-const max_gravity = counts_per_g * 13 / 10
+const min_gravity_squared = (counts_per_g * 7).pow(2).ceil_div(100)
+const max_gravity_squared = (counts_per_g * 13).pow(2) / 100
 const max_resting_rotation = max_bias * counts_per_degree / 1000
 
-// What "no movement" means, for the proofs. No two samples differ by more than the spread, and each
-// could come from a chip at rest.
+// What "no movement" means, for the proofs. These are README.md's limits in CHIP.md's units: 4,096
+// counts to 1 g, and 32 to 1°/s. They're written out on purpose. If they used the constants or the
+// functions of the code, a slip there would change the claims too.
+spec fn shows_no_movement(accelerations: [Counts], rotations: [Counts]) -> Bool {
+  is_steady(accelerations, 4096 * 4 / 100)
+    and is_steady(rotations, 32)
+    and accelerations.all(counts => is_near_one_g(counts))
+    and rotations.all(counts => is_slow_turn(counts))
+}
+
+// From 0.7 g to 1.3 g, in any direction.
+spec fn is_near_one_g(counts: Counts) -> Bool {
+  squared = counts[0] * counts[0] + counts[1] * counts[1] + counts[2] * counts[2]
+  (7 * 4096) * (7 * 4096) <= 100 * squared <= (13 * 4096) * (13 * 4096)
+}
+
+// At most 4°/s about each axis.
+spec fn is_slow_turn(counts: Counts) -> Bool {
+  every axis in 0..3 { -4 * 32 <= counts[axis] <= 4 * 32 }
+}
+
+// No two samples differ by more than the spread.
 spec fn is_steady(samples: [Counts], spread: Int) -> Bool {
   every a in samples {
     every b in samples {
       every axis in 0..3 { a[axis] - b[axis] <= spread }
     }
   }
-}
-
-spec fn shows_no_movement(accelerations: [Counts], rotations: [Counts]) -> Bool {
-  is_steady(accelerations, acceleration_spread)
-    and is_steady(rotations, rotation_spread)
-    and accelerations.all(counts => could_be_gravity(counts))
-    and rotations.all(counts => could_be_bias(counts))
 }
 
 spec fn total(samples: [Counts], axis: Int) -> Int { samples.sum(counts => counts[axis]) }
@@ -228,11 +241,15 @@ pub fn Detector.position(self) -> [MicroG; 3]? {
 }
 
 fn could_be_gravity(counts: Counts) -> Bool {
+  claim result == is_near_one_g(counts)
+
   [x, y, z] = counts
   squared: Int = x * x + y * y + z * z
-  min_gravity * min_gravity <= squared <= max_gravity * max_gravity
+  min_gravity_squared <= squared <= max_gravity_squared
 }
 
 fn could_be_bias(counts: Counts) -> Bool {
+  claim result == is_slow_turn(counts)
+
   counts.all(count => -max_resting_rotation <= count <= max_resting_rotation)
 }

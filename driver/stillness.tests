@@ -104,3 +104,48 @@ test "the robot is still after one phase, and until it moves" {
   _ = detector.add(:rotation, [0, 0, 1000])
   expect not detector.is_still
 }
+
+// Whether a whole stretch of the same two samples makes a rest.
+fn is_rest(acceleration: Counts, rotation: Counts) -> Bool {
+  var detector = Detector(Rates {})
+  rests = detector.feed(stretch, (_, kind, edit counts) => {
+    counts = if kind is :acceleration { acceleration } else { rotation }
+  })
+
+  not rests.is_empty()
+}
+
+fn along(axis: Int, count: Int) -> Counts {
+  var counts: Counts = [0; 3]
+  counts[axis] = i16(count)
+  counts
+}
+
+// 0.7 g is 2,867.2 counts, and 1.3 g is 5,324.8.
+test "a steady acceleration is a rest from 0.7 g to 1.3 g, and no further" {
+  (axis, sign) = (each(0..3), each(1, -1))
+  for count in [2868, 5324] { expect is_rest(along(axis, sign * count), drift) }
+  for count in [2867, 5325, 32_767] { expect not is_rest(along(axis, sign * count), drift) }
+}
+
+test "the limits of acceleration are on all three axes together" {
+  expect is_rest([1656, -1656, 1655], drift) and not is_rest([1655, -1655, 1655], drift)
+  expect is_rest([-3074, 3074, 3074], drift) and not is_rest([-3075, 3074, 3074], drift)
+}
+
+test "a steady rotation is a rest up to 4 degrees a second, and no further" {
+  (axis, sign) = (each(0..3), each(1, -1))
+  expect is_rest(level, along(axis, sign * 128))
+  expect not is_rest(level, along(axis, sign * 129))
+}
+
+test "an axis may vary by 0.04 g or 1 degree a second, and no more" {
+  (varied, axis, sign, excess) = (each(Kind.all), each(0..3), each(1, -1), each(0, 1))
+  var detector = Detector(Rates {})
+  rests = detector.feed(stretch, (tick, kind, edit counts) => {
+    limit = if kind is :acceleration { 163 } else { 32 }
+    if kind == varied and tick > 1000 { counts[axis] += i16(sign * (limit + excess)) }
+  })
+
+  expect rests.size == 1 - excess
+}
