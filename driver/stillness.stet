@@ -79,6 +79,14 @@ pub type Channel {
     every axis in 0..3 { @low[axis] <= counts[axis] <= @high[axis] }
   }
   claim every axis in 0..3 {
+    if @samples.size == 0 {
+      @low[axis] == 32_767 and @high[axis] == -32_768
+    } else {
+      @samples.any(counts => counts[axis] == @low[axis])
+        and @samples.any(counts => counts[axis] == @high[axis])
+    }
+  }
+  claim every axis in 0..3 {
     @sum[axis] == total(@samples[min(@seen, @phase)..min(@seen, 5 * @phase)], axis)
   }
   claim every axis in 0..3 { -32_768 * @seen <= @sum[axis] <= 32_767 * @seen }
@@ -92,11 +100,8 @@ fn Channel.is_full(self) -> Bool { @seen == 6 * @phase }
 // Adds a sample, unless that would make an axis vary by more than `spread`.
 fn Channel.add(edit self, counts: Counts, spread: Int) -> Bool {
   claim @phase == old @phase
-  claim if result {
-    @samples == old @samples + [counts] and is_steady(@samples, spread)
-  } else {
-    identical(self, old self)
-  }
+  claim result == is_steady(old @samples + [counts], spread)
+  claim if result { @samples == old @samples + [counts] } else { identical(self, old self) }
 
   for axis in 0..3 {
     if Int(max(@high[axis], counts[axis])) - min(@low[axis], counts[axis]) > spread { return false }
@@ -159,13 +164,31 @@ pub type Detector {
   gravity: Counts = [0; 3],  // The latest acceleration.
 }
   claim shows_no_movement(@acceleration.samples, @rotation.samples)
+  claim every pub method {
+    @acceleration.phase == old @acceleration.phase and @rotation.phase == old @rotation.phase
+  }
 
 pub spec fn Detector.is_empty(self) -> Bool {
   @acceleration.samples.size == 0 and @rotation.samples.size == 0
 }
 
+// A phase is 0.32 s.
+spec fn samples_in_phase(rate: Rate) -> Int {
+  per_second = match rate {
+    :hz800 => 800
+    :hz400 => 400
+    :hz200 => 200
+    :hz100 => 100
+    :hz50 => 50
+  }
+
+  per_second * 32 / 100
+}
+
 pub fn Detector.new(rates: Rates) -> Detector {
   claim result.is_empty()
+  claim result.acceleration.phase == samples_in_phase(rates.acceleration)
+  claim result.rotation.phase == samples_in_phase(rates.rotation)
 
   Detector { acceleration: Channel(rates.acceleration), rotation: Channel(rates.rotation) }
 }
@@ -187,8 +210,20 @@ pub fn Detector.add(edit self, kind: Kind, counts: Counts) -> Rest? {
 
   claim @is_empty() or (@acceleration.samples == accelerations and @rotation.samples == rotations)
   claim if result is some(rest) {
-    rest.accelerations.samples == accelerations and rest.rotations.samples == rotations
+    rest.accelerations.samples == accelerations
+      and rest.rotations.samples == rotations
+      and rest.accelerations.phase == @acceleration.phase
+      and rest.rotations.phase == @rotation.phase
   }
+
+  // Only a movement spoils a stretch, and one that lasts six phases always gives a Rest.
+  spec is_unspoiled = shows_no_movement(accelerations, rotations)
+  spec is_long_enough =
+    accelerations.size >= 6 * old @acceleration.phase and rotations.size >= 6 * old @rotation.phase
+
+  claim (result is not none) == (is_unspoiled and is_long_enough)
+  claim @is_empty() == (not is_unspoiled or is_long_enough)
+  claim @is_still == (is_unspoiled and (old @is_still or rotations.size >= @rotation.phase))
 
   is_quiet = match kind {
     :acceleration => could_be_gravity(counts) and @acceleration.add(counts, acceleration_spread)
