@@ -15,6 +15,7 @@
 ## Other rules
 - A rest takes 1.92 s, and only its middle 1.28 s is averaged. A gap, or the end of a run, starts it again.
 - The latest rest's bias replaces the one before.
+- A rest is on a side if the two axes across it read at most 0.375 g together, before they're corrected.
 - If several sides are missing, a fit names the first in `Side`'s order.
 - Until a fit is accepted, a new rest on a side replaces the old one. After that, rests only update the bias, until `forget_sides`.
 - A fit that needs an offset over 0.2 g, or a scale more than 10% off, is refused as implausible, and the old calibration stays.

@@ -42,8 +42,40 @@ const rounds = 64
 // How far from 1 g a corrected position may be.
 const tolerance = 100
 
+// The claims' own words for a side and for a good fit. Their numbers are written out on purpose, so
+// that a slip in a constant above doesn't change them too.
+pub spec fn lies_on(position: Position, side: Side) -> Bool {
+  (x, y, z) = (position[0], position[1], position[2])
+  (up, across_squared) = match side {
+    :x_up => (x, y * y + z * z)
+    :x_down => (-x, y * y + z * z)
+    :y_up => (y, x * x + z * z)
+    :y_down => (-y, x * x + z * z)
+    :z_up => (z, x * x + y * y)
+    :z_down => (-z, x * x + y * y)
+  }
+
+  up > 375_000 and across_squared <= 375_000 * 375_000
+}
+
+// Whether a position, once it's corrected, is within 0.0001 g of 1 g, in whole micro-g.
+pub spec fn is_one_g(position: Position, offset: [Offset; 3], scale: [Scale; 3]) -> Bool {
+  x = divide_rounded((position[0] - offset[0]) * 1_000_000, scale[0])
+  y = divide_rounded((position[1] - offset[1]) * 1_000_000, scale[1])
+  z = divide_rounded((position[2] - offset[2]) * 1_000_000, scale[2])
+  999_900 * 999_900 <= x * x + y * y + z * z < 1_000_101 * 1_000_101
+}
+
+pub spec fn are_all_one_g(positions: Positions, offset: [Offset; 3], scale: [Scale; 3]) -> Bool {
+  every at in 0..6 {
+    positions[at] is some(position) and is_one_g(position, offset, scale)
+  }
+}
+
 // Returns none if the robot leans too far to be on any side.
 pub fn side_of(position: Position) -> Side? {
+  claim every side: Side { (result == side) == lies_on(position, side) }
+
   [x, y, z] = position
   if faces(x, y, z) {
     return if x > 0 { :x_up } else { :x_down }
@@ -64,9 +96,13 @@ fn faces(along: MicroG, across: MicroG, other: MicroG) -> Bool {
   along.abs() > max_lean and across * across + other * other <= max_lean * max_lean
 }
 
+pub spec fn is_first_missing(positions: Positions, side: Side) -> Bool {
+  positions[Int(side)] is none and every at in 0..Int(side) { positions[at] is not none }
+}
+
 pub fn first_missing(positions: Positions) -> Side? {
   claim match result {
-    some(side) => positions[Int(side)] is none
+    some(side) => is_first_missing(positions, side)
     none => every side: Side { positions[Int(side)] is not none }
   }
 
@@ -84,7 +120,8 @@ pub fn first_missing(positions: Positions) -> Side? {
 // lean from the other two axes.
 pub fn fit(positions: Positions) -> Fit fails FitError {
   claim (fails :missing(_)) == any side: Side { positions[Int(side)] is none }
-  claim if fails :missing(side) { positions[Int(side)] is none }
+  claim if fails :missing(side) { is_first_missing(positions, side) }
+  claim if succeeds { are_all_one_g(positions, result.offset, result.scale) }
 
   if first_missing(positions) is some(side) { fail :missing(side) }
   var all: [Position; 6] = [[0; 3]; 6]
@@ -131,6 +168,8 @@ fn Fit.corrected(self, axis: Int, position: Position) -> Corrected {
 }
 
 fn Fit.reads_one_g(self, position: Position) -> Bool {
+  claim result == is_one_g(position, @offset, @scale)
+
   (x, y, z) = (@corrected(0, position), @corrected(1, position), @corrected(2, position))
   ((x * x + y * y + z * z).isqrt() - one_g).abs() <= tolerance
 }

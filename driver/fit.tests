@@ -87,3 +87,51 @@ test "a broken axis is refused" {
   positions[1] = [down, 0, 0]
   expect fit(positions) fails :implausible
 }
+
+// Six square positions of a chip that's perfect but for one axis.
+fn with_one_axis(axis: Int, offset: Int, scale: Int) -> Positions {
+  var positions: Positions = [none; 6]
+  for side in Side.all {
+    var position = perfect.reading(side, Lean {})
+    position[axis] = position[axis] / 1_000_000 * scale + offset
+    positions[Int(side)] = position
+  }
+
+  positions
+}
+
+// Past a limit, the fit is held at that limit. So only its final check can refuse these.
+test "an offset is accepted up to 0.2 g, and refused just past it" {
+  (axis, sign) = (each(0..3), each(1, -1))
+  expect fit(with_one_axis(axis, sign * 200_000, 1_000_000)).offset[axis] == sign * 200_000
+  expect fit(with_one_axis(axis, sign * 200_120, 1_000_000)) fails :implausible
+}
+
+test "a scale is accepted up to 10% off, and refused just past it" {
+  (axis, sign) = (each(0..3), each(1, -1))
+  limit = 1_000_000 + sign * 100_000
+  expect fit(with_one_axis(axis, 0, limit)).scale[axis] == limit
+  expect fit(with_one_axis(axis, 0, limit + sign * 120)) fails :implausible
+}
+
+test "a position that leaves no gravity for its own axis is refused" {
+  var positions = perfect.positions()
+  positions[each(0, 1)] = [0, 0, 1_000_000]
+  expect fit(positions) fails :implausible
+}
+
+test "of several missing sides, the first is named" {
+  var positions = perfect.positions()
+  (one, other) = (each(0..6), each(0..6))
+  (positions[one], positions[other]) = (none, none)
+  expect fit(positions) fails :missing(named) and named == Side.all[min(one, other)]
+}
+
+test side_of {
+  [900_000, 225_000, -300_000] => :x_up
+  [900_000, 225_000, -300_001] => none
+  [375_000, -900_000, 0]       => :y_down
+  [375_001, -900_000, 0]       => none
+  [0, -375_000, -900_000]      => :z_down
+  [0, -375_001, -900_000]      => none
+}
