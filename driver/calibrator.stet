@@ -2,7 +2,7 @@
 
 import ./calibration { Calibration }
 import ./chip { Rates }
-import ./fit { FitError, Positions, Side, first_missing, fit, side_of }
+import ./fit { Fit, FitError, Positions, Side, are_all_one_g, first_missing, fit, lies_on, side_of }
 import ./guidance { Guidance }
 import ./reader { Entry }
 import ./stillness { Detector, Rest }
@@ -15,9 +15,21 @@ pub type Calibrator {
   pub readonly is_fitted: Bool = false,  // Whether the calibration comes from these positions.
   pub readonly is_in_run: Bool = false,
 }
+  claim every side: Side {
+    if @positions[Int(side)] is some(position) { lies_on(position, side) }
+  }
+
+  // A fit is applied as soon as there is one, and it makes all six positions read 1 g.
+  claim @is_fitted == (fit(@positions) succeeds)
+  claim if @is_fitted {
+    fit(@positions) == Fit { offset: @calibration.offset, scale: @calibration.scale }
+      and are_all_one_g(@positions, @calibration.offset, @calibration.scale)
+  }
+
   // Only `add` can teach it anything.
   claim every pub method except [add] {
     @calibration == old @calibration
+      and @bias_time == old @bias_time
       and (@positions == old @positions or @positions.all(position => position is none))
   }
 
@@ -35,7 +47,12 @@ pub fn Calibrator.add(edit self, entry: Entry) {
   // Nothing is learned but from a Rest, and nothing during a run.
   claim @is_in_run == old @is_in_run and if @is_in_run { @knows_same_as(old self) }
   claim @knows_same_as(old self)
-    or any Detector.add returned some(rest) { @has_learned(old self, rest) }
+    or any Detector.add returned some(rest) { @has_learned(old self, rest, entry.time()) }
+
+  // Outside a run, no Rest goes to waste.
+  claim every Detector.add returned found {
+    if found is some(rest) and not @is_in_run { @has_learned(old self, rest, entry.time()) }
+  }
 
   match entry {
     :gap(_) => @detector.interrupt()  // The robot may have moved unseen.
@@ -47,23 +64,29 @@ pub fn Calibrator.add(edit self, entry: Entry) {
 }
 
 spec fn Calibrator.knows_same_as(self, earlier: Calibrator) -> Bool {
-  @calibration == earlier.calibration and @positions == earlier.positions
+  @calibration == earlier.calibration
+    and @bias_time == earlier.bias_time
+    and @positions == earlier.positions
 }
 
-spec fn Calibrator.has_learned(self, earlier: Calibrator, rest: Rest) -> Bool {
+// A rest always replaces the bias. Until there's a fit, it also replaces the side that it's on.
+spec fn Calibrator.has_learned(self, earlier: Calibrator, rest: Rest, time: Int) -> Bool {
   is_refitted = @calibration.offset != earlier.calibration.offset
     or @calibration.scale != earlier.calibration.scale
   @calibration.bias == rest.rotation
-    and (every at in 0..6 {
-      @positions[at] == earlier.positions[at] or @positions[at] == rest.acceleration
+    and @bias_time == time
+    and (every side: Side {
+      if lies_on(rest.acceleration, side) and not earlier.is_fitted {
+        @positions[Int(side)] == rest.acceleration
+      } else {
+        @positions[Int(side)] == earlier.positions[Int(side)]
+      }
     })
-    and if is_refitted {
-      every side: Side { @positions[Int(side)] is not none }
-    }
+    and if is_refitted { @is_fitted and not earlier.is_fitted }
 }
 
 fn Calibrator.learn(edit self, rest: Rest, time: Int) {
-  claim @has_learned(old self, rest) and @is_in_run == old @is_in_run
+  claim @has_learned(old self, rest, time) and @is_in_run == old @is_in_run
 
   @calibration.bias = rest.rotation
   @bias_time = time
@@ -73,7 +96,8 @@ fn Calibrator.learn(edit self, rest: Rest, time: Int) {
   @positions[Int(side)] = rest.acceleration
 
   // If the fit is refused, the old calibration stays. The caller can ask `fitted` for the reason.
-  @calibration = @fitted() catch FitError(_) { return }
+  found = fit(@positions) catch FitError(_) { return }
+  (@calibration.offset, @calibration.scale) = (found.offset, found.scale)
   @is_fitted = true
 }
 
@@ -86,6 +110,8 @@ pub fn Calibrator.fitted(self) -> Calibration fails FitError {
 pub fn Calibrator.begin_run(edit self) { @is_in_run = true }
 
 pub fn Calibrator.end_run(edit self) {
+  claim not @is_in_run and if old @is_in_run { @detector.is_empty() }
+
   // A robot that's driving may turn slowly and steadily, which would pass for bias.
   if @is_in_run { @detector.interrupt() }
   @is_in_run = false

@@ -165,3 +165,39 @@ test "a robot that's propped on an edge is told so, and still gives a bias" {
   expect not Side.all.any(side => robot.sensor.has_rested_on(side))
   expect has_bias(robot.sensor.calibration(), typical_flaws.bias)
 }
+
+test "each rest moves the bias's time to its last sample, except during a run" {
+  var robot = Robot(typical_flaws)
+  for rests in 1..=3 {
+    events = robot.run(2000)
+    measured = robot.sensor.bias_time() else panic("there was time for a rest")
+    expect events.any(event => event.time() == measured)
+    expect (measured - rests * 3072 * 637).abs() <= 1000  // A rest is 3,072 of this chip's ticks.
+  }
+
+  before = robot.sensor.bias_time()
+  robot.sensor.begin_run()
+  _ = robot.run(4000)
+  expect robot.sensor.bias_time() == before
+}
+
+test "the bias is still measured after a fit" {
+  var robot = Robot()
+  for side in Side.all { robot.rest_on(side) }
+  began = robot.sensor.latest_time()
+  robot.board.flaws.bias = [500, 0, -250]
+  robot.rest_on(:z_up)
+  expect robot.sensor.calibration() == Calibration { bias: [500, 0, -250] }
+  expect robot.sensor.fit() == robot.sensor.calibration()
+  expect robot.sensor.bias_time() is some(measured) and measured > began
+}
+
+test "ending a run that never began doesn't hold up a rest" {
+  var robot = Robot()
+  for _ in 0..100 {
+    robot.sensor.end_run()
+    _ = robot.run(20)
+  }
+
+  expect robot.sensor.bias_time() is not none
+}
