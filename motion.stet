@@ -8,7 +8,7 @@ import ./driver/calibrator { Calibrator }
 import ./driver/chip
 import ./driver/fit
 import ./driver/guidance
-import ./driver/reader { Reader, Reading }
+import ./driver/reader { Entry, Reader, Reading }
 
 pub type Bias = calibration.Bias
 pub type Calibration = calibration.Calibration
@@ -65,6 +65,12 @@ pub fn Sensor.next<B: Board>(edit self, edit board: B) -> Event? fails ReadError
     @latest_time() == (old self).latest_time()
   }
 
+  // The event is the reader's next entry, corrected. None is dropped, and none is made up.
+  claim Reader.next.calls.size == 1 and succeeds == (Reader.next returned _)
+  claim if succeeds {
+    every Reader.next<B> returned entry { is_event_of(result, entry, @calibration()) }
+  }
+
   // The calibrator sees every entry, and a run's calibration is frozen.
   claim after Reader.next returned some(entry) { Calibrator.add(entry: entry) called }
   claim @is_in_run() == (old self).is_in_run()
@@ -116,7 +122,34 @@ pub fn Sensor.bias_time(self) -> Int? { @calibrator.bias_time }
 // Whether the last 0.32 s or more of samples show no movement.
 pub fn Sensor.is_still(self) -> Bool { @calibrator.is_still() }
 
+spec fn is_event_of(event: Event?, entry: Entry?, by: Calibration) -> Bool {
+  match entry {
+    none => event is none
+    some(:gap(gap)) => event is some(:gap(same)) and same == gap
+    some(:reading(reading)) => event is some(found) and is_corrected(found, reading, by)
+  }
+}
+
+spec fn is_corrected(event: Event, reading: Reading, by: Calibration) -> Bool {
+  counts = reading.counts
+  is_clipped = any axis in 0..3 { counts[axis] == -32_768 or counts[axis] == 32_767 }
+  event.time() == reading.time and match reading.kind {
+    :acceleration => event is :acceleration(sample)
+      and by.is_true_acceleration(sample.x, 0, counts[0])
+      and by.is_true_acceleration(sample.y, 1, counts[1])
+      and by.is_true_acceleration(sample.z, 2, counts[2])
+      and sample.is_clipped == is_clipped
+    :rotation => event is :rotation(sample)
+      and by.is_true_rotation(sample.x, 0, counts[0])
+      and by.is_true_rotation(sample.y, 1, counts[1])
+      and by.is_true_rotation(sample.z, 2, counts[2])
+      and sample.is_clipped == is_clipped
+  }
+}
+
 fn corrected(reading: Reading, by: Calibration) -> Event {
+  claim is_corrected(result, reading, by)
+
   time = reading.time
   [x, y, z] = reading.counts
   is_clipped = chip.is_clipped(reading.counts)

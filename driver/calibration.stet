@@ -27,6 +27,7 @@ pub Calibration is Json
 // Returns the true acceleration, in micro-g.
 pub fn Calibration.acceleration(self, axis: Int, count: i16) -> i32 {
   require 0 <= axis < 3
+  claim @is_true_acceleration(result, axis, count)
 
   above_zero = Int(count) * one_g - @offset[axis] * counts_per_g
   i32(divide_rounded(above_zero * one_g, @scale[axis] * counts_per_g))
@@ -35,8 +36,19 @@ pub fn Calibration.acceleration(self, axis: Int, count: i16) -> i32 {
 // Returns the true rotation, in millidegrees a second.
 pub fn Calibration.rotation(self, axis: Int, count: i16) -> i32 {
   require 0 <= axis < 3
+  claim @is_true_rotation(result, axis, count)
 
   i32(divide_rounded(Int(count) * 1000, counts_per_degree) - @bias[axis])
+}
+
+// Whether `value` is (count / 4,096 g - offset) / scale, to the nearest micro-g.
+pub spec fn Calibration.is_true_acceleration(self, value: Int, axis: Int, count: Int) -> Bool {
+  is_rounded(value, (count * 1_000_000 - @offset[axis] * 4096) * 1_000_000, @scale[axis] * 4096)
+}
+
+// Whether `value` is count / 32°/s - bias, to the nearest millidegree a second.
+pub spec fn Calibration.is_true_rotation(self, value: Int, axis: Int, count: Int) -> Bool {
+  is_rounded(value, count * 1000 - @bias[axis] * 32, 32)
 }
 
 // Whether `quotient` is as near to amount / by as a whole number can be.

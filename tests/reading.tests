@@ -32,6 +32,23 @@ test "a collision beyond the chip's range is marked" {
   expect events[1] is :rotation(Sample { is_clipped: false, .. })
 }
 
+test "a spin beyond the chip's range is marked" {
+  var robot = Robot()
+  robot.board.rotation[each(0..3)] = each(1_100_000, -1_100_000)
+  events = robot.run(20)
+  expect events[0] is :acceleration(Sample { is_clipped: false, .. })
+  expect events[1] is :rotation(Sample { is_clipped: true, .. })
+}
+
+test "a sample that's one count inside the chip's range isn't marked" {
+  var robot = Robot()
+  robot.board.acceleration = [7_999_512, -7_999_756, 0]
+  robot.board.rotation = [1_023_938, -1_023_969, 0]
+  events = robot.run(20)
+  expect events[0] is :acceleration(Sample { x: 7_999_512, y: -7_999_756, is_clipped: false, .. })
+  expect events[1] is :rotation(Sample { x: 1_023_938, y: -1_023_969, is_clipped: false, .. })
+}
+
 test "ten turns add up to 3,600 degrees, though the chip's clock is 3% off" {
   var robot = Robot(Flaws { tick_nanos: each(606_250, 643_750) })
   robot.board.micros_per_byte = 0  // So that run takes exactly as long as it's told to.
