@@ -46,10 +46,24 @@ pub fn Event.time(self) -> Int {
 }
 
 pub type Sensor { reader: Reader, calibrator: Calibrator }
+  // Only `next` can change the calibration, and only `end_run` can end a run.
+  claim every pub method except [next] {
+    @calibration() == (old self).calibration() and @bias_time() == (old self).bias_time()
+  }
+  claim every pub method except [end_run] {
+    if (old self).is_in_run() { @is_in_run() }
+  }
 
 // Checks that the chip is there, and starts it sampling. Pass the same board to `next`.
 pub fn Sensor.start<B: Board>(edit board: B, settings: Settings = Settings {}) -> Sensor
     fails ReadError {
+  claim if succeeds {
+    result.calibration() == settings.calibration
+      and result.bias_time() is none
+      and not result.is_in_run()
+      and every side: Side { not result.has_rested_on(side) }
+  }
+
   Sensor {
     reader: Reader.start(edit board, settings.rates),
     calibrator: Calibrator(settings.rates, settings.calibration),
@@ -95,24 +109,47 @@ pub fn Sensor.calibration(self) -> Calibration { @calibrator.calibration }
 pub fn Sensor.fit(self) -> Calibration fails FitError {
   claim (fails :missing(_)) == any side: Side { not @has_rested_on(side) }
   claim if fails :missing(side) { not @has_rested_on(side) }
+  claim if succeeds { result == @calibration() }
 
   @calibrator.fitted()
 }
 
 // The next step of the six-sided calibration. It prints as a sentence.
-pub fn Sensor.guidance(self) -> Guidance { @calibrator.guidance() }
+pub fn Sensor.guidance(self) -> Guidance {
+  claim (result is :done) == (@fit() succeeds)
+  claim (result is :in_run) == (@is_in_run() and not (@fit() succeeds))
+  claim (result is :poor_fit) == (not @is_in_run() and (@fit() fails :implausible))
+
+  // Nobody is sent to a side that's been done, or told to hold a robot that's seen to move.
+  claim if result is :turn_to(side) | :hold_still(side) { not @has_rested_on(side) }
+  claim if result is :hold_still(_) | :straighten { @is_still() }
+
+  @calibrator.guidance()
+}
 
 pub fn Sensor.has_rested_on(self, side: Side) -> Bool {
   @calibrator.positions[Int(side)] is not none
 }
 
 // Starts collecting the six sides again. The calibration stays until they give a new one.
-pub fn Sensor.forget_sides(edit self) { @calibrator.forget_sides() }
+pub fn Sensor.forget_sides(edit self) {
+  claim every side: Side { not @has_rested_on(side) }
+
+  @calibrator.forget_sides()
+}
 
 // Freezes the calibration until `end_run`, so that readings don't shift in the middle of a match.
-pub fn Sensor.begin_run(edit self) { @calibrator.begin_run() }
+pub fn Sensor.begin_run(edit self) {
+  claim @is_in_run()
 
-pub fn Sensor.end_run(edit self) { @calibrator.end_run() }
+  @calibrator.begin_run()
+}
+
+pub fn Sensor.end_run(edit self) {
+  claim not @is_in_run()
+
+  @calibrator.end_run()
+}
 
 pub fn Sensor.is_in_run(self) -> Bool { @calibrator.is_in_run }
 

@@ -50,9 +50,15 @@ pub type Call = next | begin_run | end_run | forget_sides
 pub fn events_of(edit sensor: Sensor, edit board: AnyBoard, calls: [Call]) -> List<Event> {
   claim every at in 1..result.size { result[at - 1].time() < result[at].time() }
 
+  // Whatever else is called, the calibration stays as it is until a run is ended.
+  spec is_one_run = (old sensor).is_in_run() and not calls.has(:end_run)
+
+  claim if is_one_run { sensor.calibration() == (old sensor).calibration() }
+
   var events = List<Event>()
   for call in calls {
     invariant if events.last() is some(latest) { latest.time() <= sensor.latest_time() }
+    invariant if is_one_run { sensor.is_in_run() }
 
     match call {
       :next => {

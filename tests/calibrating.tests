@@ -157,6 +157,15 @@ test "following the guidance finishes the calibration" {
   expect robot.sensor.guidance() == :done
 }
 
+test "the guidance takes any side that's missing, and moves on from one that's done" {
+  var robot = Robot(typical_flaws)
+  robot.turn_to(:y_down)
+  _ = robot.run(400)
+  expect robot.sensor.guidance() == :hold_still(:y_down)
+  _ = robot.run(1700)
+  expect robot.sensor.is_still() and robot.sensor.guidance() == :turn_to(:x_up)
+}
+
 test "a robot that's propped on an edge is told so, and still gives a bias" {
   var robot = Robot(typical_flaws)
   robot.board.acceleration = [707_000, 0, 707_000]
