@@ -5,7 +5,7 @@
 
 import ./board { Board, Micros }
 import ./driver/timebase
-import ./motion { Event, Sensor, Settings }
+import ./motion { Event, Sensor, Settings, Side }
 
 pub data Answer { bytes: [u8; 252], is_acknowledged: Bool, time: Micros }
 
@@ -31,6 +31,9 @@ AnyBoard is Board {
 }
 
 pub fn start(edit board: AnyBoard, settings: Settings) -> Sensor {
+  claim terminates
+  claim never panics
+
   Sensor.start(edit board, settings)
 }
 
@@ -45,6 +48,25 @@ pub fn next(edit sensor: Sensor, edit board: AnyBoard) -> Event? {
 }
 
 pub type Call = next | begin_run | end_run | forget_sides
+
+// A robot makes these from its control loop too, with the sensor in any state.
+pub fn other_calls(edit sensor: Sensor, side: Side, call: Call) {
+  claim never allocates
+  claim never frees
+  claim terminates
+  claim never panics
+
+  _ = sensor.guidance()
+  _ = sensor.fit() catch _ { sensor.calibration() }
+  _ = (sensor.has_rested_on(side), sensor.bias_time(), sensor.latest_time())
+  _ = (sensor.is_still(), sensor.is_in_run())
+  match call {
+    :next => {}  // It's proved above.
+    :begin_run => sensor.begin_run()
+    :end_run => sensor.end_run()
+    :forget_sides => sensor.forget_sides()
+  }
+}
 
 // Timestamps always increase, whatever is called and whatever fails in between.
 pub fn events_of(edit sensor: Sensor, edit board: AnyBoard, calls: [Call]) -> List<Event> {
