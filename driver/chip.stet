@@ -103,9 +103,46 @@ pub fn burst_size(records: Int) -> Int {
   12 + 8 * records
 }
 
+// The layout of a burst in the datasheet's words, byte by byte, for the proofs.
+spec fn u16_at(bytes: [u8], at: Int) -> Int { bytes[at] + 256 * bytes[at + 1] }
+
+spec fn i16_at(bytes: [u8], at: Int) -> Int {
+  if bytes[at + 1] < 128 { u16_at(bytes, at) } else { u16_at(bytes, at) - 65_536 }
+}
+
+pub spec fn tick_of(burst: [u8]) -> Int {
+  u16_at(burst, 0) + 65_536 * (u16_at(burst, 2) + 65_536 * burst[4])
+}
+
+pub spec fn level_of(burst: [u8]) -> Int { u16_at(burst, 6) % 1024 }
+pub spec fn tells_of_overflow(burst: [u8]) -> Bool { burst[7] >= 128 }
+
+pub spec fn is_intact(burst: [u8]) -> Bool {
+  end = burst.size - 4
+  12 <= burst.size <= 252
+    and crc.crc32(0, burst[..end]) == u16_at(burst, end) + 65_536 * u16_at(burst, end + 2)
+    and level_of(burst) <= 512
+}
+
+// Whether a slot holds this record, in a burst that began at tick `now`.
+pub spec fn holds(burst: [u8], slot: Int, now: Int, record: Record) -> Bool {
+  at = 8 + 8 * slot
+  tag = if record.kind is :acceleration { 1 } else { 2 }
+  u16_at(burst, at) == tag * 16_384 + record.tick % 16_384
+    and now - 16_384 < record.tick <= now
+    and every axis in 0..3 { record.counts[axis] == i16_at(burst, at + 2 + 2 * axis) }
+}
+
 // Returns none if the burst was damaged on its way.
 pub fn parse_header(burst: [u8]) -> Header? {
-  require burst.size >= 12
+  require 12 <= burst.size <= max_burst_bytes
+  claim (result is not none) == is_intact(burst)
+  claim if result is some(header) {
+    header.tick == tick_of(burst)
+      and header.control == burst[5]
+      and header.level == level_of(burst)
+      and header.has_overflowed == tells_of_overflow(burst)
+  }
 
   end = burst.size - 4
   if crc.crc32(0, burst[..end]) != burst.load_le32(end) { return none }
@@ -119,6 +156,7 @@ pub fn parse_header(burst: [u8]) -> Header? {
 // Reads a record of a burst that began at tick `now`. Returns none if it isn't a sample.
 pub fn parse_record(burst: [u8; max_burst_bytes], slot: Int, now: Tick) -> Record? {
   require 0 <= slot < max_burst_records
+  claim every record: Record { (result == record) == holds(burst, slot, now, record) }
 
   at = 8 + 8 * slot
   word = Int(burst.load_le16(at))
