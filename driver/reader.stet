@@ -49,10 +49,23 @@ pub type Reader {
   reported: Tick = 0,    // Every sample up to this tick has been returned, or covered by a gap.
   unread: Size? = none,  // The records that this pass has yet to fetch. It's none between passes.
   burst: [u8; max_burst_bytes] = [0; max_burst_bytes],
-  slot: Slot = 0,  // The burst's next record.
+  records: ProofOnly<Slot> = proof_only(0),  // How many the burst had room for.
+  slot: Slot = 0,                            // The burst's next record.
   end: Slot = 0,
   has_overflowed: Bool = false,  // Whether the queue overflowed just before this burst.
   needs_restart: Bool = false,
+}
+  claim if @slot < @end { @has_good_burst() }
+
+// Whether the burst passed its checksum, came from a chip that's running at our rates, and says
+// what the other fields do.
+spec fn Reader.has_good_burst(self) -> Bool {
+  burst = @burst[..12 + 8 * @records]
+  chip.is_intact(burst)
+    and burst[5] == @rates.control()
+    and @timebase.tick == chip.tick_of(burst)
+    and @end == min(@records, chip.level_of(burst))
+    and @has_overflowed == chip.tells_of_overflow(burst)
 }
 
 // Checks that the chip is the right one, and starts it sampling.
@@ -93,6 +106,8 @@ spec fn Reader.accounts_for(self, entry: Entry, earlier: Int) -> Bool {
       :overflow(lost) | :bus_error(lost) => lost.accelerations + lost.rotations > 0
         and lost.accelerations == chip.samples_between(@rates, :acceleration, earlier, @reported)
         and lost.rotations == chip.samples_between(@rates, :rotation, earlier, @reported)
+        and @has_good_burst()
+        and (gap.cause is :overflow(_)) == (@slot == 0 and chip.tells_of_overflow(@burst))
       :restart => @reported == 0
     }
   }
@@ -100,11 +115,8 @@ spec fn Reader.accounts_for(self, entry: Entry, earlier: Int) -> Bool {
 
 // Whether a reading is the record that was last taken from the burst.
 spec fn Reader.was_received(self, reading: Reading) -> Bool {
-  0 < @slot <= @end
-    and chip.parse_record(@burst, @slot - 1, @timebase.tick) is some(record)
-    and record.tick == @reported
-    and record.kind == reading.kind
-    and record.counts == reading.counts
+  record = chip.Record { kind: reading.kind, tick: @reported, counts: reading.counts }
+  0 < @slot <= @end and @has_good_burst() and chip.holds(@burst, @slot - 1, @timebase.tick, record)
 }
 
 // Returns the next entry, or none at the end of a pass. A pass fetches as many records as were
@@ -122,6 +134,8 @@ pub fn Reader.next<B: Board>(edit self, edit board: B) -> Entry? fails ReadError
   } else {
     @reported == old @reported
   }
+
+  claim if succeeds and result is some(:gap(gap)) { gap.since == (old self).latest_time() }
 
   while @slot >= @end {
     invariant @reported == old @reported
@@ -147,6 +161,8 @@ pub fn Reader.next<B: Board>(edit self, edit board: B) -> Entry? fails ReadError
 
 // Reads a burst, and returns how many records were queued.
 fn Reader.fetch<B: Board>(edit self, edit board: B, records: Slot) -> Size fails ReadError {
+  require @slot >= @end
+
   size = chip.burst_size(records)
   before = clock_since(edit board, @clock)
   if not board.read(chip.queue_register, edit @burst[..size]) { fail :no_answer }
@@ -159,6 +175,7 @@ fn Reader.fetch<B: Board>(edit self, edit board: B, records: Slot) -> Size fails
   }
 
   @timebase.observe(header.tick, before, @clock)
+  @records = proof_only(records)
   @slot = 0
   @end = min(records, header.level)
   @has_overflowed = header.has_overflowed
@@ -166,6 +183,8 @@ fn Reader.fetch<B: Board>(edit self, edit board: B, records: Slot) -> Size fails
 }
 
 fn Reader.restart<B: Board>(edit self, edit board: B) -> Gap fails ReadError {
+  require @slot >= @end
+
   // A write that fails may still have reached the chip, so needs_restart stays set until one
   // succeeds.
   before = clock_since(edit board, @clock)
@@ -192,7 +211,9 @@ fn Reader.next_in_burst(edit self) -> Entry fails ReadError {
   if lost.accelerations > 0 or lost.rotations > 0 {
     since = @timebase.latest
     @reported = record.tick - 1
-    cause: Cause = if @has_overflowed { :overflow(lost) } else { :bus_error(lost) }
+
+    // An overflow pushes out the oldest records, so it can't explain a gap inside a burst.
+    cause: Cause = if @has_overflowed and @slot == 0 { :overflow(lost) } else { :bus_error(lost) }
     return :gap(Gap { since, time: @timebase.stamp(@reported), cause })
   }
 

@@ -63,6 +63,18 @@ test "a failed or damaged burst is a failure, and then a gap" {
   panic("the read should have failed")
 }
 
+test "a bus error that comes after an overflow isn't called one" {
+  var (reader, board) = started()
+  board.advance(1369 * 625)
+  expect causes(drain(edit reader, edit board)) is [:overflow(_)]
+  board.advance(80 * 4 * 625)
+  for _ in 0..30 { _ = reader.next(edit board) }
+  board.next_fault = :unacknowledged
+  expect reader.next(edit board) fails :no_answer
+  expect causes(drain(edit reader, edit board))
+    == [:bus_error(Lost { accelerations: 10, rotations: 20 })]
+}
+
 test "a chip that loses power is started again, after a gap" {
   var (reader, board) = started()
   board.advance(2500)
@@ -95,13 +107,19 @@ test "a pass ends even if the bus is slower than the chip" {
 }
 
 // A board that sends the same burst each time, with a valid checksum.
-type Canned { identity: u8 = 0x6d, records: List<u8> = [], time: Micros = 1000 }
+type Canned {
+  identity: u8 = 0x6d,
+  records: List<u8> = [],
+  has_overflowed: Bool = false,
+  time: Micros = 1000,
+}
 
 Canned is Board {
   fn read(edit self, register: u8, edit bytes: [u8]) -> Bool {
     bytes.fill(@identity)
     if register == 0 { return true }
-    body = concat([[100, 0, 0, 0, 0, 0x92, u8(@records.size / 8), 0], @records])
+    flag: u8 = if @has_overflowed { 0x80 } else { 0 }
+    body = concat([[100, 0, 0, 0, 0, 0x92, u8(@records.size / 8), flag], @records])
     end = bytes.size - 4
     bytes[..end].copy_from(body[..end])
     bytes.store_le32(end, crc.crc32(0, bytes[..end]))
@@ -127,6 +145,18 @@ test "a record that's repeated, off the schedule or untagged is refused, and the
   expect reader.next(edit board) is some(:reading(Reading { kind: :acceleration, .. }))
   expect reader.next(edit board) fails :damaged
   expect reader.next(edit board) is some(:reading(Reading { kind: :rotation, .. }))
+}
+
+test "an overflow only explains the gap before a burst, and not a bad record in it" {
+  values = [u8(0); 6]
+  records = concat([[4, 0x80], values, [8, 0xc0], values, [9, 0x40], values])
+  var board = Canned { records, has_overflowed: true }
+  var reader = Reader.start(edit board, Rates {})
+  expect reader.next(edit board) is some(:gap(Gap { cause: :overflow(_), .. }))
+  expect reader.next(edit board) is some(:reading(_))
+  expect reader.next(edit board) fails :damaged
+  expect causes(drain(edit reader, edit board))
+    == [:bus_error(Lost { accelerations: 0, rotations: 1 })]
 }
 
 test "a chip that ignores its settings gives one gap in each pass" {

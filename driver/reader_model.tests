@@ -16,9 +16,10 @@ const periods = [2, 4, 8, 16, 32]
 type Model {
   rates: Rates,
   started_at: Int,
-  tick: Int = 0,  // The last sample that's accounted for.
-  time: Int,      // The last timestamp, or when the chip was told to start.
-  has_had_fault: Bool = false,
+  tick: Int = 0,                 // The last sample that's accounted for.
+  time: Int,                     // The last timestamp, or when the chip was told to start.
+  has_had_fault: Bool = false,   // Since the last entry.
+  has_lost_power: Bool = false,  // Since the last restart.
 }
 
 fn Model.next_due(edit self) -> Kind {
@@ -36,6 +37,13 @@ fn Model.skip(edit self, lost: Lost) {
   }
 
   expect skipped == lost and lost.accelerations + lost.rotations > 0
+}
+
+// Whether the chip has taken more samples since the last one accounted for than its queue holds.
+fn Model.could_have_overflowed(self, board: Simulator) -> Bool {
+  var ahead = copy self
+  for _ in 0..513 { _ = ahead.next_due() }
+  ahead.tick <= board.tick
 }
 
 fn Model.check(edit self, entry: Entry, board: Simulator) {
@@ -58,17 +66,24 @@ fn Model.check(edit self, entry: Entry, board: Simulator) {
       expect gap.since == earlier
       @time = gap.time
       match gap.cause {
-        :overflow(lost) => @skip(lost)
+        :overflow(lost) => {
+          expect @could_have_overflowed(board)
+          @skip(lost)
+        }
         :bus_error(lost) => {
           expect @has_had_fault
           @skip(lost)
         }
-        :restart => (@tick, @started_at) = (0, board.started_at)
+        :restart => {
+          expect @has_lost_power
+          (@tick, @started_at, @has_lost_power) = (0, board.started_at, false)
+        }
       }
     }
   }
 
   expect @time > earlier
+  @has_had_fault = false
 }
 
 // Reads until the pass ends or fails, or until `limit` entries have come.
@@ -104,7 +119,10 @@ test "every sample comes once and on time, or is counted in a gap" (
       :read_some(limit) => model.read(edit reader, edit board, limit)
       :drain => model.read(edit reader, edit board)
       :fault(fault) => board.next_fault = fault
-      :brown_out => board.brown_out()
+      :brown_out => {
+        board.brown_out()
+        model.has_lost_power = true
+      }
     }
   }
 
