@@ -22,5 +22,5 @@
 - A saved calibration doesn't include its sides, so the guidance starts afresh with each `Sensor.start`.
 - A pass of `next` returns only as many samples as were queued when it began, so it ends even on a slow bus.
 - A gap is reported when the first sample after it arrives. If both an overflow and a bus error caused it, it names just one, and counts all that was lost.
-- While the board's clock reads earlier than it has before, `next` fails and reads no more from the chip.
+- While the board's clock reads earlier than it has before, `next` fails and reads no more from the chip. It first returns the rest of a burst that it already has.
 - A sample at the end of the chip's range is passed on, marked `is_clipped`.

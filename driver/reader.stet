@@ -74,20 +74,23 @@ pub fn Reader.start<B: Board>(edit board: B, rates: Rates) -> Reader fails ReadE
   if not board.read(chip.identity_register, edit identity) { fail :no_answer }
   if identity[0] != chip.identity { fail :wrong_chip(identity[0]) }
 
-  before = board.now()
-  after = start_sampling(edit board, rates, before)
-  Reader { rates, timebase: Timebase(before, after), clock: after }
+  var clock: Micros = 0
+  before = read_clock(edit board, edit clock)
+  start_sampling(edit board, rates)
+  after = read_clock(edit board, edit clock)
+  Reader { rates, timebase: Timebase(before, after), clock }
 }
 
-// Begins tick 0, and returns the time when that's done.
-fn start_sampling<B: Board>(edit board: B, rates: Rates, before: Micros) -> Micros fails ReadError {
+// Begins tick 0.
+fn start_sampling<B: Board>(edit board: B, rates: Rates) fails ReadError {
   if not board.write(chip.control_register, rates.control()) { fail :no_answer }
-  clock_since(edit board, before)
 }
 
-fn clock_since<B: Board>(edit board: B, earlier: Micros) -> Micros fails ReadError {
+// Every reading is kept in `latest`, even if the transfer after it fails.
+fn read_clock<B: Board>(edit board: B, edit latest: Micros) -> Micros fails ReadError {
   now = board.now()
-  if now < earlier { fail :clock_went_back }
+  if now < latest { fail :clock_went_back }
+  latest = now
   now
 }
 
@@ -164,9 +167,9 @@ fn Reader.fetch<B: Board>(edit self, edit board: B, records: Slot) -> Size fails
   require @slot >= @end
 
   size = chip.burst_size(records)
-  before = clock_since(edit board, @clock)
+  before = read_clock(edit board, edit @clock)
   if not board.read(chip.queue_register, edit @burst[..size]) { fail :no_answer }
-  @clock = clock_since(edit board, before)
+  after = read_clock(edit board, edit @clock)
 
   header = chip.parse_header(@burst[..size]) else fail :damaged
   if header.control != @rates.control() or header.tick < @timebase.tick {
@@ -174,7 +177,7 @@ fn Reader.fetch<B: Board>(edit self, edit board: B, records: Slot) -> Size fails
     return 0
   }
 
-  @timebase.observe(header.tick, before, @clock)
+  @timebase.observe(header.tick, before, after)
   @records = proof_only(records)
   @slot = 0
   @end = min(records, header.level)
@@ -187,14 +190,15 @@ fn Reader.restart<B: Board>(edit self, edit board: B) -> Gap fails ReadError {
 
   // A write that fails may still have reached the chip, so needs_restart stays set until one
   // succeeds.
-  before = clock_since(edit board, @clock)
-  @clock = start_sampling(edit board, @rates, before)
+  before = read_clock(edit board, edit @clock)
+  start_sampling(edit board, @rates)
+  after = read_clock(edit board, edit @clock)
   @needs_restart = false
   @unread = 0  // The pass ends here, or a chip that never starts would keep it going forever.
   @reported = 0
 
   since = @timebase.latest
-  @timebase.restart(before, @clock)
+  @timebase.restart(before, after)
   Gap { since, time: @timebase.stamp(0), cause: :restart }
 }
 
