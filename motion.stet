@@ -98,6 +98,9 @@ pub fn Sensor.next<B: Board>(edit self, edit board: B) -> Event? fails ReadError
   }
 }
 
+// For the proof that a read loop ends.
+internal spec fn Sensor.events_left(self) -> Int { @reader.entries_left() }
+
 // The time of the latest event, or of the start if there hasn't been one.
 pub fn Sensor.latest_time(self) -> Int { @reader.latest_time() }
 

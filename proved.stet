@@ -47,6 +47,22 @@ pub fn next(edit sensor: Sensor, edit board: AnyBoard) -> Event? {
   sensor.next(edit board)
 }
 
+// A user's read loop ends, however fast the chip is and whatever the bus answers.
+pub fn read_loop(edit sensor: Sensor, edit board: AnyBoard) -> Int {
+  claim terminates
+  claim if succeeds { result < 1100 }
+
+  var events = 0
+  while sensor.next(edit board) is not none {
+    invariant 0 <= events and events + sensor.events_left() <= 1088
+    decreases sensor.events_left()
+
+    events += 1
+  }
+
+  events
+}
+
 pub type Call = next | begin_run | end_run | forget_sides
 
 // A robot makes these from its control loop too, with the sensor in any state.

@@ -16,6 +16,7 @@ pub const max_burst_records = 30
 pub const max_burst_bytes = 12 + 8 * max_burst_records
 
 pub type Tick = Int where 0 <= it < 1 << 40
+pub type Level = Int where 0 <= it <= queue_capacity  // A number of queued records.
 pub type Counts = [i16; 3]
 pub type Kind = acceleration | rotation
 
@@ -88,12 +89,7 @@ internal fn Rates.is_due(self, kind: Kind, tick: Tick) -> Bool {
   }
 }
 
-pub data Header {
-  tick: Tick = 0,
-  control: u8 = 0,
-  level: Int where 0 <= it <= queue_capacity = 0,
-  has_overflowed: Bool = false,
-}
+pub data Header { tick: Tick = 0, control: u8 = 0, level: Level = 0, has_overflowed: Bool = false }
 
 pub data Record { kind: Kind, tick: Tick, counts: Counts }
 

@@ -4,7 +4,7 @@
 // counted exactly, whether the queue overflowed or a transfer went wrong.
 
 import ../board { Board, Micros }
-import ./chip { Counts, Header, Kind, Rates, Tick, max_burst_bytes, max_burst_records }
+import ./chip { Counts, Header, Kind, Level, Rates, Tick, max_burst_bytes, max_burst_records }
 import ./timebase { Timebase }
 
 pub type ReadError = no_answer | wrong_chip(u8) | damaged | clock_went_back
@@ -45,9 +45,9 @@ type Slot = Int where 0 <= it <= max_burst_records
 pub type Reader {
   rates: Rates,
   timebase: Timebase,
-  clock: Micros,         // The board's latest reading.
-  reported: Tick = 0,    // Every sample up to this tick has been returned, or covered by a gap.
-  unread: Size? = none,  // The records that this pass has yet to fetch. It's none between passes.
+  clock: Micros,          // The board's latest reading.
+  reported: Tick = 0,     // Every sample up to this tick has been returned, or covered by a gap.
+  unread: Level? = none,  // The records that this pass has yet to fetch. It's none between passes.
   burst: [u8; max_burst_bytes] = [0; max_burst_bytes],
   records: ProofOnly<Slot> = proof_only(0),  // How many the burst had room for.
   slot: Slot = 0,                            // The burst's next record.
@@ -122,6 +122,26 @@ spec fn Reader.was_received(self, reading: Reading) -> Bool {
   0 < @slot <= @end and @has_good_burst() and chip.holds(@burst, @slot - 1, @timebase.tick, record)
 }
 
+// The most entries that can come before this pass ends. Each record may have a gap before it, and a
+// restart is one more.
+pub spec fn Reader.entries_left(self) -> Int {
+  claim 0 <= result <= 1088
+
+  records = (@unread else 513) + max(@end - @slot, 0)
+  is_past_gap = @slot < @end
+    and chip.parse_record(@burst, @slot, @timebase.tick) is some(record)
+    and record.tick == @reported + 1
+  2 * records + Int(not is_past_gap) + Int(@needs_restart)
+}
+
+// Whether the burst's next record is one that a working chip could have sent.
+spec fn Reader.has_sound_record(self) -> Bool {
+  @slot < @end
+    and chip.parse_record(@burst, @slot, @timebase.tick) is some(record)
+    and record.tick > @reported
+    and chip.is_sampled(@rates, record.kind, record.tick)
+}
+
 // Returns the next entry, or none at the end of a pass. A pass fetches as many records as were
 // queued when it began, so it ends even if the chip is faster than the caller.
 pub fn Reader.next<B: Board>(edit self, edit board: B) -> Entry? fails ReadError {
@@ -140,9 +160,15 @@ pub fn Reader.next<B: Board>(edit self, edit board: B) -> Entry? fails ReadError
 
   claim if succeeds and result is some(:gap(gap)) { gap.since == (old self).latest_time() }
 
+  // A good record that has been fetched is never refused or held back, and every pass ends.
+  claim if (old self).has_sound_record() { succeeds and result is not none }
+  claim if succeeds and result is not none { @entries_left() < (old self).entries_left() }
+
   while @slot >= @end {
     invariant @reported == old @reported
     invariant @latest_time() == (old self).latest_time()
+    invariant @entries_left() <= (old self).entries_left()
+    invariant if (old self).has_sound_record() { @has_sound_record() }
     decreases @unread else chip.queue_capacity + 1
 
     if @needs_restart { return :gap(@restart(edit board)) }
@@ -163,7 +189,7 @@ pub fn Reader.next<B: Board>(edit self, edit board: B) -> Entry? fails ReadError
 }
 
 // Reads a burst, and returns how many records were queued.
-fn Reader.fetch<B: Board>(edit self, edit board: B, records: Slot) -> Size fails ReadError {
+fn Reader.fetch<B: Board>(edit self, edit board: B, records: Slot) -> Level fails ReadError {
   require @slot >= @end
 
   size = chip.burst_size(records)
@@ -205,6 +231,8 @@ fn Reader.restart<B: Board>(edit self, edit board: B) -> Gap fails ReadError {
 // Returns the burst's next record, or first the gap before it.
 fn Reader.next_in_burst(edit self) -> Entry fails ReadError {
   require @slot < @end
+  claim succeeds == (old self).has_sound_record()
+  claim if succeeds { @entries_left() < (old self).entries_left() }
 
   record = @sound_record() else {
     @slot += 1
