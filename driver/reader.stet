@@ -56,6 +56,7 @@ pub type Reader {
   needs_restart: Bool = false,
 }
   claim if @slot < @end { @has_good_burst() }
+  claim @timebase.has_begun_by(@clock)
 
 // Whether the burst passed its checksum, came from a chip that's running at our rates, and says
 // what the other fields do.
@@ -160,6 +161,9 @@ pub fn Reader.next<B: Board>(edit self, edit board: B) -> Entry? fails ReadError
 
   claim if succeeds and result is some(:gap(gap)) { gap.since == (old self).latest_time() }
 
+  // No timestamp is in the future, unless it has to be to come after the one before.
+  claim @latest_time() <= max(@clock, (old self).latest_time() + 1)
+
   // A good record that has been fetched is never refused or held back, and every pass ends.
   claim if (old self).has_sound_record() { succeeds and result is not none }
   claim if succeeds and result is not none { @entries_left() < (old self).entries_left() }
@@ -220,7 +224,7 @@ fn Reader.restart<B: Board>(edit self, edit board: B) -> Gap fails ReadError {
   start_sampling(edit board, @rates)
   after = read_clock(edit board, edit @clock)
   @needs_restart = false
-  @unread = 0  // The pass ends here, or a chip that never starts would keep it going forever.
+  @unread = 0  // The pass ends here, since what was queued when it began is gone.
   @reported = 0
 
   since = @timebase.latest

@@ -98,6 +98,26 @@ test "a restart that isn't acknowledged is made again" {
   expect causes(drain(edit reader, edit board)) == [:restart]
 }
 
+test "a restart ends the pass that it interrupts" {
+  var (reader, board) = started()
+  board.advance(500_000)
+  for _ in 0..30 { _ = reader.next(edit board) }
+  board.brown_out()
+  expect reader.next(edit board) is some(:gap(Gap { cause: :restart, .. }))
+  board.advance(10_000)
+  expect reader.next(edit board) is none
+  expect drain(edit reader, edit board).size == 6
+}
+
+test "a sample isn't stamped late because its transfer was slow" {
+  var (reader, board) = started()
+  board.advance(100_000)
+  _ = reader.fetch(edit board, 0)
+  board.micros_per_byte = 1000
+  _ = reader.fetch(edit board, 30)
+  expect reader.next(edit board) is some(entry) and entry.time() == 625
+}
+
 test "a pass ends even if the bus is slower than the chip" {
   var (reader, board) = started()
   board.micros_per_byte = 1000

@@ -25,6 +25,9 @@ pub type Timebase {
   pub readonly latest: Int,  // The last timestamp that was given out.
 }
 
+// Whether the estimate has the latest tick beginning by this time.
+pub spec fn Timebase.has_begun_by(self, time: Int) -> Bool { @nanos <= time * 1000 }
+
 // Starts from a tick 0 that began between two readings of the clock.
 pub fn Timebase.new(before: Micros, after: Micros) -> Timebase {
   Timebase { nanos: (before + after) * 500, latest: before }
@@ -38,6 +41,9 @@ pub fn Timebase.restart(edit self, before: Micros, after: Micros) {
 // Takes in that `tick` was current at some moment between two readings of the clock.
 pub fn Timebase.observe(edit self, tick: Tick, before: Micros, after: Micros) {
   require tick >= @tick and before <= after
+
+  // The tick began before the transfer ended, and at most a long tick before it started.
+  claim @tick == tick and before * 1000 - 656_250 <= @nanos <= after * 1000
 
   elapsed = tick - @tick
   predicted = @nanos + elapsed * @tick_nanos

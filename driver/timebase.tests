@@ -39,6 +39,38 @@ test "a transfer that's held up doesn't disturb the timestamps" {
   expect bench.poll(20_000, delay: 300_000) <= 200
 }
 
+test "a clock that's read long after the transfer doesn't disturb the timestamps" {
+  var timebase = Timebase(0, 0)
+  timebase.observe(1600, 1_000_000, 1_300_000)
+  expect timebase.stamp(1600) == 1_000_000
+  expect timebase.tick_nanos == 625_000
+}
+
+test "the tick's length follows a chip that warms up" {
+  var timebase = Timebase(0, 0), nanos = 0
+  warm = each(622_000, 628_000)
+  for tick in 1..=96_000 {
+    nanos += if tick <= 48_000 { 625_000 } else { warm }  // Each is half a minute.
+    if tick % 32 == 0 {
+      now = nanos / 1000 + tick * 7 % 600  // Somewhere in the tick.
+      timebase.observe(tick, now, now)
+    }
+  }
+
+  expect (timebase.tick_nanos - warm).abs() <= 30
+}
+
+test "corrections that are each too small to change the tick's length add up" {
+  var timebase = Timebase(0, 0)
+  timebase.observe(16_000, 10_000_000, 10_000_000)
+  for step in 1..=1000 {
+    now = 10_000_000 + step * 62_499  // A hundred ticks, which are each 10 ns short.
+    timebase.observe(16_000 + step * 100, now, now)
+  }
+
+  expect timebase.tick_nanos == 624_990
+}
+
 test "seeing the same tick again after a long pause changes nothing" {
   var timebase = Timebase(0, 0)
   timebase.observe(151_009, 95_700_000, 95_700_000)
