@@ -85,8 +85,14 @@ pub fn Sensor.next<B: Board>(edit self, edit board: B) -> Event? fails ReadError
     every Reader.next<B> returned entry { is_event_of(result, entry, @calibration()) }
   }
 
-  // The calibrator sees every entry, and a run's calibration is frozen.
+  // The calibrator sees every entry once, and nothing else. A run's calibration is frozen.
+  claim Calibrator.add.calls.size <= 1
+  claim before Calibrator.add(_, added) {
+    any Reader.next<B> returned entry { entry == added }
+  }
+
   claim after Reader.next returned some(entry) { Calibrator.add(entry: entry) called }
+  claim Calibrator.add called or identical(@calibrator, old @calibrator)
   claim @is_in_run() == (old self).is_in_run()
   claim if @is_in_run() { @calibration() == (old self).calibration() }
 
@@ -98,7 +104,8 @@ pub fn Sensor.next<B: Board>(edit self, edit board: B) -> Event? fails ReadError
   }
 }
 
-// For the proof that a read loop ends.
+// These two are for proved.stet.
+internal spec fn Sensor.clock(self) -> Int { @reader.clock }
 internal spec fn Sensor.events_left(self) -> Int { @reader.entries_left() }
 
 // The time of the latest event, or of the start if there hasn't been one.

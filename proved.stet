@@ -44,6 +44,12 @@ pub fn next(edit sensor: Sensor, edit board: AnyBoard) -> Event? {
   claim terminates
   claim never panics except [timebase.out_of_timestamps]
 
+  // The clock that timestamps can't run ahead of is the latest time that the board has given.
+  claim sensor.clock() >= (old sensor).clock()
+  claim every AnyBoard.now returned now { now <= sensor.clock() }
+  claim sensor.clock() == (old sensor).clock()
+    or any AnyBoard.now returned now { now == sensor.clock() }
+
   sensor.next(edit board)
 }
 

@@ -38,7 +38,8 @@ pub fn Calibrator.new(rates: Rates, calibration: Calibration) -> Calibrator {
 }
 
 pub fn Calibrator.add(edit self, entry: Entry) {
-  // The detector sees every reading, and no stretch spans a gap.
+  // The detector sees every reading once, and no stretch spans a gap.
+  claim Detector.add.calls.size <= Int(entry is :reading(_))
   claim match entry {
     :reading(reading) => Detector.add(kind: reading.kind, counts: reading.counts) called
     :gap(_) => @detector.is_empty()

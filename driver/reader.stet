@@ -45,8 +45,8 @@ type Slot = Int where 0 <= it <= max_burst_records
 pub type Reader {
   rates: Rates,
   timebase: Timebase,
-  clock: Micros,          // The board's latest reading.
-  reported: Tick = 0,     // Every sample up to this tick has been returned, or covered by a gap.
+  pub readonly clock: Micros,  // The board's latest reading.
+  reported: Tick = 0,  // Every sample up to this tick has been returned, or covered by a gap.
   unread: Level? = none,  // The records that this pass has yet to fetch. It's none between passes.
   burst: [u8; max_burst_bytes] = [0; max_burst_bytes],
   records: ProofOnly<Slot> = proof_only(0),  // How many the burst had room for.
@@ -163,6 +163,7 @@ pub fn Reader.next<B: Board>(edit self, edit board: B) -> Entry? fails ReadError
 
   // No timestamp is in the future, unless it has to be to come after the one before.
   claim @latest_time() <= max(@clock, (old self).latest_time() + 1)
+  claim @clock >= old @clock
 
   // A good record that has been fetched is never refused or held back, and every pass ends.
   claim if (old self).has_sound_record() { succeeds and result is not none }
@@ -170,6 +171,7 @@ pub fn Reader.next<B: Board>(edit self, edit board: B) -> Entry? fails ReadError
 
   while @slot >= @end {
     invariant @reported == old @reported
+    invariant @clock >= old @clock
     invariant @latest_time() == (old self).latest_time()
     invariant @entries_left() <= (old self).entries_left()
     invariant if (old self).has_sound_record() { @has_sound_record() }
