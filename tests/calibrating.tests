@@ -1,4 +1,4 @@
-import motion { Calibration, Rate, Rates, Settings, Side }
+import motion { Calibration, FitError, Guidance, Rate, Rates, Settings, Side }
 import random
 import motion/simulator { Flaws, typical_flaws }
 import ./helpers { Robot }
@@ -209,4 +209,14 @@ test "ending a run that never began doesn't hold up a rest" {
   }
 
   expect robot.sensor.bias_time() is not none
+}
+
+// Whoever holds the robot goes by these words alone.
+test "the guidance names each side as the chip's axes have it" {
+  words = ["nose up", "nose down", "left side up", "right side up", "upright", "upside down"]
+  for side in Side.all {
+    expect "{Guidance.turn_to(side)}" == "Set the robot {words[Int(side)]}."
+    expect "{Guidance.hold_still(side)}" == "Measuring it {words[Int(side)]}. Don't touch it."
+    expect "{FitError.missing(side)}" == "the robot hasn't rested {words[Int(side)]} ({side.name})"
+  }
 }
