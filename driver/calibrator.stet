@@ -34,6 +34,8 @@ pub type Calibrator {
   }
 
 pub fn Calibrator.new(rates: Rates, calibration: Calibration) -> Calibrator {
+  claim identical(result.detector, Detector(rates))
+
   Calibrator { detector: Detector(rates), calibration }
 }
 
@@ -44,6 +46,10 @@ pub fn Calibrator.add(edit self, entry: Entry) {
     :reading(reading) => Detector.add(kind: reading.kind, counts: reading.counts) called
     :gap(_) => @detector.is_empty()
   }
+
+  // Nothing else disturbs its stretch.
+  claim before Detector.add(detector, _, _) { identical(detector, old @detector) }
+  claim every Detector.add(detector, _, _) returned _ { identical(@detector, detector) }
 
   // Nothing is learned but from a Rest, and nothing during a run.
   claim @is_in_run == old @is_in_run and if @is_in_run { @knows_same_as(old self) }
