@@ -18,7 +18,7 @@
 - A rest is on a side if the two axes across it read at most 0.375 g together, before they're corrected.
 - If several sides are missing, a fit names the first in `Side`'s order.
 - Until a fit is accepted, a new rest on a side replaces the old one. After that, rests only update the bias, until `forget_sides`.
-- A fit that needs an offset over 0.2 g, or a scale more than 10% off, is refused as implausible, and the old calibration stays.
+- A fit that needs an offset over 0.2 g, or a scale more than 10% off, is refused as implausible, and the old calibration stays. One that's past a limit by under 0.0001 g may be held at that limit.
 - A saved calibration doesn't include its sides, so the guidance starts afresh with each `Sensor.start`.
 - A pass of `next` returns only as many samples as were queued when it began, so it ends even on a slow bus.
 - A gap is reported when the first sample after it arrives. If both an overflow and a bus error caused it, it names just one, and counts all that was lost.

@@ -48,20 +48,40 @@ Keep reading the sensor, and show `sensor.guidance()` to whoever holds the robot
 | `forget_sides()` | Starts the six sides again |
 | `has_rested_on(side)`, `bias_time()`, `is_still()` | For a dashboard |
 
-**Movement** is any of these: an axis varies by more than 0.04 g or 1°/s, a rotation is over 4°/s, or the acceleration is outside 0.7 to 1.3 g. A turn that's slower than that and perfectly steady, as on a turntable, looks just like bias until the next real rest. So call `begin_run()` before the robot drives. Rests can't measure the scale of rotation, which stays as the factory set it.
+**Movement** is any of these: an axis varies by more than 0.04 g or 1°/s, a rotation is over 4°/s, or the acceleration is outside 0.7 to 1.3 g. These are the chip's readings before they're corrected. A turn that's slower than that and perfectly steady, as on a turntable, looks just like bias until the next real rest. So call `begin_run()` before the robot drives. Rests can't measure the scale of rotation, which stays as the factory set it.
 
 ## What's proved
-These hold whatever the bus and the clock answer.
-- The calibration only learns from the means of unbroken stretches of samples with no movement and no gap in them, and it doesn't change during a run.
-- A fit is refused for a missing side exactly when one is missing, and the side that it names is missing. Offsets and scales don't change until all six are there.
-- Each event's timestamp is later than the one before, across gaps, failures and restarts.
-- Each raw sample is a record of a burst, at a tick when the chip takes that kind. None is repeated, and every one that's skipped is counted in a gap before the next is returned. Only a restart's gap has no count.
-- `next` ends, and doesn't allocate, free or panic, provided that your board's methods don't. The one exception is a timestamp that outgrows 64 bits.
+These hold whatever the bus and the clock answer. The claims spell out the limits of movement, of a side and of a fit, and the layout of a burst, so they don't move with the code's constants.
+
+**Reading**
+- Each sample is a record of a burst that passed its checksum, decoded as CHIP.md says, at a tick when the chip takes that kind. None is repeated, and every one that's skipped is counted in a gap before the next is returned. Only a restart's gap has no count.
+- A counted gap is an `overflow` exactly when it comes just before a burst in which the chip reports one. Otherwise it's a `bus_error`.
+- Each event is that gap or that sample, with the calibration applied to each axis and rounded to the nearest unit. It's marked `is_clipped` exactly when an axis is at the end of its range.
+- An intact burst is always decoded, and a good record that has been fetched is never refused.
+- Each event's timestamp is later than the one before, across gaps, failures and restarts. It's never ahead of the board's clock, unless that's the only way to be later, and then it's later by just 1 µs.
+
+**Calibrating**
+- The calibration only learns from rests, which are the means of unbroken stretches of samples with no gap and no movement, as it's defined above. Every such stretch gives a rest once it has 1.92 s of samples, unless the end of a run starts it again.
+- Outside a run, every rest sets the bias and `bias_time()`. Until there's a fit, it's also recorded for the side that it lies on, and no other.
+- No call changes the calibration during a run, and only `end_run` ends one.
+- A fit is refused for a missing side exactly when one is missing, and the side that it names is missing. Offsets and scales don't change until all six are there, and a fit is applied as soon as it's accepted.
+- The guidance says "Calibrated" exactly when there's a fit, and never asks for a side that's been done.
+
+**Running**
+- `Sensor.start` and every method of `Sensor` end and don't panic, provided that your board's methods do the same. The one exception is a timestamp that outgrows 64 bits. Apart from `start`, they don't allocate or free either. Printing a message isn't covered.
+- A loop that calls `next` until it returns none or fails always ends, after fewer than 1,100 events.
+
+## What's checked on every call
+A fit is refused unless all six positions then read 1 g, to within 0.0001 g. It's proved that no fit gets past that check, but not that the search finds one.
 
 ## What's only tested
-- That samples do arrive, that bursts are decoded and damaged ones refused, and that a gap names the right cause.
-- That timestamps are within 0.66 ms, plus the time of one transfer, though the chip's clock is 3% off.
-- That stillness is recognized, that the limits above catch jolts, and that a rest is put down to the right side.
-- Turning raw samples into corrected events, and the fit's accuracy: 0.0015 g on a typically noisy chip. Every fit is also checked as it's made, and refused unless all six positions then read 1 g.
+- That samples do arrive: that the chip is identified, that the rates which you chose are used throughout, that the bytes of a burst are the ones that the board read, and that the chip is restarted after a brownout and only then.
+- That timestamps are within 0.66 ms, plus the time of one transfer, though the chip's clock is 3% off, and that they follow a clock that drifts.
+- That a clock which goes back is refused, and that a pass stops at the samples that were queued when it began.
+- That a chip within the datasheet's limits counts as still when it is, and that the limits of movement catch jolts.
+- That such a chip's fit is accepted at a lean of 12°, and its accuracy: 0.0015 g on a typically noisy chip.
+- That the guidance leads through all six sides, and that a saved calibration reads back the same.
+
+The proofs take the standard library's CRC-32 on trust, and say nothing about the simulator.
 
 It has only met the simulated chip. [bench/main.stet](bench/main.stet) times an hour at the top rates, which is 5.8 million samples. They took about 30 ns each on one core, apart from the bus.
