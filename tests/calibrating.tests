@@ -107,6 +107,22 @@ test "the bias follows the chip between runs, and not during one" {
   expect has_bias(robot.sensor.calibration(), [1600, -1900, 2000])
 }
 
+test "a run's last samples don't become the bias, though they're read after it ends" {
+  // A slow turn, and a pause that's nearly as long as the queue allows at those rates.
+  (rates, turn, unread) = each(
+    (Rates {}, 900, 800_000),
+    (Rates { acceleration: :hz50, rotation: :hz50 }, 3000, 5_000_000),
+  )
+  var robot = Robot(Flaws {}, Settings { rates })
+  robot.sensor.begin_run()
+  robot.board.rotation = [0, 0, turn]
+  robot.board.advance(unread)
+  robot.board.rotation = [0; 3]
+  robot.sensor.end_run()
+  _ = robot.run(1500)
+  expect robot.sensor.calibration().bias == [0, 0, 0]
+}
+
 test "no side is recorded during a run" {
   var robot = Robot(typical_flaws)
   robot.sensor.begin_run()
