@@ -1,6 +1,6 @@
 import motion { Calibration, FitError, Guidance, Rate, Rates, Settings, Side }
 import random
-import motion/simulator { Flaws, typical_flaws }
+import motion/simulator { Fault, Flaws, typical_flaws }
 import ./helpers { Robot }
 
 fn has_bias(calibration: Calibration, bias: [Int; 3], within: Int = 40) -> Bool {
@@ -121,6 +121,49 @@ test "a run's last samples don't become the bias, though they're read after it e
   robot.sensor.end_run()
   _ = robot.run(1500)
   expect robot.sensor.calibration().bias == [0, 0, 0]
+}
+
+type Step = begin_run | end_run | pause(u8) | run(u8) | read_some(u8) | fault(Fault) | brown_out
+type Steps = List<Step> where it.size <= 30
+
+// In a run the robot turns too slowly to be noticed, and otherwise it's still. The chip is perfect,
+// so any bias is from samples of a run.
+test "no sample that's taken during a run is learned from, whenever it's read" (
+  steps: Steps,
+  rates: Rates,
+) {
+  var robot = Robot(Flaws {}, Settings { rates })
+  for step in steps + [:end_run] {
+    match step {
+      :begin_run => {
+        robot.sensor.begin_run()
+        robot.board.rotation = [0, 0, 1000]
+      }
+      :end_run => {
+        robot.board.rotation = [0; 3]
+        robot.sensor.end_run()
+      }
+      :pause(cycles) => robot.board.advance(Int(cycles) * 20_000)
+      :run(cycles) => _ = robot.run(Int(cycles) * 20) catch _ { continue }
+      :read_some(events) => for _ in 0..events {
+        _ = robot.sensor.next(edit robot.board) catch _ { break }
+      }
+      :fault(fault) => robot.board.next_fault = fault
+      :brown_out => robot.board.brown_out()
+    }
+
+    expect robot.sensor.calibration().bias == [0, 0, 0]
+  }
+
+  // And the learning does start again.
+  robot.board.next_fault = none
+  ended = robot.board.time
+  for _ in 0..105 {
+    _ = robot.run(20)
+    expect robot.sensor.calibration().bias == [0, 0, 0]
+  }
+
+  expect robot.sensor.bias_time() is some(measured) and measured > ended
 }
 
 test "no side is recorded during a run" {
