@@ -10,10 +10,11 @@
 3. Timestamps always increase.
 4. An overflow, or any other loss, is reported as a gap, and no sample is invented or repeated.
 5. The read loop never allocates, and nothing that arrives on the bus can crash it.
-6. The calibration doesn't change during a run.
+6. The calibration doesn't change during a run, and never learns from a sample that was taken in one.
 
 ## Other rules
 - A rest takes 1.92 s, and only its middle 1.28 s is averaged. A gap, or the end of a run, starts it again.
+- After `end_run`, a rest can only begin once the chip has been read again. The samples up to then are still returned.
 - The latest rest's bias replaces the one before.
 - A rest is on a side if the two axes across it read at most 0.375 g together, before they're corrected.
 - If several sides are missing, a fit names the first in `Side`'s order.

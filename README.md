@@ -77,6 +77,7 @@ A fit is refused unless all six positions then read 1 g, to within 0.0001 g. It'
 ## What's only tested
 - That samples do arrive: that the chip is identified, that the rates which you chose are used throughout, that the bytes of a burst are the ones that the board read, and that the chip is restarted after a brownout and only then.
 - That timestamps are within 0.66 ms, plus the time of one transfer, though the chip's clock is 3% off, and that they follow a clock that drifts.
+- That the samples which were waiting when a run ended are left out of the calibration, and that learning then starts again.
 - That a clock which goes back is refused, and that a pass stops at the samples that were queued when it began.
 - That a chip within the datasheet's limits counts as still when it is, and that the limits of movement catch jolts.
 - That such a chip's fit is accepted at a lean of 12°, and its accuracy: 0.0015 g on a typically noisy chip.

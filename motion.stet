@@ -155,9 +155,12 @@ pub fn Sensor.begin_run(edit self) {
   @calibrator.begin_run()
 }
 
+// Lets the calibration learn again, though not from the run's samples that are yet to be read.
 pub fn Sensor.end_run(edit self) {
   claim not @is_in_run()
+  claim @reader.backlog_end == if (old self).is_in_run() { none } else { old @reader.backlog_end }
 
+  if @is_in_run() { @reader.mark_backlog() }
   @calibrator.end_run()
 }
 

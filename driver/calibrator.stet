@@ -40,11 +40,12 @@ pub fn Calibrator.new(rates: Rates, calibration: Calibration) -> Calibrator {
 }
 
 pub fn Calibrator.add(edit self, entry: Entry) {
-  // The detector sees every reading once, and no stretch spans a gap.
+  // The detector sees every reading once, but for a run's backlog. No stretch spans that or a gap.
   claim Detector.add.calls.size <= Int(entry is :reading(_))
   claim match entry {
-    :reading(reading) => Detector.add(kind: reading.kind, counts: reading.counts) called
-    :gap(_) => @detector.is_empty()
+    :reading(reading) if not reading.is_backlog =>
+      Detector.add(kind: reading.kind, counts: reading.counts) called
+    else => Detector.add never called and @detector.is_empty()
   }
 
   // Nothing else disturbs its stretch.
@@ -63,6 +64,7 @@ pub fn Calibrator.add(edit self, entry: Entry) {
 
   match entry {
     :gap(_) => @detector.interrupt()  // The robot may have moved unseen.
+    :reading(reading) if reading.is_backlog => @detector.interrupt()  // It may be from a run.
     :reading(reading) => {
       rest = @detector.add(reading.kind, reading.counts) else return
       if not @is_in_run { @learn(rest, reading.time) }

@@ -20,7 +20,12 @@ pub ReadError is Shown {
   }
 }
 
-pub data Reading { kind: Kind, time: Int, counts: Counts }
+pub data Reading {
+  kind: Kind,
+  time: Int,
+  counts: Counts,
+  is_backlog: Bool = false,  // It may have been taken before the latest call of `mark_backlog`.
+}
 
 // How many samples of each kind are missing.
 pub data Lost { accelerations: Int, rotations: Int }
@@ -54,6 +59,8 @@ pub type Reader {
   end: Slot = 0,
   has_overflowed: Bool = false,  // Whether the queue overflowed just before this burst.
   needs_restart: Bool = false,
+  // The backlog's last tick. It's none from `mark_backlog` until a burst says what the tick is.
+  pub readonly backlog_end: Tick? = 0,
 }
   claim if @slot < @end { @has_good_burst() }
   claim @timebase.has_begun_by(@clock)
@@ -97,11 +104,16 @@ fn read_clock<B: Board>(edit board: B, edit latest: Micros) -> Micros fails Read
 
 pub fn Reader.latest_time(self) -> Int { @timebase.latest }
 
+// Has the samples that the chip has taken so far come out as backlog. That doesn't use the bus, so
+// it also covers those that are taken before the next burst.
+pub fn Reader.mark_backlog(edit self) { @backlog_end = none }
+
 // Whether an entry is the whole truth about the ticks after `earlier`, up to the last one reported.
 spec fn Reader.accounts_for(self, entry: Entry, earlier: Int) -> Bool {
   match entry {
     :reading(reading) => earlier < @reported
       and @was_received(reading)
+      and reading.is_backlog == not (@backlog_end is some(end) and end < @reported)
       and chip.is_sampled(@rates, reading.kind, @reported)
       and every kind: Kind {
         chip.samples_between(@rates, kind, earlier, @reported - 1) == 0
@@ -143,6 +155,10 @@ spec fn Reader.has_sound_record(self) -> Bool {
     and chip.is_sampled(@rates, record.kind, record.tick)
 }
 
+spec fn Reader.has_backlog_within(self, limit: Tick?) -> Bool {
+  if limit is some(tick) { @backlog_end is some(end) and end <= tick }
+}
+
 // Returns the next entry, or none at the end of a pass. A pass fetches as many records as were
 // queued when it began, so it ends even if the chip is faster than the caller.
 pub fn Reader.next<B: Board>(edit self, edit board: B) -> Entry? fails ReadError {
@@ -161,6 +177,9 @@ pub fn Reader.next<B: Board>(edit self, edit board: B) -> Entry? fails ReadError
 
   claim if succeeds and result is some(:gap(gap)) { gap.since == (old self).latest_time() }
 
+  // Once the backlog has an end, nothing joins it.
+  claim @has_backlog_within(old @backlog_end)
+
   // No timestamp is in the future, unless it has to be to come after the one before.
   claim @latest_time() <= max(@clock, (old self).latest_time() + 1)
   claim @clock >= old @clock
@@ -173,6 +192,7 @@ pub fn Reader.next<B: Board>(edit self, edit board: B) -> Entry? fails ReadError
     invariant @reported == old @reported                  // Fetching reports no sample,
     invariant @latest_time() == (old self).latest_time()  // gives out no timestamp,
     invariant @clock >= old @clock                        // and never turns the clock back.
+    invariant @has_backlog_within(old @backlog_end)
     invariant @entries_left() <= (old self).entries_left()
     invariant if (old self).has_sound_record() { @has_sound_record() }
     decreases @unread else chip.queue_capacity + 1
@@ -214,6 +234,7 @@ fn Reader.fetch<B: Board>(edit self, edit board: B, records: Slot) -> Level fail
   @slot = 0
   @end = min(records, header.level)
   @has_overflowed = header.has_overflowed
+  if @backlog_end is none { @backlog_end = header.tick }
   header.level
 }
 
@@ -228,6 +249,7 @@ fn Reader.restart<B: Board>(edit self, edit board: B) -> Gap fails ReadError {
   @needs_restart = false
   @unread = 0  // The pass ends here, since what was queued when it began is gone.
   @reported = 0
+  @backlog_end = 0
 
   since = @timebase.latest
   @timebase.restart(before, after)
@@ -257,7 +279,12 @@ fn Reader.next_in_burst(edit self) -> Entry fails ReadError {
 
   @slot += 1
   @reported = record.tick
-  :reading(Reading { kind: record.kind, time: @timebase.stamp(record.tick), counts: record.counts })
+  :reading(Reading {
+    kind: record.kind,
+    time: @timebase.stamp(record.tick),
+    counts: record.counts,
+    is_backlog: record.tick <= (@backlog_end else record.tick),
+  })
 }
 
 // Returns the burst's next record, unless a working chip couldn't have sent it.

@@ -109,6 +109,35 @@ test "a restart ends the pass that it interrupts" {
   expect drain(edit reader, edit board).size == 6
 }
 
+fn backlog_size(entries: [Entry]) -> Int {
+  entries.count(entry => entry is :reading(Reading { is_backlog: true, .. }))
+}
+
+test "the backlog is what was taken before the first burst after its mark" {
+  var (reader, board) = started()
+  board.advance(80 * 625)
+  already_read = each(0, 10, 30)
+  for _ in 0..already_read { _ = reader.next(edit board) }
+  board.advance(8 * 625)
+  reader.mark_backlog()
+  board.advance(8 * 625)
+  expect backlog_size(drain(edit reader, edit board) + drain(edit reader, edit board))
+    == 36 - already_read
+  board.advance(625)
+  expect drain(edit reader, edit board) is [:reading(Reading { is_backlog: false, .. })]
+}
+
+test "a restart leaves no backlog" {
+  var (reader, board) = started()
+  board.advance(500_000)
+  reader.mark_backlog()
+  if each(false, true) { _ = drain(edit reader, edit board) }
+  board.brown_out()
+  expect causes(drain(edit reader, edit board)) == [:restart]
+  board.advance(625)
+  expect drain(edit reader, edit board) is [:reading(Reading { is_backlog: false, .. })]
+}
+
 test "a sample isn't stamped late because its transfer was slow" {
   var (reader, board) = started()
   board.advance(100_000)
