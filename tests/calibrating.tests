@@ -225,6 +225,30 @@ test "the guidance takes any side that's missing, and moves on from one that's d
   expect robot.sensor.is_still() and robot.sensor.guidance() == :turn_to(:x_up)
 }
 
+test "the worst chip isn't said to lean too far at 12 degrees" {
+  var robot =
+    Robot(Flaws { offset: [100_000; 3], scale_ppm: [50_000; 3], acceleration_noise: 15_000 })
+  robot.board.acceleration = [147_016, 147_016, 978_148]
+  for _ in 0..200 {
+    _ = robot.run(20)
+    expect robot.sensor.guidance() != :straighten
+  }
+
+  expect robot.sensor.has_rested_on(:z_up)
+}
+
+test "the guidance doesn't flicker for a robot that's just past the limit of a side" {
+  var robot = Robot(Flaws { acceleration_noise: 10_000 })
+  robot.board.acceleration = [380_000, 0, 925_000]
+  _ = robot.run(400)
+  for _ in 0..200 {
+    _ = robot.run(20)
+    expect robot.sensor.guidance() == :straighten
+  }
+
+  expect not robot.sensor.has_rested_on(:z_up)
+}
+
 test "a robot that's propped on an edge is told so, and still gives a bias" {
   var robot = Robot(typical_flaws)
   robot.board.acceleration = [707_000, 0, 707_000]
