@@ -225,6 +225,12 @@ pub fn Detector.add(edit self, kind: Kind, counts: Counts) -> Rest? {
   claim @is_empty() == (not is_unspoiled or is_long_enough)
   claim @is_still == (is_unspoiled and (old @is_still or rotations.size >= @rotation.phase))
 
+  // Noise can't sway the position. While the robot stays still, it only changes to a Rest's.
+  claim match result {
+    some(rest) => @position() == rest.acceleration
+    none => if old @is_still and @is_still { @position() == (old self).position() }
+  }
+
   is_quiet = match kind {
     :acceleration => could_be_gravity(counts) and @acceleration.add(counts, acceleration_spread)
     :rotation => could_be_bias(counts) and @rotation.add(counts, rotation_spread)
