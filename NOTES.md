@@ -17,6 +17,7 @@
 - After `end_run`, a rest can only begin once the chip has been read again. The samples up to then are still returned.
 - The latest rest's bias replaces the one before.
 - A rest is on a side if the two axes across it read at most 0.375 g together, before they're corrected.
+- The guidance judges the lean when the robot becomes still, and again at each rest.
 - If several sides are missing, a fit names the first in `Side`'s order.
 - Until a fit is accepted, a new rest on a side replaces the old one. After that, rests only update the bias, until `forget_sides`.
 - A fit that needs an offset over 0.2 g, or a scale more than 10% off, is refused as implausible, and the old calibration stays. One that's past a limit by under 0.0001 g may be held at that limit.

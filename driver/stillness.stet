@@ -161,7 +161,7 @@ pub type Detector {
   pub readonly acceleration: Channel,
   pub readonly rotation: Channel,
   pub readonly is_still: Bool = false,
-  gravity: Counts = [0; 3],  // The latest acceleration.
+  gravity: [MicroG; 3] = [0; 3],  // Estimated as the robot becomes still, and then by each Rest.
 }
   claim shows_no_movement(@acceleration.samples, @rotation.samples)
   claim every pub method {
@@ -241,10 +241,14 @@ pub fn Detector.add(edit self, kind: Kind, counts: Counts) -> Rest? {
     return none
   }
 
-  if kind is :acceleration { @gravity = counts }
-  if @rotation.seen >= @rotation.phase { @is_still = true }
+  if not @is_still and @rotation.seen >= @rotation.phase {
+    @is_still = true
+    @gravity = @rough_acceleration()
+  }
+
   if not (@acceleration.is_full() and @rotation.is_full()) { return none }
   rest = @rest()
+  @gravity = rest.acceleration
   @acceleration.clear()
   @rotation.clear()
   rest
@@ -273,12 +277,20 @@ fn Detector.mean_rotation(self, axis: Int) -> Bias {
   @rotation.mean(axis, 1000, counts_per_degree)
 }
 
+// The middle of the range that each axis has covered, which has far less noise than one sample.
+fn Detector.rough_acceleration(self) -> [MicroG; 3] {
+  var middle: [MicroG; 3] = [0; 3]
+  for axis in 0..3 {
+    twice = Int(@acceleration.low[axis]) + @acceleration.high[axis]
+    middle[axis] = twice * one_g / (2 * counts_per_g)
+  }
+
+  middle
+}
+
 // Roughly how the robot lies, in uncorrected micro-g, if it's still.
 pub fn Detector.position(self) -> [MicroG; 3]? {
-  if not @is_still { return none }
-  var position: [MicroG; 3] = [0; 3]
-  for axis in 0..3 { position[axis] = Int(@gravity[axis]) * one_g / counts_per_g }
-  position
+  if @is_still { @gravity } else { none }
 }
 
 fn could_be_gravity(counts: Counts) -> Bool {

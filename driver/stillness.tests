@@ -105,6 +105,19 @@ test "the robot is still after one phase, and until it moves" {
   expect not detector.is_still
 }
 
+test "the position is known as soon as the robot is still, without the noise" {
+  rates = Rates { acceleration: each(Rate.all), rotation: each(Rate.all) }
+  var detector = Detector(rates), noise: i16 = 62
+  _ = detector.feed(512, (_, kind, edit counts) => {
+    if kind is :acceleration {
+      counts = [1024 + noise, -512 - noise, 3840 + noise]
+      noise = -noise
+    }
+  }, rates)
+
+  expect detector.position() == [250_000, -125_000, 937_500]
+}
+
 // Whether a whole stretch of the same two samples makes a rest.
 fn is_rest(acceleration: Counts, rotation: Counts) -> Bool {
   var detector = Detector(Rates {})
