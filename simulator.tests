@@ -49,3 +49,11 @@ test "a brownout stops the chip" {
   chip.advance(10_000)
   expect burst(edit chip, 0).load_le64(0) == 0
 }
+
+test "a change in the tick's length leaves the ticks that have passed alone" {
+  var chip = running()
+  chip.advance(625_000_000)
+  chip.flaws.tick_nanos = each(624_000, 626_000)
+  chip.advance(10 * chip.flaws.tick_nanos / 1000)
+  expect chip.tick == 1_000_010
+}
