@@ -57,3 +57,19 @@ test "a change in the tick's length leaves the ticks that have passed alone" {
   chip.advance(10 * chip.flaws.tick_nanos / 1000)
   expect chip.tick == 1_000_010
 }
+
+data Spell { tick_nanos: Int where 606_250 <= it <= 643_750, micros: u32 where it <= 5_000_000 }
+type Spells = List<Spell> where it.size <= 20
+
+test "the chip counts ticks at its present rate, whatever that was before" (spells: Spells) {
+  var chip = running()
+  for spell in spells {
+    before = chip.tick
+    chip.flaws.tick_nanos = spell.tick_nanos
+    chip.advance(spell.micros)
+
+    // Less than one long tick was left over from the spell before.
+    nanos = Int(spell.micros) * 1000
+    expect nanos / spell.tick_nanos <= chip.tick - before <= (nanos + 643_749) / spell.tick_nanos
+  }
+}
