@@ -44,6 +44,7 @@ pub type Simulator {
   pub readonly time: Micros = 0,
   pub readonly started_at: Micros = 0,  // When tick 0 began.
   pub readonly tick: Int = 0,
+  nanos_into_tick: Int = 0,
   control: u8 = 0,
   queue: [[u16; 4]; capacity] = [[0; 4]; capacity],
   oldest: Int = 0,
@@ -57,7 +58,8 @@ pub fn Simulator.new(flaws: Flaws = Flaws {}) -> Simulator { Simulator { flaws }
 pub fn Simulator.advance(edit self, micros: Size) {
   @time += micros
   if @control < 0x80 { return }
-  current = (@time - @started_at) * 1000 / @flaws.tick_nanos
+  nanos = @nanos_into_tick + micros * 1000
+  current = @tick + nanos / @flaws.tick_nanos
 
   // At any rate, this many ticks overflow the queue, so earlier ones would leave no trace.
   for tick in max(@tick + 1, current - 10_000)..=current {
@@ -66,6 +68,7 @@ pub fn Simulator.advance(edit self, micros: Size) {
   }
 
   @tick = current
+  @nanos_into_tick = nanos % @flaws.tick_nanos
 }
 
 // Dips the power, as a stalled motor does.
@@ -130,6 +133,7 @@ fn Simulator.set_control(edit self, value: u8) {
   @control = value
   @started_at = @time
   @tick = 0
+  @nanos_into_tick = 0
   @level = 0
   @has_overflowed = false
 }

@@ -1,4 +1,4 @@
-import motion { Calibration, Sample, Settings }
+import motion { Calibration, Rates, Sample, Settings }
 import motion/simulator { Flaws }
 import ./helpers { Robot }
 
@@ -68,6 +68,21 @@ test "ten turns add up to 3,600 degrees, though the chip's clock is 3% off" {
 
   // The turn starts and ends between samples, which are 0.9 degrees apart.
   expect (nanodegrees - 3600 * 1_000_000_000).abs() < 1_000_000_000
+}
+
+test "timestamps follow a chip that warms up, with no gap" {
+  var robot = Robot(Flaws {}, Settings { rates: Rates { acceleration: :hz800, rotation: :hz800 } })
+  robot.board.micros_per_byte = 0
+  step = each(-2, 2)  // This comes to 1% in a minute.
+  for _ in 0..3000 {
+    robot.board.flaws.tick_nanos += step
+    events = robot.run(20)
+    expect not events.any(event => event is :gap(_))
+
+    // Every tick has a sample, so the latest is less than a tick old.
+    expect 0 <= robot.board.time - robot.sensor.latest_time() <= 660
+    expect (events[1].time() - events[0].time() - robot.board.flaws.tick_nanos / 1000).abs() <= 10
+  }
 }
 
 test "events carry on in order after an overflow" {
