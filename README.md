@@ -37,7 +37,7 @@ For real hardware, give a type of your own the three methods of `Board` in [boar
 `Sensor.start` also takes `Settings`, with a saved calibration and the rates, which are 200 Hz for acceleration and 400 Hz for rotation unless you choose others. At those, the queue overflows if it isn't read for 0.8 s. A gap's cause is `overflow` or `bus_error`, each with the number of samples lost, or `restart` if the chip lost power.
 
 ## Calibrating
-Keep reading the sensor, and show `sensor.guidance()` to whoever holds the robot. Set it still for two seconds on each of its six sides, in any order. It may lean by 12°. The sixth side completes the fit of offsets and scales, which applies at once. Every rest, on a side or not, also measures the rotation bias again.
+Keep reading the sensor, and show `sensor.guidance()` to whoever holds the robot. Set it still on each of its six sides, in any order, until the guidance moves on. That usually takes two seconds, and at most four. It may lean by 12°. The sixth side completes the fit of offsets and scales, which applies at once. Every rest, on a side or not, also measures the rotation bias again.
 
 | Call | What it does |
 |-|-|
@@ -61,7 +61,7 @@ These hold whatever the bus and the clock answer. The claims spell out the limit
 - Each event's timestamp is later than the one before, across gaps, failures and restarts. It's never ahead of the board's clock, unless that's the only way to be later, and then it's later by just 1 µs.
 
 **Calibrating**
-- The calibration only learns from rests, which are the means of unbroken stretches of samples with no gap and no movement, as it's defined above. Every such stretch gives a rest once it has 1.92 s of samples, unless the end of a run starts it again.
+- The calibration only learns from rests, which are the means of unbroken stretches of samples with no gap and no movement, as it's defined above. Samples are counted from the last movement, gap, rest or end of a run, and 1.92 s of them always give a rest. That isn't any 1.92 s of stillness, since a movement may only show when a later sample differs from it.
 - Outside a run, every rest sets the bias and `bias_time()`. Until there's a fit, it's also recorded for the side that it lies on, and no other.
 - No call changes the calibration during a run, and only `end_run` ends one.
 - A fit is refused for a missing side exactly when one is missing, and the side that it names is missing. Offsets and scales don't change until all six are there, and a fit is applied as soon as it's accepted.
@@ -79,7 +79,7 @@ A fit is refused unless all six positions then read 1 g, to within 0.0001 g. It'
 - That timestamps are within 0.66 ms, plus the time of one transfer, though the chip's clock is 3% off, and that they follow a clock that drifts.
 - That the samples which were waiting when a run ended are left out of the calibration, and that learning then starts again.
 - That a clock which goes back is refused, and that a pass stops at the samples that were queued when it began.
-- That a chip within the datasheet's limits counts as still when it is, and that the limits of movement catch jolts.
+- That a chip within the datasheet's limits counts as still when it is, that it then gives a rest within four seconds, and that the limits of movement catch jolts.
 - That such a chip's fit is accepted at a lean of 12°, and its accuracy: 0.0015 g on a typically noisy chip.
 - That the guidance leads through all six sides, and that a saved calibration reads back the same.
 

@@ -79,6 +79,17 @@ test "jolts leave no trace in the calibration" (jolts: Jolts) {
   expect robot.sensor.calibration().bias == [1000, -2000, 500]
 }
 
+// The faint end of a movement can begin a stretch, which the noise then spoils.
+test "a robot that's set down gently gives a rest within four seconds" (seed: u8, rates: Rates) {
+  var robot = Robot(Flaws { ..typical_flaws, tick_nanos: 643_750, seed }, Settings { rates })
+  robot.board.micros_per_byte = 0
+  robot.board.rotation[0] = 300 + 2 * Int(seed)
+  _ = robot.run(20)
+  robot.board.rotation[0] = 0
+  _ = robot.run(4000)
+  expect robot.sensor.bias_time() is not none
+}
+
 test "a gap interrupts a rest" {
   var robot = Robot(typical_flaws)
   _ = robot.run(600)
