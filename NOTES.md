@@ -1,6 +1,10 @@
 # Notes
 
 ## Open questions
+- **Should the driver ride out a clock that jumps?** It doesn't, since timestamps can't then both increase and stay on that clock. One reading that's 2³² µs too large stops all samples for 71 minutes, and a 32-bit clock that wraps stops them for good. A clock that's set ahead puts its jump between two samples, with no gap, which ruins a heading. It could report a gap and carry on, with timestamps that are offset from the board's clock.
+- **Should a rest be refused if it disagrees with the calibration so far?** It isn't, since a chip that has warmed up looks the same. So a steady turn of 4°/s just before `begin_run` can leave the bias that far off for the whole run. One side that's measured in a lift, at 1.1 g, gives "Calibrated" with an offset of 0.05 g and a scale that's 5% off. Refusing these would need a limit on how fast the chip drifts, which CHIP.md doesn't give.
+- **Should a saved calibration with a missing field be refused?** The field takes its default, so `{}` or the wrong file loads as no correction. Refusing that would mean giving up `Calibration {}` and its defaults.
+- **Should the guidance say "Calibrated" after a start with a saved calibration?** It asks for the six sides again, though the saved one is in use.
 - **Does "between runs" mean between a robot's matches, or between starts of its program?** Both are served. The program marks each run, the calibration only changes outside one, and it can be saved for the next start.
 - **Whose clock are timestamps on?** The robot's, and not the chip's, whose oscillator may be 3% off. That would be 11° in every full turn.
 
@@ -21,7 +25,7 @@
 - If several sides are missing, a fit names the first in `Side`'s order.
 - Until a fit is accepted, a new rest on a side replaces the old one. After that, rests only update the bias, until `forget_sides`.
 - A fit that needs an offset over 0.2 g, or a scale more than 10% off, is refused as implausible, and the old calibration stays. One that's past a limit by under 0.0001 g may be held at that limit.
-- A saved calibration doesn't include its sides, so the guidance starts afresh with each `Sensor.start`.
+- A saved calibration doesn't include its sides.
 - A pass of `next` returns only as many samples as were queued when it began, so it ends even on a slow bus.
 - A gap is reported when the first sample after it arrives. If both an overflow and a bus error caused it, it names just one, and counts all that was lost.
 - While the board's clock reads earlier than it has before, `next` fails and reads no more from the chip. It first returns the rest of a burst that it already has.

@@ -24,7 +24,7 @@ fn main() {
   for _ in 0..150 {
     board.advance(20_000)  // A real robot waits for its next cycle here.
 
-    // The driver recovers by itself, so a failure needn't stop the robot.
+    // The driver recovers from a bad bus by itself, so a failure needn't stop the robot.
     read_sensor(edit sensor, edit board) catch e { Log.line("{e}") }
   }
 
@@ -33,6 +33,8 @@ fn main() {
 ```
 
 For real hardware, give a type of your own the three methods of `Board` in [board.stet](board.stet): read a register, write one, and read the clock. [demo/main.stet](demo/main.stet) goes through a whole calibration, and works out tilt and heading. Build it with `stet build demo/main.stet -o tmp/demo`.
+
+Use a clock that's never set and doesn't wrap. If it goes back, or gives even one reading from the future, `next` fails with `:clock_went_back` until it has caught up. To carry on sooner, call `Sensor.start` again with the old `calibration()`, and timestamps begin afresh. If it's set ahead, timestamps jump with it, and no gap is reported.
 
 `Sensor.start` also takes `Settings`, with a saved calibration and the rates, which are 200 Hz for acceleration and 400 Hz for rotation unless you choose others. At those, the queue overflows if it isn't read for 0.8 s. A gap's cause is `overflow` or `bus_error`, each with the number of samples lost, or `restart` if the chip lost power.
 
@@ -43,12 +45,12 @@ Keep reading the sensor, and show `sensor.guidance()` to whoever holds the robot
 |-|-|
 | `guidance()` | The next step, which prints as a sentence such as "Set the robot nose up." |
 | `fit()` | Returns the calibration from the six sides, or fails with `:missing(side)` or `:implausible` |
-| `calibration()` | The calibration in use. Save it as JSON for the next start |
+| `calibration()` | The calibration in use. Save it as JSON for the next start. A field that's missing reads back as no correction |
 | `begin_run()`, `end_run()` | Freeze the calibration for a match |
 | `forget_sides()` | Starts the six sides again |
 | `has_rested_on(side)`, `bias_time()`, `is_still()` | For a dashboard |
 
-**Movement** is any of these: an axis varies by more than 0.04 g or 1°/s, a rotation is over 4°/s, or the acceleration is outside 0.7 to 1.3 g. These are the chip's readings before they're corrected. A turn that's slower than that and perfectly steady, as on a turntable, looks just like bias until the next real rest. So call `begin_run()` before the robot drives. Rests can't measure the scale of rotation, which stays as the factory set it.
+**Movement** is any of these: an axis varies by more than 0.04 g or 1°/s, a rotation is over 4°/s, or the acceleration is outside 0.7 to 1.3 g. These are the chip's readings before they're corrected. A turn within those limits, as on a turntable or a cart, looks just like bias until the next real rest. So call `begin_run()` before the robot drives. A steady push, as in a lift, looks like gravity, so do the six sides on solid ground. Rests can't measure the scale of rotation, which stays as the factory set it.
 
 ## What's proved
 These hold whatever the bus and the clock answer. The claims spell out the limits of movement, of a side and of a fit, and the layout of a burst, so they don't move with the code's constants.
@@ -65,14 +67,14 @@ These hold whatever the bus and the clock answer. The claims spell out the limit
 - Outside a run, every rest sets the bias and `bias_time()`. Until there's a fit, it's also recorded for the side that it lies on, and no other.
 - No call changes the calibration during a run, and only `end_run` ends one.
 - A fit is refused for a missing side exactly when one is missing, and the side that it names is missing. Offsets and scales don't change until all six are there, and a fit is applied as soon as it's accepted.
-- The guidance says "Calibrated" exactly when there's a fit, and never asks for a side that's been done.
+- The guidance says "Calibrated" exactly when there's a fit, and never asks for a side that's been done. While the robot stays still, the lean that it goes by only changes at a rest.
 
 **Running**
 - `Sensor.start` and every method of `Sensor` end and don't panic, provided that your board's methods do the same. The one exception is a timestamp that outgrows 64 bits. Apart from `start`, they don't allocate or free either. Printing a message isn't covered.
 - A loop that calls `next` until it returns none or fails always ends, after fewer than 1,100 events.
 
 ## What's checked on every call
-A fit is refused unless all six positions then read 1 g, to within 0.0001 g. It's proved that no fit gets past that check, but not that the search finds one.
+A fit is refused unless all six positions then read 1 g, to within 0.0001 g. It's proved that no fit gets past that check, but not that the search finds one. The check can't tell whether the positions were good: six of them can nearly always be fitted, even if one was wrong.
 
 ## What's only tested
 - That samples do arrive: that the chip is identified, that the rates which you chose are used throughout, that the bytes of a burst are the ones that the board read, and that the chip is restarted after a brownout and only then.
@@ -80,7 +82,7 @@ A fit is refused unless all six positions then read 1 g, to within 0.0001 g. It'
 - That the samples which were waiting when a run ended are left out of the calibration, and that learning then starts again.
 - That a clock which goes back is refused, and that a pass stops at the samples that were queued when it began.
 - That a chip within the datasheet's limits counts as still when it is, that it then gives a rest within four seconds, and that the limits of movement catch jolts.
-- That such a chip's fit is accepted at a lean of 12°, and its accuracy: 0.0015 g on a typically noisy chip.
+- That such a chip's fit is accepted at a lean of 12°, and its accuracy: 0.0015 g on a typically noisy chip that lies flat, at the default rates.
 - That the guidance leads through all six sides, and that a saved calibration reads back the same.
 
 The proofs take the standard library's CRC-32 on trust, and say nothing about the simulator.

@@ -71,7 +71,8 @@ pub fn Sensor.start<B: Board>(edit board: B, settings: Settings = Settings {}) -
 }
 
 // Returns the next event, or none once it has returned all that were waiting. After a failure, just
-// call it again. Whatever was lost then comes as a gap.
+// call it again. Whatever was lost then comes as a gap. A clock that went back has to catch up
+// first.
 pub fn Sensor.next<B: Board>(edit self, edit board: B) -> Event? fails ReadError {
   claim if succeeds and result is some(event) {
     (old self).latest_time() < event.time() == @latest_time()
