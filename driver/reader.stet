@@ -192,7 +192,6 @@ pub fn Reader.next<B: Board>(edit self, edit board: B) -> Entry? fails ReadError
     invariant @reported == old @reported                  // Fetching reports no sample,
     invariant @latest_time() == (old self).latest_time()  // gives out no timestamp,
     invariant @clock >= old @clock                        // and never turns the clock back.
-    invariant @has_backlog_within(old @backlog_end)
     invariant @entries_left() <= (old self).entries_left()
     invariant if (old self).has_sound_record() { @has_sound_record() }
     decreases @unread else chip.queue_capacity + 1
