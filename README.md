@@ -63,11 +63,11 @@ These hold whatever the bus and the clock answer. The claims spell out the limit
 - Each event's timestamp is later than the one before, across gaps, failures and restarts. It's never ahead of the board's clock, unless that's the only way to be later, and then it's later by just 1 µs.
 
 **Calibrating**
-- The calibration only learns from rests, which are the means of unbroken stretches of samples with no gap and no movement, as it's defined above. Samples are counted from the last movement, gap, rest or end of a run, and 1.92 s of them always give a rest. That isn't any 1.92 s of stillness, since a movement may only show when a later sample differs from it.
+- The calibration only learns from rests, which are the means of unbroken stretches of samples with no gap and no movement, as it's defined above. A new stretch begins after each movement, gap or rest, and after a run's last samples. It always gives a rest if it lasts 1.92 s. Stillness can take longer than that to give one, since the faint end of a movement may only be noticed later.
 - Outside a run, every rest sets the bias and `bias_time()`. Until there's a fit, it's also recorded for the side that it lies on, and no other.
 - No call changes the calibration during a run, and only `end_run` ends one.
 - A fit is refused for a missing side exactly when one is missing, and the side that it names is missing. Offsets and scales don't change until all six are there, and a fit is applied as soon as it's accepted.
-- The guidance says "Calibrated" exactly when there's a fit, and never asks for a side that's been done. While the robot stays still, the lean that it goes by only changes at a rest.
+- The guidance says "Calibrated" exactly when there's a fit, and never asks for a side that's been done. While the robot stays still, the estimate of its lean only changes at a rest.
 
 **Running**
 - `Sensor.start` and every method of `Sensor` end and don't panic, provided that your board's methods do the same. The one exception is a timestamp that outgrows 64 bits. Apart from `start`, they don't allocate or free either. Printing a message isn't covered.
