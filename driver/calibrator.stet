@@ -1,6 +1,6 @@
 // Keeps the calibration up to date from the rests that the robot happens to take.
 
-import ./calibration { Calibration }
+import ./calibration { Bias, Calibration }
 import ./chip { Rates }
 import ./fit { Fit, FitError, Positions, Side, are_all_one_g, first_missing, fit, lies_on, side_of }
 import ./guidance { Guidance }
@@ -11,6 +11,8 @@ pub type Calibrator {
   detector: Detector,
   pub readonly calibration: Calibration,
   pub readonly bias_time: Int? = none,  // When the bias was last measured.
+  // The rotation of each rest since then, outside a run.
+  doubted: ProofOnly<List<[Bias; 3]>> = proof_only([]),
   pub readonly positions: Positions = [none; 6],
   pub readonly is_fitted: Bool = false,  // Whether the calibration comes from these positions.
   pub readonly is_in_run: Bool = false,
@@ -30,6 +32,7 @@ pub type Calibrator {
   claim every pub method except [add] {
     @calibration == old @calibration
       and @bias_time == old @bias_time
+      and @doubted == old @doubted
       and (@positions == old @positions or @positions.all(position => position is none))
   }
 
@@ -62,6 +65,11 @@ pub fn Calibrator.add(edit self, entry: Entry) {
     if found is some(rest) and not @is_in_run { @has_learned(old self, rest, entry.time()) }
   }
 
+  // After the first rest, it takes five that agree to move the bias by over 0.1°/s.
+  claim old @bias_time is none
+    or agree(@calibration.bias, old @calibration.bias)
+    or is_fifth_to_agree(@calibration.bias, old @doubted)
+
   match entry {
     :gap(_) => @detector.interrupt()  // The robot may have moved unseen.
     :reading(reading) if reading.is_backlog => @detector.interrupt()  // It may be from a run.
@@ -72,9 +80,22 @@ pub fn Calibrator.add(edit self, entry: Entry) {
   }
 }
 
+// Within 0.1°/s on every axis. It's written out so that a slip in the code doesn't change it too.
+spec fn agree(one: [Bias; 3], other: [Bias; 3]) -> Bool {
+  every axis in 0..3 { -100 <= one[axis] - other[axis] <= 100 }
+}
+
+spec fn is_fifth_to_agree(rotation: [Bias; 3], earlier: [[Bias; 3]]) -> Bool {
+  end = earlier.size
+  end >= 4
+    and agree(rotation, earlier[end - 1])
+    and every at in end - 3..end { agree(earlier[at], earlier[at - 1]) }
+}
+
 spec fn Calibrator.knows_same_as(self, earlier: Calibrator) -> Bool {
   @calibration == earlier.calibration
     and @bias_time == earlier.bias_time
+    and @doubted == earlier.doubted
     and @positions == earlier.positions
 }
 

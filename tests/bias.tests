@@ -1,4 +1,5 @@
-import motion { Side }
+import arrays
+import motion { Calibration, Rates, Settings, Side }
 import motion/simulator { Flaws }
 import ./helpers { Robot }
 
@@ -42,4 +43,70 @@ test "a doubted rest still counts for its side" {
   }
 
   expect "{robot.sensor.guidance()}" == "Calibrated." and z_bias(robot) == 500
+}
+
+// The ticket's rule, kept as a list of the doubted rests in the present row.
+type Model { bias: [Int; 3]? = none, row: List<[Int; 3]> = [] }
+
+fn differ(one: [Int; 3], other: [Int; 3]) -> Bool {
+  not 3.all_below(axis => (one[axis] - other[axis]).abs() <= 100)
+}
+
+// Returns whether the rest sets the bias.
+fn Model.rest(edit self, rotation: [Int; 3]) -> Bool {
+  if @bias is some(bias) and differ(rotation, bias) {
+    if @row.last() is some(latest) and differ(rotation, latest) { @row.clear() }
+    @row.push(rotation)
+    if @row.size < 5 { return false }
+  }
+
+  self = Model { bias: rotation }
+  true
+}
+
+type Between = jolt | gap | brown_out | run | forget_sides
+
+// The chip reads in counts of 1/32°/s, so a change of three counts agrees and one of four doesn't.
+data Spell {
+  between: Between,
+  axis: Int where 0 <= it < 3,
+  counts: Int where -5 <= it <= 5,
+  rests: Int where 1 <= it <= 4,
+}
+
+type Spells = List<Spell> where it.size <= 12
+
+test "the bias follows the rule for doubted rests, whatever comes between them" (spells: Spells) {
+  // A saved bias doesn't make the first rest doubtful.
+  calibration = Calibration { offset: [0; 3], scale: [1_000_000; 3], bias: [-3000; 3] }
+  rates = Rates { acceleration: :hz50, rotation: :hz50 }
+  var robot = Robot(Flaws {}, Settings { rates, calibration }), model = Model {}, counts = [64; 3]
+  for spell in spells {
+    match spell.between {
+      :jolt => {}
+      :gap => {
+        robot.board.rotation = [90_000; 3]
+        robot.board.advance(6_000_000)
+      }
+      :brown_out => robot.board.brown_out()
+      :run => {
+        robot.sensor.begin_run()
+        robot.board.rotation = [0, 0, -1000]
+        _ = robot.run(4000)
+        robot.sensor.end_run()
+      }
+      :forget_sides => robot.sensor.forget_sides()
+    }
+
+    counts[spell.axis] += spell.counts
+    rotation = arrays.map(counts, count => (count * 1000 + 16) / 32)
+    robot.board.flaws.bias = rotation
+    robot.turn_to(:z_up)
+    for _ in 0..spell.rests {
+      earlier = robot.sensor.bias_time()
+      _ = robot.run(2000)
+      expect (robot.sensor.bias_time() != earlier) == model.rest(rotation)
+      expect arrays.map(robot.sensor.calibration().bias, bias => Int(bias)) == model.bias
+    }
+  }
 }
