@@ -2,7 +2,6 @@
 
 ## Open questions
 - **Should the driver ride out a clock that jumps?** It doesn't, since timestamps can't then both increase and stay on that clock. One reading that's 2³² µs too large stops all samples for 71 minutes, and a 32-bit clock that wraps stops them for good. A clock that's set ahead puts its jump between two samples, with no gap, which ruins a heading. It could report a gap and carry on, with timestamps that are offset from the board's clock.
-- **Should a rest be refused if it disagrees with the calibration so far?** It isn't, since a chip that has warmed up looks the same. So a steady turn of 4°/s just before `begin_run` can leave the bias that far off for the whole run. One side that's measured in a lift, at 1.1 g, gives "Calibrated" with an offset of 0.05 g and a scale that's 5% off. Refusing these would need a limit on how fast the chip drifts, which CHIP.md doesn't give.
 - **Should a saved calibration with a missing field be refused?** The field takes its default, so `{}` or the wrong file loads as no correction. Refusing that would mean giving up `Calibration {}` and its defaults.
 - **Should the guidance say "Calibrated" after a start with a saved calibration?** It asks for the six sides again, though the saved one is in use.
 - **Does "between runs" mean between a robot's matches, or between starts of its program?** Both are served. The program marks each run, the calibration only changes outside one, and it can be saved for the next start.
@@ -15,11 +14,12 @@
 4. An overflow, or any other loss, is reported as a gap, and no sample is invented or repeated.
 5. The read loop never allocates, and nothing that arrives on the bus can crash it.
 6. The calibration doesn't change during a run, and never learns from a sample that was taken in one.
+7. After the first rest, the bias never moves by over 0.1°/s at once, unless five rests in a row agree.
 
 ## Other rules
 - A rest takes 1.92 s, and only its middle 1.28 s is averaged. A gap, or the end of a run, starts it again.
 - After `end_run`, a rest can only begin once the chip has been read again. The samples up to then are still returned.
-- The latest rest's bias replaces the one before.
+- A rest that sets the bias replaces it on all three axes. `forget_sides` leaves the bias and a row of doubted rests alone.
 - A rest is on a side if the two axes across it read at most 0.375 g together, before they're corrected.
 - The guidance judges the lean when the robot becomes still, and again at each rest.
 - If several sides are missing, a fit names the first in `Side`'s order.

@@ -39,7 +39,7 @@ Use a clock that's never set and doesn't wrap. If it goes back, or gives even on
 `Sensor.start` also takes `Settings`, with a saved calibration and the rates, which are 200 Hz for acceleration and 400 Hz for rotation unless you choose others. At those, the queue overflows if it isn't read for 0.8 s. A gap's cause is `overflow` or `bus_error`, each with the number of samples lost, or `restart` if the chip lost power.
 
 ## Calibrating
-Keep reading the sensor, and show `sensor.guidance()` to whoever holds the robot. Set it still on each of its six sides, in any order, until the guidance moves on. That usually takes two seconds, and at most four. It may lean by 12°. The sixth side completes the fit of offsets and scales, which applies at once. Every rest, on a side or not, also measures the rotation bias again.
+Keep reading the sensor, and show `sensor.guidance()` to whoever holds the robot. Set it still on each of its six sides, in any order, until the guidance moves on. That usually takes two seconds, and at most four. It may lean by 12°. The sixth side completes the fit of offsets and scales, which applies at once. Every rest, on a side or not, also measures the rotation bias again ([below](#the-rotation-bias)).
 
 | Call | What it does |
 |-|-|
@@ -50,7 +50,17 @@ Keep reading the sensor, and show `sensor.guidance()` to whoever holds the robot
 | `forget_sides()` | Starts the six sides again |
 | `has_rested_on(side)`, `bias_time()`, `is_still()` | For a dashboard |
 
-**Movement** is any of these: an axis varies by more than 0.04 g or 1°/s, a rotation is over 4°/s, or the acceleration is outside 0.7 to 1.3 g. These are the chip's readings before they're corrected. A turn within those limits, as on a turntable or a cart, looks just like bias until the next real rest. So call `begin_run()` before the robot drives. A steady push, as in a lift, looks like gravity, so do the six sides on solid ground. Rests can't measure the scale of rotation, which stays as the factory set it.
+**Movement** is any of these: an axis varies by more than 0.04 g or 1°/s, a rotation is over 4°/s, or the acceleration is outside 0.7 to 1.3 g. These are the chip's readings before they're corrected. A steady push, as in a lift, looks like gravity, so do the six sides on solid ground. One side that's measured at 1.1 g still gives "Calibrated", with a scale that's 5% off. Rests can't measure the scale of rotation, which stays as the factory set it.
+
+### The rotation bias
+The first rest after a start sets the bias, even if one was saved. A later rest sets it if it's within 0.1°/s of the bias in use, on every axis. Any other is *doubted*: it leaves the bias and `bias_time()` alone, but still counts for its side. A chip does warm up, so the fifth doubted rest in a row sets the bias, if each was within 0.1°/s of the one before. One that wasn't begins a new row, and any rest that sets the bias ends the row. Movement, gaps and runs don't, and rests in a run don't count.
+
+That's a guess, since a turn that's too slow and steady to be movement looks just like bias. So keep the robot still after a start, and call `begin_run()` before it drives. These turns still pass for bias:
+- One that's under way for the first rest after a start.
+- One of up to 0.1°/s, or one that speeds up by no more than that from each rest to the next.
+- One that lasts for five rests, which is 9.6 s, as on a turntable. Several shorter ones at the same speed do too, if no real rest comes between them.
+
+A bias that's wrong by up to 0.1°/s is mended by the next real rest. One that's further off takes five, which is about 10 s of standing still outside a run, or 12 s after a gentle landing. Noise can break the row and make that longer, mainly at 50 Hz. Nothing is mended during a run.
 
 ## What's proved
 These hold whatever the bus and the clock answer. The claims spell out the limits of movement, of a side and of a fit, and the layout of a burst, so they don't move with the code's constants.
@@ -64,7 +74,8 @@ These hold whatever the bus and the clock answer. The claims spell out the limit
 
 **Calibrating**
 - The calibration only learns from rests, which are the means of unbroken stretches of samples with no gap and no movement, as it's defined above. A new stretch begins after each movement, gap or rest, and after a run's last samples. It always gives a rest if it lasts 1.92 s. Stillness can take longer than that to give one, since the faint end of a movement may only be noticed later.
-- Outside a run, every rest sets the bias and `bias_time()`. Until there's a fit, it's also recorded for the side that it lies on, and no other.
+- Outside a run, every rest either sets the bias and `bias_time()` or is doubted, exactly as described above. Until there's a fit, it's also recorded for the side that it lies on, and no other.
+- After the first rest, the bias never moves by over 0.1°/s at once, unless five rests in a row agree.
 - No call changes the calibration during a run, and only `end_run` ends one.
 - A fit is refused for a missing side exactly when one is missing, and the side that it names is missing. Offsets and scales don't change until all six are there, and a fit is applied as soon as it's accepted.
 - The guidance says "Calibrated" exactly when there's a fit, and never asks for a side that's been done. While the robot stays still, the estimate of its lean only changes at a rest.

@@ -167,7 +167,7 @@ pub fn Sensor.end_run(edit self) {
 
 pub fn Sensor.is_in_run(self) -> Bool { @calibrator.is_in_run }
 
-// When the rotation bias was last measured. It's none if that hasn't happened since the start.
+// When a rest last set the rotation bias. It's none if that hasn't happened since the start.
 pub fn Sensor.bias_time(self) -> Int? { @calibrator.bias_time }
 
 // Whether the last 0.32 s or more of samples show no movement.

@@ -7,16 +7,25 @@ import ./guidance { Guidance }
 import ./reader { Entry }
 import ./stillness { Detector, Rest }
 
+// A rest that's further than this from the bias in use, in millidegrees a second, may have been a
+// slow turn. It takes a row of them to show that the chip itself has changed.
+const max_bias_step = 100
+const convincing_rests = 5
+
 pub type Calibrator {
   detector: Detector,
   pub readonly calibration: Calibration,
-  pub readonly bias_time: Int? = none,  // When the bias was last measured.
+  pub readonly bias_time: Int? = none,  // When a rest last set the bias.
   // The rotation of each rest since then, outside a run.
   doubted: ProofOnly<List<[Bias; 3]>> = proof_only([]),
+  last_doubted: [Bias; 3] = [0; 3],
+  row: Int where 0 <= it < convincing_rests = 0,  // How many of the last ones agree.
   pub readonly positions: Positions = [none; 6],
   pub readonly is_fitted: Bool = false,  // Whether the calibration comes from these positions.
   pub readonly is_in_run: Bool = false,
 }
+  claim @doubted.last() == if @row == 0 { none } else { @last_doubted }
+  claim ends_in_row(@doubted, @row) and not ends_in_row(@doubted, @row + 1)
   claim every side: Side {
     if @positions[Int(side)] is some(position) { lies_on(position, side) }
   }
@@ -85,11 +94,14 @@ spec fn agree(one: [Bias; 3], other: [Bias; 3]) -> Bool {
   every axis in 0..3 { -100 <= one[axis] - other[axis] <= 100 }
 }
 
+// Whether there are this many rests at the end that each agree with the one before, but the first.
+spec fn ends_in_row(rests: [[Bias; 3]], size: Int) -> Bool {
+  0 <= size <= rests.size
+    and every at in rests.size - size + 1..rests.size { agree(rests[at], rests[at - 1]) }
+}
+
 spec fn is_fifth_to_agree(rotation: [Bias; 3], earlier: [[Bias; 3]]) -> Bool {
-  end = earlier.size
-  end >= 4
-    and agree(rotation, earlier[end - 1])
-    and every at in end - 3..end { agree(earlier[at], earlier[at - 1]) }
+  ends_in_row(earlier, 4) and agree(rotation, earlier[earlier.size - 1])
 }
 
 spec fn Calibrator.knows_same_as(self, earlier: Calibrator) -> Bool {
@@ -99,12 +111,25 @@ spec fn Calibrator.knows_same_as(self, earlier: Calibrator) -> Bool {
     and @positions == earlier.positions
 }
 
-// A rest always replaces the bias. Until there's a fit, it also replaces the side that it's on.
+// Whether a rest has set the bias or been doubted, whichever it should.
+spec fn Calibrator.has_weighed(self, earlier: Calibrator, rotation: [Bias; 3], time: Int) -> Bool {
+  is_believed = earlier.bias_time is none
+    or agree(rotation, earlier.calibration.bias)
+    or is_fifth_to_agree(rotation, earlier.doubted)
+  if is_believed {
+    @calibration.bias == rotation and @bias_time == time and @doubted.size == 0
+  } else {
+    @calibration.bias == earlier.calibration.bias
+      and @bias_time == earlier.bias_time
+      and @doubted == earlier.doubted + [rotation]
+  }
+}
+
+// Until there's a fit, a rest replaces the side that it's on, even if its rotation is doubted.
 spec fn Calibrator.has_learned(self, earlier: Calibrator, rest: Rest, time: Int) -> Bool {
   is_refitted = @calibration.offset != earlier.calibration.offset
     or @calibration.scale != earlier.calibration.scale
-  @calibration.bias == rest.rotation
-    and @bias_time == time
+  @has_weighed(earlier, rest.rotation, time)
     and (every side: Side {
       if lies_on(rest.acceleration, side) and not earlier.is_fitted {
         @positions[Int(side)] == rest.acceleration
@@ -118,8 +143,7 @@ spec fn Calibrator.has_learned(self, earlier: Calibrator, rest: Rest, time: Int)
 fn Calibrator.learn(edit self, rest: Rest, time: Int) {
   claim @has_learned(old self, rest, time) and @is_in_run == old @is_in_run
 
-  @calibration.bias = rest.rotation
-  @bias_time = time
+  @weigh(rest.rotation, time)
   if @is_fitted { return }
 
   side = side_of(rest.acceleration) else return
@@ -129,6 +153,29 @@ fn Calibrator.learn(edit self, rest: Rest, time: Int) {
   found = fit(@positions) catch FitError(_) { return }
   (@calibration.offset, @calibration.scale) = (found.offset, found.scale)
   @is_fitted = true
+}
+
+// Takes a rest's rotation as the bias, unless it's in doubt.
+fn Calibrator.weigh(edit self, rotation: [Bias; 3], time: Int) {
+  claim @has_weighed(old self, rotation, time)
+
+  row = if is_near(rotation, @last_doubted) { @row + 1 } else { 1 }
+  if @bias_time is none or is_near(rotation, @calibration.bias) or row == convincing_rests {
+    @calibration.bias = rotation
+    @bias_time = time
+    @doubted = proof_only([])
+    @row = 0
+  } else {
+    @doubted = proof_only(@doubted + [rotation])
+    @last_doubted = rotation
+    @row = row
+  }
+}
+
+fn is_near(one: [Bias; 3], other: [Bias; 3]) -> Bool {
+  claim result == agree(one, other)
+
+  3.all_below(axis => (one[axis] - other[axis]).abs() <= max_bias_step)
 }
 
 // The calibration that the recorded positions give.

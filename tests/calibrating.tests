@@ -111,8 +111,9 @@ test "the bias follows the chip between runs, and not during one" {
   _ = robot.run(5000)
   expect robot.sensor.is_still() and robot.sensor.calibration() == before
 
+  // That's over 0.1°/s, so it takes five rests, and the run's don't count.
   robot.sensor.end_run()
-  _ = robot.run(1800)
+  _ = robot.run(9640)
   expect robot.sensor.calibration() == before
   _ = robot.run(200)
   expect has_bias(robot.sensor.calibration(), [1600, -1900, 2000])
@@ -138,17 +139,18 @@ type Step = begin_run | end_run | pause(u8) | run(u8) | read_some(u8) | fault(Fa
 type Steps = List<Step> where it.size <= 30
 
 // In a run the robot turns too slowly to be noticed, and otherwise it's still. The chip is perfect,
-// so any bias is from samples of a run.
+// so any bias is from samples of a run. The faint turn is one that wouldn't even be doubted.
 test "no sample that's taken during a run is learned from, whenever it's read" (
   steps: Steps,
   rates: Rates,
+  is_faint: Bool,
 ) {
   var robot = Robot(Flaws {}, Settings { rates })
   for step in steps + [:end_run] {
     match step {
       :begin_run => {
         robot.sensor.begin_run()
-        robot.board.rotation = [0, 0, 1000]
+        robot.board.rotation = [0, 0, if is_faint { 94 } else { 1000 }]
       }
       :end_run => {
         robot.board.rotation = [0; 3]
@@ -289,7 +291,7 @@ test "the bias is still measured after a fit" {
   for side in Side.all { robot.rest_on(side) }
   began = robot.sensor.latest_time()
   robot.board.flaws.bias = [500, 0, -250]
-  robot.rest_on(:z_up)
+  for _ in 0..5 { robot.rest_on(:z_up) }
   expect robot.sensor.calibration() == Calibration { bias: [500, 0, -250] }
   expect robot.sensor.fit() == robot.sensor.calibration()
   expect robot.sensor.bias_time() is some(measured) and measured > began
