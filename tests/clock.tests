@@ -1,0 +1,129 @@
+import motion { Event, Sample, Sensor, Settings }
+import motion/board { Board, Micros }
+import motion/simulator { Flaws, Simulator }
+
+const hour = 3_600_000_000
+const wrap = 1 << 32
+
+// The clock is set by this much, or else is out by it for just one reading.
+data Jump { by: Int, is_wild: Bool = false, after_readings: Int = 0 }
+
+// A simulated board whose clock can't be trusted.
+type Unsteady { chip: Simulator, range: Int = 1 << 52, error: Int = 0, jump: Jump? = none }
+
+Unsteady is Board {
+  fn read(edit self, register: u8, edit bytes: [u8]) -> Bool { @chip.read(register, edit bytes) }
+  fn write(edit self, register: u8, value: u8) -> Bool { @chip.write(register, value) }
+
+  fn now(edit self) -> Micros {
+    var wild = 0
+    if @jump.take() is some(jump) {
+      if jump.after_readings > 0 {
+        @jump = Jump { ..jump, after_readings: jump.after_readings - 1 }
+      } else if jump.is_wild {
+        wild = jump.by
+      } else {
+        @error += jump.by
+      }
+    }
+
+    (@chip.time + @error + wild).floor_mod(@range)
+  }
+}
+
+type Robot { board: Unsteady, sensor: Sensor, events: List<Event> = [] }
+
+// The board has been on for a while, so that its clock has room to go back.
+fn Robot.new(flaws: Flaws = Flaws {}, uptime: Size = 2 * hour, jump: Jump? = none) -> Robot {
+  var board = Unsteady { chip: Simulator(flaws), jump }
+  board.chip.advance(uptime)
+  sensor = Sensor.start(edit board)
+  Robot { board, sensor }
+}
+
+fn Robot.run(edit self, millis: Int) {
+  for _ in 0..millis / 20 {
+    @board.chip.advance(20_000)
+    while @sensor.next(edit @board) is some(event) { @events.push(event) }
+  }
+}
+
+// Turns by 100° in a run, with the jump halfway.
+fn Robot.turn(edit self, jump: Jump? = none) {
+  @sensor.begin_run()
+  @board.chip.rotation = [0, 0, 10_000]
+  end = @board.chip.time + 10_000_000
+  @run(5000)
+  @board.jump = jump
+  while @board.chip.time < end - 21_000 { @run(20) }
+  @board.chip.advance(end - @board.chip.time)
+  @board.chip.rotation = [0; 3]
+  @run(100)
+}
+
+fn Robot.millidegrees(self) -> Int {
+  var nanodegrees = 0, latest = @events[0].time()
+  for event in @events {
+    if event is :rotation(sample) {
+      nanodegrees += Int(sample.z) * (sample.time - latest)
+      latest = sample.time
+    }
+  }
+
+  nanodegrees / 1_000_000
+}
+
+fn untimed(event: Event) -> Event {
+  match event {
+    :acceleration(sample) => :acceleration(Sample { ..sample, time: 0 })
+    :rotation(sample) => :rotation(Sample { ..sample, time: 0 })
+    :gap(gap) => :gap(motion.Gap { ..gap, since: 0, time: 0 })
+  }
+}
+
+// Expects the events of a robot that did the same with a sound clock, at nearly the same times.
+fn Robot.expect_like(self, sound: Robot, within: Int = 3000) {
+  expect @events.size == sound.events.size
+  for at, event in @events {
+    expect untimed(event) == untimed(sound.events[at])
+    expect (event.time() - sound.events[at].time()).abs() <= within
+    if at > 0 { expect event.time() > @events[at - 1].time() }
+  }
+}
+
+fn Robot.expect_whole_turn(self, sound: Robot) {
+  @expect_like(sound)
+  expect not @events.any(event => event is :gap(_))
+  expect (@millidegrees() - 100_000).abs() <= 100
+}
+
+test "a 32-bit clock that wraps doesn't disturb a turn" {
+  var robot = Robot(uptime: wrap - 5_000_000), sound = copy robot
+  robot.board.range = wrap
+  robot.turn()
+  sound.turn()
+  robot.expect_whole_turn(sound)
+}
+
+// A pass reads the clock before and after each of its two transfers.
+test "a clock that's set or gives a wild reading doesn't disturb a turn, wherever in a pass" {
+  (by, is_wild) = each((hour, false), (-hour, false), (wrap, true), (-wrap, true))
+  var robot = Robot(), sound = copy robot
+  robot.turn(Jump { by, is_wild, after_readings: each(0..4) })
+  sound.turn()
+  robot.expect_whole_turn(sound)
+}
+
+test "a clock that's set back in a stall doesn't hide the overflow" {
+  var robot = Robot()
+  robot.run(1000)
+  robot.board.chip.advance(2_000_000)
+  var sound = copy robot
+
+  // After the second, it still reads later.
+  robot.board.jump = Jump { by: each(-hour, -1_000_000) }
+  robot.run(1000)
+  sound.run(1000)
+  robot.expect_like(sound)
+  expect robot.events.filter(event => event is :gap(_)) is [:gap(gap)] and gap.cause is :overflow(_)
+}
