@@ -1,6 +1,6 @@
-import motion { Event, Sample, Sensor, Settings }
+import motion { Event, ReadError, Sample, Sensor }
 import motion/board { Board, Micros }
-import motion/simulator { Flaws, Simulator }
+import motion/simulator { Fault, Flaws, Simulator }
 
 const hour = 3_600_000_000
 const wrap = 1 << 32
@@ -126,4 +126,75 @@ test "a clock that's set back in a stall doesn't hide the overflow" {
   sound.run(1000)
   robot.expect_like(sound)
   expect robot.events.filter(event => event is :gap(_)) is [:gap(gap)] and gap.cause is :overflow(_)
+}
+
+type Soon = Int where 0 <= it < 8
+type RealTick = Int where 606_250 <= it <= 643_750
+type Mishap = wait(u16) | stall(u8) | read_some(u8) | drain | fault(Fault) | brown_out
+
+// Returns the failure that ended the reading, if any.
+fn Robot.suffer(edit self, mishap: Mishap) -> ReadError? {
+  var limit = 0
+  match mishap {
+    :wait(micros) => @board.chip.advance(micros)
+    :stall(tenths) => @board.chip.advance(Int(tenths) * 100_000)
+    :read_some(events) => limit = events
+    :drain => limit = 2000
+    :fault(fault) => @board.chip.next_fault = fault
+    :brown_out => @board.chip.brown_out()
+  }
+
+  for _ in 0..limit {
+    event = @sensor.next(edit @board) catch e { return e }
+    @events.push(event else break)
+  }
+
+  none
+}
+
+// The noise tells one sample from another.
+fn noisy(tick_nanos: Int) -> Flaws {
+  Flaws { acceleration_noise: 5_000_000, rotation_noise: 900_000, tick_nanos }
+}
+
+data AnyJump { by: Micros, is_back: Bool, is_wild: Bool, after_readings: Soon }
+type Steps = List<(AnyJump?, Mishap)> where it.size <= 30
+
+fn AnyJump.jump(self) -> Jump {
+  by = if @is_back { -@by } else { @by }
+  Jump { by, is_wild: @is_wild, after_readings: @after_readings }
+}
+
+test "whatever the clock reads, the samples, gaps and failures are those of a sound clock" (
+  at_start: AnyJump?,
+  steps: Steps,
+  tick_nanos: RealTick,
+) {
+  var robot = Robot(noisy(tick_nanos), jump: at_start?.jump()), sound = Robot(noisy(tick_nanos))
+  for (jump, mishap) in steps {
+    if jump is some(drawn) { robot.board.jump = drawn.jump() }
+    expect robot.suffer(mishap) == sound.suffer(mishap)
+  }
+
+  robot.expect_like(sound, within: Int.max_value())
+}
+
+data Leap { millis: Int where 110 <= it <= 3_600_000, is_back: Bool, is_wild: Bool, after: Soon }
+type Leaps = List<Leap> where it.size <= 4
+
+test "timestamps keep the chip's pace through jumps of any size over the limit" (
+  leaps: Leaps,
+  tick_nanos: RealTick,
+) {
+  var robot = Robot(noisy(tick_nanos), uptime: 5 * hour)
+  robot.run(500)
+  var sound = copy robot
+  for leap in leaps {
+    by = leap.millis * if leap.is_back { -1000 } else { 1000 }
+    robot.board.jump = Jump { by, is_wild: leap.is_wild, after_readings: leap.after }
+    robot.run(200)
+    sound.run(200)
+  }
+
+  robot.expect_like(sound)
 }
