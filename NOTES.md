@@ -1,18 +1,16 @@
 # Notes
 
 ## Open questions
-- **Should the driver ride out a clock that jumps?** It doesn't, since timestamps can't then both increase and stay on that clock. One reading that's 2³² µs too large stops all samples for 71 minutes, and a 32-bit clock that wraps stops them for good. A clock that's set ahead puts its jump between two samples, with no gap, which ruins a heading. It could report a gap and carry on, with timestamps that are offset from the board's clock.
 - **Should a saved calibration with a missing field be refused?** The field takes its default, so `{}` or the wrong file loads as no correction. Refusing that would mean giving up `Calibration {}` and its defaults.
 - **Should the guidance say "Calibrated" after a start with a saved calibration?** It asks for the six sides again, though the saved one is in use.
 - **Does "between runs" mean between a robot's matches, or between starts of its program?** Both are served. The program marks each run, the calibration only changes outside one, and it can be saved for the next start.
-- **Whose clock are timestamps on?** The robot's, and not the chip's, whose oscillator may be 3% off. That would be 11° in every full turn.
 
 ## Rules that must always hold
 1. Samples taken during detected movement never enter the calibration.
 2. A fit with a missing side is refused, and that side is named.
-3. Timestamps always increase.
-4. An overflow, or any other loss, is reported as a gap, and no sample is invented or repeated.
-5. The read loop never allocates, and nothing that arrives on the bus can crash it.
+3. Timestamps always increase, whatever the clock reads.
+4. An overflow, or any other loss, is reported as a gap, and no sample is invented or repeated. A jump of the clock never loses or repeats a sample, nor hides a real gap.
+5. The read loop never allocates, and nothing that arrives on the bus or from the clock can crash it.
 6. The calibration doesn't change during a run, and never learns from a sample that was taken in one.
 7. After the first rest, the bias never moves by over 0.1°/s at once, unless five rests in a row agree.
 
@@ -28,5 +26,7 @@
 - A saved calibration doesn't include its sides.
 - A pass of `next` returns only as many samples as were queued when it began, so it ends even on a slow bus.
 - A gap is reported when the first sample after it arrives. If both an overflow and a bus error caused it, it names just one, and counts all that was lost.
-- While the board's clock reads earlier than it has before, `next` fails and reads no more from the chip. It first returns the rest of a burst that it already has.
+- A clock that stands still, or falls behind by more than a chip that's 5% fast could explain, counts as one that was set back.
+- A jump inside `Sensor.start` leaves the offset at 0, since there are no timestamps to carry on from.
+- The offset stops growing at 2⁶² µs, which takes a thousand restarts with the largest possible jumps. Past that, timestamps may only be 1 µs apart.
 - A sample at the end of the chip's range is passed on, marked `is_clipped`.

@@ -34,9 +34,19 @@ fn main() {
 
 For real hardware, give a type of your own the three methods of `Board` in [board.stet](board.stet): read a register, write one, and read the clock. [demo/main.stet](demo/main.stet) goes through a whole calibration, and works out tilt and heading. Build it with `stet build demo/main.stet -o tmp/demo`.
 
-Use a clock that's never set and doesn't wrap. If it goes back, or gives even one reading from the future, `next` fails with `:clock_went_back` until it has caught up. To carry on sooner, call `Sensor.start` again with the old `calibration()`, and timestamps begin afresh. If it's set ahead, timestamps jump with it, and no gap is reported.
-
 `Sensor.start` also takes `Settings`, with a saved calibration and the rates, which are 200 Hz for acceleration and 400 Hz for rotation unless you choose others. At those, the queue overflows if it isn't read for 0.8 s. A gap's cause is `overflow` or `bus_error`, each with the number of samples lost, or `restart` if the chip lost power.
+
+## If the clock jumps
+The board's clock may wrap, be set or give a wild reading. It has *jumped* if it goes back at all, or gets over 0.1 s further ahead than the chip's ticks can explain. A stall, a slow transfer or a chip that's 3% off is never a jump.
+
+A jump makes no call fail, loses no sample and gives no gap. Timestamps carry on at the chip's pace, and then follow the clock again, at an offset. `clock_offset()` gives the microseconds to add to the board's clock to compare it with timestamps. It's 0 until a jump, and catches up with one at the next burst, or the one after if the clock leapt ahead during a transfer.
+
+Some steps can't be told from a sound clock, and may show in the timestamps:
+- **A step forward of up to 0.1 s,** plus what the ticks can explain. That's about 6% of the time since the chip was last read, and 1.3 ms and a transfer. So the limit is about 0.103 s if it's read every 20 ms, and 3.8 s after a stall of a minute.
+- **A step while the chip is stopped,** or as it's being started. It changes how long a `restart` gap seems. If the clock went back, that can be no time at all.
+- **A small step back between two readings,** if the second still reads later. The ticks show it once it's over about 8% of the time since the chip was last read, plus 1.3 ms, a transfer and the smallest step that the clock has been seen to take. That's about 3 ms for a microsecond clock and a read every 20 ms.
+
+The chip's pace is learned from the clock. If the clock jumps in a stall before that's been done, the stall's length may be 3% off, and so may the spacing of the samples for a few seconds.
 
 ## Calibrating
 Keep reading the sensor, and show `sensor.guidance()` to whoever holds the robot. Set it still on each of its six sides, in any order, until the guidance moves on. That usually takes two seconds, and at most four. It may lean by 12°. The sixth side completes the fit of offsets and scales, which applies at once. Every rest, on a side or not, also measures the rotation bias again ([below](#the-rotation-bias)).
@@ -70,7 +80,8 @@ These hold whatever the bus and the clock answer. The claims spell out the limit
 - A counted gap is an `overflow` exactly when it comes just before a burst in which the chip reports one. Otherwise it's a `bus_error`.
 - Each event is that gap or that sample, with the calibration applied to each axis and rounded to the nearest unit. It's marked `is_clipped` exactly when an axis is at the end of its range.
 - An intact burst is always decoded, and a good record that has been fetched is never refused.
-- Each event's timestamp is later than the one before, across gaps, failures and restarts. It's never ahead of the board's clock, unless that's the only way to be later, and then it's later by just 1 µs.
+- Each event's timestamp is later than the one before, across gaps, failures and restarts. It's never ahead of the board's latest reading plus `clock_offset()`, unless that's the only way to be later, and then it's later by just 1 µs.
+- The check for a jump always finds one if a reading went back. It never finds one on a clock that keeps true time, however long the stall or the transfer, if the chip is within 3%. That it's given the right ticks and readings is only tested.
 
 **Calibrating**
 - The calibration only learns from rests, which are the means of unbroken stretches of samples with no gap and no movement, as it's defined above. A new stretch begins after each movement, gap or rest, and after a run's last samples. It always gives a rest if it lasts 1.92 s. Stillness can take longer than that to give one, since the faint end of a movement may only be noticed later.
@@ -90,8 +101,9 @@ A fit is refused unless all six positions then read 1 g, to within 0.0001 g. It'
 ## What's only tested
 - That samples do arrive: that the chip is identified, that the rates which you chose are used throughout, that the bytes of a burst are the ones that the board read, and that the chip is restarted after a brownout and only then.
 - That timestamps are within 0.66 ms, plus the time of one transfer, though the chip's clock is 3% off, and that they follow a clock that drifts.
+- That whatever the clock reads, the samples, gaps and failures are those of a sound clock. That a jump is found at the limits above, and that the timestamps and `clock_offset()` are then right to 3 ms, on the simulator's usual bus. That the largest jumps can't make timestamps run out.
 - That the samples which were waiting when a run ended are left out of the calibration, and that learning then starts again.
-- That a clock which goes back is refused, and that a pass stops at the samples that were queued when it began.
+- That a pass stops at the samples that were queued when it began.
 - That a chip within the datasheet's limits counts as still when it is, that it then gives a rest within four seconds, and that the limits of movement catch jolts.
 - That such a chip's fit is accepted at a lean of 12°, and its accuracy: 0.0015 g on a typically noisy chip that lies flat, at the default rates.
 - That the guidance leads through all six sides, and that a saved calibration reads back the same.

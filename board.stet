@@ -15,6 +15,6 @@ pub trait Board {
   // Returns false if the transfer failed.
   write(edit self, register: u8, value: u8) -> Bool
 
-  // The clock must never go back, wrap or be set.
+  // The clock may wrap or be set. README.md says what then happens to the timestamps.
   now(edit self) -> Micros
 }

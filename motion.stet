@@ -28,7 +28,7 @@ pub data Settings { rates: Rates = Rates {}, calibration: Calibration = Calibrat
 
 // Acceleration is in micro-g, and rotation in millidegrees a second.
 pub data Sample {
-  time: Int,  // When it was taken, in microseconds on the board's clock.
+  time: Int,  // When it was taken, in microseconds on the board's clock plus `clock_offset()`.
   x: i32,
   y: i32,
   z: i32,
@@ -60,6 +60,7 @@ pub fn Sensor.start<B: Board>(edit board: B, settings: Settings = Settings {}) -
   claim if succeeds {
     result.calibration() == settings.calibration
       and result.bias_time() is none
+      and result.clock_offset() == 0
       and not result.is_in_run()
       and every side: Side { not result.has_rested_on(side) }
   }
@@ -71,8 +72,7 @@ pub fn Sensor.start<B: Board>(edit board: B, settings: Settings = Settings {}) -
 }
 
 // Returns the next event, or none once it has returned all that were waiting. After a failure, just
-// call it again. Whatever was lost then comes as a gap. A clock that went back has to catch up
-// first.
+// call it again. Whatever was lost then comes as a gap.
 pub fn Sensor.next<B: Board>(edit self, edit board: B) -> Event? fails ReadError {
   claim if succeeds and result is some(event) {
     (old self).latest_time() < event.time() == @latest_time()
@@ -106,11 +106,15 @@ pub fn Sensor.next<B: Board>(edit self, edit board: B) -> Event? fails ReadError
 }
 
 // These two are for proved.stet.
-internal spec fn Sensor.clock(self) -> Int { @reader.clock }
+internal spec fn Sensor.clock(self) -> Int { @reader.watch.reading }
 internal spec fn Sensor.events_left(self) -> Int { @reader.entries_left() }
 
 // The time of the latest event, or of the start if there hasn't been one.
 pub fn Sensor.latest_time(self) -> Int { @reader.latest_time() }
+
+// The microseconds to add to the board's clock to compare it with timestamps. It's 0 until the
+// clock jumps.
+pub fn Sensor.clock_offset(self) -> Int { @reader.clock_offset() }
 
 // The calibration that's being applied. Save it, and put it in the Settings at the next start.
 pub fn Sensor.calibration(self) -> Calibration { @calibrator.calibration }

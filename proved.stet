@@ -45,10 +45,10 @@ pub fn next(edit sensor: Sensor, edit board: AnyBoard) -> Event? {
   claim never panics except [timebase.out_of_timestamps]
 
   // The clock that timestamps can't run ahead of is the latest time that the board has given.
-  claim sensor.clock() >= (old sensor).clock()
-  claim every AnyBoard.now returned now { now <= sensor.clock() }
-  claim sensor.clock() == (old sensor).clock()
-    or any AnyBoard.now returned now { now == sensor.clock() }
+  claim (last AnyBoard.now returned now and now == sensor.clock())
+    or (AnyBoard.now never called and sensor.clock() == (old sensor).clock())
+  claim sensor.latest_time()
+    <= max(sensor.clock() + sensor.clock_offset(), (old sensor).latest_time() + 1)
 
   sensor.next(edit board)
 }
@@ -81,7 +81,7 @@ pub fn other_calls(edit sensor: Sensor, side: Side, call: Call) {
   _ = sensor.guidance()
   _ = sensor.fit() catch _ { sensor.calibration() }
   _ = (sensor.has_rested_on(side), sensor.bias_time(), sensor.latest_time())
-  _ = (sensor.is_still(), sensor.is_in_run())
+  _ = (sensor.is_still(), sensor.is_in_run(), sensor.clock_offset())
   match call {
     :next => {}  // It's proved above.
     :begin_run => sensor.begin_run()

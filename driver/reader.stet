@@ -6,8 +6,9 @@
 import ../board { Board, Micros }
 import ./chip { Counts, Header, Kind, Level, Rates, Tick, max_burst_bytes, max_burst_records }
 import ./timebase { Timebase }
+import ./watch { Watch }
 
-pub type ReadError = no_answer | wrong_chip(u8) | damaged | clock_went_back
+pub type ReadError = no_answer | wrong_chip(u8) | damaged
 
 pub ReadError is Shown {
   fn text(self) -> Text {
@@ -15,7 +16,6 @@ pub ReadError is Shown {
       :no_answer => "the sensor didn't answer"
       :wrong_chip(identity) => "the sensor isn't an MS6: its identity is 0x{Int(identity).hex(2)}"
       :damaged => "the sensor's data was damaged"
-      :clock_went_back => "the board's clock went back"
     }
   }
 }
@@ -50,8 +50,8 @@ type Slot = Int where 0 <= it <= max_burst_records
 pub type Reader {
   rates: Rates,
   timebase: Timebase,
-  pub readonly clock: Micros,  // The board's latest reading.
-  reported: Tick = 0,  // Every sample up to this tick has been returned, or covered by a gap.
+  pub readonly watch: Watch,
+  reported: Tick = 0,     // Every sample up to this tick has been returned, or covered by a gap.
   unread: Level? = none,  // The records that this pass has yet to fetch. It's none between passes.
   burst: [u8; max_burst_bytes] = [0; max_burst_bytes],
   records: ProofOnly<Slot> = proof_only(0),  // How many the burst had room for.
@@ -62,8 +62,8 @@ pub type Reader {
   // The backlog's last tick. It's none from `mark_backlog` until a burst says what the tick is.
   pub readonly backlog_end: Tick? = 0,
 }
-  claim if @slot < @end { @has_good_burst() }
-  claim @timebase.has_begun_by(@clock)
+  claim if @slot < @end { @has_good_burst() and not @watch.has_gone_back }
+  claim @watch.has_gone_back or @timebase.has_begun_by(@watch.reading)
 
 // Whether the burst passed its checksum, came from a chip that's running at our rates, and says
 // what the other fields do.
@@ -82,27 +82,21 @@ pub fn Reader.start<B: Board>(edit board: B, rates: Rates) -> Reader fails ReadE
   if not board.read(chip.identity_register, edit identity) { fail :no_answer }
   if identity[0] != chip.identity { fail :wrong_chip(identity[0]) }
 
-  var clock: Micros = 0
-  before = read_clock(edit board, edit clock)
-  start_sampling(edit board, rates)
-  after = read_clock(edit board, edit clock)
-  Reader { rates, timebase: Timebase(before, after), clock }
+  var watch = Watch()
+  (before, after) = start_sampling(edit board, edit watch, rates)
+  Reader { rates, timebase: Timebase(before, after), watch }
 }
 
-// Begins tick 0.
-fn start_sampling<B: Board>(edit board: B, rates: Rates) fails ReadError {
+// Begins tick 0, and returns the times that it lies between.
+fn start_sampling<B: Board>(edit board: B, edit watch: Watch, rates: Rates) -> (Micros, Micros)
+    fails ReadError {
+  before = watch.read(edit board)
   if not board.write(chip.control_register, rates.control()) { fail :no_answer }
-}
-
-// Every reading is kept in `latest`, even if the transfer after it fails.
-fn read_clock<B: Board>(edit board: B, edit latest: Micros) -> Micros fails ReadError {
-  now = board.now()
-  if now < latest { fail :clock_went_back }
-  latest = now
-  now
+  watch.begin(edit board, before)
 }
 
 pub fn Reader.latest_time(self) -> Int { @timebase.latest }
+pub fn Reader.clock_offset(self) -> Int { @timebase.offset }
 
 // Has the samples that the chip has taken so far come out as backlog. That doesn't use the bus, so
 // it also covers those that are taken before the next burst.
@@ -181,8 +175,7 @@ pub fn Reader.next<B: Board>(edit self, edit board: B) -> Entry? fails ReadError
   claim @has_backlog_within(old @backlog_end)
 
   // No timestamp is in the future, unless it has to be to come after the one before.
-  claim @latest_time() <= max(@clock, (old self).latest_time() + 1)
-  claim @clock >= old @clock
+  claim @latest_time() <= max(@watch.reading + @clock_offset(), (old self).latest_time() + 1)
 
   // A good record that has been fetched is never refused or held back, and every pass ends.
   claim if (old self).has_sound_record() { succeeds and result is not none }
@@ -190,8 +183,7 @@ pub fn Reader.next<B: Board>(edit self, edit board: B) -> Entry? fails ReadError
 
   while @slot >= @end {
     invariant @reported == old @reported                  // Fetching reports no sample,
-    invariant @latest_time() == (old self).latest_time()  // gives out no timestamp,
-    invariant @clock >= old @clock                        // and never turns the clock back.
+    invariant @latest_time() == (old self).latest_time()  // and gives out no timestamp.
     invariant @entries_left() <= (old self).entries_left()
     invariant if (old self).has_sound_record() { @has_sound_record() }
     decreases @unread else chip.queue_capacity + 1
@@ -218,9 +210,9 @@ fn Reader.fetch<B: Board>(edit self, edit board: B, records: Slot) -> Level fail
   require @slot >= @end
 
   size = chip.burst_size(records)
-  before = read_clock(edit board, edit @clock)
+  before = @watch.read(edit board)
   if not board.read(chip.queue_register, edit @burst[..size]) { fail :no_answer }
-  after = read_clock(edit board, edit @clock)
+  after = @watch.read(edit board)
 
   header = chip.parse_header(@burst[..size]) else fail :damaged
   if header.control != @rates.control() or header.tick < @timebase.tick {
@@ -228,7 +220,12 @@ fn Reader.fetch<B: Board>(edit self, edit board: B, records: Slot) -> Level fail
     return 0
   }
 
-  @timebase.observe(header.tick, before, after)
+  match @watch.judge(header.tick - @timebase.tick, before) {
+    :sound => @timebase.observe(header.tick, before, after)
+    :went_back => @timebase.ride_out(header.tick, after, has_leapt_ahead: false)
+    :leapt_ahead => @timebase.ride_out(header.tick, after, has_leapt_ahead: true)
+  }
+
   @records = proof_only(records)
   @slot = 0
   @end = min(records, header.level)
@@ -242,9 +239,7 @@ fn Reader.restart<B: Board>(edit self, edit board: B) -> Gap fails ReadError {
 
   // A write that fails may still have reached the chip, so needs_restart stays set until one
   // succeeds.
-  before = read_clock(edit board, edit @clock)
-  start_sampling(edit board, @rates)
-  after = read_clock(edit board, edit @clock)
+  (before, after) = start_sampling(edit board, edit @watch, @rates)
   @needs_restart = false
   @unread = 0  // The pass ends here, since what was queued when it began is gone.
   @reported = 0

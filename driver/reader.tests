@@ -160,22 +160,11 @@ type Canned {
   identity: u8 = 0x6d,
   records: List<u8> = [],
   has_overflowed: Bool = false,
-  time: Micros = 1000,
-  transfer_micros: Int = 0,
-  is_answering: Bool = true,
   ignores_writes: Bool = false,
-  transfers: Size = 0,
-}
-
-fn Canned.transfer(edit self) -> Bool {
-  @transfers += 1
-  @time += @transfer_micros
-  @is_answering
 }
 
 Canned is Board {
   fn read(edit self, register: u8, edit bytes: [u8]) -> Bool {
-    if not @transfer() { return false }
     bytes.fill(@identity)
     if register == 0 { return true }
     flag: u8 = if @has_overflowed { 0x80 } else { 0 }
@@ -186,8 +175,8 @@ Canned is Board {
     true
   }
 
-  fn write(edit self, _register: u8, _value: u8) -> Bool { @transfer() and not @ignores_writes }
-  fn now(edit self) -> Micros { @time }
+  fn write(edit self, _register: u8, _value: u8) -> Bool { not @ignores_writes }
+  fn now(edit self) -> Micros { 1000 }
 }
 
 test "a missing chip and another chip are refused" {
@@ -225,35 +214,7 @@ test "a chip that ignores its settings gives one gap in each pass" {
   for _ in 0..3 { expect causes(drain(edit reader, edit board)) == [:restart] }
 }
 
-test "a clock that goes back is refused" {
-  var board = Canned {}
-  var reader = Reader.start(edit board, Rates {})
-  board.time = 999
-  expect reader.next(edit board) fails :clock_went_back
-}
-
-test "the clock is held to what it read before a transfer that went wrong" {
-  var board = Canned {}
-  var reader = Reader.start(edit board, Rates {})
-  reader.needs_restart = each(false, true)  // So that the transfer is a read, or else a write.
-  board.time = 2000
-  if each(false, true) {
-    board.is_answering = false
-    expect reader.next(edit board) fails :no_answer
-  } else {
-    board.transfer_micros = -500
-    expect reader.next(edit board) fails :clock_went_back
-  }
-
-  board = Canned { time: 1999 }
-  expect reader.next(edit board) fails :clock_went_back
-  expect board.transfers == 0
-  board.time = 2000
-  expect reader.next(edit board) succeeds
-}
-
-test "a start is refused if the chip doesn't take its settings, or the clock goes back" {
-  var deaf = Canned { ignores_writes: true }, backward = Canned { transfer_micros: -1 }
+test "a start is refused if the chip doesn't take its settings" {
+  var deaf = Canned { ignores_writes: true }
   expect Reader.start(edit deaf, Rates {}) fails :no_answer
-  expect Reader.start(edit backward, Rates {}) fails :clock_went_back
 }

@@ -96,6 +96,7 @@ fn Model.read(edit self, edit reader: Reader, edit board: Simulator, limit: Int 
       return
     }
 
+    expect reader.clock_offset() == 0
     @check(entry else return, board)
   }
 }

@@ -91,8 +91,15 @@ fn Robot.expect_like(self, sound: Robot, within: Int = 3000) {
   }
 }
 
-fn Robot.expect_whole_turn(self, sound: Robot) {
+fn Robot.expect_offset(self, offset: Int) { expect (@sensor.clock_offset() - offset).abs() <= 3000 }
+
+fn Robot.has_one_overflow(self) -> Bool {
+  @events.filter(event => event is :gap(_)) is [:gap(gap)] and gap.cause is :overflow(_)
+}
+
+fn Robot.expect_whole_turn(self, sound: Robot, offset: Int) {
   @expect_like(sound)
+  @expect_offset(offset)
   expect not @events.any(event => event is :gap(_))
   expect (@millidegrees() - 100_000).abs() <= 100
 }
@@ -102,7 +109,7 @@ test "a 32-bit clock that wraps doesn't disturb a turn" {
   robot.board.range = wrap
   robot.turn()
   sound.turn()
-  robot.expect_whole_turn(sound)
+  robot.expect_whole_turn(sound, offset: 4_294_967_296)
 }
 
 // A pass reads the clock before and after each of its two transfers.
@@ -111,7 +118,7 @@ test "a clock that's set or gives a wild reading doesn't disturb a turn, whereve
   var robot = Robot(), sound = copy robot
   robot.turn(Jump { by, is_wild, after_readings: each(0..4) })
   sound.turn()
-  robot.expect_whole_turn(sound)
+  robot.expect_whole_turn(sound, offset: if is_wild { 0 } else { -by })
 }
 
 test "a clock that's set back in a stall doesn't hide the overflow" {
@@ -125,7 +132,73 @@ test "a clock that's set back in a stall doesn't hide the overflow" {
   robot.run(1000)
   sound.run(1000)
   robot.expect_like(sound)
-  expect robot.events.filter(event => event is :gap(_)) is [:gap(gap)] and gap.cause is :overflow(_)
+  expect robot.has_one_overflow()
+}
+
+test "a slow chip that isn't read for its first minute isn't a jump" {
+  var robot = Robot(Flaws { tick_nanos: each(643_750, 644_329) })
+  robot.board.chip.advance(60_000_000)
+  robot.run(1000)
+  expect robot.has_one_overflow() and robot.sensor.clock_offset() == 0
+}
+
+// The ticks can't show this one, since they leave more doubt than that after 0.7 s.
+test "a clock that goes back is noticed, even if only a failed transfer saw it ahead" {
+  var robot = Robot()
+  robot.run(1000)
+  robot.board.chip.advance(700_000)
+  robot.board.chip.next_fault = :unplugged
+  expect robot.suffer(:drain) == :no_answer
+  var sound = copy robot
+  robot.board.error = -30_000
+  robot.run(1000)
+  sound.run(1000)
+  robot.expect_like(sound)
+  robot.expect_offset(30_000)
+}
+
+test "a jump as the chip starts leaves no trace but the clock's new time" {
+  (jump, error) = each(
+    (Jump { by: wrap, is_wild: true }, 0),
+    (Jump { by: wrap, is_wild: true, after_readings: 1 }, 0),
+    (Jump { by: -hour, after_readings: 1 }, -hour),
+  )
+  var robot = Robot(jump: jump), sound = Robot(uptime: 2 * hour + error)
+  robot.run(1000)
+  sound.run(1000)
+  robot.expect_like(sound, within: 10)
+  expect robot.sensor.clock_offset() == 0
+}
+
+test "a step forward is a jump just past the limit, and not at it" {
+  var robot = Robot(Flaws { tick_nanos: each(606_250, 625_000, 643_750) })
+  robot.run(1000)
+  by = each(100_000, 103_000)
+  robot.board.jump = Jump { by, after_readings: each(0..4) }
+  robot.run(1000)
+  if by == 100_000 { expect robot.sensor.clock_offset() == 0 } else { robot.expect_offset(-by) }
+}
+
+test "a clock that's set back between readings doesn't disturb a turn, though it reads later" {
+  var robot = Robot(), sound = copy robot
+  by = each(-1, -1500, -3000, -10_000, -19_000)
+  robot.turn(Jump { by })
+  sound.turn()
+  robot.expect_whole_turn(sound, offset: -by)
+}
+
+test "the largest jumps can't make the timestamps run out" {
+  var robot = Robot()
+  for _ in 0..2100 {
+    robot.board.chip.brown_out()
+    robot.board.error = robot.board.range - 1_000_000 - robot.board.chip.time
+    robot.run(20)
+    robot.board.error = -robot.board.chip.time
+    robot.run(20)
+  }
+
+  for at in 1..robot.events.size { expect robot.events[at - 1].time() < robot.events[at].time() }
+  expect robot.events.count(event => event is :gap(_)) == 2100
 }
 
 type Soon = Int where 0 <= it < 8
@@ -194,6 +267,7 @@ test "timestamps keep the chip's pace through jumps of any size over the limit" 
     robot.board.jump = Jump { by, is_wild: leap.is_wild, after_readings: leap.after }
     robot.run(200)
     sound.run(200)
+    robot.expect_offset(-robot.board.error)
   }
 
   robot.expect_like(sound)
