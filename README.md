@@ -101,7 +101,7 @@ A fit is refused unless all six positions then read 1 g, to within 0.0001 g. It'
 ## What's only tested
 - That samples do arrive: that the chip is identified, that the rates which you chose are used throughout, that the bytes of a burst are the ones that the board read, and that the chip is restarted after a brownout and only then.
 - That timestamps are within 0.66 ms, plus the time of one transfer, though the chip's clock is 3% off, and that they follow a clock that drifts.
-- That whatever the clock reads, the samples, gaps and failures are those of a sound clock. That a jump is found at the limits above, and that the timestamps and `clock_offset()` are then right to 3 ms, on the simulator's usual bus. That the largest jumps can't make timestamps run out.
+- That whatever the clock reads, the samples, gaps and failures are those of a sound clock. That a jump is found at the limits above, and that the timestamps and `clock_offset()` are then right to 3 ms, on the simulator's usual bus. That a coarse clock isn't taken for one that jumps, and that the largest jumps can't make timestamps run out.
 - That the samples which were waiting when a run ended are left out of the calibration, and that learning then starts again.
 - That a pass stops at the samples that were queued when it began.
 - That a chip within the datasheet's limits counts as still when it is, that it then gives a rest within four seconds, and that the limits of movement catch jolts.

@@ -9,10 +9,24 @@ const wrap = 1 << 32
 data Jump { by: Int, is_wild: Bool = false, after_readings: Int = 0 }
 
 // A simulated board whose clock can't be trusted.
-type Unsteady { chip: Simulator, range: Int = 1 << 52, error: Int = 0, jump: Jump? = none }
+type Unsteady {
+  chip: Simulator,
+  range: Int = 1 << 52,
+  grain: Int = 1,  // The clock's smallest step.
+  error: Int = 0,
+  jump: Jump? = none,
+  hold_up: (Size, Size) = (0, 0),  // Before and after the next read.
+}
 
 Unsteady is Board {
-  fn read(edit self, register: u8, edit bytes: [u8]) -> Bool { @chip.read(register, edit bytes) }
+  fn read(edit self, register: u8, edit bytes: [u8]) -> Bool {
+    (before, after) = replace(edit @hold_up, (0, 0))
+    @chip.advance(before)
+    is_read = @chip.read(register, edit bytes)
+    @chip.advance(after)
+    is_read
+  }
+
   fn write(edit self, register: u8, value: u8) -> Bool { @chip.write(register, value) }
 
   fn now(edit self) -> Micros {
@@ -27,7 +41,7 @@ Unsteady is Board {
       }
     }
 
-    (@chip.time + @error + wild).floor_mod(@range)
+    (@chip.time / @grain * @grain + @error + wild).floor_mod(@range)
   }
 }
 
@@ -201,6 +215,41 @@ test "the largest jumps can't make the timestamps run out" {
   expect robot.events.count(event => event is :gap(_)) == 2100
 }
 
+test "a jump in a transfer that's held up only shows in the offset" {
+  var robot = Robot()
+  robot.run(1000)
+  robot.board.hold_up = each((300_000, 0), (0, 300_000))
+  var sound = copy robot
+  jump = Jump { by: each(hour, -hour), is_wild: each(false, true), after_readings: each(0, 1) }
+  robot.board.jump = jump
+  robot.run(1000)
+  sound.run(1000)
+  robot.expect_like(sound)
+  robot.expect_offset(-robot.board.error)
+}
+
+// The first two readings are for the burst that finds the chip stopped.
+test "a jump at a restart only changes how long its gap seems" {
+  var robot = Robot()
+  robot.run(1000)
+  robot.board.chip.brown_out()
+  var sound = copy robot
+  jump = Jump { by: each(hour, -hour), is_wild: each(false, true), after_readings: each(0..4) }
+  robot.board.jump = jump
+  robot.run(1000)
+  sound.run(1000)
+
+  // From the second pass on, the samples keep pace with the clock.
+  shift = robot.board.error + robot.sensor.clock_offset()
+  for at in sound.events.size - 500..sound.events.size {
+    expect (robot.events[at].time() - shift - sound.events[at].time()).abs() <= 660
+  }
+
+  // A wild reading that's too large leaves no trace, and a step back costs at most the stop itself.
+  if jump.by < 0 { robot.expect_like(sound, within: 22_000) }
+  if jump.by > 0 and jump.is_wild { robot.expect_like(sound, within: 10) }
+}
+
 type Soon = Int where 0 <= it < 8
 type RealTick = Int where 606_250 <= it <= 643_750
 type Mishap = wait(u16) | stall(u8) | read_some(u8) | drain | fault(Fault) | brown_out
@@ -271,4 +320,23 @@ test "timestamps keep the chip's pace through jumps of any size over the limit" 
   }
 
   robot.expect_like(sound)
+}
+
+type Grain = Int where 1 <= it <= 20_000
+type HoldUp = Int where 0 <= it <= 2_000_000
+type SlowSteps = List<(Mishap, HoldUp, HoldUp)> where it.size <= 30
+
+test "a sound clock never jumps, however coarse it is and however long a transfer is held up" (
+  steps: SlowSteps,
+  tick_nanos: RealTick,
+  grain: Grain,
+) {
+  var board = Unsteady { chip: Simulator(Flaws { tick_nanos }), grain }
+  sensor = Sensor.start(edit board)
+  var robot = Robot { board, sensor }
+  for (mishap, before, after) in steps {
+    robot.board.hold_up = (before, after)
+    _ = robot.suffer(mishap)
+    expect robot.sensor.clock_offset() == 0
+  }
 }
