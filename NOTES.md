@@ -1,7 +1,6 @@
 # Notes
 
 ## Open questions
-- **Should a saved calibration with a missing field be refused?** The field takes its default, so `{}` or the wrong file loads as no correction. Refusing that would mean giving up `Calibration {}` and its defaults.
 - **Should the guidance say "Calibrated" after a start with a saved calibration?** It asks for the six sides again, though the saved one is in use.
 - **Does "between runs" mean between a robot's matches, or between starts of its program?** Both are served. The program marks each run, the calibration only changes outside one, and it can be saved for the next start.
 

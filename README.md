@@ -34,7 +34,7 @@ fn main() {
 
 For real hardware, give a type of your own the three methods of `Board` in [board.stet](board.stet): read a register, write one, and read the clock. [demo/main.stet](demo/main.stet) goes through a whole calibration, and works out tilt and heading. Build it with `stet build demo/main.stet -o tmp/demo`.
 
-`Sensor.start` also takes `Settings`, with a saved calibration and the rates, which are 200 Hz for acceleration and 400 Hz for rotation unless you choose others. At those, the queue overflows if it isn't read for 0.8 s. A gap's cause is `overflow` or `bus_error`, each with the number of samples lost, or `restart` if the chip lost power.
+`Sensor.start` also takes `Settings`, with a saved calibration in place of `no_correction`, and the rates, which are 200 Hz for acceleration and 400 Hz for rotation unless you choose others. At those, the queue overflows if it isn't read for 0.8 s. A gap's cause is `overflow` or `bus_error`, each with the number of samples lost, or `restart` if the chip lost power.
 
 ## If the clock jumps
 The board's clock may wrap, be set or give a wild reading. It has *jumped* if it goes back at all, or gets over 0.1 s further ahead than the chip's ticks can explain. A stall, a slow transfer or a chip that's 3% off is never a jump.
@@ -55,7 +55,7 @@ Keep reading the sensor, and show `sensor.guidance()` to whoever holds the robot
 |-|-|
 | `guidance()` | The next step, which prints as a sentence such as "Set the robot nose up." |
 | `fit()` | Returns the calibration from the six sides, or fails with `:missing(side)` or `:implausible` |
-| `calibration()` | The calibration in use. Save it as JSON for the next start. A field that's missing reads back as no correction |
+| `calibration()` | The calibration in use. Save it as JSON for the next start. A file that lacks `offset`, `scale` or `bias` is refused, and a missing one is named |
 | `begin_run()`, `end_run()` | Freeze the calibration for a match |
 | `forget_sides()` | Starts the six sides again |
 | `has_rested_on(side)`, `bias_time()`, `is_still()` | For a dashboard |
@@ -106,7 +106,7 @@ A fit is refused unless all six positions then read 1 g, to within 0.0001 g. It'
 - That a pass stops at the samples that were queued when it began.
 - That a chip within the datasheet's limits counts as still when it is, that it then gives a rest within four seconds, and that the limits of movement catch jolts.
 - That such a chip's fit is accepted at a lean of 12°, and its accuracy: 0.0015 g on a typically noisy chip that lies flat, at the default rates.
-- That the guidance leads through all six sides, and that a saved calibration reads back the same.
+- That the guidance leads through all six sides, that a saved calibration reads back the same, and that one with a missing field is refused.
 
 The proofs take the standard library's CRC-32 on trust, and say nothing about the simulator.
 

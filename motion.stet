@@ -24,7 +24,9 @@ pub type ReadError = reader.ReadError
 pub type Scale = calibration.Scale
 pub type Side = fit.Side
 
-pub data Settings { rates: Rates = Rates {}, calibration: Calibration = Calibration {} }
+pub const no_correction: Calibration = calibration.no_correction
+
+pub data Settings { rates: Rates = Rates {}, calibration: Calibration = no_correction }
 
 // Acceleration is in micro-g, and rotation in millidegrees a second.
 pub data Sample {

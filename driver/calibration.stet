@@ -15,14 +15,21 @@ pub type Offset = Int where -max_offset <= it <= max_offset
 pub type Scale = Int where one_g - max_scale_error <= it <= one_g + max_scale_error
 pub type Bias = Int where -max_bias <= it <= max_bias
 
-// Each array is for x, y and z. The defaults correct nothing.
+// Each array is for x, y and z. No field has a default, or JSON would use it for one that's
+// missing, and the wrong file would load.
 pub data Calibration {
-  offset: [Offset; 3] = [0; 3],    // What the axis reads at 0 g, in micro-g.
-  scale: [Scale; 3] = [one_g; 3],  // How much more it reads at 1 g.
-  bias: [Bias; 3] = [0; 3],        // The rotation that it reads at rest, in millidegrees a second.
+  offset: [Offset; 3],  // What the axis reads at 0 g, in micro-g.
+  scale: [Scale; 3],    // How much more it reads at 1 g.
+  bias: [Bias; 3],      // The rotation that it reads at rest, in millidegrees a second.
 }
 
 pub Calibration is Json
+
+pub const no_correction: Calibration = Calibration {
+  offset: [0; 3],
+  scale: [one_g; 3],
+  bias: [0; 3],
+}
 
 // Returns the true acceleration, in micro-g.
 pub fn Calibration.acceleration(self, axis: Int, count: i16) -> i32 {

@@ -7,9 +7,9 @@ test divide_rounded {
 }
 
 test "without a calibration, counts are only converted" {
-  expect Calibration {}.acceleration(0, 4096) == 1_000_000
-  expect Calibration {}.acceleration(1, -32_768) == -8_000_000
-  expect Calibration {}.rotation(2, -90 * 32) == -90_000
+  expect no_correction.acceleration(0, 4096) == 1_000_000
+  expect no_correction.acceleration(1, -32_768) == -8_000_000
+  expect no_correction.rotation(2, -90 * 32) == -90_000
 }
 
 test "a correction agrees with floating point" (calibration: Calibration, count: i16) {

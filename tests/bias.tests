@@ -1,5 +1,5 @@
 import arrays
-import motion { Calibration, Rates, Settings, Side }
+import motion { Calibration, Rates, Settings, Side, no_correction }
 import motion/simulator { Flaws }
 import ./helpers { Robot }
 
@@ -78,7 +78,7 @@ type Spells = List<Spell> where it.size <= 12
 
 test "the bias follows the rule for doubted rests, whatever comes between them" (spells: Spells) {
   // A saved bias doesn't make the first rest doubtful.
-  calibration = Calibration { offset: [0; 3], scale: [1_000_000; 3], bias: [-3000; 3] }
+  calibration = Calibration { ..no_correction, bias: [-3000; 3] }
   rates = Rates { acceleration: :hz50, rotation: :hz50 }
   var robot = Robot(Flaws {}, Settings { rates, calibration }), model = Model {}, counts = [64; 3]
   for spell in spells {

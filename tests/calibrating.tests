@@ -1,4 +1,4 @@
-import motion { Calibration, FitError, Guidance, Rate, Rates, Settings, Side }
+import motion { Calibration, FitError, Guidance, Rate, Rates, Settings, Side, no_correction }
 import random
 import motion/simulator { Fault, Flaws, typical_flaws }
 import ./helpers { Robot }
@@ -12,7 +12,7 @@ test "resting on six sides, in any order, finds the chip's errors" (seed: u8) {
   var robot = Robot(flaws), sides = copy Side.all[..], rng = random.new(seed)
   rng.shuffle(edit sides)
   for side in sides {
-    expect robot.sensor.calibration().scale == Calibration {}.scale
+    expect robot.sensor.calibration().scale == no_correction.scale
     robot.rest_on(side)
   }
 
@@ -51,7 +51,7 @@ test "a fit names the side that's missing, even if the robot was carried through
 
   expect robot.sensor.fit() fails :missing(named) and named == skipped
   expect Side.all.all(side => robot.sensor.has_rested_on(side) == (side != skipped))
-  expect robot.sensor.calibration().scale == Calibration {}.scale
+  expect robot.sensor.calibration().scale == no_correction.scale
 }
 
 data Jolt { after_millis: u16 where it < 3000, axis: u8 where it < 3, is_turn: Bool, size: u8 }
@@ -195,11 +195,11 @@ test "a fit is kept until its sides are forgotten, and then until there's a new 
   robot.sensor.forget_sides()
   expect robot.sensor.fit() fails :missing(:x_up)
   for side in Side.all {
-    expect robot.sensor.calibration() == Calibration {}
+    expect robot.sensor.calibration() == no_correction
     robot.rest_on(side)
   }
 
-  expect robot.sensor.calibration() == Calibration { offset: [125_000, 0, 0] }
+  expect robot.sensor.calibration() == Calibration { ..no_correction, offset: [125_000, 0, 0] }
 }
 
 test "a refused fit changes nothing, and the bad side can be done again" {
@@ -211,9 +211,9 @@ test "a refused fit changes nothing, and the bad side can be done again" {
 
   expect robot.sensor.fit() fails :implausible
   expect robot.sensor.guidance() == :poor_fit
-  expect robot.sensor.calibration() == Calibration {}
+  expect robot.sensor.calibration() == no_correction
   robot.rest_on(:x_up)
-  expect robot.sensor.fit() == Calibration {}
+  expect robot.sensor.fit() == no_correction
 }
 
 test "following the guidance finishes the calibration" {
@@ -292,7 +292,7 @@ test "the bias is still measured after a fit" {
   began = robot.sensor.latest_time()
   robot.board.flaws.bias = [500, 0, -250]
   for _ in 0..5 { robot.rest_on(:z_up) }
-  expect robot.sensor.calibration() == Calibration { bias: [500, 0, -250] }
+  expect robot.sensor.calibration() == Calibration { ..no_correction, bias: [500, 0, -250] }
   expect robot.sensor.fit() == robot.sensor.calibration()
   expect robot.sensor.bias_time() is some(measured) and measured > began
 }
