@@ -1,5 +1,7 @@
 import json
-import motion { Calibration }
+import motion { Calibration, Settings, no_correction }
+import motion/simulator { Flaws }
+import ./helpers { Robot }
 
 const saved = `{"offset":[1,2,3],"scale":[1000000,1000000,1000000],"bias":[0,0,0]}`
 
@@ -37,4 +39,28 @@ test "a calibration only loads if it has every field, and a missing one is named
   } else {
     expect json.decode<Calibration>(file) fails json.Error(e) and missing.has(e.path)
   }
+}
+
+const using_saved = "Using the saved calibration."
+
+fn says(robot: Robot) -> Text { "{robot.sensor.guidance()}" }
+
+fn started_with(calibration: Calibration) -> Robot { Robot(Flaws {}, Settings { calibration }) }
+
+test "a robot with a saved calibration doesn't ask to be calibrated" {
+  var robot = started_with(json.decode<Calibration>(saved))
+  expect says(robot) == using_saved
+  _ = robot.run(3000)
+  expect says(robot) == using_saved and robot.sensor.has_rested_on(:z_up)
+  robot.sensor.begin_run()
+  expect says(robot) == using_saved
+  expect robot.sensor.fit() fails :missing(:x_up)
+}
+
+test "it does ask once the sides are forgotten, or if only a bias was saved" {
+  var robot = started_with(json.decode<Calibration>(saved))
+  robot.sensor.forget_sides()
+  expect says(robot) == "Set the robot nose up."
+  expect says(started_with(Calibration { ..no_correction, bias: [1, 2, 3] }))
+    == "Set the robot nose up."
 }
