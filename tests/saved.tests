@@ -1,5 +1,5 @@
 import json
-import motion { Calibration, Settings, no_correction }
+import motion { Calibration, Settings, Side, no_correction }
 import motion/simulator { Flaws }
 import ./helpers { Robot }
 
@@ -63,4 +63,54 @@ test "it does ask once the sides are forgotten, or if only a bias was saved" {
   expect says(robot) == "Set the robot nose up."
   expect says(started_with(Calibration { ..no_correction, bias: [1, 2, 3] }))
     == "Set the robot nose up."
+}
+
+// A side that's measured in a fast lift makes the fit implausible.
+type Step = rest_on(Side) | rest_on_others | rest_in_lift | begin_run | end_run | forget_sides
+type Steps = List<Step> where it.size <= 8
+type Field = Int where 0 <= it < 9
+
+fn follow(edit robot: Robot, step: Step) {
+  match step {
+    :rest_on(side) => robot.rest_on(side)
+    :rest_on_others => for side in Side.all[1..] { robot.rest_on(side) }
+    :rest_in_lift => {
+      robot.turn_to(:x_up)
+      robot.board.acceleration[0] = 1_280_000
+      _ = robot.run(2100)
+    }
+    :begin_run => robot.sensor.begin_run()
+    :end_run => robot.sensor.end_run()
+    :forget_sides => robot.sensor.forget_sides()
+  }
+}
+
+test "a saved correction changes the guidance until the sides are forgotten or all done" (
+  field: Field,
+  is_negative: Bool,
+  steps: Steps,
+) {
+  var calibration = no_correction
+  change = if is_negative { -1 } else { 1 }
+  match field / 3 {
+    0 => calibration.offset[field % 3] += change
+    1 => calibration.scale[field % 3] += change
+    else => calibration.bias[field % 3] += change
+  }
+
+  var robot = started_with(calibration), fresh = Robot(), is_using_saved = field < 6
+  for step in steps {
+    follow(edit robot, step)
+    follow(edit fresh, step)
+    if step is :forget_sides or Side.all.all(side => fresh.sensor.has_rested_on(side)) {
+      is_using_saved = false
+    }
+
+    expect says(robot) == if is_using_saved { using_saved } else { says(fresh) }
+    expect fit_of(robot) == fit_of(fresh)
+  }
+}
+
+fn fit_of(robot: Robot) -> Text {
+  json.encode(robot.sensor.fit() catch e { return "{e}" })
 }
