@@ -1,8 +1,7 @@
 # Notes
 
 ## Open questions
-- **Should the guidance say "Calibrated" after a start with a saved calibration?** It asks for the six sides again, though the saved one is in use.
-- **Does "between runs" mean between a robot's matches, or between starts of its program?** Both are served. The program marks each run, the calibration only changes outside one, and it can be saved for the next start.
+None.
 
 ## Rules that must always hold
 1. Samples taken during detected movement never enter the calibration.

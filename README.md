@@ -51,6 +51,8 @@ The chip's pace is learned from the clock. If the clock jumps in a stall before 
 ## Calibrating
 Keep reading the sensor, and show `sensor.guidance()` to whoever holds the robot. Set it still on each of its six sides, in any order, until the guidance moves on. That usually takes two seconds, and at most four. It may lean by 12°. The sixth side completes the fit of offsets and scales, which applies at once. Every rest, on a side or not, also measures the rotation bias again ([below](#the-rotation-bias)).
 
+After a start with a saved offset or scale that corrects anything, the guidance is "Using the saved calibration.", in a run too. That lasts until `forget_sides()` is called or all six sides have been measured, and they're still collected meanwhile.
+
 | Call | What it does |
 |-|-|
 | `guidance()` | The next step, which prints as a sentence such as "Set the robot nose up." |
@@ -89,7 +91,7 @@ These hold whatever the bus and the clock answer. The claims spell out the limit
 - After the first rest, the bias never moves by over 0.1°/s at once, unless five rests in a row agree.
 - No call changes the calibration during a run, and only `end_run` ends one.
 - A fit is refused for a missing side exactly when one is missing, and the side that it names is missing. Offsets and scales don't change until all six are there, and a fit is applied as soon as it's accepted.
-- The guidance says "Calibrated" exactly when there's a fit, and never asks for a side that's been done. While the robot stays still, the estimate of its lean only changes at a rest.
+- The guidance says "Calibrated" exactly when there's a fit, and "Using the saved calibration" exactly as described above. It never asks for a side that's been done. While the robot stays still, the estimate of its lean only changes at a rest.
 
 **Running**
 - `Sensor.start` and every method of `Sensor` end and don't panic, provided that your board's methods do the same. The one exception is a timestamp that outgrows 64 bits. Apart from `start`, they don't allocate or free either. Printing a message isn't covered.

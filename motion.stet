@@ -55,6 +55,7 @@ pub type Sensor { reader: Reader, calibrator: Calibrator }
   claim every pub method except [end_run] {
     if (old self).is_in_run() { @is_in_run() }
   }
+  claim every pub method except [forget_sides] { @has_saved_fit() == (old self).has_saved_fit() }
 
 // Checks that the chip is there, and starts it sampling. Pass the same board to `next`.
 pub fn Sensor.start<B: Board>(edit board: B, settings: Settings = Settings {}) -> Sensor
@@ -65,6 +66,12 @@ pub fn Sensor.start<B: Board>(edit board: B, settings: Settings = Settings {}) -
       and result.clock_offset() == 0
       and not result.is_in_run()
       and every side: Side { not result.has_rested_on(side) }
+  }
+
+  claim if succeeds {
+    result.has_saved_fit() == any axis in 0..3 {
+      settings.calibration.offset[axis] != 0 or settings.calibration.scale[axis] != 1_000_000
+    }
   }
 
   Sensor {
@@ -134,7 +141,8 @@ pub fn Sensor.fit(self) -> Calibration fails FitError {
 // The next step of the six-sided calibration. It prints as a sentence.
 pub fn Sensor.guidance(self) -> Guidance {
   claim (result is :done) == (@fit() succeeds)
-  claim (result is :in_run) == (@is_in_run() and not (@fit() succeeds))
+  claim (result is :using_saved) == (@has_saved_fit() and (@fit() fails :missing(_)))
+  claim (result is :in_run) == (@is_in_run() and result is not :done | :using_saved)
   claim (result is :poor_fit) == (not @is_in_run() and (@fit() fails :implausible))
 
   // Nobody is sent to a side that's been done, or told to hold a robot that's seen to move.
@@ -144,13 +152,15 @@ pub fn Sensor.guidance(self) -> Guidance {
   @calibrator.guidance()
 }
 
+spec fn Sensor.has_saved_fit(self) -> Bool { @calibrator.has_saved_fit }
+
 pub fn Sensor.has_rested_on(self, side: Side) -> Bool {
   @calibrator.positions[Int(side)] is not none
 }
 
 // Starts collecting the six sides again. The calibration stays until they give a new one.
 pub fn Sensor.forget_sides(edit self) {
-  claim every side: Side { not @has_rested_on(side) }
+  claim not @has_saved_fit() and every side: Side { not @has_rested_on(side) }
 
   @calibrator.forget_sides()
 }

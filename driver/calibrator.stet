@@ -1,6 +1,6 @@
 // Keeps the calibration up to date from the rests that the robot happens to take.
 
-import ./calibration { Bias, Calibration }
+import ./calibration { Bias, Calibration, no_correction }
 import ./chip { Rates }
 import ./fit { Fit, FitError, Positions, Side, are_all_one_g, first_missing, fit, lies_on, side_of }
 import ./guidance { Guidance }
@@ -22,6 +22,8 @@ pub type Calibrator {
   row: Int where 0 <= it < convincing_rests = 0,  // How many of the last ones agree.
   pub readonly positions: Positions = [none; 6],
   pub readonly is_fitted: Bool = false,  // Whether the calibration comes from these positions.
+  // Whether it started with saved offsets or scales, and `forget_sides` hasn't been called since.
+  pub readonly has_saved_fit: Bool,
   pub readonly is_in_run: Bool = false,
 }
   claim @doubted.last() == if @row == 0 { none } else { @last_doubted }
@@ -48,7 +50,9 @@ pub type Calibrator {
 pub fn Calibrator.new(rates: Rates, calibration: Calibration) -> Calibrator {
   claim identical(result.detector, Detector(rates))
 
-  Calibrator { detector: Detector(rates), calibration }
+  has_saved_fit =
+    calibration.offset != no_correction.offset or calibration.scale != no_correction.scale
+  Calibrator { detector: Detector(rates), calibration, has_saved_fit }
 }
 
 pub fn Calibrator.add(edit self, entry: Entry) {
@@ -197,12 +201,14 @@ pub fn Calibrator.end_run(edit self) {
 pub fn Calibrator.forget_sides(edit self) {
   @positions = [none; 6]
   @is_fitted = false
+  @has_saved_fit = false
 }
 
 pub fn Calibrator.is_still(self) -> Bool { @detector.is_still }
 
 pub fn Calibrator.guidance(self) -> Guidance {
   if @is_fitted { return :done }
+  if @has_saved_fit and first_missing(@positions) is not none { return :using_saved }
   if @is_in_run { return :in_run }
   wanted = first_missing(@positions) else return :poor_fit
   position = @detector.position() else return :turn_to(wanted)

@@ -2,7 +2,14 @@
 
 import ./fit { Side }
 
-pub type Guidance = turn_to(Side) | hold_still(Side) | straighten | poor_fit | in_run | done
+pub type Guidance =
+  | turn_to(Side)
+  | hold_still(Side)
+  | straighten
+  | poor_fit
+  | in_run
+  | done
+  | using_saved
 
 pub Guidance is Shown {
   fn text(self) -> Text {
@@ -13,6 +20,7 @@ pub Guidance is Shown {
       :poor_fit => "The six sides don't agree. Do them again, or replace the sensor."
       :in_run => "Calibration is paused until the run ends."
       :done => "Calibrated."
+      :using_saved => "Using the saved calibration."
     }
   }
 }
