@@ -79,7 +79,7 @@ test "seeing the same tick again after a long pause changes nothing" {
   expect timebase.tick_nanos == learned
 }
 
-test "the estimate follows a clock that's far ahead, unless it's told of a jump" {
+test "the estimate follows a clock that's far ahead" {
   var timebase = Timebase(0, 0)
   timebase.observe(100, 1_000_000_000, 1_000_000_000)
   expect 999_999_000 <= timebase.stamp(100) <= 1_000_000_000

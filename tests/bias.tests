@@ -1,4 +1,3 @@
-import arrays
 import motion { Calibration, Rates, Settings, Side, no_correction }
 import motion/simulator { Flaws }
 import ./helpers { Robot }
@@ -99,14 +98,17 @@ test "the bias follows the rule for doubted rests, whatever comes between them" 
     }
 
     counts[spell.axis] += spell.counts
-    rotation = arrays.map(counts, count => (count * 1000 + 16) / 32)
-    robot.board.flaws.bias = rotation
+    for axis in 0..3 {
+      robot.board.flaws.bias[axis] = (counts[axis] * 1000 + 16) / 32
+    }
+
     robot.turn_to(:z_up)
     for _ in 0..spell.rests {
       earlier = robot.sensor.bias_time()
       _ = robot.run(2000)
-      expect (robot.sensor.bias_time() != earlier) == model.rest(rotation)
-      expect arrays.map(robot.sensor.calibration().bias, bias => Int(bias)) == model.bias
+      expect (robot.sensor.bias_time() != earlier) == model.rest(robot.board.flaws.bias)
+      [x, y, z] = robot.sensor.calibration().bias
+      expect model.bias == [Int(x), Int(y), Int(z)]
     }
   }
 }
