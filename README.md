@@ -43,7 +43,7 @@ A jump makes no call fail, loses no sample and gives no gap. Timestamps carry on
 
 Some steps can't be told from a sound clock, and may show in the timestamps:
 - **A step forward of up to 0.1 s,** plus what the ticks can explain. That's about 6% of the time since the chip was last read, and 1.3 ms and a transfer. So the limit is about 0.103 s if it's read every 20 ms, and 3.8 s after a stall of a minute.
-- **A step while the chip is stopped,** or as it's being started. It changes how long a `restart` gap seems. If the clock went back, that can be no time at all.
+- **A step while the chip is stopped,** which is from its last burst until it has been started again. It changes how long a `restart` gap seems. If the clock went back, that can be no time at all.
 - **A small step back between two readings,** if the second still reads later. The ticks show it once it's over about 8% of the time since the chip was last read, plus 1.3 ms, a transfer and the smallest step that the clock has been seen to take. That's about 3 ms for a microsecond clock and a read every 20 ms.
 
 The chip's pace is learned from the clock. If the clock jumps in a stall before that's been done, the stall's length may be 3% off, and so may the spacing of the samples for a few seconds.
@@ -51,7 +51,7 @@ The chip's pace is learned from the clock. If the clock jumps in a stall before 
 ## Calibrating
 Keep reading the sensor, and show `sensor.guidance()` to whoever holds the robot. Set it still on each of its six sides, in any order, until the guidance moves on. That usually takes two seconds, and at most four. It may lean by 12°. The sixth side completes the fit of offsets and scales, which applies at once. Every rest, on a side or not, also measures the rotation bias again ([below](#the-rotation-bias)).
 
-After a start with a saved offset or scale that corrects anything, the guidance is "Using the saved calibration.", in a run too. That lasts until `forget_sides()` is called or all six sides have been measured, and they're still collected meanwhile.
+After a start with a saved offset or scale that corrects anything, the guidance is "Using the saved calibration.", in a run too. That lasts until `forget_sides()` is called or all six sides have been measured, and they're still collected meanwhile. To be guided through them again, call `forget_sides()`.
 
 | Call | What it does |
 |-|-|
@@ -103,7 +103,7 @@ A fit is refused unless all six positions then read 1 g, to within 0.0001 g. It'
 ## What's only tested
 - That samples do arrive: that the chip is identified, that the rates which you chose are used throughout, that the bytes of a burst are the ones that the board read, and that the chip is restarted after a brownout and only then.
 - That timestamps are within 0.66 ms, plus the time of one transfer, though the chip's clock is 3% off, and that they follow a clock that drifts.
-- That whatever the clock reads, the samples, gaps and failures are those of a sound clock. That a jump is found at the limits above, and that the timestamps and `clock_offset()` are then right to 3 ms, on the simulator's usual bus. That a coarse clock isn't taken for one that jumps, and that the largest jumps can't make timestamps run out.
+- That whatever the clock reads, the samples, gaps and failures are those of a sound clock. That with a read every 20 ms on the simulator's usual bus, a jump is found at the limits above, and the timestamps and `clock_offset()` are then right to 3 ms. That a coarse clock isn't taken for one that jumps, and that the largest jumps can't make timestamps run out.
 - That the samples which were waiting when a run ended are left out of the calibration, and that learning then starts again.
 - That a pass stops at the samples that were queued when it began.
 - That a chip within the datasheet's limits counts as still when it is, that it then gives a rest within four seconds, and that the limits of movement catch jolts.
