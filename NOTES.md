@@ -8,9 +8,13 @@ None.
 2. A fit with a missing side is refused, and that side is named.
 3. Timestamps always increase, whatever the clock reads.
 4. An overflow, or any other loss, is reported as a gap, and no sample is invented or repeated. A jump of the clock never loses or repeats a sample, nor hides a real gap.
-5. The read loop never allocates, and nothing that arrives on the bus or from the clock can crash it.
+5. The read loop, `angles` and `set_heading` never allocate, and nothing that arrives on the bus, from the clock or as a heading can crash them.
 6. The calibration doesn't change during a run, and never learns from a sample that was taken in one.
 7. After the first rest, the bias never moves by over 0.1°/s at once, unless five rests in a row agree.
+8. A heading with no warning was set after the bias was measured, and has met no gap, clipped rotation or tipping since.
+9. Gravity never moves the heading.
+10. Setting the heading changes no event, calibration or guidance.
+11. The calibration is in the chip's axes, however it's mounted. Everything else is in the robot's.
 
 ## Other rules
 - A rest takes 1.92 s, and only its middle 1.28 s is averaged. A gap, or the end of a run, starts it again.
@@ -18,7 +22,7 @@ None.
 - A rest that sets the bias replaces it on all three axes. `forget_sides` leaves the bias and a row of doubted rests alone.
 - A rest is on a side if the two axes across it read at most 0.375 g together, before they're corrected.
 - The guidance judges the lean when the robot becomes still, and again at each rest.
-- If several sides are missing, a fit names the first in `Side`'s order.
+- If several sides are missing, a fit names the robot's first in `Side`'s order, however the chip is mounted.
 - Until a fit is accepted, a new rest on a side replaces the old one. After that, rests only update the bias, until `forget_sides`.
 - A fit that needs an offset over 0.2 g, or a scale more than 10% off, is refused as implausible, and the old calibration stays. One that's past a limit by under 0.0001 g may be held at that limit.
 - A saved calibration doesn't include its sides.
@@ -28,3 +32,11 @@ None.
 - A jump inside `Sensor.start` leaves the offset at 0, since there are no timestamps to carry on from.
 - The offset stops growing at 2⁶² µs, which takes a thousand restarts with the largest possible jumps. Past that, timestamps may only be 1 µs apart.
 - A sample at the end of the chip's range is passed on, marked `is_clipped`.
+- Between any two rotation samples the robot turns at their mean, as it does across a short gap. It doesn't turn before the first.
+- At an acceleration event, the angles have carried on at the last rotation sample's rate, and the next one corrects that. From a gap until the next rotation sample, they don't turn.
+- A heading that's set between two rotation samples, or just after a gap, only gains the part of the turn that comes after it was set.
+- A pitch beyond 80° counts as tipping even if it only comes between two samples. A sample that's both clipped and tips the robot gives *clipped*.
+- An acceleration sample pulls for the time since the one before, even if that one didn't count. The pull doesn't ease off. If gravity is exactly opposite, it rolls the robot.
+- A rest sets pitch and roll even if its corrected mean is outside 0.7 to 1.3 g.
+- Every failure of `next` gives *not answering*, even a damaged burst. Neither setting the heading nor a pass with no events clears it.
+- A heading can be set to any Int, and stops at the ends of that range.
