@@ -8,15 +8,19 @@ import ./driver/calibrator { Calibrator }
 import ./driver/chip
 import ./driver/fit
 import ./driver/guidance
+import ./driver/mounting
 import ./driver/reader { Entry, Reader, Reading }
 
 pub type Bias = calibration.Bias
 pub type Calibration = calibration.Calibration
 pub type Cause = reader.Cause
+pub type Direction = mounting.Direction
 pub type FitError = fit.FitError
 pub type Gap = reader.Gap
 pub type Guidance = guidance.Guidance
 pub type Lost = reader.Lost
+pub type Mounting = mounting.Mounting
+pub type MountingError = mounting.MountingError
 pub type Offset = calibration.Offset
 pub type Rate = chip.Rate
 pub type Rates = chip.Rates
@@ -25,10 +29,16 @@ pub type Scale = calibration.Scale
 pub type Side = fit.Side
 
 pub const no_correction: Calibration = calibration.no_correction
+pub const default_mounting: Mounting = mounting.default_mounting
 
-pub data Settings { rates: Rates = Rates {}, calibration: Calibration = no_correction }
+pub data Settings {
+  rates: Rates = Rates {},
+  calibration: Calibration = no_correction,
+  mounting: Mounting = default_mounting,
+}
 
-// Acceleration is in micro-g, and rotation in millidegrees a second.
+// Acceleration is in micro-g, and rotation in millidegrees a second. The axes are the robot's: x
+// forward, y left and z up.
 pub data Sample {
   time: Int,  // When it was taken, in microseconds on the board's clock plus `clock_offset()`.
   x: i32,
@@ -47,7 +57,7 @@ pub fn Event.time(self) -> Int {
   }
 }
 
-pub type Sensor { reader: Reader, calibrator: Calibrator }
+pub type Sensor { reader: Reader, calibrator: Calibrator, mounting: Mounting }
   // Only `next` can change the calibration, and only `end_run` can end a run.
   claim every pub method except [next] {
     @calibration() == (old self).calibration() and @bias_time() == (old self).bias_time()
@@ -56,12 +66,14 @@ pub type Sensor { reader: Reader, calibrator: Calibrator }
     if (old self).is_in_run() { @is_in_run() }
   }
   claim every pub method except [forget_sides] { @has_saved_fit() == (old self).has_saved_fit() }
+  claim every pub method { @mounting == old @mounting }
 
 // Checks that the chip is there, and starts it sampling. Pass the same board to `next`.
 pub fn Sensor.start<B: Board>(edit board: B, settings: Settings = Settings {}) -> Sensor
     fails ReadError {
   claim if succeeds {
     result.calibration() == settings.calibration
+      and result.mounting == settings.mounting
       and result.bias_time() is none
       and result.clock_offset() == 0
       and not result.is_in_run()
@@ -77,6 +89,7 @@ pub fn Sensor.start<B: Board>(edit board: B, settings: Settings = Settings {}) -
   Sensor {
     reader: Reader.start(edit board, settings.rates),
     calibrator: Calibrator(settings.rates, settings.calibration),
+    mounting: settings.mounting,
   }
 }
 
@@ -92,7 +105,7 @@ pub fn Sensor.next<B: Board>(edit self, edit board: B) -> Event? fails ReadError
   // The event is the reader's next entry, corrected. None is dropped, and none is made up.
   claim Reader.next.calls.size == 1 and succeeds == (Reader.next returned _)
   claim if succeeds {
-    every Reader.next<B> returned entry { is_event_of(result, entry, @calibration()) }
+    every Reader.next<B> returned entry { is_event_of(result, entry, @calibration(), @mounting) }
   }
 
   // The calibrator sees every entry once, and nothing else. A run's calibration is frozen.
@@ -109,7 +122,7 @@ pub fn Sensor.next<B: Board>(edit self, edit board: B) -> Event? fails ReadError
   entry = try @reader.next(edit board)
   @calibrator.add(entry)
   match entry {
-    :reading(reading) => corrected(reading, @calibrator.calibration)
+    :reading(reading) => corrected(reading, @calibrator.calibration, @mounting)
     :gap(gap) => :gap(gap)
   }
 }
@@ -125,7 +138,8 @@ pub fn Sensor.latest_time(self) -> Int { @reader.latest_time() }
 // clock jumps.
 pub fn Sensor.clock_offset(self) -> Int { @reader.clock_offset() }
 
-// The calibration that's being applied. Save it, and put it in the Settings at the next start.
+// The calibration that's being applied, in the chip's axes. Save it, and put it in the Settings at
+// the next start.
 pub fn Sensor.calibration(self) -> Calibration { @calibrator.calibration }
 
 // Returns the calibration that the six sides give, or says why there isn't one. The sensor applies
@@ -189,51 +203,51 @@ pub fn Sensor.bias_time(self) -> Int? { @calibrator.bias_time }
 // Whether the last 0.32 s or more of samples show no movement.
 pub fn Sensor.is_still(self) -> Bool { @calibrator.is_still() }
 
-spec fn is_event_of(event: Event?, entry: Entry?, by: Calibration) -> Bool {
+spec fn is_event_of(event: Event?, entry: Entry?, by: Calibration, mounted: Mounting) -> Bool {
   match entry {
     none => event is none
     some(:gap(gap)) => event is some(:gap(same)) and same == gap
-    some(:reading(reading)) => event is some(found) and is_corrected(found, reading, by)
+    some(:reading(reading)) => event is some(found) and is_corrected(found, reading, by, mounted)
   }
 }
 
-spec fn is_corrected(event: Event, reading: Reading, by: Calibration) -> Bool {
+// What a sample comes to along one of the chip's axes.
+spec fn on_chip(sample: Sample, axis: Int, mounted: Mounting) -> Int {
+  sample.x * mounted.forward.unit()[axis]
+    + sample.y * mounted.left.unit()[axis]
+    + sample.z * mounted.up.unit()[axis]
+}
+
+spec fn is_corrected(event: Event, reading: Reading, by: Calibration, mounted: Mounting) -> Bool {
   counts = reading.counts
   is_clipped = any axis in 0..3 { counts[axis] == -32_768 or counts[axis] == 32_767 }
   event.time() == reading.time and match reading.kind {
     :acceleration => event is :acceleration(sample)
-      and by.is_true_acceleration(sample.x, 0, counts[0])
-      and by.is_true_acceleration(sample.y, 1, counts[1])
-      and by.is_true_acceleration(sample.z, 2, counts[2])
+      and by.is_true_acceleration(on_chip(sample, 0, mounted), 0, counts[0])
+      and by.is_true_acceleration(on_chip(sample, 1, mounted), 1, counts[1])
+      and by.is_true_acceleration(on_chip(sample, 2, mounted), 2, counts[2])
       and sample.is_clipped == is_clipped
     :rotation => event is :rotation(sample)
-      and by.is_true_rotation(sample.x, 0, counts[0])
-      and by.is_true_rotation(sample.y, 1, counts[1])
-      and by.is_true_rotation(sample.z, 2, counts[2])
+      and by.is_true_rotation(on_chip(sample, 0, mounted), 0, counts[0])
+      and by.is_true_rotation(on_chip(sample, 1, mounted), 1, counts[1])
+      and by.is_true_rotation(on_chip(sample, 2, mounted), 2, counts[2])
       and sample.is_clipped == is_clipped
   }
 }
 
-fn corrected(reading: Reading, by: Calibration) -> Event {
-  claim is_corrected(result, reading, by)
+fn corrected(reading: Reading, by: Calibration, mounted: Mounting) -> Event {
+  claim is_corrected(result, reading, by, mounted)
 
-  time = reading.time
   [x, y, z] = reading.counts
+  [forward, left, up] = mounted.to_robot(match reading.kind {
+    :acceleration => [by.acceleration(0, x), by.acceleration(1, y), by.acceleration(2, z)]
+    :rotation => [by.rotation(0, x), by.rotation(1, y), by.rotation(2, z)]
+  })
+
   is_clipped = chip.is_clipped(reading.counts)
+  sample = Sample { time: reading.time, x: forward, y: left, z: up, is_clipped }
   match reading.kind {
-    :acceleration => :acceleration(Sample {
-      time,
-      x: by.acceleration(0, x),
-      y: by.acceleration(1, y),
-      z: by.acceleration(2, z),
-      is_clipped,
-    })
-    :rotation => :rotation(Sample {
-      time,
-      x: by.rotation(0, x),
-      y: by.rotation(1, y),
-      z: by.rotation(2, z),
-      is_clipped,
-    })
+    :acceleration => :acceleration(sample)
+    :rotation => :rotation(sample)
   }
 }
