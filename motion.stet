@@ -149,7 +149,7 @@ pub fn Sensor.fit(self) -> Calibration fails FitError {
   claim if fails :missing(side) { not @has_rested_on(side) }
   claim if succeeds { result == @calibration() }
 
-  @calibrator.fitted()
+  @calibrator.fitted(@mounting)
 }
 
 // The next step of the six-sided calibration. It prints as a sentence.
@@ -163,14 +163,12 @@ pub fn Sensor.guidance(self) -> Guidance {
   claim if result is :turn_to(side) | :hold_still(side) { not @has_rested_on(side) }
   claim if result is :hold_still(_) | :straighten { @is_still() }
 
-  @calibrator.guidance()
+  @calibrator.guidance(@mounting)
 }
 
 spec fn Sensor.has_saved_fit(self) -> Bool { @calibrator.has_saved_fit }
 
-pub fn Sensor.has_rested_on(self, side: Side) -> Bool {
-  @calibrator.positions[Int(side)] is not none
-}
+pub fn Sensor.has_rested_on(self, side: Side) -> Bool { @calibrator.has_rested_on(side, @mounting) }
 
 // Starts collecting the six sides again. The calibration stays until they give a new one.
 pub fn Sensor.forget_sides(edit self) {

@@ -1,9 +1,11 @@
 // Keeps the calibration up to date from the rests that the robot happens to take.
 
+import arrays
 import ./calibration { Bias, Calibration, no_correction }
 import ./chip { Rates }
 import ./fit { Fit, FitError, Positions, Side, are_all_one_g, first_missing, fit, lies_on, side_of }
 import ./guidance { Guidance }
+import ./mounting { Mounting }
 import ./reader { Entry }
 import ./stillness { Detector, Rest }
 
@@ -20,7 +22,7 @@ pub type Calibrator {
   doubted: ProofOnly<List<[Bias; 3]>> = proof_only([]),
   last_doubted: [Bias; 3] = [0; 3],
   row: Int where 0 <= it < convincing_rests = 0,  // How many of the last ones agree.
-  pub readonly positions: Positions = [none; 6],
+  pub readonly positions: Positions = [none; 6],  // By the chip's sides, and in its axes.
   pub readonly is_fitted: Bool = false,  // Whether the calibration comes from these positions.
   // Whether it started with saved offsets or scales, and `forget_sides` hasn't been called since.
   pub readonly has_saved_fit: Bool,
@@ -182,8 +184,18 @@ fn is_near(one: [Bias; 3], other: [Bias; 3]) -> Bool {
   3.all_below(axis => (one[axis] - other[axis]).abs() <= max_bias_step)
 }
 
+pub fn Calibrator.has_rested_on(self, side: Side, mounting: Mounting) -> Bool {
+  @positions[Int(mounting.chip_side(side))] is not none
+}
+
+// The first of the robot's sides that it hasn't rested on.
+fn Calibrator.missing_side(self, mounting: Mounting) -> Side? {
+  first_missing(arrays.map(Side.all, side => @positions[Int(mounting.chip_side(side))]))
+}
+
 // The calibration that the recorded positions give.
-pub fn Calibrator.fitted(self) -> Calibration fails FitError {
+pub fn Calibrator.fitted(self, mounting: Mounting) -> Calibration fails FitError {
+  if @missing_side(mounting) is some(side) { fail :missing(side) }
   found = fit(@positions)
   Calibration { offset: found.offset, scale: found.scale, bias: @calibration.bias }
 }
@@ -206,12 +218,12 @@ pub fn Calibrator.forget_sides(edit self) {
 
 pub fn Calibrator.is_still(self) -> Bool { @detector.is_still }
 
-pub fn Calibrator.guidance(self) -> Guidance {
+pub fn Calibrator.guidance(self, mounting: Mounting) -> Guidance {
   if @is_fitted { return :done }
   if @has_saved_fit and first_missing(@positions) is not none { return :using_saved }
   if @is_in_run { return :in_run }
-  wanted = first_missing(@positions) else return :poor_fit
+  wanted = @missing_side(mounting) else return :poor_fit
   position = @detector.position() else return :turn_to(wanted)
-  side = side_of(position) else return :straighten
-  if @positions[Int(side)] is none { :hold_still(side) } else { :turn_to(wanted) }
+  side = mounting.robot_side(side_of(position) else return :straighten)
+  if @has_rested_on(side, mounting) { :turn_to(wanted) } else { :hold_still(side) }
 }

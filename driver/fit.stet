@@ -2,7 +2,8 @@
 
 import ./calibration { MicroG, Offset, Scale, divide_rounded, max_offset, max_scale_error, one_g }
 
-// The side of the robot that faces up. The descriptions are for a chip with x forward and z up.
+// The side that faces up. In this module it's the chip's, and a Mounting says which of the robot's
+// that is. The descriptions are for the robot's.
 pub table Side | description: Str {
   x_up         | "nose up"
   x_down       | "nose down"

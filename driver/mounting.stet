@@ -1,5 +1,7 @@
 // How the chip lies in the robot, whose own axes are x forward, y left and z up.
 
+import ./fit { Position, Side, lies_on }
+
 // One of the chip's axes, with a sign.
 pub table Direction | axis: Int | sign: Int {
   plus_x            | 0         | 1
@@ -75,3 +77,36 @@ pub fn Mounting.to_robot(self, vector: [i32; 3]) -> [i32; 3] {
 }
 
 fn Direction.part_of(self, vector: [i32; 3]) -> i32 { i32(@sign * vector[@axis]) }
+
+// The side of the chip that faces up when this side of the robot does.
+pub fn Mounting.chip_side(self, side: Side) -> Side {
+  claim every position: Position { lies_on(position, result) == lies_on(@seen(position), side) }
+
+  direction = match side {
+    :x_up | :x_down => @forward
+    :y_up | :y_down => @left
+    :z_up | :z_down => @up
+  }
+
+  is_down = side is :x_down | :y_down | :z_down
+  Side.all[2 * direction.axis + Int(is_down != (direction.sign < 0))]
+}
+
+pub fn Mounting.robot_side(self, chip_side: Side) -> Side {
+  claim @chip_side(result) == chip_side
+
+  for side in Side.all {
+    if @chip_side(side) == chip_side { return side }
+  }
+
+  panic("each side of the chip is one of the robot's")
+}
+
+// A position of the chip, as the robot sees it.
+spec fn Mounting.seen(self, position: Position) -> Position {
+  [@forward.dot(position), @left.dot(position), @up.dot(position)]
+}
+
+spec fn Direction.dot(self, position: Position) -> Int {
+  @unit()[0] * position[0] + @unit()[1] * position[1] + @unit()[2] * position[2]
+}

@@ -1,4 +1,4 @@
-import motion { Direction, Mounting, MountingError, Sample, Settings, default_mounting }
+import motion { Direction, Mounting, MountingError, Sample, Settings, Side, default_mounting }
 import motion/simulator { Flaws }
 import ./helpers { Robot }
 
@@ -66,4 +66,50 @@ test "every mounting gives the same events for the same movement" {
   robot.board.acceleration = on_chip(plain.board.acceleration, mounting)
   robot.board.rotation = on_chip(plain.board.rotation, mounting)
   expect robot.run(200) == plain.run(200)
+}
+
+test "a chip on its edge names the robot's sides" {
+  var robot = on_edge()
+  _ = robot.run(2000)
+  expect Side.all.filter(side => robot.sensor.has_rested_on(side)) == [:z_up]
+  expect "{robot.sensor.guidance()}" == "Set the robot nose up."
+  expect robot.sensor.fit() fails :missing(:x_up)
+
+  robot.rest_on(:y_up)  // The helper goes by the chip's sides.
+  expect Side.all.filter(side => robot.sensor.has_rested_on(side)) == [:x_up, :z_up]
+}
+
+test "every mounting is guided through the robot's sides in the same order" {
+  mounting = Mounting(each(Direction.all), each(Direction.all)) catch _ { return }
+  var robot = Robot(Flaws {}, Settings { mounting })
+  for side in Side.all {
+    expect robot.sensor.guidance() == :turn_to(side)
+    expect robot.sensor.fit() fails :missing(named) and named == side
+    robot.turn_to(side)
+    robot.board.acceleration = on_chip(robot.board.acceleration, mounting)
+    _ = robot.run(400)
+    expect robot.sensor.guidance() == :hold_still(side) and not robot.sensor.has_rested_on(side)
+    _ = robot.run(1700)
+    expect robot.sensor.has_rested_on(side)
+  }
+
+  expect robot.sensor.guidance() == :done
+}
+
+test "a calibration is still right after the chip is remounted" {
+  flaws = Flaws { offset: [62_500, 0, 0], bias: [1000, 0, 0] }
+  var robot = on_edge(flaws)
+  for side in Side.all { robot.rest_on(side) }
+  calibration = robot.sensor.fit()
+  expect 3.all_below(axis => (calibration.offset[axis] - flaws.offset[axis]).abs() <= 100)
+  expect calibration.bias == [1000, 0, 0] and calibration == robot.sensor.calibration()
+
+  var remounted = Robot(flaws, Settings { calibration })
+  for event in remounted.run(100) {
+    match event {
+      :acceleration(felt) =>
+        expect [felt.x, felt.y, felt.z - 1_000_000].all(off => off.abs() <= 100)
+      else => expect event is :rotation(Sample { x: 0, y: 0, z: 0, .. })
+    }
+  }
 }
