@@ -1,4 +1,5 @@
-// A driver for the MS6 motion sensor, which gives corrected, timestamped samples.
+// A driver for the MS6 motion sensor, which gives corrected, timestamped samples, and the robot's
+// heading, pitch and roll.
 
 pub module
 
@@ -9,8 +10,10 @@ import ./driver/chip
 import ./driver/fit
 import ./driver/guidance
 import ./driver/mounting
+import ./driver/orientation { Orientation }
 import ./driver/reader { Entry, Reader, Reading }
 
+pub type Angles = orientation.Angles
 pub type Bias = calibration.Bias
 pub type Calibration = calibration.Calibration
 pub type Cause = reader.Cause
@@ -57,7 +60,12 @@ pub fn Event.time(self) -> Int {
   }
 }
 
-pub type Sensor { reader: Reader, calibrator: Calibrator, mounting: Mounting }
+pub type Sensor {
+  reader: Reader,
+  calibrator: Calibrator,
+  mounting: Mounting,
+  orientation: Orientation,
+}
   // Only `next` can change the calibration, and only `end_run` can end a run.
   claim every pub method except [next] {
     @calibration() == (old self).calibration() and @bias_time() == (old self).bias_time()
@@ -86,10 +94,12 @@ pub fn Sensor.start<B: Board>(edit board: B, settings: Settings = Settings {}) -
     }
   }
 
+  started = Reader.start(edit board, settings.rates)
   Sensor {
-    reader: Reader.start(edit board, settings.rates),
+    reader: started,
     calibrator: Calibrator(settings.rates, settings.calibration),
     mounting: settings.mounting,
+    orientation: Orientation(started.latest_time()),
   }
 }
 
@@ -121,11 +131,20 @@ pub fn Sensor.next<B: Board>(edit self, edit board: B) -> Event? fails ReadError
 
   entry = try @reader.next(edit board)
   @calibrator.add(entry)
-  match entry {
+  event: Event = match entry {
     :reading(reading) => corrected(reading, @calibrator.calibration, @mounting)
     :gap(gap) => :gap(gap)
   }
+
+  @orientation.add(event)
+  event
 }
+
+// The robot's heading, pitch and roll, as of the latest event.
+pub fn Sensor.angles(self) -> Angles { @orientation.angles() }
+
+// Says what the heading was at the latest event, in millidegrees. It may be called in a run.
+pub fn Sensor.set_heading(edit self, heading: Int) { @orientation.set_heading(heading) }
 
 // These two are for proved.stet.
 internal spec fn Sensor.clock(self) -> Int { @reader.watch.reading }

@@ -1,0 +1,88 @@
+// Follows the robot's heading, pitch and roll through its events.
+
+import vectors { vec3 }
+import ../motion { Event, Sample }
+import ./tilt { Tilt, Vector }
+
+// All three are in millidegrees.
+pub data Angles {
+  time: Int,     // That of the latest event.
+  heading: Int,  // Where the nose points, seen from above. Left is positive, and it doesn't wrap.
+  pitch: Int,    // The nose's angle above the horizon, from -90° to 90°.
+  roll: Int,     // About the nose, from -180° to 180°. The left side up is positive.
+}
+
+// The latest rotation sample. The robot is guessed to keep its rate, until the next says otherwise.
+type Spin { time: Int, rate: Vector, guessed_until: Int }
+
+// What the guess left out of the turn up to `time`, if the robot really turned at `mean`.
+fn Spin.shortfall(self, time: Int, mean: Vector) -> Vector {
+  mean * seconds(@time, time) - @rate * seconds(@time, min(time, @guessed_until))
+}
+
+pub type Orientation {
+  pub readonly time: Int,
+  tilt: Tilt = Tilt(),
+  spin: Spin? = none,
+  // The heading is kept as what it was last set to, and the radians that it has swung since.
+  set_to: Int = 0,
+  set_at: Int,
+  swing: F64 = 0.0,
+}
+
+pub fn Orientation.new(time: Int) -> Orientation { Orientation { time, set_at: time } }
+
+pub fn Orientation.angles(self) -> Angles {
+  Angles {
+    time: @time,
+    heading: @set_to.saturating_add(millidegrees(@swing)),
+    pitch: millidegrees(@tilt.pitch()),
+    roll: millidegrees(@tilt.roll()),
+  }
+}
+
+pub fn Orientation.set_heading(edit self, heading: Int) {
+  @set_to = heading
+  @set_at = @time
+  @swing = 0.0
+}
+
+pub fn Orientation.add(edit self, event: Event) {
+  match event {
+    :rotation(sample) => @follow(sample)
+    :acceleration(sample) => @keep_turning(sample.time)
+    :gap(_) => {}
+  }
+
+  @time = event.time()
+}
+
+// Completes the turn since the last rotation sample, at the mean of the two.
+fn Orientation.follow(edit self, sample: Sample) {
+  rate = vector_of(sample) * 0.001.to_radians()
+  earlier =
+    replace(edit @spin, Spin { time: sample.time, rate, guessed_until: sample.time }) else return
+  mean = (earlier.rate + rate) * 0.5
+
+  // A heading that was set meanwhile already includes the turn up to then.
+  if @set_at > earlier.time {
+    var tilt = copy @tilt
+    @swing -= tilt.turn(earlier.shortfall(@set_at, mean))
+  }
+
+  @turn(earlier.shortfall(sample.time, mean))
+}
+
+// Brings the angles up to a time between two rotation samples, which may be 20 ms apart.
+fn Orientation.keep_turning(edit self, time: Int) {
+  edit spin = @spin else return
+  guess = spin.rate * seconds(spin.guessed_until, time)
+  spin.guessed_until = time
+  @turn(guess)
+}
+
+fn Orientation.turn(edit self, by: Vector) { @swing += @tilt.turn(by) }
+
+fn vector_of(sample: Sample) -> Vector { vec3(F64(sample.x), F64(sample.y), F64(sample.z)) }
+fn seconds(from: Int, to: Int) -> F64 { F64(to - from) * 1e-6 }
+fn millidegrees(radians: F64) -> Int { (radians.to_degrees() * 1000.0).round().to_int_clamped() }
