@@ -24,22 +24,34 @@ pub fn Tilt.roll(self) -> F64 { @up.y.atan2(@up.z) }
 // Turns the robot about an axis of its own, by as many radians as that's long. Returns how far the
 // nose swung left, as seen from above.
 pub fn Tilt.turn(edit self, by: Vector) -> F64 {
+  if by.length_squared() <= piece_radians * piece_radians { return @turn_a_little(by) }
   pieces = (by.length() / piece_radians).ceil().to_int_clamped(1, max_pieces)
-  piece = gibbs_vector(by / F64(pieces))
-  moved_nose = rotated(nose, piece)
   var swing = 0.0
-  for _ in 0..pieces {
-    across = @up.dot(nose.cross(moved_nose))
-    along = nose.cross(@up).dot(moved_nose.cross(@up))
-    swing += across.atan2(along)
-    @up = rotated(@up, piece * -1.0)  // To the robot, the world turns the other way.
-  }
-
+  for _ in 0..pieces { swing += @turn_a_little(by / F64(pieces)) }
   swing
 }
 
-// A turn's axis, times the tangent of half its angle. For a piece, the series is right to 1e-9.
-fn gibbs_vector(turn: Vector) -> Vector { turn * (0.5 + turn.length_squared() / 24.0) }
+inline fn Tilt.turn_a_little(edit self, by: Vector) -> F64 {
+  gibbs = gibbs_vector(by)
+  moved = rotated(nose, gibbs)
+
+  // The sine and the cosine of the swing, both scaled by the lengths of the nose's two shadows.
+  across = @up.z * moved.y - @up.y * moved.z
+  along = moved.x * (@up.y * @up.y + @up.z * @up.z) - @up.x * (@up.y * moved.y + @up.z * moved.z)
+  @up = rotated(@up, gibbs * -1.0)  // To the robot, the world turns the other way.
+  angle_of(across, along)
+}
+
+// This is atan2, but quicker for the usual small angle, and right to 1e-9 of it.
+fn angle_of(across: F64, along: F64) -> F64 {
+  if across.abs() >= 0.04 * along { return across.atan2(along) }
+  tangent = across / along
+  squared = tangent * tangent
+  tangent * (1.0 - squared * (1.0 / 3.0 - squared * 0.2))
+}
+
+// A turn's axis, times the tangent of half its angle. For a piece, it's right to 2e-8 of that.
+fn gibbs_vector(turn: Vector) -> Vector { turn * (0.5 + turn.length_squared() * (1.0 / 24.0)) }
 
 // This takes no sines, and keeps the vector's length however large the turn is.
 fn rotated(vector: Vector, gibbs: Vector) -> Vector {
