@@ -4,6 +4,9 @@ import vectors { vec3 }
 import ../motion { Event, Sample }
 import ./tilt { Tilt, Vector }
 
+// The furthest apart that the rotation samples around a gap can be, for its turn to be guessed.
+const max_bridge_micros = 100_000
+
 // All three are in millidegrees.
 pub data Angles {
   time: Int,     // That of the latest event.
@@ -12,13 +15,8 @@ pub data Angles {
   roll: Int,     // About the nose, from -180° to 180°. The left side up is positive.
 }
 
-// The latest rotation sample. The robot is guessed to keep its rate, until the next says otherwise.
-type Spin { time: Int, rate: Vector, guessed_until: Int }
-
-// What the guess left out of the turn up to `time`, if the robot really turned at `mean`.
-fn Spin.shortfall(self, time: Int, mean: Vector) -> Vector {
-  mean * seconds(@time, time) - @rate * seconds(@time, min(time, @guessed_until))
-}
+// The latest rotation sample. The robot is guessed to keep its rate, until a gap or the next one.
+type Spin { time: Int, rate: Vector, guessed_until: Int, has_gap_after: Bool = false }
 
 pub type Orientation {
   pub readonly time: Int,
@@ -51,31 +49,37 @@ pub fn Orientation.add(edit self, event: Event) {
   match event {
     :rotation(sample) => @follow(sample)
     :acceleration(sample) => @keep_turning(sample.time)
-    :gap(_) => {}
+    :gap(_) => if edit @spin is some(spin) { spin.has_gap_after = true }
   }
 
   @time = event.time()
 }
 
-// Completes the turn since the last rotation sample, at the mean of the two.
+// Replaces the guess with the turn since the last rotation sample, at the mean of the two.
 fn Orientation.follow(edit self, sample: Sample) {
   rate = vector_of(sample) * 0.001.to_radians()
-  earlier =
-    replace(edit @spin, Spin { time: sample.time, rate, guessed_until: sample.time }) else return
-  mean = (earlier.rate + rate) * 0.5
+  spin = Spin { time: sample.time, rate, guessed_until: sample.time }
+  earlier = replace(edit @spin, spin) else return
+  if earlier.guessed_until > earlier.time {
+    @swing += @tilt.turn(earlier.rate * -seconds(earlier.time, earlier.guessed_until))
+  }
+
+  is_lost = earlier.has_gap_after and sample.time - earlier.time > max_bridge_micros
+  mean = if is_lost { Vector.zero() } else { (earlier.rate + rate) * 0.5 }
 
   // A heading that was set meanwhile already includes the turn up to then.
   if @set_at > earlier.time {
-    var tilt = copy @tilt
-    @swing -= tilt.turn(earlier.shortfall(@set_at, mean))
+    _ = @tilt.turn(mean * seconds(earlier.time, @set_at))
+    @swing = 0.0
   }
 
-  @turn(earlier.shortfall(sample.time, mean))
+  @turn(mean * seconds(max(earlier.time, @set_at), sample.time))
 }
 
 // Brings the angles up to a time between two rotation samples, which may be 20 ms apart.
 fn Orientation.keep_turning(edit self, time: Int) {
   edit spin = @spin else return
+  if spin.has_gap_after { return }
   guess = spin.rate * seconds(spin.guessed_until, time)
   spin.guessed_until = time
   @turn(guess)

@@ -1,12 +1,13 @@
-import motion { Settings }
-import motion/simulator { Flaws }
+import motion { Sensor, Settings }
+import motion/simulator { Flaws, Simulator }
 import ./helpers { Robot }
 
 // A robot on a bus that takes no time, as the ticket's cases have it.
 pub fn switched_on(flaws: Flaws = Flaws {}, settings: Settings = Settings {}) -> Robot {
-  var robot = Robot(flaws, settings)
-  robot.board.micros_per_byte = 0
-  robot
+  var board = Simulator(flaws)
+  board.micros_per_byte = 0
+  sensor = Sensor.start(edit board, settings)
+  Robot { board, sensor }
 }
 
 // It has lain flat for 2 s, its heading is 0, and a run has begun.

@@ -1,0 +1,71 @@
+import motion/board { Board, Micros }
+import motion/simulator { Simulator }
+import ./driving { expect_angles, in_match, keep_turning, read_all, turn }
+import ./helpers { Robot }
+
+// Passes on a board's transfers, but damages those that hold samples.
+type Noisy { chip: Simulator }
+
+Noisy is Board {
+  fn read(edit self, register: u8, edit bytes: [u8]) -> Bool {
+    if bytes.size > 12 { @chip.next_fault = :flipped_bit(99) }
+    @chip.read(register, edit bytes)
+  }
+
+  fn write(edit self, register: u8, value: u8) -> Bool { @chip.write(register, value) }
+  fn now(edit self) -> Micros { @chip.now() }
+}
+
+// Loses the next 20 ms of samples.
+fn damage_a_burst(edit robot: Robot) {
+  var board = Noisy { chip: robot.board }
+  board.chip.advance(20_000)
+  expect robot.sensor.next(edit board) fails :damaged
+  robot.board = board.chip
+}
+
+// A turn of 300°, half a second in.
+fn mid_turn() -> Robot {
+  var robot = in_match()
+  keep_turning(edit robot, 2, 100, 500)
+  robot
+}
+
+test "a damaged burst loses none of a steady turn" {
+  var robot = mid_turn()
+  damage_a_burst(edit robot)
+  turn(edit robot, 2, 100, 2480)
+  expect_angles(robot, 300.0, 0.0, 0.0)
+}
+
+test "a stall loses the turn that overflowed" {
+  var robot = mid_turn()
+  robot.board.advance(2_000_000)
+  read_all(edit robot)
+  turn(edit robot, 2, 100, 500)
+  expect_angles(robot, 185.3, 0.0, 0.0)
+}
+
+// The rotation samples come every 2.5 ms, and the first after a restart is 2.5 ms into it.
+test "a gap is turned through at the mean if its samples are 0.1 s apart, and not if they're more" {
+  var robot = mid_turn()
+  before = robot.sensor.angles().heading
+  (stopped, turned) = each((97_500, 20_000), (97_501, 0))
+  robot.board.brown_out()
+  robot.board.advance(stopped)
+  read_all(edit robot)
+  robot.board.rotation[2] = 300_000
+  robot.board.advance(2500)
+  read_all(edit robot)
+  expect robot.sensor.angles().heading - before == turned
+}
+
+test "a heading that's set at a gap doesn't gain the gap's turn" {
+  var robot = mid_turn()
+  robot.board.brown_out()
+  robot.board.advance(80_000)
+  expect robot.sensor.next(edit robot.board) is some(:gap(_))
+  robot.sensor.set_heading(0)
+  keep_turning(edit robot, 2, 100, 100)
+  expect robot.sensor.angles().heading == 10_000
+}
