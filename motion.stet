@@ -136,7 +136,7 @@ pub fn Sensor.next<B: Board>(edit self, edit board: B) -> Event? fails ReadError
     :gap(gap) => :gap(gap)
   }
 
-  @orientation.add(event)
+  @orientation.add(event, has_bias: @bias_time() is not none)
   event
 }
 

@@ -7,6 +7,14 @@ import ./tilt { Tilt, Vector }
 // The furthest apart that the rotation samples around a gap can be, for its turn to be guessed.
 const max_bridge_micros = 100_000
 
+// Acceleration outside these limits, in micro-g, can't be mostly gravity.
+const min_gravity = 700_000.0
+const max_gravity = 1_300_000.0
+
+// How fast gravity pulls, in radians a second. Until the bias is known, it has to outrun that.
+const slow_pull = 1.0.to_radians()
+const fast_pull = 10.0.to_radians()
+
 // All three are in millidegrees.
 pub data Angles {
   time: Int,     // That of the latest event.
@@ -22,6 +30,8 @@ pub type Orientation {
   pub readonly time: Int,
   tilt: Tilt = Tilt(),
   spin: Spin? = none,
+  has_felt_gravity: Bool = false,
+  pull_seconds: F64 = 0.0,  // Since the last acceleration sample, leaving out gaps.
   // The heading is kept as what it was last set to, and the radians that it has swung since.
   set_to: Int = 0,
   set_at: Int,
@@ -45,10 +55,14 @@ pub fn Orientation.set_heading(edit self, heading: Int) {
   @swing = 0.0
 }
 
-pub fn Orientation.add(edit self, event: Event) {
+pub fn Orientation.add(edit self, event: Event, has_bias: Bool) {
+  if event is not :gap(_) { @pull_seconds += seconds(@time, event.time()) }
   match event {
     :rotation(sample) => @follow(sample)
-    :acceleration(sample) => @keep_turning(sample.time)
+    :acceleration(sample) => {
+      @keep_turning(sample.time)
+      @feel(vector_of(sample), if has_bias { slow_pull } else { fast_pull })
+    }
     :gap(_) => if edit @spin is some(spin) { spin.has_gap_after = true }
   }
 
@@ -83,6 +97,17 @@ fn Orientation.keep_turning(edit self, time: Int) {
   guess = spin.rate * seconds(spin.guessed_until, time)
   spin.guessed_until = time
   @turn(guess)
+}
+
+// Corrects the tilt by an acceleration sample, if that could be gravity.
+fn Orientation.feel(edit self, felt: Vector, pull_rate: F64) {
+  pull = pull_rate * replace(edit @pull_seconds, 0.0)
+  if not (min_gravity * min_gravity <= felt.length_squared() <= max_gravity * max_gravity) {
+    return
+  }
+
+  if @has_felt_gravity { @tilt.pull(felt, pull) } else { @tilt.set(felt) }
+  @has_felt_gravity = true
 }
 
 fn Orientation.turn(edit self, by: Vector) { @swing += @tilt.turn(by) }

@@ -7,6 +7,7 @@ import vectors { Vec3, vec3 }
 pub type Vector = Vec3<F64>
 
 const nose: Vector = vec3(1.0, 0.0, 0.0)
+const left: Vector = vec3(0.0, 1.0, 0.0)
 
 // A large turn is made in pieces, so that the nose is followed all the way round. Only a step of
 // the clock could call for more pieces than this, and then they're larger.
@@ -20,6 +21,22 @@ pub fn Tilt.new() -> Tilt { Tilt {} }
 // These two are in radians.
 pub fn Tilt.pitch(self) -> F64 { @up.x.atan2(@up.y.hypot(@up.z)) }
 pub fn Tilt.roll(self) -> F64 { @up.y.atan2(@up.z) }
+
+// Takes up to be where gravity shows it, which can't be zero.
+pub fn Tilt.set(edit self, gravity: Vector) { @up = gravity * (1.0 / gravity.length()) }
+
+// Moves up that way by at most this angle.
+pub fn Tilt.pull(edit self, gravity: Vector, radians: F64) {
+  shown = gravity * (1.0 / gravity.length())
+  if (shown - @up).length_squared() <= radians * radians {
+    @up = shown
+    return
+  }
+
+  // If they're exactly opposite, any way is as short. Rolling doesn't take the nose over the top.
+  axis = @up.cross(shown).normalize() else @up.cross(nose).cross(@up).normalize() else left
+  @up = rotated(@up, gibbs_vector(axis * radians))
+}
 
 // Turns the robot about an axis of its own, by as many radians as that's long. Returns how far the
 // nose swung left, as seen from above.

@@ -62,7 +62,8 @@ test "the angles are as of each event, and so is a heading that's set" {
 }
 
 test "the turn is the corrected one, and goes by the timestamps" {
-  var robot = in_match(flaws: Flaws { bias: [0, 0, 3000], tick_nanos: each(606_250, 643_750) })
+  var robot =
+    in_match(flaws: Flaws { bias: [1000, -2000, 3000], tick_nanos: each(606_250, 643_750) })
   turn(edit robot, 2, 90, 8000)
   expect_angles(robot, 720.0, 0.0, 0.0)
 }

@@ -1,0 +1,124 @@
+import motion { Calibration, Rate, Rates, Settings, no_correction }
+import motion/simulator { Flaws }
+import ./driving { expect_angles, in_match, is_about, switched_on, turn, whole }
+import ./helpers { Robot }
+
+// What a robot feels at this pitch and roll.
+fn gravity(pitch: F64, roll: F64 = 0.0, g: F64 = 1.0) -> [Int; 3] {
+  level = 1e6 * g * pitch.to_radians().cos()
+  [
+    whole(1e6 * g * pitch.to_radians().sin()),
+    whole(level * roll.to_radians().sin()),
+    whole(level * roll.to_radians().cos()),
+  ]
+}
+
+// Gravity's strength changes at each read, so that there's no rest.
+fn shake(edit robot: Robot, millis: Int, pitch: F64, roll: F64 = 0.0) {
+  for cycle in 0..millis / 20 {
+    robot.board.acceleration = gravity(pitch, roll, if cycle % 2 == 0 { 0.95 } else { 1.05 })
+    _ = robot.run(20)
+  }
+}
+
+test "speeding up hard on a flat floor barely shows as a slope, at any rate" {
+  var robot = in_match(Settings { rates: Rates { acceleration: each(Rate.all) } })
+  robot.board.acceleration = [500_000, 0, 1_000_000]
+  _ = robot.run(1500)
+  expect is_about(robot.sensor.angles().pitch, 1.5, within: 0.02)
+  expect robot.sensor.angles().heading == 0
+}
+
+test "gravity pulls at a degree a second, until it's reached" {
+  var robot = in_match()
+  shake(edit robot, 3000, 20.0)
+  expect_angles(robot, 0.0, 3.0, 0.0)
+  shake(edit robot, 27_000, 20.0)
+  expect_angles(robot, 0.0, 20.0, 0.0)
+}
+
+test "it pulls ten times as fast until the bias is measured, even if one was saved" {
+  calibration = Calibration { ..no_correction, bias: [0, 0, each(0, 1)] }
+  var robot = switched_on(settings: Settings { calibration })
+  shake(edit robot, 100, 0.0)
+  shake(edit robot, 1000, 0.0, roll: -30.0)
+  expect_angles(robot, 0.0, 0.0, -10.0)
+}
+
+test "a robot that's never still stays level, though its bias is unknown" {
+  var robot = switched_on(Flaws { bias: [0, 3000, 0] })
+  for _ in 0..1500 {
+    shake(edit robot, 40, 0.0)
+    expect is_about(robot.sensor.angles().pitch, 0.0, within: 1.5)
+  }
+
+  expect robot.sensor.bias_time() is none
+}
+
+test "the first sample that could be gravity sets pitch and roll" {
+  var robot = switched_on()
+  robot.board.acceleration = gravity(50.0, g: each(0.0, 0.699, 1.301))
+  _ = robot.run(500)
+  expect_angles(robot, 0.0, 0.0, 0.0)
+  robot.board.acceleration = gravity(-35.0, 120.0, g: each(0.701, 1.299))
+  _ = robot.run(20)
+  expect_angles(robot, 0.0, -35.0, 120.0)
+}
+
+test "the limits are for corrected acceleration, and they count" {
+  (offset, counts, roll) = each(
+    (50_000, 750_000, 90.0),
+    (50_001, 750_000, 0.0),
+    (-50_000, 1_250_000, 90.0),
+    (-50_001, 1_250_000, 0.0),
+  )
+  calibration = Calibration { ..no_correction, offset: [0, offset, 0] }
+  var robot = switched_on(settings: Settings { calibration })
+  robot.board.acceleration = [0, counts, 0]
+  _ = robot.run(20)
+  expect_angles(robot, 0.0, 0.0, roll)
+}
+
+test "samples that don't count save up no pull" {
+  var robot = in_match()
+  robot.board.acceleration = gravity(20.0, g: 1.5)
+  _ = robot.run(5000)
+  shake(edit robot, 1000, 20.0)
+  expect is_about(robot.sensor.angles().pitch, 1.0, within: 0.02)
+}
+
+test "only the samples that survive an overflow pull" {
+  var robot = in_match()
+  robot.board.acceleration = gravity(20.0)
+  robot.board.advance(10_000_000)
+  _ = robot.run(20)
+  expect is_about(robot.sensor.angles().pitch, 0.85, within: 0.02)
+}
+
+test "a robot that was turned over unseen is rolled upside down" {
+  var robot = in_match()
+  for _ in 0..185 {
+    for cycle in 0..50 {
+      robot.board.acceleration = [0, 0, -950_000 - cycle % 2 * 100_000]
+      _ = robot.run(20)
+    }
+
+    expect robot.sensor.angles().pitch == 0
+  }
+
+  expect_angles(robot, 0.0, 0.0, 180.0)
+}
+
+type Felt = Int where -1_400_000 <= it <= 1_400_000
+type Pushes = List<([Felt; 3], u8)> where it.size <= 10
+
+test "nothing that's felt moves the heading" (pushes: Pushes, rates: Rates) {
+  var robot = in_match(Settings { rates })
+  turn(edit robot, 2, 37, 1000)
+  heading = robot.sensor.angles().heading
+  for (felt, cycles) in pushes {
+    for axis in 0..3 { robot.board.acceleration[axis] = felt[axis] }
+    _ = robot.run(20 * Int(cycles))
+    expect robot.sensor.angles().heading == heading
+  }
+}
