@@ -4,7 +4,7 @@
 pub module
 
 import ./board { Board }
-import ./driver/calibration
+import ./driver/calibration { true_mean }
 import ./driver/calibrator { Calibrator }
 import ./driver/chip
 import ./driver/fit
@@ -12,6 +12,7 @@ import ./driver/guidance
 import ./driver/mounting
 import ./driver/orientation { Orientation }
 import ./driver/reader { Entry, Reader, Reading }
+import ./driver/stillness { Rest }
 
 pub type Angles = orientation.Angles
 pub type Bias = calibration.Bias
@@ -130,13 +131,17 @@ pub fn Sensor.next<B: Board>(edit self, edit board: B) -> Event? fails ReadError
   claim if @is_in_run() { @calibration() == (old self).calibration() }
 
   entry = try @reader.next(edit board)
-  @calibrator.add(entry)
+  found = @calibrator.add(entry)
   event: Event = match entry {
     :reading(reading) => corrected(reading, @calibrator.calibration, @mounting)
     :gap(gap) => :gap(gap)
   }
 
   @orientation.add(event, has_bias: @bias_time() is not none)
+  if found is some(rest) {
+    @orientation.rest(corrected_mean(rest, @calibration(), @mounting))
+  }
+
   event
 }
 
@@ -267,4 +272,9 @@ fn corrected(reading: Reading, by: Calibration, mounted: Mounting) -> Event {
     :acceleration => :acceleration(sample)
     :rotation => :rotation(sample)
   }
+}
+
+fn corrected_mean(rest: Rest, by: Calibration, mounted: Mounting) -> [i32; 3] {
+  [x, y, z] = rest.acceleration
+  mounted.to_robot([true_mean(by, 0, x), true_mean(by, 1, y), true_mean(by, 2, z)])
 }

@@ -48,6 +48,14 @@ pub fn Calibration.rotation(self, axis: Int, count: i16) -> i32 {
   i32(divide_rounded(Int(count) * 1000, counts_per_degree) - @bias[axis])
 }
 
+// Returns the true acceleration of a rest, whose mean is already in micro-g.
+pub fn true_mean(by: Calibration, axis: Int, mean: MicroG) -> i32 {
+  require 0 <= axis < 3
+  claim is_rounded(result, (mean - by.offset[axis]) * 1_000_000, by.scale[axis])
+
+  i32(divide_rounded((mean - by.offset[axis]) * one_g, by.scale[axis]))
+}
+
 // Whether `value` is (count / 4,096 g - offset) / scale, to the nearest micro-g.
 pub spec fn Calibration.is_true_acceleration(self, value: Int, axis: Int, count: Int) -> Bool {
   is_rounded(value, (count * 1_000_000 - @offset[axis] * 4096) * 1_000_000, @scale[axis] * 4096)

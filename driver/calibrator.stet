@@ -57,7 +57,8 @@ pub fn Calibrator.new(rates: Rates, calibration: Calibration) -> Calibrator {
   Calibrator { detector: Detector(rates), calibration, has_saved_fit }
 }
 
-pub fn Calibrator.add(edit self, entry: Entry) {
+// Returns the Rest that the entry completes, if any, whether or not it was learned from.
+pub fn Calibrator.add(edit self, entry: Entry) -> Rest? {
   // The detector sees every reading once, but for a run's backlog. No stretch spans that or a gap.
   claim Detector.add.calls.size <= Int(entry is :reading(_))
   claim match entry {
@@ -75,6 +76,9 @@ pub fn Calibrator.add(edit self, entry: Entry) {
   claim @knows_same_as(old self)
     or any Detector.add returned some(rest) { @has_learned(old self, rest, entry.time()) }
 
+  claim every Detector.add returned found { identical(result, found) }
+  claim Detector.add called or result is none
+
   // Outside a run, no Rest goes to waste.
   claim every Detector.add returned found {
     if found is some(rest) and not @is_in_run { @has_learned(old self, rest, entry.time()) }
@@ -89,10 +93,13 @@ pub fn Calibrator.add(edit self, entry: Entry) {
     :gap(_) => @detector.interrupt()  // The robot may have moved unseen.
     :reading(reading) if reading.is_backlog => @detector.interrupt()  // It may be from a run.
     :reading(reading) => {
-      rest = @detector.add(reading.kind, reading.counts) else return
+      rest = try @detector.add(reading.kind, reading.counts)
       if not @is_in_run { @learn(rest, reading.time) }
+      return rest
     }
   }
+
+  none
 }
 
 // Within 0.1°/s on every axis. It's written out so that a slip in the code doesn't change it too.

@@ -69,6 +69,11 @@ pub fn Orientation.add(edit self, event: Event, has_bias: Bool) {
   @time = event.time()
 }
 
+// Takes in a rest's corrected mean, which is far better evidence than any one sample.
+pub fn Orientation.rest(edit self, mean: [i32; 3]) {
+  @tilt.set(vec3(F64(mean[0]), F64(mean[1]), F64(mean[2])))
+}
+
 // Replaces the guess with the turn since the last rotation sample, at the mean of the two.
 fn Orientation.follow(edit self, sample: Sample) {
   rate = vector_of(sample) * 0.001.to_radians()

@@ -1,5 +1,5 @@
-import motion { Calibration, Rate, Rates, Settings, no_correction }
-import motion/simulator { Flaws }
+import motion { Calibration, Mounting, Rate, Rates, Settings, Side, no_correction }
+import motion/simulator { Flaws, typical_flaws }
 import ./driving { expect_angles, in_match, is_about, switched_on, turn, whole }
 import ./helpers { Robot }
 
@@ -107,6 +107,53 @@ test "a robot that was turned over unseen is rolled upside down" {
   }
 
   expect_angles(robot, 0.0, 0.0, 180.0)
+}
+
+test "a rest in a run sets the pitch, and not the calibration" {
+  var robot = in_match()
+  before = robot.sensor.calibration()
+  robot.board.acceleration = gravity(20.0)
+  _ = robot.run(2100)
+  expect_angles(robot, 0.0, 20.0, 0.0)
+  expect robot.sensor.calibration() == before
+}
+
+test "a doubted rest sets pitch and roll too" {
+  var robot = switched_on()
+  _ = robot.run(2000)
+  measured = robot.sensor.bias_time()
+  robot.board.flaws.bias = [0, 0, 125]
+  robot.board.acceleration = gravity(-15.0, 40.0)
+  _ = robot.run(2000)
+  expect_angles(robot, 0.0, -15.0, 40.0)
+  expect robot.sensor.bias_time() == measured
+}
+
+test "a rest's mean is corrected in the chip's axes, and then turned to the robot's" {
+  calibration = Calibration {
+    ..no_correction,
+    offset: [0, 100_000, 0],
+    scale: [1_080_000, 1_000_000, 1_000_000],
+  }
+
+  flaws = Flaws { offset: [0, 100_000, 0], scale_ppm: [80_000, 0, 0] }
+  var robot = in_match(Settings { calibration, mounting: Mounting(:plus_y, :minus_x) }, flaws)
+  [forward, left, up] = gravity(30.0, 45.0)
+  robot.board.acceleration = [-up, forward, -left]
+  _ = robot.run(2100)
+  expect_angles(robot, 0.0, 30.0, 45.0)
+}
+
+test "the rest that completes a fit uses it" {
+  var robot = switched_on(typical_flaws)
+  for side in [Side.x_up, :x_down, :y_up, :y_down, :z_down] { robot.rest_on(side) }
+  robot.turn_to(:z_up)
+  robot.board.acceleration = gravity(10.0)
+  while "{robot.sensor.guidance()}" != "Calibrated." {
+    if robot.sensor.next(edit robot.board) is none { robot.board.advance(20_000) }
+  }
+
+  expect is_about(robot.sensor.angles().pitch, 10.0) and is_about(robot.sensor.angles().roll, 0.0)
 }
 
 type Felt = Int where -1_400_000 <= it <= 1_400_000
