@@ -13,6 +13,7 @@ import ./driver/mounting
 import ./driver/orientation { Orientation }
 import ./driver/reader { Entry, Reader, Reading }
 import ./driver/stillness { Rest }
+import ./driver/warning
 
 pub type Angles = orientation.Angles
 pub type Bias = calibration.Bias
@@ -31,6 +32,7 @@ pub type Rates = chip.Rates
 pub type ReadError = reader.ReadError
 pub type Scale = calibration.Scale
 pub type Side = fit.Side
+pub type Warning = warning.Warning
 
 pub const no_correction: Calibration = calibration.no_correction
 pub const default_mounting: Mounting = mounting.default_mounting
@@ -130,7 +132,12 @@ pub fn Sensor.next<B: Board>(edit self, edit board: B) -> Event? fails ReadError
   claim @is_in_run() == (old self).is_in_run()
   claim if @is_in_run() { @calibration() == (old self).calibration() }
 
-  entry = try @reader.next(edit board)
+  fetched = @reader.next(edit board) catch e {
+    @orientation.note_failure()
+    fail e
+  }
+
+  entry = try fetched
   found = @calibrator.add(entry)
   event: Event = match entry {
     :reading(reading) => corrected(reading, @calibrator.calibration, @mounting)
@@ -149,7 +156,10 @@ pub fn Sensor.next<B: Board>(edit self, edit board: B) -> Event? fails ReadError
 pub fn Sensor.angles(self) -> Angles { @orientation.angles() }
 
 // Says what the heading was at the latest event, in millidegrees. It may be called in a run.
-pub fn Sensor.set_heading(edit self, heading: Int) { @orientation.set_heading(heading) }
+// This is the only way to clear a warning, other than `not_answering`.
+pub fn Sensor.set_heading(edit self, heading: Int) {
+  @orientation.set_heading(heading, has_bias: @bias_time() is not none)
+}
 
 // These two are for proved.stet.
 internal spec fn Sensor.clock(self) -> Int { @reader.watch.reading }

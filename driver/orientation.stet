@@ -3,6 +3,7 @@
 import vectors { vec3 }
 import ../motion { Event, Sample }
 import ./tilt { Tilt, Vector }
+import ./warning { Warning }
 
 // The furthest apart that the rotation samples around a gap can be, for its turn to be guessed.
 const max_bridge_micros = 100_000
@@ -15,12 +16,13 @@ const max_gravity = 1_300_000.0
 const slow_pull = 1.0.to_radians()
 const fast_pull = 10.0.to_radians()
 
-// All three are in millidegrees.
+// The angles are in millidegrees.
 pub data Angles {
-  time: Int,     // That of the latest event.
+  time: Int,  // That of the latest event.
   heading: Int,  // Where the nose points, seen from above. Left is positive, and it doesn't wrap.
-  pitch: Int,    // The nose's angle above the horizon, from -90° to 90°.
-  roll: Int,     // About the nose, from -180° to 180°. The left side up is positive.
+  pitch: Int,  // The nose's angle above the horizon, from -90° to 90°.
+  roll: Int,  // About the nose, from -180° to 180°. The left side up is positive.
+  warning: Warning?,  // Why the heading can't be trusted, if it can't.
 }
 
 // The latest rotation sample. The robot is guessed to keep its rate, until a gap or the next one.
@@ -36,6 +38,8 @@ pub type Orientation {
   set_to: Int = 0,
   set_at: Int,
   swing: F64 = 0.0,
+  pub readonly mishap: Warning? = :never_set,  // The first since the heading was set.
+  pub readonly has_failed: Bool = false,       // Whether a read has failed since the latest event.
 }
 
 pub fn Orientation.new(time: Int) -> Orientation { Orientation { time, set_at: time } }
@@ -46,32 +50,46 @@ pub fn Orientation.angles(self) -> Angles {
     heading: @set_to.saturating_add(millidegrees(@swing)),
     pitch: millidegrees(@tilt.pitch()),
     roll: millidegrees(@tilt.roll()),
+    warning: if @mishap is none and @has_failed { :not_answering } else { @mishap },
   }
 }
 
-pub fn Orientation.set_heading(edit self, heading: Int) {
+pub fn Orientation.set_heading(edit self, heading: Int, has_bias: Bool) {
   @set_to = heading
   @set_at = @time
   @swing = 0.0
+  @mishap = if has_bias { none } else { :no_bias }
+  @check_tilt()
 }
+
+pub fn Orientation.note_failure(edit self) { @has_failed = true }
 
 pub fn Orientation.add(edit self, event: Event, has_bias: Bool) {
   if event is not :gap(_) { @pull_seconds += seconds(@time, event.time()) }
   match event {
-    :rotation(sample) => @follow(sample)
+    :rotation(sample) => {
+      if sample.is_clipped { @warn(:clipped) }
+      @follow(sample)
+    }
     :acceleration(sample) => {
       @keep_turning(sample.time)
       @feel(vector_of(sample), if has_bias { slow_pull } else { fast_pull })
     }
-    :gap(_) => if edit @spin is some(spin) { spin.has_gap_after = true }
+    :gap(_) => {
+      @warn(:gap)
+      if edit @spin is some(spin) { spin.has_gap_after = true }
+    }
   }
 
+  @check_tilt()
   @time = event.time()
+  @has_failed = false
 }
 
 // Takes in a rest's corrected mean, which is far better evidence than any one sample.
 pub fn Orientation.rest(edit self, mean: [i32; 3]) {
   @tilt.set(vec3(F64(mean[0]), F64(mean[1]), F64(mean[2])))
+  @check_tilt()
 }
 
 // Replaces the guess with the turn since the last rotation sample, at the mean of the two.
@@ -80,7 +98,7 @@ fn Orientation.follow(edit self, sample: Sample) {
   spin = Spin { time: sample.time, rate, guessed_until: sample.time }
   earlier = replace(edit @spin, spin) else return
   if earlier.guessed_until > earlier.time {
-    @swing += @tilt.turn(earlier.rate * -seconds(earlier.time, earlier.guessed_until))
+    @swing += @tilt.turn(earlier.rate * -seconds(earlier.time, earlier.guessed_until)).radians
   }
 
   is_lost = earlier.has_gap_after and sample.time - earlier.time > max_bridge_micros
@@ -115,7 +133,19 @@ fn Orientation.feel(edit self, felt: Vector, pull_rate: F64) {
   @has_felt_gravity = true
 }
 
-fn Orientation.turn(edit self, by: Vector) { @swing += @tilt.turn(by) }
+fn Orientation.turn(edit self, by: Vector) {
+  swing = @tilt.turn(by)
+  @swing += swing.radians
+  if swing.has_tipped { @warn(:tipped) }
+}
+
+fn Orientation.check_tilt(edit self) {
+  if @tilt.is_tipped() { @warn(:tipped) }
+}
+
+fn Orientation.warn(edit self, mishap: Warning) {
+  if @mishap is none { @mishap = mishap }
+}
 
 fn vector_of(sample: Sample) -> Vector { vec3(F64(sample.x), F64(sample.y), F64(sample.z)) }
 fn seconds(from: Int, to: Int) -> F64 { F64(to - from) * 1e-6 }

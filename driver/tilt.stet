@@ -14,6 +14,12 @@ const left: Vector = vec3(0.0, 1.0, 0.0)
 const piece_radians = 2.0.to_radians()
 const max_pieces = 1000
 
+// The height of a nose whose pitch would be given as over 80°, in whole millidegrees.
+const max_rise = 80.0005.to_radians().sin()
+
+// How far a turn swung the nose left, as seen from above, and whether it tipped it on the way.
+pub data Swing { radians: F64, has_tipped: Bool }
+
 pub type Tilt { up: Vector = vec3(0.0, 0.0, 1.0) }
 
 pub fn Tilt.new() -> Tilt { Tilt {} }
@@ -21,6 +27,8 @@ pub fn Tilt.new() -> Tilt { Tilt {} }
 // These two are in radians.
 pub fn Tilt.pitch(self) -> F64 { @up.x.atan2(@up.y.hypot(@up.z)) }
 pub fn Tilt.roll(self) -> F64 { @up.y.atan2(@up.z) }
+
+pub fn Tilt.is_tipped(self) -> Bool { @up.x.abs() >= max_rise }
 
 // Takes up to be where gravity shows it, which can't be zero.
 pub fn Tilt.set(edit self, gravity: Vector) { @up = gravity * (1.0 / gravity.length()) }
@@ -38,17 +46,21 @@ pub fn Tilt.pull(edit self, gravity: Vector, radians: F64) {
   @up = rotated(@up, gibbs_vector(axis * radians))
 }
 
-// Turns the robot about an axis of its own, by as many radians as that's long. Returns how far the
-// nose swung left, as seen from above.
-pub fn Tilt.turn(edit self, by: Vector) -> F64 {
+// Turns the robot about an axis of its own, by as many radians as that's long.
+pub fn Tilt.turn(edit self, by: Vector) -> Swing {
   if by.length_squared() <= piece_radians * piece_radians { return @turn_a_little(by) }
   pieces = (by.length() / piece_radians).ceil().to_int_clamped(1, max_pieces)
-  var swing = 0.0
-  for _ in 0..pieces { swing += @turn_a_little(by / F64(pieces)) }
-  swing
+  var whole = Swing { radians: 0.0, has_tipped: false }
+  for _ in 0..pieces {
+    piece = @turn_a_little(by / F64(pieces))
+    whole.radians += piece.radians
+    if piece.has_tipped { whole.has_tipped = true }
+  }
+
+  whole
 }
 
-inline fn Tilt.turn_a_little(edit self, by: Vector) -> F64 {
+inline fn Tilt.turn_a_little(edit self, by: Vector) -> Swing {
   gibbs = gibbs_vector(by)
   moved = rotated(nose, gibbs)
 
@@ -56,7 +68,7 @@ inline fn Tilt.turn_a_little(edit self, by: Vector) -> F64 {
   across = @up.z * moved.y - @up.y * moved.z
   along = moved.x * (@up.y * @up.y + @up.z * @up.z) - @up.x * (@up.y * moved.y + @up.z * moved.z)
   @up = rotated(@up, gibbs * -1.0)  // To the robot, the world turns the other way.
-  angle_of(across, along)
+  Swing { radians: angle_of(across, along), has_tipped: @is_tipped() }
 }
 
 // This is atan2, but quicker for the usual small angle, and right to 1e-9 of it.

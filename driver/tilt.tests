@@ -13,7 +13,7 @@ test "a turn about the vertical is all swing, whatever its size" (
 ) {
   var tilt = tilted(radians(pitch), 2.0 * radians(roll))
   angle = radians(tenths) / 20.0
-  expect tilt.turn(tilt.up * angle).is_near(angle, 1e-6)
+  expect tilt.turn(tilt.up * angle).radians.is_near(angle, 1e-6)
   expect tilt.pitch().is_near(radians(pitch), 1e-9)
     and tilt.roll().is_near(2.0 * radians(roll), 1e-9)
 }
@@ -25,6 +25,6 @@ test "the quick angle agrees with atan2" (across: i16, along: i32) {
 
 test "no turn is too large to give a direction for up" {
   var tilt = tilted(0.5, 1.0)
-  expect tilt.turn(vec3(1.0, -2.0, 3.0) * each(1e2, 1e6, 1e15)).is_finite()
+  expect tilt.turn(vec3(1.0, -2.0, 3.0) * each(1e2, 1e6, 1e15)).radians.is_finite()
   expect tilt.up.length().is_near(1.0, 1e-9)
 }

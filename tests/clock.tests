@@ -135,6 +135,27 @@ test "a clock that's set or gives a wild reading doesn't disturb a turn, whereve
   robot.expect_whole_turn(sound, offset: if is_wild { 0 } else { -by })
 }
 
+test "a clock that jumps neither moves the heading nor warns of it" {
+  var robot = Robot()
+  robot.board.chip.micros_per_byte = 0
+  robot.run(2000)
+  robot.sensor.set_heading(0)
+  robot.sensor.begin_run()
+  robot.board.chip.rotation = [0, 0, 100_000]
+  robot.run(500)
+  robot.board.jump = Jump {
+    by: each(hour, -hour),
+    is_wild: each(false, true),
+    after_readings: each(0..4),
+  }
+
+  robot.run(2500)
+  robot.board.chip.rotation = [0; 3]
+  robot.run(40)
+  angles = robot.sensor.angles()
+  expect (angles.heading - 300_000).abs() <= 500 and angles.warning is none
+}
+
 test "a clock that's set back in a stall doesn't hide the overflow" {
   var robot = Robot()
   robot.run(1000)

@@ -1,4 +1,4 @@
-import motion { Sensor, Settings }
+import motion { Sensor, Settings, Warning }
 import motion/simulator { Flaws, Simulator }
 import ./helpers { Robot }
 
@@ -62,3 +62,5 @@ pub fn expect_angles(robot: Robot, heading: F64, pitch: F64, roll: F64) {
   expect is_about(angles.pitch, pitch)
   expect is_about(angles.roll, roll) or (roll == 180.0 and is_about(angles.roll, -180.0))
 }
+
+pub fn warning(robot: Robot) -> Warning? { robot.sensor.angles().warning }

@@ -1,6 +1,6 @@
 import motion/board { Board, Micros }
 import motion/simulator { Simulator }
-import ./driving { expect_angles, in_match, keep_turning, read_all, turn }
+import ./driving { expect_angles, in_match, keep_turning, read_all, turn, warning }
 import ./helpers { Robot }
 
 // Passes on a board's transfers, but damages those that hold samples.
@@ -36,6 +36,7 @@ test "a damaged burst loses none of a steady turn" {
   damage_a_burst(edit robot)
   turn(edit robot, 2, 100, 2480)
   expect_angles(robot, 300.0, 0.0, 0.0)
+  expect warning(robot) == :gap
 }
 
 test "a stall loses the turn that overflowed" {
@@ -44,6 +45,24 @@ test "a stall loses the turn that overflowed" {
   read_all(edit robot)
   turn(edit robot, 2, 100, 500)
   expect_angles(robot, 185.3, 0.0, 0.0)
+  expect warning(robot) == :gap
+  robot.sensor.set_heading(0)
+  expect warning(robot) is none
+}
+
+test "an unplugged bus only warns until the next event, if no sample is lost" {
+  var robot = mid_turn()
+  for _ in 0..10 {
+    robot.board.next_fault = :unplugged
+    expect robot.run(20) fails :no_answer
+    expect warning(robot) == :not_answering
+  }
+
+  expect robot.sensor.next(edit robot.board) is not none
+  expect warning(robot) is none
+  turn(edit robot, 2, 100, 2300)
+  expect_angles(robot, 300.0, 0.0, 0.0)
+  expect warning(robot) is none
 }
 
 // The rotation samples come every 2.5 ms, and the first after a restart is 2.5 ms into it.
@@ -67,5 +86,5 @@ test "a heading that's set at a gap doesn't gain the gap's turn" {
   expect robot.sensor.next(edit robot.board) is some(:gap(_))
   robot.sensor.set_heading(0)
   keep_turning(edit robot, 2, 100, 100)
-  expect robot.sensor.angles().heading == 10_000
+  expect robot.sensor.angles().heading == 10_000 and warning(robot) is none
 }

@@ -1,6 +1,8 @@
 import motion { Mounting, Rate, Rates, Settings }
 import motion/simulator { Flaws }
-import ./driving { expect_angles, in_match, is_about, keep_turning, stop, switched_on, turn }
+import ./driving {
+  expect_angles, in_match, is_about, keep_turning, stop, switched_on, turn, warning,
+}
 
 test "the angles start at 0" { expect_angles(switched_on(), 0.0, 0.0, 0.0) }
 
@@ -8,6 +10,7 @@ test "the heading doesn't wrap, and can be set in a run" {
   var robot = in_match()
   turn(edit robot, 2, 90, 8000)
   expect_angles(robot, 720.0, 0.0, 0.0)
+  expect warning(robot) is none
   robot.sensor.set_heading(-30_000)
   expect robot.sensor.angles().heading == -30_000
   turn(edit robot, 2, -45, 2000)
@@ -19,6 +22,7 @@ test "a fast spin is followed at every rate" {
   var robot = in_match(Settings { rates })
   turn(edit robot, 2, 1000, 3600)
   expect_angles(robot, 3600.0, 0.0, 0.0)
+  expect warning(robot) is none
 }
 
 test "turning on a ramp trades pitch for roll" {

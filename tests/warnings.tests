@@ -1,0 +1,121 @@
+import motion { Calibration, Rates, Settings, Warning, no_correction }
+import motion/simulator { Flaws }
+import ./driving { in_match, is_about, switched_on, turn, warning }
+import ./helpers { Robot }
+
+fn stall(edit robot: Robot) {
+  robot.board.advance(2_000_000)
+  _ = robot.run(20)
+}
+
+test "the first warning stays until the heading is set again" {
+  var robot = switched_on()
+  _ = robot.run(1000)
+  expect warning(robot) == :never_set
+  robot.sensor.set_heading(0)
+  expect warning(robot) == :no_bias
+  _ = robot.run(2000)
+  expect warning(robot) == :no_bias
+  robot.sensor.set_heading(0)
+  expect warning(robot) is none
+
+  turn(edit robot, 2, 1100, 100)
+  expect warning(robot) == :clipped
+  stall(edit robot)
+  expect warning(robot) == :clipped
+
+  robot.sensor.set_heading(0)
+  robot.board.acceleration[0] = 9_000_000
+  _ = robot.run(20)
+  robot.board.acceleration[0] = 0
+  expect warning(robot) is none
+  sign = each(1, -1)
+  turn(edit robot, 1, -79 * sign, 1000)
+  expect warning(robot) is none
+  turn(edit robot, 1, -20 * sign, 100)
+  expect warning(robot) == :tipped
+  turn(edit robot, 1, 81 * sign, 1000)
+  expect warning(robot) == :tipped and is_about(robot.sensor.angles().pitch, 0.0)
+}
+
+test "a saved bias isn't a measured one" {
+  var robot = switched_on(settings: Settings {
+    calibration: Calibration { ..no_correction, bias: [1, 2, 3] },
+  })
+
+  robot.sensor.set_heading(0)
+  expect warning(robot) == :no_bias
+}
+
+test "a heading that's set on a tipped robot is tipped at once, unless there's no bias" {
+  var robot = switched_on()
+  robot.board.acceleration = [each(1_000_000, -1_000_000), 0, 0]
+  _ = robot.run(1000)
+  expect warning(robot) == :never_set
+  robot.sensor.set_heading(0)
+  expect warning(robot) == :no_bias
+  _ = robot.run(1000)
+  robot.sensor.set_heading(0)
+  expect warning(robot) == :tipped
+}
+
+test "gravity alone tips the robot just when its pitch passes 80 degrees" {
+  var robot = in_match()
+  turn(edit robot, 1, -79, 1000)
+  robot.board.acceleration = [1_000_000, 0, 0]
+  robot.board.advance(800_000)
+  for _ in 0..1000 {
+    if robot.sensor.next(edit robot.board) is none { robot.board.advance(20_000) }
+    angles = robot.sensor.angles()
+    expect angles.warning == if angles.pitch > 80_000 { Warning.tipped } else { none }
+  }
+
+  expect warning(robot) == :tipped
+}
+
+test "a rest can tip the robot" {
+  var robot = in_match()
+  robot.board.acceleration = [1_000_000, 0, 0]
+  while robot.sensor.angles().pitch < 90_000 {
+    expect warning(robot) is none
+    if robot.sensor.next(edit robot.board) is none { robot.board.advance(20_000) }
+  }
+
+  expect warning(robot) == :tipped
+}
+
+// On a slow chip the nose goes from 79.1° to 100.2°, so no event sees a pitch over 80°.
+test "a flip tips the robot, though it falls between two samples" {
+  rates = Rates { acceleration: :hz50, rotation: :hz50 }
+  var robot = in_match(Settings { rates }, Flaws { tick_nanos: 643_750 })
+  robot.board.acceleration = [737_277, 0, 675_590]  // 47.5°.
+  _ = robot.run(2100)
+  robot.board.acceleration = [0; 3]
+  robot.board.rotation = [0, -1_023_000, 0]
+  robot.board.advance(100_000)
+  while robot.sensor.next(edit robot.board) is not none {
+    expect robot.sensor.angles().pitch <= 80_000
+  }
+
+  expect warning(robot) == :tipped
+}
+
+test "a failed read doesn't hide another warning, and only an event clears it" {
+  var robot = in_match()
+  stall(edit robot)
+  robot.board.next_fault = each(:unplugged, :unacknowledged, :flipped_bit(5))
+  expect not (robot.sensor.next(edit robot.board) succeeds)
+  expect warning(robot) == :gap
+  robot.sensor.set_heading(0)
+  expect robot.sensor.next(edit robot.board) is none
+  expect warning(robot) == :not_answering
+  _ = robot.run(20)
+  expect warning(robot) is none
+}
+
+test "each warning is a sentence that names it" {
+  words = ["never set", "no bias", "gap", "clipped", "tipped", "not answering"]
+  for at, kind in Warning.all {
+    expect "{kind}".starts_with("The") and "{kind}".contains(words[at]) and "{kind}".ends_with(".")
+  }
+}
