@@ -79,6 +79,11 @@ pub type Sensor {
   claim every pub method except [forget_sides] { @has_saved_fit() == (old self).has_saved_fit() }
   claim every pub method { @mounting == old @mounting }
 
+  // The angles are as of the latest event. Only that or a new heading changes them.
+  claim @angles().time == @latest_time()
+  claim every pub method except [next, set_heading] { identical(@orientation, old @orientation) }
+  claim @mishap() != :not_answering and if @is_tipped() { @mishap() is not none }
+
 // Checks that the chip is there, and starts it sampling. Pass the same board to `next`.
 pub fn Sensor.start<B: Board>(edit board: B, settings: Settings = Settings {}) -> Sensor
     fails ReadError {
@@ -86,6 +91,7 @@ pub fn Sensor.start<B: Board>(edit board: B, settings: Settings = Settings {}) -
     result.calibration() == settings.calibration
       and result.mounting == settings.mounting
       and result.bias_time() is none
+      and result.angles().warning == :never_set
       and result.clock_offset() == 0
       and not result.is_in_run()
       and every side: Side { not result.has_rested_on(side) }
@@ -132,6 +138,19 @@ pub fn Sensor.next<B: Board>(edit self, edit board: B) -> Event? fails ReadError
   claim @is_in_run() == (old self).is_in_run()
   claim if @is_in_run() { @calibration() == (old self).calibration() }
 
+  // The first mishap stays. Failing that, this event's is the one, and nothing else gives one.
+  claim if (old self).mishap() is not none or not (succeeds and result is not none) {
+    @mishap() == (old self).mishap()
+  } else if result is some(:gap(_)) {
+    @mishap() == :gap
+  } else if result is some(:rotation(sample)) and sample.is_clipped {
+    @mishap() == :clipped
+  } else {
+    @mishap() is none | some(:tipped)
+  }
+
+  claim @has_failed() == (fails or (result is none and (old self).has_failed()))
+
   fetched = @reader.next(edit board) catch e {
     @orientation.note_failure()
     fail e
@@ -144,24 +163,43 @@ pub fn Sensor.next<B: Board>(edit self, edit board: B) -> Event? fails ReadError
     :gap(gap) => :gap(gap)
   }
 
-  @orientation.add(event, has_bias: @bias_time() is not none)
+  @orientation.add(event, has_bias: @calibrator.bias_time is not none)
   if found is some(rest) {
-    @orientation.rest(corrected_mean(rest, @calibration(), @mounting))
+    @orientation.rest(corrected_mean(rest, @calibrator.calibration, @mounting))
   }
 
   event
 }
 
 // The robot's heading, pitch and roll, as of the latest event.
-pub fn Sensor.angles(self) -> Angles { @orientation.angles() }
+pub fn Sensor.angles(self) -> Angles {
+  claim result.warning == match @mishap() {
+    some(mishap) => mishap
+    none => if @has_failed() { :not_answering } else { none }
+  }
+
+  @orientation.angles()
+}
+
+// The first warning since the heading was set, and whether a read has failed since the last event.
+internal spec fn Sensor.mishap(self) -> Warning? { @orientation.mishap }
+spec fn Sensor.has_failed(self) -> Bool { @orientation.has_failed }
 
 // Says what the heading was at the latest event, in millidegrees. It may be called in a run.
 // This is the only way to clear a warning, other than `not_answering`.
 pub fn Sensor.set_heading(edit self, heading: Int) {
+  claim @angles().heading == heading and @has_failed() == (old self).has_failed()
+  claim @mishap()
+    == if @bias_time() is none { :no_bias } else if @is_tipped() { :tipped } else { none }
+
+  // The events, the calibration and the guidance come from these alone.
+  claim identical(@reader, old @reader) and identical(@calibrator, old @calibrator)
+
   @orientation.set_heading(heading, has_bias: @bias_time() is not none)
 }
 
-// These two are for proved.stet.
+// These three are for proved.stet.
+internal fn Sensor.is_tipped(self) -> Bool { @orientation.tilt.is_tipped() }
 internal spec fn Sensor.clock(self) -> Int { @reader.watch.reading }
 internal spec fn Sensor.events_left(self) -> Int { @reader.entries_left() }
 

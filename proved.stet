@@ -5,7 +5,7 @@
 
 import ./board { Board, Micros }
 import ./driver/timebase
-import ./motion { Event, Sensor, Settings, Side }
+import ./motion { Event, Sensor, Settings, Side, Warning }
 
 pub data Answer { bytes: [u8; 252], is_acknowledged: Bool, time: Micros }
 
@@ -69,7 +69,7 @@ pub fn read_loop(edit sensor: Sensor, edit board: AnyBoard) -> Int {
   events
 }
 
-pub type Call = next | begin_run | end_run | forget_sides
+pub type Call = next | begin_run | end_run | forget_sides | set_heading(Int)
 
 // A robot makes these from its control loop too, with the sensor in any state.
 pub fn other_calls(edit sensor: Sensor, side: Side, call: Call) {
@@ -81,12 +81,13 @@ pub fn other_calls(edit sensor: Sensor, side: Side, call: Call) {
   _ = sensor.guidance()
   _ = sensor.fit() catch _ { sensor.calibration() }
   _ = (sensor.has_rested_on(side), sensor.bias_time(), sensor.latest_time())
-  _ = (sensor.is_still(), sensor.is_in_run(), sensor.clock_offset())
+  _ = (sensor.is_still(), sensor.is_in_run(), sensor.clock_offset(), sensor.angles())
   match call {
     :next => {}  // It's proved above.
     :begin_run => sensor.begin_run()
     :end_run => sensor.end_run()
     :forget_sides => sensor.forget_sides()
+    :set_heading(heading) => sensor.set_heading(heading)
   }
 }
 
@@ -112,8 +113,39 @@ pub fn events_of(edit sensor: Sensor, edit board: AnyBoard, calls: [Call]) -> Li
       :begin_run => sensor.begin_run()
       :end_run => sensor.end_run()
       :forget_sides => sensor.forget_sides()
+      :set_heading(heading) => sensor.set_heading(heading)
     }
   }
 
   events
+}
+
+// A heading with no warning was set after the bias was measured, and has met no gap, clipped
+// rotation or tipping since. This keeps its own account of that, beside the sensor's.
+pub fn warning_after(edit board: AnyBoard, settings: Settings, calls: [Call]) -> (Warning?, Bool) {
+  claim if succeeds and result.0 is none { result.1 }
+
+  var sensor = Sensor.start(edit board, settings), is_sound = false
+  for call in calls {
+    invariant if sensor.mishap() is none { is_sound }
+
+    match call {
+      :next => match sensor.next(edit board) catch _ { none } {
+        some(:gap(_)) => is_sound = false
+        some(:rotation(sample)) if sample.is_clipped => is_sound = false
+        else => {}
+      }
+      :begin_run => sensor.begin_run()
+      :end_run => sensor.end_run()
+      :forget_sides => sensor.forget_sides()
+      :set_heading(heading) => {
+        is_sound = sensor.bias_time() is not none
+        sensor.set_heading(heading)
+      }
+    }
+
+    if sensor.is_tipped() { is_sound = false }
+  }
+
+  (sensor.angles().warning, is_sound)
 }

@@ -18,31 +18,33 @@ const fast_pull = 10.0.to_radians()
 
 // The angles are in millidegrees.
 pub data Angles {
-  time: Int,  // That of the latest event.
-  heading: Int,  // Where the nose points, seen from above. Left is positive, and it doesn't wrap.
-  pitch: Int,  // The nose's angle above the horizon, from -90° to 90°.
-  roll: Int,  // About the nose, from -180° to 180°. The left side up is positive.
+  time: Int,          // That of the latest event.
+  heading: Int,       // Where the nose points, seen from above. Left is positive. It doesn't wrap.
+  pitch: Int,         // The nose's angle above the horizon, from -90° to 90°.
+  roll: Int,          // About the nose, from -180° to 180°. The left side up is positive.
   warning: Warning?,  // Why the heading can't be trusted, if it can't.
 }
 
+type Time = Int where 0 <= it
+
 // The latest rotation sample. The robot is guessed to keep its rate, until a gap or the next one.
-type Spin { time: Int, rate: Vector, guessed_until: Int, has_gap_after: Bool = false }
+type Spin { time: Time, rate: Vector, guessed_until: Time, has_gap_after: Bool = false }
 
 pub type Orientation {
-  pub readonly time: Int,
-  tilt: Tilt = Tilt(),
+  pub readonly time: Time,
+  pub readonly tilt: Tilt = Tilt(),
   spin: Spin? = none,
   has_felt_gravity: Bool = false,
   pull_seconds: F64 = 0.0,  // Since the last acceleration sample, leaving out gaps.
   // The heading is kept as what it was last set to, and the radians that it has swung since.
   set_to: Int = 0,
-  set_at: Int,
+  set_at: Time,
   swing: F64 = 0.0,
   pub readonly mishap: Warning? = :never_set,  // The first since the heading was set.
   pub readonly has_failed: Bool = false,       // Whether a read has failed since the latest event.
 }
 
-pub fn Orientation.new(time: Int) -> Orientation { Orientation { time, set_at: time } }
+pub fn Orientation.new(time: Time) -> Orientation { Orientation { time, set_at: time } }
 
 pub fn Orientation.angles(self) -> Angles {
   Angles {
@@ -55,6 +57,8 @@ pub fn Orientation.angles(self) -> Angles {
 }
 
 pub fn Orientation.set_heading(edit self, heading: Int, has_bias: Bool) {
+  claim @angles().heading == heading and identical(@tilt, old @tilt)
+
   @set_to = heading
   @set_at = @time
   @swing = 0.0
@@ -65,6 +69,8 @@ pub fn Orientation.set_heading(edit self, heading: Int, has_bias: Bool) {
 pub fn Orientation.note_failure(edit self) { @has_failed = true }
 
 pub fn Orientation.add(edit self, event: Event, has_bias: Bool) {
+  require event.time() >= 0
+
   if event is not :gap(_) { @pull_seconds += seconds(@time, event.time()) }
   match event {
     :rotation(sample) => {
@@ -88,12 +94,16 @@ pub fn Orientation.add(edit self, event: Event, has_bias: Bool) {
 
 // Takes in a rest's corrected mean, which is far better evidence than any one sample.
 pub fn Orientation.rest(edit self, mean: [i32; 3]) {
+  claim @angles().heading == (old self).angles().heading
+
   @tilt.set(vec3(F64(mean[0]), F64(mean[1]), F64(mean[2])))
   @check_tilt()
 }
 
 // Replaces the guess with the turn since the last rotation sample, at the mean of the two.
 fn Orientation.follow(edit self, sample: Sample) {
+  require sample.time >= 0
+
   rate = vector_of(sample) * 0.001.to_radians()
   spin = Spin { time: sample.time, rate, guessed_until: sample.time }
   earlier = replace(edit @spin, spin) else return
@@ -114,7 +124,7 @@ fn Orientation.follow(edit self, sample: Sample) {
 }
 
 // Brings the angles up to a time between two rotation samples, which may be 20 ms apart.
-fn Orientation.keep_turning(edit self, time: Int) {
+fn Orientation.keep_turning(edit self, time: Time) {
   edit spin = @spin else return
   if spin.has_gap_after { return }
   guess = spin.rate * seconds(spin.guessed_until, time)
@@ -124,6 +134,8 @@ fn Orientation.keep_turning(edit self, time: Int) {
 
 // Corrects the tilt by an acceleration sample, if that could be gravity.
 fn Orientation.feel(edit self, felt: Vector, pull_rate: F64) {
+  claim @angles().heading == (old self).angles().heading
+
   pull = pull_rate * replace(edit @pull_seconds, 0.0)
   if not (min_gravity * min_gravity <= felt.length_squared() <= max_gravity * max_gravity) {
     return
@@ -148,5 +160,5 @@ fn Orientation.warn(edit self, mishap: Warning) {
 }
 
 fn vector_of(sample: Sample) -> Vector { vec3(F64(sample.x), F64(sample.y), F64(sample.z)) }
-fn seconds(from: Int, to: Int) -> F64 { F64(to - from) * 1e-6 }
+fn seconds(from: Time, to: Time) -> F64 { F64(to - from) * 1e-6 }
 fn millidegrees(radians: F64) -> Int { (radians.to_degrees() * 1000.0).round().to_int_clamped() }
