@@ -317,6 +317,8 @@ test "whatever the clock reads, the samples, gaps and failures are those of a so
   for (jump, mishap) in steps {
     if jump is some(drawn) { robot.board.jump = drawn.jump() }
     expect robot.suffer(mishap) == sound.suffer(mishap)
+    angles = robot.sensor.angles()
+    expect angles.pitch.abs() <= 90_000 and angles.roll.abs() <= 180_000
   }
 
   robot.expect_like(sound, within: Int.max_value())
