@@ -1,41 +1,34 @@
 // Calibrates a simulated robot by following the guidance, and then drives a short match.
 
 import json
-import motion { Event, Guidance, Sensor, Side }
+import motion { Guidance, Sensor, Side }
 import motion/simulator { Simulator, typical_flaws }
 
-// What a robot's program might work out from the events.
-type Pose { tilt: F64 = 0.0, heading: F64 = 0.0, turned_at: Int? = none }
-
-fn Pose.update(edit self, event: Event) {
-  match event {
-    :acceleration(sample) => {
-      tilt = F64(sample.x).atan2(F64(sample.z)).to_degrees()
-      @tilt += (tilt - @tilt) * 0.05  // Smooths out the noise.
-    }
-    :rotation(sample) => {
-      if @turned_at is some(earlier) {
-        @heading += F64(sample.z) * F64(sample.time - earlier) / 1e9
-      }
-
-      @turned_at = sample.time
-    }
-    :gap(gap) => {
-      Console.print("  No samples for {(gap.time - gap.since) / 1000} ms: {gap.cause}")
-      @turned_at = none  // Nobody knows how it turned meanwhile.
-    }
-  }
-}
-
-type Robot { board: Simulator, sensor: Sensor, pose: Pose = Pose {}, shown: Guidance? = none }
+type Robot { board: Simulator, sensor: Sensor, shown: Guidance? = none }
 
 // The control loop, which runs every 20 ms.
 fn Robot.run(edit self, millis: Int) {
   end = @board.time + millis * 1000
   while @board.time < end {
     @board.advance(min(20_000, end - @board.time))
-    while @sensor.next(edit @board) is some(event) { @pose.update(event) }
+    while @sensor.next(edit @board) is some(event) {
+      if event is :gap(gap) {
+        Console.print("  No samples for {(gap.time - gap.since) / 1000} ms: {gap.cause}")
+      }
+    }
   }
+}
+
+fn Robot.show_angles(self) {
+  angles = @sensor.angles()
+  (heading, pitch, roll) = (degrees(angles.heading), degrees(angles.pitch), degrees(angles.roll))
+  Console.print("  Heading {heading}, pitch {pitch}, roll {roll}")
+  if angles.warning is some(warning) { Console.print("  {warning}") }
+}
+
+fn degrees(millidegrees: Int) -> Text {
+  tenths = (millidegrees + 50).floor_div(100)
+  "{(F64(tenths) / 10.0).to_fixed(1)}°"
 }
 
 fn Robot.put_on(edit self, side: Side) {
@@ -58,15 +51,17 @@ fn Robot.calibrate(edit self) {
 
 // Turns left by 90°, drives onto a 10° ramp, and waits.
 fn Robot.play_match(edit self) {
-  @pose = Pose {}
+  @sensor.set_heading(0)
   @sensor.begin_run()
   @run(1000)
   @board.rotation = [0, 0, 45_000]
   @run(2000)
+  @board.rotation = [0, -20_000, 0]
+  @run(500)
   @board.rotation = [0; 3]
   @board.acceleration = [173_648, 0, 984_808]
-  @run(12_000)
-  Console.print("  Heading {@pose.heading.to_fixed(1)}°, tilt {@pose.tilt.to_fixed(1)}°")
+  @run(11_500)
+  @show_angles()
   @sensor.end_run()
 }
 
@@ -84,9 +79,11 @@ fn main() {
 
   Console.print("The same match again:")
   robot.put_on(:z_up)
+  robot.run(2100)  // A rest sets the pitch and the roll.
   robot.play_match()
 
   Console.print("The program stalls for two seconds:")
   robot.board.advance(2_000_000)
   robot.run(20)
+  robot.show_angles()
 }

@@ -5,7 +5,9 @@ test "calibrating mends the heading and the tilt" {
   code = with Console = edit stdout, Log = FakeLog.new() { main() }
   printed = stdout.out.utf8_lossy()
   expect code == 0
-  expect printed.contains("uncalibrated:\n  Heading 116.3°, tilt 12.2°")
-  expect printed.contains("again:\n  Heading 89.9°, tilt 10.0°")
+  expect printed.contains("uncalibrated:\n  Heading 118.3°, pitch 12.2°, roll -2.0°")
+  expect printed.contains("again:\n  Heading 90.1°, pitch 10.0°, roll 0.0°\nThe program")
   expect printed.contains("No samples for 1153 ms: overflow")
+  expect printed.count("no bias measured") == 1
+  expect printed.ends_with("There was a gap in the samples. Set the heading again.\n")
 }
