@@ -1,5 +1,5 @@
-import motion { Mounting, Rate, Rates, Settings }
-import motion/simulator { Flaws }
+import motion { Mounting, Rate, Rates, Settings, Side }
+import motion/simulator { Flaws, typical_flaws }
 import ./driving {
   expect_angles, in_match, is_about, keep_turning, stop, switched_on, turn, warning,
 }
@@ -78,4 +78,17 @@ test "a heading stops at the ends of an Int" {
   robot.sensor.set_heading(end)
   turn(edit robot, 2, rate, 100)
   expect robot.sensor.angles().heading == end
+}
+
+// README.md's figures are from a hundred of these chips.
+test "a typical chip drifts by a few degrees at most in a match" {
+  var robot = switched_on(Flaws { ..typical_flaws, seed: u64(each(0..8)) })
+  for side in Side.all { robot.rest_on(side) }
+  robot.rest_on(:z_up)
+  robot.sensor.set_heading(0)
+  robot.sensor.begin_run()
+  robot.board.rotation = [0, 0, 24_000]
+  _ = robot.run(150_000)
+  stop(edit robot)
+  expect is_about(robot.sensor.angles().heading, 3600.0, within: 3.3) and warning(robot) is none
 }
