@@ -1,5 +1,5 @@
 # motion
-A driver for the MS6, an invented and cheap motion sensor ([CHIP.md](CHIP.md)). It drains the chip's queue in bursts, and gives corrected integer samples, timestamped on the robot's own clock. It calibrates itself whenever the robot is set still, and its read loop never allocates.
+A driver for the MS6, an invented and cheap motion sensor ([CHIP.md](CHIP.md)). It drains the chip's queue in bursts, and gives corrected integer samples, timestamped on the robot's own clock, and the robot's heading, pitch and roll. It calibrates itself whenever the robot is set still, and its read loop never allocates.
 
 ## Using it
 Add the package with `stet add PATH/TO/motion team/motion`. This program runs on the simulated chip:
@@ -32,9 +32,68 @@ fn main() {
 }
 ```
 
-For real hardware, give a type of your own the three methods of `Board` in [board.stet](board.stet): read a register, write one, and read the clock. [demo/main.stet](demo/main.stet) goes through a whole calibration, and works out tilt and heading. Build it with `stet build demo/main.stet -o tmp/demo`.
+For real hardware, give a type of your own the three methods of `Board` in [board.stet](board.stet): read a register, write one, and read the clock. [demo/main.stet](demo/main.stet) goes through a whole calibration, and shows the angles in a match. Build it with `stet build demo/main.stet -o tmp/demo`.
 
-`Sensor.start` also takes `Settings`, with a saved calibration in place of `no_correction`, and the rates, which are 200 Hz for acceleration and 400 Hz for rotation unless you choose others. At those, the queue overflows if it isn't read for 0.8 s. A gap's cause is `overflow` or `bus_error`, each with the number of samples lost, or `restart` if the chip lost power.
+`Sensor.start` also takes `Settings`, with a saved calibration in place of `no_correction`, a [mounting](#mounting), and the rates, which are 200 Hz for acceleration and 400 Hz for rotation unless you choose others. At those, the queue overflows if it isn't read for 0.8 s. A gap's cause is `overflow` or `bus_error`, each with the number of samples lost, or `restart` if the chip lost power.
+
+## Heading, pitch and roll
+`sensor.angles()` gives them in whole millidegrees, as of the latest event that `next` returned, with its `time` and any `warning`. Keep the robot still for two seconds after a start, and then say which way it faces:
+
+```stet fragment
+if sensor.bias_time() is not none { sensor.set_heading(90_000) }  // Once, before the match.
+
+angles = sensor.angles()  // In each cycle, after reading the sensor.
+if angles.warning is some(warning) { Log.line("{warning}") }
+```
+
+- **Heading** is where the nose points, seen from above, with left positive. It starts at 0 and doesn't wrap, so two left turns make 720°. `set_heading` sets it as of the latest event, in a run too, so samples that are still unread count after it.
+- **Pitch** is the nose's angle above the horizon, from -90° to 90°.
+- **Roll** is about the nose, from -180° to 180°, with the left side up positive.
+
+All three follow the corrected rotation, by its timestamps. If the rotation samples on either side of a gap are at most 0.1 s apart, the robot is taken to have turned at their mean. Otherwise it's taken not to have turned.
+
+### The warning
+It prints as a sentence, and the angles carry on regardless. It's the first of these to happen since the heading was last set, and only `set_heading` clears it.
+
+| Warning | When |
+|-|-|
+| `never_set` | From the start |
+| `no_bias` | The heading was set before any rest had set the bias, even with a saved one |
+| `gap` | A gap, of any cause or length |
+| `clipped` | A clipped rotation sample |
+| `tipped` | A pitch beyond 80° either way. Setting the heading there gives this at once, unless it gives `no_bias` |
+
+When none of those applies, a failed read gives `not_answering`, until the next event. A jump of the clock gives no warning.
+
+### Gravity, and what fools it
+Gravity corrects pitch and roll, and never moves the heading. Only corrected acceleration of 0.7 to 1.3 g counts. The first such sample sets them, and later ones pull them at 1°/s, or at 10°/s until a rest has first set the bias. A gap's time gives no pull. Every rest sets them from its corrected mean, even a doubted one or one in a run.
+
+A push can't be told from a slope, so that's a guess. These still fool it, with no warning:
+- **A push that lasts,** as in speeding up, braking or a long curve. It adds 1° of tilt a second, up to the slope that it looks like, and that takes as long to fade. So 0.5 g for 1.5 s shows as 1.5°. Until the bias is measured, it's ten times as quick.
+- **A push that's smooth enough to pass for a rest.** After 1.92 s, all of its slope shows at once, which is 27° for 0.5 g.
+- **A push at the first sample.** All of its slope shows, until the pull or a rest mends it.
+- **A chip that hasn't done its six sides.** Its offsets look like a slope, of about 4° on the typical chip and 9° on the worst.
+
+Turns are reckoned about the robot's up, so a wrong tilt does put an error in the heading while the robot turns.
+
+### How far the heading drifts
+Nothing corrects the heading, so any error in the bias adds up: **each 0.01°/s is 1.5° in a 150 s match.** These are from 100 calibrated, simulated chips of each kind, whose bias was measured just before the match and didn't change.
+
+| Chip | Rotation rate | Mean drift in 150 s | Largest |
+|-|-|-|-|
+| Typical | 400 Hz, the default | 1.0° | 3.3° |
+| Typical | 50 Hz | 2.8° | 7.4° |
+| The noisiest in CHIP.md | 400 Hz | 1.4° | 4.8° |
+| The noisiest in CHIP.md | 50 Hz | 3.5° | 11° |
+
+Without the six sides, the typical chip's mean was 3.3° in a match with ten turns. A real chip may do worse, and these give no warning either:
+- A bias that's off by 0.1°/s costs 15°. That can come from warming up, or from a [slow turn that passed for bias](#the-rotation-bias). One that's under way for the first rest can cost up to 4°/s.
+- A step of the clock that's [too small to be found](#if-the-clock-jumps) counts as time spent turning. So 0.1 s at 100°/s adds 10°.
+
+## Mounting
+Say which of the chip's axes points forward and which up, as in `Settings { mounting: Mounting(forward: :plus_y, up: :minus_x) }`. The default is `plus_x` forward and `plus_z` up. There are 24 ways, and `Mounting` fails with a `MountingError` for two directions on the same axis.
+
+Samples, angles, sides, the guidance and the side that a refused fit names are all the robot's: x forward, y left and z up. The calibration stays in the chip's axes, so a saved one is still right after the chip is remounted.
 
 ## If the clock jumps
 The board's clock may wrap, be set or give a wild reading. It has *jumped* if it goes back at all, or gets over 0.1 s further ahead than the chip's ticks can explain. A stall, a slow transfer or a chip that's 3% off is never a jump.
@@ -57,7 +116,7 @@ After a start with a saved offset or scale that corrects anything, the guidance 
 |-|-|
 | `guidance()` | The next step, which prints as a sentence such as "Set the robot nose up." |
 | `fit()` | Returns the calibration from the six sides, or fails with `:missing(side)` or `:implausible` |
-| `calibration()` | The calibration in use. Save it as JSON for the next start. A file that lacks `offset`, `scale` or `bias` is refused, and a missing one is named |
+| `calibration()` | The calibration in use, in the chip's axes. Save it as JSON for the next start. A file that lacks `offset`, `scale` or `bias` is refused, and a missing one is named |
 | `begin_run()`, `end_run()` | Freeze the calibration for a match |
 | `forget_sides()` | Starts the six sides again |
 | `has_rested_on(side)`, `bias_time()`, `is_still()` | For a dashboard |
@@ -80,7 +139,7 @@ These hold whatever the bus and the clock answer. The claims spell out the limit
 **Reading**
 - Each sample is a record of a burst that passed its checksum, decoded as CHIP.md says, at a tick when the chip takes that kind. None is repeated, and every one that's skipped is counted in a gap before the next is returned. Only a restart's gap has no count.
 - A counted gap is an `overflow` exactly when it comes just before a burst in which the chip reports one. Otherwise it's a `bus_error`.
-- Each event is that gap or that sample, with the calibration applied to each axis and rounded to the nearest unit. It's marked `is_clipped` exactly when an axis is at the end of its range.
+- Each event is that gap or that sample, with the calibration applied to each axis of the chip, rounded to the nearest unit and turned to the robot's axes. It's marked `is_clipped` exactly when an axis is at the end of its range.
 - An intact burst is always decoded, and a good record that has been fetched is never refused.
 - Each event's timestamp is later than the one before, across gaps, failures and restarts. It's never ahead of the board's latest reading plus `clock_offset()`, unless that's the only way to be later, and then it's later by just 1 µs.
 - The check for a jump always finds one if a reading went back. It never finds one on a clock that keeps true time, however long the stall or the transfer, if the chip is within 3%. That it's given the right ticks and readings is only tested.
@@ -92,6 +151,17 @@ These hold whatever the bus and the clock answer. The claims spell out the limit
 - No call changes the calibration during a run, and only `end_run` ends one.
 - A fit is refused for a missing side exactly when one is missing, and the side that it names is missing. Offsets and scales don't change until all six are there, and a fit is applied as soon as it's accepted.
 - The guidance says "Calibrated" exactly when there's a fit, and "Using the saved calibration" exactly as described above. It never asks for a side that's been done. While the robot stays still, the estimate of its lean only changes at a rest.
+
+**Mounting**
+- A mounting is accepted exactly when its two directions are at right angles, and it's never a mirror image.
+- Each of the robot's sides stands for the side of the chip that then faces up.
+
+**The angles**
+- A heading with no warning was set after the bias was measured, and has met no gap, clipped rotation or tipping since. Tipping is judged here after each event. That it means a pitch beyond 80° is only tested.
+- The first warning stays until the heading is set, and setting it gives just the warnings described above. After that, a gap gives `gap`, a clipped rotation gives `clipped`, and any other event gives at most `tipped`. `not_answering` shows exactly when none of those applies and a read has failed since the latest event.
+- The angles' time is the latest event's. Only `next` and `set_heading` change them.
+- Setting the heading gives exactly that heading, and changes nothing that the events, the calibration or the guidance come from.
+- The steps that correct the tilt from a sample or a rest leave the heading as it is.
 
 **Running**
 - `Sensor.start` and every method of `Sensor` end and don't panic, provided that your board's methods do the same. The one exception is a timestamp that outgrows 64 bits. Apart from `start`, they don't allocate or free either. Printing a message isn't covered.
@@ -108,8 +178,10 @@ A fit is refused unless all six positions then read 1 g, to within 0.0001 g. It'
 - That a pass stops at the samples that were queued when it began.
 - That a chip within the datasheet's limits counts as still when it is, that it then gives a rest within four seconds, and that the limits of movement catch jolts.
 - That such a chip's fit is accepted at a lean of 12°, and its accuracy: 0.0015 g on a typically noisy chip that lies flat, at the default rates.
+- All the arithmetic of the angles: that they follow the rotation at every rate and across gaps as a slow model does, that gravity and rests correct them as described, that a tip between two samples is noticed, and that the typical chip drifts as little as it says above. The table's other rows were measured once.
+- That all 24 mountings are guided through the robot's sides in the same order.
 - That the guidance leads through all six sides, that a saved calibration reads back the same, and that one with a missing field is refused.
 
 The proofs take the standard library's CRC-32 on trust, and say nothing about the simulator.
 
-It has only met the simulated chip. [bench/main.stet](bench/main.stet) times an hour at the top rates, which is 5.8 million samples. They took about 30 ns each on one core, apart from the bus.
+It has only met the simulated chip. [bench/main.stet](bench/main.stet) times an hour at the top rates, which is 5.8 million samples. They took about 120 ns each on one core, apart from the bus, and 90 of those are for the angles.
