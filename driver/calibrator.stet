@@ -1,6 +1,5 @@
 // Keeps the calibration up to date from the rests that the robot happens to take.
 
-import arrays
 import ./calibration { Bias, Calibration, no_correction }
 import ./chip { Rates }
 import ./fit { Fit, FitError, Positions, Side, are_all_one_g, first_missing, fit, lies_on, side_of }
@@ -197,7 +196,11 @@ pub fn Calibrator.has_rested_on(self, side: Side, mounting: Mounting) -> Bool {
 
 // The first of the robot's sides that it hasn't rested on.
 fn Calibrator.missing_side(self, mounting: Mounting) -> Side? {
-  first_missing(arrays.map(Side.all, side => @positions[Int(mounting.chip_side(side))]))
+  for side in Side.all {
+    if not @has_rested_on(side, mounting) { return side }
+  }
+
+  none
 }
 
 // The calibration that the recorded positions give.
