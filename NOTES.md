@@ -8,13 +8,15 @@ None.
 2. A fit with a missing side is refused, and that side is named.
 3. Timestamps always increase, whatever the clock reads.
 4. An overflow, or any other loss, is reported as a gap, and no sample is invented or repeated. A jump of the clock never loses or repeats a sample, nor hides a real gap.
-5. The read loop, `angles` and `set_heading` never allocate, and nothing that arrives on the bus, from the clock or as a heading can crash them.
+5. The read loop, `angles`, `set_heading` and `set_heading_at` never allocate, and nothing that arrives on the bus, from the clock or as a heading or its time can crash them.
 6. The calibration doesn't change during a run, and never learns from a sample that was taken in one.
 7. After the first rest, the bias never moves by over 0.1°/s at once, unless five rests in a row agree.
-8. A heading with no warning was set after the bias was measured, and has met no gap, clipped rotation or tipping since.
+8. A heading with no warning was set after the bias was measured, and has met no gap, clipped rotation or tipping since. For a sighting, that all counts from the sighting's time, and not from the call.
 9. Gravity never moves the heading.
-10. Setting the heading changes no event, calibration or guidance.
+10. Setting the heading, by either call, changes no event, calibration or guidance.
 11. The calibration is in the chip's axes, however it's mounted. Everything else is in the robot's.
+12. A refused sighting changes nothing.
+13. A sighting at the latest event's time does just what `set_heading` does.
 
 ## Other rules
 - A rest takes 1.92 s, and only its middle 1.28 s is averaged. A gap, or the end of a run, starts it again.
@@ -40,3 +42,8 @@ None.
 - A rest sets pitch and roll even if its corrected mean is outside 0.7 to 1.3 g.
 - Every failure of `next` gives *not answering*, even a damaged burst. Neither setting the heading nor a pass with no events clears it.
 - A heading can be set to any Int, and stops at the ends of that range.
+- A sighting gets the warning that a heading would have by now, if it had been set at the sighting's time. So a gap or a clipped sample at exactly that time doesn't count, and one from before the first rest ended gets *no bias*.
+- For a sighting, a tip may count until the first rotation sample after it's over, up to 20 ms later.
+- A sighting's turn is the one that the angles made, so it has none for a gap of over 0.1 s, or from before the first rotation sample.
+- A sighting may be from the very time of `Sensor.start`. A restart of the chip isn't a start.
+- If a correction of the timestamps puts rotation samples under 1 ms apart, a sighting from among them may take up to 1 ms of its turn at the rate that came next.
