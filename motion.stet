@@ -32,6 +32,7 @@ pub type Rates = chip.Rates
 pub type ReadError = reader.ReadError
 pub type Scale = calibration.Scale
 pub type Side = fit.Side
+pub type SightingError = orientation.SightingError
 pub type Warning = warning.Warning
 
 pub const no_correction: Calibration = calibration.no_correction
@@ -81,7 +82,9 @@ pub type Sensor {
 
   // The angles are as of the latest event. Only that or a new heading changes them.
   claim @angles().time == @latest_time()
-  claim every pub method except [next, set_heading] { identical(@orientation, old @orientation) }
+  claim every pub method except [next, set_heading, set_heading_at] {
+    identical(@orientation, old @orientation)
+  }
   claim @mishap() != :not_answering and if @is_tipped() { @mishap() is not none }
 
 // Checks that the chip is there, and starts it sampling. Pass the same board to `next`.
@@ -186,7 +189,7 @@ internal spec fn Sensor.mishap(self) -> Warning? { @orientation.mishap }
 spec fn Sensor.has_failed(self) -> Bool { @orientation.has_failed }
 
 // Says what the heading was at the latest event, in millidegrees. It may be called in a run.
-// This is the only way to clear a warning, other than `not_answering`.
+// Setting the heading is the only way to clear a warning, other than `not_answering`.
 pub fn Sensor.set_heading(edit self, heading: Int) {
   claim @angles().heading == heading and @has_failed() == (old self).has_failed()
   claim @mishap()
@@ -196,6 +199,12 @@ pub fn Sensor.set_heading(edit self, heading: Int) {
   claim identical(@reader, old @reader) and identical(@calibrator, old @calibrator)
 
   @orientation.set_heading(heading, has_bias: @bias_time() is not none)
+}
+
+// Says what the heading was at a time up to 0.5 s before the latest event, as a camera does. The
+// heading becomes that, plus what the robot has turned since. The time is on the timestamps' scale.
+pub fn Sensor.set_heading_at(edit self, heading: Int, time: Int) fails SightingError {
+  @orientation.set_heading_at(heading, time, has_bias: @bias_time() is not none)
 }
 
 // These three are for proved.stet.

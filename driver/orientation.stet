@@ -2,11 +2,20 @@
 
 import vectors { vec3 }
 import ../motion { Event, Sample }
-import ./tilt { Tilt, Vector }
+import ./tilt { Swing, Tilt, Vector }
+import ./timeline { Timed, Timeline }
 import ./warning { Warning }
 
 // The furthest apart that the rotation samples around a gap can be, for its turn to be guessed.
 const max_bridge_micros = 100_000
+
+// How long before the latest event a sighting may be from.
+const max_age_micros = 500_000
+
+// Rotation samples are further apart than this, unless a correction has squeezed their timestamps.
+// Leaving out those that aren't means that the ones which are kept always reach back far enough.
+const min_leg_micros = 1000
+const max_legs = max_age_micros / min_leg_micros + 1
 
 // Acceleration outside these limits, in micro-g, can't be mostly gravity.
 const min_gravity = 700_000.0
@@ -25,12 +34,28 @@ pub data Angles {
   warning: Warning?,  // Why the heading can't be trusted, if it can't.
 }
 
+pub type SightingError = too_old | too_new
+
+pub SightingError is Shown {
+  fn text(self) -> Text {
+    match self {
+      :too_old =>
+        "The sighting is too old: it's over 0.5 s before the latest event, or before the start."
+      :too_new => "The sighting is too new: it's after the latest event."
+    }
+  }
+}
+
 type Time = Int where 0 <= it
 
 // The latest rotation sample. The robot is guessed to keep its rate, until a gap or the next one.
 type Spin { time: Time, rate: Vector, guessed_until: Time, has_gap_after: Bool = false }
 
+// A steady turn, with the tilt and the orientation's `turned` as they were at its end.
+type Leg { rate: Vector, tilt: Tilt, turned: F64 }
+
 pub type Orientation {
+  started_at: Time,
   pub readonly time: Time,
   pub readonly tilt: Tilt = Tilt(),
   spin: Spin? = none,
@@ -40,11 +65,15 @@ pub type Orientation {
   set_to: Int = 0,
   set_at: Time,
   swing: F64 = 0.0,
+  turned: F64 = 0.0,                           // The swing since the start, whatever was set.
+  legs: Timeline<Leg, max_legs> = Timeline(),  // The turn up to each rotation sample.
   pub readonly mishap: Warning? = :never_set,  // The first since the heading was set.
   pub readonly has_failed: Bool = false,       // Whether a read has failed since the latest event.
 }
 
-pub fn Orientation.new(time: Time) -> Orientation { Orientation { time, set_at: time } }
+pub fn Orientation.new(time: Time) -> Orientation {
+  Orientation { started_at: time, time, set_at: time }
+}
 
 pub fn Orientation.angles(self) -> Angles {
   Angles {
@@ -64,6 +93,32 @@ pub fn Orientation.set_heading(edit self, heading: Int, has_bias: Bool) {
   @swing = 0.0
   @mishap = if has_bias { none } else { :no_bias }
   @check_tilt()
+}
+
+pub fn Orientation.set_heading_at(edit self, heading: Int, time: Int, has_bias: Bool)
+    fails SightingError {
+  if time > @time { fail :too_new }
+  if time < max(@time - max_age_micros, @started_at) { fail :too_old }
+
+  @set_heading(heading, has_bias)
+  if time < @time {
+    @set_at = time
+    @swing = @turned_since(time)
+  }
+}
+
+// Retraces the leg that the time is in, since a tilted robot's heading doesn't change evenly.
+fn Orientation.turned_since(self, time: Time) -> F64 {
+  end = @legs.first_after(time) else @guessed_leg() else return 0.0
+  if end.time <= time { return 0.0 }
+  var tilt = copy end.item.tilt
+  @turned - end.item.turned - tilt.turn(end.item.rate * -seconds(time, end.time)).radians
+}
+
+// The turn since the latest rotation sample.
+fn Orientation.guessed_leg(self) -> Timed<Leg>? {
+  spin = try @spin
+  Timed { time: spin.guessed_until, item: Leg { rate: spin.rate, tilt: @tilt, turned: @turned } }
 }
 
 pub fn Orientation.note_failure(edit self) { @has_failed = true }
@@ -106,9 +161,13 @@ fn Orientation.follow(edit self, sample: Sample) {
 
   rate = vector_of(sample) * 0.001.to_radians()
   spin = Spin { time: sample.time, rate, guessed_until: sample.time }
-  earlier = replace(edit @spin, spin) else return
+  earlier = replace(edit @spin, spin) else {
+    @end_leg(sample.time, Vector.zero())
+    return
+  }
+
   if earlier.guessed_until > earlier.time {
-    @swing += @tilt.turn(earlier.rate * -seconds(earlier.time, earlier.guessed_until)).radians
+    _ = @swing_by(earlier.rate * -seconds(earlier.time, earlier.guessed_until))
   }
 
   is_lost = earlier.has_gap_after and sample.time - earlier.time > max_bridge_micros
@@ -116,11 +175,17 @@ fn Orientation.follow(edit self, sample: Sample) {
 
   // A heading that was set meanwhile already includes the turn up to then.
   if @set_at > earlier.time {
-    _ = @tilt.turn(mean * seconds(earlier.time, @set_at))
+    _ = @swing_by(mean * seconds(earlier.time, @set_at))
     @swing = 0.0
   }
 
   @turn(mean * seconds(max(earlier.time, @set_at), sample.time))
+  @end_leg(sample.time, mean)
+}
+
+fn Orientation.end_leg(edit self, time: Time, rate: Vector) {
+  if @legs.latest() is some(latest) and latest.time > time - min_leg_micros { return }
+  @legs.add(time, Leg { rate, tilt: @tilt, turned: @turned })
 }
 
 // Brings the angles up to a time between two rotation samples, which may be 20 ms apart.
@@ -146,9 +211,14 @@ fn Orientation.feel(edit self, felt: Vector, pull_rate: F64) {
 }
 
 fn Orientation.turn(edit self, by: Vector) {
-  swing = @tilt.turn(by)
+  if @swing_by(by).has_tipped { @warn(:tipped) }
+}
+
+fn Orientation.swing_by(edit self, turn: Vector) -> Swing {
+  swing = @tilt.turn(turn)
   @swing += swing.radians
-  if swing.has_tipped { @warn(:tipped) }
+  @turned += swing.radians
+  swing
 }
 
 fn Orientation.check_tilt(edit self) {

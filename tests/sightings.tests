@@ -1,0 +1,138 @@
+import motion { Angles, Rate, Rates, Sensor, Settings, SightingError }
+import ./driving { expect_angles, is_about, keep_turning, read_all, switched_on, warning }
+import ./helpers { Robot }
+
+// It has lain flat for 3 s, its heading isn't set, and a run has begun.
+fn ready(rates: Rates = Rates {}) -> Robot {
+  var robot = switched_on(settings: Settings { rates })
+  _ = robot.run(3000)
+  robot.sensor.begin_run()
+  robot
+}
+
+fn both(rate: Rate) -> Rates { Rates { acceleration: rate, rotation: rate } }
+
+// Gives a sighting that's this many microseconds old, and returns the heading.
+fn sight(edit robot: Robot, heading: Int, age: Int) -> Int {
+  robot.sensor.set_heading_at(heading, robot.sensor.latest_time() - age)
+  robot.sensor.angles().heading
+}
+
+test "a sighting gains the turn since, and carries on" {
+  var robot = ready()
+  keep_turning(edit robot, 2, 200, 1000)
+  expect is_about(sight(edit robot, 90_000, 100_000), 110.0) and warning(robot) is none
+  keep_turning(edit robot, 2, 200, 500)
+  expect_angles(robot, 210.0, 0.0, 0.0)
+  expect warning(robot) is none and robot.sensor.is_in_run()
+}
+
+test "a sighting isn't wrapped, and gains turns both ways" {
+  var robot = ready()
+  keep_turning(edit robot, 2, 100, 1000)
+  keep_turning(edit robot, 2, -50, 200)
+  expect is_about(sight(edit robot, -720_000, 400_000), -710.0)
+}
+
+test "a sighting may fall between two samples" {
+  var robot = ready(both(:hz50))
+  keep_turning(edit robot, 2, 500, 1000)
+  expect is_about(sight(edit robot, 0, 105_000), 52.5)
+}
+
+test "a sighting may be up to 0.5 s old, and one that's refused changes nothing" {
+  var robot = ready(both(:hz800))
+  keep_turning(edit robot, 2, 100, 1000)
+  expect is_about(sight(edit robot, 0, 500_000), 50.0)
+  before = robot.sensor.angles()
+  expect sight(edit robot, 0, 500_001) fails :too_old
+  expect sight(edit robot, 0, -1) fails :too_new
+  expect robot.sensor.set_heading_at(0, Int.min_value()) fails :too_old
+  expect robot.sensor.set_heading_at(0, Int.max_value()) fails :too_new
+  expect robot.sensor.angles() == before
+  expect sight(edit robot, 12_345, 0) == 12_345
+}
+
+test "an earlier setting isn't turning, so the last call wins" {
+  var robot = ready()
+  keep_turning(edit robot, 2, 100, 1000)
+  expect is_about(sight(edit robot, 0, 100_000), 10.0)
+  expect is_about(sight(edit robot, 50_000, 300_000), 80.0)
+  robot.sensor.set_heading(720_000)
+  keep_turning(edit robot, 2, 100, 100)
+  expect is_about(sight(edit robot, 0, 200_000), 20.0)
+}
+
+test "the turn is seen from above, and the pitch, the roll and the time stay" {
+  var robot = ready()
+  keep_turning(edit robot, 0, 90, 1000)
+  keep_turning(edit robot, 1, 100, 1000)
+  before = robot.sensor.angles()
+  heading = sight(edit robot, 0, 200_000)
+  expect_angles(robot, 20.0, 0.0, 90.0)
+  expect robot.sensor.angles() == Angles { ..before, heading, warning: none }
+}
+
+test "a sighting from after a gap clears its warning" {
+  var robot = ready()
+  robot.sensor.set_heading(0)
+  robot.board.advance(2_000_000)
+  _ = robot.run(1000)
+  expect warning(robot) == :gap
+  expect is_about(sight(edit robot, 45_000, 200_000), 45.0) and warning(robot) is none
+}
+
+test "a sighting from before the start is too old" {
+  var robot = switched_on()
+  robot.board.advance(each(0, 7_000_000))
+  started = robot.board.time
+  robot.sensor = Sensor.start(edit robot.board)
+  keep_turning(edit robot, 2, 100, 100)
+  expect sight(edit robot, 0, 200_000) fails :too_old
+  expect robot.sensor.set_heading_at(0, started - 1) fails :too_old
+  expect warning(robot) == :never_set
+
+  // The robot isn't known to turn until the first rotation sample, at 2.5 ms.
+  robot.sensor.set_heading_at(0, started)
+  expect robot.sensor.angles().heading == 9750 and warning(robot) == :no_bias
+}
+
+test "a sighting of any age is right at every event, and stays right" {
+  rates = Rates { acceleration: each(Rate.hz800, :hz50), rotation: each(Rate.all) }
+  age = each(1, 700, 3333, 19_999, 500_000)
+  var robot = ready(rates)
+  keep_turning(edit robot, 2, 500, 600)
+  var seen_at = robot.sensor.latest_time()
+  robot.sensor.set_heading(0)
+  robot.board.advance(60_000)
+  while robot.sensor.next(edit robot.board) is some(event) {
+    expect (robot.sensor.angles().heading - (event.time() - seen_at) / 2).abs() <= 1
+    expect (sight(edit robot, 0, age) - age / 2).abs() <= 1
+    seen_at = event.time() - age
+  }
+}
+
+test "a sighting from within a gap gains what the angles made of the rest of it" {
+  var robot = ready()
+  keep_turning(edit robot, 2, 100, 500)
+  (stopped, turned) = each((80_000, 5000), (200_000, 1750))
+  robot.board.brown_out()
+  robot.board.advance(stopped)
+  read_all(edit robot)
+  expect sight(edit robot, 0, 30_000) == 0
+  keep_turning(edit robot, 2, 100, 20)
+  expect robot.sensor.angles().heading == turned
+  expect sight(edit robot, 0, 50_000) == turned
+}
+
+test "a sighting stops at the ends of an Int" {
+  var robot = ready()
+  (end, rate) = each((Int.max_value(), 90), (Int.min_value(), -90))
+  keep_turning(edit robot, 2, rate, 100)
+  expect sight(edit robot, end, 50_000) == end
+}
+
+test "each refusal is a sentence that names it" {
+  (error, words) = each((SightingError.too_old, "too old"), (SightingError.too_new, "too new"))
+  expect "{error}".starts_with("The") and "{error}".contains(words) and "{error}".ends_with(".")
+}
