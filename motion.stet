@@ -160,13 +160,14 @@ pub fn Sensor.next<B: Board>(edit self, edit board: B) -> Event? fails ReadError
   }
 
   entry = try fetched
+  had_bias = @calibrator.bias_time is not none
   found = @calibrator.add(entry)
   event: Event = match entry {
     :reading(reading) => corrected(reading, @calibrator.calibration, @mounting)
     :gap(gap) => :gap(gap)
   }
 
-  @orientation.add(event, has_bias: @calibrator.bias_time is not none)
+  @orientation.add(event, had_bias, has_bias: @calibrator.bias_time is not none)
   if found is some(rest) {
     @orientation.rest(corrected_mean(rest, @calibrator.calibration, @mounting))
   }
@@ -203,6 +204,7 @@ pub fn Sensor.set_heading(edit self, heading: Int) {
 
 // Says what the heading was at a time up to 0.5 s before the latest event, as a camera does. The
 // heading becomes that, plus what the robot has turned since. The time is on the timestamps' scale.
+// Its warning is the first since that time, so it doesn't clear one for what came after.
 pub fn Sensor.set_heading_at(edit self, heading: Int, time: Int) fails SightingError {
   @orientation.set_heading_at(heading, time, has_bias: @bias_time() is not none)
 }

@@ -17,6 +17,10 @@ const max_age_micros = 500_000
 const min_leg_micros = 1000
 const max_legs = max_age_micros / min_leg_micros + 1
 
+// This is more than the events in that time. If squeezed timestamps ever crowd out a mishap, a
+// sighting just names a later one.
+const max_mishaps = 1024
+
 // Acceleration outside these limits, in micro-g, can't be mostly gravity.
 const min_gravity = 700_000.0
 const max_gravity = 1_300_000.0
@@ -68,7 +72,10 @@ pub type Orientation {
   turned: F64 = 0.0,                           // The swing since the start, whatever was set.
   legs: Timeline<Leg, max_legs> = Timeline(),  // The turn up to each rotation sample.
   pub readonly mishap: Warning? = :never_set,  // The first since the heading was set.
-  pub readonly has_failed: Bool = false,       // Whether a read has failed since the latest event.
+  // What would have gone wrong for a heading that was set before each event, whatever was set. Of
+  // several in a row that are alike, only the last is kept.
+  mishaps: Timeline<Warning, max_mishaps> = Timeline(),
+  pub readonly has_failed: Bool = false,  // Whether a read has failed since the latest event.
 }
 
 pub fn Orientation.new(time: Time) -> Orientation {
@@ -104,6 +111,7 @@ pub fn Orientation.set_heading_at(edit self, heading: Int, time: Int, has_bias: 
   if time < @time {
     @set_at = time
     @swing = @turned_since(time)
+    if has_bias and @mishaps.first_after(time) is some(first) { @mishap = first.item }
   }
 }
 
@@ -123,10 +131,17 @@ fn Orientation.guessed_leg(self) -> Timed<Leg>? {
 
 pub fn Orientation.note_failure(edit self) { @has_failed = true }
 
-pub fn Orientation.add(edit self, event: Event, has_bias: Bool) {
+// `had_bias` and `has_bias` say whether a rest had set the bias before this event, and after it.
+pub fn Orientation.add(edit self, event: Event, had_bias: Bool, has_bias: Bool) {
   require event.time() >= 0
 
   if event is not :gap(_) { @pull_seconds += seconds(@time, event.time()) }
+  @time = event.time()
+
+  // A heading that was set just before this event would have had these at once.
+  if not had_bias { @remember(:no_bias) }
+  if @tilt.is_tipped() { @remember(:tipped) }
+
   match event {
     :rotation(sample) => {
       if sample.is_clipped { @warn(:clipped) }
@@ -143,7 +158,6 @@ pub fn Orientation.add(edit self, event: Event, has_bias: Bool) {
   }
 
   @check_tilt()
-  @time = event.time()
   @has_failed = false
 }
 
@@ -175,7 +189,7 @@ fn Orientation.follow(edit self, sample: Sample) {
 
   // A heading that was set meanwhile already includes the turn up to then.
   if @set_at > earlier.time {
-    _ = @swing_by(mean * seconds(earlier.time, @set_at))
+    if @swing_by(mean * seconds(earlier.time, @set_at)).has_tipped { @remember(:tipped) }
     @swing = 0.0
   }
 
@@ -227,6 +241,16 @@ fn Orientation.check_tilt(edit self) {
 
 fn Orientation.warn(edit self, mishap: Warning) {
   if @mishap is none { @mishap = mishap }
+  @remember(mishap)
+}
+
+// Keeps the latest event's first mishap, for a sighting from before it.
+fn Orientation.remember(edit self, mishap: Warning) {
+  match @mishaps.latest() {
+    some(latest) if latest.time >= @time => {}
+    some(latest) if latest.item == mishap => @mishaps.replace_latest(@time, mishap)
+    else => @mishaps.add(@time, mishap)
+  }
 }
 
 fn vector_of(sample: Sample) -> Vector { vec3(F64(sample.x), F64(sample.y), F64(sample.z)) }

@@ -1,4 +1,4 @@
-import motion { Angles, Rate, Rates, Sensor, Settings, SightingError }
+import motion { Angles, Rate, Rates, Sensor, Settings, SightingError, Warning }
 import ./driving { expect_angles, is_about, keep_turning, read_all, switched_on, warning }
 import ./helpers { Robot }
 
@@ -135,4 +135,81 @@ test "a sighting stops at the ends of an Int" {
 test "each refusal is a sentence that names it" {
   (error, words) = each((SightingError.too_old, "too old"), (SightingError.too_new, "too new"))
   expect "{error}".starts_with("The") and "{error}".contains(words) and "{error}".ends_with(".")
+}
+
+// Reads up to the first event that gives a warning, and returns its time.
+fn time_of_warning(edit robot: Robot) -> Int {
+  robot.sensor.set_heading(0)
+  while warning(robot) is none {
+    if robot.sensor.next(edit robot.board) is none { robot.board.advance(1000) }
+  }
+
+  robot.sensor.latest_time()
+}
+
+// Gives one clipped rotation sample, and returns its time.
+fn clip(edit robot: Robot) -> Int {
+  robot.board.rotation[2] = 1_100_000
+  time = time_of_warning(edit robot)
+  robot.board.rotation[2] = 0
+  time
+}
+
+fn brown_out(edit robot: Robot) -> Int {
+  robot.board.brown_out()
+  time_of_warning(edit robot)
+}
+
+fn warning_from(edit robot: Robot, time: Int) -> Warning? {
+  robot.sensor.set_heading_at(0, time)
+  warning(robot)
+}
+
+test "a sighting has the first warning since its time, whatever was set meanwhile" {
+  var robot = ready()
+  first_clip = clip(edit robot)
+  gap = brown_out(edit robot)
+  _ = clip(edit robot)
+  last_clip = clip(edit robot)
+  _ = robot.run(100)
+  expect warning_from(edit robot, last_clip) is none
+  expect warning_from(edit robot, first_clip - 1) == :clipped
+  expect warning_from(edit robot, first_clip) == :gap
+  expect warning_from(edit robot, gap - 1) == :gap
+  expect warning_from(edit robot, gap) == :clipped
+  expect warning_from(edit robot, last_clip - 1) == :clipped
+  _ = robot.run(1000)
+  expect warning(robot) == :clipped
+}
+
+test "a sighting from before a tip, or during it, is tipped though the robot has come back" {
+  var robot = ready()
+  keep_turning(edit robot, 1, -75, 1000)
+  start = robot.sensor.latest_time()
+  keep_turning(edit robot, 1, -100, 100)
+  expect warning_from(edit robot, start) == :tipped
+  keep_turning(edit robot, 1, 100, 100)
+  for millis in [0, 60, 100, 145] {
+    expect warning_from(edit robot, start + millis * 1000) == :tipped
+  }
+
+  expect warning_from(edit robot, start + 155_000) is none
+}
+
+test "a sighting from before the bias was first measured has no bias" {
+  var robot = switched_on()
+  _ = robot.run(2000)
+  first = robot.sensor.bias_time() else panic("it has rested")
+  expect warning_from(edit robot, first - 1) == :no_bias
+  expect warning_from(edit robot, first) is none
+  _ = robot.run(2000)
+  second = robot.sensor.bias_time() else panic("it has rested")
+  expect second > first and warning_from(edit robot, second - 1) is none
+}
+
+test "a sighting doesn't clear a failed read" {
+  var robot = ready()
+  robot.board.next_fault = :unplugged
+  expect robot.run(20) fails :no_answer
+  expect warning_from(edit robot, robot.sensor.latest_time() - each(0, 100_000)) == :not_answering
 }
