@@ -1,5 +1,6 @@
 // Follows the robot's heading, pitch and roll through its events.
 
+import math { pi }
 import vectors { vec3 }
 import ../motion { Event, Sample }
 import ./tilt { Swing, Tilt, Vector }
@@ -69,7 +70,8 @@ pub type Orientation {
   set_to: Int = 0,
   set_at: Time,
   swing: F64 = 0.0,
-  turned: F64 = 0.0,                           // The swing since the start, whatever was set.
+  turned: F64 = 0.0,  // The swing since the start, whatever was set.
+  turned_before_guess: F64 = 0.0,
   legs: Timeline<Leg, max_legs> = Timeline(),  // The turn up to each rotation sample.
   pub readonly mishap: Warning? = :never_set,  // The first since the heading was set.
   // What would have gone wrong for a heading that was set before each event, whatever was set. Of
@@ -180,9 +182,7 @@ fn Orientation.follow(edit self, sample: Sample) {
     return
   }
 
-  if earlier.guessed_until > earlier.time {
-    _ = @swing_by(earlier.rate * -seconds(earlier.time, earlier.guessed_until))
-  }
+  if earlier.guessed_until > earlier.time { @take_back_guess(earlier) }
 
   is_lost = earlier.has_gap_after and sample.time - earlier.time > max_bridge_micros
   mean = if is_lost { Vector.zero() } else { (earlier.rate + rate) * 0.5 }
@@ -197,7 +197,21 @@ fn Orientation.follow(edit self, sample: Sample) {
   @end_leg(sample.time, mean)
 }
 
+fn Orientation.take_back_guess(edit self, spin: Spin) {
+  require spin.time <= spin.guessed_until
+
+  _ = @swing_by(spin.rate * -seconds(spin.time, spin.guessed_until))
+
+  // A nose that went over the top may come back round the other side, a whole turn out.
+  left_over = @turned - @turned_before_guess
+  if left_over.abs() > pi {
+    @swing -= left_over
+    @turned -= left_over
+  }
+}
+
 fn Orientation.end_leg(edit self, time: Time, rate: Vector) {
+  @turned_before_guess = @turned
   if @legs.latest() is some(latest) and latest.time > time - min_leg_micros { return }
   @legs.add(time, Leg { rate, tilt: @tilt, turned: @turned })
 }

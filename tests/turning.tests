@@ -92,3 +92,13 @@ test "a typical chip drifts by a few degrees at most in a match" {
   stop(edit robot)
   expect is_about(robot.sensor.angles().heading, 3600.0, within: 3.3) and warning(robot) is none
 }
+
+// The nose gets to 72°, is guessed to go on to 92°, and has really stopped at 82°.
+test "a guess that goes over the top is taken back in full" {
+  var robot = in_match(Settings { rates: Rates { acceleration: :hz800, rotation: :hz50 } })
+  robot.board.acceleration = [0; 3]
+  robot.board.rotation[1] = -1_022_000 * each(1, -1)
+  _ = robot.run(80)
+  stop(edit robot)
+  expect robot.sensor.angles().heading == 0 and is_about(robot.sensor.angles().pitch.abs(), 81.8)
+}
