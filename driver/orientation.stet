@@ -119,8 +119,8 @@ pub fn Orientation.set_heading_at(edit self, heading: Int, time: Int, has_bias: 
 
 // Retraces the leg that the time is in, since a tilted robot's heading doesn't change evenly.
 fn Orientation.turned_since(self, time: Time) -> F64 {
-  end = @legs.first_after(time) else @guessed_leg() else return 0.0
-  if end.time <= time { return 0.0 }
+  end = @legs.first_after(time - 1) else @guessed_leg() else return 0.0
+  if end.time < time { return 0.0 }  // It's in a gap, whose turn isn't known yet.
   var tilt = copy end.item.tilt
   @turned - end.item.turned - tilt.turn(end.item.rate * -seconds(time, end.time)).radians
 }

@@ -41,11 +41,12 @@ fn Model.turn(edit self, degrees: Vector) {
   }
 }
 
-fn Model.add(edit self, event: Event) {
+// Any turning after `until` is left out.
+fn Model.add(edit self, event: Event, until: Int = Int.max_value()) {
   if event is :gap(_) { @has_gap = true }
   :rotation(sample) = event else return
   if @earlier is some(earlier) and not (@has_gap and sample.time - earlier.time > 100_000) {
-    scale = F64(sample.time - earlier.time) / 2e9
+    scale = F64(min(sample.time, until) - earlier.time) / 2e9
     @turn([
       F64(earlier.x + sample.x) * scale,
       F64(earlier.y + sample.y) * scale,
@@ -118,6 +119,43 @@ test "a robot is tipped once the model's pitch has passed 80 degrees, and not be
   }
 }
 
+type Age = Int where 0 <= it <= 500_000
+type Sightings = List<(Step, Age, i32)> where it.size <= 12
+
+// `past` has each rotation event, and the model as it was just before.
+fn heading_at(past: [(Model, Event)], time: Int) -> F64 {
+  (before, event) = past.first_where(((_, event)) => event.time() >= time) else panic("it's past")
+  var model = copy before
+  model.add(event, until: time)
+  model.heading
+}
+
+// Each sighting comes at a rotation event, since the model doesn't guess beyond one.
+test "a sighting gains the turn that the model has since then" (story: Sightings, rates: Rates) {
+  var robot = switched_on(settings: Settings { rates }), model = Model {}
+  var past = List<(Model, Event)>(), offset = 0.0
+  robot.board.acceleration = [0; 3]
+  for (step, age, heading) in story {
+    take_step(edit robot, step)
+    var has_sighted = false
+    loop {
+      next = robot.sensor.next(edit robot.board) catch _ { break }
+      event = next else break
+      if event is :rotation(_) { past.push((model, event)) }
+      model.add(event)
+      if event is not :rotation(_) { continue }
+      if not has_sighted and event.time() > robot.board.time - 20_000 {
+        time = max(event.time() - age, 0)
+        robot.sensor.set_heading_at(heading, time)
+        offset = F64(heading) / 1000.0 - heading_at(past, time)
+        has_sighted = true
+      }
+
+      Model { ..model, heading: model.heading + offset }.expect_like(robot.sensor.angles())
+    }
+  }
+}
+
 type Felt = Int where -1500 <= it <= 1500
 
 // The heading is set after this many of the step's events.
@@ -163,6 +201,78 @@ test "setting the heading changes nothing else, and a doubtful one always has a 
       expect angles.warning == first
       expect angles.pitch.abs() <= 90_000 and angles.roll.abs() <= 180_000
       expect (angles.pitch - twin.sensor.angles().pitch).abs() <= 1
+    }
+
+    expect robot.sensor.calibration() == twin.sensor.calibration()
+    expect robot.sensor.guidance() == twin.sensor.guidance()
+  }
+}
+
+// Reads an event, unless the read fails or there's none.
+fn read_one(edit robot: Robot) -> Event? {
+  robot.sensor.next(edit robot.board) catch _ { none }
+}
+
+type Moves = List<(Step, [Felt; 3]?, Age?)> where it.size <= 10
+
+type Lead = List<Step> where it.size <= 3
+
+// The twin is told the heading on time. The robot is told late, after other sightings.
+test "a late sighting does what setting the heading would have done at the time" (
+  lead: Lead,
+  skipped: u8,
+  moves: Moves,
+  rates: Rates,
+  is_settled: Bool,
+  has_gravity: Bool,
+) {
+  var robot = switched_on(typical_flaws, Settings { rates }), rotated_at = 0
+  _ = robot.run(if is_settled { 2000 } else { 1800 })
+  if not has_gravity { robot.board.acceleration = [0; 3] }
+  for step in lead { take_step(edit robot, step) }
+  for _ in 0..skipped {
+    if read_one(edit robot) is some(:rotation(sample)) { rotated_at = sample.time }
+  }
+
+  var twin = copy robot, steepest = 0
+  twin.sensor.set_heading(1234)
+  seen_at = twin.sensor.latest_time()
+  is_between_rotations = rotated_at != seen_at
+  for (step, felt, age) in moves {
+    if has_gravity and felt is some(milli_g) {
+      for axis in 0..3 { robot.board.acceleration[axis] = milli_g[axis] * 1000 }
+    }
+
+    take_step(edit robot, step)
+    twin.board = robot.board
+    loop {
+      steepest = max(steepest, twin.sensor.angles().pitch.abs())
+      event = read_one(edit robot)
+      expect read_one(edit twin) == event
+      if event is some(:rotation(sample)) { rotated_at = sample.time }
+      now = robot.sensor.latest_time()
+      if age is some(micros) { robot.sensor.set_heading_at(-5, now - micros) }
+      before = robot.sensor.angles()
+      if now - seen_at > 500_000 {
+        expect robot.sensor.set_heading_at(1234, seen_at) fails :too_old
+        expect robot.sensor.angles() == before
+        return
+      }
+
+      robot.sensor.set_heading_at(1234, seen_at)
+      (late, on_time) = (robot.sensor.angles(), twin.sensor.angles())
+      expect late == Angles { ..before, heading: late.heading, warning: late.warning }
+
+      // A tip may count until the next rotation sample, as NOTES.md says.
+      expect late.warning == on_time.warning or (is_between_rotations and late.warning == :tipped)
+
+      // Until that sample, both only guess, and gravity's pull sets their guesses apart.
+      is_guess = has_gravity and is_between_rotations and rotated_at < seen_at
+      if not is_guess and steepest < 80_000 and late.warning != :tipped {
+        expect (late.heading - on_time.heading).abs() <= 1
+      }
+
+      if event is none { break }
     }
 
     expect robot.sensor.calibration() == twin.sensor.calibration()

@@ -1,5 +1,5 @@
 import motion { Angles, Rate, Rates, Sensor, Settings, SightingError, Warning }
-import ./driving { expect_angles, is_about, keep_turning, read_all, switched_on, warning }
+import ./driving { expect_angles, is_about, keep_turning, read_all, stop, switched_on, warning }
 import ./helpers { Robot }
 
 // It has lain flat for 3 s, its heading isn't set, and a run has begun.
@@ -212,4 +212,35 @@ test "a sighting doesn't clear a failed read" {
   robot.board.next_fault = :unplugged
   expect robot.run(20) fails :no_answer
   expect warning_from(edit robot, robot.sensor.latest_time() - each(0, 100_000)) == :not_answering
+}
+
+// The nose goes over the top, and is back down to 80° some 9 ms after `tipped_at`.
+test "for a sighting, a tip counts until the next rotation sample" {
+  var robot = ready(both(:hz50))
+  keep_turning(edit robot, 1, -65, 1000)
+  robot.board.acceleration = [0; 3]
+  robot.board.rotation[1] = -1_000_000
+  _ = robot.run(40)
+  tipped_at = robot.sensor.latest_time()
+  expect is_about(robot.sensor.angles().pitch, 84.35)
+  robot.board.rotation[1] = 0
+  _ = robot.run(100)
+  expect is_about(robot.sensor.angles().pitch, 74.35)
+  expect warning_from(edit robot, tipped_at + 19_999) == :tipped
+  expect warning_from(edit robot, tipped_at + 20_000) is none
+}
+
+test "a tilted robot's turn is followed between two samples, though it's uneven" {
+  var robot = ready(both(:hz50))
+  keep_turning(edit robot, 1, -70, 1000)
+  stop(edit robot)
+  shadow = (F64(robot.sensor.angles().pitch) / 1000.0).to_radians().cos()
+  robot.board.acceleration = [0; 3]
+  robot.board.rotation[2] = 1_000_000
+  _ = robot.run(40)
+
+  // It has turned by 30° about its own up, and had turned by 20° at the sighting.
+  heading_after = 30.0.to_radians().tan().atan2(shadow).to_degrees()
+  heading_then = 20.0.to_radians().tan().atan2(shadow).to_degrees()
+  expect is_about(sight(edit robot, 0, 10_000), heading_after - heading_then, within: 0.01)
 }
