@@ -78,7 +78,9 @@ pub type Sensor {
     if (old self).is_in_run() { @is_in_run() }
   }
   claim every pub method except [forget_sides] { @has_saved_fit() == (old self).has_saved_fit() }
-  claim every pub method { @mounting == old @mounting }
+  claim every pub method {
+    @mounting == old @mounting and @start_time() == (old self).start_time()
+  }
 
   // The angles are as of the latest event. Only that or a new heading changes them.
   claim @angles().time == @latest_time()
@@ -86,6 +88,7 @@ pub type Sensor {
     identical(@orientation, old @orientation)
   }
   claim @mishap() != :not_answering and if @is_tipped() { @mishap() is not none }
+  claim @start_time() <= @latest_time() and @troubled_until() <= @latest_time()
 
 // Checks that the chip is there, and starts it sampling. Pass the same board to `next`.
 pub fn Sensor.start<B: Board>(edit board: B, settings: Settings = Settings {}) -> Sensor
@@ -95,6 +98,7 @@ pub fn Sensor.start<B: Board>(edit board: B, settings: Settings = Settings {}) -
       and result.mounting == settings.mounting
       and result.bias_time() is none
       and result.angles().warning == :never_set
+      and result.start_time() == result.latest_time()
       and result.clock_offset() == 0
       and not result.is_in_run()
       and every side: Side { not result.has_rested_on(side) }
@@ -152,6 +156,12 @@ pub fn Sensor.next<B: Board>(edit self, edit board: B) -> Event? fails ReadError
     @mishap() is none | some(:tipped)
   }
 
+  // Whatever the warning is now, a sighting from before a mishap can't miss it.
+  claim @troubled_until() >= (old self).troubled_until()
+  claim if succeeds and result is some(event) and is_mishap(event, old self, self) {
+    @troubled_until() == event.time()
+  }
+
   claim @has_failed() == (fails or (result is none and (old self).has_failed()))
 
   fetched = @reader.next(edit board) catch e {
@@ -189,6 +199,17 @@ pub fn Sensor.angles(self) -> Angles {
 internal spec fn Sensor.mishap(self) -> Warning? { @orientation.mishap }
 spec fn Sensor.has_failed(self) -> Bool { @orientation.has_failed }
 
+spec fn Sensor.start_time(self) -> Int { @orientation.started_at }
+internal spec fn Sensor.troubled_until(self) -> Int { @orientation.troubled_until() }
+
+spec fn is_mishap(event: Event, earlier: Sensor, later: Sensor) -> Bool {
+  event is :gap(_)
+    or (event is :rotation(sample) and sample.is_clipped)
+    or earlier.bias_time() is none
+    or earlier.is_tipped()
+    or later.is_tipped()
+}
+
 // Says what the heading was at the latest event, in millidegrees. It may be called in a run.
 // Setting the heading is the only way to clear a warning, other than `not_answering`.
 pub fn Sensor.set_heading(edit self, heading: Int) {
@@ -199,6 +220,8 @@ pub fn Sensor.set_heading(edit self, heading: Int) {
   // The events, the calibration and the guidance come from these alone.
   claim identical(@reader, old @reader) and identical(@calibrator, old @calibrator)
 
+  claim @troubled_until() >= (old self).troubled_until()
+
   @orientation.set_heading(heading, has_bias: @bias_time() is not none)
 }
 
@@ -206,6 +229,21 @@ pub fn Sensor.set_heading(edit self, heading: Int) {
 // heading becomes that, plus what the robot has turned since. The time is on the timestamps' scale.
 // Its warning is the first since that time, so it doesn't clear one for what came after.
 pub fn Sensor.set_heading_at(edit self, heading: Int, time: Int) fails SightingError {
+  claim (fails :too_new) == (time > @latest_time())
+  claim (fails :too_old) == (time < @latest_time() - 500_000 or time < @start_time())
+  claim if fails { identical(self, old self) }
+
+  claim if succeeds {
+    (@mishap() is none)
+      == (@bias_time() is not none and not @is_tipped() and time >= (old self).troubled_until())
+  }
+
+  // Only the heading and its warning change.
+  claim @angles().pitch == (old self).angles().pitch and @angles().roll == (old self).angles().roll
+  claim @is_tipped() == (old self).is_tipped() and @has_failed() == (old self).has_failed()
+  claim identical(@reader, old @reader) and identical(@calibrator, old @calibrator)
+  claim @troubled_until() >= (old self).troubled_until()
+
   @orientation.set_heading_at(heading, time, has_bias: @bias_time() is not none)
 }
 

@@ -69,7 +69,7 @@ pub fn read_loop(edit sensor: Sensor, edit board: AnyBoard) -> Int {
   events
 }
 
-pub type Call = next | begin_run | end_run | forget_sides | set_heading(Int)
+pub type Call = next | begin_run | end_run | forget_sides | set_heading(Int) | sight(Int, Int)
 
 // A robot makes these from its control loop too, with the sensor in any state.
 pub fn other_calls(edit sensor: Sensor, side: Side, call: Call) {
@@ -88,7 +88,16 @@ pub fn other_calls(edit sensor: Sensor, side: Side, call: Call) {
     :end_run => sensor.end_run()
     :forget_sides => sensor.forget_sides()
     :set_heading(heading) => sensor.set_heading(heading)
+    :sight(heading, time) => sensor.set_heading_at(heading, time) catch _ {}
   }
+}
+
+// A sighting at the latest event's time does just what setting the heading does.
+pub fn sight_on_time(edit sensor: Sensor, edit twin: Sensor, heading: Int) {
+  claim succeeds and if identical(old sensor, old twin) { identical(sensor, twin) }
+
+  sensor.set_heading_at(heading, sensor.latest_time())
+  twin.set_heading(heading)
 }
 
 // Timestamps always increase, whatever is called and whatever fails in between.
@@ -114,6 +123,7 @@ pub fn events_of(edit sensor: Sensor, edit board: AnyBoard, calls: [Call]) -> Li
       :end_run => sensor.end_run()
       :forget_sides => sensor.forget_sides()
       :set_heading(heading) => sensor.set_heading(heading)
+      :sight(heading, time) => sensor.set_heading_at(heading, time) catch _ {}
     }
   }
 
@@ -121,19 +131,24 @@ pub fn events_of(edit sensor: Sensor, edit board: AnyBoard, calls: [Call]) -> Li
 }
 
 // A heading with no warning was set after the bias was measured, and has met no gap, clipped
-// rotation or tipping since. This keeps its own account of that, beside the sensor's.
+// rotation or tipping since. For a sighting, that counts from its time. This keeps its own account
+// of that, beside the sensor's.
 pub fn warning_after(edit board: AnyBoard, settings: Settings, calls: [Call]) -> (Warning?, Bool) {
   claim if succeeds and result.0 is none { result.1 }
 
   var sensor = Sensor.start(edit board, settings), is_sound = false
+  var sound_from = 0  // The earliest time that a sound heading can be from.
   for call in calls {
     invariant if sensor.mishap() is none { is_sound }
+    invariant sound_from <= sensor.troubled_until()
 
     match call {
-      :next => match sensor.next(edit board) catch _ { none } {
-        some(:gap(_)) => is_sound = false
-        some(:rotation(sample)) if sample.is_clipped => is_sound = false
-        else => {}
+      :next => {
+        was_fit = sensor.bias_time() is not none and not sensor.is_tipped()
+        event = (sensor.next(edit board) catch _ { none }) else continue
+        is_bad = event is :gap(_) or (event is :rotation(sample) and sample.is_clipped)
+        if is_bad { is_sound = false }
+        if is_bad or not was_fit or sensor.is_tipped() { sound_from = event.time() }
       }
       :begin_run => sensor.begin_run()
       :end_run => sensor.end_run()
@@ -141,6 +156,10 @@ pub fn warning_after(edit board: AnyBoard, settings: Settings, calls: [Call]) ->
       :set_heading(heading) => {
         is_sound = sensor.bias_time() is not none
         sensor.set_heading(heading)
+      }
+      :sight(heading, time) => {
+        sensor.set_heading_at(heading, time) catch _ { continue }
+        is_sound = sensor.bias_time() is not none and time >= sound_from
       }
     }
 

@@ -53,6 +53,9 @@ pub SightingError is Shown {
 
 type Time = Int where 0 <= it
 
+// A warning that lasts until the heading is set.
+type Mishap = Warning where it is not :not_answering
+
 // The latest rotation sample. The robot is guessed to keep its rate, until a gap or the next one.
 type Spin { time: Time, rate: Vector, guessed_until: Time, has_gap_after: Bool = false }
 
@@ -60,7 +63,7 @@ type Spin { time: Time, rate: Vector, guessed_until: Time, has_gap_after: Bool =
 type Leg { rate: Vector, tilt: Tilt, turned: F64 }
 
 pub type Orientation {
-  started_at: Time,
+  pub readonly started_at: Time,
   pub readonly time: Time,
   pub readonly tilt: Tilt = Tilt(),
   spin: Spin? = none,
@@ -76,9 +79,12 @@ pub type Orientation {
   pub readonly mishap: Warning? = :never_set,  // The first since the heading was set.
   // What would have gone wrong for a heading that was set before each event, whatever was set. Of
   // several in a row that are alike, only the last is kept.
-  mishaps: Timeline<Warning, max_mishaps> = Timeline(),
+  mishaps: Timeline<Mishap, max_mishaps> = Timeline(),
   pub readonly has_failed: Bool = false,  // Whether a read has failed since the latest event.
 }
+
+// A heading from before this time has met a mishap.
+pub spec fn Orientation.troubled_until(self) -> Int { @mishaps.latest()?.time else 0 }
 
 pub fn Orientation.new(time: Time) -> Orientation {
   Orientation { started_at: time, time, set_at: time }
@@ -253,13 +259,13 @@ fn Orientation.check_tilt(edit self) {
   if @tilt.is_tipped() { @warn(:tipped) }
 }
 
-fn Orientation.warn(edit self, mishap: Warning) {
+fn Orientation.warn(edit self, mishap: Mishap) {
   if @mishap is none { @mishap = mishap }
   @remember(mishap)
 }
 
 // Keeps the latest event's first mishap, for a sighting from before it.
-fn Orientation.remember(edit self, mishap: Warning) {
+fn Orientation.remember(edit self, mishap: Mishap) {
   match @mishaps.latest() {
     some(latest) if latest.time >= @time => {}
     some(latest) if latest.item == mishap => @mishaps.replace_latest(@time, mishap)
