@@ -21,14 +21,10 @@ pub fn Timeline.replace_latest(edit self, time: Int, item: T) {
 
 // The earliest entry that's later than this time.
 pub fn Timeline.first_after(self, time: Int) -> Timed<T>? {
-  spec has_later = @latest() is some(latest) and latest.time > time
-
-  claim (result is not none) == has_later
+  claim (result is not none) == (@latest() is some(latest) and latest.time > time)
 
   var first: Timed<T>? = none
   for back in 0..room {
-    invariant (first is not none) == (back > 0) and (back == 0 or has_later)
-
     entry = @entries[(@newest + room - back) % room] else break
     if entry.time <= time { break }
     first = entry
