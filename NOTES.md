@@ -35,7 +35,7 @@ None.
 - The offset stops growing at 2⁶² µs, which takes a thousand restarts with the largest possible jumps. Past that, timestamps may only be 1 µs apart.
 - A sample at the end of the chip's range is passed on, marked `is_clipped`.
 - Between any two rotation samples the robot turns at their mean, as it does across a short gap. It doesn't turn before the first.
-- At an acceleration event, the angles have carried on at the last rotation sample's rate, and the next one corrects that. That guess can give *tipped* too. From a gap until the next rotation sample, they don't turn.
+- At an acceleration event, the angles have carried on at the last rotation sample's rate, and the next one corrects that, even if the guess took the nose over the top. That guess can give *tipped* too. From a gap until the next rotation sample, they don't turn.
 - A heading that's set between two rotation samples, or just after a gap, only gains the part of the turn that comes after it was set. After a gap of over 0.1 s, that's nothing until the next rotation sample, up to 20 ms later.
 - A pitch beyond 80° counts as tipping even if it only comes between two samples, where it's looked at after every 2° of turn. A sample that's both clipped and tips the robot gives *clipped*.
 - An acceleration sample pulls for the time since the one before, even if that one didn't count. The pull doesn't ease off. If gravity is exactly opposite, it rolls the robot.

@@ -52,8 +52,20 @@ if angles.warning is some(warning) { Log.line("{warning}") }
 
 All three follow the corrected rotation, by its timestamps. If the rotation samples on either side of a gap are at most 0.1 s apart, the robot is taken to have turned at their mean. Otherwise it's taken not to have turned.
 
+### A camera's late sighting
+`set_heading_at` takes a heading and the time at which it was true. The heading becomes that, plus what the robot has turned since, seen from above:
+
+```stet fragment
+// After reading the sensor. The picture was taken at `taken_at`, on the board's clock.
+sensor.set_heading_at(seen_heading, taken_at + sensor.clock_offset()) catch e { Log.line("{e}") }
+```
+
+The time may be from 0.5 s before the latest event up to that event. Otherwise the call changes nothing, and fails with a `SightingError`, which is `:too_old` or `:too_new`. A time before `Sensor.start` is too old as well. The heading isn't wrapped, so add the whole turns that you want to keep. Sightings may overlap or come out of order, in a run too, and the last call wins.
+
+A sighting only clears a warning for what came up to its time. If there's been a gap, a clipped rotation or a tip since, or the bias hadn't been measured by then, it has that warning.
+
 ### The warning
-It prints as a sentence, and the angles carry on regardless. It's the first of these to happen since the heading was last set, and only `set_heading` clears it.
+It prints as a sentence, and the angles carry on regardless. It's the first of these to happen since the heading was last set, and only setting it again clears it. For a sighting, that counts from the sighting's time.
 
 | Warning | When |
 |-|-|
@@ -77,7 +89,7 @@ A push can't be told from a slope, so that's a guess. These still fool it, with 
 Turns are reckoned about the robot's up, so a wrong tilt does put an error in the heading while the robot turns.
 
 ### How far the heading drifts
-Nothing corrects the heading, so any error in the bias adds up: **each 0.01°/s is 1.5° in a 150 s match.** These are from 100 calibrated, simulated chips of each kind, whose bias was measured just before the match and didn't change.
+Nothing corrects the heading unless you set it, so any error in the bias adds up: **each 0.01°/s is 1.5° in a 150 s match.** These are from 100 calibrated, simulated chips of each kind, whose bias was measured just before the match and didn't change.
 
 | Chip | Rotation rate | Mean drift in 150 s | Largest |
 |-|-|-|-|
@@ -157,10 +169,11 @@ These hold whatever the bus and the clock answer. The claims spell out the limit
 - Each of the robot's sides stands for the side of the chip that then faces up.
 
 **The angles**
-- A heading with no warning was set after the bias was measured, and has met no gap, clipped rotation or tipping since. Tipping is judged here after each event. That it means a pitch beyond 80° is only tested.
-- The first warning stays until the heading is set, and setting it gives just the warnings described above. After that, a gap gives `gap`, a clipped rotation gives `clipped`, and any other event gives at most `tipped`. `not_answering` shows exactly when none of those applies and a read has failed since the latest event.
-- The angles' time is the latest event's. Only `next` and `set_heading` change them.
-- Setting the heading gives exactly that heading, and changes nothing that the events, the calibration or the guidance come from.
+- A heading with no warning was set after the bias was measured, and has met no gap, clipped rotation or tipping since. For a sighting, that all counts from its time. Tipping is judged here after each event. That it means a pitch beyond 80° is only tested.
+- The first warning stays until the heading is set, and `set_heading` gives just the warnings described above. After that, a gap gives `gap`, a clipped rotation gives `clipped`, and any other event gives at most `tipped`. `not_answering` shows exactly when none of those applies and a read has failed since the latest event.
+- The angles' time is the latest event's. Only `next`, `set_heading` and `set_heading_at` change them.
+- `set_heading` gives exactly that heading, and changes nothing that the events, the calibration or the guidance come from. Nor does a sighting, which also leaves the pitch, the roll and the time alone.
+- A sighting is refused as too old or too new exactly as described above, and then changes nothing. One at the latest event's time does just what `set_heading` does. The turn that an earlier one gains is only tested.
 - The steps that correct the tilt from a sample or a rest leave the heading as it is.
 
 **Running**
@@ -179,9 +192,10 @@ A fit is refused unless all six positions then read 1 g, to within 0.0001 g. It'
 - That a chip within the datasheet's limits counts as still when it is, that it then gives a rest within four seconds, and that the limits of movement catch jolts.
 - That such a chip's fit is accepted at a lean of 12°, and its accuracy: 0.0015 g on a typically noisy chip that lies flat, at the default rates.
 - All the arithmetic of the angles: that they follow the rotation at every rate and across gaps as a slow model does, that gravity and rests correct them as described, that a tip between two samples is noticed, and that the typical chip drifts as little as it says above. The table's other rows were measured once.
+- That a sighting gains the turn since its time, as the slow model has it, whatever was set meanwhile. That its warning is the first since then, and that it has none if nothing went wrong.
 - That all 24 mountings are guided through the robot's sides in the same order.
 - That the guidance leads through all six sides, that a saved calibration reads back the same, and that one with a missing field is refused.
 
 The proofs take the standard library's CRC-32 on trust, and say nothing about the simulator.
 
-It has only met the simulated chip. [bench/main.stet](bench/main.stet) times an hour at the top rates, which is 5.8 million samples. They took about 120 ns each on one core, apart from the bus, and 90 of those are for the angles.
+It has only met the simulated chip. [bench/main.stet](bench/main.stet) times an hour at the top rates, which is 5.8 million samples. They took about 130 ns each on one core, apart from the bus, and 100 of those are for the angles. A sighting takes about 1 µs, and the history that's kept for it adds up to 60 KB to a `Sensor`.
