@@ -142,6 +142,32 @@ pub fn Orientation.note_failure(edit self) { @has_failed = true }
 // `had_bias` and `has_bias` say whether a rest had set the bias before this event, and after it.
 pub fn Orientation.add(edit self, event: Event, had_bias: Bool, has_bias: Bool) {
   require event.time() >= 0
+  claim @time == event.time() and @started_at == old @started_at and not @has_failed
+
+  // The first mishap stays. Failing that, this event's is the one.
+  spec is_clipped = event is :rotation(sample) and sample.is_clipped
+
+  claim if old @mishap is not none {
+    @mishap == old @mishap
+  } else if event is :gap(_) {
+    @mishap == :gap
+  } else if is_clipped {
+    @mishap == :clipped
+  } else {
+    @mishap is none | some(:tipped)
+  }
+
+  claim if @tilt.is_tipped() { @mishap is not none }
+
+  // It's remembered too, whichever came first.
+  spec was_tipped = (old @tilt).is_tipped()
+
+  claim if event is :gap(_) or is_clipped or not had_bias or was_tipped or @tilt.is_tipped() {
+    @troubled_until() >= @time
+  }
+
+  claim @troubled_until() == (old self).troubled_until()
+    or @troubled_until() == @time >= (old self).troubled_until()
 
   if event is not :gap(_) { @pull_seconds += seconds(@time, event.time()) }
   @time = event.time()
