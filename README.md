@@ -148,13 +148,15 @@ A bias that's wrong by up to 0.1°/s is mended by the next real rest. One that's
 ## What's proved
 These hold whatever the bus and the clock answer. The claims spell out the limits of movement, of a side and of a fit, and the layout of a burst, so they don't move with the code's constants.
 
+Nothing here proves that a timestamp or an angle is accurate, even with no warning. That's [only tested](#whats-only-tested), and [REVIEWS.md](REVIEWS.md) has cases where it fails.
+
 **Reading**
 - Each sample is a record of a burst that passed its checksum, decoded as CHIP.md says, at a tick when the chip takes that kind. None is repeated, and every one that's skipped is counted in a gap before the next is returned. Only a restart's gap has no count.
 - A counted gap is an `overflow` exactly when it comes just before a burst in which the chip reports one. Otherwise it's a `bus_error`.
-- Each event is that gap or that sample, with the calibration applied to each axis of the chip, rounded to the nearest unit and turned to the robot's axes. It's marked `is_clipped` exactly when an axis is at the end of its range.
-- An intact burst is always decoded, and a good record that has been fetched is never refused.
+- Each event is one of those gaps or samples. A sample has the calibration applied, is rounded to the nearest unit, and is turned to the robot's axes. It's marked `is_clipped` exactly when an axis is at the end of its range.
+- The decoder accepts every intact burst. Once the driver has taken a burst in, it refuses none of its good records.
 - Each event's timestamp is later than the one before, across gaps, failures and restarts. It's never ahead of the board's latest reading plus `clock_offset()`, unless that's the only way to be later, and then it's later by just 1 µs.
-- The check for a jump always finds one if a reading went back. It never finds one on a clock that keeps true time, however long the stall or the transfer, if the chip is within 3%. That it's given the right ticks and readings is only tested.
+- The check for a jump always finds one if the clock reads earlier than it did before. It never finds one on a clock that keeps true time, however long the stall or the transfer, if the chip is within 3%. It isn't proved to find a clock that leaps ahead, falls behind or stands still. That it's given the right ticks and readings is only tested.
 
 **Calibrating**
 - The calibration only learns from rests, which are the means of unbroken stretches of samples with no gap and no movement, as it's defined above. A new stretch begins after each movement, gap or rest, and after a run's last samples. It always gives a rest if it lasts 1.92 s. Stillness can take longer than that to give one, since the faint end of a movement may only be noticed later.
@@ -169,12 +171,12 @@ These hold whatever the bus and the clock answer. The claims spell out the limit
 - Each of the robot's sides stands for the side of the chip that then faces up.
 
 **The angles**
-- A heading with no warning was set after the bias was measured, and has met no gap, clipped rotation or tipping since. For a sighting, that all counts from its time. Tipping is judged here after each event. That it means a pitch beyond 80° is only tested.
-- The first warning stays until the heading is set, and `set_heading` gives just the warnings described above. After that, a gap gives `gap`, a clipped rotation gives `clipped`, and any other event gives at most `tipped`. `not_answering` shows exactly when none of those applies and a read has failed since the latest event.
+- A heading with no warning was set after the bias was measured, and has met no gap, clipped rotation or tipping since. For a sighting, that covers the events whose timestamps are later than its time. The proof only looks for tipping at each event, and that this means a pitch beyond 80° is only tested.
+- The first warning stays until the heading is set, and `set_heading` gives just the warnings described above. While there's no such warning, a gap gives `gap`, a clipped rotation gives `clipped`, and any other event gives at most `tipped`. `not_answering` shows exactly when none of those applies and a read has failed since the latest event.
 - The angles' time is the latest event's. Only `next`, `set_heading` and `set_heading_at` change them.
 - `set_heading` gives exactly that heading, and changes nothing that the events, the calibration or the guidance come from. Nor does a sighting, which also leaves the pitch, the roll and the time alone.
-- A sighting is refused as too old or too new exactly as described above, and then changes nothing. One at the latest event's time does just what `set_heading` does. The turn that an earlier one gains is only tested.
-- The steps that correct the tilt from a sample or a rest leave the heading as it is.
+- A sighting is refused as too old or too new exactly as described above, and then changes nothing. One at the latest event's time does just what `set_heading` does. The heading that an earlier one gives is only tested.
+- Correcting the pitch and the roll by gravity leaves the heading as it is at that moment.
 
 **Running**
 - `Sensor.start` and every method of `Sensor` end and don't panic, provided that your board's methods do the same. The one exception is a timestamp that outgrows 64 bits. Apart from `start`, they don't allocate or free either. Printing a message isn't covered.
