@@ -40,3 +40,37 @@ All from a separate package that added this one with `stet add`, apart from the 
 - 640 guided calibrations of the datasheet's worst chips, in all 24 mountings, at random rates and a lean of 12°. All were accepted and right to 0.0025 g, and no side took over 2 s.
 - Saved calibrations that were empty, cut short, null, out of range or the wrong length. All were refused.
 - Clocks that count in 1 ms and 10 ms, with and without jumps. A turn of 1,000° was right to 0.1°.
+
+## 2027-01-07, at 79454c3
+A second look at the same code, where the review above didn't go. Two bugs: a wrong heading with no warning, which needs a clock that misbehaves, and a wrong limit in README.md. The cases are set up as above, though most use a bus that takes no time. The three bugs above weren't tried again.
+
+### Bugs
+**1. One wild reading of the clock that's too low, by up to 0.1 s, is added to the turn.**
+- Input: turn left at 200°/s for 2 s. Halfway, the one `now()` that follows a pass's first transfer reads 65,536 µs too low, as a 16-bit timer does if it's read just before its overflow is counted. Every other reading is true.
+- Right: 400°, with a `clock_offset()` of about 0. README.md says that the clock may "give a wild reading", that going back at all is a jump, and that timestamps then "carry on at the chip's pace". The same reading gives 399.9° if it comes just before the transfer, is too high instead, or is 110,000 µs too low.
+- Seen: **413.1°, with no warning,** and the offset stays at 65,743. At 99,000 µs too low it's 419.8°. One such reading a second gave 2,133° for 2,000°.
+- Small ones add up too, and always the same way. With every reading off at random by up to 1 ms either way, 36 s at 100°/s gave 3,679° for 3,600°, and the timestamps ended 0.84 s ahead of a clock that kept true time on average. It's 3,609° for 0.2 ms, and 3,923° for 5 ms.
+- README.md does let a small step forward show, and the clock's return could be called one. But it doesn't say that a wild reading is only ridden out if it's large.
+
+**2. A turn during the first rest can cost more than README.md's "up to 4°/s".**
+- Input: start a chip with `typical_flaws`, turning right at 5.4°/s for its first 2.1 s. It then stands still for 3 s, its heading is set to 0, a run begins, and it stays still.
+- Right: a drift of at most 4°/s, which is 600° in 150 s, by "How far the heading drifts".
+- Seen: **811°, or 5.4°/s, with no warning.** A noiseless chip with CHIP.md's largest bias, 3°/s, took a right turn of 6.9°/s for a rest, and drifted by 1,036°.
+- The driver keeps to README.md's definition of movement here, so it may be only the sentence that's wrong.
+
+### For the owner to decide
+README.md or NOTES.md allows each of these, or is silent. None of the wrong angles has a warning.
+- **Vibration tilts a level robot.** 30 s of shaking at 37 Hz, by ±0.5 g forward and up together, gave a pitch of -7.2°. It's -2.6° at ±0.3 g, and -10.7° at ±1 g. The shaking averages to nothing, and along just one of those axes it does no harm. README.md's list of what fools the tilt leaves this out, and it needs no fault in the hardware.
+- **A heading has no warning while the driver doubts its own bias.** The chip's bias changed by 0.5°/s, as if it had warmed up. The robot stood still for 8 s, which is four doubted rests, and its heading was set. It then drifted by 75° in a 150 s match. No call says that rests are being doubted, though `bias_time()` stops moving.
+- **A program that reads the sensor once a second is told to wait for ever.** After 60 s still, the guidance was "Measuring it upright. Don't touch it.", and there was no bias. Each read did report an overflow.
+- **A clock that wraps very often spoils the turn.** With a 16-bit count of microseconds and a chip that's 3% off, 3,600° read 3,617° or 3,581° with a read every 20 ms, and 3,707° or 3,494° with one every 100 ms. With 20 bits or more it's right to 0.3°.
+- **A clock that counts in steps of over 0.1 s loses nearly all of a turn.** 360° read 34° with steps of 0.2 s, and 6° with whole seconds. This may be the earlier review's first bug again.
+- **A clock that runs fast scales every turn.** At 10% fast, which no chip within CHIP.md could explain, 3,600° read 3,960°.
+
+### Tried, with nothing wrong
+All from a separate package that added this one with `stet add`, apart from the release.
+- 600 tumbles of 10 s on all three axes at once, against the true orientation: every pair of rates in all 24 mountings, with chips up to 3% off, and with headings and sightings given in the middle of a pass. While the pitch had stayed within 60°, the heading was right to 0.53°, and 50,000 sightings to 0.37°. The pitch was always right to 0.2°. No pitch past 82° went without a warning, and none under 70° gave one.
+- 24 hours at 100°/s on a 32-bit clock, which wrapped 20 times. The heading was right to 0.1° in 8,640,000°.
+- Buses of up to 150 µs a byte, read in a tight loop or as seldom as every 0.2 s. Ten turns were right to 0.3°.
+- Saved calibrations with a repeated, miscapitalized, fractional or quoted field were refused. One with an extra field loaded.
+- `stet release`, in a clone. It passed, with 169 claims and 194 tests.
