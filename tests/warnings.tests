@@ -113,8 +113,69 @@ test "a failed read doesn't hide another warning, and only an event clears it" {
   expect warning(robot) is none
 }
 
+// The chip warms up at 2 s. By 10 s four rests have been doubted, and the heading is set again.
+fn warmed_up() -> Robot {
+  var robot = switched_on()
+  _ = robot.run(2000)
+  robot.sensor.set_heading(0)
+  robot.board.flaws.bias[2] = 500
+  _ = robot.run(1500)
+  expect warning(robot) is none
+  _ = robot.run(500)
+  expect warning(robot) == :doubted_bias
+  _ = robot.run(6000)
+  robot.sensor.set_heading(0)
+  expect warning(robot) == :doubted_bias
+  robot
+}
+
+test "a doubted bias warns until a rest sets it, and the drift stays in the heading" {
+  var robot = warmed_up()
+  _ = robot.run(2000)
+  expect warning(robot) is none and is_about(robot.sensor.angles().heading, 0.8)
+}
+
+test "a doubted bias lasts through a run, behind any other warning" {
+  var robot = warmed_up()
+  robot.sensor.begin_run()
+  _ = robot.run(150_000)
+  expect warning(robot) == :doubted_bias and is_about(robot.sensor.angles().heading, 75.0)
+  robot.sensor.set_heading_at(0, robot.sensor.latest_time() - 100_000)
+  expect warning(robot) == :doubted_bias
+
+  robot.board.next_fault = :unplugged
+  expect robot.run(20) fails :no_answer
+  expect warning(robot) == :not_answering
+  expect robot.sensor.next(edit robot.board) is not none
+  expect warning(robot) == :doubted_bias
+
+  _ = robot.run(20)
+  stall(edit robot)
+  expect warning(robot) == :gap
+  robot.sensor.set_heading(0)
+  expect warning(robot) == :doubted_bias
+}
+
+test "a slow turn is doubted until the next real rest, unless it's in a run" {
+  var robot = switched_on()
+  _ = robot.run(2000)
+  robot.sensor.set_heading(0)
+  is_in_run = each(false, true)
+  if is_in_run { robot.sensor.begin_run() }
+  robot.board.rotation[2] = 1500
+  for _ in 0..200 {
+    _ = robot.run(20)
+    if is_in_run { expect warning(robot) is none }
+  }
+
+  expect warning(robot) == if is_in_run { none } else { Warning.doubted_bias }
+  robot.board.rotation[2] = 0
+  _ = robot.run(2100)
+  expect warning(robot) is none and is_about(robot.sensor.angles().heading, 6.0)
+}
+
 test "each warning is a sentence that names it" {
-  words = ["never set", "no bias", "gap", "clipped", "tipped", "not answering"]
+  words = ["never set", "no bias", "gap", "clipped", "tipped", "not answering", "doubted bias"]
   for at, kind in Warning.all {
     expect "{kind}".starts_with("The") and "{kind}".contains(words[at]) and "{kind}".ends_with(".")
   }
