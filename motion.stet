@@ -189,7 +189,8 @@ pub fn Sensor.next<B: Board>(edit self, edit board: B) -> Event? fails ReadError
 pub fn Sensor.angles(self) -> Angles {
   claim result.warning == match @mishap() {
     some(mishap) => mishap
-    none => if @has_failed() { :not_answering } else { none }
+    none if @has_failed() => :not_answering
+    none => if @doubted_rests() > 0 { :doubted_bias } else { none }
   }
 
   @orientation.angles()
@@ -198,6 +199,9 @@ pub fn Sensor.angles(self) -> Angles {
 // The first warning since the heading was set, and whether a read has failed since the last event.
 internal spec fn Sensor.mishap(self) -> Warning? { @orientation.mishap }
 spec fn Sensor.has_failed(self) -> Bool { @orientation.has_failed }
+
+// How many rests have been doubted since one last set the bias.
+internal spec fn Sensor.doubted_rests(self) -> Int { @calibrator.doubted.size }
 
 spec fn Sensor.start_time(self) -> Int { @orientation.started_at }
 internal spec fn Sensor.troubled_until(self) -> Int { @orientation.troubled_until() }

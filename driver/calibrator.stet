@@ -18,7 +18,7 @@ pub type Calibrator {
   pub readonly calibration: Calibration,
   pub readonly bias_time: Int? = none,  // When a rest last set the bias.
   // The rotation of each rest since then, outside a run.
-  doubted: ProofOnly<List<[Bias; 3]>> = proof_only([]),
+  pub readonly doubted: ProofOnly<List<[Bias; 3]>> = proof_only([]),
   last_doubted: [Bias; 3] = [0; 3],
   row: Int where 0 <= it < convincing_rests = 0,  // How many of the last ones agree.
   pub readonly positions: Positions = [none; 6],  // By the chip's sides, and in its axes.

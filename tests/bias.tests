@@ -1,4 +1,4 @@
-import motion { Calibration, Rates, Settings, Side, no_correction }
+import motion { Calibration, Rates, Settings, Side, Warning, no_correction }
 import motion/simulator { Flaws }
 import ./helpers { Robot }
 
@@ -63,6 +63,11 @@ fn Model.rest(edit self, rotation: [Int; 3]) -> Bool {
   true
 }
 
+// The warning of a heading that has just been set.
+fn Model.warning(self) -> Warning? {
+  if @bias is none { :no_bias } else if @row.is_empty() { none } else { :doubted_bias }
+}
+
 type Between = jolt | gap | brown_out | run | forget_sides
 
 // The chip reads in counts of 1/32°/s, so a change of three counts agrees and one of four doesn't.
@@ -75,7 +80,7 @@ data Spell {
 
 type Spells = List<Spell> where it.size <= 12
 
-test "the bias follows the rule for doubted rests, whatever comes between them" (spells: Spells) {
+test "the bias and its warning follow the rule for rests, whatever comes between" (spells: Spells) {
   // A saved bias doesn't make the first rest doubtful.
   calibration = Calibration { ..no_correction, bias: [-3000; 3] }
   rates = Rates { acceleration: :hz50, rotation: :hz50 }
@@ -93,6 +98,8 @@ test "the bias follows the rule for doubted rests, whatever comes between them" 
         robot.board.rotation = [0, 0, -1000]
         _ = robot.run(4000)
         robot.sensor.end_run()
+        robot.sensor.set_heading(0)
+        expect robot.sensor.angles().warning == model.warning()
       }
       :forget_sides => robot.sensor.forget_sides()
     }
@@ -109,6 +116,8 @@ test "the bias follows the rule for doubted rests, whatever comes between them" 
       expect (robot.sensor.bias_time() != earlier) == model.rest(robot.board.flaws.bias)
       [x, y, z] = robot.sensor.calibration().bias
       expect model.bias == [Int(x), Int(y), Int(z)]
+      robot.sensor.set_heading(0)
+      expect robot.sensor.angles().warning == model.warning()
     }
   }
 }
