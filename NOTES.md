@@ -11,7 +11,7 @@ None.
 5. The read loop, `angles`, `set_heading` and `set_heading_at` never allocate, and nothing that arrives on the bus, from the clock or as a heading or its time can crash them.
 6. The calibration doesn't change during a run, and never learns from a sample that was taken in one.
 7. After the first rest, the bias never moves by over 0.1°/s at once, unless five rests in a row agree.
-8. A heading with no warning was set after the bias was measured, and has met no gap, clipped rotation or tipping since. For a sighting, that all counts from the sighting's time, and not from the call.
+8. A heading with no warning was set after the bias was measured, and has met no gap, clipped rotation or tipping since. For a sighting, that all counts from the sighting's time, and not from the call. Nor is its bias in doubt.
 9. Gravity never moves the heading.
 10. Setting the heading, by either call, changes no event, calibration or guidance.
 11. The calibration is in the chip's axes, however it's mounted. Everything else is in the robot's.
@@ -40,6 +40,7 @@ None.
 - A pitch beyond 80° counts as tipping even if it only comes between two samples, where it's looked at after every 2° of turn. A sample that's both clipped and tips the robot gives *clipped*.
 - An acceleration sample pulls for the time since the one before, even if that one didn't count. The pull doesn't ease off. If gravity is exactly opposite, it rolls the robot.
 - A rest sets pitch and roll even if its corrected mean is outside 0.7 to 1.3 g.
+- *Doubted bias* goes by the latest rest outside a run, even for a sighting from before that rest.
 - Every failure of `next` gives *not answering*, even a damaged burst. Neither setting the heading nor a pass with no events clears it.
 - A heading can be set to any Int, and stops at the ends of that range.
 - A sighting gets the warning that a heading would have by now, if it had been set at the sighting's time. So a gap or a clipped sample at exactly that time doesn't count, and one from before the first rest ended gets *no bias*.

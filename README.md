@@ -77,6 +77,8 @@ It prints as a sentence, and the angles carry on regardless. It's the first of t
 
 When none of those applies, a failed read gives `not_answering`, until the next event. A jump of the clock gives no warning.
 
+Failing all of those, the warning is `doubted_bias` from a [doubted rest](#the-rotation-bias) until a rest next sets the bias. Keep the robot still, outside a run, until it goes. Neither way of setting the heading clears it, and rests in a run neither start nor end it. It's a guess, since a slow turn is doubted too, and then nothing was wrong. If the bias really had changed, the drift gained meanwhile stays in the heading when the warning goes, so set the heading again.
+
 ### Gravity, and what fools it
 Gravity corrects pitch and roll, and never moves the heading. Only corrected acceleration of 0.7 to 1.3 g counts. The first such sample sets them, and later ones pull them at 1°/s, or at 10°/s until a rest has first set the bias. A gap's time gives no pull. Every rest sets them from its corrected mean, even a doubted one or one in a run.
 
@@ -99,7 +101,7 @@ Nothing corrects the heading unless you set it, so any error in the bias adds up
 | The noisiest in CHIP.md | 50 Hz | 3.5° | 11° |
 
 Without the six sides, the typical chip's mean was 3.3° in a match with ten turns. A real chip may do worse, and these give no warning either:
-- A bias that's off by 0.1°/s costs 15°. That can come from warming up, or from a [slow turn that passed for bias](#the-rotation-bias). One that's under way for the first rest can cost up to 4°/s.
+- A bias that's off by 0.1°/s costs 15°. That can come from warming up, until a rest outside a run shows it, or from a [slow turn that passed for bias](#the-rotation-bias). One that's under way for the first rest can cost up to 4°/s.
 - A step of the clock that's [too small to be found](#if-the-clock-jumps) counts as time spent turning. So 0.1 s at 100°/s adds 10°.
 
 ## Mounting
@@ -171,8 +173,8 @@ Nothing here proves that a timestamp or an angle is accurate, even with no warni
 - Each of the robot's sides stands for the side of the chip that then faces up.
 
 **The angles**
-- A heading with no warning was set after the bias was measured, and has met no gap, clipped rotation or tipping since. For a sighting, that covers the events whose timestamps are later than its time. The proof only looks for tipping at each event, and that this means a pitch beyond 80° is only tested.
-- The first warning stays until the heading is set, and `set_heading` gives just the warnings described above. While there's no such warning, a gap gives `gap`, a clipped rotation gives `clipped`, and any other event gives at most `tipped`. `not_answering` shows exactly when none of those applies and a read has failed since the latest event.
+- A heading with no warning was set after the bias was measured, and has met no gap, clipped rotation or tipping since. No rest has been doubted since one last set the bias. For a sighting, the first part covers the events whose timestamps are later than its time. The proof only looks for tipping at each event, and that this means a pitch beyond 80° is only tested.
+- The first warning stays until the heading is set, and `set_heading` gives just the warnings described above. While there's no such warning, a gap gives `gap`, a clipped rotation gives `clipped`, and any other event gives at most `tipped`. `not_answering` shows exactly when none of those applies and a read has failed since the latest event. `doubted_bias` shows exactly when no other warning does and a rest has been doubted since one last set the bias.
 - The angles' time is the latest event's. Only `next`, `set_heading` and `set_heading_at` change them.
 - `set_heading` gives exactly that heading, and changes nothing that the events, the calibration or the guidance come from. Nor does a sighting, which also leaves the pitch, the roll and the time alone.
 - A sighting is refused as too old or too new exactly as described above, and then changes nothing. One at the latest event's time does just what `set_heading` does. The heading that an earlier one gives is only tested.

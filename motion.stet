@@ -87,7 +87,8 @@ pub type Sensor {
   claim every pub method except [next, set_heading, set_heading_at] {
     identical(@orientation, old @orientation)
   }
-  claim @mishap() != :not_answering and if @is_tipped() { @mishap() is not none }
+  claim @mishap() is not some(:not_answering | :doubted_bias)
+  claim if @is_tipped() { @mishap() is not none }
   claim @start_time() <= @latest_time() and @troubled_until() <= @latest_time()
 
 // Checks that the chip is there, and starts it sampling. Pass the same board to `next`.
@@ -193,7 +194,9 @@ pub fn Sensor.angles(self) -> Angles {
     none => if @doubted_rests() > 0 { :doubted_bias } else { none }
   }
 
-  @orientation.angles()
+  var angles = @orientation.angles()
+  if angles.warning is none and @calibrator.is_in_doubt() { angles.warning = :doubted_bias }
+  angles
 }
 
 // The first warning since the heading was set, and whether a read has failed since the last event.
@@ -215,7 +218,8 @@ spec fn is_mishap(event: Event, earlier: Sensor, later: Sensor) -> Bool {
 }
 
 // Says what the heading was at the latest event, in millidegrees. It may be called in a run.
-// Setting the heading is the only way to clear a warning, other than `not_answering`.
+// Setting the heading is the only way to clear a warning, other than `not_answering` and
+// `doubted_bias`.
 pub fn Sensor.set_heading(edit self, heading: Int) {
   claim @angles().heading == heading and @has_failed() == (old self).has_failed()
   claim @mishap()

@@ -226,6 +226,9 @@ pub fn Calibrator.forget_sides(edit self) {
   @has_saved_fit = false
 }
 
+// Whether a rest has been doubted since one last set the bias.
+pub fn Calibrator.is_in_doubt(self) -> Bool { @row > 0 }
+
 pub fn Calibrator.is_still(self) -> Bool { @detector.is_still }
 
 pub fn Calibrator.guidance(self, mounting: Mounting) -> Guidance {

@@ -54,7 +54,7 @@ pub SightingError is Shown {
 type Time = Int where 0 <= it
 
 // A warning that lasts until the heading is set.
-type Mishap = Warning where it is not :not_answering
+type Mishap = Warning where it is not :not_answering | :doubted_bias
 
 // The latest rotation sample. The robot is guessed to keep its rate, until a gap or the next one.
 type Spin { time: Time, rate: Vector, guessed_until: Time, has_gap_after: Bool = false }

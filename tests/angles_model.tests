@@ -168,8 +168,13 @@ test "setting the heading changes nothing else, and a doubtful one always has a 
   is_settled: Bool,
 ) {
   var robot = switched_on(typical_flaws, Settings { rates }), first: Warning? = :never_set
+  var has_crept = false  // It takes a slow turn to put the bias in doubt. bias.tests says when.
   if is_settled { _ = robot.run(2000) }
   for (step, felt, setting) in story {
+    if step is :spin(speeds) and speeds != [0; 3] and speeds.all(speed => speed.abs() <= 7) {
+      has_crept = true
+    }
+
     if felt is some(milli_g) {
       for axis in 0..3 { robot.board.acceleration[axis] = milli_g[axis] * 1000 }
     }
@@ -199,6 +204,7 @@ test "setting the heading changes nothing else, and a doubtful one always has a 
 
       if angles.pitch.abs() > 80_000 or angles.warning == :tipped { first = first else :tipped }
       expect angles.warning == first
+        or (first is none and has_crept and angles.warning == :doubted_bias)
       expect angles.pitch.abs() <= 90_000 and angles.roll.abs() <= 180_000
       expect (angles.pitch - twin.sensor.angles().pitch).abs() <= 1
     }
