@@ -45,7 +45,13 @@ Unsteady is Board {
   }
 }
 
-type Robot { board: Unsteady, sensor: Sensor, events: List<Event> = [] }
+type Robot {
+  board: Unsteady,
+  sensor: Sensor,
+  events: List<Event> = [],
+  cycle_millis: Int = 20,
+  turning_since: Int = 0,
+}
 
 // The board has been on for a while, so that its clock has room to go back.
 fn Robot.new(flaws: Flaws = Flaws {}, uptime: Size = 2 * hour, jump: Jump? = none) -> Robot {
@@ -56,8 +62,8 @@ fn Robot.new(flaws: Flaws = Flaws {}, uptime: Size = 2 * hour, jump: Jump? = non
 }
 
 fn Robot.run(edit self, millis: Int) {
-  for _ in 0..millis / 20 {
-    @board.chip.advance(20_000)
+  for _ in 0..millis / @cycle_millis {
+    @board.chip.advance(@cycle_millis * 1000)
     while @sensor.next(edit @board) is some(event) { @events.push(event) }
   }
 }
@@ -362,4 +368,48 @@ test "a sound clock never jumps, however coarse it is and however long a transfe
     _ = robot.suffer(mishap)
     expect robot.sensor.clock_offset() == 0
   }
+}
+
+// It lies flat for 3 s, its heading is set to 0, a run begins, and it starts to turn left.
+fn Robot.begin_turn(edit self, degrees_a_second: Int, micros_per_byte: Size) {
+  @board.chip.micros_per_byte = micros_per_byte
+  @run(3000)
+  @sensor.set_heading(0)
+  @sensor.begin_run()
+  @board.chip.rotation[2] = degrees_a_second * 1000
+  @turning_since = @board.chip.time
+}
+
+// Stops, and expects the turn that was really made, with no warning and every sample once.
+fn Robot.end_turn(edit self, within_millidegrees: Int = 500) {
+  turned = @board.chip.rotation[2] * (@board.chip.time - @turning_since) / 1_000_000
+  @board.chip.rotation[2] = 0
+  @board.chip.micros_per_byte = 0
+  @run(40)
+  angles = @sensor.angles()
+  expect (angles.heading - turned).abs() <= within_millidegrees and angles.warning is none
+  expect @events.size == @board.chip.tick / 4 + (@board.chip.tick + 7) / 8
+}
+
+test "one low reading adds no turn, just before a transfer or just after it" {
+  var robot = Robot()
+  robot.begin_turn(200, micros_per_byte: each(0, 2))
+  robot.run(1000)
+  by = each(-10_000, -65_536, -99_000)
+  robot.board.jump = Jump { by, is_wild: true, after_readings: each(1, 0) }
+  robot.run(1000)
+  robot.end_turn()
+  robot.expect_offset(0)
+}
+
+test "a low reading in every second doesn't add up" {
+  var robot = Robot()
+  robot.begin_turn(200, micros_per_byte: each(0, 2))
+  for _ in 0..10 {
+    robot.board.jump = Jump { by: -65_536, is_wild: true, after_readings: 1 }
+    robot.run(1000)
+  }
+
+  robot.end_turn()
+  robot.expect_offset(0)
 }
