@@ -16,6 +16,7 @@ type Unsteady {
   error: Int = 0,
   jump: Jump? = none,
   hold_up: (Size, Size) = (0, 0),  // Before and after the next read.
+  write_hold_up: (Size, Size) = (0, 0),
 }
 
 Unsteady is Board {
@@ -27,7 +28,13 @@ Unsteady is Board {
     is_read
   }
 
-  fn write(edit self, register: u8, value: u8) -> Bool { @chip.write(register, value) }
+  fn write(edit self, register: u8, value: u8) -> Bool {
+    (before, after) = replace(edit @write_hold_up, (0, 0))
+    @chip.advance(before)
+    is_written = @chip.write(register, value)
+    @chip.advance(after)
+    is_written
+  }
 
   fn now(edit self) -> Micros {
     var wild = 0
@@ -412,4 +419,52 @@ test "a low reading in every second doesn't add up" {
 
   robot.end_turn()
   robot.expect_offset(0)
+}
+
+// Its size is drawn in two parts, so that every order of magnitude comes up, to over an hour.
+data Dip { digits: Int where 1 <= it <= 999, doublings: Int where 0 <= it <= 22, after: Soon }
+
+fn Dip.jump(self) -> Jump {
+  Jump { by: -(@digits << @doublings), is_wild: true, after_readings: @after }
+}
+
+type Dips = List<(Dip, Mishap, (HoldUp, HoldUp)?, (HoldUp, HoldUp)?)> where it.size <= 12
+
+test "lone low readings leave no trace, whatever their size and whenever they come" (
+  at_start: Dip?,
+  dips: Dips,
+  tick_nanos: RealTick,
+) {
+  var robot = Robot(Flaws { tick_nanos }, jump: at_start?.jump())
+  robot.run(200)
+  for (dip, mishap, hold_up, write_hold_up) in dips {
+    robot.board.hold_up = hold_up else (0, 0)
+    robot.board.write_hold_up = write_hold_up else (0, 0)
+    _ = robot.suffer(mishap)
+    robot.board.jump = dip.jump()
+    for _ in 0..6 {
+      _ = robot.suffer(:wait(20_000))
+      _ = robot.suffer(:drain)
+    }
+
+    // So the timestamps have gained nothing on the true time, and lost nothing.
+    robot.run(40)
+    expect robot.sensor.clock_offset() == 0
+    expect 0 <= robot.board.chip.time - robot.sensor.latest_time() <= 4000
+  }
+}
+
+type FewDips = List<Dip> where it.size <= 8
+
+test "a low reading leaves no trace on a coarse clock either" (dips: FewDips, grain: Grain) {
+  var board = Unsteady { chip: Simulator(), grain }
+  board.chip.advance(2 * hour)
+  sensor = Sensor.start(edit board)
+  var robot = Robot { board, sensor, cycle_millis: 7 }
+  robot.board.chip.micros_per_byte = 0
+  for dip in dips {
+    robot.board.jump = dip.jump()
+    robot.run(200)
+    expect robot.sensor.clock_offset() == 0
+  }
 }
