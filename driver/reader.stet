@@ -212,7 +212,7 @@ fn Reader.fetch<B: Board>(edit self, edit board: B, records: Slot) -> Level fail
   size = chip.burst_size(records)
   before = @watch.read(edit board)
   if not board.read(chip.queue_register, edit @burst[..size]) { fail :no_answer }
-  after = @watch.read(edit board)
+  var after = @watch.read(edit board)
 
   header = chip.parse_header(@burst[..size]) else fail :damaged
   if header.control != @rates.control() or header.tick < @timebase.tick {
@@ -220,7 +220,9 @@ fn Reader.fetch<B: Board>(edit self, edit board: B, records: Slot) -> Level fail
     return 0
   }
 
-  match @watch.judge(header.tick - @timebase.tick, before) {
+  ticks = header.tick - @timebase.tick
+  if @watch.may_be_low(ticks) { after = @watch.read(edit board) }
+  match @watch.judge(ticks, before) {
     :sound => @timebase.observe(header.tick, before, after)
     :went_back => @timebase.ride_out(header.tick, after, has_leapt_ahead: false)
     :leapt_ahead => @timebase.ride_out(header.tick, after, has_leapt_ahead: true)

@@ -10,6 +10,9 @@ import ./timebase { Nanos, min_tick_nanos }
 // How much further ahead than the ticks can explain the clock may get, in microseconds.
 const max_lead = 100_000
 
+// A write that takes longer than this many microseconds may outlast the chip's first tick.
+const max_quick_write = 500
+
 // A tick of an oscillator that's 3% slow.
 const slow_tick_nanos = 644_330
 
@@ -19,8 +22,10 @@ pub type Verdict = sound | went_back | leapt_ahead
 pub type Watch {
   pub readonly reading: Micros = 0,          // The latest one.
   pub readonly has_gone_back: Bool = false,  // Since the chip's tick was last seen.
-  // The smallest step that the clock has taken. A coarse one lags by that much without going back.
-  resolution: Int where 0 < it <= max_lead = max_lead,
+  last_burst: Micros = 0,                    // The reading just after that.
+  // The smallest step that the clock took between bursts, up to that one. Readings from before a
+  // transfer are left out, since nothing shows whether they're too low.
+  smallest_step: Int where 0 < it <= max_lead = max_lead,
   earliest: Nanos = 0,
   latest: Nanos = 0,
 }
@@ -30,13 +35,14 @@ spec fn Watch.allows(self, nanos: Int) -> Bool { @earliest <= nanos < @latest + 
 
 pub fn Watch.new() -> Watch { Watch {} }
 
+// A reading that goes back is only believed if the next one does too.
 pub fn Watch.read<B: Board>(edit self, edit board: B) -> Micros {
   claim result == @reading and @has_gone_back == (old @has_gone_back or result < old @reading)
   claim @earliest == old @earliest and @latest == old @latest
 
-  now = board.now()
+  var now = board.now()
+  if now < @reading { now = board.now() }
   if now < @reading { @has_gone_back = true }
-  if now > @reading { @resolution = min(@resolution, now - @reading) }
   @reading = now
   now
 }
@@ -49,10 +55,31 @@ pub fn Watch.begin<B: Board>(edit self, edit board: B, before: Micros) -> (Micro
 
   // There are no ticks yet to tell a slow write from a wild reading, but another reading can.
   after = @read(edit board)
-  if after - before > max_lead { _ = @read(edit board) }
+  if after - before > max_quick_write { _ = @read(edit board) }
   (first, last) = if @has_gone_back { (@reading, @reading) } else { (before, after) }
-  self = Watch { reading: @reading, earliest: first * 1000, latest: last * 1000 }
+  @start_over(first * 1000)
   (first, last)
+}
+
+// Forgets all but that the last tick began between this time and the latest reading.
+fn Watch.start_over(edit self, earliest: Nanos) {
+  self = Watch { reading: @reading, last_burst: @reading, earliest, latest: @reading * 1000 }
+}
+
+// A coarse clock lags by up to its smallest step, without going back.
+fn Watch.resolution(self) -> Int {
+  if @reading > @last_burst { min(@smallest_step, @reading - @last_burst) } else { @smallest_step }
+}
+
+// Whether the latest reading is too early for the chip to have counted `ticks` more.
+fn Watch.is_behind(self, ticks: Tick) -> Bool {
+  (@reading + @resolution()) * 1000 < @earliest + ticks * min_tick_nanos
+}
+
+// After a slow transfer, a reading can be too low without going back. This says whether that could
+// make a jump of the latest reading, or of the next.
+pub fn Watch.may_be_low(self, ticks: Tick) -> Bool {
+  @is_behind(ticks) or (@reading + max_lead) * 1000 < @latest + ticks * slow_tick_nanos
 }
 
 // Takes in that the chip had counted `ticks` more, at some moment between the reading `before` and
@@ -79,18 +106,19 @@ pub fn Watch.judge(edit self, ticks: Tick, before: Micros) -> Verdict {
   limit = latest + slow_tick_nanos + max_lead * 1000
 
   // A clock that's set back by less than the time between two readings still reads later.
-  went_back = @has_gone_back or after + @resolution * 1000 < earliest
+  went_back = @has_gone_back or @is_behind(ticks)
 
   // A leap during this transfer looks like a slow bus. It leaves `latest` alone, so the next burst
   // finds it.
   if not went_back and before * 1000 <= limit {
     @earliest = earliest.clamp(before * 1000 - slow_tick_nanos, after)
     @latest = latest.clamp(before * 1000, after)
+    (@smallest_step, @last_burst) = (@resolution(), @reading)
     return :sound
   }
 
   // This takes the transfer to be instant. If it was slow, the next burst finds the clock behind,
   // which mends the offset and not the timestamps.
-  self = Watch { reading: @reading, earliest: after - slow_tick_nanos, latest: after }
+  @start_over(after - slow_tick_nanos)
   if after > limit { :leapt_ahead } else { :went_back }
 }
