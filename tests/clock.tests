@@ -8,6 +8,16 @@ const wrap = 1 << 32
 // The clock is set by this much, or else is out by it for just one reading.
 data Jump { by: Int, is_wild: Bool = false, after_readings: Int = 0 }
 
+// For a while the clock runs at this percentage of its speed. Some time after that, it may return
+// to the true time.
+data Lapse { from: Int, micros: Int, percent: Int = 0, returns_after: Int? = none }
+
+// How far behind that has left it.
+fn Lapse.loss(self, time: Int) -> Int {
+  if @returns_after is some(delay) and time > @from + @micros + delay { return 0 }
+  (time - @from).clamp(0, @micros) * (100 - @percent) / 100
+}
+
 // A simulated board whose clock can't be trusted.
 type Unsteady {
   chip: Simulator,
@@ -15,6 +25,7 @@ type Unsteady {
   grain: Int = 1,  // The clock's smallest step.
   error: Int = 0,
   jump: Jump? = none,
+  lapse: Lapse? = none,
   hold_up: (Size, Size) = (0, 0),  // Before and after the next read.
   write_hold_up: (Size, Size) = (0, 0),
 }
@@ -48,7 +59,8 @@ Unsteady is Board {
       }
     }
 
-    (@chip.time / @grain * @grain + @error + wild).floor_mod(@range)
+    time = @chip.time - (@lapse?.loss(@chip.time) else 0)
+    (time / @grain * @grain + @error + wild).floor_mod(@range)
   }
 }
 
@@ -457,14 +469,63 @@ test "lone low readings leave no trace, whatever their size and whenever they co
 type FewDips = List<Dip> where it.size <= 8
 
 test "a low reading leaves no trace on a coarse clock either" (dips: FewDips, grain: Grain) {
-  var board = Unsteady { chip: Simulator(), grain }
-  board.chip.advance(2 * hour)
-  sensor = Sensor.start(edit board)
-  var robot = Robot { board, sensor, cycle_millis: 7 }
+  var robot = with_clock(grain, uptime: 2 * hour)
+  robot.cycle_millis = 7
   robot.board.chip.micros_per_byte = 0
   for dip in dips {
     robot.board.jump = dip.jump()
     robot.run(200)
     expect robot.sensor.clock_offset() == 0
   }
+}
+
+test "a clock that stands still loses no turn, and adds none if it returns to the true time" {
+  var robot = Robot()
+  robot.begin_turn(100, micros_per_byte: each(0, 2))
+  robot.run(1000)
+  micros = each(1_000_000, 60_000)
+  returns_after = each(none, some(0))
+  robot.board.lapse = Lapse { from: robot.board.chip.time, micros, returns_after }
+  robot.run(2000)
+  robot.end_turn()
+  robot.expect_offset(if returns_after is none { micros } else { 0 })
+}
+
+test "a clock that stops for good loses no turn" {
+  var robot = Robot()
+  robot.begin_turn(100, micros_per_byte: each(0, 2))
+  robot.run(1000)
+  robot.board.lapse = Lapse { from: robot.board.chip.time, micros: hour }
+  robot.run(each(2000, 60_000))
+  robot.end_turn()
+}
+
+test "a clock at half speed loses little of a turn" {
+  var robot = Robot()
+  robot.cycle_millis = each(5, 20)
+  robot.begin_turn(100, micros_per_byte: each(0, 2))
+  robot.board.lapse = Lapse { from: robot.board.chip.time, micros: hour, percent: 50 }
+  robot.run(10_000)
+  robot.end_turn(within_millidegrees: 55_000)
+}
+
+// Its clock has been like this since before the start.
+fn with_clock(
+  grain: Int = 1,
+  lapse: Lapse? = none,
+  uptime: Size = 0,
+  flaws: Flaws = Flaws {},
+) -> Robot {
+  var board = Unsteady { chip: Simulator(flaws), grain, lapse }
+  board.chip.advance(uptime)
+  sensor = Sensor.start(edit board)
+  Robot { board, sensor }
+}
+
+test "a clock that counts in steps loses little of a turn" {
+  (grain, within_millidegrees) = each((200_000, 55_000), (1000, 1000), (10_000, 1000))
+  var robot = with_clock(grain)
+  robot.begin_turn(100, micros_per_byte: each(0, 2))
+  robot.run(10_000)
+  robot.end_turn(within_millidegrees)
 }
