@@ -1,4 +1,5 @@
 import motion { Event, ReadError, Sample, Sensor }
+import random
 import motion/board { Board, Micros }
 import motion/simulator { Fault, Flaws, Simulator }
 
@@ -528,4 +529,113 @@ test "a clock that counts in steps loses little of a turn" {
   robot.begin_turn(100, micros_per_byte: each(0, 2))
   robot.run(10_000)
   robot.end_turn(within_millidegrees)
+}
+
+type Cycle = Int where 1 <= it <= 20
+type UnderASecond = Int where 0 <= it < 1_000_000
+
+// A stop of up to 2 s, of any order of magnitude.
+data Stop { at: UnderASecond, digits: Int where 1 <= it <= 999, doublings: Int where 0 <= it <= 11 }
+
+fn Stop.micros(self) -> Int { @digits << @doublings }
+
+// Runs until a second after the clock has started again.
+fn Robot.run_through(edit self, stop: Stop, returns_after: UnderASecond?) {
+  from = @board.chip.time + stop.at
+  @board.lapse = Lapse { from, micros: stop.micros(), returns_after }
+  @run((stop.at + stop.micros()) / 1000 + 1100)
+}
+
+type Stops = List<(Stop, UnderASecond?)> where it.size <= 3
+
+test "stops that the clock returns from, at once or later, leave the turn as it really was" (
+  stops: Stops,
+  cycle_millis: Cycle,
+  is_bus_instant: Bool,
+  tick_nanos: RealTick,
+) {
+  var robot = Robot(Flaws { tick_nanos })
+  robot.cycle_millis = cycle_millis
+  robot.begin_turn(100, micros_per_byte: if is_bus_instant { 0 } else { 2 })
+  for (stop, delay) in stops {
+    robot.run_through(stop, returns_after: delay else 0)
+    robot.expect_offset(0)
+  }
+
+  robot.end_turn()
+}
+
+test "a stop that the clock runs on from costs no turn, unless it's too short to find" (
+  stop: Stop,
+  cycle_millis: Cycle,
+  is_bus_instant: Bool,
+  tick_nanos: RealTick,
+) {
+  var robot = Robot(Flaws { tick_nanos })
+  robot.cycle_millis = cycle_millis
+  robot.begin_turn(100, micros_per_byte: if is_bus_instant { 0 } else { 2 })
+  robot.run_through(stop, returns_after: none)
+
+  // On a bus that takes no time, the clock is never seen to step by less than a cycle.
+  is_found = stop.micros() > 3000 + if is_bus_instant { cycle_millis * 1100 } else { 0 }
+  robot.end_turn(within_millidegrees: 500 + if is_found { 0 } else { stop.micros() / 10 })
+  if is_found { robot.expect_offset(stop.micros()) }
+}
+
+type Percent = Int where 0 <= it < 100
+type LongStep = Int where 100_000 < it <= 3_000_000
+type PoorClock = slow(Percent) | slows_down(Percent) | stepping(LongStep)
+
+test "no slow clock, and none that counts in long steps, costs much over 5% of a turn" (
+  clock: PoorClock,
+  uptime: UnderASecond,
+  cycle_millis: Cycle,
+  is_bus_instant: Bool,
+) {
+  var robot = match clock {
+    :slow(percent) => with_clock(lapse: Lapse { from: 0, micros: hour, percent }, uptime: uptime)
+    :slows_down(_) => with_clock(uptime: uptime)
+    :stepping(grain) => with_clock(grain, uptime: uptime)
+  }
+
+  robot.cycle_millis = cycle_millis
+  robot.begin_turn(100, micros_per_byte: if is_bus_instant { 0 } else { 2 })
+  if clock is :slows_down(percent) {
+    robot.board.lapse = Lapse { from: robot.board.chip.time, micros: hour, percent }
+  }
+
+  robot.run(3000)
+  robot.end_turn(within_millidegrees: 16_500)
+}
+
+// A digest of a long story's timestamps, but for the gaps of its restarts.
+fn timestamps_with(grain: Int) -> Int {
+  var robot = with_clock(grain, flaws: noisy(640_000)), rng = random.new(7), digest = 0
+  for _ in 0..1500 {
+    match rng.below(60) {
+      0 => robot.board.chip.brown_out()
+      1 => robot.board.chip.advance(rng.below(2_000_000))
+      2 => robot.board.hold_up = (rng.below(200_000), rng.below(200_000))
+      3 => robot.board.write_hold_up = (rng.below(400_000), 0)
+      4 => robot.board.write_hold_up = (0, rng.below(400_000))
+      else => robot.board.chip.advance(rng.below(30_000))
+    }
+
+    _ = robot.suffer(:drain)
+  }
+
+  for event in robot.events {
+    if event is :gap(gap) and gap.cause is :restart { continue }
+    digest = (digest * 31 + event.time()) % 1_000_000_007
+  }
+
+  digest
+}
+
+// Riding out a poor clock mustn't change what a sound one gives, even if it's coarse.
+test timestamps_with {
+  1       => 312_587_469
+  1000    => 340_440_902
+  10_000  => 392_910_436
+  100_000 => 962_200_119
 }
