@@ -7,7 +7,7 @@ None.
 1. Samples taken during detected movement never enter the calibration.
 2. A fit with a missing side is refused, and that side is named.
 3. Timestamps always increase, whatever the clock reads.
-4. An overflow, or any other loss, is reported as a gap, and no sample is invented or repeated. A jump of the clock never loses or repeats a sample, nor hides a real gap.
+4. An overflow, or any other loss, is reported as a gap, and no sample is invented or repeated. A jump or a stop of the clock never loses or repeats a sample, nor hides a real gap.
 5. The read loop, `angles`, `set_heading` and `set_heading_at` never allocate, and nothing that arrives on the bus, from the clock or as a heading or its time can crash them.
 6. The calibration doesn't change during a run, and never learns from a sample that was taken in one.
 7. After the first rest, the bias never moves by over 0.1°/s at once, unless five rests in a row agree.
@@ -30,7 +30,8 @@ None.
 - A saved calibration doesn't include its sides.
 - A pass of `next` returns only as many samples as were queued when it began, so it ends even on a slow bus.
 - A gap is reported when the first sample after it arrives. If both an overflow and a bus error caused it, it names just one, and counts all that was lost.
-- A clock that stands still, or falls behind by more than a chip that's 5% fast could explain, counts as one that was set back.
+- A clock that stands still, or falls behind by more than a chip that's 5% fast could explain, counts as one that was set back. For 0.32 s after that's last found, timestamps keep to the chip's pace, and any step of the clock only moves the offset.
+- A later step counts as a return to the true time if it leaves the clock nearer to where it was before its jumps. The offset then goes back to exactly what it was. Jumps that come to over 1 s back or 0.1 s ahead are forgotten for this, since their return is a jump too.
 - A jump inside `Sensor.start` leaves the offset at 0, since there are no timestamps to carry on from.
 - The offset stops growing at 2⁶² µs, which takes a thousand restarts with the largest possible jumps. Past that, timestamps may only be 1 µs apart.
 - A sample at the end of the chip's range is passed on, marked `is_clipped`.

@@ -110,18 +110,22 @@ Say which of the chip's axes points forward and which up, as in `Settings { moun
 Samples, angles, sides, the guidance and the side that a refused fit names are all the robot's: x forward, y left and z up. The calibration stays in the chip's axes, so a saved one is still right after the chip is remounted.
 
 ## If the clock jumps
-The board's clock may wrap, be set or give a wild reading. It has *jumped* if it goes back at all and stays back, or gets over 0.1 s further ahead than the chip's ticks can explain. A stall, a slow transfer or a chip that's 3% off is never a jump.
+The board's clock may wrap, be set, stand still, run slow or give a wild reading. It has *jumped* if it goes back at all and stays back, falls behind the chip's ticks, or gets over 0.1 s further ahead than the chip's ticks can explain. A stall, a slow transfer or a chip that's 3% off is never a jump.
 
 A jump makes no call fail, loses no sample and gives no gap. Timestamps carry on at the chip's pace, and then follow the clock again, at an offset. `clock_offset()` gives the microseconds to add to the board's clock to compare it with timestamps. It's 0 until a jump, and catches up with one at the next burst, or the one after if the clock leapt ahead during a transfer.
 
 A reading that looks too low is taken again at once. So a lone one leaves the offset just as it was, whatever its size, and they never add up. The exception is a coarse clock that steps during the very transfer before that reading, which can leave the offset out by a step or two.
 
-Some steps can't be told from a sound clock, and may show in the timestamps:
-- **A step forward of up to 0.1 s,** plus what the ticks can explain. That's about 6% of the time since the chip was last read, and 1.3 ms and a transfer. So the limit is about 0.103 s if it's read every 20 ms, and 3.8 s after a stall of a minute.
-- **A step while the chip is stopped,** which is from its last burst until it has been started again. It changes how long a `restart` gap seems. If the clock went back, that can be no time at all.
-- **A small step back between two readings,** if the second still reads later. The ticks show it once it's over about 8% of the time since the chip was last read, plus 1.3 ms, a transfer and the smallest step that the clock has been seen to take between two bursts. That's about 3 ms for a microsecond clock and a read every 20 ms.
+A clock that stands still loses no turn, however long for. If it then returns to the true time, that adds none, however short the stop was. One that runs slow, or counts in steps of over 0.1 s, costs at most about 5% of a turn, since it's followed for as long as a chip that's 5% fast could explain it. On a slow chip, add the chip's own error to that.
 
-The chip's pace is learned from the clock. If the clock jumps in a stall before that's been done, the stall's length may be 3% off, and so may the spacing of the samples for a few seconds.
+These can't be told from a sound clock, and may show in the timestamps and spoil the turn, with no warning:
+- **A clock that runs fast,** which makes every turn that much larger, or **one that's wrong at every reading.**
+- **A step forward of up to 0.1 s,** plus what the ticks can explain. That's about 6% of the time since the chip was last read, and 1.3 ms and a transfer. So the limit is about 0.103 s if it's read every 20 ms, and 3.8 s after a stall of a minute. A return to the true time is ridden out even if it's smaller.
+- **A step while the chip is stopped,** which is from its last burst until it has been started again. It changes how long a `restart` gap seems. If the clock went back, that can be no time at all.
+- **A short stop, or a small step back between two readings,** if the second reads no earlier. The ticks show it once it's over about 8% of the time since the chip was last read, plus 1.3 ms, a transfer and the smallest step that the clock has been seen to take between two bursts. That's about 3 ms for a microsecond clock and a read every 20 ms, or 23 ms on a simulated bus that takes no time.
+- **The beginning of a stop,** until it's over that limit, which is never much more than 0.1 s. Those samples get timestamps that are too close together, and the next one makes up the time. So a turn that changes speed just then is a little off.
+
+The chip's pace is learned from the clock. If the clock stops, or jumps in a stall, before that's been done, the length of the stop or the stall may be 3% off, and so may the spacing of the samples for a few seconds.
 
 ## Calibrating
 Keep reading the sensor, and show `sensor.guidance()` to whoever holds the robot. Set it still on each of its six sides, in any order, until the guidance moves on. That usually takes two seconds, and at most four. It may lean by 12°. The sixth side completes the fit of offsets and scales, which applies at once. Every rest, on a side or not, also measures the rotation bias again ([below](#the-rotation-bias)).
@@ -192,7 +196,7 @@ A fit is refused unless all six positions then read 1 g, to within 0.0001 g. It'
 ## What's only tested
 - That samples do arrive: that the chip is identified, that the rates which you chose are used throughout, that the bytes of a burst are the ones that the board read, and that the chip is restarted after a brownout and only then.
 - That timestamps are within 0.66 ms, plus the time of one transfer, though the chip's clock is 3% off, and that they follow a clock that drifts.
-- That whatever the clock reads, the samples, gaps and failures are those of a sound clock. That with a read every 20 ms on the simulator's usual bus, a jump is found at the limits above, and the timestamps and `clock_offset()` are then right to 3 ms. That lone low readings leave no trace. That a coarse clock isn't taken for one that jumps, and that the largest jumps can't make timestamps run out.
+- That whatever the clock reads, the samples, gaps and failures are those of a sound clock. That with a read every 20 ms on the simulator's usual bus, a jump is found at the limits above, and the timestamps and `clock_offset()` are then right to 3 ms. That stops, returns, slow clocks and long steps cost no more of a turn than it says above, and that lone low readings leave no trace. That a coarse clock isn't taken for one that jumps, and that the largest jumps can't make timestamps run out.
 - That the samples which were waiting when a run ended are left out of the calibration, and that learning then starts again.
 - That a pass stops at the samples that were queued when it began.
 - That a chip within the datasheet's limits counts as still when it is, that it then gives a rest within four seconds, and that the limits of movement catch jolts.

@@ -6,7 +6,9 @@
 // harm.
 //
 // When the clock jumps, the estimate moves with it, and an offset takes the jump back out of the
-// timestamps.
+// timestamps. A clock that stands still or runs slow keeps jumping, by steps that may be too small
+// to find. So for a while after one is found, timestamps *coast* at the chip's pace, and every move
+// of the estimate goes into the offset.
 
 import ../board { Micros }
 import ./chip { Tick }
@@ -19,6 +21,17 @@ const max_tick_nanos = 656_250
 // The length of a tick is averaged over about five seconds, so that it follows the temperature.
 const averaging_ticks = 8192
 
+// How often the length of a tick is put by for coasting. It's seldom, so that the faint beginning
+// of a stop is unlikely to be in it.
+const trusting_ticks = 128
+
+// This is 0.32 s. A clock that's still stopped is found again well within that.
+const coasting_ticks = 512
+
+// A return from further away than this, in microseconds, is found as a jump of its own.
+const min_owed = -100_000
+const max_owed = 1_000_000
+
 // Jumps that show in the timestamps, as across a restart, could add up without end. Past this
 // offset, which is 146,000 years, timestamps only creep on, so no clock can make them run out.
 const max_offset = 1 << 62
@@ -26,15 +39,26 @@ const max_offset = 1 << 62
 // When a tick began, on the board's clock. That's before 0 if the clock has wrapped since.
 pub type Nanos = Int where -max_tick_nanos <= it < 1000 << 52
 
+// How far the ticks show the clock to be behind, in nanoseconds, while it passes for a coarse one.
+pub type Lag = Int where 0 <= it <= 100_000_000
+
+type TickNanos = Int where min_tick_nanos <= it <= max_tick_nanos
+type Offset = Int where -max_offset <= it <= max_offset
+
 pub type Timebase {
   pub readonly tick: Tick = 0,  // The latest tick that was observed.
   nanos: Nanos,                 // When that tick began.
-  tick_nanos: Int where min_tick_nanos <= it <= max_tick_nanos = nominal_tick_nanos,
+  tick_nanos: TickNanos = nominal_tick_nanos,
   // Corrections too small to change tick_nanos yet.
   carry: Int where -averaging_ticks < it < averaging_ticks = 0,
   pub readonly latest: Int,  // The last timestamp that was given out.
-  // How far timestamps are ahead of the board's clock.
-  pub readonly offset: Int where -max_offset <= it <= max_offset = 0,
+  pub readonly offset: Offset = 0,  // How far timestamps are ahead of the board's clock.
+  owed: Offset = 0,  // The part of that which the clock may yet take back, by returning.
+  // A lag is followed like any other reading. In case it turns out to be a stop, these keep how
+  // many nanoseconds that has cost, and the length of a tick from before it.
+  held_back: Int where 0 <= it < 1 << 30 = 0,
+  trusted_tick_nanos: TickNanos = nominal_tick_nanos,
+  coast_until: Int = 0,  // A tick.
 }
 
 // Whether the estimate has the latest tick beginning by this time.
@@ -51,19 +75,32 @@ pub fn Timebase.restart(edit self, before: Micros, after: Micros) {
 
   // If the clock went back, nothing says how long the chip was stopped, so it's taken as no time.
   if @nanos > after * 1000 { @shift(@nanos - after * 1000) }
-  self = Timebase { ..Timebase(before, after), latest: @latest, offset: @offset }
+  self = Timebase {
+    ..Timebase(before, after),
+    latest: @latest,
+    offset: @offset,
+    owed: @owed,
+    trusted_tick_nanos: @trusted_tick_nanos,
+  }
 }
 
 // Takes in that `tick` was current at some moment between two readings of the clock.
-pub fn Timebase.observe(edit self, tick: Tick, before: Micros, after: Micros) {
+pub fn Timebase.observe(edit self, tick: Tick, before: Micros, after: Micros, lag: Lag = 0) {
   require tick >= @tick and before <= after
 
   // The tick began before the transfer ended, and at most a long tick before it started.
   claim @tick == tick and before * 1000 - 656_250 <= @nanos <= after * 1000
 
+  if @tick < @coast_until { return @coast(tick, before, after) }
+  if lag == 0 and @held_back == 0 and tick / trusting_ticks > @tick / trusting_ticks {
+    @trusted_tick_nanos = @tick_nanos
+  }
+
   elapsed = tick - @tick
-  predicted = @nanos + elapsed * @tick_nanos
-  corrected = predicted.clamp(before * 1000 - max_tick_nanos, after * 1000)
+  earliest = before * 1000 - max_tick_nanos
+  var predicted = @nanos + elapsed * @tick_nanos
+  predicted += @take_back_offset(predicted.clamp(earliest, after * 1000) - predicted)
+  corrected = predicted.clamp(earliest, after * 1000)
 
   // The error built up because the ticks behind it were longer or shorter than was thought.
   span = max(max(elapsed, min(tick, averaging_ticks)), 1)
@@ -73,6 +110,51 @@ pub fn Timebase.observe(edit self, tick: Tick, before: Micros, after: Micros) {
   // What's left over from a long pause would count for too much in the shorter span that follows.
   @carry = if span <= averaging_ticks { error % span } else { 0 }
   @nanos = corrected
+  @tick = tick
+
+  // Most of a lag that builds up very slowly is let go, since it would come back as one long step.
+  limit = if lag == 0 { 0 } else { 2 * (lag + max_tick_nanos) }
+  @held_back = (@held_back + predicted - corrected).clamp(0, limit)
+}
+
+// If a step of the clock leaves it nearer to where it was before it jumped, it has returned there.
+// This then takes those jumps back out of the offset, and returns their nanoseconds.
+fn Timebase.take_back_offset(edit self, step: Int) -> Int {
+  if not (min_owed <= @owed <= max_owed) { @owed = 0 }
+  owed = @owed * 1000
+  has_returned = if owed > 0 { step > owed / 2 } else { step < owed / 2 }
+  if not has_returned { return 0 }
+  @shift(-owed)
+  owed
+}
+
+// Gives back what following the clock has cost since it began to lag, and coasts on to `tick`.
+pub fn Timebase.distrust(edit self, tick: Tick, before: Micros, after: Micros) {
+  require tick >= @tick and before <= after
+  claim @tick == tick and @has_begun_by(after)
+
+  @shift(replace(edit @held_back, 0))
+  @tick_nanos = @trusted_tick_nanos
+  @coast_until = tick + coasting_ticks
+  @coast(tick, before, after)
+}
+
+fn Timebase.coast(edit self, tick: Tick, before: Micros, after: Micros) {
+  require tick >= @tick and before <= after
+  claim @tick == tick and before * 1000 - 656_250 <= @nanos <= after * 1000
+
+  // Whatever the clock reads, the tick's timestamp is exactly the one that the chip's pace gives.
+  spec at_pace = old @offset * 1000 + old @nanos + (tick - old @tick) * old @tick_nanos
+
+  claim @offset * 1000 + @nanos == at_pace or @offset.abs() == 1 << 62
+  claim @tick_nanos == old @tick_nanos
+
+  // The estimate moves by whole microseconds, as the offset does, or the fractions would add up.
+  predicted = @nanos + (tick - @tick) * @tick_nanos
+  corrected = predicted.clamp(before * 1000 - max_tick_nanos + 1000, after * 1000)
+  moved = (predicted - corrected).ceil_div(1000) * 1000
+  @shift(moved)
+  @nanos = predicted - moved
   @tick = tick
 }
 
@@ -98,6 +180,7 @@ pub fn Timebase.ride_out(edit self, tick: Tick, after: Micros, has_leapt_ahead: 
 
 fn Timebase.shift(edit self, nanos: Int) {
   @offset = (@offset + nanos / 1000).clamp(-max_offset, max_offset)
+  @owed = (@owed + nanos / 1000).clamp(-max_offset, max_offset)
 }
 
 // Gives out the timestamp of a tick that has begun.

@@ -5,9 +5,10 @@
 
 import ../board { Board, Micros }
 import ./chip { Tick }
-import ./timebase { Nanos, min_tick_nanos }
+import ./timebase { Lag, Nanos, min_tick_nanos }
 
-// How much further ahead than the ticks can explain the clock may get, in microseconds.
+// How much further ahead than the ticks can explain the clock may get, in microseconds. It's also
+// the longest step of a sound clock.
 const max_lead = 100_000
 
 // A write that takes longer than this many microseconds may outlast the chip's first tick.
@@ -16,8 +17,9 @@ const max_quick_write = 500
 // A tick of an oscillator that's 3% slow.
 const slow_tick_nanos = 644_330
 
-// `went_back` may only be the end of a wild reading, so the clock may be right again.
-pub type Verdict = sound | went_back | leapt_ahead
+// `went_back` may only be the end of a wild reading, so the clock may be right again. One that
+// `lost_pace` has stood still or run slow, and may just have caught up in one step.
+pub type Verdict = sound | went_back | leapt_ahead | lost_pace
 
 pub type Watch {
   pub readonly reading: Micros = 0,          // The latest one.
@@ -25,9 +27,11 @@ pub type Watch {
   last_burst: Micros = 0,                    // The reading just after that.
   // The smallest step that the clock took between bursts, up to that one. Readings from before a
   // transfer are left out, since nothing shows whether they're too low.
-  smallest_step: Int where 0 < it <= max_lead = max_lead,
-  earliest: Nanos = 0,
+  smallest_step: Int where 0 < it <= 2 * max_lead = 2 * max_lead,
+  // This isn't held back by a clock that lags, so that small lags add up until they're found.
+  earliest: Int where -slow_tick_nanos <= it < 1001 << 52 = 0,
   latest: Nanos = 0,
+  pub readonly lag: Lag = 0,
 }
 
 // Whether the last tick may have begun at this time. A reading drops up to 999 ns.
@@ -73,7 +77,7 @@ fn Watch.resolution(self) -> Int {
 
 // Whether the latest reading is too early for the chip to have counted `ticks` more.
 fn Watch.is_behind(self, ticks: Tick) -> Bool {
-  (@reading + @resolution()) * 1000 < @earliest + ticks * min_tick_nanos
+  (@reading + min(@resolution(), max_lead)) * 1000 < @earliest + ticks * min_tick_nanos
 }
 
 // After a slow transfer, a reading can be too low without going back. This says whether that could
@@ -87,7 +91,7 @@ pub fn Watch.may_be_low(self, ticks: Tick) -> Bool {
 pub fn Watch.judge(edit self, ticks: Tick, before: Micros) -> Verdict {
   require @has_gone_back or before <= @reading
   claim @reading == old @reading and not @has_gone_back
-  claim if old @has_gone_back { result is not :sound }
+  claim if old @has_gone_back { result is :went_back | :leapt_ahead }
 
   // A clock that keeps true time is never taken to have jumped, however long the stall or the
   // transfer, and however the chip's pace wanders within 3%.
@@ -103,22 +107,30 @@ pub fn Watch.judge(edit self, ticks: Tick, before: Micros) -> Verdict {
   after = @reading * 1000
   earliest = @earliest + ticks * min_tick_nanos
   latest = @latest + ticks * slow_tick_nanos
-  limit = latest + slow_tick_nanos + max_lead * 1000
+
+  // If every step so far was too long for a sound clock, it would have had to take two for each.
+  step = @resolution()
+  limit = latest + slow_tick_nanos + 1000 * if step > max_lead { step / 2 } else { max_lead }
 
   // A clock that's set back by less than the time between two readings still reads later.
-  went_back = @has_gone_back or @is_behind(ticks)
+  is_behind = @is_behind(ticks)
 
   // A leap during this transfer looks like a slow bus. It leaves `latest` alone, so the next burst
   // finds it.
-  if not went_back and before * 1000 <= limit {
-    @earliest = earliest.clamp(before * 1000 - slow_tick_nanos, after)
+  if not @has_gone_back and not is_behind and before * 1000 <= limit {
+    @earliest = max(earliest, before * 1000 - slow_tick_nanos)
     @latest = latest.clamp(before * 1000, after)
-    (@smallest_step, @last_burst) = (@resolution(), @reading)
+    (@smallest_step, @last_burst) = (step, @reading)
+
+    // For the same reason, a lag is only over once the clock has caught up before a transfer.
+    @lag = max(max(earliest - after, 0), min(@lag, earliest - before * 1000))
     return :sound
   }
+
+  has_lost_pace = not @has_gone_back and (is_behind or @lag > 0)
 
   // This takes the transfer to be instant. If it was slow, the next burst finds the clock behind,
   // which mends the offset and not the timestamps.
   @start_over(after - slow_tick_nanos)
-  if after > limit { :leapt_ahead } else { :went_back }
+  if has_lost_pace { :lost_pace } else if after > limit { :leapt_ahead } else { :went_back }
 }
