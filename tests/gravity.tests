@@ -1,6 +1,7 @@
+import math { tau }
 import motion { Calibration, Mounting, Rate, Rates, Settings, Side, no_correction }
 import motion/simulator { Flaws, typical_flaws }
-import ./driving { expect_angles, in_match, is_about, switched_on, turn, whole }
+import ./driving { expect_angles, in_match, is_about, read_all, switched_on, turn, warning, whole }
 import ./helpers { Robot }
 
 // What a robot feels at this pitch and roll.
@@ -168,4 +169,40 @@ test "nothing that's felt moves the heading" (pushes: Pushes, rates: Rates) {
     _ = robot.run(20 * Int(cycles))
     expect robot.sensor.angles().heading == heading
   }
+}
+
+// Shakes it to and fro about this gravity, by a sine wave of this many g on each axis. Returns the
+// furthest that the pitch or the roll got from 0, in millidegrees.
+fn vibrate(edit robot: Robot, about: [Int; 3], by: [F64; 3], hertz: F64, millis: Int) -> Int {
+  var furthest = 0
+  for step in 1..=millis * 2 {
+    wave = 1e6 * (tau * hertz * F64(robot.board.time) / 1e6).sin()
+    for axis in 0..3 {
+      robot.board.acceleration[axis] = about[axis] + whole(by[axis] * wave)
+    }
+
+    robot.board.advance(500)
+    if step % 40 == 0 {
+      read_all(edit robot)
+      angles = robot.sensor.angles()
+      furthest = max(furthest, max(angles.pitch.abs(), angles.roll.abs()))
+    }
+  }
+
+  furthest
+}
+
+test "vibration doesn't tilt a level robot" {
+  var robot = in_match()
+  robot.board.micros_per_byte = each(0, 2)
+  (by, hertz) = each(([0.5, 0.0, 0.5], 37.0), ([0.0, 1.0, -1.0], 23.0))
+  expect vibrate(edit robot, gravity(0.0), by, hertz, 30_000) <= 1000
+  expect robot.sensor.angles().heading == 0 and warning(robot) is none
+}
+
+test "gravity finds a slope through vibration" {
+  var robot = in_match()
+  robot.board.micros_per_byte = each(0, 2)
+  _ = vibrate(edit robot, gravity(20.0), [0.5, 0.0, 0.5], 37.0, 30_000)
+  expect is_about(robot.sensor.angles().pitch, 20.0, within: 1.0) and warning(robot) is none
 }
