@@ -1,7 +1,9 @@
 import math { tau }
 import motion { Calibration, Mounting, Rate, Rates, Settings, Side, no_correction }
 import motion/simulator { Flaws, typical_flaws }
-import ./driving { expect_angles, in_match, is_about, read_all, switched_on, turn, warning, whole }
+import ./driving {
+  expect_angles, in_match, is_about, keep_turning, read_all, switched_on, turn, warning, whole,
+}
 import ./helpers { Robot }
 
 // What a robot feels at this pitch and roll.
@@ -171,10 +173,12 @@ test "nothing that's felt moves the heading" (pushes: Pushes, rates: Rates) {
   }
 }
 
-// Shakes it to and fro about this gravity, by a sine wave of this many g on each axis. Returns the
-// furthest that the pitch or the roll got from 0, in millidegrees.
-fn vibrate(edit robot: Robot, about: [Int; 3], by: [F64; 3], hertz: F64, millis: Int) -> Int {
-  var furthest = 0
+// Shakes it to and fro at this pitch and roll, by a sine wave of this many g on each axis. Returns
+// the most degrees that either angle was off by.
+fn vibrate(edit robot: Robot, tilt: (F64, F64), by: [F64; 3], hertz: F64, millis: Int) -> F64 {
+  (pitch, roll) = tilt
+  about = gravity(pitch, roll)
+  var furthest = 0.0
   for step in 1..=millis * 2 {
     wave = 1e6 * (tau * hertz * F64(robot.board.time) / 1e6).sin()
     for axis in 0..3 {
@@ -185,7 +189,8 @@ fn vibrate(edit robot: Robot, about: [Int; 3], by: [F64; 3], hertz: F64, millis:
     if step % 40 == 0 {
       read_all(edit robot)
       angles = robot.sensor.angles()
-      furthest = max(furthest, max(angles.pitch.abs(), angles.roll.abs()))
+      furthest = max(furthest, (F64(angles.pitch) / 1000.0 - pitch).abs())
+      furthest = max(furthest, (F64(angles.roll) / 1000.0 - roll).abs())
     }
   }
 
@@ -196,13 +201,55 @@ test "vibration doesn't tilt a level robot" {
   var robot = in_match()
   robot.board.micros_per_byte = each(0, 2)
   (by, hertz) = each(([0.5, 0.0, 0.5], 37.0), ([0.0, 1.0, -1.0], 23.0))
-  expect vibrate(edit robot, gravity(0.0), by, hertz, 30_000) <= 1000
+  expect vibrate(edit robot, (0.0, 0.0), by, hertz, 30_000) <= 1.0
   expect robot.sensor.angles().heading == 0 and warning(robot) is none
 }
 
 test "gravity finds a slope through vibration" {
   var robot = in_match()
   robot.board.micros_per_byte = each(0, 2)
-  _ = vibrate(edit robot, gravity(20.0), [0.5, 0.0, 0.5], 37.0, 30_000)
+  _ = vibrate(edit robot, (20.0, 0.0), [0.5, 0.0, 0.5], 37.0, 30_000)
   expect is_about(robot.sensor.angles().pitch, 20.0, within: 1.0) and warning(robot) is none
+}
+
+type Slope = Int where -40 <= it <= 40
+type RealTick = Int where 606_250 <= it <= 643_750
+
+data Vibration {
+  rise: Int where -90 <= it <= 90,  // Its direction, in degrees.
+  lean: Int where -180 <= it <= 180,
+  milli_g_short_of_one: Int where 0 <= it <= 1000,
+  millihertz: Int where 20_000 <= it <= 80_000,
+}
+
+test "no shaking of up to 1 g at 20 to 80 Hz tilts the robot, or stops gravity correcting it" (
+  vibration: Vibration,
+  pitch: Slope,
+  roll: Slope,
+  tick_nanos: RealTick,
+) {
+  var robot = in_match(flaws: Flaws { tick_nanos })
+  robot.board.acceleration = gravity(F64(pitch), F64(roll))
+  _ = robot.run(2100)
+
+  g = 1.0 - F64(vibration.milli_g_short_of_one) / 1000.0
+  [x, y, z] = gravity(F64(vibration.rise), F64(vibration.lean), g)
+  by = [F64(x) / 1e6, F64(y) / 1e6, F64(z) / 1e6]
+  hertz = F64(vibration.millihertz) / 1000.0
+  expect vibrate(edit robot, (F64(pitch), F64(roll)), by, hertz, 4000) <= 2.0
+
+  // The slope changes unseen, and gravity has 5 s to make up the 4°.
+  moved = (F64(pitch + 4), F64(roll))
+  _ = vibrate(edit robot, moved, by, hertz, 5000)
+  expect vibrate(edit robot, moved, by, hertz, 500) <= 0.5
+}
+
+// The pull is at its quickest before the first rest, so that's when a stale gravity would show.
+test "gravity doesn't hold back a robot that tips" {
+  var robot = switched_on()
+  _ = robot.run(100)
+  keep_turning(edit robot, 0, each(60, -60), 1000)
+  expect is_about(robot.sensor.angles().roll.abs(), 60.0, within: 0.1)
+  turn(edit robot, 2, 180, 500)
+  expect is_about(robot.sensor.angles().pitch.abs(), 60.0, within: 0.1)
 }
