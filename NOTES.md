@@ -39,7 +39,8 @@ None.
 - At an acceleration event, the angles have carried on at the last rotation sample's rate, and the next one corrects that, even if the guess took the nose over the top. That guess can give *tipped* too. From a gap until the next rotation sample, they don't turn.
 - A heading that's set between two rotation samples, or just after a gap, only gains the part of the turn that comes after it was set. After a gap of over 0.1 s, that's nothing until the next rotation sample, up to 20 ms later.
 - A pitch beyond 80° counts as tipping even if it only comes between two samples, where it's looked at after every 2° of turn. A sample that's both clipped and tips the robot gives *clipped*.
-- An acceleration sample pulls for the time since the one before, even if that one didn't count. The pull doesn't ease off. If gravity is exactly opposite, it rolls the robot.
+- The average that pulls gives 96% of its weight to the last quarter second of samples, and a gap's time doesn't age them. It's turned by the corrected rotation, so a wrong bias puts it off by 0.1° for each 1°/s.
+- At each acceleration sample, it pulls for the time since the one before, even if it was outside the limits then. The pull doesn't ease off. If gravity is exactly opposite, it rolls the robot.
 - A rest sets pitch and roll even if its corrected mean is outside 0.7 to 1.3 g.
 - *Doubted bias* goes by the latest rest outside a run, even for a sighting from before that rest.
 - Every failure of `next` gives *not answering*, even a damaged burst. Neither setting the heading nor a pass with no events clears it.

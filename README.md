@@ -80,12 +80,15 @@ When none of those applies, a failed read gives `not_answering`, until the next 
 Failing all of those, the warning is `doubted_bias` from a [doubted rest](#the-rotation-bias) until a rest next sets the bias. Keep the robot still, outside a run, until it goes. Neither way of setting the heading clears it, and rests in a run neither start nor end it. It's a guess, since a slow turn is doubted too, and then nothing was wrong. If the bias really had changed, the drift gained meanwhile stays in the heading when the warning goes, so set the heading again.
 
 ### Gravity, and what fools it
-Gravity corrects pitch and roll, and never moves the heading. Only corrected acceleration of 0.7 to 1.3 g counts. The first such sample sets them, and later ones pull them at 1°/s, or at 10°/s until a rest has first set the bias. A gap's time gives no pull. Every rest sets them from its corrected mean, even a doubted one or one in a run.
+Gravity corrects pitch and roll, and never moves the heading. The first corrected sample of 0.7 to 1.3 g sets them. From then on, the average of about the last quarter second pulls them whenever it's within those limits, at 1°/s, or at 10°/s until a rest has first set the bias. That average turns with the robot, so it doesn't hold back one that tips. At the default rates, shaking to and fro by up to 1 g at 20 to 80 Hz cancels out of it, and leaves them within 2°. A gap's time gives no pull. Every rest sets them from its corrected mean, even a doubted one or one in a run.
 
 A push can't be told from a slope, so that's a guess. These still fool it, with no warning:
 - **A push that lasts,** as in speeding up, braking or a long curve. It adds 1° of tilt a second, up to the slope that it looks like, and that takes as long to fade. So 0.5 g for 1.5 s shows as 1.5°. Until the bias is measured, it's ten times as quick.
 - **A push that's smooth enough to pass for a rest.** After 1.92 s, all of its slope shows at once, which is 27° for 0.5 g.
-- **A push at the first sample.** All of its slope shows, until the pull or a rest mends it.
+- **A knock, or the start and end of a push that's outside the limits.** The average takes a moment to follow, so each can add a few tenths of a degree.
+- **Slow swaying.** At under about 5 Hz it isn't averaged out, and ±1 g can show as up to 9°. Stronger shaking does that up to about 10 Hz, and any that's clipped at 8 g is lopsided.
+- **Shaking within about 5 Hz of the acceleration's rate, or of a multiple,** which the samples show as slow swaying or as a push. At the default rate that's 200 Hz, 400 Hz and so on, and at the lowest it's 50 Hz. The overtones of a rattle count too.
+- **A push or shaking at the first sample.** All of its slope shows, until the pull or a rest mends it.
 - **A chip that hasn't done its six sides.** Its offsets look like a slope, of about 4° on the typical chip and 9° on the worst.
 
 Turns are reckoned about the robot's up, so a wrong tilt does put an error in the heading while the robot turns.
@@ -201,7 +204,7 @@ A fit is refused unless all six positions then read 1 g, to within 0.0001 g. It'
 - That a pass stops at the samples that were queued when it began.
 - That a chip within the datasheet's limits counts as still when it is, that it then gives a rest within four seconds, and that the limits of movement catch jolts.
 - That such a chip's fit is accepted at a lean of 12°, and its accuracy: 0.0015 g on a typically noisy chip that lies flat, at the default rates.
-- All the arithmetic of the angles: that they follow the rotation at every rate and across gaps as a slow model does, that gravity and rests correct them as described, that a tip between two samples is noticed, and that the typical chip drifts as little as it says above. The table's other rows were measured once.
+- All the arithmetic of the angles: that they follow the rotation at every rate and across gaps as a slow model does, that gravity and rests correct them as described, with or without shaking, that a tip between two samples is noticed, and that the typical chip drifts as little as it says above. The table's other rows were measured once.
 - That a sighting gains the turn since its time, as the slow model has it, whatever was set meanwhile. That its warning is the first since then, and that it has none if nothing went wrong.
 - That all 24 mountings are guided through the robot's sides in the same order.
 - That the guidance leads through all six sides, that a saved calibration reads back the same, and that one with a missing field is refused.

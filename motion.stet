@@ -116,7 +116,7 @@ pub fn Sensor.start<B: Board>(edit board: B, settings: Settings = Settings {}) -
     reader: started,
     calibrator: Calibrator(settings.rates, settings.calibration),
     mounting: settings.mounting,
-    orientation: Orientation(started.latest_time()),
+    orientation: Orientation(started.latest_time(), settings.rates.acceleration),
   }
 }
 

@@ -3,6 +3,8 @@
 import math { pi }
 import vectors { vec3 }
 import ../motion { Event, Sample }
+import ./chip { Rate }
+import ./smoother { Smoother }
 import ./tilt { Swing, Tilt, Vector }
 import ./timeline { Timed, Timeline }
 import ./warning { Warning }
@@ -67,8 +69,9 @@ pub type Orientation {
   pub readonly time: Time,
   pub readonly tilt: Tilt = Tilt(),
   spin: Spin? = none,
-  has_felt_gravity: Bool = false,
-  pull_seconds: F64 = 0.0,  // Since the last acceleration sample, leaving out gaps.
+  acceleration_rate: Rate,
+  smoother: Smoother? = none,  // It begins at the first sample that could be gravity.
+  pull_seconds: F64 = 0.0,     // Since the last acceleration sample, leaving out gaps.
   // The heading is kept as what it was last set to, and the radians that it has swung since.
   set_to: Int = 0,
   set_at: Time,
@@ -86,8 +89,8 @@ pub type Orientation {
 // A heading from before this time has met a mishap.
 pub spec fn Orientation.troubled_until(self) -> Int { @mishaps.latest()?.time else 0 }
 
-pub fn Orientation.new(time: Time) -> Orientation {
-  Orientation { started_at: time, time, set_at: time }
+pub fn Orientation.new(time: Time, acceleration_rate: Rate) -> Orientation {
+  Orientation { started_at: time, time, acceleration_rate, set_at: time }
 }
 
 pub fn Orientation.angles(self) -> Angles {
@@ -257,17 +260,19 @@ fn Orientation.keep_turning(edit self, time: Time) {
   @turn(guess)
 }
 
-// Corrects the tilt by an acceleration sample, if that could be gravity.
+// Corrects the tilt by the latest acceleration, if that could be gravity. The limits are for the
+// average, since they'd cut off one side of a vibration.
 fn Orientation.feel(edit self, felt: Vector, pull_rate: F64) {
   claim @angles().heading == (old self).angles().heading
 
   pull = pull_rate * replace(edit @pull_seconds, 0.0)
-  if not (min_gravity * min_gravity <= felt.length_squared() <= max_gravity * max_gravity) {
-    return
+  if edit @smoother is some(smoother) {
+    average = smoother.add(felt)
+    if could_be_gravity(average) { @tilt.pull(average, pull) }
+  } else if could_be_gravity(felt) {
+    @tilt.set(felt)
+    @smoother = Smoother(@acceleration_rate, felt)
   }
-
-  if @has_felt_gravity { @tilt.pull(felt, pull) } else { @tilt.set(felt) }
-  @has_felt_gravity = true
 }
 
 fn Orientation.turn(edit self, by: Vector) {
@@ -275,6 +280,7 @@ fn Orientation.turn(edit self, by: Vector) {
 }
 
 fn Orientation.swing_by(edit self, turn: Vector) -> Swing {
+  if edit @smoother is some(smoother) { smoother.add_turn(turn) }
   swing = @tilt.turn(turn)
   @swing += swing.radians
   @turned += swing.radians
@@ -297,6 +303,10 @@ fn Orientation.remember(edit self, mishap: Mishap) {
     some(latest) if latest.item == mishap => @mishaps.replace_latest(@time, mishap)
     else => @mishaps.add(@time, mishap)
   }
+}
+
+fn could_be_gravity(felt: Vector) -> Bool {
+  min_gravity * min_gravity <= felt.length_squared() <= max_gravity * max_gravity
 }
 
 fn vector_of(sample: Sample) -> Vector { vec3(F64(sample.x), F64(sample.y), F64(sample.z)) }

@@ -9,7 +9,7 @@ fn turning(time: Int, degrees_a_second: i16, is_clipped: Bool = false) -> Event 
 
 test "the turn reaches back 0.5 s, however close together the samples are" {
   spacing = each(20, 499, 999, 1000, 1001)
-  var orientation = Orientation(0)
+  var orientation = Orientation(0, :hz200)
   for time in 1..700_000 by spacing {
     orientation.add(turning(time, if time < 210_000 { 400 } else { -100 }), true, true)
   }
@@ -25,7 +25,7 @@ test "the turn reaches back 0.5 s, however close together the samples are" {
 }
 
 test "a sighting still has a warning if its first mishap has been crowded out" {
-  var orientation = Orientation(0)
+  var orientation = Orientation(0, :hz200)
   for time in 1..5000 by 2 {
     orientation.add(:gap(Gap { since: time - 1, time, cause: :restart }), true, true)
     orientation.add(turning(time + 1, 0, is_clipped: true), true, true)

@@ -71,6 +71,11 @@ inline fn Tilt.turn_a_little(edit self, by: Vector) -> Swing {
   Swing { radians: angle_of(across, along), has_tipped: @is_tipped() }
 }
 
+// Where a vector that's fixed in the world lies after the robot has made a small turn.
+pub inline fn seen_after(turn: Vector, vector: Vector) -> Vector {
+  rotated(vector, gibbs_vector(turn) * -1.0)
+}
+
 // This is atan2, but quicker for the usual small angle, and right to 1e-9 of it.
 fn angle_of(across: F64, along: F64) -> F64 {
   if across.abs() >= 0.04 * along { return across.atan2(along) }

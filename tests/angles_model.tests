@@ -234,7 +234,11 @@ test "a late sighting does what setting the heading would have done at the time"
 ) {
   var robot = switched_on(typical_flaws, Settings { rates }), rotated_at = 0
   _ = robot.run(if is_settled { 2000 } else { 1800 })
-  if not has_gravity { robot.board.acceleration = [0; 3] }
+  if not has_gravity {
+    robot.board.acceleration = [0; 3]
+    _ = robot.run(240)  // It has to leave the average too.
+  }
+
   for step in lead { take_step(edit robot, step) }
   for _ in 0..skipped {
     if read_one(edit robot) is some(:rotation(sample)) { rotated_at = sample.time }

@@ -84,10 +84,15 @@ test "the limits are for corrected acceleration, and they count" {
 
 test "samples that don't count save up no pull" {
   var robot = in_match()
+  robot.board.acceleration = gravity(0.0, g: 1.5)
+  _ = robot.run(240)
   robot.board.acceleration = gravity(20.0, g: 1.5)
   _ = robot.run(5000)
+  expect robot.sensor.angles().pitch == 0
+
+  // The average takes 0.07 s to come back within the limits.
   shake(edit robot, 1000, 20.0)
-  expect is_about(robot.sensor.angles().pitch, 1.0, within: 0.02)
+  expect is_about(robot.sensor.angles().pitch, 0.93, within: 0.02)
 }
 
 test "only the samples that survive an overflow pull" {
@@ -180,7 +185,9 @@ fn vibrate(edit robot: Robot, tilt: (F64, F64), by: [F64; 3], hertz: F64, millis
   about = gravity(pitch, roll)
   var furthest = 0.0
   for step in 1..=millis * 2 {
-    wave = 1e6 * (tau * hertz * F64(robot.board.time) / 1e6).sin()
+    // It's the wave at the next tick. A staircase would have overtones near the sampling rate's.
+    seconds = F64((robot.board.tick + 1) * robot.board.flaws.tick_nanos) / 1e9
+    wave = 1e6 * (tau * hertz * seconds).sin()
     for axis in 0..3 {
       robot.board.acceleration[axis] = about[axis] + whole(by[axis] * wave)
     }
@@ -238,9 +245,10 @@ test "no shaking of up to 1 g at 20 to 80 Hz tilts the robot, or stops gravity c
   hertz = F64(vibration.millihertz) / 1000.0
   expect vibrate(edit robot, (F64(pitch), F64(roll)), by, hertz, 4000) <= 2.0
 
-  // The slope changes unseen, and gravity has 5 s to make up the 4°.
+  // The slope changes unseen by 4°. The last degree is slower, as the average still wobbles by
+  // that.
   moved = (F64(pitch + 4), F64(roll))
-  _ = vibrate(edit robot, moved, by, hertz, 5000)
+  _ = vibrate(edit robot, moved, by, hertz, 6000)
   expect vibrate(edit robot, moved, by, hertz, 500) <= 0.5
 }
 
