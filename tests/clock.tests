@@ -1,4 +1,4 @@
-import motion { Event, ReadError, Sample, Sensor }
+import motion { Angles, Event, ReadError, Sample, Sensor }
 import random
 import motion/board { Board, Micros }
 import motion/simulator { Fault, Flaws, Simulator }
@@ -638,4 +638,24 @@ test timestamps_with {
   1000    => 340_440_902
   10_000  => 392_910_436
   100_000 => 962_200_119
+}
+
+// Gives a sighting of 0 from this long after the chip last started.
+fn Robot.sight(edit self, after_start: Int) -> Angles {
+  @sensor.set_heading_at(0, @board.chip.started_at + after_start + @sensor.clock_offset())
+  @sensor.angles()
+}
+
+test "a sighting from before a held-up restart has a gap, and one from after it is sound" {
+  var robot = Robot()
+  robot.begin_turn(200, micros_per_byte: 0)
+  robot.run(1000)
+  robot.board.chip.brown_out()
+  robot.board.write_hold_up = (400_000, 0)
+  robot.run(20)
+  robot.run(100)
+  expect robot.sight(-180_000).warning == :gap
+  expect robot.sight(-5000).warning == :gap
+  angles = robot.sight(50_000)
+  expect (angles.heading - 10_000).abs() <= 500 and angles.warning is none
 }
