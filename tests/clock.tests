@@ -659,3 +659,62 @@ test "a sighting from before a held-up restart has a gap, and one from after it 
   angles = robot.sight(50_000)
   expect (angles.heading - 10_000).abs() <= 500 and angles.warning is none
 }
+
+// The first read after the restart may be late, and either transfer may be held up at either end.
+data Restart {
+  write_hold_up: (Stretch, Stretch),
+  hold_up: (Stretch, Stretch)?,
+  pause: Stretch,
+  fault: Fault?,
+}
+
+// Up to 0.5 s, of any order of magnitude.
+data Stretch { digits: Int where 0 <= it <= 999, doublings: Int where 0 <= it <= 9 }
+
+fn Stretch.micros(self) -> Size { @digits << @doublings }
+
+type Restarts = List<(Restart, Stretch)> where it.size <= 3
+
+test "no heading from before the chip started again is sound, and soon after they all are" (
+  restarts: Restarts,
+  tick_nanos: RealTick,
+  is_bus_instant: Bool,
+) {
+  var robot = Robot(Flaws { tick_nanos })
+  robot.begin_turn(200, micros_per_byte: if is_bus_instant { 0 } else { 2 })
+  for (restart, age) in restarts {
+    robot.board.chip.brown_out()
+    robot.board.chip.next_fault = restart.fault
+    (before, after) = restart.write_hold_up
+    robot.board.write_hold_up = (before.micros(), after.micros())
+    started_at = robot.board.chip.started_at
+    var has_restarted = false
+    while not has_restarted {
+      robot.board.chip.advance(1000)
+      _ = robot.suffer(:read_some(1))
+      has_restarted = robot.board.chip.started_at != started_at
+    }
+
+    if restart.hold_up is some((first, second)) {
+      robot.board.hold_up = (first.micros(), second.micros())
+    }
+
+    robot.board.chip.advance(restart.pause.micros())
+    start = robot.board.chip.started_at
+    written = start + after.micros()
+    while robot.sensor.latest_time() < written + 30_000 {
+      latest = robot.sensor.latest_time()
+      for time in [start - 1, start - 1 - age.micros(), latest] {
+        if time >= start or not (latest - 500_000 <= time <= latest) { continue }
+        expect robot.sight(time - start).warning == :gap
+      }
+
+      if robot.sensor.next(edit robot.board) is none { robot.board.chip.advance(5000) }
+    }
+
+    // An overflow, from a long wait, would be a gap of its own.
+    has_overflowed = robot.board.chip.time - start > 800_000
+    if not has_overflowed { expect robot.sight(written + 5000 - start).warning is none }
+    robot.run(40)
+  }
+}
