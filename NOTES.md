@@ -11,7 +11,7 @@ None.
 5. The read loop, `angles`, `set_heading` and `set_heading_at` never allocate, and nothing that arrives on the bus, from the clock or as a heading or its time can crash them.
 6. The calibration doesn't change during a run, and never learns from a sample that was taken in one.
 7. After the first rest, the bias never moves by over 0.1°/s at once, unless five rests in a row agree.
-8. A heading with no warning was set after the bias was measured, and has met no gap, clipped rotation or tipping since. For a sighting, that all counts from the sighting's time, and not from the call. Nor is its bias in doubt.
+8. A heading with no warning was set after the bias was measured, and has met no gap, clipped rotation or tipping since. For a sighting, that all counts from the sighting's time, and not from the call. Nor is its bias in doubt, or its time before the chip was last restarted.
 9. Gravity never moves the heading.
 10. Setting the heading, by either call, changes no event, calibration or guidance.
 11. The calibration is in the chip's axes, however it's mounted. Everything else is in the robot's.
@@ -48,5 +48,7 @@ None.
 - A sighting gets the warning that a heading would have by now, if it had been set at the sighting's time. So a gap or a clipped sample at exactly that time doesn't count, and one from before the first rest ended gets *no bias*.
 - For a sighting, a tip may count until the first rotation sample after it's over, up to 20 ms later.
 - A sighting's turn is the one that the angles made, so it has none for a gap of over 0.1 s, or from before the first rotation sample.
+- A restart's gap has the time at which the write that restarted the chip ended. If that took over 0.5 ms, it has the middle, since the chip may have taken samples meanwhile.
+- After such a slow write, the chip counts as stopped until its end, or until the ticks show that it must have been running. For a sighting, that lasts until the next event.
 - A sighting may be from the very time of `Sensor.start`. A restart of the chip isn't a start.
 - If a correction of the timestamps puts rotation samples under 1 ms apart, a sighting from among them may take up to 1 ms of its turn at the rate that came next.

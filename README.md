@@ -62,7 +62,7 @@ sensor.set_heading_at(seen_heading, taken_at + sensor.clock_offset()) catch e { 
 
 The time may be from 0.5 s before the latest event up to that event. Otherwise the call changes nothing, and fails with a `SightingError`, which is `:too_old` or `:too_new`. A time before `Sensor.start` is too old as well. The heading isn't wrapped, so add the whole turns that you want to keep. Sightings may overlap or come out of order, in a run too, and the last call wins.
 
-A sighting only clears a warning for what came up to its time. If there's been a gap, a clipped rotation or a tip since, or the bias hadn't been measured by then, it has that warning.
+A sighting only clears a warning for what came up to its time. If there's been a gap, a clipped rotation or a tip since, or the bias hadn't been measured by then, it has that warning. One from before the chip started again after a brownout has `gap`, however long the restart took.
 
 ### The warning
 It prints as a sentence, and the angles carry on regardless. It's the first of these to happen since the heading was last set, and only setting it again clears it. For a sighting, that counts from the sighting's time.
@@ -71,7 +71,7 @@ It prints as a sentence, and the angles carry on regardless. It's the first of t
 |-|-|
 | `never_set` | From the start |
 | `no_bias` | The heading was set before any rest had set the bias, even with a saved one |
-| `gap` | A gap, of any cause or length |
+| `gap` | A gap, of any cause or length. If a restart was slow, its gap and the first samples may be timed before it had surely happened, and setting the heading at those gives this at once |
 | `clipped` | A clipped rotation sample |
 | `tipped` | A pitch beyond 80° either way. Setting the heading there gives this at once, unless it gives `no_bias` |
 
@@ -183,6 +183,7 @@ Nothing here proves that a timestamp or an angle is accurate, even with no warni
 
 **The angles**
 - A heading with no warning was set after the bias was measured, and has met no gap, clipped rotation or tipping since. No rest has been doubted since one last set the bias. For a sighting, the first part covers the events whose timestamps are later than its time. The proof only looks for tipping at each event, and that this means a pitch beyond 80° is only tested.
+- A heading with no warning isn't from before the time up to which the driver counts the chip as stopped. A restart sets that to the clock's reading after its write. The ticks may then make it earlier, and that it's never too early is only tested.
 - The first warning stays until the heading is set, and `set_heading` gives just the warnings described above. While there's no such warning, a gap gives `gap`, a clipped rotation gives `clipped`, and any other event gives at most `tipped`. `not_answering` shows exactly when none of those applies and a read has failed since the latest event. `doubted_bias` shows exactly when no other warning does and a rest has been doubted since one last set the bias.
 - The angles' time is the latest event's. Only `next`, `set_heading` and `set_heading_at` change them.
 - `set_heading` gives exactly that heading, and changes nothing that the events, the calibration or the guidance come from. Nor does a sighting, which also leaves the pitch, the roll and the time alone.
@@ -205,7 +206,7 @@ A fit is refused unless all six positions then read 1 g, to within 0.0001 g. It'
 - That a chip within the datasheet's limits counts as still when it is, that it then gives a rest within four seconds, and that the limits of movement catch jolts.
 - That such a chip's fit is accepted at a lean of 12°, and its accuracy: 0.0015 g on a typically noisy chip that lies flat, at the default rates.
 - All the arithmetic of the angles: that they follow the rotation at every rate and across gaps as a slow model does, that gravity and rests correct them as described, with or without shaking, that a tip between two samples is noticed, and that the typical chip drifts as little as it says above. The table's other rows were measured once.
-- That a sighting gains the turn since its time, as the slow model has it, whatever was set meanwhile. That its warning is the first since then, and that it has none if nothing went wrong.
+- That a sighting gains the turn since its time, as the slow model has it, whatever was set meanwhile. That its warning is the first since then, that one from before a restart has `gap`, and that it has none if nothing went wrong.
 - That all 24 mountings are guided through the robot's sides in the same order.
 - That the guidance leads through all six sides, that a saved calibration reads back the same, and that one with a missing field is refused.
 

@@ -91,6 +91,10 @@ pub type Sensor {
   claim if @is_tipped() { @mishap() is not none }
   claim @start_time() <= @latest_time() and @troubled_until() <= @latest_time()
 
+  // No heading is sound if it's from before the chip was surely running again.
+  claim @troubled_until() >= min(@stopped_until(), @latest_time())
+  claim if @latest_time() < @stopped_until() { @mishap() is not none }
+
 // Checks that the chip is there, and starts it sampling. Pass the same board to `next`.
 pub fn Sensor.start<B: Board>(edit board: B, settings: Settings = Settings {}) -> Sensor
     fails ReadError {
@@ -178,7 +182,12 @@ pub fn Sensor.next<B: Board>(edit self, edit board: B) -> Event? fails ReadError
     :gap(gap) => :gap(gap)
   }
 
-  @orientation.add(event, had_bias, has_bias: @calibrator.bias_time is not none)
+  @orientation.add(
+    event,
+    had_bias,
+    has_bias: @calibrator.bias_time is not none,
+    stopped_until: @reader.stopped_until,
+  )
   if found is some(rest) {
     @orientation.rest(corrected_mean(rest, @calibrator.calibration, @mounting))
   }
@@ -207,6 +216,7 @@ spec fn Sensor.has_failed(self) -> Bool { @orientation.has_failed }
 internal spec fn Sensor.doubted_rests(self) -> Int { @calibrator.doubted.size }
 
 spec fn Sensor.start_time(self) -> Int { @orientation.started_at }
+internal spec fn Sensor.stopped_until(self) -> Int { @reader.stopped_until }
 internal spec fn Sensor.troubled_until(self) -> Int { @orientation.troubled_until() }
 
 spec fn is_mishap(event: Event, earlier: Sensor, later: Sensor) -> Bool {
@@ -223,14 +233,22 @@ spec fn is_mishap(event: Event, earlier: Sensor, later: Sensor) -> Bool {
 pub fn Sensor.set_heading(edit self, heading: Int) {
   claim @angles().heading == heading and @has_failed() == (old self).has_failed()
   claim @mishap()
-    == if @bias_time() is none { :no_bias } else if @is_tipped() { :tipped } else { none }
+    == if @bias_time() is none {
+      :no_bias
+    } else if @is_tipped() {
+      :tipped
+    } else if @latest_time() < @stopped_until() {
+      :gap
+    } else {
+      none
+    }
 
   // The events, the calibration and the guidance come from these alone.
   claim identical(@reader, old @reader) and identical(@calibrator, old @calibrator)
 
   claim @troubled_until() >= (old self).troubled_until()
 
-  @orientation.set_heading(heading, has_bias: @bias_time() is not none)
+  @orientation.set_heading(heading, @bias_time() is not none, @reader.stopped_until)
 }
 
 // Says what the heading was at a time up to 0.5 s before the latest event, as a camera does. The
@@ -243,7 +261,9 @@ pub fn Sensor.set_heading_at(edit self, heading: Int, time: Int) fails SightingE
 
   claim if succeeds {
     (@mishap() is none)
-      == (@bias_time() is not none and not @is_tipped() and time >= (old self).troubled_until())
+      == (@bias_time() is not none
+        and not @is_tipped()
+        and time >= max((old self).troubled_until(), @stopped_until()))
   }
 
   // Only the heading and its warning change.
@@ -252,7 +272,7 @@ pub fn Sensor.set_heading_at(edit self, heading: Int, time: Int) fails SightingE
   claim identical(@reader, old @reader) and identical(@calibrator, old @calibrator)
   claim @troubled_until() >= (old self).troubled_until()
 
-  @orientation.set_heading_at(heading, time, has_bias: @bias_time() is not none)
+  @orientation.set_heading_at(heading, time, @bias_time() is not none, @reader.stopped_until)
 }
 
 // These three are for proved.stet.

@@ -103,7 +103,7 @@ pub fn Orientation.angles(self) -> Angles {
   }
 }
 
-pub fn Orientation.set_heading(edit self, heading: Int, has_bias: Bool) {
+pub fn Orientation.set_heading(edit self, heading: Int, has_bias: Bool, stopped_until: Int) {
   claim @angles().heading == heading and identical(@tilt, old @tilt)
 
   @set_to = heading
@@ -111,14 +111,20 @@ pub fn Orientation.set_heading(edit self, heading: Int, has_bias: Bool) {
   @swing = 0.0
   @mishap = if has_bias { none } else { :no_bias }
   @check_tilt()
+  if @mishap is none and @time < stopped_until { @mishap = :gap }
 }
 
-pub fn Orientation.set_heading_at(edit self, heading: Int, time: Int, has_bias: Bool)
-    fails SightingError {
+pub fn Orientation.set_heading_at(
+  edit self,
+  heading: Int,
+  time: Int,
+  has_bias: Bool,
+  stopped_until: Int,
+) fails SightingError {
   if time > @time { fail :too_new }
   if time < max(@time - max_age_micros, @started_at) { fail :too_old }
 
-  @set_heading(heading, has_bias)
+  @set_heading(heading, has_bias, stopped_until)
   if time < @time {
     @set_at = time
     @swing = @turned_since(time)
@@ -143,7 +149,15 @@ fn Orientation.guessed_leg(self) -> Timed<Leg>? {
 pub fn Orientation.note_failure(edit self) { @has_failed = true }
 
 // `had_bias` and `has_bias` say whether a rest had set the bias before this event, and after it.
-pub fn Orientation.add(edit self, event: Event, had_bias: Bool, has_bias: Bool) {
+// A heading from before `stopped_until` may have missed a turn that came while the chip was
+// stopped.
+pub fn Orientation.add(
+  edit self,
+  event: Event,
+  had_bias: Bool,
+  has_bias: Bool,
+  stopped_until: Int,
+) {
   require event.time() >= 0
   claim @time == event.time() and @started_at == old @started_at and not @has_failed
 
@@ -169,15 +183,18 @@ pub fn Orientation.add(edit self, event: Event, had_bias: Bool, has_bias: Bool) 
     @troubled_until() >= @time
   }
 
+  claim if old @time < stopped_until { @troubled_until() >= @time }
   claim @troubled_until() == (old self).troubled_until()
     or @troubled_until() == @time >= (old self).troubled_until()
 
+  was_stopped = @time < stopped_until
   if event is not :gap(_) { @pull_seconds += seconds(@time, event.time()) }
   @time = event.time()
 
   // A heading that was set just before this event would have had these at once.
   if not had_bias { @remember(:no_bias) }
   if @tilt.is_tipped() { @remember(:tipped) }
+  if was_stopped { @remember(:gap) }
 
   match event {
     :rotation(sample) => {

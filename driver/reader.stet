@@ -59,6 +59,9 @@ pub type Reader {
   end: Slot = 0,
   has_overflowed: Bool = false,  // Whether the queue overflowed just before this burst.
   needs_restart: Bool = false,
+  // The chip may have been stopped until this timestamp. If the write that restarted it was slow,
+  // that's later than the restart's gap, and even than some of the samples.
+  pub readonly stopped_until: Int = 0,
   // The backlog's last tick. It's none from `mark_backlog` until a burst says what the tick is.
   pub readonly backlog_end: Tick? = 0,
 }
@@ -171,6 +174,13 @@ pub fn Reader.next<B: Board>(edit self, edit board: B) -> Entry? fails ReadError
 
   claim if succeeds and result is some(:gap(gap)) { gap.since == (old self).latest_time() }
 
+  // After a restart, the chip counts as stopped until the clock's reading from after the write.
+  claim if succeeds and result is some(:gap(Gap { cause: :restart, .. })) {
+    @stopped_until == @watch.reading + @clock_offset()
+  } else {
+    @stopped_until <= old @stopped_until
+  }
+
   // Once the backlog has an end, nothing joins it.
   claim @has_backlog_within(old @backlog_end)
 
@@ -184,6 +194,7 @@ pub fn Reader.next<B: Board>(edit self, edit board: B) -> Entry? fails ReadError
   while @slot >= @end {
     invariant @reported == old @reported                  // Fetching reports no sample,
     invariant @latest_time() == (old self).latest_time()  // and gives out no timestamp.
+    invariant @stopped_until <= old @stopped_until
     invariant @entries_left() <= (old self).entries_left()
     invariant if (old self).has_sound_record() { @has_sound_record() }
     decreases @unread else chip.queue_capacity + 1
@@ -229,6 +240,7 @@ fn Reader.fetch<B: Board>(edit self, edit board: B, records: Slot) -> Level fail
     :leapt_ahead => @timebase.ride_out(header.tick, after, has_leapt_ahead: true)
   }
 
+  @stopped_until = min(@stopped_until, @watch.latest_start(header.tick) + @timebase.offset)
   @records = proof_only(records)
   @slot = 0
   @end = min(records, header.level)
@@ -249,8 +261,9 @@ fn Reader.restart<B: Board>(edit self, edit board: B) -> Gap fails ReadError {
   @backlog_end = 0
 
   since = @timebase.latest
-  @timebase.restart(before, after)
-  Gap { since, time: @timebase.stamp(0), cause: :restart }
+  time = @timebase.restart(before, after)
+  @stopped_until = @watch.reading + @timebase.offset
+  Gap { since, time, cause: :restart }
 }
 
 // Returns the burst's next record, or first the gap before it.

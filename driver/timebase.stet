@@ -18,6 +18,9 @@ const nominal_tick_nanos = 625_000
 pub const min_tick_nanos = 593_750
 const max_tick_nanos = 656_250
 
+// A write that takes longer than this many microseconds may outlast the chip's first tick.
+pub const max_quick_write = 500
+
 // The length of a tick is averaged over about five seconds, so that it follows the temperature.
 const averaging_ticks = 8192
 
@@ -69,8 +72,8 @@ pub fn Timebase.new(before: Micros, after: Micros) -> Timebase {
   Timebase { nanos: (before + after) * 500, latest: before }
 }
 
-// Starts again from a new tick 0. Timestamps carry on from the last one.
-pub fn Timebase.restart(edit self, before: Micros, after: Micros) {
+// Starts again from a new tick 0, and gives out its timestamp, which carries on from the last one.
+pub fn Timebase.restart(edit self, before: Micros, after: Micros) -> Int {
   claim if (old self).has_begun_by(after) { @offset == old @offset }
 
   // If the clock went back, nothing says how long the chip was stopped, so it's taken as no time.
@@ -82,6 +85,10 @@ pub fn Timebase.restart(edit self, before: Micros, after: Micros) {
     owed: @owed,
     trusted_tick_nanos: @trusted_tick_nanos,
   }
+
+  // The chip has surely started by the end of the write, but a slow one may have samples before
+  // that.
+  if after - before <= max_quick_write { @give_out(after) } else { @stamp(0) }
 }
 
 // Takes in that `tick` was current at some moment between two readings of the clock.
@@ -187,10 +194,14 @@ fn Timebase.shift(edit self, nanos: Int) {
 pub fn Timebase.stamp(edit self, tick: Tick) -> Int {
   require tick <= @tick
 
+  @give_out((@nanos - (@tick - tick) * @tick_nanos) / 1000)
+}
+
+// Gives out the timestamp of a time on the board's clock.
+fn Timebase.give_out(edit self, time: Int) -> Int {
   // A correction may move the estimate back past a timestamp that's already out.
-  estimate = (@nanos - (@tick - tick) * @tick_nanos) / 1000 + @offset
   earliest = @latest.checked_add(1) else out_of_timestamps()
-  @latest = max(estimate, earliest)
+  @latest = max(time + @offset, earliest)
   @latest
 }
 

@@ -5,14 +5,11 @@
 
 import ../board { Board, Micros }
 import ./chip { Tick }
-import ./timebase { Lag, Nanos, min_tick_nanos }
+import ./timebase { Lag, Nanos, max_quick_write, min_tick_nanos }
 
 // How much further ahead than the ticks can explain the clock may get, in microseconds. It's also
 // the longest step of a sound clock.
 const max_lead = 100_000
-
-// A write that takes longer than this many microseconds may outlast the chip's first tick.
-const max_quick_write = 500
 
 // A tick of an oscillator that's 3% slow.
 const slow_tick_nanos = 644_330
@@ -73,6 +70,11 @@ fn Watch.start_over(edit self, earliest: Nanos) {
 // A coarse clock lags by up to its smallest step, without going back.
 fn Watch.resolution(self) -> Int {
   if @reading > @last_burst { min(@smallest_step, @reading - @last_burst) } else { @smallest_step }
+}
+
+// The latest that the chip can have started, if it had counted to `tick` by the latest reading.
+pub fn Watch.latest_start(self, tick: Tick) -> Int {
+  @reading + min(@resolution(), max_lead) - tick * min_tick_nanos / 1000
 }
 
 // Whether the latest reading is too early for the chip to have counted `ticks` more.
