@@ -129,7 +129,9 @@ pub fn Timebase.observe(edit self, tick: Tick, before: Micros, after: Micros, la
 fn Timebase.take_back_offset(edit self, step: Int) -> Int {
   if not (min_owed <= @owed <= max_owed) { @owed = 0 }
   owed = @owed * 1000
-  has_returned = if owed > 0 { step > owed / 2 } else { step < owed / 2 }
+
+  // A step forward has a lag to make up first.
+  has_returned = if owed > 0 { step - @held_back > owed / 2 } else { step < owed / 2 }
   if not has_returned { return 0 }
   @shift(-owed)
   owed

@@ -501,6 +501,18 @@ test "a clock that stops for good loses no turn" {
   robot.end_turn()
 }
 
+test "the end of a stop that's too short to find isn't a return from an earlier one" {
+  var robot = Robot()
+  robot.begin_turn(100, micros_per_byte: 0)
+  robot.board.lapse = Lapse { from: robot.board.chip.time, micros: 30_000 }
+  robot.run(1000)
+  robot.board.error = -30_000
+  robot.board.lapse = Lapse { from: robot.board.chip.time, micros: 20_000, returns_after: 0 }
+  robot.run(1000)
+  robot.end_turn()
+  robot.expect_offset(30_000)
+}
+
 test "a clock at half speed loses little of a turn" {
   var robot = Robot()
   robot.cycle_millis = each(5, 20)
