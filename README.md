@@ -60,7 +60,7 @@ All three follow the corrected rotation, by its timestamps. If the rotation samp
 sensor.set_heading_at(seen_heading, taken_at + sensor.clock_offset()) catch e { Log.line("{e}") }
 ```
 
-The time may be from 0.5 s before the latest event up to that event. Otherwise the call changes nothing, and fails with a `SightingError`, which is `:too_old` or `:too_new`. A time before `Sensor.start` is too old as well. The heading isn't wrapped, so add the whole turns that you want to keep. Sightings may overlap or come out of order, in a run too, and the last call wins.
+The time may be from 0.5 s before the latest event up to that event. Otherwise the call changes nothing, and fails with a `SightingError`, which is `:too_old` or `:too_new`. A time before `Sensor.start` is too old as well. If `clock_offset()` has changed since the picture, because the clock jumped or stood still, that sum is the wrong time, so drop the sighting. The heading isn't wrapped, so add the whole turns that you want to keep. Sightings may overlap or come out of order, in a run too, and the last call wins.
 
 A sighting only clears a warning for what came up to its time. If there's been a gap, a clipped rotation or a tip since, or the bias hadn't been measured by then, it has that warning. One from before the chip started again after a brownout has `gap`, however long the restart took.
 
@@ -75,7 +75,7 @@ It prints as a sentence, and the angles carry on regardless. It's the first of t
 | `clipped` | A clipped rotation sample |
 | `tipped` | A pitch beyond 80° either way. Setting the heading there gives this at once, unless it gives `no_bias` |
 
-When none of those applies, a failed read gives `not_answering`, until the next event. A jump of the clock gives no warning.
+When none of those applies, a failed read gives `not_answering`, until the next event. A jump or a stop of the clock gives no warning.
 
 Failing all of those, the warning is `doubted_bias` from a [doubted rest](#the-rotation-bias) until a rest next sets the bias. Keep the robot still, outside a run, until it goes. Neither way of setting the heading clears it, and rests in a run neither start nor end it. It's a guess, since a slow turn is doubted too, and then nothing was wrong. If the bias really had changed, the drift gained meanwhile stays in the heading when the warning goes, so set the heading again.
 
@@ -104,7 +104,7 @@ Nothing corrects the heading unless you set it, so any error in the bias adds up
 | The noisiest in CHIP.md | 50 Hz | 3.5° | 11° |
 
 Without the six sides, the typical chip's mean was 3.3° in a match with ten turns. A real chip may do worse, and these give no warning either:
-- A bias that's off by 0.1°/s costs 15°. That can come from warming up, until a rest outside a run shows it, or from a [slow turn that passed for bias](#the-rotation-bias). One that's under way for the first rest can cost up to 4°/s.
+- A bias that's off by 0.1°/s costs 15°. That can come from warming up, until a rest outside a run shows it, or from a [slow turn that passed for bias](#the-rotation-bias). One that's under way for the first rest can cost up to 4°/s plus the chip's own bias, which is 7°/s at the worst.
 - A step of the clock that's [too small to be found](#if-the-clock-jumps) counts as time spent turning. So 0.1 s at 100°/s adds 10°.
 
 ## Mounting
@@ -182,7 +182,8 @@ Nothing here proves that a timestamp or an angle is accurate, even with no warni
 - Each of the robot's sides stands for the side of the chip that then faces up.
 
 **The angles**
-- A heading with no warning was set after the bias was measured, and has met no gap, clipped rotation or tipping since. No rest has been doubted since one last set the bias. For a sighting, the first part covers the events whose timestamps are later than its time. The proof only looks for tipping at each event, and that this means a pitch beyond 80° is only tested.
+- A heading with no warning was set after the bias was measured, and has met no gap, clipped rotation or tipping since. For a sighting, that covers the events whose timestamps are later than its time. The proof only looks for tipping at each event, and that this means a pitch beyond 80° is only tested.
+- With no warning, no rest has been doubted since one last set the bias.
 - A heading with no warning isn't from before the time up to which the driver counts the chip as stopped. A restart sets that to the clock's reading after its write. The ticks may then make it earlier, and that it's never too early is only tested.
 - The first warning stays until the heading is set, and `set_heading` gives just the warnings described above. While there's no such warning, a gap gives `gap`, a clipped rotation gives `clipped`, and any other event gives at most `tipped`. `not_answering` shows exactly when none of those applies and a read has failed since the latest event. `doubted_bias` shows exactly when no other warning does and a rest has been doubted since one last set the bias.
 - The angles' time is the latest event's. Only `next`, `set_heading` and `set_heading_at` change them.

@@ -21,7 +21,7 @@ pub type Verdict = sound | went_back | leapt_ahead | lost_pace
 pub type Watch {
   pub readonly reading: Micros = 0,          // The latest one.
   pub readonly has_gone_back: Bool = false,  // Since the chip's tick was last seen.
-  last_burst: Micros = 0,                    // The reading just after that.
+  last_burst: Micros = 0,                    // The reading that followed the last burst.
   // The smallest step that the clock took between bursts, up to that one. Readings from before a
   // transfer are left out, since nothing shows whether they're too low.
   smallest_step: Int where 0 < it <= 2 * max_lead = 2 * max_lead,
@@ -110,7 +110,8 @@ pub fn Watch.judge(edit self, ticks: Tick, before: Micros) -> Verdict {
   earliest = @earliest + ticks * min_tick_nanos
   latest = @latest + ticks * slow_tick_nanos
 
-  // If every step so far was too long for a sound clock, it would have had to take two for each.
+  // A sound clock leads by at most one step. If even the smallest that was seen is too long for
+  // one, it must have been two or more.
   step = @resolution()
   limit = latest + slow_tick_nanos + 1000 * if step > max_lead { step / 2 } else { max_lead }
 
@@ -124,7 +125,8 @@ pub fn Watch.judge(edit self, ticks: Tick, before: Micros) -> Verdict {
     @latest = latest.clamp(before * 1000, after)
     (@smallest_step, @last_burst) = (step, @reading)
 
-    // For the same reason, a lag is only over once the clock has caught up before a transfer.
+    // That leap may be the end of a stop, so a lag lasts until the clock catches up before a
+    // transfer.
     @lag = max(max(earliest - after, 0), min(@lag, earliest - before * 1000))
     return :sound
   }
