@@ -1,7 +1,7 @@
 # Notes
 
 ## Open questions
-None.
+- Should a short stop of the clock outrank a coarse clock? Until a stop has lasted longer than the smallest step that the clock has been seen to take, the two look alike. A sound clock's timestamps must stay as they are, so it's taken as coarse. If the clock runs on from so short a stop, that much turn is lost.
 
 ## Rules that must always hold
 1. Samples taken during detected movement never enter the calibration.

@@ -32,6 +32,15 @@ test "speeding up hard on a flat floor barely shows as a slope, at any rate" {
   expect robot.sensor.angles().heading == 0
 }
 
+test "a push shows for as long as it really lasts, on a bus that takes time" {
+  var robot = in_match()
+  robot.board.micros_per_byte = 2
+  robot.board.acceleration = [500_000, 0, 1_000_000]
+  start = robot.board.time
+  _ = robot.run(1500)
+  expect is_about(robot.sensor.angles().pitch, F64(robot.board.time - start) / 1e6, within: 0.02)
+}
+
 test "gravity pulls at a degree a second, until it's reached" {
   var robot = in_match()
   shake(edit robot, 3000, 20.0)
