@@ -1,6 +1,7 @@
 import motion { Calibration, FitError, Guidance, Rate, Rates, Settings, Side, no_correction }
 import random
 import motion/simulator { Fault, Flaws, typical_flaws }
+import ./driving { switched_on }
 import ./helpers { Robot }
 
 fn has_bias(calibration: Calibration, bias: [Int; 3], within: Int = 40) -> Bool {
@@ -98,6 +99,21 @@ test "a gap interrupts a rest" {
   expect robot.sensor.bias_time() is none
   _ = robot.run(200)
   expect robot.sensor.bias_time() is not none
+}
+
+test "no rest comes while the queue overflows at every read" {
+  var robot = switched_on()
+  for _ in 0..10 {
+    robot.board.advance(980_000)
+    expect robot.run(20).filter(event => event is :gap(_)) is [:gap(gap)]
+      and gap.cause is :overflow(_)
+    expect robot.sensor.bias_time() is none
+    expect "{robot.sensor.guidance()}" == "Measuring it upright. Don't touch it."
+  }
+
+  _ = robot.run(2000)
+  expect robot.sensor.bias_time() is not none
+  expect "{robot.sensor.guidance()}" == "Set the robot nose up."
 }
 
 test "the bias follows the chip between runs, and not during one" {

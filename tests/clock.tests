@@ -182,6 +182,19 @@ test "a clock that jumps neither moves the heading nor warns of it" {
   expect (angles.heading - 300_000).abs() <= 500 and angles.warning is none
 }
 
+test "a picture's time is right after a jump, if it has the offset from when it was taken" {
+  var robot = Robot()
+  robot.begin_turn(200, micros_per_byte: 0)
+  robot.run(1000)
+  taken_at = robot.board.now() + robot.sensor.clock_offset()
+  robot.run(40)
+  robot.board.jump = Jump { by: each(300_000, -50_000, hour) }
+  robot.run(60)
+  robot.sensor.set_heading_at(90_000, taken_at)
+  angles = robot.sensor.angles()
+  expect (angles.heading - 110_000).abs() <= 500 and angles.warning is none
+}
+
 test "a clock that's set back in a stall doesn't hide the overflow" {
   var robot = Robot()
   robot.run(1000)
@@ -520,6 +533,16 @@ test "a clock at half speed loses little of a turn" {
   robot.board.lapse = Lapse { from: robot.board.chip.time, micros: hour, percent: 50 }
   robot.run(10_000)
   robot.end_turn(within_millidegrees: 55_000)
+}
+
+test "a clock that runs fast makes a turn that much larger, with no warning" {
+  var robot = Robot()
+  robot.begin_turn(100, micros_per_byte: 0)
+  robot.board.lapse = Lapse { from: robot.board.chip.time, micros: hour, percent: 110 }
+  robot.run(3000)
+  angles = robot.sensor.angles()
+  expect (angles.heading - 330_000).abs() <= 500 and angles.warning is none
+  expect robot.sensor.clock_offset() == 0
 }
 
 // Its clock has been like this since before the start.

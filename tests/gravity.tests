@@ -112,6 +112,32 @@ test "only the samples that survive an overflow pull" {
   expect is_about(robot.sensor.angles().pitch, 0.85, within: 0.02)
 }
 
+test "a tilt that's lost in a gap stays wrong when the heading is set, until a rest mends it" {
+  var robot = switched_on()
+  _ = robot.run(3000)
+  robot.sensor.set_heading(0)
+  robot.sensor.begin_run()
+  keep_turning(edit robot, 1, -30, 500)
+  robot.board.rotation = [0; 3]
+  _ = robot.run(500)
+  expect_angles(robot, 0.0, 15.0, 0.0)
+
+  // It levels out in the part of a stall that overflows.
+  robot.board.rotation[1] = 30_000
+  robot.board.advance(500_000)
+  (robot.board.rotation, robot.board.acceleration) = ([0; 3], gravity(0.0))
+  robot.board.advance(1_000_000)
+  _ = robot.run(20)
+  expect_angles(robot, 0.0, 14.1, 0.0)
+  expect warning(robot) == :gap
+
+  robot.sensor.set_heading(0)
+  expect_angles(robot, 0.0, 14.1, 0.0)
+  expect warning(robot) is none
+  _ = robot.run(2000)
+  expect_angles(robot, 0.0, 0.0, 0.0)
+}
+
 test "a robot that was turned over unseen is rolled upside down" {
   var robot = in_match()
   for _ in 0..185 {

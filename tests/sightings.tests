@@ -244,3 +244,26 @@ test "a tilted robot's turn is followed between two samples, though it's uneven"
   heading_then = 20.0.to_radians().tan().atan2(shadow).to_degrees()
   expect is_about(sight(edit robot, 0, 10_000), heading_after - heading_then, within: 0.01)
 }
+
+// The last sample's turn is spread over the 20 ms before it, and swings the nose past 80° and back.
+test "a tip that's found after the heading was set, but came before, only counts for a sighting" {
+  var robot = ready(Rates { acceleration: :hz800, rotation: :hz50 })
+  robot.sensor.set_heading(0)
+  robot.board.acceleration = [0; 3]
+  robot.board.rotation = [80_500, 0, 0]
+  _ = robot.run(1000)
+  robot.board.rotation = [0, 0, 85_000]
+  _ = robot.run(1000)
+  robot.board.rotation = [0; 3]
+  _ = robot.run(100)
+  expect is_about(robot.sensor.angles().pitch, 79.3)
+
+  robot.board.advance(19_500)
+  read_all(edit robot)
+  robot.sensor.set_heading(0)
+  robot.board.rotation[2] = 1_000_000
+  robot.board.advance(500)
+  read_all(edit robot)
+  expect is_about(robot.sensor.angles().pitch, 79.3) and warning(robot) is none
+  expect warning_from(edit robot, robot.sensor.latest_time() - 100_000) == :tipped
+}

@@ -174,6 +174,24 @@ test "a slow turn is doubted until the next real rest, unless it's in a run" {
   expect warning(robot) is none and is_about(robot.sensor.angles().heading, 6.0)
 }
 
+// The chip's own bias hides enough of the turn that it isn't movement.
+test "a turn in the first rest passes for bias, until five real rests have agreed" {
+  var robot = switched_on(Flaws { bias: [0, 0, 3000] })
+  robot.board.rotation[2] = -6900
+  _ = robot.run(2000)
+  robot.board.rotation[2] = 0
+  robot.sensor.set_heading(0)
+  _ = robot.run(1000)
+  expect is_about(robot.sensor.angles().heading, 6.9) and warning(robot) is none
+  _ = robot.run(1000)
+  expect is_about(robot.sensor.angles().heading, 13.8) and warning(robot) == :doubted_bias
+  _ = robot.run(7000)
+  expect warning(robot) == :doubted_bias
+  _ = robot.run(1000)
+  expect is_about(robot.sensor.angles().heading, 66.3) and warning(robot) is none
+  expect robot.sensor.calibration().bias[2] == 3000
+}
+
 test "each warning is a sentence that names it" {
   words = ["never set", "no bias", "gap", "clipped", "tipped", "not answering", "doubted bias"]
   for at, kind in Warning.all {
