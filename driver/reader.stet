@@ -98,8 +98,8 @@ fn start_sampling<B: Board>(edit board: B, edit watch: Watch, rates: Rates) -> (
   watch.begin(edit board, before)
 }
 
-pub fn Reader.latest_time(self) -> Int { @timebase.latest }
-pub fn Reader.clock_offset(self) -> Int { @timebase.offset }
+pub fn Reader.latest_time(self) -> Int { @timebase.last_timestamp }
+pub fn Reader.clock_offset(self) -> Int { @timebase.offset_micros }
 
 // Has the samples that the chip has taken so far come out as backlog. That doesn't use the bus, so
 // it also covers those that are taken before the next burst.
@@ -234,13 +234,14 @@ fn Reader.fetch<B: Board>(edit self, edit board: B, records: Slot) -> Level fail
   ticks = header.tick - @timebase.tick
   if @watch.may_be_low(ticks) { after = @watch.read(edit board) }
   match @watch.judge(ticks, before) {
-    :sound => @timebase.observe(header.tick, before, after, @watch.lag)
+    :sound => @timebase.observe(header.tick, before, after, @watch.lag_nanos)
     :lost_pace => @timebase.distrust(header.tick, before, after)
     :went_back => @timebase.ride_out(header.tick, after, has_leapt_ahead: false)
     :leapt_ahead => @timebase.ride_out(header.tick, after, has_leapt_ahead: true)
   }
 
-  @stopped_until = min(@stopped_until, @watch.latest_start(header.tick) + @timebase.offset)
+  @stopped_until =
+    min(@stopped_until, @watch.latest_start_micros(header.tick) + @timebase.offset_micros)
   @records = proof_only(records)
   @slot = 0
   @end = min(records, header.level)
@@ -260,9 +261,9 @@ fn Reader.restart<B: Board>(edit self, edit board: B) -> Gap fails ReadError {
   @reported = 0
   @backlog_end = 0
 
-  since = @timebase.latest
+  since = @timebase.last_timestamp
   time = @timebase.restart(before, after)
-  @stopped_until = @watch.reading + @timebase.offset
+  @stopped_until = @watch.reading + @timebase.offset_micros
   Gap { since, time, cause: :restart }
 }
 
@@ -279,7 +280,7 @@ fn Reader.next_in_burst(edit self) -> Entry fails ReadError {
 
   lost = @due_before(record.tick)
   if lost.accelerations > 0 or lost.rotations > 0 {
-    since = @timebase.latest
+    since = @timebase.last_timestamp
     @reported = record.tick - 1
 
     // An overflow pushes out the oldest records, so it can't explain a gap inside a burst.

@@ -9,6 +9,9 @@
 // timestamps. A clock that stands still or runs slow keeps jumping, by steps that may be too small
 // to find. So for a while after one is found, timestamps *coast* at the chip's pace, and every move
 // of the estimate goes into the offset.
+//
+// Readings of the clock and timestamps are in microseconds. Any other time has its unit in its
+// name.
 
 import ../board { Micros }
 import ./chip { Tick }
@@ -18,8 +21,8 @@ const nominal_tick_nanos = 625_000
 pub const min_tick_nanos = 593_750
 const max_tick_nanos = 656_250
 
-// A write that takes longer than this many microseconds may outlast the chip's first tick.
-pub const max_quick_write = 500
+// A write that takes longer than this may outlast the chip's first tick.
+pub const max_quick_write_micros = 500
 
 // The length of a tick is averaged over about five seconds, so that it follows the temperature.
 const averaging_ticks = 8192
@@ -31,110 +34,128 @@ const trusting_ticks = 128
 // This is 0.32 s. A clock that's still stopped is found again well within that.
 const coasting_ticks = 512
 
-// A return from further away than this, in microseconds, is found as a jump of its own.
-const min_owed = -100_000
-const max_owed = 1_000_000
+// A return from further away than this is found as a jump of its own.
+const min_returnable_micros = -100_000
+const max_returnable_micros = 1_000_000
 
 // Jumps that show in the timestamps, as across a restart, could add up without end. Past this
 // offset, which is 146,000 years, timestamps only creep on, so no clock can make them run out.
-const max_offset = 1 << 62
+const max_offset_micros = 1 << 62
 
 // When a tick began, on the board's clock. That's before 0 if the clock has wrapped since.
 pub type Nanos = Int where -max_tick_nanos <= it < 1000 << 52
 
 // How far the ticks show the clock to be behind, in nanoseconds, while it passes for a coarse one.
-pub type Lag = Int where 0 <= it <= 100_000_000
+pub type LagNanos = Int where 0 <= it <= 100_000_000
 
 type TickNanos = Int where min_tick_nanos <= it <= max_tick_nanos
-type Offset = Int where -max_offset <= it <= max_offset
+type OffsetMicros = Int where -max_offset_micros <= it <= max_offset_micros
 
 pub type Timebase {
   pub readonly tick: Tick = 0,  // The latest tick that was observed.
-  nanos: Nanos,                 // When that tick began.
+  began_nanos: Nanos,           // When that tick began.
   tick_nanos: TickNanos = nominal_tick_nanos,
   // Corrections too small to change tick_nanos yet.
-  carry: Int where -averaging_ticks < it < averaging_ticks = 0,
-  pub readonly latest: Int,  // The last timestamp that was given out.
-  pub readonly offset: Offset = 0,  // How far timestamps are ahead of the board's clock.
-  owed: Offset = 0,  // The part of that which the clock may yet take back, by returning.
+  carry_nanos: Int where -averaging_ticks < it < averaging_ticks = 0,
+  pub readonly last_timestamp: Int,  // The last timestamp that was given out.
+  // How far timestamps are ahead of the board's clock.
+  pub readonly offset_micros: OffsetMicros = 0,
+  // The part of that which the clock may yet take back, by returning.
+  returnable_micros: OffsetMicros = 0,
   // A lag is followed like any other reading. In case it turns out to be a stop, these keep how
   // many nanoseconds that has cost, and the length of a tick from before it.
-  held_back: Int where 0 <= it < 1 << 30 = 0,
+  lag_cost_nanos: Int where 0 <= it < 1 << 30 = 0,
   trusted_tick_nanos: TickNanos = nominal_tick_nanos,
-  coast_until: Int = 0,  // A tick.
+  coast_until_tick: Int = 0,
 }
 
-// Whether the estimate has the latest tick beginning by this time.
-pub spec fn Timebase.has_begun_by(self, time: Int) -> Bool { @nanos <= time * 1000 }
+// Whether the estimate has the latest tick beginning by this reading of the clock.
+pub spec fn Timebase.has_begun_by(self, reading: Int) -> Bool { @began_nanos <= reading * 1000 }
 
 // Starts from a tick 0 that began between two readings of the clock.
 pub fn Timebase.new(before: Micros, after: Micros) -> Timebase {
-  Timebase { nanos: (before + after) * 500, latest: before }
+  Timebase { began_nanos: (before + after) * 500, last_timestamp: before }
 }
 
 // Starts again from a new tick 0, and gives out its timestamp, which carries on from the last one.
 pub fn Timebase.restart(edit self, before: Micros, after: Micros) -> Int {
-  claim if (old self).has_begun_by(after) { @offset == old @offset }
+  claim if (old self).has_begun_by(after) { @offset_micros == old @offset_micros }
 
   // If the clock went back, nothing says how long the chip was stopped, so it's taken as no time.
-  if @nanos > after * 1000 { @shift(@nanos - after * 1000) }
+  if @began_nanos > after * 1000 { @shift(@began_nanos - after * 1000) }
   self = Timebase {
     ..Timebase(before, after),
-    latest: @latest,
-    offset: @offset,
-    owed: @owed,
+    last_timestamp: @last_timestamp,
+    offset_micros: @offset_micros,
+    returnable_micros: @returnable_micros,
     trusted_tick_nanos: @trusted_tick_nanos,
   }
 
   // The chip has surely started by the end of the write, but a slow one may have samples before
   // that.
-  if after - before <= max_quick_write { @give_out(after) } else { @stamp(0) }
+  if after - before <= max_quick_write_micros { @give_out(after) } else { @stamp(0) }
 }
 
 // Takes in that `tick` was current at some moment between two readings of the clock.
-pub fn Timebase.observe(edit self, tick: Tick, before: Micros, after: Micros, lag: Lag = 0) {
+pub fn Timebase.observe(
+  edit self,
+  tick: Tick,
+  before: Micros,
+  after: Micros,
+  lag_nanos: LagNanos = 0,
+) {
   require tick >= @tick and before <= after
 
   // The tick began before the transfer ended, and at most a long tick before it started.
-  claim @tick == tick and before * 1000 - 656_250 <= @nanos <= after * 1000
+  claim @tick == tick and before * 1000 - 656_250 <= @began_nanos <= after * 1000
 
-  if @tick < @coast_until { return @coast(tick, before, after) }
-  if lag == 0 and @held_back == 0 and tick / trusting_ticks > @tick / trusting_ticks {
+  if @tick < @coast_until_tick { return @coast(tick, before, after) }
+  if lag_nanos == 0 and @lag_cost_nanos == 0 and tick / trusting_ticks > @tick / trusting_ticks {
     @trusted_tick_nanos = @tick_nanos
   }
 
-  elapsed = tick - @tick
-  earliest = before * 1000 - max_tick_nanos
-  var predicted = @nanos + elapsed * @tick_nanos
-  predicted += @take_back_offset(predicted.clamp(earliest, after * 1000) - predicted)
-  corrected = predicted.clamp(earliest, after * 1000)
+  ticks = tick - @tick
+  earliest_nanos = before * 1000 - max_tick_nanos
+  var predicted_nanos = @began_nanos + ticks * @tick_nanos
+  predicted_nanos += @take_back_offset(
+    predicted_nanos.clamp(earliest_nanos, after * 1000) - predicted_nanos
+  )
+  corrected_nanos = predicted_nanos.clamp(earliest_nanos, after * 1000)
 
   // The error built up because the ticks behind it were longer or shorter than was thought.
-  span = max(max(elapsed, min(tick, averaging_ticks)), 1)
-  error = corrected - predicted + @carry
-  @tick_nanos = (@tick_nanos + error / span).clamp(min_tick_nanos, max_tick_nanos)
+  span_ticks = max(max(ticks, min(tick, averaging_ticks)), 1)
+  error_nanos = corrected_nanos - predicted_nanos + @carry_nanos
+  @tick_nanos = (@tick_nanos + error_nanos / span_ticks).clamp(min_tick_nanos, max_tick_nanos)
 
   // What's left over from a long pause would count for too much in the shorter span that follows.
-  @carry = if span <= averaging_ticks { error % span } else { 0 }
-  @nanos = corrected
+  @carry_nanos = if span_ticks <= averaging_ticks { error_nanos % span_ticks } else { 0 }
+  @began_nanos = corrected_nanos
   @tick = tick
 
   // Most of a lag that builds up very slowly is let go, since it would come back as one long step.
-  limit = if lag == 0 { 0 } else { 2 * (lag + max_tick_nanos) }
-  @held_back = (@held_back + predicted - corrected).clamp(0, limit)
+  limit_nanos = if lag_nanos == 0 { 0 } else { 2 * (lag_nanos + max_tick_nanos) }
+  @lag_cost_nanos = (@lag_cost_nanos + predicted_nanos - corrected_nanos).clamp(0, limit_nanos)
 }
 
 // If a step of the clock leaves it nearer to where it was before it jumped, it has returned there.
 // This then takes those jumps back out of the offset, and returns their nanoseconds.
-fn Timebase.take_back_offset(edit self, step: Int) -> Int {
-  if not (min_owed <= @owed <= max_owed) { @owed = 0 }
-  owed = @owed * 1000
+fn Timebase.take_back_offset(edit self, step_nanos: Int) -> Int {
+  if not (min_returnable_micros <= @returnable_micros <= max_returnable_micros) {
+    @returnable_micros = 0
+  }
+
+  returnable_nanos = @returnable_micros * 1000
 
   // A step forward has a lag to make up first.
-  has_returned = if owed > 0 { step - @held_back > owed / 2 } else { step < owed / 2 }
+  has_returned = if returnable_nanos > 0 {
+    step_nanos - @lag_cost_nanos > returnable_nanos / 2
+  } else {
+    step_nanos < returnable_nanos / 2
+  }
+
   if not has_returned { return 0 }
-  @shift(-owed)
-  owed
+  @shift(-returnable_nanos)
+  returnable_nanos
 }
 
 // Gives back what following the clock has cost since it began to lag, and coasts on to `tick`.
@@ -142,28 +163,28 @@ pub fn Timebase.distrust(edit self, tick: Tick, before: Micros, after: Micros) {
   require tick >= @tick and before <= after
   claim @tick == tick and @has_begun_by(after)
 
-  @shift(replace(edit @held_back, 0))
+  @shift(replace(edit @lag_cost_nanos, 0))
   @tick_nanos = @trusted_tick_nanos
-  @coast_until = tick + coasting_ticks
+  @coast_until_tick = tick + coasting_ticks
   @coast(tick, before, after)
 }
 
 fn Timebase.coast(edit self, tick: Tick, before: Micros, after: Micros) {
   require tick >= @tick and before <= after
-  claim @tick == tick and before * 1000 - 656_250 <= @nanos <= after * 1000
+  claim @tick == tick and before * 1000 - 656_250 <= @began_nanos <= after * 1000
 
   // Whatever the clock reads, the tick's timestamp is exactly the one that the chip's pace gives.
-  spec at_pace = old @offset * 1000 + old @nanos + (tick - old @tick) * old @tick_nanos
+  spec at_pace = old @offset_micros * 1000 + old @began_nanos + (tick - old @tick) * old @tick_nanos
 
-  claim @offset * 1000 + @nanos == at_pace or @offset.abs() == 1 << 62
+  claim @offset_micros * 1000 + @began_nanos == at_pace or @offset_micros.abs() == 1 << 62
   claim @tick_nanos == old @tick_nanos
 
   // The estimate moves by whole microseconds, as the offset does, or the fractions would add up.
-  predicted = @nanos + (tick - @tick) * @tick_nanos
-  corrected = predicted.clamp(before * 1000 - max_tick_nanos + 1000, after * 1000)
-  moved = (predicted - corrected).ceil_div(1000) * 1000
-  @shift(moved)
-  @nanos = predicted - moved
+  predicted_nanos = @began_nanos + (tick - @tick) * @tick_nanos
+  corrected_nanos = predicted_nanos.clamp(before * 1000 - max_tick_nanos + 1000, after * 1000)
+  moved_nanos = (predicted_nanos - corrected_nanos).ceil_div(1000) * 1000
+  @shift(moved_nanos)
+  @began_nanos = predicted_nanos - moved_nanos
   @tick = tick
 }
 
@@ -173,38 +194,41 @@ pub fn Timebase.ride_out(edit self, tick: Tick, after: Micros, has_leapt_ahead: 
   claim @tick == tick and @has_begun_by(after) and @tick_nanos == old @tick_nanos
 
   // The jump moves the tick's timestamp by less than 1 µs.
-  spec at_pace = old @offset * 1000 + old @nanos + (tick - old @tick) * old @tick_nanos
+  spec at_pace = old @offset_micros * 1000 + old @began_nanos + (tick - old @tick) * old @tick_nanos
 
-  claim -1000 < @offset * 1000 + @nanos - at_pace < 1000 or @offset.abs() == 1 << 62
+  claim -1000 < @offset_micros * 1000 + @began_nanos - at_pace < 1000
+    or @offset_micros.abs() == 1 << 62
 
-  predicted = @nanos + (tick - @tick) * @tick_nanos
+  predicted_nanos = @began_nanos + (tick - @tick) * @tick_nanos
   @tick = tick
-  if has_leapt_ahead or predicted > after * 1000 {
-    @nanos = after * 1000 - @tick_nanos / 2  // On average, a burst comes halfway through its tick.
-    @shift(predicted - @nanos)
+  if has_leapt_ahead or predicted_nanos > after * 1000 {
+    // On average, a burst comes halfway through its tick.
+    @began_nanos = after * 1000 - @tick_nanos / 2
+    @shift(predicted_nanos - @began_nanos)
   } else {
-    @nanos = predicted  // The offset still fits, as it does after a wild reading.
+    @began_nanos = predicted_nanos  // The offset still fits, as it does after a wild reading.
   }
 }
 
 fn Timebase.shift(edit self, nanos: Int) {
-  @offset = (@offset + nanos / 1000).clamp(-max_offset, max_offset)
-  @owed = (@owed + nanos / 1000).clamp(-max_offset, max_offset)
+  @offset_micros = (@offset_micros + nanos / 1000).clamp(-max_offset_micros, max_offset_micros)
+  @returnable_micros =
+    (@returnable_micros + nanos / 1000).clamp(-max_offset_micros, max_offset_micros)
 }
 
 // Gives out the timestamp of a tick that has begun.
 pub fn Timebase.stamp(edit self, tick: Tick) -> Int {
   require tick <= @tick
 
-  @give_out((@nanos - (@tick - tick) * @tick_nanos) / 1000)
+  @give_out((@began_nanos - (@tick - tick) * @tick_nanos) / 1000)
 }
 
 // Gives out the timestamp of a time on the board's clock.
-fn Timebase.give_out(edit self, time: Int) -> Int {
+fn Timebase.give_out(edit self, micros: Int) -> Int {
   // A correction may move the estimate back past a timestamp that's already out.
-  earliest = @latest.checked_add(1) else out_of_timestamps()
-  @latest = max(time + @offset, earliest)
-  @latest
+  just_after = @last_timestamp.checked_add(1) else out_of_timestamps()
+  @last_timestamp = max(micros + @offset_micros, just_after)
+  @last_timestamp
 }
 
 pub fn out_of_timestamps() -> never { panic("timestamps take over 100,000 years to run out") }

@@ -5,11 +5,11 @@
 
 import ../board { Board, Micros }
 import ./chip { Tick }
-import ./timebase { Lag, Nanos, max_quick_write, min_tick_nanos }
+import ./timebase { LagNanos, Nanos, max_quick_write_micros, min_tick_nanos }
 
-// How much further ahead than the ticks can explain the clock may get, in microseconds. It's also
-// the longest step of a sound clock.
-const max_lead = 100_000
+// How much further ahead than the ticks can explain the clock may get. It's also the longest step of
+// a sound clock.
+const max_lead_micros = 100_000
 
 // A tick of an oscillator that's 3% slow.
 const slow_tick_nanos = 644_330
@@ -24,22 +24,22 @@ pub type Watch {
   last_burst: Micros = 0,                    // The reading that followed the last burst.
   // The smallest step that the clock took between bursts, up to that one. Readings from before a
   // transfer are left out, since nothing shows whether they're too low.
-  smallest_step: Int where 0 < it <= 2 * max_lead = 2 * max_lead,
+  smallest_step_micros: Int where 0 < it <= 2 * max_lead_micros = 2 * max_lead_micros,
   // This isn't held back by a clock that lags, so that small lags add up until they're found.
-  earliest: Int where -slow_tick_nanos <= it < 1001 << 52 = 0,
-  latest: Nanos = 0,
-  pub readonly lag: Lag = 0,
+  earliest_nanos: Int where -slow_tick_nanos <= it < 1001 << 52 = 0,
+  latest_nanos: Nanos = 0,
+  pub readonly lag_nanos: LagNanos = 0,
 }
 
 // Whether the last tick may have begun at this time. A reading drops up to 999 ns.
-spec fn Watch.allows(self, nanos: Int) -> Bool { @earliest <= nanos < @latest + 1000 }
+spec fn Watch.allows(self, nanos: Int) -> Bool { @earliest_nanos <= nanos < @latest_nanos + 1000 }
 
 pub fn Watch.new() -> Watch { Watch {} }
 
 // A reading that goes back is only believed if the next one does too.
 pub fn Watch.read<B: Board>(edit self, edit board: B) -> Micros {
   claim result == @reading and @has_gone_back == (old @has_gone_back or result < old @reading)
-  claim @earliest == old @earliest and @latest == old @latest
+  claim @earliest_nanos == old @earliest_nanos and @latest_nanos == old @latest_nanos
 
   var now = board.now()
   if now < @reading { now = board.now() }
@@ -56,36 +56,46 @@ pub fn Watch.begin<B: Board>(edit self, edit board: B, before: Micros) -> (Micro
 
   // There are no ticks yet to tell a slow write from a wild reading, but another reading can.
   after = @read(edit board)
-  if after - before > max_quick_write { _ = @read(edit board) }
+  if after - before > max_quick_write_micros { _ = @read(edit board) }
   (first, last) = if @has_gone_back { (@reading, @reading) } else { (before, after) }
   @start_over(first * 1000)
   (first, last)
 }
 
 // Forgets all but that the last tick began between this time and the latest reading.
-fn Watch.start_over(edit self, earliest: Nanos) {
-  self = Watch { reading: @reading, last_burst: @reading, earliest, latest: @reading * 1000 }
+fn Watch.start_over(edit self, earliest_nanos: Nanos) {
+  self = Watch {
+    reading: @reading,
+    last_burst: @reading,
+    earliest_nanos,
+    latest_nanos: @reading * 1000,
+  }
 }
 
 // A coarse clock lags by up to its smallest step, without going back.
-fn Watch.resolution(self) -> Int {
-  if @reading > @last_burst { min(@smallest_step, @reading - @last_burst) } else { @smallest_step }
+fn Watch.resolution_micros(self) -> Int {
+  if @reading > @last_burst {
+    min(@smallest_step_micros, @reading - @last_burst)
+  } else {
+    @smallest_step_micros
+  }
 }
 
 // The latest that the chip can have started, if it had counted to `tick` by the latest reading.
-pub fn Watch.latest_start(self, tick: Tick) -> Int {
-  @reading + min(@resolution(), max_lead) - tick * min_tick_nanos / 1000
+pub fn Watch.latest_start_micros(self, tick: Tick) -> Int {
+  @reading + min(@resolution_micros(), max_lead_micros) - tick * min_tick_nanos / 1000
 }
 
 // Whether the latest reading is too early for the chip to have counted `ticks` more.
 fn Watch.is_behind(self, ticks: Tick) -> Bool {
-  (@reading + min(@resolution(), max_lead)) * 1000 < @earliest + ticks * min_tick_nanos
+  (@reading + min(@resolution_micros(), max_lead_micros)) * 1000
+    < @earliest_nanos + ticks * min_tick_nanos
 }
 
 // After a slow transfer, a reading can be too low without going back. This says whether that could
 // make a jump of the latest reading, or of the next.
 pub fn Watch.may_be_low(self, ticks: Tick) -> Bool {
-  @is_behind(ticks) or (@reading + max_lead) * 1000 < @latest + ticks * slow_tick_nanos
+  @is_behind(ticks) or (@reading + max_lead_micros) * 1000 < @latest_nanos + ticks * slow_tick_nanos
 }
 
 // Takes in that the chip had counted `ticks` more, at some moment between the reading `before` and
@@ -106,35 +116,44 @@ pub fn Watch.judge(edit self, ticks: Tick, before: Micros) -> Verdict {
     }
   }
 
-  after = @reading * 1000
-  earliest = @earliest + ticks * min_tick_nanos
-  latest = @latest + ticks * slow_tick_nanos
+  (before_nanos, after_nanos) = (before * 1000, @reading * 1000)
+  earliest_nanos = @earliest_nanos + ticks * min_tick_nanos
+  latest_nanos = @latest_nanos + ticks * slow_tick_nanos
 
   // A sound clock leads by at most one step. If even the smallest that was seen is too long for
   // one, it must have been two or more.
-  step = @resolution()
-  limit = latest + slow_tick_nanos + 1000 * if step > max_lead { step / 2 } else { max_lead }
+  step_micros = @resolution_micros()
+  limit_nanos = latest_nanos
+    + slow_tick_nanos
+    + 1000 * if step_micros > max_lead_micros { step_micros / 2 } else { max_lead_micros }
 
   // A clock that's set back by less than the time between two readings still reads later.
   is_behind = @is_behind(ticks)
 
-  // A leap during this transfer looks like a slow bus. It leaves `latest` alone, so the next burst
-  // finds it.
-  if not @has_gone_back and not is_behind and before * 1000 <= limit {
-    @earliest = max(earliest, before * 1000 - slow_tick_nanos)
-    @latest = latest.clamp(before * 1000, after)
-    (@smallest_step, @last_burst) = (step, @reading)
+  // A leap during this transfer looks like a slow bus. It leaves `latest_nanos` alone, so the next
+  // burst finds it.
+  if not @has_gone_back and not is_behind and before_nanos <= limit_nanos {
+    @earliest_nanos = max(earliest_nanos, before_nanos - slow_tick_nanos)
+    @latest_nanos = latest_nanos.clamp(before_nanos, after_nanos)
+    (@smallest_step_micros, @last_burst) = (step_micros, @reading)
 
     // That leap may be the end of a stop, so a lag lasts until the clock catches up before a
     // transfer.
-    @lag = max(max(earliest - after, 0), min(@lag, earliest - before * 1000))
+    @lag_nanos =
+      max(max(earliest_nanos - after_nanos, 0), min(@lag_nanos, earliest_nanos - before_nanos))
     return :sound
   }
 
-  has_lost_pace = not @has_gone_back and (is_behind or @lag > 0)
+  has_lost_pace = not @has_gone_back and (is_behind or @lag_nanos > 0)
 
   // This takes the transfer to be instant. If it was slow, the next burst finds the clock behind,
   // which mends the offset and not the timestamps.
-  @start_over(after - slow_tick_nanos)
-  if has_lost_pace { :lost_pace } else if after > limit { :leapt_ahead } else { :went_back }
+  @start_over(after_nanos - slow_tick_nanos)
+  if has_lost_pace {
+    :lost_pace
+  } else if after_nanos > limit_nanos {
+    :leapt_ahead
+  } else {
+    :went_back
+  }
 }
