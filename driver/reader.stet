@@ -99,7 +99,7 @@ fn start_sampling<B: Board>(edit board: B, edit watch: Watch, rates: Rates) -> (
 }
 
 pub fn Reader.latest_time(self) -> Int { @timebase.last_timestamp }
-pub fn Reader.clock_offset(self) -> Int { @timebase.offset_micros }
+pub fn Reader.clock_offset(self) -> Int { @timebase.offset.micros }
 
 // Has the samples that the chip has taken so far come out as backlog. That doesn't use the bus, so
 // it also covers those that are taken before the next burst.
@@ -241,7 +241,7 @@ fn Reader.fetch<B: Board>(edit self, edit board: B, records: Slot) -> Level fail
   }
 
   @stopped_until =
-    min(@stopped_until, @watch.latest_start_micros(header.tick) + @timebase.offset_micros)
+    min(@stopped_until, @watch.latest_start_micros(header.tick) + @timebase.offset.micros)
   @records = proof_only(records)
   @slot = 0
   @end = min(records, header.level)
@@ -263,7 +263,7 @@ fn Reader.restart<B: Board>(edit self, edit board: B) -> Gap fails ReadError {
 
   since = @timebase.last_timestamp
   time = @timebase.restart(before, after)
-  @stopped_until = @watch.reading + @timebase.offset_micros
+  @stopped_until = @watch.reading + @timebase.offset.micros
   Gap { since, time, cause: :restart }
 }
 

@@ -15,32 +15,14 @@
 
 import ../board { Micros }
 import ./chip { Tick }
-
-// The datasheet allows 3% either way. The estimate gets 5%, so that it can settle from both sides.
-const nominal_tick_nanos = 625_000
-pub const min_tick_nanos = 593_750
-const max_tick_nanos = 656_250
+import ./clock_offset { ClockOffset }
+import ./pace { Pace, max_tick_nanos }
 
 // A write that takes longer than this may outlast the chip's first tick.
 pub const max_quick_write_micros = 500
 
-// The length of a tick is averaged over about five seconds, so that it follows the temperature.
-const averaging_ticks = 8192
-
-// How often the length of a tick is put by for coasting. It's seldom, so that the faint beginning
-// of a stop is unlikely to be in it.
-const trusting_ticks = 128
-
 // This is 0.32 s. A clock that's still stopped is found again well within that.
 const coasting_ticks = 512
-
-// A return from further away than this is found as a jump of its own.
-const min_returnable_micros = -100_000
-const max_returnable_micros = 1_000_000
-
-// Jumps that show in the timestamps, as across a restart, could add up without end. Past this
-// offset, which is 146,000 years, timestamps only creep on, so no clock can make them run out.
-const max_offset_micros = 1 << 62
 
 // When a tick began, on the board's clock. That's before 0 if the clock has wrapped since.
 pub type Nanos = Int where -max_tick_nanos <= it < 1000 << 52
@@ -48,24 +30,15 @@ pub type Nanos = Int where -max_tick_nanos <= it < 1000 << 52
 // How far the ticks show the clock to be behind, in nanoseconds, while it passes for a coarse one.
 pub type LagNanos = Int where 0 <= it <= 100_000_000
 
-type TickNanos = Int where min_tick_nanos <= it <= max_tick_nanos
-type OffsetMicros = Int where -max_offset_micros <= it <= max_offset_micros
-
 pub type Timebase {
   pub readonly tick: Tick = 0,  // The latest tick that was observed.
   began_nanos: Nanos,           // When that tick began.
-  tick_nanos: TickNanos = nominal_tick_nanos,
-  // Corrections too small to change tick_nanos yet.
-  carry_nanos: Int where -averaging_ticks < it < averaging_ticks = 0,
-  pub readonly last_timestamp: Int,  // The last timestamp that was given out.
-  // How far timestamps are ahead of the board's clock.
-  pub readonly offset_micros: OffsetMicros = 0,
-  // The part of that which the clock may yet take back, by returning.
-  returnable_micros: OffsetMicros = 0,
-  // A lag is followed like any other reading. In case it turns out to be a stop, these keep how
-  // many nanoseconds that has cost, and the length of a tick from before it.
+  pace: Pace = Pace(),
+  pub readonly offset: ClockOffset = ClockOffset(),
+  pub readonly last_timestamp: Int,  // The last one that was given out.
+  // A lag is followed like any other reading. In case it turns out to be a stop, this keeps what
+  // that has cost.
   lag_cost_nanos: Int where 0 <= it < 1 << 30 = 0,
-  trusted_tick_nanos: TickNanos = nominal_tick_nanos,
   coast_until_tick: Int = 0,
 }
 
@@ -79,16 +52,16 @@ pub fn Timebase.new(before: Micros, after: Micros) -> Timebase {
 
 // Starts again from a new tick 0, and gives out its timestamp, which carries on from the last one.
 pub fn Timebase.restart(edit self, before: Micros, after: Micros) -> Int {
-  claim if (old self).has_begun_by(after) { @offset_micros == old @offset_micros }
+  claim if (old self).has_begun_by(after) { @offset.micros == old @offset.micros }
 
   // If the clock went back, nothing says how long the chip was stopped, so it's taken as no time.
-  if @began_nanos > after * 1000 { @shift(@began_nanos - after * 1000) }
+  if @began_nanos > after * 1000 { @offset.add(@began_nanos - after * 1000) }
+  @pace.restart()
   self = Timebase {
     ..Timebase(before, after),
+    pace: @pace,
+    offset: @offset,
     last_timestamp: @last_timestamp,
-    offset_micros: @offset_micros,
-    returnable_micros: @returnable_micros,
-    trusted_tick_nanos: @trusted_tick_nanos,
   }
 
   // The chip has surely started by the end of the write, but a slow one may have samples before
@@ -110,25 +83,14 @@ pub fn Timebase.observe(
   claim @tick == tick and before * 1000 - 656_250 <= @began_nanos <= after * 1000
 
   if @tick < @coast_until_tick { return @coast(tick, before, after) }
-  if lag_nanos == 0 and @lag_cost_nanos == 0 and tick / trusting_ticks > @tick / trusting_ticks {
-    @trusted_tick_nanos = @tick_nanos
-  }
+  if lag_nanos == 0 and @lag_cost_nanos == 0 { @pace.trust(@tick, tick) }
 
-  ticks = tick - @tick
   earliest_nanos = before * 1000 - max_tick_nanos
-  var predicted_nanos = @began_nanos + ticks * @tick_nanos
-  predicted_nanos += @take_back_offset(
-    predicted_nanos.clamp(earliest_nanos, after * 1000) - predicted_nanos
-  )
+  var predicted_nanos = @began_nanos + (tick - @tick) * @pace.tick_nanos
+  step_nanos = predicted_nanos.clamp(earliest_nanos, after * 1000) - predicted_nanos
+  predicted_nanos += @offset.take_back(step_nanos, @lag_cost_nanos)
   corrected_nanos = predicted_nanos.clamp(earliest_nanos, after * 1000)
-
-  // The error built up because the ticks behind it were longer or shorter than was thought.
-  span_ticks = max(max(ticks, min(tick, averaging_ticks)), 1)
-  error_nanos = corrected_nanos - predicted_nanos + @carry_nanos
-  @tick_nanos = (@tick_nanos + error_nanos / span_ticks).clamp(min_tick_nanos, max_tick_nanos)
-
-  // What's left over from a long pause would count for too much in the shorter span that follows.
-  @carry_nanos = if span_ticks <= averaging_ticks { error_nanos % span_ticks } else { 0 }
+  @pace.learn(@tick, tick, corrected_nanos - predicted_nanos)
   @began_nanos = corrected_nanos
   @tick = tick
 
@@ -137,34 +99,13 @@ pub fn Timebase.observe(
   @lag_cost_nanos = (@lag_cost_nanos + predicted_nanos - corrected_nanos).clamp(0, limit_nanos)
 }
 
-// If a step of the clock leaves it nearer to where it was before it jumped, it has returned there.
-// This then takes those jumps back out of the offset, and returns their nanoseconds.
-fn Timebase.take_back_offset(edit self, step_nanos: Int) -> Int {
-  if not (min_returnable_micros <= @returnable_micros <= max_returnable_micros) {
-    @returnable_micros = 0
-  }
-
-  returnable_nanos = @returnable_micros * 1000
-
-  // A step forward has a lag to make up first.
-  has_returned = if returnable_nanos > 0 {
-    step_nanos - @lag_cost_nanos > returnable_nanos / 2
-  } else {
-    step_nanos < returnable_nanos / 2
-  }
-
-  if not has_returned { return 0 }
-  @shift(-returnable_nanos)
-  returnable_nanos
-}
-
 // Gives back what following the clock has cost since it began to lag, and coasts on to `tick`.
 pub fn Timebase.distrust(edit self, tick: Tick, before: Micros, after: Micros) {
   require tick >= @tick and before <= after
   claim @tick == tick and @has_begun_by(after)
 
-  @shift(replace(edit @lag_cost_nanos, 0))
-  @tick_nanos = @trusted_tick_nanos
+  @offset.add(replace(edit @lag_cost_nanos, 0))
+  @pace.revert_to_trusted()
   @coast_until_tick = tick + coasting_ticks
   @coast(tick, before, after)
 }
@@ -174,16 +115,17 @@ fn Timebase.coast(edit self, tick: Tick, before: Micros, after: Micros) {
   claim @tick == tick and before * 1000 - 656_250 <= @began_nanos <= after * 1000
 
   // Whatever the clock reads, the tick's timestamp is exactly the one that the chip's pace gives.
-  spec at_pace = old @offset_micros * 1000 + old @began_nanos + (tick - old @tick) * old @tick_nanos
+  spec at_pace =
+    old @offset.micros * 1000 + old @began_nanos + (tick - old @tick) * old @pace.tick_nanos
 
-  claim @offset_micros * 1000 + @began_nanos == at_pace or @offset_micros.abs() == 1 << 62
-  claim @tick_nanos == old @tick_nanos
+  claim @offset.micros * 1000 + @began_nanos == at_pace or @offset.micros.abs() == 1 << 62
+  claim @pace.tick_nanos == old @pace.tick_nanos
 
   // The estimate moves by whole microseconds, as the offset does, or the fractions would add up.
-  predicted_nanos = @began_nanos + (tick - @tick) * @tick_nanos
+  predicted_nanos = @began_nanos + (tick - @tick) * @pace.tick_nanos
   corrected_nanos = predicted_nanos.clamp(before * 1000 - max_tick_nanos + 1000, after * 1000)
   moved_nanos = (predicted_nanos - corrected_nanos).ceil_div(1000) * 1000
-  @shift(moved_nanos)
+  @offset.add(moved_nanos)
   @began_nanos = predicted_nanos - moved_nanos
   @tick = tick
 }
@@ -191,43 +133,38 @@ fn Timebase.coast(edit self, tick: Tick, before: Micros, after: Micros) {
 // Goes on to `tick` at the chip's pace, because the clock has jumped. It now reads `after`.
 pub fn Timebase.ride_out(edit self, tick: Tick, after: Micros, has_leapt_ahead: Bool) {
   require tick >= @tick
-  claim @tick == tick and @has_begun_by(after) and @tick_nanos == old @tick_nanos
+  claim @tick == tick and @has_begun_by(after) and @pace.tick_nanos == old @pace.tick_nanos
 
   // The jump moves the tick's timestamp by less than 1 µs.
-  spec at_pace = old @offset_micros * 1000 + old @began_nanos + (tick - old @tick) * old @tick_nanos
+  spec at_pace =
+    old @offset.micros * 1000 + old @began_nanos + (tick - old @tick) * old @pace.tick_nanos
 
-  claim -1000 < @offset_micros * 1000 + @began_nanos - at_pace < 1000
-    or @offset_micros.abs() == 1 << 62
+  claim -1000 < @offset.micros * 1000 + @began_nanos - at_pace < 1000
+    or @offset.micros.abs() == 1 << 62
 
-  predicted_nanos = @began_nanos + (tick - @tick) * @tick_nanos
+  predicted_nanos = @began_nanos + (tick - @tick) * @pace.tick_nanos
   @tick = tick
   if has_leapt_ahead or predicted_nanos > after * 1000 {
     // On average, a burst comes halfway through its tick.
-    @began_nanos = after * 1000 - @tick_nanos / 2
-    @shift(predicted_nanos - @began_nanos)
+    @began_nanos = after * 1000 - @pace.tick_nanos / 2
+    @offset.add(predicted_nanos - @began_nanos)
   } else {
     @began_nanos = predicted_nanos  // The offset still fits, as it does after a wild reading.
   }
-}
-
-fn Timebase.shift(edit self, nanos: Int) {
-  @offset_micros = (@offset_micros + nanos / 1000).clamp(-max_offset_micros, max_offset_micros)
-  @returnable_micros =
-    (@returnable_micros + nanos / 1000).clamp(-max_offset_micros, max_offset_micros)
 }
 
 // Gives out the timestamp of a tick that has begun.
 pub fn Timebase.stamp(edit self, tick: Tick) -> Int {
   require tick <= @tick
 
-  @give_out((@began_nanos - (@tick - tick) * @tick_nanos) / 1000)
+  @give_out((@began_nanos - (@tick - tick) * @pace.tick_nanos) / 1000)
 }
 
 // Gives out the timestamp of a time on the board's clock.
 fn Timebase.give_out(edit self, micros: Int) -> Int {
   // A correction may move the estimate back past a timestamp that's already out.
   just_after = @last_timestamp.checked_add(1) else out_of_timestamps()
-  @last_timestamp = max(micros + @offset_micros, just_after)
+  @last_timestamp = max(micros + @offset.micros, just_after)
   @last_timestamp
 }
 

@@ -30,7 +30,7 @@ test "the tick's length is learned, however often the chip is read" {
   var bench = Bench { tick_nanos: each(606_251, 625_013, 643_749) }
   pause = each(700, 20_011, 500_000)
   while bench.time < 30_000_000 { _ = bench.poll(pause) }
-  expect (bench.timebase.tick_nanos - bench.tick_nanos).abs() <= 100
+  expect (bench.timebase.pace.tick_nanos - bench.tick_nanos).abs() <= 100
 }
 
 test "a transfer that's held up doesn't disturb the timestamps" {
@@ -43,7 +43,7 @@ test "a clock that's read long after the transfer doesn't disturb the timestamps
   var timebase = Timebase(0, 0)
   timebase.observe(1600, 1_000_000, 1_300_000)
   expect timebase.stamp(1600) == 1_000_000
-  expect timebase.tick_nanos == 625_000
+  expect timebase.pace.tick_nanos == 625_000
 }
 
 test "the tick's length follows a chip that warms up" {
@@ -57,7 +57,7 @@ test "the tick's length follows a chip that warms up" {
     }
   }
 
-  expect (timebase.tick_nanos - warm).abs() <= 30
+  expect (timebase.pace.tick_nanos - warm).abs() <= 30
 }
 
 test "corrections that are each too small to change the tick's length add up" {
@@ -68,15 +68,15 @@ test "corrections that are each too small to change the tick's length add up" {
     timebase.observe(16_000 + step * 100, now, now)
   }
 
-  expect timebase.tick_nanos == 624_990
+  expect timebase.pace.tick_nanos == 624_990
 }
 
 test "seeing the same tick again after a long pause changes nothing" {
   var timebase = Timebase(0, 0)
   timebase.observe(151_009, 95_700_000, 95_700_000)
-  learned = timebase.tick_nanos
+  learned = timebase.pace.tick_nanos
   timebase.observe(151_009, 95_700_000, 95_700_000)
-  expect timebase.tick_nanos == learned
+  expect timebase.pace.tick_nanos == learned
 }
 
 test "the estimate follows a clock that's far ahead" {

@@ -5,10 +5,11 @@
 
 import ../board { Board, Micros }
 import ./chip { Tick }
-import ./timebase { LagNanos, Nanos, max_quick_write_micros, min_tick_nanos }
+import ./pace { min_tick_nanos }
+import ./timebase { LagNanos, Nanos, max_quick_write_micros }
 
-// How much further ahead than the ticks can explain the clock may get. It's also the longest step of
-// a sound clock.
+// How much further ahead than the ticks can explain the clock may get. It's also the longest step
+// of a sound clock.
 const max_lead_micros = 100_000
 
 // A tick of an oscillator that's 3% slow.
