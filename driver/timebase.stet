@@ -86,7 +86,7 @@ pub fn Timebase.observe(
   if lag_nanos == 0 and @lag_cost_nanos == 0 { @pace.trust(@tick, tick) }
 
   earliest_nanos = before * 1000 - max_tick_nanos
-  var predicted_nanos = @began_nanos + (tick - @tick) * @pace.tick_nanos
+  var predicted_nanos = @predict_nanos(tick)
   step_nanos = predicted_nanos.clamp(earliest_nanos, after * 1000) - predicted_nanos
   predicted_nanos += @offset.take_back(step_nanos, @lag_cost_nanos)
   corrected_nanos = predicted_nanos.clamp(earliest_nanos, after * 1000)
@@ -110,54 +110,64 @@ pub fn Timebase.distrust(edit self, tick: Tick, before: Micros, after: Micros) {
   @coast(tick, before, after)
 }
 
+// Keeps the chip's pace on a clock that isn't trusted. The estimate moves as little as the readings
+// allow, so a clock that runs properly again leaves the offset alone.
 fn Timebase.coast(edit self, tick: Tick, before: Micros, after: Micros) {
   require tick >= @tick and before <= after
   claim @tick == tick and before * 1000 - 656_250 <= @began_nanos <= after * 1000
 
   // Whatever the clock reads, the tick's timestamp is exactly the one that the chip's pace gives.
-  spec at_pace =
-    old @offset.micros * 1000 + old @began_nanos + (tick - old @tick) * old @pace.tick_nanos
-
-  claim @offset.micros * 1000 + @began_nanos == at_pace or @offset.micros.abs() == 1 << 62
+  claim @drift_nanos(old self) == 0 or @offset.micros.abs() == 1 << 62
   claim @pace.tick_nanos == old @pace.tick_nanos
 
-  // The estimate moves by whole microseconds, as the offset does, or the fractions would add up.
-  predicted_nanos = @began_nanos + (tick - @tick) * @pace.tick_nanos
-  corrected_nanos = predicted_nanos.clamp(before * 1000 - max_tick_nanos + 1000, after * 1000)
-  moved_nanos = (predicted_nanos - corrected_nanos).ceil_div(1000) * 1000
-  @offset.add(moved_nanos)
-  @began_nanos = predicted_nanos - moved_nanos
-  @tick = tick
+  // This happens at every burst, so the estimate moves by whole microseconds, as the offset does.
+  // Otherwise the fractions would add up.
+  predicted_nanos = @predict_nanos(tick)
+  nearest_nanos = predicted_nanos.clamp(before * 1000 - max_tick_nanos + 1000, after * 1000)
+  @keep_pace(tick, predicted_nanos - (predicted_nanos - nearest_nanos).ceil_div(1000) * 1000)
 }
 
-// Goes on to `tick` at the chip's pace, because the clock has jumped. It now reads `after`.
+// Keeps the chip's pace across a jump. The reading before the transfer may be from the other side
+// of the jump, so there's only `after` to place the tick by.
 pub fn Timebase.ride_out(edit self, tick: Tick, after: Micros, has_leapt_ahead: Bool) {
   require tick >= @tick
   claim @tick == tick and @has_begun_by(after) and @pace.tick_nanos == old @pace.tick_nanos
 
   // The jump moves the tick's timestamp by less than 1 µs.
-  spec at_pace =
-    old @offset.micros * 1000 + old @began_nanos + (tick - old @tick) * old @pace.tick_nanos
+  claim -1000 < @drift_nanos(old self) < 1000 or @offset.micros.abs() == 1 << 62
 
-  claim -1000 < @offset.micros * 1000 + @began_nanos - at_pace < 1000
-    or @offset.micros.abs() == 1 << 62
+  // The offset may still fit, as it does after a wild reading. If not, the burst is taken to have
+  // come halfway through its tick, as it does on average.
+  predicted_nanos = @predict_nanos(tick)
+  still_fits = not has_leapt_ahead and predicted_nanos <= after * 1000
+  @keep_pace(tick, if still_fits { predicted_nanos } else { after * 1000 - @pace.tick_nanos / 2 })
+}
 
-  predicted_nanos = @began_nanos + (tick - @tick) * @pace.tick_nanos
-  @tick = tick
-  if has_leapt_ahead or predicted_nanos > after * 1000 {
-    // On average, a burst comes halfway through its tick.
-    @began_nanos = after * 1000 - @pace.tick_nanos / 2
-    @offset.add(predicted_nanos - @began_nanos)
-  } else {
-    @began_nanos = predicted_nanos  // The offset still fits, as it does after a wild reading.
-  }
+// Goes on to a tick that began at this time on the clock. Its timestamp is the one that the chip's
+// pace gives, since the offset takes up the difference.
+fn Timebase.keep_pace(edit self, tick: Tick, began_nanos: Nanos) {
+  @offset.add(@predict_nanos(tick) - began_nanos)
+  (@tick, @began_nanos) = (tick, began_nanos)
+}
+
+// When a tick begins on the board's clock, going by the chip's pace.
+fn Timebase.predict_nanos(self, tick: Tick) -> Int {
+  @began_nanos + (tick - @tick) * @pace.tick_nanos
+}
+
+// How far the latest tick's timestamp is from the one that an earlier timebase's pace gives it.
+spec fn Timebase.drift_nanos(self, earlier: Timebase) -> Int {
+  at_pace_nanos = earlier.offset.micros * 1000
+    + earlier.began_nanos
+    + (@tick - earlier.tick) * earlier.pace.tick_nanos
+  @offset.micros * 1000 + @began_nanos - at_pace_nanos
 }
 
 // Gives out the timestamp of a tick that has begun.
 pub fn Timebase.stamp(edit self, tick: Tick) -> Int {
   require tick <= @tick
 
-  @give_out((@began_nanos - (@tick - tick) * @pace.tick_nanos) / 1000)
+  @give_out(@predict_nanos(tick) / 1000)
 }
 
 // Gives out the timestamp of a time on the board's clock.
