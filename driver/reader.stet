@@ -233,12 +233,8 @@ fn Reader.fetch<B: Board>(edit self, edit board: B, records: Slot) -> Level fail
 
   ticks = header.tick - @timebase.tick
   if @watch.may_be_low(ticks) { after = @watch.read(edit board) }
-  match @watch.judge(ticks, before) {
-    :sound => @timebase.observe(header.tick, before, after, @watch.lag_nanos)
-    :lost_pace => @timebase.distrust(header.tick, before, after)
-    :went_back => @timebase.ride_out(header.tick, after, has_leapt_ahead: false)
-    :leapt_ahead => @timebase.ride_out(header.tick, after, has_leapt_ahead: true)
-  }
+  verdict = @watch.judge(ticks, before, was_lagging: @timebase.is_lagging())
+  @timebase.observe(header.tick, before, after, verdict)
 
   @stopped_until =
     min(@stopped_until, @watch.latest_start_micros(header.tick) + @timebase.offset.micros)

@@ -1,14 +1,14 @@
 // Turns the chip's ticks into times on the board's clock.
 //
-// Every burst says which tick was current at some moment of its transfer, so that tick began no
-// later than the transfer's end, and at most a tick before its start. The estimate is only moved
-// when it falls outside those bounds. A transfer that was held up has wide bounds, so it does no
-// harm.
-//
-// When the clock jumps, the estimate moves with it, and an offset takes the jump back out of the
-// timestamps. A clock that stands still or runs slow keeps jumping, by steps that may be too small
-// to find. So for a while after one is found, timestamps *coast* at the chip's pace, and every move
-// of the estimate goes into the offset.
+// Every burst says which tick was current at some moment of its transfer, and the timebase keeps an
+// estimate of when that tick began. It goes on from burst to burst in one of three ways:
+// - It *follows* a sound clock. The tick began no later than the transfer's end, and at most a tick
+//   before its start, and the estimate is only moved when it falls outside those bounds. A transfer
+//   that was held up has wide bounds, so it does no harm.
+// - It *rides out* a jump. The estimate moves with the clock, and an offset takes the jump back out
+//   of the timestamps.
+// - It *coasts* for a while after the clock has stood still or run slow. Such a clock keeps
+//   jumping, by steps that may be too small to find, so every move goes into the offset.
 //
 // Readings of the clock and timestamps are in microseconds. Any other time has its unit in its
 // name.
@@ -16,19 +16,12 @@
 import ../board { Micros }
 import ./chip { Tick }
 import ./clock_offset { ClockOffset }
+import ./lag { Lag }
 import ./pace { Pace, max_tick_nanos }
-
-// A write that takes longer than this may outlast the chip's first tick.
-pub const max_quick_write_micros = 500
+import ./watch { Nanos, Verdict, max_quick_write_micros }
 
 // This is 0.32 s. A clock that's still stopped is found again well within that.
 const coasting_ticks = 512
-
-// When a tick began, on the board's clock. That's before 0 if the clock has wrapped since.
-pub type Nanos = Int where -max_tick_nanos <= it < 1000 << 52
-
-// How far the ticks show the clock to be behind, in nanoseconds, while it passes for a coarse one.
-pub type LagNanos = Int where 0 <= it <= 100_000_000
 
 pub type Timebase {
   pub readonly tick: Tick = 0,  // The latest tick that was observed.
@@ -36,11 +29,11 @@ pub type Timebase {
   pace: Pace = Pace(),
   pub readonly offset: ClockOffset = ClockOffset(),
   pub readonly last_timestamp: Int,  // The last one that was given out.
-  // A lag is followed like any other reading. In case it turns out to be a stop, this keeps what
-  // that has cost.
-  lag_cost_nanos: Int where 0 <= it < 1 << 30 = 0,
+  lag: Lag = Lag(),
   coast_until_tick: Int = 0,
 }
+
+pub fn Timebase.is_lagging(self) -> Bool { @lag.is_behind() }
 
 // Whether the estimate has the latest tick beginning by this reading of the clock.
 pub spec fn Timebase.has_begun_by(self, reading: Int) -> Bool { @began_nanos <= reading * 1000 }
@@ -69,45 +62,55 @@ pub fn Timebase.restart(edit self, before: Micros, after: Micros) -> Int {
   if after - before <= max_quick_write_micros { @give_out(after) } else { @stamp(0) }
 }
 
-// Takes in that `tick` was current at some moment between two readings of the clock.
-pub fn Timebase.observe(
-  edit self,
-  tick: Tick,
-  before: Micros,
-  after: Micros,
-  lag_nanos: LagNanos = 0,
-) {
+// Takes in that `tick` was current at some moment between two readings of the clock, and what the
+// watch made of them.
+pub fn Timebase.observe(edit self, tick: Tick, before: Micros, after: Micros, verdict: Verdict) {
+  require tick >= @tick and (before <= after or verdict is :went_back | :leapt_ahead)
+  claim @tick == tick and @has_begun_by(after)
+
+  match verdict {
+    :sound(shortfall) => {
+      @lag.measure(shortfall)
+      is_coasting = @tick < @coast_until_tick
+      if is_coasting { @coast(tick, before, after) } else { @follow(tick, before, after) }
+    }
+    :lost_pace => {
+      @distrust_until(tick + coasting_ticks)
+      @coast(tick, before, after)
+    }
+    :went_back | :leapt_ahead => {
+      @lag.note_jump()
+      @ride_out(tick, after, has_leapt_ahead: verdict is :leapt_ahead)
+    }
+  }
+}
+
+// Keeps to a clock that's trusted, and learns the chip's pace from it.
+fn Timebase.follow(edit self, tick: Tick, before: Micros, after: Micros) {
   require tick >= @tick and before <= after
 
   // The tick began before the transfer ended, and at most a long tick before it started.
   claim @tick == tick and before * 1000 - 656_250 <= @began_nanos <= after * 1000
 
-  if @tick < @coast_until_tick { return @coast(tick, before, after) }
-  if lag_nanos == 0 and @lag_cost_nanos == 0 { @pace.trust(@tick, tick) }
+  if @lag.is_settled() { @pace.trust(@tick, tick) }
 
-  earliest_nanos = before * 1000 - max_tick_nanos
-  var predicted_nanos = @predict_nanos(tick)
-  step_nanos = predicted_nanos.clamp(earliest_nanos, after * 1000) - predicted_nanos
-  predicted_nanos += @offset.take_back(step_nanos, @lag_cost_nanos)
-  corrected_nanos = predicted_nanos.clamp(earliest_nanos, after * 1000)
-  @pace.learn(@tick, tick, corrected_nanos - predicted_nanos)
-  @began_nanos = corrected_nanos
-  @tick = tick
+  predicted_nanos = @predict_nanos(tick)
+  (earliest_nanos, latest_nanos) = (before * 1000 - max_tick_nanos, after * 1000)
+  step_nanos = predicted_nanos.clamp(earliest_nanos, latest_nanos) - predicted_nanos
 
-  // Most of a lag that builds up very slowly is let go, since it would come back as one long step.
-  limit_nanos = if lag_nanos == 0 { 0 } else { 2 * (lag_nanos + max_tick_nanos) }
-  @lag_cost_nanos = (@lag_cost_nanos + predicted_nanos - corrected_nanos).clamp(0, limit_nanos)
+  // A return to the true time says nothing of the chip, so only the rest of the step is an error.
+  expected_nanos = predicted_nanos + @offset.take_back(step_nanos, @lag.cost_nanos)
+  began_nanos = expected_nanos.clamp(earliest_nanos, latest_nanos)
+  @pace.learn(@tick, tick, began_nanos - expected_nanos)
+  @lag.add_cost(expected_nanos - began_nanos)
+  (@tick, @began_nanos) = (tick, began_nanos)
 }
 
-// Gives back what following the clock has cost since it began to lag, and coasts on to `tick`.
-pub fn Timebase.distrust(edit self, tick: Tick, before: Micros, after: Micros) {
-  require tick >= @tick and before <= after
-  claim @tick == tick and @has_begun_by(after)
-
-  @offset.add(replace(edit @lag_cost_nanos, 0))
+// Undoes what came of following the clock since it began to lag, and coasts up to this tick.
+fn Timebase.distrust_until(edit self, tick: Int) {
+  @offset.add(replace(edit @lag, Lag()).cost_nanos)
   @pace.revert_to_trusted()
-  @coast_until_tick = tick + coasting_ticks
-  @coast(tick, before, after)
+  @coast_until_tick = tick
 }
 
 // Keeps the chip's pace on a clock that isn't trusted. The estimate moves as little as the readings
@@ -129,7 +132,7 @@ fn Timebase.coast(edit self, tick: Tick, before: Micros, after: Micros) {
 
 // Keeps the chip's pace across a jump. The reading before the transfer may be from the other side
 // of the jump, so there's only `after` to place the tick by.
-pub fn Timebase.ride_out(edit self, tick: Tick, after: Micros, has_leapt_ahead: Bool) {
+fn Timebase.ride_out(edit self, tick: Tick, after: Micros, has_leapt_ahead: Bool) {
   require tick >= @tick
   claim @tick == tick and @has_begun_by(after) and @pace.tick_nanos == old @pace.tick_nanos
 

@@ -10,7 +10,7 @@ fn Bench.poll(edit self, pause: Int, delay: Int = 0) -> Int {
   @time = before + delay + 100
   tick = (before + delay) * 1000 / @tick_nanos
   first = max(@timebase.tick + 1, tick - 1000)
-  @timebase.observe(tick, before, @time)
+  @timebase.follow(tick, before, @time)
   var worst = 0
   for new in first..=tick {
     worst = max(worst, (@timebase.stamp(new) - new * @tick_nanos / 1000).abs())
@@ -41,7 +41,7 @@ test "a transfer that's held up doesn't disturb the timestamps" {
 
 test "a clock that's read long after the transfer doesn't disturb the timestamps" {
   var timebase = Timebase(0, 0)
-  timebase.observe(1600, 1_000_000, 1_300_000)
+  timebase.follow(1600, 1_000_000, 1_300_000)
   expect timebase.stamp(1600) == 1_000_000
   expect timebase.pace.tick_nanos == 625_000
 }
@@ -53,7 +53,7 @@ test "the tick's length follows a chip that warms up" {
     nanos += if tick <= 48_000 { 625_000 } else { warm }  // Each is half a minute.
     if tick % 32 == 0 {
       now = nanos / 1000 + tick * 7 % 600  // Somewhere in the tick.
-      timebase.observe(tick, now, now)
+      timebase.follow(tick, now, now)
     }
   }
 
@@ -62,10 +62,10 @@ test "the tick's length follows a chip that warms up" {
 
 test "corrections that are each too small to change the tick's length add up" {
   var timebase = Timebase(0, 0)
-  timebase.observe(16_000, 10_000_000, 10_000_000)
+  timebase.follow(16_000, 10_000_000, 10_000_000)
   for step in 1..=1000 {
     now = 10_000_000 + step * 62_499  // A hundred ticks, which are each 10 ns short.
-    timebase.observe(16_000 + step * 100, now, now)
+    timebase.follow(16_000 + step * 100, now, now)
   }
 
   expect timebase.pace.tick_nanos == 624_990
@@ -73,22 +73,22 @@ test "corrections that are each too small to change the tick's length add up" {
 
 test "seeing the same tick again after a long pause changes nothing" {
   var timebase = Timebase(0, 0)
-  timebase.observe(151_009, 95_700_000, 95_700_000)
+  timebase.follow(151_009, 95_700_000, 95_700_000)
   learned = timebase.pace.tick_nanos
-  timebase.observe(151_009, 95_700_000, 95_700_000)
+  timebase.follow(151_009, 95_700_000, 95_700_000)
   expect timebase.pace.tick_nanos == learned
 }
 
 test "the estimate follows a clock that's far ahead" {
   var timebase = Timebase(0, 0)
-  timebase.observe(100, 1_000_000_000, 1_000_000_000)
+  timebase.follow(100, 1_000_000_000, 1_000_000_000)
   expect 999_999_000 <= timebase.stamp(100) <= 1_000_000_000
 }
 
 test "timestamps increase even if the clock stands still" {
   var timebase = Timebase(50, 50), latest = 50
   for tick in 1..100 {
-    timebase.observe(tick, 50, 50)
+    timebase.follow(tick, 50, 50)
     time = timebase.stamp(tick)
     expect time > latest
     latest = time

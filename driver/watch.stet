@@ -5,8 +5,11 @@
 
 import ../board { Board, Micros }
 import ./chip { Tick }
-import ./pace { min_tick_nanos }
-import ./timebase { LagNanos, Nanos, max_quick_write_micros }
+import ./lag { Shortfall }
+import ./pace { max_tick_nanos, min_tick_nanos }
+
+// A write that takes longer than this may outlast the chip's first tick.
+pub const max_quick_write_micros = 500
 
 // How much further ahead than the ticks can explain the clock may get. It's also the longest step
 // of a sound clock.
@@ -15,9 +18,12 @@ const max_lead_micros = 100_000
 // A tick of an oscillator that's 3% slow.
 const slow_tick_nanos = 644_330
 
+// When a tick began, on the board's clock. That's before 0 if the clock has wrapped since.
+pub type Nanos = Int where -max_tick_nanos <= it < 1000 << 52
+
 // `went_back` may only be the end of a wild reading, so the clock may be right again. One that
 // `lost_pace` has stood still or run slow, and may just have caught up in one step.
-pub type Verdict = sound | went_back | leapt_ahead | lost_pace
+pub type Verdict = sound(Shortfall) | went_back | leapt_ahead | lost_pace
 
 pub type Watch {
   pub readonly reading: Micros = 0,          // The latest one.
@@ -29,7 +35,6 @@ pub type Watch {
   // This isn't held back by a clock that lags, so that small lags add up until they're found.
   earliest_nanos: Int where -slow_tick_nanos <= it < 1001 << 52 = 0,
   latest_nanos: Nanos = 0,
-  pub readonly lag_nanos: LagNanos = 0,
 }
 
 // Whether the last tick may have begun at this time. A reading drops up to 999 ns.
@@ -100,8 +105,8 @@ pub fn Watch.may_be_low(self, ticks: Tick) -> Bool {
 }
 
 // Takes in that the chip had counted `ticks` more, at some moment between the reading `before` and
-// the latest one.
-pub fn Watch.judge(edit self, ticks: Tick, before: Micros) -> Verdict {
+// the latest one. If the clock was lagging, a leap ahead is the end of a stop.
+pub fn Watch.judge(edit self, ticks: Tick, before: Micros, was_lagging: Bool) -> Verdict {
   require @has_gone_back or before <= @reading
   claim @reading == old @reading and not @has_gone_back
   claim if old @has_gone_back { result is :went_back | :leapt_ahead }
@@ -113,7 +118,7 @@ pub fn Watch.judge(edit self, ticks: Tick, before: Micros) -> Verdict {
       is_true_time = (old self).allows(began)
         and ticks * 606_250 <= next - began <= ticks * 644_330
         and before * 1000 - 644_330 < next < (@reading + 1) * 1000
-      if is_true_time and not old @has_gone_back { result is :sound and @allows(next) }
+      if is_true_time and not old @has_gone_back { result is :sound(_) and @allows(next) }
     }
   }
 
@@ -137,15 +142,13 @@ pub fn Watch.judge(edit self, ticks: Tick, before: Micros) -> Verdict {
     @earliest_nanos = max(earliest_nanos, before_nanos - slow_tick_nanos)
     @latest_nanos = latest_nanos.clamp(before_nanos, after_nanos)
     (@smallest_step_micros, @last_burst) = (step_micros, @reading)
-
-    // That leap may be the end of a stop, so a lag lasts until the clock catches up before a
-    // transfer.
-    @lag_nanos =
-      max(max(earliest_nanos - after_nanos, 0), min(@lag_nanos, earliest_nanos - before_nanos))
-    return :sound
+    return :sound(Shortfall {
+      before_nanos: max(earliest_nanos - before_nanos, 0),
+      after_nanos: max(earliest_nanos - after_nanos, 0),
+    })
   }
 
-  has_lost_pace = not @has_gone_back and (is_behind or @lag_nanos > 0)
+  has_lost_pace = not @has_gone_back and (is_behind or was_lagging)
 
   // This takes the transfer to be instant. If it was slow, the next burst finds the clock behind,
   // which mends the offset and not the timestamps.
