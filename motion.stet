@@ -10,10 +10,10 @@ import ./driver/chip
 import ./driver/fit
 import ./driver/guidance
 import ./driver/mounting
-import ./driver/orientation { Orientation }
+import ./driver/orientation { Orientation, Pull }
 import ./driver/reader { Entry, Reader, Reading }
 import ./driver/stillness { Rest }
-import ./driver/warning
+import ./driver/warning { Conditions, Mishap, Warnings }
 
 pub type Angles = orientation.Angles
 pub type Bias = calibration.Bias
@@ -69,6 +69,7 @@ pub type Sensor {
   calibrator: Calibrator,
   mounting: Mounting,
   orientation: Orientation,
+  warnings: Warnings,
 }
   // Only `next` can change the calibration, and only `end_run` can end a run.
   claim every pub method except [next] {
@@ -85,7 +86,7 @@ pub type Sensor {
   // The angles are as of the latest event. Only that or a new heading changes them.
   claim @angles().time == @latest_time()
   claim every pub method except [next, set_heading, set_heading_at] {
-    identical(@orientation, old @orientation)
+    identical(@orientation, old @orientation) and identical(@warnings, old @warnings)
   }
   claim @mishap() is not some(:not_answering | :doubted_bias)
   claim if @is_tipped() { @mishap() is not none }
@@ -121,6 +122,7 @@ pub fn Sensor.start<B: Board>(edit board: B, settings: Settings = Settings {}) -
     calibrator: Calibrator(settings.rates, settings.calibration),
     mounting: settings.mounting,
     orientation: Orientation(started.latest_time(), settings.rates.acceleration),
+    warnings: Warnings(),
   }
 }
 
@@ -170,28 +172,22 @@ pub fn Sensor.next<B: Board>(edit self, edit board: B) -> Event? fails ReadError
   claim @has_failed() == (fails or (result is none and (old self).has_failed()))
 
   fetched = @reader.next(edit board) catch e {
-    @orientation.note_failure()
+    @warnings.note_failure()
     fail e
   }
 
   entry = try fetched
-  had_bias = @calibrator.bias_time is not none
+  before = Conditions(@reader, @calibrator, @orientation)
   found = @calibrator.add(entry)
   event: Event = match entry {
     :reading(reading) => corrected(reading, @calibrator.calibration, @mounting)
     :gap(gap) => :gap(gap)
   }
 
-  @orientation.add(
-    event,
-    had_bias,
-    has_bias: @calibrator.bias_time is not none,
-    stopped_until: @reader.stopped_until,
-  )
-  if found is some(rest) {
-    @orientation.rest(corrected_mean(rest, @calibrator.calibration, @mounting))
-  }
-
+  pull: Pull = if @calibrator.bias_time is none { :fast } else { :slow }
+  mean = found.map(rest => corrected_mean(rest, @calibrator.calibration, @mounting))
+  tip = @orientation.add(event, pull, mean)
+  @warnings.add(event, before, tip)
   event
 }
 
@@ -203,21 +199,21 @@ pub fn Sensor.angles(self) -> Angles {
     none => if @doubted_rests() > 0 { :doubted_bias } else { none }
   }
 
-  var angles = @orientation.angles()
-  if angles.warning is none and @calibrator.is_in_doubt() { angles.warning = :doubted_bias }
-  angles
+  @orientation.angles(@warnings.current(@conditions()))
 }
 
+fn Sensor.conditions(self) -> Conditions { Conditions(@reader, @calibrator, @orientation) }
+
 // The first warning since the heading was set, and whether a read has failed since the last event.
-internal spec fn Sensor.mishap(self) -> Warning? { @orientation.mishap }
-spec fn Sensor.has_failed(self) -> Bool { @orientation.has_failed }
+internal spec fn Sensor.mishap(self) -> Mishap? { @warnings.mishap }
+spec fn Sensor.has_failed(self) -> Bool { @warnings.has_failed }
 
 // How many rests have been doubted since one last set the bias.
 internal spec fn Sensor.doubted_rests(self) -> Int { @calibrator.doubted.size }
 
 spec fn Sensor.start_time(self) -> Int { @orientation.started_at }
 internal spec fn Sensor.stopped_until(self) -> Int { @reader.stopped_until }
-internal spec fn Sensor.troubled_until(self) -> Int { @orientation.troubled_until() }
+internal spec fn Sensor.troubled_until(self) -> Int { @warnings.troubled_until() }
 
 spec fn is_mishap(event: Event, earlier: Sensor, later: Sensor) -> Bool {
   event is :gap(_)
@@ -248,7 +244,9 @@ pub fn Sensor.set_heading(edit self, heading: Int) {
 
   claim @troubled_until() >= (old self).troubled_until()
 
-  @orientation.set_heading(heading, @bias_time() is not none, @reader.stopped_until)
+  now = @conditions()
+  @orientation.set_heading(heading)
+  @warnings.count_from(@orientation.time, now)
 }
 
 // Says what the heading was at a time up to 0.5 s before the latest event, as a camera does. The
@@ -272,7 +270,9 @@ pub fn Sensor.set_heading_at(edit self, heading: Int, time: Int) fails SightingE
   claim identical(@reader, old @reader) and identical(@calibrator, old @calibrator)
   claim @troubled_until() >= (old self).troubled_until()
 
-  @orientation.set_heading_at(heading, time, @bias_time() is not none, @reader.stopped_until)
+  now = @conditions()
+  @orientation.set_heading_at(heading, time)
+  @warnings.count_from(time, now)
 }
 
 // These three are for proved.stet.

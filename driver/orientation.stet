@@ -20,17 +20,15 @@ const max_age_micros = 500_000
 const min_leg_micros = 1000
 const max_legs = max_age_micros / min_leg_micros + 1
 
-// This is more than the events in that time. If squeezed timestamps ever crowd out a mishap, a
-// sighting just names a later one.
-const max_mishaps = 1024
-
 // Acceleration outside these limits, in micro-g, can't be mostly gravity.
 const min_gravity = 700_000.0
 const max_gravity = 1_300_000.0
 
-// How fast gravity pulls, in radians a second. Until the bias is known, it has to outrun that.
-const slow_pull = 1.0.to_radians()
-const fast_pull = 10.0.to_radians()
+// How fast gravity pulls. Until the bias is known, it has to outrun that.
+pub table Pull | radians_a_second: F64 {
+  slow         | 1.0.to_radians()
+  fast         | 10.0.to_radians()
+}
 
 // The angles are in millidegrees.
 pub data Angles {
@@ -55,8 +53,9 @@ pub SightingError is Shown {
 
 type Time = Int where 0 <= it
 
-// A warning that lasts until the heading is set.
-type Mishap = Warning where it is not :not_answering | :doubted_bias
+// When the nose passed 80°. A rotation sample can show a tip from before the heading was last set,
+// since its turn goes back to the sample before.
+pub type Tip = before_set | since_set
 
 // The latest rotation sample. The robot is guessed to keep its rate, until a gap or the next one.
 type Spin { time: Time, rate: Vector, guessed_until: Time, has_gap_after: Bool = false }
@@ -79,56 +78,38 @@ pub type Orientation {
   turned: F64 = 0.0,  // The swing since the start, whatever was set.
   turned_before_guess: F64 = 0.0,
   legs: Timeline<Leg, max_legs> = Timeline(),  // The turn up to each rotation sample.
-  pub readonly mishap: Warning? = :never_set,  // The first since the heading was set.
-  // What would have gone wrong for a heading that was set before each event, whatever was set. Of
-  // several in a row that are alike, only the last is kept.
-  mishaps: Timeline<Mishap, max_mishaps> = Timeline(),
-  pub readonly has_failed: Bool = false,  // Whether a read has failed since the latest event.
 }
-
-// A heading from before this time has met a mishap.
-pub spec fn Orientation.troubled_until(self) -> Int { @mishaps.latest()?.time else 0 }
 
 pub fn Orientation.new(time: Time, acceleration_rate: Rate) -> Orientation {
   Orientation { started_at: time, time, acceleration_rate, set_at: time }
 }
 
-pub fn Orientation.angles(self) -> Angles {
+pub fn Orientation.angles(self, warning: Warning? = none) -> Angles {
   Angles {
     time: @time,
     heading: @set_to.saturating_add(millidegrees(@swing)),
     pitch: millidegrees(@tilt.pitch()),
     roll: millidegrees(@tilt.roll()),
-    warning: if @mishap is none and @has_failed { :not_answering } else { @mishap },
+    warning,
   }
 }
 
-pub fn Orientation.set_heading(edit self, heading: Int, has_bias: Bool, stopped_until: Int) {
+pub fn Orientation.set_heading(edit self, heading: Int) {
   claim @angles().heading == heading and identical(@tilt, old @tilt)
 
   @set_to = heading
   @set_at = @time
   @swing = 0.0
-  @mishap = if has_bias { none } else { :no_bias }
-  @check_tilt()
-  if @mishap is none and @time < stopped_until { @mishap = :gap }
 }
 
-pub fn Orientation.set_heading_at(
-  edit self,
-  heading: Int,
-  time: Int,
-  has_bias: Bool,
-  stopped_until: Int,
-) fails SightingError {
+pub fn Orientation.set_heading_at(edit self, heading: Int, time: Int) fails SightingError {
   if time > @time { fail :too_new }
   if time < max(@time - max_age_micros, @started_at) { fail :too_old }
 
-  @set_heading(heading, has_bias, stopped_until)
+  @set_heading(heading)
   if time < @time {
     @set_at = time
     @swing = @turned_since(time)
-    if has_bias and @mishaps.first_after(time) is some(first) { @mishap = first.item }
   }
 }
 
@@ -146,92 +127,51 @@ fn Orientation.guessed_leg(self) -> Timed<Leg>? {
   Timed { time: spin.guessed_until, item: Leg { rate: spin.rate, tilt: @tilt, turned: @turned } }
 }
 
-pub fn Orientation.note_failure(edit self) { @has_failed = true }
-
-// `had_bias` and `has_bias` say whether a rest had set the bias before this event, and after it.
-// A heading from before `stopped_until` may have missed a turn that came while the chip was
-// stopped.
-pub fn Orientation.add(
-  edit self,
-  event: Event,
-  had_bias: Bool,
-  has_bias: Bool,
-  stopped_until: Int,
-) {
+// Takes in an event, and the corrected mean of any rest that it completes. Returns the tip that
+// they show, if any.
+pub fn Orientation.add(edit self, event: Event, pull: Pull, rest: [i32; 3]? = none) -> Tip? {
   require event.time() >= 0
-  claim @time == event.time() and @started_at == old @started_at and not @has_failed
+  claim @time == event.time() and @started_at == old @started_at
+  claim if @tilt.is_tipped() { result == :since_set }
 
-  // The first mishap stays. Failing that, this event's is the one.
-  spec is_clipped = event is :rotation(sample) and sample.is_clipped
-
-  claim if old @mishap is not none {
-    @mishap == old @mishap
-  } else if event is :gap(_) {
-    @mishap == :gap
-  } else if is_clipped {
-    @mishap == :clipped
-  } else {
-    @mishap is none | some(:tipped)
-  }
-
-  claim if @tilt.is_tipped() { @mishap is not none }
-
-  // It's remembered too, whichever came first.
-  spec was_tipped = (old @tilt).is_tipped()
-
-  claim if event is :gap(_) or is_clipped or not had_bias or was_tipped or @tilt.is_tipped() {
-    @troubled_until() >= @time
-  }
-
-  claim if old @time < stopped_until { @troubled_until() >= @time }
-  claim @troubled_until() == (old self).troubled_until()
-    or @troubled_until() == @time >= (old self).troubled_until()
-
-  was_stopped = @time < stopped_until
   if event is not :gap(_) { @pull_seconds += seconds(@time, event.time()) }
   @time = event.time()
 
-  // A heading that was set just before this event would have had these at once.
-  if not had_bias { @remember(:no_bias) }
-  if @tilt.is_tipped() { @remember(:tipped) }
-  if was_stopped { @remember(:gap) }
-
+  var tip: Tip? = none
   match event {
-    :rotation(sample) => {
-      if sample.is_clipped { @warn(:clipped) }
-      @follow(sample)
-    }
+    :rotation(sample) => tip = @follow(sample)
     :acceleration(sample) => {
-      @keep_turning(sample.time)
-      @feel(vector_of(sample), if has_bias { slow_pull } else { fast_pull })
+      tip = @keep_turning(sample.time)
+      @feel(vector_of(sample), pull)
     }
-    :gap(_) => {
-      @warn(:gap)
-      if edit @spin is some(spin) { spin.has_gap_after = true }
-    }
+    :gap(_) => if edit @spin is some(spin) { spin.has_gap_after = true }
   }
 
-  @check_tilt()
-  @has_failed = false
+  if @tilt.is_tipped() { tip = :since_set }
+  if rest is some(mean) {
+    @rest(mean)
+    if @tilt.is_tipped() { tip = :since_set }
+  }
+
+  tip
 }
 
-// Takes in a rest's corrected mean, which is far better evidence than any one sample.
-pub fn Orientation.rest(edit self, mean: [i32; 3]) {
+// A rest's mean is far better evidence than any one sample.
+fn Orientation.rest(edit self, mean: [i32; 3]) {
   claim @angles().heading == (old self).angles().heading
 
   @tilt.set(vec3(F64(mean[0]), F64(mean[1]), F64(mean[2])))
-  @check_tilt()
 }
 
 // Replaces the guess with the turn since the last rotation sample, at the mean of the two.
-fn Orientation.follow(edit self, sample: Sample) {
+fn Orientation.follow(edit self, sample: Sample) -> Tip? {
   require sample.time >= 0
 
   rate = vector_of(sample) * 0.001.to_radians()
   spin = Spin { time: sample.time, rate, guessed_until: sample.time }
   earlier = replace(edit @spin, spin) else {
     @end_leg(sample.time, Vector.zero())
-    return
+    return none
   }
 
   if earlier.guessed_until > earlier.time { @take_back_guess(earlier) }
@@ -240,19 +180,22 @@ fn Orientation.follow(edit self, sample: Sample) {
   mean = if is_lost { Vector.zero() } else { (earlier.rate + rate) * 0.5 }
 
   // A heading that was set meanwhile already includes the turn up to then.
+  var tip: Tip? = none
   if @set_at > earlier.time {
-    if @swing_by(mean * seconds(earlier.time, @set_at)).has_tipped { @remember(:tipped) }
+    if @turn(mean * seconds(earlier.time, @set_at)).has_tipped { tip = :before_set }
     @swing = 0.0
   }
 
-  @turn(mean * seconds(max(earlier.time, @set_at), sample.time))
+  since = max(earlier.time, @set_at)
+  if @turn(mean * seconds(since, sample.time)).has_tipped { tip = :since_set }
   @end_leg(sample.time, mean)
+  tip
 }
 
 fn Orientation.take_back_guess(edit self, spin: Spin) {
   require spin.time <= spin.guessed_until
 
-  _ = @swing_by(spin.rate * -seconds(spin.time, spin.guessed_until))
+  _ = @turn(spin.rate * -seconds(spin.time, spin.guessed_until))
 
   // A nose that went over the top may come back round the other side, a whole turn out.
   left_over = @turned - @turned_before_guess
@@ -269,57 +212,35 @@ fn Orientation.end_leg(edit self, time: Time, rate: Vector) {
 }
 
 // Brings the angles up to a time between two rotation samples, which may be 20 ms apart.
-fn Orientation.keep_turning(edit self, time: Time) {
-  edit spin = @spin else return
-  if spin.has_gap_after { return }
+fn Orientation.keep_turning(edit self, time: Time) -> Tip? {
+  edit spin = @spin else return none
+  if spin.has_gap_after { return none }
   guess = spin.rate * seconds(spin.guessed_until, time)
   spin.guessed_until = time
-  @turn(guess)
+  if @turn(guess).has_tipped { :since_set } else { none }
 }
 
 // Corrects the tilt by the latest acceleration, if that could be gravity. The limits are for the
 // average, since they'd cut off one side of a vibration.
-fn Orientation.feel(edit self, felt: Vector, pull_rate: F64) {
+fn Orientation.feel(edit self, felt: Vector, pull: Pull) {
   claim @angles().heading == (old self).angles().heading
 
-  pull = pull_rate * replace(edit @pull_seconds, 0.0)
+  radians = pull.radians_a_second * replace(edit @pull_seconds, 0.0)
   if edit @smoother is some(smoother) {
     average = smoother.add(felt)
-    if could_be_gravity(average) { @tilt.pull(average, pull) }
+    if could_be_gravity(average) { @tilt.pull(average, radians) }
   } else if could_be_gravity(felt) {
     @tilt.set(felt)
     @smoother = Smoother(@acceleration_rate, felt)
   }
 }
 
-fn Orientation.turn(edit self, by: Vector) {
-  if @swing_by(by).has_tipped { @warn(:tipped) }
-}
-
-fn Orientation.swing_by(edit self, turn: Vector) -> Swing {
-  if edit @smoother is some(smoother) { smoother.add_turn(turn) }
-  swing = @tilt.turn(turn)
+fn Orientation.turn(edit self, by: Vector) -> Swing {
+  if edit @smoother is some(smoother) { smoother.add_turn(by) }
+  swing = @tilt.turn(by)
   @swing += swing.radians
   @turned += swing.radians
   swing
-}
-
-fn Orientation.check_tilt(edit self) {
-  if @tilt.is_tipped() { @warn(:tipped) }
-}
-
-fn Orientation.warn(edit self, mishap: Mishap) {
-  if @mishap is none { @mishap = mishap }
-  @remember(mishap)
-}
-
-// Keeps the latest event's first mishap, for a sighting from before it.
-fn Orientation.remember(edit self, mishap: Mishap) {
-  match @mishaps.latest() {
-    some(latest) if latest.time >= @time => {}
-    some(latest) if latest.item == mishap => @mishaps.replace_latest(@time, mishap)
-    else => @mishaps.add(@time, mishap)
-  }
 }
 
 fn could_be_gravity(felt: Vector) -> Bool {
