@@ -8,9 +8,10 @@ import ./driver/calibration { true_mean }
 import ./driver/calibrator { Calibrator }
 import ./driver/chip
 import ./driver/fit
+import ./driver/gravity { Pull }
 import ./driver/guidance
 import ./driver/mounting
-import ./driver/orientation { Orientation, Pull }
+import ./driver/orientation { Orientation }
 import ./driver/reader { Entry, Reader, Reading }
 import ./driver/stillness { Rest }
 import ./driver/warning { Conditions, Mishap, Warnings }

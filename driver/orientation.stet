@@ -4,7 +4,7 @@ import math { pi }
 import vectors { vec3 }
 import ../motion { Event, Sample }
 import ./chip { Rate }
-import ./smoother { Smoother }
+import ./gravity { Gravity, Pull }
 import ./tilt { Swing, Tilt, Vector }
 import ./timeline { Timed, Timeline }
 import ./warning { Warning }
@@ -19,16 +19,6 @@ const max_age_micros = 500_000
 // Leaving out those that aren't means that the ones which are kept always reach back far enough.
 const min_leg_micros = 1000
 const max_legs = max_age_micros / min_leg_micros + 1
-
-// Acceleration outside these limits, in micro-g, can't be mostly gravity.
-const min_gravity = 700_000.0
-const max_gravity = 1_300_000.0
-
-// How fast gravity pulls. Until the bias is known, it has to outrun that.
-pub table Pull | radians_a_second: F64 {
-  slow         | 1.0.to_radians()
-  fast         | 10.0.to_radians()
-}
 
 // The angles are in millidegrees.
 pub data Angles {
@@ -68,9 +58,7 @@ pub type Orientation {
   pub readonly time: Time,
   pub readonly tilt: Tilt = Tilt(),
   spin: Spin? = none,
-  acceleration_rate: Rate,
-  smoother: Smoother? = none,  // It begins at the first sample that could be gravity.
-  pull_seconds: F64 = 0.0,     // Since the last acceleration sample, leaving out gaps.
+  gravity: Gravity,
   // The heading is kept as what it was last set to, and the radians that it has swung since.
   set_to: Int = 0,
   set_at: Time,
@@ -81,7 +69,7 @@ pub type Orientation {
 }
 
 pub fn Orientation.new(time: Time, acceleration_rate: Rate) -> Orientation {
-  Orientation { started_at: time, time, acceleration_rate, set_at: time }
+  Orientation { started_at: time, time, gravity: Gravity(acceleration_rate), set_at: time }
 }
 
 pub fn Orientation.angles(self, warning: Warning? = none) -> Angles {
@@ -134,7 +122,7 @@ pub fn Orientation.add(edit self, event: Event, pull: Pull, rest: [i32; 3]? = no
   claim @time == event.time() and @started_at == old @started_at
   claim if @tilt.is_tipped() { result == :since_set }
 
-  if event is not :gap(_) { @pull_seconds += seconds(@time, event.time()) }
+  if event is not :gap(_) { @gravity.add_time(seconds(@time, event.time())) }
   @time = event.time()
 
   var tip: Tip? = none
@@ -142,7 +130,7 @@ pub fn Orientation.add(edit self, event: Event, pull: Pull, rest: [i32; 3]? = no
     :rotation(sample) => tip = @follow(sample)
     :acceleration(sample) => {
       tip = @keep_turning(sample.time)
-      @feel(vector_of(sample), pull)
+      @feel(sample, pull)
     }
     :gap(_) => if edit @spin is some(spin) { spin.has_gap_after = true }
   }
@@ -220,31 +208,18 @@ fn Orientation.keep_turning(edit self, time: Time) -> Tip? {
   if @turn(guess).has_tipped { :since_set } else { none }
 }
 
-// Corrects the tilt by the latest acceleration, if that could be gravity. The limits are for the
-// average, since they'd cut off one side of a vibration.
-fn Orientation.feel(edit self, felt: Vector, pull: Pull) {
+fn Orientation.feel(edit self, sample: Sample, pull: Pull) {
   claim @angles().heading == (old self).angles().heading
 
-  radians = pull.radians_a_second * replace(edit @pull_seconds, 0.0)
-  if edit @smoother is some(smoother) {
-    average = smoother.add(felt)
-    if could_be_gravity(average) { @tilt.pull(average, radians) }
-  } else if could_be_gravity(felt) {
-    @tilt.set(felt)
-    @smoother = Smoother(@acceleration_rate, felt)
-  }
+  @gravity.correct(edit @tilt, vector_of(sample), pull)
 }
 
 fn Orientation.turn(edit self, by: Vector) -> Swing {
-  if edit @smoother is some(smoother) { smoother.add_turn(by) }
+  @gravity.add_turn(by)
   swing = @tilt.turn(by)
   @swing += swing.radians
   @turned += swing.radians
   swing
-}
-
-fn could_be_gravity(felt: Vector) -> Bool {
-  min_gravity * min_gravity <= felt.length_squared() <= max_gravity * max_gravity
 }
 
 fn vector_of(sample: Sample) -> Vector { vec3(F64(sample.x), F64(sample.y), F64(sample.z)) }
