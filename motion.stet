@@ -13,10 +13,10 @@ import ./driver/guidance
 import ./driver/mounting
 import ./driver/orientation { Orientation }
 import ./driver/reader { Entry, Reader, Reading }
+import ./driver/sightings
 import ./driver/stillness { Rest }
 import ./driver/warning { Conditions, Mishap, Warnings }
 
-pub type Angles = orientation.Angles
 pub type Bias = calibration.Bias
 pub type Calibration = calibration.Calibration
 pub type Cause = reader.Cause
@@ -33,7 +33,7 @@ pub type Rates = chip.Rates
 pub type ReadError = reader.ReadError
 pub type Scale = calibration.Scale
 pub type Side = fit.Side
-pub type SightingError = orientation.SightingError
+pub type SightingError = sightings.SightingError
 pub type Warning = warning.Warning
 
 pub const no_correction: Calibration = calibration.no_correction
@@ -63,6 +63,15 @@ pub fn Event.time(self) -> Int {
     :acceleration(sample) | :rotation(sample) => sample.time
     :gap(gap) => gap.time
   }
+}
+
+// The angles are in millidegrees.
+pub data Angles {
+  time: Int,          // That of the latest event.
+  heading: Int,       // Where the nose points, seen from above. Left is positive. It doesn't wrap.
+  pitch: Int,         // The nose's angle above the horizon, from -90° to 90°.
+  roll: Int,          // About the nose, from -180° to 180°. The left side up is positive.
+  warning: Warning?,  // Why the heading can't be trusted, if it can't.
 }
 
 pub type Sensor {
@@ -200,7 +209,13 @@ pub fn Sensor.angles(self) -> Angles {
     none => if @doubted_rests() > 0 { :doubted_bias } else { none }
   }
 
-  @orientation.angles(@warnings.current(@conditions()))
+  Angles {
+    time: @orientation.time,
+    heading: @orientation.heading(),
+    pitch: @orientation.pitch(),
+    roll: @orientation.roll(),
+    warning: @warnings.current(@conditions()),
+  }
 }
 
 fn Sensor.conditions(self) -> Conditions { Conditions(@reader, @calibrator, @orientation) }
@@ -212,7 +227,7 @@ spec fn Sensor.has_failed(self) -> Bool { @warnings.has_failed }
 // How many rests have been doubted since one last set the bias.
 internal spec fn Sensor.doubted_rests(self) -> Int { @calibrator.doubted.size }
 
-spec fn Sensor.start_time(self) -> Int { @orientation.started_at }
+spec fn Sensor.start_time(self) -> Int { @orientation.trail.started_at }
 internal spec fn Sensor.stopped_until(self) -> Int { @reader.stopped_until }
 internal spec fn Sensor.troubled_until(self) -> Int { @warnings.troubled_until() }
 

@@ -18,6 +18,6 @@ test "the turn reaches back 0.5 s, however close together the samples are" {
     right = orientation.time - max(time, 210_000)
     expected = (age - right) * 4 / 10 - right / 10
     orientation.set_heading_at(0, time)
-    expect (orientation.angles().heading - expected).abs() <= 300
+    expect (orientation.heading() - expected).abs() <= 300
   }
 }

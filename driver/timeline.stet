@@ -1,5 +1,9 @@
 // The last few things that happened, in order of time, in a ring that never allocates.
 
+pub type Time = Int where 0 <= it  // A timestamp, in microseconds.
+
+pub fn seconds(from: Time, to: Time) -> F64 { F64(to - from) * 1e-6 }
+
 pub data Timed<T: Plain> { time: Int, item: T }
 
 pub type Timeline<T: Plain, room> { entries: [Timed<T>?; room] = [none; room], newest: Size = 0 }
