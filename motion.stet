@@ -3,18 +3,20 @@
 
 pub module
 
+part motion_terms
+
 import ./board { Board }
-import ./driver/calibration { true_mean }
+import ./driver/calibration
 import ./driver/calibrator { Calibrator }
 import ./driver/chip
+import ./driver/correction { corrected_mean, event_of, is_event_of }
 import ./driver/fit
 import ./driver/gravity { Pull }
 import ./driver/guidance
 import ./driver/mounting
 import ./driver/orientation { Orientation }
-import ./driver/reader { Entry, Reader, Reading }
+import ./driver/reader { Reader }
 import ./driver/sightings
-import ./driver/stillness { Rest }
 import ./driver/warning { Conditions, Mishap, Warnings }
 
 pub type Bias = calibration.Bias
@@ -189,10 +191,7 @@ pub fn Sensor.next<B: Board>(edit self, edit board: B) -> Event? fails ReadError
   entry = try fetched
   before = Conditions(@reader, @calibrator, @orientation)
   found = @calibrator.add(entry)
-  event: Event = match entry {
-    :reading(reading) => corrected(reading, @calibrator.calibration, @mounting)
-    :gap(gap) => :gap(gap)
-  }
+  event = event_of(entry, @calibrator.calibration, @mounting)
 
   pull: Pull = if @calibrator.bias_time is none { :fast } else { :slow }
   mean = found.map(rest => corrected_mean(rest, @calibrator.calibration, @mounting))
@@ -216,27 +215,6 @@ pub fn Sensor.angles(self) -> Angles {
     roll: @orientation.roll(),
     warning: @warnings.current(@conditions()),
   }
-}
-
-fn Sensor.conditions(self) -> Conditions { Conditions(@reader, @calibrator, @orientation) }
-
-// The first warning since the heading was set, and whether a read has failed since the last event.
-internal spec fn Sensor.mishap(self) -> Mishap? { @warnings.mishap }
-spec fn Sensor.has_failed(self) -> Bool { @warnings.has_failed }
-
-// How many rests have been doubted since one last set the bias.
-internal spec fn Sensor.doubted_rests(self) -> Int { @calibrator.doubted.size }
-
-spec fn Sensor.start_time(self) -> Int { @orientation.trail.started_at }
-internal spec fn Sensor.stopped_until(self) -> Int { @reader.stopped_until }
-internal spec fn Sensor.troubled_until(self) -> Int { @warnings.troubled_until() }
-
-spec fn is_mishap(event: Event, earlier: Sensor, later: Sensor) -> Bool {
-  event is :gap(_)
-    or (event is :rotation(sample) and sample.is_clipped)
-    or earlier.bias_time() is none
-    or earlier.is_tipped()
-    or later.is_tipped()
 }
 
 // Says what the heading was at the latest event, in millidegrees. It may be called in a run.
@@ -291,11 +269,6 @@ pub fn Sensor.set_heading_at(edit self, heading: Int, time: Int) fails SightingE
   @warnings.count_from(time, now)
 }
 
-// These three are for proved.stet.
-internal fn Sensor.is_tipped(self) -> Bool { @orientation.tilt.is_tipped() }
-internal spec fn Sensor.clock(self) -> Int { @reader.watch.reading }
-internal spec fn Sensor.events_left(self) -> Int { @reader.entries_left() }
-
 // The time of the latest event, or of the start if there hasn't been one.
 pub fn Sensor.latest_time(self) -> Int { @reader.latest_time() }
 
@@ -331,8 +304,6 @@ pub fn Sensor.guidance(self) -> Guidance {
   @calibrator.guidance(@mounting)
 }
 
-spec fn Sensor.has_saved_fit(self) -> Bool { @calibrator.has_saved_fit }
-
 pub fn Sensor.has_rested_on(self, side: Side) -> Bool { @calibrator.has_rested_on(side, @mounting) }
 
 // Starts collecting the six sides again. The calibration stays until they give a new one.
@@ -366,56 +337,4 @@ pub fn Sensor.bias_time(self) -> Int? { @calibrator.bias_time }
 // Whether the last 0.32 s or more of samples show no movement.
 pub fn Sensor.is_still(self) -> Bool { @calibrator.is_still() }
 
-spec fn is_event_of(event: Event?, entry: Entry?, by: Calibration, mounted: Mounting) -> Bool {
-  match entry {
-    none => event is none
-    some(:gap(gap)) => event is some(:gap(same)) and same == gap
-    some(:reading(reading)) => event is some(found) and is_corrected(found, reading, by, mounted)
-  }
-}
-
-// What a sample comes to along one of the chip's axes.
-spec fn on_chip(sample: Sample, axis: Int, mounted: Mounting) -> Int {
-  sample.x * mounted.forward.unit()[axis]
-    + sample.y * mounted.left.unit()[axis]
-    + sample.z * mounted.up.unit()[axis]
-}
-
-spec fn is_corrected(event: Event, reading: Reading, by: Calibration, mounted: Mounting) -> Bool {
-  counts = reading.counts
-  is_clipped = any axis in 0..3 { counts[axis] == -32_768 or counts[axis] == 32_767 }
-  event.time() == reading.time and match reading.kind {
-    :acceleration => event is :acceleration(sample)
-      and by.is_true_acceleration(on_chip(sample, 0, mounted), 0, counts[0])
-      and by.is_true_acceleration(on_chip(sample, 1, mounted), 1, counts[1])
-      and by.is_true_acceleration(on_chip(sample, 2, mounted), 2, counts[2])
-      and sample.is_clipped == is_clipped
-    :rotation => event is :rotation(sample)
-      and by.is_true_rotation(on_chip(sample, 0, mounted), 0, counts[0])
-      and by.is_true_rotation(on_chip(sample, 1, mounted), 1, counts[1])
-      and by.is_true_rotation(on_chip(sample, 2, mounted), 2, counts[2])
-      and sample.is_clipped == is_clipped
-  }
-}
-
-fn corrected(reading: Reading, by: Calibration, mounted: Mounting) -> Event {
-  claim is_corrected(result, reading, by, mounted)
-
-  [x, y, z] = reading.counts
-  [forward, left, up] = mounted.to_robot(match reading.kind {
-    :acceleration => [by.acceleration(0, x), by.acceleration(1, y), by.acceleration(2, z)]
-    :rotation => [by.rotation(0, x), by.rotation(1, y), by.rotation(2, z)]
-  })
-
-  is_clipped = chip.is_clipped(reading.counts)
-  sample = Sample { time: reading.time, x: forward, y: left, z: up, is_clipped }
-  match reading.kind {
-    :acceleration => :acceleration(sample)
-    :rotation => :rotation(sample)
-  }
-}
-
-fn corrected_mean(rest: Rest, by: Calibration, mounted: Mounting) -> [i32; 3] {
-  [x, y, z] = rest.acceleration
-  mounted.to_robot([true_mean(by, 0, x), true_mean(by, 1, y), true_mean(by, 2, z)])
-}
+fn Sensor.conditions(self) -> Conditions { Conditions(@reader, @calibrator, @orientation) }
