@@ -5,7 +5,7 @@
 
 import ./board { Board, Micros }
 import ./driver/timebase
-import ./motion { Event, Sensor, Settings, Side, Warning }
+import ./motion { Event, Sensor, Settings, Side, SightingError, Warning }
 
 pub data Answer { bytes: [u8; 252], is_acknowledged: Bool, time: Micros }
 
@@ -71,6 +71,18 @@ pub fn read_loop(edit sensor: Sensor, edit board: AnyBoard) -> Int {
 
 pub type Call = next | begin_run | end_run | forget_sides | set_heading(Int) | sight(Int, Int)
 
+// Makes any call but `next`, which needs a board and has an event to look at.
+fn make_other_call(edit sensor: Sensor, call: Call) fails SightingError {
+  match call {
+    :next => {}
+    :begin_run => sensor.begin_run()
+    :end_run => sensor.end_run()
+    :forget_sides => sensor.forget_sides()
+    :set_heading(heading) => sensor.set_heading(heading)
+    :sight(heading, time) => sensor.set_heading_at(heading, time)
+  }
+}
+
 // A robot makes these from its control loop too, with the sensor in any state.
 pub fn other_calls(edit sensor: Sensor, side: Side, call: Call) {
   claim never allocates
@@ -82,14 +94,7 @@ pub fn other_calls(edit sensor: Sensor, side: Side, call: Call) {
   _ = sensor.fit() catch _ { sensor.calibration() }
   _ = (sensor.has_rested_on(side), sensor.bias_time(), sensor.latest_time())
   _ = (sensor.is_still(), sensor.is_in_run(), sensor.clock_offset(), sensor.angles())
-  match call {
-    :next => {}  // It's proved above.
-    :begin_run => sensor.begin_run()
-    :end_run => sensor.end_run()
-    :forget_sides => sensor.forget_sides()
-    :set_heading(heading) => sensor.set_heading(heading)
-    :sight(heading, time) => sensor.set_heading_at(heading, time) catch _ {}
-  }
+  make_other_call(edit sensor, call) catch _ {}
 }
 
 // A sighting at the latest event's time does just what setting the heading does.
@@ -114,16 +119,11 @@ pub fn events_of(edit sensor: Sensor, edit board: AnyBoard, calls: [Call]) -> Li
     invariant if events.last() is some(latest) { latest.time() <= sensor.latest_time() }
     invariant if is_one_run { sensor.is_in_run() }
 
-    match call {
-      :next => {
-        event = sensor.next(edit board) catch _ { continue }
-        events.push(event else continue)
-      }
-      :begin_run => sensor.begin_run()
-      :end_run => sensor.end_run()
-      :forget_sides => sensor.forget_sides()
-      :set_heading(heading) => sensor.set_heading(heading)
-      :sight(heading, time) => sensor.set_heading_at(heading, time) catch _ {}
+    if call is :next {
+      event = sensor.next(edit board) catch _ { continue }
+      events.push(event else continue)
+    } else {
+      make_other_call(edit sensor, call) catch _ {}
     }
   }
 
@@ -142,25 +142,17 @@ pub fn warning_after(edit board: AnyBoard, settings: Settings, calls: [Call]) ->
     invariant if sensor.mishap() is none { is_sound }
     invariant sound_from <= sensor.troubled_until()
 
-    match call {
-      :next => {
-        was_fit = sensor.bias_time() is not none and not sensor.is_tipped()
-        event = (sensor.next(edit board) catch _ { none }) else continue
-        is_bad = event is :gap(_) or (event is :rotation(sample) and sample.is_clipped)
-        if is_bad { is_sound = false }
-        if is_bad or not was_fit or sensor.is_tipped() { sound_from = event.time() }
-      }
-      :begin_run => sensor.begin_run()
-      :end_run => sensor.end_run()
-      :forget_sides => sensor.forget_sides()
-      :set_heading(heading) => {
-        is_sound = sensor.bias_time() is not none
-        sensor.set_heading(heading)
-      }
-      :sight(heading, time) => {
-        sensor.set_heading_at(heading, time) catch _ { continue }
-        is_sound = sensor.bias_time() is not none and time >= sound_from
-      }
+    has_bias = sensor.bias_time() is not none
+    if call is :next {
+      was_fit = has_bias and not sensor.is_tipped()
+      event = (sensor.next(edit board) catch _ { none }) else continue
+      is_bad = event is :gap(_) or (event is :rotation(sample) and sample.is_clipped)
+      if is_bad { is_sound = false }
+      if is_bad or not was_fit or sensor.is_tipped() { sound_from = event.time() }
+    } else {
+      make_other_call(edit sensor, call) catch _ { continue }
+      if call is :set_heading(_) { is_sound = has_bias }
+      if call is :sight(_, time) { is_sound = has_bias and time >= sound_from }
     }
 
     if sensor.is_tipped() { is_sound = false }
