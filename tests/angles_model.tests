@@ -3,7 +3,6 @@
 
 import motion { Angles, Event, Rate, Rates, Sample, Settings, Warning }
 import motion/simulator { Fault, typical_flaws }
-import ./driving { switched_on }
 import ./helpers { Robot }
 
 type Vector = [F64; 3]
@@ -86,7 +85,7 @@ fn take_step(edit robot: Robot, step: Step) {
 
 // It feels no gravity, so only the rotation counts.
 test "any rotation is followed as the model has it, through any gaps" (steps: Steps, rates: Rates) {
-  var robot = switched_on(settings: Settings { rates }), model = Model {}
+  var robot = Robot.exact(settings: Settings { rates }), model = Model {}
   robot.board.acceleration = [0; 3]
   for step in steps {
     take_step(edit robot, step)
@@ -103,7 +102,7 @@ test "a robot is tipped once the model's pitch has passed 80 degrees, and not be
   rate: Rate,
 ) {
   var robot =
-    switched_on(settings: Settings { rates: Rates { acceleration: rate, rotation: rate } })
+    Robot.exact(settings: Settings { rates: Rates { acceleration: rate, rotation: rate } })
   var model = Model {}
   for event in robot.run(2000) { model.add(event) }
   robot.sensor.set_heading(0)
@@ -132,7 +131,7 @@ fn heading_at(past: [(Model, Event)], time: Int) -> F64 {
 
 // Each sighting comes at a rotation event, since the model doesn't guess beyond one.
 test "a sighting gains the turn that the model has since then" (story: Sightings, rates: Rates) {
-  var robot = switched_on(settings: Settings { rates }), model = Model {}
+  var robot = Robot.exact(settings: Settings { rates }), model = Model {}
   var past = List<(Model, Event)>(), offset = 0.0
   robot.board.acceleration = [0; 3]
   for (step, age, heading) in story {
@@ -167,7 +166,7 @@ test "setting the heading changes nothing else, and a doubtful one always has a 
   rates: Rates,
   is_settled: Bool,
 ) {
-  var robot = switched_on(typical_flaws, Settings { rates }), first: Warning? = :never_set
+  var robot = Robot.exact(typical_flaws, Settings { rates }), first: Warning? = :never_set
   var has_crept = false  // It takes a slow turn to put the bias in doubt. bias.tests says when.
   if is_settled { _ = robot.run(2000) }
   for (step, felt, setting) in story {
@@ -232,7 +231,7 @@ test "a late sighting does what setting the heading would have done at the time"
   is_settled: Bool,
   has_gravity: Bool,
 ) {
-  var robot = switched_on(typical_flaws, Settings { rates }), rotated_at = 0
+  var robot = Robot.exact(typical_flaws, Settings { rates }), rotated_at = 0
   _ = robot.run(if is_settled { 2000 } else { 1800 })
   if not has_gravity {
     robot.board.acceleration = [0; 3]

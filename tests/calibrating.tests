@@ -1,7 +1,6 @@
 import motion { Calibration, FitError, Guidance, Rate, Rates, Settings, Side, no_correction }
 import random
 import motion/simulator { Fault, Flaws, typical_flaws }
-import ./driving { switched_on }
 import ./helpers { Robot }
 
 fn has_bias(calibration: Calibration, bias: [Int; 3], within: Int = 40) -> Bool {
@@ -102,7 +101,7 @@ test "a gap interrupts a rest" {
 }
 
 test "no rest comes while the queue overflows at every read" {
-  var robot = switched_on()
+  var robot = Robot.exact()
   for _ in 0..10 {
     robot.board.advance(980_000)
     expect robot.run(20).filter(event => event is :gap(_)) is [:gap(gap)]

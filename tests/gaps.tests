@@ -1,6 +1,5 @@
 import motion/board { Board, Micros }
 import motion/simulator { Simulator }
-import ./driving { expect_angles, in_match, keep_turning, read_all, turn, warning }
 import ./helpers { Robot }
 
 // Passes on a board's transfers, but damages those that hold samples.
@@ -26,28 +25,28 @@ fn damage_a_burst(edit robot: Robot) {
 
 // A turn of 300°, half a second in.
 fn mid_turn() -> Robot {
-  var robot = in_match()
-  keep_turning(edit robot, 2, 100, 500)
+  var robot = Robot.in_match()
+  robot.keep_turning(2, 100, 500)
   robot
 }
 
 test "a damaged burst loses none of a steady turn" {
   var robot = mid_turn()
   damage_a_burst(edit robot)
-  turn(edit robot, 2, 100, 2480)
-  expect_angles(robot, 300.0, 0.0, 0.0)
-  expect warning(robot) == :gap
+  robot.turn(2, 100, 2480)
+  robot.expect_angles(300.0, 0.0, 0.0)
+  expect robot.warning() == :gap
 }
 
 test "a stall loses the turn that overflowed" {
   var robot = mid_turn()
   robot.board.advance(2_000_000)
-  read_all(edit robot)
-  turn(edit robot, 2, 100, 500)
-  expect_angles(robot, 185.3, 0.0, 0.0)
-  expect warning(robot) == :gap
+  robot.read_all()
+  robot.turn(2, 100, 500)
+  robot.expect_angles(185.3, 0.0, 0.0)
+  expect robot.warning() == :gap
   robot.sensor.set_heading(0)
-  expect warning(robot) is none
+  expect robot.warning() is none
 }
 
 test "an unplugged bus only warns until the next event, if no sample is lost" {
@@ -55,14 +54,14 @@ test "an unplugged bus only warns until the next event, if no sample is lost" {
   for _ in 0..10 {
     robot.board.next_fault = :unplugged
     expect robot.run(20) fails :no_answer
-    expect warning(robot) == :not_answering
+    expect robot.warning() == :not_answering
   }
 
   expect robot.sensor.next(edit robot.board) is not none
-  expect warning(robot) is none
-  turn(edit robot, 2, 100, 2300)
-  expect_angles(robot, 300.0, 0.0, 0.0)
-  expect warning(robot) is none
+  expect robot.warning() is none
+  robot.turn(2, 100, 2300)
+  robot.expect_angles(300.0, 0.0, 0.0)
+  expect robot.warning() is none
 }
 
 // The rotation samples come every 2.5 ms, and the first after a restart is 2.5 ms into it.
@@ -72,10 +71,10 @@ test "a gap is turned through at the mean if its samples are 0.1 s apart, and no
   (stopped, turned) = each((97_500, 20_000), (97_501, 0))
   robot.board.brown_out()
   robot.board.advance(stopped)
-  read_all(edit robot)
+  robot.read_all()
   robot.board.rotation[2] = 300_000
   robot.board.advance(2500)
-  read_all(edit robot)
+  robot.read_all()
   expect robot.sensor.angles().heading - before == turned
 }
 
@@ -85,6 +84,6 @@ test "a heading that's set at a gap doesn't gain the gap's turn" {
   robot.board.advance(80_000)
   expect robot.sensor.next(edit robot.board) is some(:gap(_))
   robot.sensor.set_heading(0)
-  keep_turning(edit robot, 2, 100, 100)
-  expect robot.sensor.angles().heading == 10_000 and warning(robot) is none
+  robot.keep_turning(2, 100, 100)
+  expect robot.sensor.angles().heading == 10_000 and robot.warning() is none
 }

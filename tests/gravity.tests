@@ -1,10 +1,7 @@
 import math { tau }
 import motion { Calibration, Mounting, Rate, Rates, Settings, Side, no_correction }
 import motion/simulator { Flaws, typical_flaws }
-import ./driving {
-  expect_angles, in_match, is_about, keep_turning, read_all, switched_on, turn, warning, whole,
-}
-import ./helpers { Robot }
+import ./helpers { Robot, is_about, whole }
 
 // What a robot feels at this pitch and roll.
 fn gravity(pitch: F64, roll: F64 = 0.0, g: F64 = 1.0) -> [Int; 3] {
@@ -25,7 +22,7 @@ fn shake(edit robot: Robot, millis: Int, pitch: F64, roll: F64 = 0.0) {
 }
 
 test "speeding up hard on a flat floor barely shows as a slope, at any rate" {
-  var robot = in_match(Settings { rates: Rates { acceleration: each(Rate.all) } })
+  var robot = Robot.in_match(Settings { rates: Rates { acceleration: each(Rate.all) } })
   robot.board.acceleration = [500_000, 0, 1_000_000]
   _ = robot.run(1500)
   expect is_about(robot.sensor.angles().pitch, 1.5, within: 0.02)
@@ -33,7 +30,7 @@ test "speeding up hard on a flat floor barely shows as a slope, at any rate" {
 }
 
 test "a push shows for as long as it really lasts, on a bus that takes time" {
-  var robot = in_match()
+  var robot = Robot.in_match()
   robot.board.micros_per_byte = 2
   robot.board.acceleration = [500_000, 0, 1_000_000]
   start = robot.board.time
@@ -42,23 +39,23 @@ test "a push shows for as long as it really lasts, on a bus that takes time" {
 }
 
 test "gravity pulls at a degree a second, until it's reached" {
-  var robot = in_match()
+  var robot = Robot.in_match()
   shake(edit robot, 3000, 20.0)
-  expect_angles(robot, 0.0, 3.0, 0.0)
+  robot.expect_angles(0.0, 3.0, 0.0)
   shake(edit robot, 27_000, 20.0)
-  expect_angles(robot, 0.0, 20.0, 0.0)
+  robot.expect_angles(0.0, 20.0, 0.0)
 }
 
 test "it pulls ten times as fast until the bias is measured, even if one was saved" {
   calibration = Calibration { ..no_correction, bias: [0, 0, each(0, 1)] }
-  var robot = switched_on(settings: Settings { calibration })
+  var robot = Robot.exact(settings: Settings { calibration })
   shake(edit robot, 100, 0.0)
   shake(edit robot, 1000, 0.0, roll: -30.0)
-  expect_angles(robot, 0.0, 0.0, -10.0)
+  robot.expect_angles(0.0, 0.0, -10.0)
 }
 
 test "a robot that's never still stays level, though its bias is unknown" {
-  var robot = switched_on(Flaws { bias: [0, 3000, 0] })
+  var robot = Robot.exact(Flaws { bias: [0, 3000, 0] })
   for _ in 0..1500 {
     shake(edit robot, 40, 0.0)
     expect is_about(robot.sensor.angles().pitch, 0.0, within: 1.5)
@@ -68,13 +65,13 @@ test "a robot that's never still stays level, though its bias is unknown" {
 }
 
 test "the first sample that could be gravity sets pitch and roll" {
-  var robot = switched_on()
+  var robot = Robot.exact()
   robot.board.acceleration = gravity(50.0, g: each(0.0, 0.699, 1.301))
   _ = robot.run(500)
-  expect_angles(robot, 0.0, 0.0, 0.0)
+  robot.expect_angles(0.0, 0.0, 0.0)
   robot.board.acceleration = gravity(-35.0, 120.0, g: each(0.701, 1.299))
   _ = robot.run(20)
-  expect_angles(robot, 0.0, -35.0, 120.0)
+  robot.expect_angles(0.0, -35.0, 120.0)
 }
 
 test "the limits are for corrected acceleration, and they count" {
@@ -85,14 +82,14 @@ test "the limits are for corrected acceleration, and they count" {
     (-50_001, 1_250_000, 0.0),
   )
   calibration = Calibration { ..no_correction, offset: [0, offset, 0] }
-  var robot = switched_on(settings: Settings { calibration })
+  var robot = Robot.exact(settings: Settings { calibration })
   robot.board.acceleration = [0, counts, 0]
   _ = robot.run(20)
-  expect_angles(robot, 0.0, 0.0, roll)
+  robot.expect_angles(0.0, 0.0, roll)
 }
 
 test "samples that don't count save up no pull" {
-  var robot = in_match()
+  var robot = Robot.in_match()
   robot.board.acceleration = gravity(0.0, g: 1.5)
   _ = robot.run(240)
   robot.board.acceleration = gravity(20.0, g: 1.5)
@@ -105,7 +102,7 @@ test "samples that don't count save up no pull" {
 }
 
 test "only the samples that survive an overflow pull" {
-  var robot = in_match()
+  var robot = Robot.in_match()
   robot.board.acceleration = gravity(20.0)
   robot.board.advance(10_000_000)
   _ = robot.run(20)
@@ -113,14 +110,14 @@ test "only the samples that survive an overflow pull" {
 }
 
 test "a tilt that's lost in a gap stays wrong when the heading is set, until a rest mends it" {
-  var robot = switched_on()
+  var robot = Robot.exact()
   _ = robot.run(3000)
   robot.sensor.set_heading(0)
   robot.sensor.begin_run()
-  keep_turning(edit robot, 1, -30, 500)
+  robot.keep_turning(1, -30, 500)
   robot.board.rotation = [0; 3]
   _ = robot.run(500)
-  expect_angles(robot, 0.0, 15.0, 0.0)
+  robot.expect_angles(0.0, 15.0, 0.0)
 
   // It levels out in the part of a stall that overflows.
   robot.board.rotation[1] = 30_000
@@ -128,18 +125,18 @@ test "a tilt that's lost in a gap stays wrong when the heading is set, until a r
   (robot.board.rotation, robot.board.acceleration) = ([0; 3], gravity(0.0))
   robot.board.advance(1_000_000)
   _ = robot.run(20)
-  expect_angles(robot, 0.0, 14.1, 0.0)
-  expect warning(robot) == :gap
+  robot.expect_angles(0.0, 14.1, 0.0)
+  expect robot.warning() == :gap
 
   robot.sensor.set_heading(0)
-  expect_angles(robot, 0.0, 14.1, 0.0)
-  expect warning(robot) is none
+  robot.expect_angles(0.0, 14.1, 0.0)
+  expect robot.warning() is none
   _ = robot.run(2000)
-  expect_angles(robot, 0.0, 0.0, 0.0)
+  robot.expect_angles(0.0, 0.0, 0.0)
 }
 
 test "a robot that was turned over unseen is rolled upside down" {
-  var robot = in_match()
+  var robot = Robot.in_match()
   for _ in 0..185 {
     for cycle in 0..50 {
       robot.board.acceleration = [0, 0, -950_000 - cycle % 2 * 100_000]
@@ -149,26 +146,26 @@ test "a robot that was turned over unseen is rolled upside down" {
     expect robot.sensor.angles().pitch == 0
   }
 
-  expect_angles(robot, 0.0, 0.0, 180.0)
+  robot.expect_angles(0.0, 0.0, 180.0)
 }
 
 test "a rest in a run sets the pitch, and not the calibration" {
-  var robot = in_match()
+  var robot = Robot.in_match()
   before = robot.sensor.calibration()
   robot.board.acceleration = gravity(20.0)
   _ = robot.run(2100)
-  expect_angles(robot, 0.0, 20.0, 0.0)
+  robot.expect_angles(0.0, 20.0, 0.0)
   expect robot.sensor.calibration() == before
 }
 
 test "a doubted rest sets pitch and roll too" {
-  var robot = switched_on()
+  var robot = Robot.exact()
   _ = robot.run(2000)
   measured = robot.sensor.bias_time()
   robot.board.flaws.bias = [0, 0, 125]
   robot.board.acceleration = gravity(-15.0, 40.0)
   _ = robot.run(2000)
-  expect_angles(robot, 0.0, -15.0, 40.0)
+  robot.expect_angles(0.0, -15.0, 40.0)
   expect robot.sensor.bias_time() == measured
 }
 
@@ -180,15 +177,15 @@ test "a rest's mean is corrected in the chip's axes, and then turned to the robo
   }
 
   flaws = Flaws { offset: [0, 100_000, 0], scale_ppm: [80_000, 0, 0] }
-  var robot = in_match(Settings { calibration, mounting: Mounting(:plus_y, :minus_x) }, flaws)
+  var robot = Robot.in_match(Settings { calibration, mounting: Mounting(:plus_y, :minus_x) }, flaws)
   [forward, left, up] = gravity(30.0, 45.0)
   robot.board.acceleration = [-up, forward, -left]
   _ = robot.run(2100)
-  expect_angles(robot, 0.0, 30.0, 45.0)
+  robot.expect_angles(0.0, 30.0, 45.0)
 }
 
 test "the rest that completes a fit uses it" {
-  var robot = switched_on(typical_flaws)
+  var robot = Robot.exact(typical_flaws)
   for side in [Side.x_up, :x_down, :y_up, :y_down, :z_down] { robot.rest_on(side) }
   robot.turn_to(:z_up)
   robot.board.acceleration = gravity(10.0)
@@ -203,8 +200,8 @@ type Felt = Int where -1_400_000 <= it <= 1_400_000
 type Pushes = List<([Felt; 3], u8)> where it.size <= 10
 
 test "nothing that's felt moves the heading" (pushes: Pushes, rates: Rates) {
-  var robot = in_match(Settings { rates })
-  turn(edit robot, 2, 37, 1000)
+  var robot = Robot.in_match(Settings { rates })
+  robot.turn(2, 37, 1000)
   heading = robot.sensor.angles().heading
   for (felt, cycles) in pushes {
     for axis in 0..3 { robot.board.acceleration[axis] = felt[axis] }
@@ -229,7 +226,7 @@ fn vibrate(edit robot: Robot, tilt: (F64, F64), by: [F64; 3], hertz: F64, millis
 
     robot.board.advance(500)
     if step % 40 == 0 {
-      read_all(edit robot)
+      robot.read_all()
       angles = robot.sensor.angles()
       furthest = max(furthest, (F64(angles.pitch) / 1000.0 - pitch).abs())
       furthest = max(furthest, (F64(angles.roll) / 1000.0 - roll).abs())
@@ -240,18 +237,18 @@ fn vibrate(edit robot: Robot, tilt: (F64, F64), by: [F64; 3], hertz: F64, millis
 }
 
 test "vibration doesn't tilt a level robot" {
-  var robot = in_match()
+  var robot = Robot.in_match()
   robot.board.micros_per_byte = each(0, 2)
   (by, hertz) = each(([0.5, 0.0, 0.5], 37.0), ([0.0, 1.0, -1.0], 23.0))
   expect vibrate(edit robot, (0.0, 0.0), by, hertz, 30_000) <= 1.0
-  expect robot.sensor.angles().heading == 0 and warning(robot) is none
+  expect robot.sensor.angles().heading == 0 and robot.warning() is none
 }
 
 test "gravity finds a slope through vibration" {
-  var robot = in_match()
+  var robot = Robot.in_match()
   robot.board.micros_per_byte = each(0, 2)
   _ = vibrate(edit robot, (20.0, 0.0), [0.5, 0.0, 0.5], 37.0, 30_000)
-  expect is_about(robot.sensor.angles().pitch, 20.0, within: 1.0) and warning(robot) is none
+  expect is_about(robot.sensor.angles().pitch, 20.0, within: 1.0) and robot.warning() is none
 }
 
 type Slope = Int where -40 <= it <= 40
@@ -270,7 +267,7 @@ test "no shaking of up to 1 g at 20 to 80 Hz tilts the robot, or stops gravity c
   roll: Slope,
   tick_nanos: RealTick,
 ) {
-  var robot = in_match(flaws: Flaws { tick_nanos })
+  var robot = Robot.in_match(flaws: Flaws { tick_nanos })
   robot.board.acceleration = gravity(F64(pitch), F64(roll))
   _ = robot.run(2100)
 
@@ -289,10 +286,10 @@ test "no shaking of up to 1 g at 20 to 80 Hz tilts the robot, or stops gravity c
 
 // The pull is at its quickest before the first rest, so that's when a stale gravity would show.
 test "gravity doesn't hold back a robot that tips" {
-  var robot = switched_on()
+  var robot = Robot.exact()
   _ = robot.run(100)
-  keep_turning(edit robot, 0, each(60, -60), 1000)
+  robot.keep_turning(0, each(60, -60), 1000)
   expect is_about(robot.sensor.angles().roll.abs(), 60.0, within: 0.1)
-  turn(edit robot, 2, 180, 500)
+  robot.turn(2, 180, 500)
   expect is_about(robot.sensor.angles().pitch.abs(), 60.0, within: 0.1)
 }

@@ -1,13 +1,34 @@
-import motion { Event, Sensor, Settings, Side }
+// What the tests share: a robot to drive, and ways to check its angles.
+
+import motion { Event, Sensor, Settings, Side, Warning }
 import motion/simulator { Flaws, Simulator }
 
 // A sensor on a simulated board, as a user would have it.
 pub data Robot { board: Simulator, sensor: Sensor }
 
-pub fn Robot.new(flaws: Flaws = Flaws {}, settings: Settings = Settings {}) -> Robot {
+pub fn Robot.new(
+  flaws: Flaws = Flaws {},
+  settings: Settings = Settings {},
+  micros_per_byte: Size = 2,
+) -> Robot {
   var board = Simulator(flaws)
+  board.micros_per_byte = micros_per_byte
   sensor = Sensor.start(edit board, settings)
   Robot { board, sensor }
+}
+
+// Its bus takes no time, so that a run lasts exactly as long as it's told to.
+pub fn Robot.exact(flaws: Flaws = Flaws {}, settings: Settings = Settings {}) -> Robot {
+  Robot(flaws, settings, micros_per_byte: 0)
+}
+
+// An exact robot that has lain flat for 2 s, and had its heading set to 0. A run has begun.
+pub fn Robot.in_match(settings: Settings = Settings {}, flaws: Flaws = Flaws {}) -> Robot {
+  var robot = Robot.exact(flaws, settings)
+  _ = robot.run(2000)
+  robot.sensor.set_heading(0)
+  robot.sensor.begin_run()
+  robot
 }
 
 // Runs a control loop that reads the sensor every 20 ms, and returns the events.
@@ -33,4 +54,50 @@ pub fn Robot.turn_to(edit self, side: Side) {
 pub fn Robot.rest_on(edit self, side: Side) {
   @turn_to(side)
   _ = @run(2100)
+}
+
+// Turns about one of its own axes, and gravity turns with it. It's still turning afterwards.
+pub fn Robot.keep_turning(edit self, axis: Int, degrees_a_second: Int, millis: Int) {
+  (next, other) = ((axis + 1) % 3, (axis + 2) % 3)
+  (a, b) = (F64(@board.acceleration[next]), F64(@board.acceleration[other]))
+  @board.rotation = [0; 3]
+  @board.rotation[axis] = degrees_a_second * 1000
+  for done in 1..=millis {
+    angle = (F64(degrees_a_second * done) / 1000.0).to_radians()
+    @board.acceleration[next] = whole(a * angle.cos() + b * angle.sin())
+    @board.acceleration[other] = whole(b * angle.cos() - a * angle.sin())
+    @board.advance(1000)
+    if done % 20 == 0 { @read_all() }
+  }
+}
+
+// The same, and then stops and is read for 40 ms.
+pub fn Robot.turn(edit self, axis: Int, degrees_a_second: Int, millis: Int) {
+  @keep_turning(axis, degrees_a_second, millis)
+  @stop()
+}
+
+pub fn Robot.stop(edit self) {
+  @board.rotation = [0; 3]
+  _ = @run(40)
+}
+
+pub fn Robot.read_all(edit self) {
+  while @sensor.next(edit @board) is not none {}
+}
+
+pub fn Robot.expect_angles(self, heading: F64, pitch: F64, roll: F64) {
+  angles = @sensor.angles()
+  expect angles.time == @sensor.latest_time()
+  expect is_about(angles.heading, heading)
+  expect is_about(angles.pitch, pitch)
+  expect is_about(angles.roll, roll) or (roll == 180.0 and is_about(angles.roll, -180.0))
+}
+
+pub fn Robot.warning(self) -> Warning? { @sensor.angles().warning }
+
+pub fn whole(number: F64) -> Int { number.round().to_int() else panic("it's in range") }
+
+pub fn is_about(millidegrees: Int, degrees: F64, within: F64 = 0.5) -> Bool {
+  (F64(millidegrees) / 1000.0 - degrees).abs() <= within
 }

@@ -1,10 +1,9 @@
 import motion { Angles, Rate, Rates, Sensor, Settings, SightingError, Warning }
-import ./driving { expect_angles, is_about, keep_turning, read_all, stop, switched_on, warning }
-import ./helpers { Robot }
+import ./helpers { Robot, is_about }
 
 // It has lain flat for 3 s, its heading isn't set, and a run has begun.
 fn ready(rates: Rates = Rates {}) -> Robot {
-  var robot = switched_on(settings: Settings { rates })
+  var robot = Robot.exact(settings: Settings { rates })
   _ = robot.run(3000)
   robot.sensor.begin_run()
   robot
@@ -20,29 +19,29 @@ fn sight(edit robot: Robot, heading: Int, age: Int) -> Int {
 
 test "a sighting gains the turn since, and carries on" {
   var robot = ready()
-  keep_turning(edit robot, 2, 200, 1000)
-  expect is_about(sight(edit robot, 90_000, 100_000), 110.0) and warning(robot) is none
-  keep_turning(edit robot, 2, 200, 500)
-  expect_angles(robot, 210.0, 0.0, 0.0)
-  expect warning(robot) is none and robot.sensor.is_in_run()
+  robot.keep_turning(2, 200, 1000)
+  expect is_about(sight(edit robot, 90_000, 100_000), 110.0) and robot.warning() is none
+  robot.keep_turning(2, 200, 500)
+  robot.expect_angles(210.0, 0.0, 0.0)
+  expect robot.warning() is none and robot.sensor.is_in_run()
 }
 
 test "a sighting isn't wrapped, and gains turns both ways" {
   var robot = ready()
-  keep_turning(edit robot, 2, 100, 1000)
-  keep_turning(edit robot, 2, -50, 200)
+  robot.keep_turning(2, 100, 1000)
+  robot.keep_turning(2, -50, 200)
   expect is_about(sight(edit robot, -720_000, 400_000), -710.0)
 }
 
 test "a sighting may fall between two samples" {
   var robot = ready(both(:hz50))
-  keep_turning(edit robot, 2, 500, 1000)
+  robot.keep_turning(2, 500, 1000)
   expect is_about(sight(edit robot, 0, 105_000), 52.5)
 }
 
 test "a sighting may be up to 0.5 s old, and one that's refused changes nothing" {
   var robot = ready(both(:hz800))
-  keep_turning(edit robot, 2, 100, 1000)
+  robot.keep_turning(2, 100, 1000)
   expect is_about(sight(edit robot, 0, 500_000), 50.0)
   before = robot.sensor.angles()
   expect sight(edit robot, 0, 500_001) fails :too_old
@@ -55,21 +54,21 @@ test "a sighting may be up to 0.5 s old, and one that's refused changes nothing"
 
 test "an earlier setting isn't turning, so the last call wins" {
   var robot = ready()
-  keep_turning(edit robot, 2, 100, 1000)
+  robot.keep_turning(2, 100, 1000)
   expect is_about(sight(edit robot, 0, 100_000), 10.0)
   expect is_about(sight(edit robot, 50_000, 300_000), 80.0)
   robot.sensor.set_heading(720_000)
-  keep_turning(edit robot, 2, 100, 100)
+  robot.keep_turning(2, 100, 100)
   expect is_about(sight(edit robot, 0, 200_000), 20.0)
 }
 
 test "the turn is seen from above, and the pitch, the roll and the time stay" {
   var robot = ready()
-  keep_turning(edit robot, 0, 90, 1000)
-  keep_turning(edit robot, 1, 100, 1000)
+  robot.keep_turning(0, 90, 1000)
+  robot.keep_turning(1, 100, 1000)
   before = robot.sensor.angles()
   heading = sight(edit robot, 0, 200_000)
-  expect_angles(robot, 20.0, 0.0, 90.0)
+  robot.expect_angles(20.0, 0.0, 90.0)
   expect robot.sensor.angles() == Angles { ..before, heading, warning: none }
 }
 
@@ -78,30 +77,30 @@ test "a sighting from after a gap clears its warning" {
   robot.sensor.set_heading(0)
   robot.board.advance(2_000_000)
   _ = robot.run(1000)
-  expect warning(robot) == :gap
-  expect is_about(sight(edit robot, 45_000, 200_000), 45.0) and warning(robot) is none
+  expect robot.warning() == :gap
+  expect is_about(sight(edit robot, 45_000, 200_000), 45.0) and robot.warning() is none
 }
 
 test "a sighting from before the start is too old" {
-  var robot = switched_on()
+  var robot = Robot.exact()
   robot.board.advance(each(0, 7_000_000))
   started = robot.board.time
   robot.sensor = Sensor.start(edit robot.board)
-  keep_turning(edit robot, 2, 100, 100)
+  robot.keep_turning(2, 100, 100)
   expect sight(edit robot, 0, 200_000) fails :too_old
   expect robot.sensor.set_heading_at(0, started - 1) fails :too_old
-  expect warning(robot) == :never_set
+  expect robot.warning() == :never_set
 
   // The robot isn't known to turn until the first rotation sample, at 2.5 ms.
   robot.sensor.set_heading_at(0, started)
-  expect robot.sensor.angles().heading == 9750 and warning(robot) == :no_bias
+  expect robot.sensor.angles().heading == 9750 and robot.warning() == :no_bias
 }
 
 test "a sighting of any age is right at every event, and stays right" {
   rates = Rates { acceleration: each(Rate.hz800, :hz50), rotation: each(Rate.all) }
   age = each(1, 700, 3333, 19_999, 500_000)
   var robot = ready(rates)
-  keep_turning(edit robot, 2, 500, 600)
+  robot.keep_turning(2, 500, 600)
   var seen_at = robot.sensor.latest_time()
   robot.sensor.set_heading(0)
   robot.board.advance(60_000)
@@ -114,13 +113,13 @@ test "a sighting of any age is right at every event, and stays right" {
 
 test "a sighting from within a gap gains what the angles made of the rest of it" {
   var robot = ready()
-  keep_turning(edit robot, 2, 100, 500)
+  robot.keep_turning(2, 100, 500)
   (stopped, turned) = each((80_000, 5000), (200_000, 1750))
   robot.board.brown_out()
   robot.board.advance(stopped)
-  read_all(edit robot)
+  robot.read_all()
   expect sight(edit robot, 0, 30_000) == 0
-  keep_turning(edit robot, 2, 100, 20)
+  robot.keep_turning(2, 100, 20)
   expect robot.sensor.angles().heading == turned
   expect sight(edit robot, 0, 50_000) == turned
 }
@@ -128,7 +127,7 @@ test "a sighting from within a gap gains what the angles made of the rest of it"
 test "a sighting stops at the ends of an Int" {
   var robot = ready()
   (end, rate) = each((Int.max_value(), 90), (Int.min_value(), -90))
-  keep_turning(edit robot, 2, rate, 100)
+  robot.keep_turning(2, rate, 100)
   expect sight(edit robot, end, 50_000) == end
 }
 
@@ -140,7 +139,7 @@ test "each refusal is a sentence that names it" {
 // Reads up to the first event that gives a warning, and returns its time.
 fn time_of_warning(edit robot: Robot) -> Int {
   robot.sensor.set_heading(0)
-  while warning(robot) is none {
+  while robot.warning() is none {
     if robot.sensor.next(edit robot.board) is none { robot.board.advance(1000) }
   }
 
@@ -162,7 +161,7 @@ fn brown_out(edit robot: Robot) -> Int {
 
 fn warning_from(edit robot: Robot, time: Int) -> Warning? {
   robot.sensor.set_heading_at(0, time)
-  warning(robot)
+  robot.warning()
 }
 
 test "a sighting has the first warning since its time, whatever was set meanwhile" {
@@ -179,16 +178,16 @@ test "a sighting has the first warning since its time, whatever was set meanwhil
   expect warning_from(edit robot, gap) == :clipped
   expect warning_from(edit robot, last_clip - 1) == :clipped
   _ = robot.run(1000)
-  expect warning(robot) == :clipped
+  expect robot.warning() == :clipped
 }
 
 test "a sighting from before a tip, or during it, is tipped though the robot has come back" {
   var robot = ready()
-  keep_turning(edit robot, 1, -75, 1000)
+  robot.keep_turning(1, -75, 1000)
   start = robot.sensor.latest_time()
-  keep_turning(edit robot, 1, -100, 100)
+  robot.keep_turning(1, -100, 100)
   expect warning_from(edit robot, start) == :tipped
-  keep_turning(edit robot, 1, 100, 100)
+  robot.keep_turning(1, 100, 100)
   for millis in [0, 60, 100, 145] {
     expect warning_from(edit robot, start + millis * 1000) == :tipped
   }
@@ -197,7 +196,7 @@ test "a sighting from before a tip, or during it, is tipped though the robot has
 }
 
 test "a sighting from before the bias was first measured has no bias" {
-  var robot = switched_on()
+  var robot = Robot.exact()
   _ = robot.run(2000)
   first = robot.sensor.bias_time() else panic("it has rested")
   expect warning_from(edit robot, first - 1) == :no_bias
@@ -217,7 +216,7 @@ test "a sighting doesn't clear a failed read" {
 // The nose goes over the top, and is back down to 80° some 9 ms after `tipped_at`.
 test "for a sighting, a tip counts until the next rotation sample" {
   var robot = ready(both(:hz50))
-  keep_turning(edit robot, 1, -65, 1000)
+  robot.keep_turning(1, -65, 1000)
   robot.board.acceleration = [0; 3]
   robot.board.rotation[1] = -1_000_000
   _ = robot.run(40)
@@ -232,8 +231,8 @@ test "for a sighting, a tip counts until the next rotation sample" {
 
 test "a tilted robot's turn is followed between two samples, though it's uneven" {
   var robot = ready(both(:hz50))
-  keep_turning(edit robot, 1, -70, 1000)
-  stop(edit robot)
+  robot.keep_turning(1, -70, 1000)
+  robot.stop()
   shadow = (F64(robot.sensor.angles().pitch) / 1000.0).to_radians().cos()
   robot.board.acceleration = [0; 3]
   robot.board.rotation[2] = 1_000_000
@@ -259,11 +258,11 @@ test "a tip that's found after the heading was set, but came before, only counts
   expect is_about(robot.sensor.angles().pitch, 79.3)
 
   robot.board.advance(19_500)
-  read_all(edit robot)
+  robot.read_all()
   robot.sensor.set_heading(0)
   robot.board.rotation[2] = 1_000_000
   robot.board.advance(500)
-  read_all(edit robot)
-  expect is_about(robot.sensor.angles().pitch, 79.3) and warning(robot) is none
+  robot.read_all()
+  expect is_about(robot.sensor.angles().pitch, 79.3) and robot.warning() is none
   expect warning_from(edit robot, robot.sensor.latest_time() - 100_000) == :tipped
 }

@@ -1,7 +1,6 @@
 import motion { Calibration, Rates, Settings, Warning, no_correction }
 import motion/simulator { Flaws }
-import ./driving { in_match, is_about, switched_on, turn, warning }
-import ./helpers { Robot }
+import ./helpers { Robot, is_about }
 
 fn stall(edit robot: Robot) {
   robot.board.advance(2_000_000)
@@ -9,59 +8,59 @@ fn stall(edit robot: Robot) {
 }
 
 test "the first warning stays until the heading is set again" {
-  var robot = switched_on()
+  var robot = Robot.exact()
   _ = robot.run(1000)
-  expect warning(robot) == :never_set
+  expect robot.warning() == :never_set
   robot.sensor.set_heading(0)
-  expect warning(robot) == :no_bias
+  expect robot.warning() == :no_bias
   _ = robot.run(2000)
-  expect warning(robot) == :no_bias
+  expect robot.warning() == :no_bias
   robot.sensor.set_heading(0)
-  expect warning(robot) is none
+  expect robot.warning() is none
 
-  turn(edit robot, 2, 1100, 100)
-  expect warning(robot) == :clipped
+  robot.turn(2, 1100, 100)
+  expect robot.warning() == :clipped
   stall(edit robot)
-  expect warning(robot) == :clipped
+  expect robot.warning() == :clipped
 
   robot.sensor.set_heading(0)
   robot.board.acceleration[0] = 9_000_000
   _ = robot.run(20)
   robot.board.acceleration[0] = 0
-  expect warning(robot) is none
+  expect robot.warning() is none
   sign = each(1, -1)
-  turn(edit robot, 1, -79 * sign, 1000)
-  expect warning(robot) is none
-  turn(edit robot, 1, -20 * sign, 100)
-  expect warning(robot) == :tipped
-  turn(edit robot, 1, 81 * sign, 1000)
-  expect warning(robot) == :tipped and is_about(robot.sensor.angles().pitch, 0.0)
+  robot.turn(1, -79 * sign, 1000)
+  expect robot.warning() is none
+  robot.turn(1, -20 * sign, 100)
+  expect robot.warning() == :tipped
+  robot.turn(1, 81 * sign, 1000)
+  expect robot.warning() == :tipped and is_about(robot.sensor.angles().pitch, 0.0)
 }
 
 test "a saved bias isn't a measured one" {
-  var robot = switched_on(settings: Settings {
+  var robot = Robot.exact(settings: Settings {
     calibration: Calibration { ..no_correction, bias: [1, 2, 3] },
   })
 
   robot.sensor.set_heading(0)
-  expect warning(robot) == :no_bias
+  expect robot.warning() == :no_bias
 }
 
 test "a heading that's set on a tipped robot is tipped at once, unless there's no bias" {
-  var robot = switched_on()
+  var robot = Robot.exact()
   robot.board.acceleration = [each(1_000_000, -1_000_000), 0, 0]
   _ = robot.run(1000)
-  expect warning(robot) == :never_set
+  expect robot.warning() == :never_set
   robot.sensor.set_heading(0)
-  expect warning(robot) == :no_bias
+  expect robot.warning() == :no_bias
   _ = robot.run(1000)
   robot.sensor.set_heading(0)
-  expect warning(robot) == :tipped
+  expect robot.warning() == :tipped
 }
 
 test "gravity alone tips the robot just when its pitch passes 80 degrees" {
-  var robot = in_match()
-  turn(edit robot, 1, -79, 1000)
+  var robot = Robot.in_match()
+  robot.turn(1, -79, 1000)
   robot.board.acceleration = [1_000_000, 0, 0]
   robot.board.advance(800_000)
   for _ in 0..1000 {
@@ -70,24 +69,24 @@ test "gravity alone tips the robot just when its pitch passes 80 degrees" {
     expect angles.warning == if angles.pitch > 80_000 { Warning.tipped } else { none }
   }
 
-  expect warning(robot) == :tipped
+  expect robot.warning() == :tipped
 }
 
 test "a rest can tip the robot" {
-  var robot = in_match()
+  var robot = Robot.in_match()
   robot.board.acceleration = [1_000_000, 0, 0]
   while robot.sensor.angles().pitch < 90_000 {
-    expect warning(robot) is none
+    expect robot.warning() is none
     if robot.sensor.next(edit robot.board) is none { robot.board.advance(20_000) }
   }
 
-  expect warning(robot) == :tipped
+  expect robot.warning() == :tipped
 }
 
 // On a slow chip the nose goes from 79.1° to 100.2°, so no event sees a pitch over 80°.
 test "a flip tips the robot, though it falls between two samples" {
   rates = Rates { acceleration: :hz50, rotation: :hz50 }
-  var robot = in_match(Settings { rates }, Flaws { tick_nanos: 643_750 })
+  var robot = Robot.in_match(Settings { rates }, Flaws { tick_nanos: 643_750 })
   robot.board.acceleration = [737_277, 0, 675_590]  // 47.5°.
   _ = robot.run(2100)
   robot.board.acceleration = [0; 3]
@@ -97,67 +96,67 @@ test "a flip tips the robot, though it falls between two samples" {
     expect robot.sensor.angles().pitch <= 80_000
   }
 
-  expect warning(robot) == :tipped
+  expect robot.warning() == :tipped
 }
 
 test "a failed read doesn't hide another warning, and only an event clears it" {
-  var robot = in_match()
+  var robot = Robot.in_match()
   stall(edit robot)
   robot.board.next_fault = each(:unplugged, :unacknowledged, :flipped_bit(5))
   expect not (robot.sensor.next(edit robot.board) succeeds)
-  expect warning(robot) == :gap
+  expect robot.warning() == :gap
   robot.sensor.set_heading(0)
   expect robot.sensor.next(edit robot.board) is none
-  expect warning(robot) == :not_answering
+  expect robot.warning() == :not_answering
   _ = robot.run(20)
-  expect warning(robot) is none
+  expect robot.warning() is none
 }
 
 // The chip warms up at 2 s. By 10 s four rests have been doubted, and the heading is set again.
 fn warmed_up() -> Robot {
-  var robot = switched_on()
+  var robot = Robot.exact()
   _ = robot.run(2000)
   robot.sensor.set_heading(0)
   robot.board.flaws.bias[2] = 500
   _ = robot.run(1500)
-  expect warning(robot) is none
+  expect robot.warning() is none
   _ = robot.run(500)
-  expect warning(robot) == :doubted_bias
+  expect robot.warning() == :doubted_bias
   _ = robot.run(6000)
   robot.sensor.set_heading(0)
-  expect warning(robot) == :doubted_bias
+  expect robot.warning() == :doubted_bias
   robot
 }
 
 test "a doubted bias warns until a rest sets it, and the drift stays in the heading" {
   var robot = warmed_up()
   _ = robot.run(2000)
-  expect warning(robot) is none and is_about(robot.sensor.angles().heading, 0.8)
+  expect robot.warning() is none and is_about(robot.sensor.angles().heading, 0.8)
 }
 
 test "a doubted bias lasts through a run, behind any other warning" {
   var robot = warmed_up()
   robot.sensor.begin_run()
   _ = robot.run(150_000)
-  expect warning(robot) == :doubted_bias and is_about(robot.sensor.angles().heading, 75.0)
+  expect robot.warning() == :doubted_bias and is_about(robot.sensor.angles().heading, 75.0)
   robot.sensor.set_heading_at(0, robot.sensor.latest_time() - 100_000)
-  expect warning(robot) == :doubted_bias
+  expect robot.warning() == :doubted_bias
 
   robot.board.next_fault = :unplugged
   expect robot.run(20) fails :no_answer
-  expect warning(robot) == :not_answering
+  expect robot.warning() == :not_answering
   expect robot.sensor.next(edit robot.board) is not none
-  expect warning(robot) == :doubted_bias
+  expect robot.warning() == :doubted_bias
 
   _ = robot.run(20)
   stall(edit robot)
-  expect warning(robot) == :gap
+  expect robot.warning() == :gap
   robot.sensor.set_heading(0)
-  expect warning(robot) == :doubted_bias
+  expect robot.warning() == :doubted_bias
 }
 
 test "a slow turn is doubted until the next real rest, unless it's in a run" {
-  var robot = switched_on()
+  var robot = Robot.exact()
   _ = robot.run(2000)
   robot.sensor.set_heading(0)
   is_in_run = each(false, true)
@@ -165,30 +164,30 @@ test "a slow turn is doubted until the next real rest, unless it's in a run" {
   robot.board.rotation[2] = 1500
   for _ in 0..200 {
     _ = robot.run(20)
-    if is_in_run { expect warning(robot) is none }
+    if is_in_run { expect robot.warning() is none }
   }
 
-  expect warning(robot) == if is_in_run { none } else { Warning.doubted_bias }
+  expect robot.warning() == if is_in_run { none } else { Warning.doubted_bias }
   robot.board.rotation[2] = 0
   _ = robot.run(2100)
-  expect warning(robot) is none and is_about(robot.sensor.angles().heading, 6.0)
+  expect robot.warning() is none and is_about(robot.sensor.angles().heading, 6.0)
 }
 
 // The chip's own bias hides enough of the turn that it isn't movement.
 test "a turn in the first rest passes for bias, until five real rests have agreed" {
-  var robot = switched_on(Flaws { bias: [0, 0, 3000] })
+  var robot = Robot.exact(Flaws { bias: [0, 0, 3000] })
   robot.board.rotation[2] = -6900
   _ = robot.run(2000)
   robot.board.rotation[2] = 0
   robot.sensor.set_heading(0)
   _ = robot.run(1000)
-  expect is_about(robot.sensor.angles().heading, 6.9) and warning(robot) is none
+  expect is_about(robot.sensor.angles().heading, 6.9) and robot.warning() is none
   _ = robot.run(1000)
-  expect is_about(robot.sensor.angles().heading, 13.8) and warning(robot) == :doubted_bias
+  expect is_about(robot.sensor.angles().heading, 13.8) and robot.warning() == :doubted_bias
   _ = robot.run(7000)
-  expect warning(robot) == :doubted_bias
+  expect robot.warning() == :doubted_bias
   _ = robot.run(1000)
-  expect is_about(robot.sensor.angles().heading, 66.3) and warning(robot) is none
+  expect is_about(robot.sensor.angles().heading, 66.3) and robot.warning() is none
   expect robot.sensor.calibration().bias[2] == 3000
 }
 
