@@ -1,3 +1,5 @@
+import ./tests/helpers { RealTick }
+
 // A chip that samples acceleration every 4 ticks and rotation every 2.
 fn running(flaws: Flaws = Flaws {}) -> Simulator {
   var chip = Simulator(flaws)
@@ -58,7 +60,7 @@ test "a change in the tick's length leaves the ticks that have passed alone" {
   expect chip.tick == 1_000_010
 }
 
-data Spell { tick_nanos: Int where 606_250 <= it <= 643_750, micros: u32 where it <= 5_000_000 }
+data Spell { tick_nanos: RealTick, micros: u32 where it <= 5_000_000 }
 type Spells = List<Spell> where it.size <= 20
 
 test "the chip counts ticks at its present rate, whatever that was before" (spells: Spells) {

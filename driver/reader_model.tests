@@ -1,12 +1,12 @@
 // Runs the reader through generated mishaps, and checks each entry against the datasheet.
 
 import ../simulator { Fault, Flaws, Simulator }
+import ../tests/helpers { RealTick }
 import ./chip { Kind, Rate, Rates }
 import ./reader { Entry, Lost, Reader }
 
 type Step = wait(u16) | stall(u8) | read_some(u8) | drain | fault(Fault) | brown_out
 type Steps = List<Step> where it.size <= 40
-type RealTick = Int where 606_250 <= it <= 643_750
 type BusSpeed = Int where 0 <= it <= 25
 
 const periods = [2, 4, 8, 16, 32]

@@ -1,4 +1,5 @@
 import random
+import ../tests/helpers { RealTick }
 
 // A chip with the given ticks, which began at time 0, and a driver's view of it.
 type Bench { tick_nanos: Int, time: Micros = 0, timebase: Timebase = Timebase(0, 0) }
@@ -18,8 +19,6 @@ fn Bench.poll(edit self, pause: Int, delay: Int = 0) -> Int {
 
   worst
 }
-
-type RealTick = Int where 606_250 <= it <= 643_750
 
 test "timestamps are within a millisecond from the start" (tick_nanos: RealTick, seed: u8) {
   var bench = Bench { tick_nanos }, rng = random.new(seed)

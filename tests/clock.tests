@@ -2,6 +2,7 @@ import motion { Angles, Event, ReadError, Sample, Sensor }
 import random
 import motion/board { Board, Micros }
 import motion/simulator { Fault, Flaws, Simulator }
+import ./helpers { RealTick }
 
 const hour = 3_600_000_000
 const wrap = 1 << 32
@@ -311,7 +312,6 @@ test "a jump at a restart only changes how long its gap seems" {
 }
 
 type Soon = Int where 0 <= it < 8
-type RealTick = Int where 606_250 <= it <= 643_750
 type Mishap = wait(u16) | stall(u8) | read_some(u8) | drain | fault(Fault) | brown_out
 
 // Returns the failure that ended the reading, if any.

@@ -1,7 +1,7 @@
 import math { tau }
 import motion { Calibration, Mounting, Rate, Rates, Settings, Side, no_correction }
 import motion/simulator { Flaws, typical_flaws }
-import ./helpers { Robot, is_about, whole }
+import ./helpers { RealTick, Robot, is_about, whole }
 
 // What a robot feels at this pitch and roll.
 fn gravity(pitch: F64, roll: F64 = 0.0, g: F64 = 1.0) -> [Int; 3] {
@@ -13,8 +13,9 @@ fn gravity(pitch: F64, roll: F64 = 0.0, g: F64 = 1.0) -> [Int; 3] {
   ]
 }
 
-// Gravity's strength changes at each read, so that there's no rest.
-fn shake(edit robot: Robot, millis: Int, pitch: F64, roll: F64 = 0.0) {
+// Has it feel gravity from one steady direction, so that only the pull can correct the tilt. The
+// strength changes a little at each read, which keeps a rest from setting it.
+fn run_without_rest(edit robot: Robot, millis: Int, pitch: F64, roll: F64 = 0.0) {
   for cycle in 0..millis / 20 {
     robot.board.acceleration = gravity(pitch, roll, if cycle % 2 == 0 { 0.95 } else { 1.05 })
     _ = robot.run(20)
@@ -40,24 +41,24 @@ test "a push shows for as long as it really lasts, on a bus that takes time" {
 
 test "gravity pulls at a degree a second, until it's reached" {
   var robot = Robot.in_match()
-  shake(edit robot, 3000, 20.0)
+  run_without_rest(edit robot, 3000, 20.0)
   robot.expect_angles(0.0, 3.0, 0.0)
-  shake(edit robot, 27_000, 20.0)
+  run_without_rest(edit robot, 27_000, 20.0)
   robot.expect_angles(0.0, 20.0, 0.0)
 }
 
 test "it pulls ten times as fast until the bias is measured, even if one was saved" {
   calibration = Calibration { ..no_correction, bias: [0, 0, each(0, 1)] }
   var robot = Robot.exact(settings: Settings { calibration })
-  shake(edit robot, 100, 0.0)
-  shake(edit robot, 1000, 0.0, roll: -30.0)
+  run_without_rest(edit robot, 100, 0.0)
+  run_without_rest(edit robot, 1000, 0.0, roll: -30.0)
   robot.expect_angles(0.0, 0.0, -10.0)
 }
 
 test "a robot that's never still stays level, though its bias is unknown" {
   var robot = Robot.exact(Flaws { bias: [0, 3000, 0] })
   for _ in 0..1500 {
-    shake(edit robot, 40, 0.0)
+    run_without_rest(edit robot, 40, 0.0)
     expect is_about(robot.sensor.angles().pitch, 0.0, within: 1.5)
   }
 
@@ -97,7 +98,7 @@ test "samples that don't count save up no pull" {
   expect robot.sensor.angles().pitch == 0
 
   // The average takes 0.07 s to come back within the limits.
-  shake(edit robot, 1000, 20.0)
+  run_without_rest(edit robot, 1000, 20.0)
   expect is_about(robot.sensor.angles().pitch, 0.93, within: 0.02)
 }
 
@@ -110,10 +111,7 @@ test "only the samples that survive an overflow pull" {
 }
 
 test "a tilt that's lost in a gap stays wrong when the heading is set, until a rest mends it" {
-  var robot = Robot.exact()
-  _ = robot.run(3000)
-  robot.sensor.set_heading(0)
-  robot.sensor.begin_run()
+  var robot = Robot.in_match()
   robot.keep_turning(1, -30, 500)
   robot.board.rotation = [0; 3]
   _ = robot.run(500)
@@ -189,9 +187,7 @@ test "the rest that completes a fit uses it" {
   for side in [Side.x_up, :x_down, :y_up, :y_down, :z_down] { robot.rest_on(side) }
   robot.turn_to(:z_up)
   robot.board.acceleration = gravity(10.0)
-  while "{robot.sensor.guidance()}" != "Calibrated." {
-    if robot.sensor.next(edit robot.board) is none { robot.board.advance(20_000) }
-  }
+  while "{robot.sensor.guidance()}" != "Calibrated." { robot.read_or_wait() }
 
   expect is_about(robot.sensor.angles().pitch, 10.0) and is_about(robot.sensor.angles().roll, 0.0)
 }
@@ -210,8 +206,8 @@ test "nothing that's felt moves the heading" (pushes: Pushes, rates: Rates) {
   }
 }
 
-// Shakes it to and fro at this pitch and roll, by a sine wave of this many g on each axis. Returns
-// the most degrees that either angle was off by.
+// Shakes it to and fro at this pitch and roll, by a sine wave of this many g on each axis, so that
+// only the samples' average points up. Returns the most degrees that either angle was off by.
 fn vibrate(edit robot: Robot, tilt: (F64, F64), by: [F64; 3], hertz: F64, millis: Int) -> F64 {
   (pitch, roll) = tilt
   about = gravity(pitch, roll)
@@ -252,7 +248,6 @@ test "gravity finds a slope through vibration" {
 }
 
 type Slope = Int where -40 <= it <= 40
-type RealTick = Int where 606_250 <= it <= 643_750
 
 data Vibration {
   rise: Int where -90 <= it <= 90,  // Its direction, in degrees.

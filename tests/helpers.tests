@@ -3,6 +3,9 @@
 import motion { Event, Sensor, Settings, Side, Warning }
 import motion/simulator { Flaws, Simulator }
 
+// The nanoseconds in a tick of a chip that keeps to its datasheet.
+pub type RealTick = Int where 606_250 <= it <= 643_750
+
 // A sensor on a simulated board, as a user would have it.
 pub data Robot { board: Simulator, sensor: Sensor }
 
@@ -22,13 +25,27 @@ pub fn Robot.exact(flaws: Flaws = Flaws {}, settings: Settings = Settings {}) ->
   Robot(flaws, settings, micros_per_byte: 0)
 }
 
-// An exact robot that has lain flat for 2 s, and had its heading set to 0. A run has begun.
-pub fn Robot.in_match(settings: Settings = Settings {}, flaws: Flaws = Flaws {}) -> Robot {
+// An exact robot whose match has begun.
+pub fn Robot.in_match(
+  settings: Settings = Settings {},
+  flaws: Flaws = Flaws {},
+  heading: Int? = 0,
+) -> Robot {
   var robot = Robot.exact(flaws, settings)
-  _ = robot.run(2000)
-  robot.sensor.set_heading(0)
-  robot.sensor.begin_run()
+  robot.begin_match(heading)
   robot
+}
+
+// It lies flat for 3 s, any heading is set, and a run begins.
+pub fn Robot.begin_match(edit self, heading: Int? = 0) {
+  _ = @run(3000)
+  if heading is some(millidegrees) { @sensor.set_heading(millidegrees) }
+  @sensor.begin_run()
+}
+
+// Reads one event. If there's none, this much time passes instead.
+pub fn Robot.read_or_wait(edit self, micros: Size = 20_000) {
+  if @sensor.next(edit @board) is none { @board.advance(micros) }
 }
 
 // Runs a control loop that reads the sensor every 20 ms, and returns the events.

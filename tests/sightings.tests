@@ -1,15 +1,9 @@
 import motion { Angles, Rate, Rates, Sensor, Settings, SightingError, Warning }
 import ./helpers { Robot, is_about }
 
-// It has lain flat for 3 s, its heading isn't set, and a run has begun.
-fn ready(rates: Rates = Rates {}) -> Robot {
-  var robot = Robot.exact(settings: Settings { rates })
-  _ = robot.run(3000)
-  robot.sensor.begin_run()
-  robot
+fn both_at(rate: Rate) -> Settings {
+  Settings { rates: Rates { acceleration: rate, rotation: rate } }
 }
-
-fn both(rate: Rate) -> Rates { Rates { acceleration: rate, rotation: rate } }
 
 // Gives a sighting that's this many microseconds old, and returns the heading.
 fn sight(edit robot: Robot, heading: Int, age: Int) -> Int {
@@ -18,7 +12,7 @@ fn sight(edit robot: Robot, heading: Int, age: Int) -> Int {
 }
 
 test "a sighting gains the turn since, and carries on" {
-  var robot = ready()
+  var robot = Robot.in_match(heading: none)
   robot.keep_turning(2, 200, 1000)
   expect is_about(sight(edit robot, 90_000, 100_000), 110.0) and robot.warning() is none
   robot.keep_turning(2, 200, 500)
@@ -27,20 +21,20 @@ test "a sighting gains the turn since, and carries on" {
 }
 
 test "a sighting isn't wrapped, and gains turns both ways" {
-  var robot = ready()
+  var robot = Robot.in_match(heading: none)
   robot.keep_turning(2, 100, 1000)
   robot.keep_turning(2, -50, 200)
   expect is_about(sight(edit robot, -720_000, 400_000), -710.0)
 }
 
 test "a sighting may fall between two samples" {
-  var robot = ready(both(:hz50))
+  var robot = Robot.in_match(both_at(:hz50), heading: none)
   robot.keep_turning(2, 500, 1000)
   expect is_about(sight(edit robot, 0, 105_000), 52.5)
 }
 
 test "a sighting may be up to 0.5 s old, and one that's refused changes nothing" {
-  var robot = ready(both(:hz800))
+  var robot = Robot.in_match(both_at(:hz800), heading: none)
   robot.keep_turning(2, 100, 1000)
   expect is_about(sight(edit robot, 0, 500_000), 50.0)
   before = robot.sensor.angles()
@@ -53,7 +47,7 @@ test "a sighting may be up to 0.5 s old, and one that's refused changes nothing"
 }
 
 test "an earlier setting isn't turning, so the last call wins" {
-  var robot = ready()
+  var robot = Robot.in_match(heading: none)
   robot.keep_turning(2, 100, 1000)
   expect is_about(sight(edit robot, 0, 100_000), 10.0)
   expect is_about(sight(edit robot, 50_000, 300_000), 80.0)
@@ -63,7 +57,7 @@ test "an earlier setting isn't turning, so the last call wins" {
 }
 
 test "the turn is seen from above, and the pitch, the roll and the time stay" {
-  var robot = ready()
+  var robot = Robot.in_match(heading: none)
   robot.keep_turning(0, 90, 1000)
   robot.keep_turning(1, 100, 1000)
   before = robot.sensor.angles()
@@ -73,8 +67,7 @@ test "the turn is seen from above, and the pitch, the roll and the time stay" {
 }
 
 test "a sighting from after a gap clears its warning" {
-  var robot = ready()
-  robot.sensor.set_heading(0)
+  var robot = Robot.in_match()
   robot.board.advance(2_000_000)
   _ = robot.run(1000)
   expect robot.warning() == :gap
@@ -99,7 +92,7 @@ test "a sighting from before the start is too old" {
 test "a sighting of any age is right at every event, and stays right" {
   rates = Rates { acceleration: each(Rate.hz800, :hz50), rotation: each(Rate.all) }
   age = each(1, 700, 3333, 19_999, 500_000)
-  var robot = ready(rates)
+  var robot = Robot.in_match(Settings { rates }, heading: none)
   robot.keep_turning(2, 500, 600)
   var seen_at = robot.sensor.latest_time()
   robot.sensor.set_heading(0)
@@ -112,7 +105,7 @@ test "a sighting of any age is right at every event, and stays right" {
 }
 
 test "a sighting from within a gap gains what the angles made of the rest of it" {
-  var robot = ready()
+  var robot = Robot.in_match(heading: none)
   robot.keep_turning(2, 100, 500)
   (stopped, turned) = each((80_000, 5000), (200_000, 1750))
   robot.board.brown_out()
@@ -125,7 +118,7 @@ test "a sighting from within a gap gains what the angles made of the rest of it"
 }
 
 test "a sighting stops at the ends of an Int" {
-  var robot = ready()
+  var robot = Robot.in_match(heading: none)
   (end, rate) = each((Int.max_value(), 90), (Int.min_value(), -90))
   robot.keep_turning(2, rate, 100)
   expect sight(edit robot, end, 50_000) == end
@@ -139,9 +132,7 @@ test "each refusal is a sentence that names it" {
 // Reads up to the first event that gives a warning, and returns its time.
 fn time_of_warning(edit robot: Robot) -> Int {
   robot.sensor.set_heading(0)
-  while robot.warning() is none {
-    if robot.sensor.next(edit robot.board) is none { robot.board.advance(1000) }
-  }
+  while robot.warning() is none { robot.read_or_wait(micros: 1000) }
 
   robot.sensor.latest_time()
 }
@@ -165,7 +156,7 @@ fn warning_from(edit robot: Robot, time: Int) -> Warning? {
 }
 
 test "a sighting has the first warning since its time, whatever was set meanwhile" {
-  var robot = ready()
+  var robot = Robot.in_match(heading: none)
   first_clip = clip(edit robot)
   gap = brown_out(edit robot)
   _ = clip(edit robot)
@@ -182,7 +173,7 @@ test "a sighting has the first warning since its time, whatever was set meanwhil
 }
 
 test "a sighting from before a tip, or during it, is tipped though the robot has come back" {
-  var robot = ready()
+  var robot = Robot.in_match(heading: none)
   robot.keep_turning(1, -75, 1000)
   start = robot.sensor.latest_time()
   robot.keep_turning(1, -100, 100)
@@ -207,7 +198,7 @@ test "a sighting from before the bias was first measured has no bias" {
 }
 
 test "a sighting doesn't clear a failed read" {
-  var robot = ready()
+  var robot = Robot.in_match(heading: none)
   robot.board.next_fault = :unplugged
   expect robot.run(20) fails :no_answer
   expect warning_from(edit robot, robot.sensor.latest_time() - each(0, 100_000)) == :not_answering
@@ -215,7 +206,7 @@ test "a sighting doesn't clear a failed read" {
 
 // The nose goes over the top, and is back down to 80° some 9 ms after `tipped_at`.
 test "for a sighting, a tip counts until the next rotation sample" {
-  var robot = ready(both(:hz50))
+  var robot = Robot.in_match(both_at(:hz50), heading: none)
   robot.keep_turning(1, -65, 1000)
   robot.board.acceleration = [0; 3]
   robot.board.rotation[1] = -1_000_000
@@ -230,7 +221,7 @@ test "for a sighting, a tip counts until the next rotation sample" {
 }
 
 test "a tilted robot's turn is followed between two samples, though it's uneven" {
-  var robot = ready(both(:hz50))
+  var robot = Robot.in_match(both_at(:hz50), heading: none)
   robot.keep_turning(1, -70, 1000)
   robot.stop()
   shadow = (F64(robot.sensor.angles().pitch) / 1000.0).to_radians().cos()
@@ -246,8 +237,7 @@ test "a tilted robot's turn is followed between two samples, though it's uneven"
 
 // The last sample's turn is spread over the 20 ms before it, and swings the nose past 80° and back.
 test "a tip that's found after the heading was set, but came before, only counts for a sighting" {
-  var robot = ready(Rates { acceleration: :hz800, rotation: :hz50 })
-  robot.sensor.set_heading(0)
+  var robot = Robot.in_match(Settings { rates: Rates { acceleration: :hz800, rotation: :hz50 } })
   robot.board.acceleration = [0; 3]
   robot.board.rotation = [80_500, 0, 0]
   _ = robot.run(1000)

@@ -64,7 +64,7 @@ test "gravity alone tips the robot just when its pitch passes 80 degrees" {
   robot.board.acceleration = [1_000_000, 0, 0]
   robot.board.advance(800_000)
   for _ in 0..1000 {
-    if robot.sensor.next(edit robot.board) is none { robot.board.advance(20_000) }
+    robot.read_or_wait()
     angles = robot.sensor.angles()
     expect angles.warning == if angles.pitch > 80_000 { Warning.tipped } else { none }
   }
@@ -77,7 +77,7 @@ test "a rest can tip the robot" {
   robot.board.acceleration = [1_000_000, 0, 0]
   while robot.sensor.angles().pitch < 90_000 {
     expect robot.warning() is none
-    if robot.sensor.next(edit robot.board) is none { robot.board.advance(20_000) }
+    robot.read_or_wait()
   }
 
   expect robot.warning() == :tipped
