@@ -90,7 +90,7 @@ test "any rotation is followed as the model has it, through any gaps" (steps: St
   for step in steps {
     take_step(edit robot, step)
     loop {
-      event = robot.sensor.next(edit robot.board) catch _ { break }
+      event = robot.next() catch _ { break }
       model.add(event else break)
       if event is some(:rotation(_)) { model.expect_like(robot.sensor.angles()) }
     }
@@ -104,12 +104,12 @@ test "a robot is tipped once the model's pitch has passed 80 degrees, and not be
   var robot =
     Robot.exact(settings: Settings { rates: Rates { acceleration: rate, rotation: rate } })
   var model = Model {}
-  for event in robot.run(2000) { model.add(event) }
+  for event in robot.record(2000) { model.add(event) }
   robot.sensor.set_heading(0)
   robot.board.acceleration = [0; 3]
   for speeds in spins {
     for axis in 0..3 { robot.board.rotation[axis] = speeds[axis] * 900 }
-    for event in robot.run(100) { model.add(event) }
+    for event in robot.record(100) { model.add(event) }
     warning = robot.sensor.angles().warning
     if model.steepest > 80.1 { expect warning == :tipped }
 
@@ -138,7 +138,7 @@ test "a sighting gains the turn that the model has since then" (story: Sightings
     take_step(edit robot, step)
     var has_sighted = false
     loop {
-      next = robot.sensor.next(edit robot.board) catch _ { break }
+      next = robot.next() catch _ { break }
       event = next else break
       if event is :rotation(_) { past.push((model, event)) }
       model.add(event)
@@ -168,7 +168,7 @@ test "setting the heading changes nothing else, and a doubtful one always has a 
 ) {
   var robot = Robot.exact(typical_flaws, Settings { rates }), first: Warning? = :never_set
   var has_crept = false  // It takes a slow turn to put the bias in doubt. bias.tests says when.
-  if is_settled { _ = robot.run(2000) }
+  if is_settled { robot.run(2000) }
   for (step, felt, setting) in story {
     if step is :spin(speeds) and speeds != [0; 3] and speeds.all(speed => speed.abs() <= 7) {
       has_crept = true
@@ -188,12 +188,12 @@ test "setting the heading changes nothing else, and a doubtful one always has a 
         if robot.sensor.angles().pitch.abs() > 80_000 { first = first else :tipped }
       }
 
-      event = robot.sensor.next(edit robot.board) catch _ {
+      event = robot.next() catch _ {
         expect robot.sensor.angles().warning == (first else :not_answering)
         break
       }
 
-      expect twin.sensor.next(edit twin.board) == event
+      expect twin.next() == event
       angles = robot.sensor.angles()
       match event else break {
         :gap(_) => first = first else :gap
@@ -215,7 +215,7 @@ test "setting the heading changes nothing else, and a doubtful one always has a 
 
 // Reads an event, unless the read fails or there's none.
 fn read_one(edit robot: Robot) -> Event? {
-  robot.sensor.next(edit robot.board) catch _ { none }
+  robot.next() catch _ { none }
 }
 
 type Moves = List<(Step, [Felt; 3]?, Age?)> where it.size <= 10
@@ -232,10 +232,10 @@ test "a late sighting does what setting the heading would have done at the time"
   has_gravity: Bool,
 ) {
   var robot = Robot.exact(typical_flaws, Settings { rates }), rotated_at = 0
-  _ = robot.run(if is_settled { 2000 } else { 1800 })
+  robot.run(if is_settled { 2000 } else { 1800 })
   if not has_gravity {
     robot.board.acceleration = [0; 3]
-    _ = robot.run(240)  // It has to leave the average too.
+    robot.run(240)  // It has to leave the average too.
   }
 
   for step in lead { take_step(edit robot, step) }

@@ -6,12 +6,12 @@ fn z_bias(robot: Robot) -> Int { robot.sensor.calibration().bias[2] }
 
 test "easing the robot round before a match leaves a good bias alone" {
   var robot = Robot(Flaws { bias: [0, 0, 1000] })
-  _ = robot.run(4000)
+  robot.run(4000)
   measured = robot.sensor.bias_time() else panic("there was time for two rests")
   robot.board.rotation = [0, 0, 1500]
-  _ = robot.run(4000)
+  robot.run(4000)
   robot.board.rotation = [0; 3]
-  _ = robot.run(1000)
+  robot.run(1000)
   robot.sensor.begin_run()
   expect z_bias(robot) == 1000
   expect robot.sensor.bias_time() == measured and (measured - 3_840_000).abs() <= 1000
@@ -19,21 +19,21 @@ test "easing the robot round before a match leaves a good bias alone" {
 
 test "a small change of bias is taken at the next rest, and a larger one at the fifth" {
   var robot = Robot(Flaws { bias: [0, 0, 1000] })
-  _ = robot.run(4000)
+  robot.run(4000)
   robot.turn_to(:z_up)
   warm = each(1094, 1125, 1500)
   robot.board.flaws.bias = [0, 0, warm]
-  _ = robot.run(2100)
+  robot.run(2100)
   expect z_bias(robot) == if warm == 1094 { warm } else { 1000 }
-  _ = robot.run(5900)
+  robot.run(5900)
   expect z_bias(robot) == if warm == 1094 { warm } else { 1000 }
-  _ = robot.run(2000)
+  robot.run(2000)
   expect z_bias(robot) == warm
 }
 
 test "a doubted rest still counts for its side" {
   var robot = Robot()
-  _ = robot.run(2100)
+  robot.run(2100)
   robot.board.flaws.bias = [0, 0, 500]
   for side in [Side.x_up, :x_down, :y_up, :y_down, :z_down] {
     expect z_bias(robot) == 0
@@ -96,7 +96,7 @@ test "the bias and its warning follow the rule for rests, whatever comes between
       :run => {
         robot.sensor.begin_run()
         robot.board.rotation = [0, 0, -1000]
-        _ = robot.run(4000)
+        robot.run(4000)
         robot.sensor.end_run()
         robot.sensor.set_heading(0)
         expect robot.sensor.angles().warning == model.warning()
@@ -112,7 +112,7 @@ test "the bias and its warning follow the rule for rests, whatever comes between
     robot.turn_to(:z_up)
     for _ in 0..spell.rests {
       earlier = robot.sensor.bias_time()
-      _ = robot.run(2000)
+      robot.run(2000)
       expect (robot.sensor.bias_time() != earlier) == model.rest(robot.board.flaws.bias)
       [x, y, z] = robot.sensor.calibration().bias
       expect model.bias == [Int(x), Int(y), Int(z)]

@@ -46,7 +46,7 @@ test "a fit names the side that's missing, even if the robot was carried through
   skipped = each(Side.all)
   for side in Side.all {
     robot.turn_to(side)
-    _ = robot.run(if side == skipped { 1500 } else { 2100 })
+    robot.run(if side == skipped { 1500 } else { 2100 })
   }
 
   expect robot.sensor.fit() fails :missing(named) and named == skipped
@@ -61,7 +61,7 @@ type Jolts = List<Jolt> where it.size <= 8
 test "jolts leave no trace in the calibration" (jolts: Jolts) {
   var robot = Robot(Flaws { bias: [1000, -2000, 500] })
   for jolt in jolts {
-    _ = robot.run(jolt.after_millis)
+    robot.run(jolt.after_millis)
     if jolt.is_turn {
       robot.board.rotation[jolt.axis] = 1100 + Int(jolt.size) * 100
     } else {
@@ -69,13 +69,13 @@ test "jolts leave no trace in the calibration" (jolts: Jolts) {
       robot.board.acceleration[jolt.axis] += 50_000 + Int(jolt.size) * 1000
     }
 
-    _ = robot.run(200)
+    robot.run(200)
     (robot.board.rotation, robot.board.acceleration) = ([0; 3], [0, 0, 1_000_000])
     bias = robot.sensor.calibration().bias
     expect bias == if robot.sensor.bias_time() is none { [0, 0, 0] } else { [1000, -2000, 500] }
   }
 
-  _ = robot.run(2100)
+  robot.run(2100)
   expect robot.sensor.calibration().bias == [1000, -2000, 500]
 }
 
@@ -84,19 +84,19 @@ test "a robot that's set down gently gives a rest within four seconds" (seed: u8
   var robot = Robot(Flaws { ..typical_flaws, tick_nanos: 643_750, seed }, Settings { rates })
   robot.board.micros_per_byte = 0
   robot.board.rotation[0] = 300 + 2 * Int(seed)
-  _ = robot.run(20)
+  robot.run(20)
   robot.board.rotation[0] = 0
-  _ = robot.run(4000)
+  robot.run(4000)
   expect robot.sensor.bias_time() is not none
 }
 
 test "a gap interrupts a rest" {
   var robot = Robot(typical_flaws)
-  _ = robot.run(600)
+  robot.run(600)
   robot.board.advance(1_000_000)
-  _ = robot.run(1000)
+  robot.run(1000)
   expect robot.sensor.bias_time() is none
-  _ = robot.run(200)
+  robot.run(200)
   expect robot.sensor.bias_time() is not none
 }
 
@@ -104,33 +104,33 @@ test "no rest comes while the queue overflows at every read" {
   var robot = Robot.exact()
   for _ in 0..10 {
     robot.board.advance(980_000)
-    expect robot.run(20).filter(event => event is :gap(_)) is [:gap(gap)]
+    expect robot.record(20).filter(event => event is :gap(_)) is [:gap(gap)]
       and gap.cause is :overflow(_)
     expect robot.sensor.bias_time() is none
     expect "{robot.sensor.guidance()}" == "Measuring it upright. Don't touch it."
   }
 
-  _ = robot.run(2000)
+  robot.run(2000)
   expect robot.sensor.bias_time() is not none
   expect "{robot.sensor.guidance()}" == "Set the robot nose up."
 }
 
 test "the bias follows the chip between runs, and not during one" {
   var robot = Robot(typical_flaws)
-  _ = robot.run(2100)
+  robot.run(2100)
   before = robot.sensor.calibration()
   expect has_bias(before, typical_flaws.bias)
 
   robot.sensor.begin_run()
   robot.board.flaws.bias = [1600, -1900, 2000]  // The chip warms up.
-  _ = robot.run(5000)
+  robot.run(5000)
   expect robot.sensor.is_still() and robot.sensor.calibration() == before
 
   // That's over 0.1°/s, so it takes five rests, and the run's don't count.
   robot.sensor.end_run()
-  _ = robot.run(9640)
+  robot.run(9640)
   expect robot.sensor.calibration() == before
-  _ = robot.run(200)
+  robot.run(200)
   expect has_bias(robot.sensor.calibration(), [1600, -1900, 2000])
 }
 
@@ -146,7 +146,7 @@ test "a run's last samples don't become the bias, though they're read after it e
   robot.board.advance(unread)
   robot.board.rotation = [0; 3]
   robot.sensor.end_run()
-  _ = robot.run(1500)
+  robot.run(1500)
   expect robot.sensor.calibration().bias == [0, 0, 0]
 }
 
@@ -172,9 +172,9 @@ test "no sample that's taken during a run is learned from, whenever it's read" (
         robot.sensor.end_run()
       }
       :pause(cycles) => robot.board.advance(Int(cycles) * 20_000)
-      :run(cycles) => _ = robot.run(Int(cycles) * 20) catch _ { continue }
+      :run(cycles) => robot.run(Int(cycles) * 20) catch _ { continue }
       :read_some(events) => for _ in 0..events {
-        _ = robot.sensor.next(edit robot.board) catch _ { break }
+        _ = robot.next() catch _ { break }
       }
       :fault(fault) => robot.board.next_fault = fault
       :brown_out => robot.board.brown_out()
@@ -187,7 +187,7 @@ test "no sample that's taken during a run is learned from, whenever it's read" (
   robot.board.next_fault = none
   ended = robot.board.time
   for _ in 0..105 {
-    _ = robot.run(20)
+    robot.run(20)
     expect robot.sensor.calibration().bias == [0, 0, 0]
   }
 
@@ -236,9 +236,9 @@ test "following the guidance finishes the calibration" {
   for side in Side.all {
     expect robot.sensor.guidance() == :turn_to(side)
     robot.turn_to(side)
-    _ = robot.run(400)
+    robot.run(400)
     expect robot.sensor.guidance() == :hold_still(side)
-    _ = robot.run(1700)
+    robot.run(1700)
   }
 
   expect robot.sensor.guidance() == :done
@@ -247,9 +247,9 @@ test "following the guidance finishes the calibration" {
 test "the guidance takes any side that's missing, and moves on from one that's done" {
   var robot = Robot(typical_flaws)
   robot.turn_to(:y_down)
-  _ = robot.run(400)
+  robot.run(400)
   expect robot.sensor.guidance() == :hold_still(:y_down)
-  _ = robot.run(1700)
+  robot.run(1700)
   expect robot.sensor.is_still() and robot.sensor.guidance() == :turn_to(:x_up)
 }
 
@@ -258,7 +258,7 @@ test "the worst chip isn't said to lean too far at 12 degrees" {
     Robot(Flaws { offset: [100_000; 3], scale_ppm: [50_000; 3], acceleration_noise: 15_000 })
   robot.board.acceleration = [147_016, 147_016, 978_148]
   for _ in 0..200 {
-    _ = robot.run(20)
+    robot.run(20)
     expect robot.sensor.guidance() != :straighten
   }
 
@@ -268,9 +268,9 @@ test "the worst chip isn't said to lean too far at 12 degrees" {
 test "the guidance doesn't flicker for a robot that's just past the limit of a side" {
   var robot = Robot(Flaws { acceleration_noise: 10_000 })
   robot.board.acceleration = [380_000, 0, 925_000]
-  _ = robot.run(400)
+  robot.run(400)
   for _ in 0..200 {
-    _ = robot.run(20)
+    robot.run(20)
     expect robot.sensor.guidance() == :straighten
   }
 
@@ -280,7 +280,7 @@ test "the guidance doesn't flicker for a robot that's just past the limit of a s
 test "a robot that's propped on an edge is told so, and still gives a bias" {
   var robot = Robot(typical_flaws)
   robot.board.acceleration = [707_000, 0, 707_000]
-  _ = robot.run(2100)
+  robot.run(2100)
   expect robot.sensor.guidance() == :straighten
   expect not Side.all.any(side => robot.sensor.has_rested_on(side))
   expect has_bias(robot.sensor.calibration(), typical_flaws.bias)
@@ -289,7 +289,7 @@ test "a robot that's propped on an edge is told so, and still gives a bias" {
 test "each rest moves the bias's time to its last sample, except during a run" {
   var robot = Robot(typical_flaws)
   for rests in 1..=3 {
-    events = robot.run(2000)
+    events = robot.record(2000)
     measured = robot.sensor.bias_time() else panic("there was time for a rest")
     expect events.any(event => event.time() == measured)
     expect (measured - rests * 3072 * 637).abs() <= 1000  // A rest is 3,072 of this chip's ticks.
@@ -297,7 +297,7 @@ test "each rest moves the bias's time to its last sample, except during a run" {
 
   before = robot.sensor.bias_time()
   robot.sensor.begin_run()
-  _ = robot.run(4000)
+  robot.run(4000)
   expect robot.sensor.bias_time() == before
 }
 
@@ -316,7 +316,7 @@ test "ending a run that never began doesn't hold up a rest" {
   var robot = Robot()
   for _ in 0..100 {
     robot.sensor.end_run()
-    _ = robot.run(20)
+    robot.run(20)
   }
 
   expect robot.sensor.bias_time() is not none

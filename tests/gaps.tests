@@ -57,7 +57,7 @@ test "an unplugged bus only warns until the next event, if no sample is lost" {
     expect robot.warning() == :not_answering
   }
 
-  expect robot.sensor.next(edit robot.board) is not none
+  expect robot.next() is not none
   expect robot.warning() is none
   robot.turn(2, 100, 2300)
   robot.expect_angles(300.0, 0.0, 0.0)
@@ -82,7 +82,7 @@ test "a heading that's set at a gap doesn't gain the gap's turn" {
   var robot = mid_turn()
   robot.board.brown_out()
   robot.board.advance(80_000)
-  expect robot.sensor.next(edit robot.board) is some(:gap(_))
+  expect robot.next() is some(:gap(_))
   robot.sensor.set_heading(0)
   robot.keep_turning(2, 100, 100)
   expect robot.sensor.angles().heading == 10_000 and robot.warning() is none

@@ -18,14 +18,14 @@ fn gravity(pitch: F64, roll: F64 = 0.0, g: F64 = 1.0) -> [Int; 3] {
 fn run_without_rest(edit robot: Robot, millis: Int, pitch: F64, roll: F64 = 0.0) {
   for cycle in 0..millis / 20 {
     robot.board.acceleration = gravity(pitch, roll, if cycle % 2 == 0 { 0.95 } else { 1.05 })
-    _ = robot.run(20)
+    robot.run(20)
   }
 }
 
 test "speeding up hard on a flat floor barely shows as a slope, at any rate" {
   var robot = Robot.in_match(Settings { rates: Rates { acceleration: each(Rate.all) } })
   robot.board.acceleration = [500_000, 0, 1_000_000]
-  _ = robot.run(1500)
+  robot.run(1500)
   expect is_about(robot.sensor.angles().pitch, 1.5, within: 0.02)
   expect robot.sensor.angles().heading == 0
 }
@@ -35,7 +35,7 @@ test "a push shows for as long as it really lasts, on a bus that takes time" {
   robot.board.micros_per_byte = 2
   robot.board.acceleration = [500_000, 0, 1_000_000]
   start = robot.board.time
-  _ = robot.run(1500)
+  robot.run(1500)
   expect is_about(robot.sensor.angles().pitch, F64(robot.board.time - start) / 1e6, within: 0.02)
 }
 
@@ -68,10 +68,10 @@ test "a robot that's never still stays level, though its bias is unknown" {
 test "the first sample that could be gravity sets pitch and roll" {
   var robot = Robot.exact()
   robot.board.acceleration = gravity(50.0, g: each(0.0, 0.699, 1.301))
-  _ = robot.run(500)
+  robot.run(500)
   robot.expect_angles(0.0, 0.0, 0.0)
   robot.board.acceleration = gravity(-35.0, 120.0, g: each(0.701, 1.299))
-  _ = robot.run(20)
+  robot.run(20)
   robot.expect_angles(0.0, -35.0, 120.0)
 }
 
@@ -85,16 +85,16 @@ test "the limits are for corrected acceleration, and they count" {
   calibration = Calibration { ..no_correction, offset: [0, offset, 0] }
   var robot = Robot.exact(settings: Settings { calibration })
   robot.board.acceleration = [0, counts, 0]
-  _ = robot.run(20)
+  robot.run(20)
   robot.expect_angles(0.0, 0.0, roll)
 }
 
 test "samples that don't count save up no pull" {
   var robot = Robot.in_match()
   robot.board.acceleration = gravity(0.0, g: 1.5)
-  _ = robot.run(240)
+  robot.run(240)
   robot.board.acceleration = gravity(20.0, g: 1.5)
-  _ = robot.run(5000)
+  robot.run(5000)
   expect robot.sensor.angles().pitch == 0
 
   // The average takes 0.07 s to come back within the limits.
@@ -106,7 +106,7 @@ test "only the samples that survive an overflow pull" {
   var robot = Robot.in_match()
   robot.board.acceleration = gravity(20.0)
   robot.board.advance(10_000_000)
-  _ = robot.run(20)
+  robot.run(20)
   expect is_about(robot.sensor.angles().pitch, 0.85, within: 0.02)
 }
 
@@ -114,7 +114,7 @@ test "a tilt that's lost in a gap stays wrong when the heading is set, until a r
   var robot = Robot.in_match()
   robot.keep_turning(1, -30, 500)
   robot.board.rotation = [0; 3]
-  _ = robot.run(500)
+  robot.run(500)
   robot.expect_angles(0.0, 15.0, 0.0)
 
   // It levels out in the part of a stall that overflows.
@@ -122,14 +122,14 @@ test "a tilt that's lost in a gap stays wrong when the heading is set, until a r
   robot.board.advance(500_000)
   (robot.board.rotation, robot.board.acceleration) = ([0; 3], gravity(0.0))
   robot.board.advance(1_000_000)
-  _ = robot.run(20)
+  robot.run(20)
   robot.expect_angles(0.0, 14.1, 0.0)
   expect robot.warning() == :gap
 
   robot.sensor.set_heading(0)
   robot.expect_angles(0.0, 14.1, 0.0)
   expect robot.warning() is none
-  _ = robot.run(2000)
+  robot.run(2000)
   robot.expect_angles(0.0, 0.0, 0.0)
 }
 
@@ -138,7 +138,7 @@ test "a robot that was turned over unseen is rolled upside down" {
   for _ in 0..185 {
     for cycle in 0..50 {
       robot.board.acceleration = [0, 0, -950_000 - cycle % 2 * 100_000]
-      _ = robot.run(20)
+      robot.run(20)
     }
 
     expect robot.sensor.angles().pitch == 0
@@ -151,18 +151,18 @@ test "a rest in a run sets the pitch, and not the calibration" {
   var robot = Robot.in_match()
   before = robot.sensor.calibration()
   robot.board.acceleration = gravity(20.0)
-  _ = robot.run(2100)
+  robot.run(2100)
   robot.expect_angles(0.0, 20.0, 0.0)
   expect robot.sensor.calibration() == before
 }
 
 test "a doubted rest sets pitch and roll too" {
   var robot = Robot.exact()
-  _ = robot.run(2000)
+  robot.run(2000)
   measured = robot.sensor.bias_time()
   robot.board.flaws.bias = [0, 0, 125]
   robot.board.acceleration = gravity(-15.0, 40.0)
-  _ = robot.run(2000)
+  robot.run(2000)
   robot.expect_angles(0.0, -15.0, 40.0)
   expect robot.sensor.bias_time() == measured
 }
@@ -178,7 +178,7 @@ test "a rest's mean is corrected in the chip's axes, and then turned to the robo
   var robot = Robot.in_match(Settings { calibration, mounting: Mounting(:plus_y, :minus_x) }, flaws)
   [forward, left, up] = gravity(30.0, 45.0)
   robot.board.acceleration = [-up, forward, -left]
-  _ = robot.run(2100)
+  robot.run(2100)
   robot.expect_angles(0.0, 30.0, 45.0)
 }
 
@@ -201,7 +201,7 @@ test "nothing that's felt moves the heading" (pushes: Pushes, rates: Rates) {
   heading = robot.sensor.angles().heading
   for (felt, cycles) in pushes {
     for axis in 0..3 { robot.board.acceleration[axis] = felt[axis] }
-    _ = robot.run(20 * Int(cycles))
+    robot.run(20 * Int(cycles))
     expect robot.sensor.angles().heading == heading
   }
 }
@@ -264,7 +264,7 @@ test "no shaking of up to 1 g at 20 to 80 Hz tilts the robot, or stops gravity c
 ) {
   var robot = Robot.in_match(flaws: Flaws { tick_nanos })
   robot.board.acceleration = gravity(F64(pitch), F64(roll))
-  _ = robot.run(2100)
+  robot.run(2100)
 
   g = 1.0 - F64(vibration.milli_g_short_of_one) / 1000.0
   [x, y, z] = gravity(F64(vibration.rise), F64(vibration.lean), g)
@@ -282,7 +282,7 @@ test "no shaking of up to 1 g at 20 to 80 Hz tilts the robot, or stops gravity c
 // The pull is at its quickest before the first rest, so that's when a stale gravity would show.
 test "gravity doesn't hold back a robot that tips" {
   var robot = Robot.exact()
-  _ = robot.run(100)
+  robot.run(100)
   robot.keep_turning(0, each(60, -60), 1000)
   expect is_about(robot.sensor.angles().roll.abs(), 60.0, within: 0.1)
   robot.turn(2, 180, 500)

@@ -7,7 +7,12 @@ import motion/simulator { Flaws, Simulator }
 pub type RealTick = Int where 606_250 <= it <= 643_750
 
 // A sensor on a simulated board, as a user would have it.
-pub data Robot { board: Simulator, sensor: Sensor }
+pub data Robot {
+  board: Simulator,
+  sensor: Sensor,
+  events: List<Event> = [],  // All that it has read.
+  cycle_millis: Int = 20,    // How often its control loop reads the sensor.
+}
 
 pub fn Robot.new(
   flaws: Flaws = Flaws {},
@@ -38,31 +43,45 @@ pub fn Robot.in_match(
 
 // It lies flat for 3 s, any heading is set, and a run begins.
 pub fn Robot.begin_match(edit self, heading: Int? = 0) {
-  _ = @run(3000)
+  @run(3000)
   if heading is some(millidegrees) { @sensor.set_heading(millidegrees) }
   @sensor.begin_run()
 }
 
-// Reads one event. If there's none, this much time passes instead.
-pub fn Robot.read_or_wait(edit self, micros: Size = 20_000) {
-  if @sensor.next(edit @board) is none { @board.advance(micros) }
+pub fn Robot.next(edit self) -> Event? {
+  event = try @sensor.next(edit @board)
+  @events.push(event)
+  event
 }
 
-// Runs a control loop that reads the sensor every 20 ms, and returns the events.
-pub fn Robot.run(edit self, millis: Int) -> List<Event> {
-  var events = List<Event>()
-  for _ in 0..millis / 20 {
-    @board.advance(20_000)
-    while @sensor.next(edit @board) is some(event) { events.push(event) }
-  }
+pub fn Robot.read_all(edit self) {
+  while @next() is not none {}
+}
 
-  events
+// Reads one event. If there's none, this much time passes instead.
+pub fn Robot.read_or_wait(edit self, micros: Size = 20_000) {
+  if @next() is none { @board.advance(micros) }
+}
+
+// Runs its control loop.
+pub fn Robot.run(edit self, millis: Int) {
+  for _ in 0..millis / @cycle_millis {
+    @board.advance(@cycle_millis * 1000)
+    @read_all()
+  }
+}
+
+// The same, and returns the new events.
+pub fn Robot.record(edit self, millis: Int) -> List<Event> {
+  earlier = @events.size
+  @run(millis)
+  copy @events[earlier..]
 }
 
 // Tumbles the robot, and puts it down on a side.
 pub fn Robot.turn_to(edit self, side: Side) {
   @board.rotation = [90_000, -40_000, 10_000]
-  _ = @run(200)
+  @run(200)
   @board.rotation = [0; 3]
   @board.acceleration = [0; 3]
   @board.acceleration[Int(side) / 2] = if Int(side) % 2 == 0 { 1_000_000 } else { -1_000_000 }
@@ -70,7 +89,7 @@ pub fn Robot.turn_to(edit self, side: Side) {
 
 pub fn Robot.rest_on(edit self, side: Side) {
   @turn_to(side)
-  _ = @run(2100)
+  @run(2100)
 }
 
 // Turns about one of its own axes, and gravity turns with it. It's still turning afterwards.
@@ -96,11 +115,7 @@ pub fn Robot.turn(edit self, axis: Int, degrees_a_second: Int, millis: Int) {
 
 pub fn Robot.stop(edit self) {
   @board.rotation = [0; 3]
-  _ = @run(40)
-}
-
-pub fn Robot.read_all(edit self) {
-  while @sensor.next(edit @board) is not none {}
+  @run(40)
 }
 
 pub fn Robot.expect_angles(self, heading: F64, pitch: F64, roll: F64) {

@@ -11,12 +11,12 @@ fn on_edge(flaws: Flaws = Flaws {}) -> Robot {
 test "a chip on its edge gives the robot's samples" {
   var robot = on_edge()
   robot.board.rotation = [10_000, 20_000, 30_000]
-  events = robot.run(20)
+  events = robot.record(20)
   expect events[0] is :acceleration(Sample { x: 0, y: 0, z: 1_000_000, .. })
   expect events[1] is :rotation(Sample { x: 20_000, y: -30_000, z: -10_000, is_clipped: false, .. })
 
   robot.board.rotation = [-1_100_000, 0, 0]
-  expect robot.run(20).last()
+  expect robot.record(20).last()
     is some(:rotation(Sample { x: 0, y: 0, z: 1_024_000, is_clipped: true, .. }))
 }
 
@@ -65,12 +65,12 @@ test "every mounting gives the same events for the same movement" {
   plain.board.rotation = [10_000, 20_000, -30_000]
   robot.board.acceleration = on_chip(plain.board.acceleration, mounting)
   robot.board.rotation = on_chip(plain.board.rotation, mounting)
-  expect robot.run(200) == plain.run(200)
+  expect robot.record(200) == plain.record(200)
 }
 
 test "a chip on its edge names the robot's sides" {
   var robot = on_edge()
-  _ = robot.run(2000)
+  robot.run(2000)
   expect Side.all.filter(side => robot.sensor.has_rested_on(side)) == [:z_up]
   expect "{robot.sensor.guidance()}" == "Set the robot nose up."
   expect robot.sensor.fit() fails :missing(:x_up)
@@ -87,9 +87,9 @@ test "every mounting is guided through the robot's sides in the same order" {
     expect robot.sensor.fit() fails :missing(named) and named == side
     robot.turn_to(side)
     robot.board.acceleration = on_chip(robot.board.acceleration, mounting)
-    _ = robot.run(400)
+    robot.run(400)
     expect robot.sensor.guidance() == :hold_still(side) and not robot.sensor.has_rested_on(side)
-    _ = robot.run(1700)
+    robot.run(1700)
     expect robot.sensor.has_rested_on(side)
   }
 
@@ -105,7 +105,7 @@ test "a calibration is still right after the chip is remounted" {
   expect calibration.bias == [1000, 0, 0] and calibration == robot.sensor.calibration()
 
   var remounted = Robot(flaws, Settings { calibration })
-  for event in remounted.run(100) {
+  for event in remounted.record(100) {
     match event {
       :acceleration(felt) =>
         expect [felt.x, felt.y, felt.z - 1_000_000].all(off => off.abs() <= 100)

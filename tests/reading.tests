@@ -18,7 +18,7 @@ test "samples are corrected by a calibration that was saved" {
   var robot = Robot(flaws, Settings { calibration })
   robot.board.acceleration = [250_000, -500_000, 2_000_000]
   robot.board.rotation = [10_000, 20_000, -90_000]
-  events = robot.run(20)
+  events = robot.record(20)
   expect events[0]
     is :acceleration(Sample { x: 250_000, y: -500_000, z: 2_000_000, is_clipped: false, .. })
   expect events[1] is :rotation(Sample { x: 10_000, y: 20_000, z: -90_000, is_clipped: false, .. })
@@ -27,7 +27,7 @@ test "samples are corrected by a calibration that was saved" {
 test "a collision beyond the chip's range is marked" {
   var robot = Robot()
   robot.board.acceleration[each(0..3)] = each(9_000_000, -9_000_000)
-  events = robot.run(20)
+  events = robot.record(20)
   expect events[0] is :acceleration(Sample { is_clipped: true, .. })
   expect events[1] is :rotation(Sample { is_clipped: false, .. })
 }
@@ -35,7 +35,7 @@ test "a collision beyond the chip's range is marked" {
 test "a spin beyond the chip's range is marked" {
   var robot = Robot()
   robot.board.rotation[each(0..3)] = each(1_100_000, -1_100_000)
-  events = robot.run(20)
+  events = robot.record(20)
   expect events[0] is :acceleration(Sample { is_clipped: false, .. })
   expect events[1] is :rotation(Sample { is_clipped: true, .. })
 }
@@ -44,7 +44,7 @@ test "a sample that's one count inside the chip's range isn't marked" {
   var robot = Robot()
   robot.board.acceleration = [7_999_512, -7_999_756, 0]
   robot.board.rotation = [1_023_938, -1_023_969, 0]
-  events = robot.run(20)
+  events = robot.record(20)
   expect events[0] is :acceleration(Sample { x: 7_999_512, y: -7_999_756, is_clipped: false, .. })
   expect events[1] is :rotation(Sample { x: 1_023_938, y: -1_023_969, is_clipped: false, .. })
 }
@@ -52,11 +52,11 @@ test "a sample that's one count inside the chip's range isn't marked" {
 test "ten turns add up to 3,600 degrees, though the chip's clock is 3% off" {
   var robot = Robot(Flaws { tick_nanos: each(606_250, 643_750) })
   robot.board.micros_per_byte = 0  // So that run takes exactly as long as it's told to.
-  var events = robot.run(1000)
+  var events = robot.record(1000)
   robot.board.rotation = [0, 0, 360_000]
-  events.append(robot.run(10_000))
+  events.append(robot.record(10_000))
   robot.board.rotation = [0, 0, 0]
-  events.append(robot.run(100))
+  events.append(robot.record(100))
 
   var nanodegrees = 0, latest = 0
   for event in events {
@@ -76,7 +76,7 @@ test "timestamps follow a chip that warms up, with no gap" {
   step = each(-2, 2)  // This comes to 1% in a minute.
   for _ in 0..3000 {
     robot.board.flaws.tick_nanos += step
-    events = robot.run(20)
+    events = robot.record(20)
     expect not events.any(event => event is :gap(_))
 
     // Every tick has a sample, so the latest is less than a tick old.
@@ -87,9 +87,9 @@ test "timestamps follow a chip that warms up, with no gap" {
 
 test "events carry on in order after an overflow" {
   var robot = Robot()
-  before = robot.run(100)
+  before = robot.record(100)
   robot.board.advance(3_600_000_000)
-  after = robot.run(100)
+  after = robot.record(100)
   expect after[0] is :gap(gap) and gap.cause is :overflow(_)
   events = before + after
   expect events.count(event => event is :gap(_)) == 1

@@ -50,7 +50,7 @@ fn started_with(calibration: Calibration) -> Robot { Robot(Flaws {}, Settings { 
 test "a robot with a saved calibration doesn't ask to be calibrated" {
   var robot = started_with(json.decode<Calibration>(saved))
   expect says(robot) == using_saved
-  _ = robot.run(3000)
+  robot.run(3000)
   expect says(robot) == using_saved and robot.sensor.has_rested_on(:z_up)
   robot.sensor.begin_run()
   expect says(robot) == using_saved
@@ -77,7 +77,7 @@ fn follow(edit robot: Robot, step: Step) {
     :rest_in_lift => {
       robot.turn_to(:x_up)
       robot.board.acceleration[0] = 1_280_000
-      _ = robot.run(2100)
+      robot.run(2100)
     }
     :begin_run => robot.sensor.begin_run()
     :end_run => robot.sensor.end_run()

@@ -69,7 +69,7 @@ test "the turn is seen from above, and the pitch, the roll and the time stay" {
 test "a sighting from after a gap clears its warning" {
   var robot = Robot.in_match()
   robot.board.advance(2_000_000)
-  _ = robot.run(1000)
+  robot.run(1000)
   expect robot.warning() == :gap
   expect is_about(sight(edit robot, 45_000, 200_000), 45.0) and robot.warning() is none
 }
@@ -97,7 +97,7 @@ test "a sighting of any age is right at every event, and stays right" {
   var seen_at = robot.sensor.latest_time()
   robot.sensor.set_heading(0)
   robot.board.advance(60_000)
-  while robot.sensor.next(edit robot.board) is some(event) {
+  while robot.next() is some(event) {
     expect (robot.sensor.angles().heading - (event.time() - seen_at) / 2).abs() <= 1
     expect (sight(edit robot, 0, age) - age / 2).abs() <= 1
     seen_at = event.time() - age
@@ -161,14 +161,14 @@ test "a sighting has the first warning since its time, whatever was set meanwhil
   gap = brown_out(edit robot)
   _ = clip(edit robot)
   last_clip = clip(edit robot)
-  _ = robot.run(100)
+  robot.run(100)
   expect warning_from(edit robot, last_clip) is none
   expect warning_from(edit robot, first_clip - 1) == :clipped
   expect warning_from(edit robot, first_clip) == :gap
   expect warning_from(edit robot, gap - 1) == :gap
   expect warning_from(edit robot, gap) == :clipped
   expect warning_from(edit robot, last_clip - 1) == :clipped
-  _ = robot.run(1000)
+  robot.run(1000)
   expect robot.warning() == :clipped
 }
 
@@ -188,11 +188,11 @@ test "a sighting from before a tip, or during it, is tipped though the robot has
 
 test "a sighting from before the bias was first measured has no bias" {
   var robot = Robot.exact()
-  _ = robot.run(2000)
+  robot.run(2000)
   first = robot.sensor.bias_time() else panic("it has rested")
   expect warning_from(edit robot, first - 1) == :no_bias
   expect warning_from(edit robot, first) is none
-  _ = robot.run(2000)
+  robot.run(2000)
   second = robot.sensor.bias_time() else panic("it has rested")
   expect second > first and warning_from(edit robot, second - 1) is none
 }
@@ -210,11 +210,11 @@ test "for a sighting, a tip counts until the next rotation sample" {
   robot.keep_turning(1, -65, 1000)
   robot.board.acceleration = [0; 3]
   robot.board.rotation[1] = -1_000_000
-  _ = robot.run(40)
+  robot.run(40)
   tipped_at = robot.sensor.latest_time()
   expect is_about(robot.sensor.angles().pitch, 84.35)
   robot.board.rotation[1] = 0
-  _ = robot.run(100)
+  robot.run(100)
   expect is_about(robot.sensor.angles().pitch, 74.35)
   expect warning_from(edit robot, tipped_at + 19_999) == :tipped
   expect warning_from(edit robot, tipped_at + 20_000) is none
@@ -227,7 +227,7 @@ test "a tilted robot's turn is followed between two samples, though it's uneven"
   shadow = (F64(robot.sensor.angles().pitch) / 1000.0).to_radians().cos()
   robot.board.acceleration = [0; 3]
   robot.board.rotation[2] = 1_000_000
-  _ = robot.run(40)
+  robot.run(40)
 
   // It has turned by 30° about its own up, and had turned by 20° at the sighting.
   heading_after = 30.0.to_radians().tan().atan2(shadow).to_degrees()
@@ -240,11 +240,11 @@ test "a tip that's found after the heading was set, but came before, only counts
   var robot = Robot.in_match(Settings { rates: Rates { acceleration: :hz800, rotation: :hz50 } })
   robot.board.acceleration = [0; 3]
   robot.board.rotation = [80_500, 0, 0]
-  _ = robot.run(1000)
+  robot.run(1000)
   robot.board.rotation = [0, 0, 85_000]
-  _ = robot.run(1000)
+  robot.run(1000)
   robot.board.rotation = [0; 3]
-  _ = robot.run(100)
+  robot.run(100)
   expect is_about(robot.sensor.angles().pitch, 79.3)
 
   robot.board.advance(19_500)

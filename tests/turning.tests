@@ -43,7 +43,7 @@ test "a robot that's nearly upside down turns the other way" {
 test "a chip on its edge gives the robot's angles" {
   var robot = Robot.exact(settings: Settings { mounting: Mounting(:plus_y, :minus_x) })
   robot.board.acceleration = [-1_000_000, 0, 0]
-  _ = robot.run(2000)
+  robot.run(2000)
   robot.expect_angles(0.0, 0.0, 0.0)
   robot.turn(0, -90, 1000)
   robot.expect_angles(90.0, 0.0, 0.0)
@@ -54,10 +54,10 @@ test "the angles are as of each event, and so is a heading that's set" {
   var robot = Robot.in_match(Settings { rates })
   robot.keep_turning(2, 500, 100)
   robot.board.advance(200_000)
-  for _ in 0..each(1, 2, 9) { _ = robot.sensor.next(edit robot.board) }
+  for _ in 0..each(1, 2, 9) { _ = robot.next() }
   robot.sensor.set_heading(0)
   set_at = robot.sensor.latest_time()
-  while robot.sensor.next(edit robot.board) is some(event) {
+  while robot.next() is some(event) {
     angles = robot.sensor.angles()
     expect angles.time == event.time() and (angles.heading - (angles.time - set_at) / 2).abs() <= 1
   }
@@ -86,7 +86,7 @@ test "a typical chip drifts by a few degrees at most in a match" {
   robot.sensor.set_heading(0)
   robot.sensor.begin_run()
   robot.board.rotation = [0, 0, 24_000]
-  _ = robot.run(150_000)
+  robot.run(150_000)
   robot.stop()
   expect is_about(robot.sensor.angles().heading, 3600.0, within: 3.3) and robot.warning() is none
 }
@@ -96,7 +96,7 @@ test "a guess that goes over the top is taken back in full" {
   var robot = Robot.in_match(Settings { rates: Rates { acceleration: :hz800, rotation: :hz50 } })
   robot.board.acceleration = [0; 3]
   robot.board.rotation[1] = -1_022_000 * each(1, -1)
-  _ = robot.run(80)
+  robot.run(80)
   robot.stop()
   expect robot.sensor.angles().heading == 0 and is_about(robot.sensor.angles().pitch.abs(), 81.8)
 }

@@ -4,16 +4,16 @@ import ./helpers { Robot, is_about }
 
 fn stall(edit robot: Robot) {
   robot.board.advance(2_000_000)
-  _ = robot.run(20)
+  robot.run(20)
 }
 
 test "the first warning stays until the heading is set again" {
   var robot = Robot.exact()
-  _ = robot.run(1000)
+  robot.run(1000)
   expect robot.warning() == :never_set
   robot.sensor.set_heading(0)
   expect robot.warning() == :no_bias
-  _ = robot.run(2000)
+  robot.run(2000)
   expect robot.warning() == :no_bias
   robot.sensor.set_heading(0)
   expect robot.warning() is none
@@ -25,7 +25,7 @@ test "the first warning stays until the heading is set again" {
 
   robot.sensor.set_heading(0)
   robot.board.acceleration[0] = 9_000_000
-  _ = robot.run(20)
+  robot.run(20)
   robot.board.acceleration[0] = 0
   expect robot.warning() is none
   sign = each(1, -1)
@@ -49,11 +49,11 @@ test "a saved bias isn't a measured one" {
 test "a heading that's set on a tipped robot is tipped at once, unless there's no bias" {
   var robot = Robot.exact()
   robot.board.acceleration = [each(1_000_000, -1_000_000), 0, 0]
-  _ = robot.run(1000)
+  robot.run(1000)
   expect robot.warning() == :never_set
   robot.sensor.set_heading(0)
   expect robot.warning() == :no_bias
-  _ = robot.run(1000)
+  robot.run(1000)
   robot.sensor.set_heading(0)
   expect robot.warning() == :tipped
 }
@@ -88,13 +88,11 @@ test "a flip tips the robot, though it falls between two samples" {
   rates = Rates { acceleration: :hz50, rotation: :hz50 }
   var robot = Robot.in_match(Settings { rates }, Flaws { tick_nanos: 643_750 })
   robot.board.acceleration = [737_277, 0, 675_590]  // 47.5°.
-  _ = robot.run(2100)
+  robot.run(2100)
   robot.board.acceleration = [0; 3]
   robot.board.rotation = [0, -1_023_000, 0]
   robot.board.advance(100_000)
-  while robot.sensor.next(edit robot.board) is not none {
-    expect robot.sensor.angles().pitch <= 80_000
-  }
+  while robot.next() is not none { expect robot.sensor.angles().pitch <= 80_000 }
 
   expect robot.warning() == :tipped
 }
@@ -103,26 +101,26 @@ test "a failed read doesn't hide another warning, and only an event clears it" {
   var robot = Robot.in_match()
   stall(edit robot)
   robot.board.next_fault = each(:unplugged, :unacknowledged, :flipped_bit(5))
-  expect not (robot.sensor.next(edit robot.board) succeeds)
+  expect not (robot.next() succeeds)
   expect robot.warning() == :gap
   robot.sensor.set_heading(0)
-  expect robot.sensor.next(edit robot.board) is none
+  expect robot.next() is none
   expect robot.warning() == :not_answering
-  _ = robot.run(20)
+  robot.run(20)
   expect robot.warning() is none
 }
 
 // The chip warms up at 2 s. By 10 s four rests have been doubted, and the heading is set again.
 fn warmed_up() -> Robot {
   var robot = Robot.exact()
-  _ = robot.run(2000)
+  robot.run(2000)
   robot.sensor.set_heading(0)
   robot.board.flaws.bias[2] = 500
-  _ = robot.run(1500)
+  robot.run(1500)
   expect robot.warning() is none
-  _ = robot.run(500)
+  robot.run(500)
   expect robot.warning() == :doubted_bias
-  _ = robot.run(6000)
+  robot.run(6000)
   robot.sensor.set_heading(0)
   expect robot.warning() == :doubted_bias
   robot
@@ -130,14 +128,14 @@ fn warmed_up() -> Robot {
 
 test "a doubted bias warns until a rest sets it, and the drift stays in the heading" {
   var robot = warmed_up()
-  _ = robot.run(2000)
+  robot.run(2000)
   expect robot.warning() is none and is_about(robot.sensor.angles().heading, 0.8)
 }
 
 test "a doubted bias lasts through a run, behind any other warning" {
   var robot = warmed_up()
   robot.sensor.begin_run()
-  _ = robot.run(150_000)
+  robot.run(150_000)
   expect robot.warning() == :doubted_bias and is_about(robot.sensor.angles().heading, 75.0)
   robot.sensor.set_heading_at(0, robot.sensor.latest_time() - 100_000)
   expect robot.warning() == :doubted_bias
@@ -145,10 +143,10 @@ test "a doubted bias lasts through a run, behind any other warning" {
   robot.board.next_fault = :unplugged
   expect robot.run(20) fails :no_answer
   expect robot.warning() == :not_answering
-  expect robot.sensor.next(edit robot.board) is not none
+  expect robot.next() is not none
   expect robot.warning() == :doubted_bias
 
-  _ = robot.run(20)
+  robot.run(20)
   stall(edit robot)
   expect robot.warning() == :gap
   robot.sensor.set_heading(0)
@@ -157,19 +155,19 @@ test "a doubted bias lasts through a run, behind any other warning" {
 
 test "a slow turn is doubted until the next real rest, unless it's in a run" {
   var robot = Robot.exact()
-  _ = robot.run(2000)
+  robot.run(2000)
   robot.sensor.set_heading(0)
   is_in_run = each(false, true)
   if is_in_run { robot.sensor.begin_run() }
   robot.board.rotation[2] = 1500
   for _ in 0..200 {
-    _ = robot.run(20)
+    robot.run(20)
     if is_in_run { expect robot.warning() is none }
   }
 
   expect robot.warning() == if is_in_run { none } else { Warning.doubted_bias }
   robot.board.rotation[2] = 0
-  _ = robot.run(2100)
+  robot.run(2100)
   expect robot.warning() is none and is_about(robot.sensor.angles().heading, 6.0)
 }
 
@@ -177,16 +175,16 @@ test "a slow turn is doubted until the next real rest, unless it's in a run" {
 test "a turn in the first rest passes for bias, until five real rests have agreed" {
   var robot = Robot.exact(Flaws { bias: [0, 0, 3000] })
   robot.board.rotation[2] = -6900
-  _ = robot.run(2000)
+  robot.run(2000)
   robot.board.rotation[2] = 0
   robot.sensor.set_heading(0)
-  _ = robot.run(1000)
+  robot.run(1000)
   expect is_about(robot.sensor.angles().heading, 6.9) and robot.warning() is none
-  _ = robot.run(1000)
+  robot.run(1000)
   expect is_about(robot.sensor.angles().heading, 13.8) and robot.warning() == :doubted_bias
-  _ = robot.run(7000)
+  robot.run(7000)
   expect robot.warning() == :doubted_bias
-  _ = robot.run(1000)
+  robot.run(1000)
   expect is_about(robot.sensor.angles().heading, 66.3) and robot.warning() is none
   expect robot.sensor.calibration().bias[2] == 3000
 }
