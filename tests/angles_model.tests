@@ -73,20 +73,20 @@ type Spins = List<[Speed; 3]> where it.size <= 10
 
 fn take_step(edit robot: Robot, step: Step) {
   match step {
-    :spin(speeds) => for axis in 0..3 { robot.board.rotation[axis] = speeds[axis] * 1000 }
-    :run(millis) => robot.board.advance(Int(millis) * 1000)
-    :stall(cycles) => robot.board.advance(Int(cycles) * 20_000)
-    :fault(fault) => robot.board.next_fault = fault
-    :brown_out => robot.board.brown_out()
+    :spin(speeds) => for axis in 0..3 { robot.chip().rotation[axis] = speeds[axis] * 1000 }
+    :run(millis) => robot.chip().advance(Int(millis) * 1000)
+    :stall(cycles) => robot.chip().advance(Int(cycles) * 20_000)
+    :fault(fault) => robot.chip().next_fault = fault
+    :brown_out => robot.chip().brown_out()
   }
 
-  robot.board.advance(20_000)
+  robot.chip().advance(20_000)
 }
 
 // It feels no gravity, so only the rotation counts.
 test "any rotation is followed as the model has it, through any gaps" (steps: Steps, rates: Rates) {
   var robot = Robot.exact(settings: Settings { rates }), model = Model {}
-  robot.board.acceleration = [0; 3]
+  robot.chip().acceleration = [0; 3]
   for step in steps {
     take_step(edit robot, step)
     loop {
@@ -106,9 +106,9 @@ test "a robot is tipped once the model's pitch has passed 80 degrees, and not be
   var model = Model {}
   for event in robot.record(2000) { model.add(event) }
   robot.sensor.set_heading(0)
-  robot.board.acceleration = [0; 3]
+  robot.chip().acceleration = [0; 3]
   for speeds in spins {
-    for axis in 0..3 { robot.board.rotation[axis] = speeds[axis] * 900 }
+    for axis in 0..3 { robot.chip().rotation[axis] = speeds[axis] * 900 }
     for event in robot.record(100) { model.add(event) }
     warning = robot.sensor.angles().warning
     if model.steepest > 80.1 { expect warning == :tipped }
@@ -133,7 +133,7 @@ fn heading_at(past: [(Model, Event)], time: Int) -> F64 {
 test "a sighting gains the turn that the model has since then" (story: Sightings, rates: Rates) {
   var robot = Robot.exact(settings: Settings { rates }), model = Model {}
   var past = List<(Model, Event)>(), offset = 0.0
-  robot.board.acceleration = [0; 3]
+  robot.chip().acceleration = [0; 3]
   for (step, age, heading) in story {
     take_step(edit robot, step)
     var has_sighted = false
@@ -143,7 +143,7 @@ test "a sighting gains the turn that the model has since then" (story: Sightings
       if event is :rotation(_) { past.push((model, event)) }
       model.add(event)
       if event is not :rotation(_) { continue }
-      if not has_sighted and event.time() > robot.board.time - 20_000 {
+      if not has_sighted and event.time() > robot.chip().time - 20_000 {
         time = max(event.time() - age, 0)
         robot.sensor.set_heading_at(heading, time)
         offset = F64(heading) / 1000.0 - heading_at(past, time)
@@ -175,7 +175,7 @@ test "setting the heading changes nothing else, and a doubtful one always has a 
     }
 
     if felt is some(milli_g) {
-      for axis in 0..3 { robot.board.acceleration[axis] = milli_g[axis] * 1000 }
+      for axis in 0..3 { robot.chip().acceleration[axis] = milli_g[axis] * 1000 }
     }
 
     take_step(edit robot, step)
@@ -234,7 +234,7 @@ test "a late sighting does what setting the heading would have done at the time"
   var robot = Robot.exact(typical_flaws, Settings { rates }), rotated_at = 0
   robot.run(if is_settled { 2000 } else { 1800 })
   if not has_gravity {
-    robot.board.acceleration = [0; 3]
+    robot.chip().acceleration = [0; 3]
     robot.run(240)  // It has to leave the average too.
   }
 
@@ -249,7 +249,7 @@ test "a late sighting does what setting the heading would have done at the time"
   is_between_rotations = rotated_at != seen_at
   for (step, felt, age) in moves {
     if has_gravity and felt is some(milli_g) {
-      for axis in 0..3 { robot.board.acceleration[axis] = milli_g[axis] * 1000 }
+      for axis in 0..3 { robot.chip().acceleration[axis] = milli_g[axis] * 1000 }
     }
 
     take_step(edit robot, step)

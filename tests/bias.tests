@@ -8,9 +8,9 @@ test "easing the robot round before a match leaves a good bias alone" {
   var robot = Robot(Flaws { bias: [0, 0, 1000] })
   robot.run(4000)
   measured = robot.sensor.bias_time() else panic("there was time for two rests")
-  robot.board.rotation = [0, 0, 1500]
+  robot.chip().rotation = [0, 0, 1500]
   robot.run(4000)
-  robot.board.rotation = [0; 3]
+  robot.chip().rotation = [0; 3]
   robot.run(1000)
   robot.sensor.begin_run()
   expect z_bias(robot) == 1000
@@ -22,7 +22,7 @@ test "a small change of bias is taken at the next rest, and a larger one at the 
   robot.run(4000)
   robot.turn_to(:z_up)
   warm = each(1094, 1125, 1500)
-  robot.board.flaws.bias = [0, 0, warm]
+  robot.chip().flaws.bias = [0, 0, warm]
   robot.run(2100)
   expect z_bias(robot) == if warm == 1094 { warm } else { 1000 }
   robot.run(5900)
@@ -34,7 +34,7 @@ test "a small change of bias is taken at the next rest, and a larger one at the 
 test "a doubted rest still counts for its side" {
   var robot = Robot()
   robot.run(2100)
-  robot.board.flaws.bias = [0, 0, 500]
+  robot.chip().flaws.bias = [0, 0, 500]
   for side in [Side.x_up, :x_down, :y_up, :y_down, :z_down] {
     expect z_bias(robot) == 0
     robot.rest_on(side)
@@ -89,13 +89,13 @@ test "the bias and its warning follow the rule for rests, whatever comes between
     match spell.between {
       :jolt => {}
       :gap => {
-        robot.board.rotation = [90_000; 3]
-        robot.board.advance(6_000_000)
+        robot.chip().rotation = [90_000; 3]
+        robot.chip().advance(6_000_000)
       }
-      :brown_out => robot.board.brown_out()
+      :brown_out => robot.chip().brown_out()
       :run => {
         robot.sensor.begin_run()
-        robot.board.rotation = [0, 0, -1000]
+        robot.chip().rotation = [0, 0, -1000]
         robot.run(4000)
         robot.sensor.end_run()
         robot.sensor.set_heading(0)
@@ -106,14 +106,14 @@ test "the bias and its warning follow the rule for rests, whatever comes between
 
     counts[spell.axis] += spell.counts
     for axis in 0..3 {
-      robot.board.flaws.bias[axis] = (counts[axis] * 1000 + 16) / 32
+      robot.chip().flaws.bias[axis] = (counts[axis] * 1000 + 16) / 32
     }
 
     robot.turn_to(:z_up)
     for _ in 0..spell.rests {
       earlier = robot.sensor.bias_time()
       robot.run(2000)
-      expect (robot.sensor.bias_time() != earlier) == model.rest(robot.board.flaws.bias)
+      expect (robot.sensor.bias_time() != earlier) == model.rest(robot.chip().flaws.bias)
       [x, y, z] = robot.sensor.calibration().bias
       expect model.bias == [Int(x), Int(y), Int(z)]
       robot.sensor.set_heading(0)

@@ -63,14 +63,14 @@ test "jolts leave no trace in the calibration" (jolts: Jolts) {
   for jolt in jolts {
     robot.run(jolt.after_millis)
     if jolt.is_turn {
-      robot.board.rotation[jolt.axis] = 1100 + Int(jolt.size) * 100
+      robot.chip().rotation[jolt.axis] = 1100 + Int(jolt.size) * 100
     } else {
-      robot.board.rotation = [900; 3]  // This alone would be too little to notice.
-      robot.board.acceleration[jolt.axis] += 50_000 + Int(jolt.size) * 1000
+      robot.chip().rotation = [900; 3]  // This alone would be too little to notice.
+      robot.chip().acceleration[jolt.axis] += 50_000 + Int(jolt.size) * 1000
     }
 
     robot.run(200)
-    (robot.board.rotation, robot.board.acceleration) = ([0; 3], [0, 0, 1_000_000])
+    (robot.chip().rotation, robot.chip().acceleration) = ([0; 3], [0, 0, 1_000_000])
     bias = robot.sensor.calibration().bias
     expect bias == if robot.sensor.bias_time() is none { [0, 0, 0] } else { [1000, -2000, 500] }
   }
@@ -82,10 +82,10 @@ test "jolts leave no trace in the calibration" (jolts: Jolts) {
 // The faint end of a movement can begin a stretch, which the noise then spoils.
 test "a robot that's set down gently gives a rest within four seconds" (seed: u8, rates: Rates) {
   var robot = Robot(Flaws { ..typical_flaws, tick_nanos: 643_750, seed }, Settings { rates })
-  robot.board.micros_per_byte = 0
-  robot.board.rotation[0] = 300 + 2 * Int(seed)
+  robot.chip().micros_per_byte = 0
+  robot.chip().rotation[0] = 300 + 2 * Int(seed)
   robot.run(20)
-  robot.board.rotation[0] = 0
+  robot.chip().rotation[0] = 0
   robot.run(4000)
   expect robot.sensor.bias_time() is not none
 }
@@ -93,7 +93,7 @@ test "a robot that's set down gently gives a rest within four seconds" (seed: u8
 test "a gap interrupts a rest" {
   var robot = Robot(typical_flaws)
   robot.run(600)
-  robot.board.advance(1_000_000)
+  robot.chip().advance(1_000_000)
   robot.run(1000)
   expect robot.sensor.bias_time() is none
   robot.run(200)
@@ -103,7 +103,7 @@ test "a gap interrupts a rest" {
 test "no rest comes while the queue overflows at every read" {
   var robot = Robot.exact()
   for _ in 0..10 {
-    robot.board.advance(980_000)
+    robot.chip().advance(980_000)
     expect robot.record(20).filter(event => event is :gap(_)) is [:gap(gap)]
       and gap.cause is :overflow(_)
     expect robot.sensor.bias_time() is none
@@ -122,7 +122,7 @@ test "the bias follows the chip between runs, and not during one" {
   expect has_bias(before, typical_flaws.bias)
 
   robot.sensor.begin_run()
-  robot.board.flaws.bias = [1600, -1900, 2000]  // The chip warms up.
+  robot.chip().flaws.bias = [1600, -1900, 2000]  // The chip warms up.
   robot.run(5000)
   expect robot.sensor.is_still() and robot.sensor.calibration() == before
 
@@ -142,9 +142,9 @@ test "a run's last samples don't become the bias, though they're read after it e
   )
   var robot = Robot(Flaws {}, Settings { rates })
   robot.sensor.begin_run()
-  robot.board.rotation = [0, 0, turn]
-  robot.board.advance(unread)
-  robot.board.rotation = [0; 3]
+  robot.chip().rotation = [0, 0, turn]
+  robot.chip().advance(unread)
+  robot.chip().rotation = [0; 3]
   robot.sensor.end_run()
   robot.run(1500)
   expect robot.sensor.calibration().bias == [0, 0, 0]
@@ -165,27 +165,27 @@ test "no sample that's taken during a run is learned from, whenever it's read" (
     match step {
       :begin_run => {
         robot.sensor.begin_run()
-        robot.board.rotation = [0, 0, if is_faint { 94 } else { 1000 }]
+        robot.chip().rotation = [0, 0, if is_faint { 94 } else { 1000 }]
       }
       :end_run => {
-        robot.board.rotation = [0; 3]
+        robot.chip().rotation = [0; 3]
         robot.sensor.end_run()
       }
-      :pause(cycles) => robot.board.advance(Int(cycles) * 20_000)
+      :pause(cycles) => robot.chip().advance(Int(cycles) * 20_000)
       :run(cycles) => robot.run(Int(cycles) * 20) catch _ { continue }
       :read_some(events) => for _ in 0..events {
         _ = robot.next() catch _ { break }
       }
-      :fault(fault) => robot.board.next_fault = fault
-      :brown_out => robot.board.brown_out()
+      :fault(fault) => robot.chip().next_fault = fault
+      :brown_out => robot.chip().brown_out()
     }
 
     expect robot.sensor.calibration().bias == [0, 0, 0]
   }
 
   // And the learning does start again.
-  robot.board.next_fault = none
-  ended = robot.board.time
+  robot.chip().next_fault = none
+  ended = robot.chip().time
   for _ in 0..105 {
     robot.run(20)
     expect robot.sensor.calibration().bias == [0, 0, 0]
@@ -205,7 +205,7 @@ test "no side is recorded during a run" {
 test "a fit is kept until its sides are forgotten, and then until there's a new one" {
   var robot = Robot()
   for side in Side.all { robot.rest_on(side) }
-  robot.board.flaws.offset = [125_000, 0, 0]
+  robot.chip().flaws.offset = [125_000, 0, 0]
   robot.rest_on(:x_up)
   robot.sensor.forget_sides()
   expect robot.sensor.fit() fails :missing(:x_up)
@@ -221,7 +221,7 @@ test "a refused fit changes nothing, and the bad side can be done again" {
   var robot = Robot(Flaws { offset: [250_000, 0, 0] })
   for side in Side.all {
     robot.rest_on(side)
-    robot.board.flaws.offset = [0; 3]
+    robot.chip().flaws.offset = [0; 3]
   }
 
   expect robot.sensor.fit() fails :implausible
@@ -256,7 +256,7 @@ test "the guidance takes any side that's missing, and moves on from one that's d
 test "the worst chip isn't said to lean too far at 12 degrees" {
   var robot =
     Robot(Flaws { offset: [100_000; 3], scale_ppm: [50_000; 3], acceleration_noise: 15_000 })
-  robot.board.acceleration = [147_016, 147_016, 978_148]
+  robot.chip().acceleration = [147_016, 147_016, 978_148]
   for _ in 0..200 {
     robot.run(20)
     expect robot.sensor.guidance() != :straighten
@@ -267,7 +267,7 @@ test "the worst chip isn't said to lean too far at 12 degrees" {
 
 test "the guidance doesn't flicker for a robot that's just past the limit of a side" {
   var robot = Robot(Flaws { acceleration_noise: 10_000 })
-  robot.board.acceleration = [380_000, 0, 925_000]
+  robot.chip().acceleration = [380_000, 0, 925_000]
   robot.run(400)
   for _ in 0..200 {
     robot.run(20)
@@ -279,7 +279,7 @@ test "the guidance doesn't flicker for a robot that's just past the limit of a s
 
 test "a robot that's propped on an edge is told so, and still gives a bias" {
   var robot = Robot(typical_flaws)
-  robot.board.acceleration = [707_000, 0, 707_000]
+  robot.chip().acceleration = [707_000, 0, 707_000]
   robot.run(2100)
   expect robot.sensor.guidance() == :straighten
   expect not Side.all.any(side => robot.sensor.has_rested_on(side))
@@ -305,7 +305,7 @@ test "the bias is still measured after a fit" {
   var robot = Robot()
   for side in Side.all { robot.rest_on(side) }
   began = robot.sensor.latest_time()
-  robot.board.flaws.bias = [500, 0, -250]
+  robot.chip().flaws.bias = [500, 0, -250]
   for _ in 0..5 { robot.rest_on(:z_up) }
   expect robot.sensor.calibration() == Calibration { ..no_correction, bias: [500, 0, -250] }
   expect robot.sensor.fit() == robot.sensor.calibration()

@@ -1,117 +1,20 @@
-import motion { Angles, Event, ReadError, Sample, Sensor }
+import motion { Angles, Event, ReadError, Sample }
 import random
 import motion/board { Board, Micros }
 import motion/simulator { Fault, Flaws, Simulator }
-import ./helpers { RealTick }
+import ./helpers { RealTick, Robot }
+import ./unsteady { BoardClock, Jump, Lapse }
 
 const hour = 3_600_000_000
 const wrap = 1 << 32
 
-// The clock is set by this much, or else is out by it for just one reading.
-data Jump { by: Int, is_wild: Bool = false, after_readings: Int = 0 }
-
-// For a while the clock runs at this percentage of its speed. Some time after that, it may return
-// to the true time.
-data Lapse { from: Int, micros: Int, percent: Int = 0, returns_after: Int? = none }
-
-// How far behind that has left it.
-fn Lapse.loss(self, time: Int) -> Int {
-  if @returns_after is some(delay) and time > @from + @micros + delay { return 0 }
-  (time - @from).clamp(0, @micros) * (100 - @percent) / 100
-}
-
-// A simulated board whose clock can't be trusted.
-type Unsteady {
-  chip: Simulator,
-  range: Int = 1 << 52,
-  grain: Int = 1,  // The clock's smallest step.
-  error: Int = 0,
-  jump: Jump? = none,
-  lapse: Lapse? = none,
-  hold_up: (Size, Size) = (0, 0),  // Before and after the next read.
-  write_hold_up: (Size, Size) = (0, 0),
-}
-
-Unsteady is Board {
-  fn read(edit self, register: u8, edit bytes: [u8]) -> Bool {
-    (before, after) = replace(edit @hold_up, (0, 0))
-    @chip.advance(before)
-    is_read = @chip.read(register, edit bytes)
-    @chip.advance(after)
-    is_read
-  }
-
-  fn write(edit self, register: u8, value: u8) -> Bool {
-    (before, after) = replace(edit @write_hold_up, (0, 0))
-    @chip.advance(before)
-    is_written = @chip.write(register, value)
-    @chip.advance(after)
-    is_written
-  }
-
-  fn now(edit self) -> Micros {
-    var wild = 0
-    if @jump.take() is some(jump) {
-      if jump.after_readings > 0 {
-        @jump = Jump { ..jump, after_readings: jump.after_readings - 1 }
-      } else if jump.is_wild {
-        wild = jump.by
-      } else {
-        @error += jump.by
-      }
-    }
-
-    time = @chip.time - (@lapse?.loss(@chip.time) else 0)
-    (time / @grain * @grain + @error + wild).floor_mod(@range)
-  }
-}
-
-type Robot {
-  board: Unsteady,
-  sensor: Sensor,
-  events: List<Event> = [],
-  cycle_millis: Int = 20,
-  turning_since: Int = 0,
-}
-
-// The board has been on for a while, so that its clock has room to go back.
-fn Robot.new(flaws: Flaws = Flaws {}, uptime: Size = 2 * hour, jump: Jump? = none) -> Robot {
-  var board = Unsteady { chip: Simulator(flaws), jump }
-  board.chip.advance(uptime)
-  sensor = Sensor.start(edit board)
-  Robot { board, sensor }
-}
-
-fn Robot.run(edit self, millis: Int) {
-  for _ in 0..millis / @cycle_millis {
-    @board.chip.advance(@cycle_millis * 1000)
-    while @sensor.next(edit @board) is some(event) { @events.push(event) }
-  }
-}
-
-// Turns by 100° in a run, with the jump halfway.
-fn Robot.turn(edit self, jump: Jump? = none) {
-  @sensor.begin_run()
-  @board.chip.rotation = [0, 0, 10_000]
-  end = @board.chip.time + 10_000_000
-  @run(5000)
-  @board.jump = jump
-  while @board.chip.time < end - 21_000 { @run(20) }
-  @board.chip.advance(end - @board.chip.time)
-  @board.chip.rotation = [0; 3]
-  @run(100)
-}
-
-fn Robot.millidegrees(self) -> Int {
-  var nanodegrees = 0, latest = @events[0].time()
-  for event in @events {
-    if event is :rotation(sample) {
-      nanodegrees += Int(sample.z) * (sample.time - latest)
-      latest = sample.time
-    }
-  }
-
-  nanodegrees / 1_000_000
+// Turns by 100°, with the jump 5 s after the start, and expects that to 0.1°.
+fn Robot.turn_through(edit self, jump: Jump? = none) {
+  @begin_turn(10, micros_per_byte: 2)
+  @run(2000)
+  @board.clock.jump = jump
+  @run(8000)
+  @end_turn(within_millidegrees: 100)
 }
 
 fn untimed(event: Event) -> Event {
@@ -138,58 +41,46 @@ fn Robot.has_one_overflow(self) -> Bool {
   @events.filter(event => event is :gap(_)) is [:gap(gap)] and gap.cause is :overflow(_)
 }
 
-fn Robot.expect_whole_turn(self, sound: Robot, offset: Int) {
-  @expect_like(sound)
-  @expect_offset(offset)
-  expect not @events.any(event => event is :gap(_))
-  expect (@millidegrees() - 100_000).abs() <= 100
-}
-
 test "a 32-bit clock that wraps doesn't disturb a turn" {
   var robot = Robot(uptime: wrap - 5_000_000), sound = copy robot
-  robot.board.range = wrap
-  robot.turn()
-  sound.turn()
-  robot.expect_whole_turn(sound, offset: 4_294_967_296)
+  robot.board.clock.range = wrap
+  robot.turn_through()
+  sound.turn_through()
+  robot.expect_like(sound)
+  robot.expect_offset(4_294_967_296)
 }
 
 // A pass reads the clock before and after each of its two transfers.
 test "a clock that's set or gives a wild reading doesn't disturb a turn, wherever in a pass" {
   (by, is_wild) = each((hour, false), (-hour, false), (wrap, true), (-wrap, true))
-  var robot = Robot(), sound = copy robot
-  robot.turn(Jump { by, is_wild, after_readings: each(0..4) })
-  sound.turn()
-  robot.expect_whole_turn(sound, offset: if is_wild { 0 } else { -by })
+  var robot = Robot(uptime: 2 * hour), sound = copy robot
+  robot.turn_through(Jump { by, is_wild, after_readings: each(0..4) })
+  sound.turn_through()
+  robot.expect_like(sound)
+  robot.expect_offset(if is_wild { 0 } else { -by })
 }
 
 test "a clock that jumps neither moves the heading nor warns of it" {
-  var robot = Robot()
-  robot.board.chip.micros_per_byte = 0
-  robot.run(2000)
-  robot.sensor.set_heading(0)
-  robot.sensor.begin_run()
-  robot.board.chip.rotation = [0, 0, 100_000]
+  var robot = Robot(uptime: 2 * hour)
+  robot.begin_turn(100, micros_per_byte: 0)
   robot.run(500)
-  robot.board.jump = Jump {
+  robot.board.clock.jump = Jump {
     by: each(hour, -hour),
     is_wild: each(false, true),
     after_readings: each(0..4),
   }
 
   robot.run(2500)
-  robot.board.chip.rotation = [0; 3]
-  robot.run(40)
-  angles = robot.sensor.angles()
-  expect (angles.heading - 300_000).abs() <= 500 and angles.warning is none
+  robot.end_turn()
 }
 
 test "a picture's time is right after a jump, if it has the offset from when it was taken" {
-  var robot = Robot()
+  var robot = Robot(uptime: 2 * hour)
   robot.begin_turn(200, micros_per_byte: 0)
   robot.run(1000)
   taken_at = robot.board.now() + robot.sensor.clock_offset()
   robot.run(40)
-  robot.board.jump = Jump { by: each(300_000, -50_000, hour) }
+  robot.board.clock.jump = Jump { by: each(300_000, -50_000, hour) }
   robot.run(60)
   robot.sensor.set_heading_at(90_000, taken_at)
   angles = robot.sensor.angles()
@@ -197,13 +88,13 @@ test "a picture's time is right after a jump, if it has the offset from when it 
 }
 
 test "a clock that's set back in a stall doesn't hide the overflow" {
-  var robot = Robot()
+  var robot = Robot(uptime: 2 * hour)
   robot.run(1000)
-  robot.board.chip.advance(2_000_000)
+  robot.chip().advance(2_000_000)
   var sound = copy robot
 
   // After the second, it still reads later.
-  robot.board.jump = Jump { by: each(-hour, -1_000_000) }
+  robot.board.clock.jump = Jump { by: each(-hour, -1_000_000) }
   robot.run(1000)
   sound.run(1000)
   robot.expect_like(sound)
@@ -211,21 +102,21 @@ test "a clock that's set back in a stall doesn't hide the overflow" {
 }
 
 test "a slow chip that isn't read for its first minute isn't a jump" {
-  var robot = Robot(Flaws { tick_nanos: each(643_750, 644_329) })
-  robot.board.chip.advance(60_000_000)
+  var robot = Robot(Flaws { tick_nanos: each(643_750, 644_329) }, uptime: 2 * hour)
+  robot.chip().advance(60_000_000)
   robot.run(1000)
   expect robot.has_one_overflow() and robot.sensor.clock_offset() == 0
 }
 
 // The ticks can't show this one, since they leave more doubt than that after 0.7 s.
 test "a clock that goes back is noticed, even if only a failed transfer saw it ahead" {
-  var robot = Robot()
+  var robot = Robot(uptime: 2 * hour)
   robot.run(1000)
-  robot.board.chip.advance(700_000)
-  robot.board.chip.next_fault = :unplugged
+  robot.chip().advance(700_000)
+  robot.chip().next_fault = :unplugged
   expect robot.suffer(:drain) == :no_answer
   var sound = copy robot
-  robot.board.error = -30_000
+  robot.board.clock.error = -30_000
   robot.run(1000)
   sound.run(1000)
   robot.expect_like(sound)
@@ -238,7 +129,8 @@ test "a jump as the chip starts leaves no trace but the clock's new time" {
     (Jump { by: wrap, is_wild: true, after_readings: 1 }, 0),
     (Jump { by: -hour, after_readings: 1 }, -hour),
   )
-  var robot = Robot(jump: jump), sound = Robot(uptime: 2 * hour + error)
+  var robot = Robot(clock: BoardClock { jump }, uptime: 2 * hour)
+  var sound = Robot(uptime: 2 * hour + error)
   robot.run(1000)
   sound.run(1000)
   robot.expect_like(sound, within: 10)
@@ -246,29 +138,30 @@ test "a jump as the chip starts leaves no trace but the clock's new time" {
 }
 
 test "a step forward is a jump just past the limit, and not at it" {
-  var robot = Robot(Flaws { tick_nanos: each(606_250, 625_000, 643_750) })
+  var robot = Robot(Flaws { tick_nanos: each(606_250, 625_000, 643_750) }, uptime: 2 * hour)
   robot.run(1000)
   by = each(100_000, 103_000)
-  robot.board.jump = Jump { by, after_readings: each(0..4) }
+  robot.board.clock.jump = Jump { by, after_readings: each(0..4) }
   robot.run(1000)
   if by == 100_000 { expect robot.sensor.clock_offset() == 0 } else { robot.expect_offset(-by) }
 }
 
 test "a clock that's set back between readings doesn't disturb a turn, though it reads later" {
-  var robot = Robot(), sound = copy robot
+  var robot = Robot(uptime: 2 * hour), sound = copy robot
   by = each(-1, -1500, -3000, -10_000, -19_000)
-  robot.turn(Jump { by })
-  sound.turn()
-  robot.expect_whole_turn(sound, offset: -by)
+  robot.turn_through(Jump { by })
+  sound.turn_through()
+  robot.expect_like(sound)
+  robot.expect_offset(-by)
 }
 
 test "the largest jumps can't make the timestamps run out" {
-  var robot = Robot()
+  var robot = Robot(uptime: 2 * hour)
   for _ in 0..2100 {
-    robot.board.chip.brown_out()
-    robot.board.error = robot.board.range - 1_000_000 - robot.board.chip.time
+    robot.chip().brown_out()
+    robot.board.clock.error = robot.board.clock.range - 1_000_000 - robot.chip().time
     robot.run(20)
-    robot.board.error = -robot.board.chip.time
+    robot.board.clock.error = -robot.chip().time
     robot.run(20)
   }
 
@@ -277,31 +170,31 @@ test "the largest jumps can't make the timestamps run out" {
 }
 
 test "a jump in a transfer that's held up only shows in the offset" {
-  var robot = Robot()
+  var robot = Robot(uptime: 2 * hour)
   robot.run(1000)
   robot.board.hold_up = each((300_000, 0), (0, 300_000))
   var sound = copy robot
   jump = Jump { by: each(hour, -hour), is_wild: each(false, true), after_readings: each(0, 1) }
-  robot.board.jump = jump
+  robot.board.clock.jump = jump
   robot.run(1000)
   sound.run(1000)
   robot.expect_like(sound)
-  robot.expect_offset(-robot.board.error)
+  robot.expect_offset(-robot.board.clock.error)
 }
 
 // The first two readings are for the burst that finds the chip stopped.
 test "a jump at a restart only changes how long its gap seems" {
-  var robot = Robot()
+  var robot = Robot(uptime: 2 * hour)
   robot.run(1000)
-  robot.board.chip.brown_out()
+  robot.chip().brown_out()
   var sound = copy robot
   jump = Jump { by: each(hour, -hour), is_wild: each(false, true), after_readings: each(0..4) }
-  robot.board.jump = jump
+  robot.board.clock.jump = jump
   robot.run(1000)
   sound.run(1000)
 
   // From the second pass on, the samples keep pace with the clock.
-  shift = robot.board.error + robot.sensor.clock_offset()
+  shift = robot.board.clock.error + robot.sensor.clock_offset()
   for at in sound.events.size - 500..sound.events.size {
     expect (robot.events[at].time() - shift - sound.events[at].time()).abs() <= 660
   }
@@ -318,17 +211,17 @@ type Mishap = wait(u16) | stall(u8) | read_some(u8) | drain | fault(Fault) | bro
 fn Robot.suffer(edit self, mishap: Mishap) -> ReadError? {
   var limit = 0
   match mishap {
-    :wait(micros) => @board.chip.advance(micros)
-    :stall(tenths) => @board.chip.advance(Int(tenths) * 100_000)
+    :wait(micros) => @chip().advance(micros)
+    :stall(tenths) => @chip().advance(Int(tenths) * 100_000)
     :read_some(events) => limit = events
     :drain => limit = 2000
-    :fault(fault) => @board.chip.next_fault = fault
-    :brown_out => @board.chip.brown_out()
+    :fault(fault) => @chip().next_fault = fault
+    :brown_out => @chip().brown_out()
   }
 
   for _ in 0..limit {
-    event = @sensor.next(edit @board) catch e { return e }
-    @events.push(event else break)
+    event = @next() catch e { return e }
+    if event is none { break }
   }
 
   none
@@ -352,9 +245,11 @@ test "whatever the clock reads, the samples, gaps and failures are those of a so
   steps: Steps,
   tick_nanos: RealTick,
 ) {
-  var robot = Robot(noisy(tick_nanos), jump: at_start?.jump()), sound = Robot(noisy(tick_nanos))
+  var robot =
+    Robot(noisy(tick_nanos), clock: BoardClock { jump: at_start?.jump() }, uptime: 2 * hour)
+  var sound = Robot(noisy(tick_nanos), uptime: 2 * hour)
   for (jump, mishap) in steps {
-    if jump is some(drawn) { robot.board.jump = drawn.jump() }
+    if jump is some(drawn) { robot.board.clock.jump = drawn.jump() }
     expect robot.suffer(mishap) == sound.suffer(mishap)
     angles = robot.sensor.angles()
     expect angles.pitch.abs() <= 90_000 and angles.roll.abs() <= 180_000
@@ -375,10 +270,10 @@ test "timestamps keep the chip's pace through jumps of any size over the limit" 
   var sound = copy robot
   for leap in leaps {
     by = leap.millis * if leap.is_back { -1000 } else { 1000 }
-    robot.board.jump = Jump { by, is_wild: leap.is_wild, after_readings: leap.after }
+    robot.board.clock.jump = Jump { by, is_wild: leap.is_wild, after_readings: leap.after }
     robot.run(200)
     sound.run(200)
-    robot.expect_offset(-robot.board.error)
+    robot.expect_offset(-robot.board.clock.error)
   }
 
   robot.expect_like(sound)
@@ -393,9 +288,7 @@ test "a sound clock never jumps, however coarse it is and however long a transfe
   tick_nanos: RealTick,
   grain: Grain,
 ) {
-  var board = Unsteady { chip: Simulator(Flaws { tick_nanos }), grain }
-  sensor = Sensor.start(edit board)
-  var robot = Robot { board, sensor }
+  var robot = Robot(Flaws { tick_nanos }, clock: BoardClock { grain })
   for (mishap, before, after) in steps {
     robot.board.hold_up = (before, after)
     _ = robot.suffer(mishap)
@@ -403,43 +296,41 @@ test "a sound clock never jumps, however coarse it is and however long a transfe
   }
 }
 
-// It lies flat for 3 s, its heading is set to 0, a run begins, and it starts to turn left.
+// A match begins, and it starts to turn left.
 fn Robot.begin_turn(edit self, degrees_a_second: Int, micros_per_byte: Size) {
-  @board.chip.micros_per_byte = micros_per_byte
-  @run(3000)
-  @sensor.set_heading(0)
-  @sensor.begin_run()
-  @board.chip.rotation[2] = degrees_a_second * 1000
-  @turning_since = @board.chip.time
+  @chip().micros_per_byte = micros_per_byte
+  @begin_match()
+  @chip().rotation[2] = degrees_a_second * 1000
+  @turning_since = @chip().time
 }
 
 // Stops, and expects the turn that was really made, with no warning and every sample once.
 fn Robot.end_turn(edit self, within_millidegrees: Int = 500) {
-  turned = @board.chip.rotation[2] * (@board.chip.time - @turning_since) / 1_000_000
-  @board.chip.rotation[2] = 0
-  @board.chip.micros_per_byte = 0
+  turned = @chip().rotation[2] * (@chip().time - @turning_since) / 1_000_000
+  @chip().rotation[2] = 0
+  @chip().micros_per_byte = 0
   @run(40)
   angles = @sensor.angles()
   expect (angles.heading - turned).abs() <= within_millidegrees and angles.warning is none
-  expect @events.size == @board.chip.tick / 4 + (@board.chip.tick + 7) / 8
+  expect @events.size == @chip().tick / 4 + (@chip().tick + 7) / 8
 }
 
 test "one low reading adds no turn, just before a transfer or just after it" {
-  var robot = Robot()
+  var robot = Robot(uptime: 2 * hour)
   robot.begin_turn(200, micros_per_byte: each(0, 2))
   robot.run(1000)
   by = each(-10_000, -65_536, -99_000)
-  robot.board.jump = Jump { by, is_wild: true, after_readings: each(1, 0) }
+  robot.board.clock.jump = Jump { by, is_wild: true, after_readings: each(1, 0) }
   robot.run(1000)
   robot.end_turn()
   robot.expect_offset(0)
 }
 
 test "a low reading in every second doesn't add up" {
-  var robot = Robot()
+  var robot = Robot(uptime: 2 * hour)
   robot.begin_turn(200, micros_per_byte: each(0, 2))
   for _ in 0..10 {
-    robot.board.jump = Jump { by: -65_536, is_wild: true, after_readings: 1 }
+    robot.board.clock.jump = Jump { by: -65_536, is_wild: true, after_readings: 1 }
     robot.run(1000)
   }
 
@@ -461,13 +352,14 @@ test "lone low readings leave no trace, whatever their size and whenever they co
   dips: Dips,
   tick_nanos: RealTick,
 ) {
-  var robot = Robot(Flaws { tick_nanos }, jump: at_start?.jump())
+  var robot =
+    Robot(Flaws { tick_nanos }, clock: BoardClock { jump: at_start?.jump() }, uptime: 2 * hour)
   robot.run(200)
   for (dip, mishap, hold_up, write_hold_up) in dips {
     robot.board.hold_up = hold_up else (0, 0)
     robot.board.write_hold_up = write_hold_up else (0, 0)
     _ = robot.suffer(mishap)
-    robot.board.jump = dip.jump()
+    robot.board.clock.jump = dip.jump()
     for _ in 0..6 {
       _ = robot.suffer(:wait(20_000))
       _ = robot.suffer(:drain)
@@ -476,91 +368,78 @@ test "lone low readings leave no trace, whatever their size and whenever they co
     // So the timestamps have gained nothing on the true time, and lost nothing.
     robot.run(40)
     expect robot.sensor.clock_offset() == 0
-    expect 0 <= robot.board.chip.time - robot.sensor.latest_time() <= 4000
+    expect 0 <= robot.chip().time - robot.sensor.latest_time() <= 4000
   }
 }
 
 type FewDips = List<Dip> where it.size <= 8
 
 test "a low reading leaves no trace on a coarse clock either" (dips: FewDips, grain: Grain) {
-  var robot = with_clock(grain, uptime: 2 * hour)
+  var robot = Robot(clock: BoardClock { grain }, uptime: 2 * hour)
   robot.cycle_millis = 7
-  robot.board.chip.micros_per_byte = 0
+  robot.chip().micros_per_byte = 0
   for dip in dips {
-    robot.board.jump = dip.jump()
+    robot.board.clock.jump = dip.jump()
     robot.run(200)
     expect robot.sensor.clock_offset() == 0
   }
 }
 
 test "a clock that stands still loses no turn, and adds none if it returns to the true time" {
-  var robot = Robot()
+  var robot = Robot(uptime: 2 * hour)
   robot.begin_turn(100, micros_per_byte: each(0, 2))
   robot.run(1000)
   micros = each(1_000_000, 60_000)
   returns_after = each(none, some(0))
-  robot.board.lapse = Lapse { from: robot.board.chip.time, micros, returns_after }
+  robot.board.clock.lapse = Lapse { from: robot.chip().time, micros, returns_after }
   robot.run(2000)
   robot.end_turn()
   robot.expect_offset(if returns_after is none { micros } else { 0 })
 }
 
 test "a clock that stops for good loses no turn" {
-  var robot = Robot()
+  var robot = Robot(uptime: 2 * hour)
   robot.begin_turn(100, micros_per_byte: each(0, 2))
   robot.run(1000)
-  robot.board.lapse = Lapse { from: robot.board.chip.time, micros: hour }
+  robot.board.clock.lapse = Lapse { from: robot.chip().time, micros: hour }
   robot.run(each(2000, 60_000))
   robot.end_turn()
 }
 
 test "the end of a stop that's too short to find isn't a return from an earlier one" {
-  var robot = Robot()
+  var robot = Robot(uptime: 2 * hour)
   robot.begin_turn(100, micros_per_byte: 0)
-  robot.board.lapse = Lapse { from: robot.board.chip.time, micros: 30_000 }
+  robot.board.clock.lapse = Lapse { from: robot.chip().time, micros: 30_000 }
   robot.run(1000)
-  robot.board.error = -30_000
-  robot.board.lapse = Lapse { from: robot.board.chip.time, micros: 20_000, returns_after: 0 }
+  robot.board.clock.error = -30_000
+  robot.board.clock.lapse = Lapse { from: robot.chip().time, micros: 20_000, returns_after: 0 }
   robot.run(1000)
   robot.end_turn()
   robot.expect_offset(30_000)
 }
 
 test "a clock at half speed loses little of a turn" {
-  var robot = Robot()
+  var robot = Robot(uptime: 2 * hour)
   robot.cycle_millis = each(5, 20)
   robot.begin_turn(100, micros_per_byte: each(0, 2))
-  robot.board.lapse = Lapse { from: robot.board.chip.time, micros: hour, percent: 50 }
+  robot.board.clock.lapse = Lapse { from: robot.chip().time, micros: hour, percent: 50 }
   robot.run(10_000)
   robot.end_turn(within_millidegrees: 55_000)
 }
 
 test "a clock that runs fast makes a turn that much larger, with no warning" {
-  var robot = Robot()
+  var robot = Robot(uptime: 2 * hour)
   robot.begin_turn(100, micros_per_byte: 0)
-  robot.board.lapse = Lapse { from: robot.board.chip.time, micros: hour, percent: 110 }
+  robot.board.clock.lapse = Lapse { from: robot.chip().time, micros: hour, percent: 110 }
   robot.run(3000)
   angles = robot.sensor.angles()
   expect (angles.heading - 330_000).abs() <= 500 and angles.warning is none
   expect robot.sensor.clock_offset() == 0
 }
 
-// Its clock has been like this since before the start.
-fn with_clock(
-  grain: Int = 1,
-  lapse: Lapse? = none,
-  uptime: Size = 0,
-  flaws: Flaws = Flaws {},
-) -> Robot {
-  var board = Unsteady { chip: Simulator(flaws), grain, lapse }
-  board.chip.advance(uptime)
-  sensor = Sensor.start(edit board)
-  Robot { board, sensor }
-}
-
 test "a clock that counts in steps loses little of a turn" {
   (grain, within_millidegrees) = each((200_000, 55_000), (1000, 1000), (10_000, 1000))
-  var robot = with_clock(grain)
+  var robot = Robot(clock: BoardClock { grain })
   robot.begin_turn(100, micros_per_byte: each(0, 2))
   robot.run(10_000)
   robot.end_turn(within_millidegrees)
@@ -576,8 +455,8 @@ fn Stop.micros(self) -> Int { @digits << @doublings }
 
 // Runs until a second after the clock has started again.
 fn Robot.run_through(edit self, stop: Stop, returns_after: UnderASecond?) {
-  from = @board.chip.time + stop.at
-  @board.lapse = Lapse { from, micros: stop.micros(), returns_after }
+  from = @chip().time + stop.at
+  @board.clock.lapse = Lapse { from, micros: stop.micros(), returns_after }
   @run((stop.at + stop.micros()) / 1000 + 1100)
 }
 
@@ -589,7 +468,7 @@ test "stops that the clock returns from, at once or later, leave the turn as it 
   is_bus_instant: Bool,
   tick_nanos: RealTick,
 ) {
-  var robot = Robot(Flaws { tick_nanos })
+  var robot = Robot(Flaws { tick_nanos }, uptime: 2 * hour)
   robot.cycle_millis = cycle_millis
   robot.begin_turn(100, micros_per_byte: if is_bus_instant { 0 } else { 2 })
   for (stop, delay) in stops {
@@ -606,7 +485,7 @@ test "a stop that the clock runs on from costs no turn, unless it's too short to
   is_bus_instant: Bool,
   tick_nanos: RealTick,
 ) {
-  var robot = Robot(Flaws { tick_nanos })
+  var robot = Robot(Flaws { tick_nanos }, uptime: 2 * hour)
   robot.cycle_millis = cycle_millis
   robot.begin_turn(100, micros_per_byte: if is_bus_instant { 0 } else { 2 })
   robot.run_through(stop, returns_after: none)
@@ -622,21 +501,18 @@ type LongStep = Int where 100_000 < it <= 3_000_000
 type PoorClock = slow(Percent) | slows_down(Percent) | stepping(LongStep)
 
 test "no slow clock, and none that counts in long steps, costs much over 5% of a turn" (
-  clock: PoorClock,
+  poor: PoorClock,
   uptime: UnderASecond,
   cycle_millis: Cycle,
   is_bus_instant: Bool,
 ) {
-  var robot = match clock {
-    :slow(percent) => with_clock(lapse: Lapse { from: 0, micros: hour, percent }, uptime: uptime)
-    :slows_down(_) => with_clock(uptime: uptime)
-    :stepping(grain) => with_clock(grain, uptime: uptime)
-  }
-
+  lapse = if poor is :slow(percent) { Lapse { from: 0, micros: hour, percent } } else { none }
+  grain = if poor is :stepping(step) { step } else { 1 }
+  var robot = Robot(clock: BoardClock { grain, lapse }, uptime: uptime)
   robot.cycle_millis = cycle_millis
   robot.begin_turn(100, micros_per_byte: if is_bus_instant { 0 } else { 2 })
-  if clock is :slows_down(percent) {
-    robot.board.lapse = Lapse { from: robot.board.chip.time, micros: hour, percent }
+  if poor is :slows_down(percent) {
+    robot.board.clock.lapse = Lapse { from: robot.chip().time, micros: hour, percent }
   }
 
   robot.run(3000)
@@ -645,15 +521,15 @@ test "no slow clock, and none that counts in long steps, costs much over 5% of a
 
 // A digest of a long story's timestamps, but for the gaps of its restarts.
 fn timestamps_with(grain: Int) -> Int {
-  var robot = with_clock(grain, flaws: noisy(640_000)), rng = random.new(7), digest = 0
+  var robot = Robot(noisy(640_000), clock: BoardClock { grain }), rng = random.new(7), digest = 0
   for _ in 0..1500 {
     match rng.below(60) {
-      0 => robot.board.chip.brown_out()
-      1 => robot.board.chip.advance(rng.below(2_000_000))
+      0 => robot.chip().brown_out()
+      1 => robot.chip().advance(rng.below(2_000_000))
       2 => robot.board.hold_up = (rng.below(200_000), rng.below(200_000))
       3 => robot.board.write_hold_up = (rng.below(400_000), 0)
       4 => robot.board.write_hold_up = (0, rng.below(400_000))
-      else => robot.board.chip.advance(rng.below(30_000))
+      else => robot.chip().advance(rng.below(30_000))
     }
 
     _ = robot.suffer(:drain)
@@ -677,15 +553,15 @@ test timestamps_with {
 
 // Gives a sighting of 0 from this long after the chip last started.
 fn Robot.sight(edit self, after_start: Int) -> Angles {
-  @sensor.set_heading_at(0, @board.chip.started_at + after_start + @sensor.clock_offset())
+  @sensor.set_heading_at(0, @chip().started_at + after_start + @sensor.clock_offset())
   @sensor.angles()
 }
 
 test "a sighting from before a held-up restart has a gap, and one from after it is sound" {
-  var robot = Robot()
+  var robot = Robot(uptime: 2 * hour)
   robot.begin_turn(200, micros_per_byte: 0)
   robot.run(1000)
-  robot.board.chip.brown_out()
+  robot.chip().brown_out()
   robot.board.write_hold_up = (400_000, 0)
   robot.run(20)
   robot.run(100)
@@ -715,27 +591,27 @@ test "no heading from before the chip started again is sound, and soon after the
   tick_nanos: RealTick,
   is_bus_instant: Bool,
 ) {
-  var robot = Robot(Flaws { tick_nanos })
+  var robot = Robot(Flaws { tick_nanos }, uptime: 2 * hour)
   robot.begin_turn(200, micros_per_byte: if is_bus_instant { 0 } else { 2 })
   for (restart, age) in restarts {
-    robot.board.chip.brown_out()
-    robot.board.chip.next_fault = restart.fault
+    robot.chip().brown_out()
+    robot.chip().next_fault = restart.fault
     (before, after) = restart.write_hold_up
     robot.board.write_hold_up = (before.micros(), after.micros())
-    started_at = robot.board.chip.started_at
+    started_at = robot.chip().started_at
     var has_restarted = false
     while not has_restarted {
-      robot.board.chip.advance(1000)
+      robot.chip().advance(1000)
       _ = robot.suffer(:read_some(1))
-      has_restarted = robot.board.chip.started_at != started_at
+      has_restarted = robot.chip().started_at != started_at
     }
 
     if restart.hold_up is some((first, second)) {
       robot.board.hold_up = (first.micros(), second.micros())
     }
 
-    robot.board.chip.advance(restart.pause.micros())
-    start = robot.board.chip.started_at
+    robot.chip().advance(restart.pause.micros())
+    start = robot.chip().started_at
     written = start + after.micros()
     while robot.sensor.latest_time() < written + 30_000 {
       latest = robot.sensor.latest_time()
@@ -744,11 +620,11 @@ test "no heading from before the chip started again is sound, and soon after the
         expect robot.sight(time - start).warning == :gap
       }
 
-      if robot.sensor.next(edit robot.board) is none { robot.board.chip.advance(5000) }
+      robot.read_or_wait(micros: 5000)
     }
 
     // An overflow, from a long wait, would be a gap of its own.
-    has_overflowed = robot.board.chip.time - start > 800_000
+    has_overflowed = robot.chip().time - start > 800_000
     if not has_overflowed { expect robot.sight(written + 5000 - start).warning is none }
     robot.run(40)
   }

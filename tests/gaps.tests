@@ -17,10 +17,10 @@ Noisy is Board {
 
 // Loses the next 20 ms of samples.
 fn damage_a_burst(edit robot: Robot) {
-  var board = Noisy { chip: robot.board }
+  var board = Noisy { chip: robot.chip() }
   board.chip.advance(20_000)
   expect robot.sensor.next(edit board) fails :damaged
-  robot.board = board.chip
+  robot.chip() = board.chip
 }
 
 // A turn of 300°, half a second in.
@@ -40,7 +40,7 @@ test "a damaged burst loses none of a steady turn" {
 
 test "a stall loses the turn that overflowed" {
   var robot = mid_turn()
-  robot.board.advance(2_000_000)
+  robot.chip().advance(2_000_000)
   robot.read_all()
   robot.turn(2, 100, 500)
   robot.expect_angles(185.3, 0.0, 0.0)
@@ -52,7 +52,7 @@ test "a stall loses the turn that overflowed" {
 test "an unplugged bus only warns until the next event, if no sample is lost" {
   var robot = mid_turn()
   for _ in 0..10 {
-    robot.board.next_fault = :unplugged
+    robot.chip().next_fault = :unplugged
     expect robot.run(20) fails :no_answer
     expect robot.warning() == :not_answering
   }
@@ -69,19 +69,19 @@ test "a gap is turned through at the mean if its samples are 0.1 s apart, and no
   var robot = mid_turn()
   before = robot.sensor.angles().heading
   (stopped, turned) = each((97_500, 20_000), (97_501, 0))
-  robot.board.brown_out()
-  robot.board.advance(stopped)
+  robot.chip().brown_out()
+  robot.chip().advance(stopped)
   robot.read_all()
-  robot.board.rotation[2] = 300_000
-  robot.board.advance(2500)
+  robot.chip().rotation[2] = 300_000
+  robot.chip().advance(2500)
   robot.read_all()
   expect robot.sensor.angles().heading - before == turned
 }
 
 test "a heading that's set at a gap doesn't gain the gap's turn" {
   var robot = mid_turn()
-  robot.board.brown_out()
-  robot.board.advance(80_000)
+  robot.chip().brown_out()
+  robot.chip().advance(80_000)
   expect robot.next() is some(:gap(_))
   robot.sensor.set_heading(0)
   robot.keep_turning(2, 100, 100)

@@ -17,14 +17,14 @@ fn gravity(pitch: F64, roll: F64 = 0.0, g: F64 = 1.0) -> [Int; 3] {
 // strength changes a little at each read, which keeps a rest from setting it.
 fn run_without_rest(edit robot: Robot, millis: Int, pitch: F64, roll: F64 = 0.0) {
   for cycle in 0..millis / 20 {
-    robot.board.acceleration = gravity(pitch, roll, if cycle % 2 == 0 { 0.95 } else { 1.05 })
+    robot.chip().acceleration = gravity(pitch, roll, if cycle % 2 == 0 { 0.95 } else { 1.05 })
     robot.run(20)
   }
 }
 
 test "speeding up hard on a flat floor barely shows as a slope, at any rate" {
   var robot = Robot.in_match(Settings { rates: Rates { acceleration: each(Rate.all) } })
-  robot.board.acceleration = [500_000, 0, 1_000_000]
+  robot.chip().acceleration = [500_000, 0, 1_000_000]
   robot.run(1500)
   expect is_about(robot.sensor.angles().pitch, 1.5, within: 0.02)
   expect robot.sensor.angles().heading == 0
@@ -32,11 +32,11 @@ test "speeding up hard on a flat floor barely shows as a slope, at any rate" {
 
 test "a push shows for as long as it really lasts, on a bus that takes time" {
   var robot = Robot.in_match()
-  robot.board.micros_per_byte = 2
-  robot.board.acceleration = [500_000, 0, 1_000_000]
-  start = robot.board.time
+  robot.chip().micros_per_byte = 2
+  robot.chip().acceleration = [500_000, 0, 1_000_000]
+  start = robot.chip().time
   robot.run(1500)
-  expect is_about(robot.sensor.angles().pitch, F64(robot.board.time - start) / 1e6, within: 0.02)
+  expect is_about(robot.sensor.angles().pitch, F64(robot.chip().time - start) / 1e6, within: 0.02)
 }
 
 test "gravity pulls at a degree a second, until it's reached" {
@@ -67,10 +67,10 @@ test "a robot that's never still stays level, though its bias is unknown" {
 
 test "the first sample that could be gravity sets pitch and roll" {
   var robot = Robot.exact()
-  robot.board.acceleration = gravity(50.0, g: each(0.0, 0.699, 1.301))
+  robot.chip().acceleration = gravity(50.0, g: each(0.0, 0.699, 1.301))
   robot.run(500)
   robot.expect_angles(0.0, 0.0, 0.0)
-  robot.board.acceleration = gravity(-35.0, 120.0, g: each(0.701, 1.299))
+  robot.chip().acceleration = gravity(-35.0, 120.0, g: each(0.701, 1.299))
   robot.run(20)
   robot.expect_angles(0.0, -35.0, 120.0)
 }
@@ -84,16 +84,16 @@ test "the limits are for corrected acceleration, and they count" {
   )
   calibration = Calibration { ..no_correction, offset: [0, offset, 0] }
   var robot = Robot.exact(settings: Settings { calibration })
-  robot.board.acceleration = [0, counts, 0]
+  robot.chip().acceleration = [0, counts, 0]
   robot.run(20)
   robot.expect_angles(0.0, 0.0, roll)
 }
 
 test "samples that don't count save up no pull" {
   var robot = Robot.in_match()
-  robot.board.acceleration = gravity(0.0, g: 1.5)
+  robot.chip().acceleration = gravity(0.0, g: 1.5)
   robot.run(240)
-  robot.board.acceleration = gravity(20.0, g: 1.5)
+  robot.chip().acceleration = gravity(20.0, g: 1.5)
   robot.run(5000)
   expect robot.sensor.angles().pitch == 0
 
@@ -104,8 +104,8 @@ test "samples that don't count save up no pull" {
 
 test "only the samples that survive an overflow pull" {
   var robot = Robot.in_match()
-  robot.board.acceleration = gravity(20.0)
-  robot.board.advance(10_000_000)
+  robot.chip().acceleration = gravity(20.0)
+  robot.chip().advance(10_000_000)
   robot.run(20)
   expect is_about(robot.sensor.angles().pitch, 0.85, within: 0.02)
 }
@@ -113,15 +113,15 @@ test "only the samples that survive an overflow pull" {
 test "a tilt that's lost in a gap stays wrong when the heading is set, until a rest mends it" {
   var robot = Robot.in_match()
   robot.keep_turning(1, -30, 500)
-  robot.board.rotation = [0; 3]
+  robot.chip().rotation = [0; 3]
   robot.run(500)
   robot.expect_angles(0.0, 15.0, 0.0)
 
   // It levels out in the part of a stall that overflows.
-  robot.board.rotation[1] = 30_000
-  robot.board.advance(500_000)
-  (robot.board.rotation, robot.board.acceleration) = ([0; 3], gravity(0.0))
-  robot.board.advance(1_000_000)
+  robot.chip().rotation[1] = 30_000
+  robot.chip().advance(500_000)
+  (robot.chip().rotation, robot.chip().acceleration) = ([0; 3], gravity(0.0))
+  robot.chip().advance(1_000_000)
   robot.run(20)
   robot.expect_angles(0.0, 14.1, 0.0)
   expect robot.warning() == :gap
@@ -137,7 +137,7 @@ test "a robot that was turned over unseen is rolled upside down" {
   var robot = Robot.in_match()
   for _ in 0..185 {
     for cycle in 0..50 {
-      robot.board.acceleration = [0, 0, -950_000 - cycle % 2 * 100_000]
+      robot.chip().acceleration = [0, 0, -950_000 - cycle % 2 * 100_000]
       robot.run(20)
     }
 
@@ -150,7 +150,7 @@ test "a robot that was turned over unseen is rolled upside down" {
 test "a rest in a run sets the pitch, and not the calibration" {
   var robot = Robot.in_match()
   before = robot.sensor.calibration()
-  robot.board.acceleration = gravity(20.0)
+  robot.chip().acceleration = gravity(20.0)
   robot.run(2100)
   robot.expect_angles(0.0, 20.0, 0.0)
   expect robot.sensor.calibration() == before
@@ -160,8 +160,8 @@ test "a doubted rest sets pitch and roll too" {
   var robot = Robot.exact()
   robot.run(2000)
   measured = robot.sensor.bias_time()
-  robot.board.flaws.bias = [0, 0, 125]
-  robot.board.acceleration = gravity(-15.0, 40.0)
+  robot.chip().flaws.bias = [0, 0, 125]
+  robot.chip().acceleration = gravity(-15.0, 40.0)
   robot.run(2000)
   robot.expect_angles(0.0, -15.0, 40.0)
   expect robot.sensor.bias_time() == measured
@@ -177,7 +177,7 @@ test "a rest's mean is corrected in the chip's axes, and then turned to the robo
   flaws = Flaws { offset: [0, 100_000, 0], scale_ppm: [80_000, 0, 0] }
   var robot = Robot.in_match(Settings { calibration, mounting: Mounting(:plus_y, :minus_x) }, flaws)
   [forward, left, up] = gravity(30.0, 45.0)
-  robot.board.acceleration = [-up, forward, -left]
+  robot.chip().acceleration = [-up, forward, -left]
   robot.run(2100)
   robot.expect_angles(0.0, 30.0, 45.0)
 }
@@ -186,7 +186,7 @@ test "the rest that completes a fit uses it" {
   var robot = Robot.exact(typical_flaws)
   for side in [Side.x_up, :x_down, :y_up, :y_down, :z_down] { robot.rest_on(side) }
   robot.turn_to(:z_up)
-  robot.board.acceleration = gravity(10.0)
+  robot.chip().acceleration = gravity(10.0)
   while "{robot.sensor.guidance()}" != "Calibrated." { robot.read_or_wait() }
 
   expect is_about(robot.sensor.angles().pitch, 10.0) and is_about(robot.sensor.angles().roll, 0.0)
@@ -200,7 +200,7 @@ test "nothing that's felt moves the heading" (pushes: Pushes, rates: Rates) {
   robot.turn(2, 37, 1000)
   heading = robot.sensor.angles().heading
   for (felt, cycles) in pushes {
-    for axis in 0..3 { robot.board.acceleration[axis] = felt[axis] }
+    for axis in 0..3 { robot.chip().acceleration[axis] = felt[axis] }
     robot.run(20 * Int(cycles))
     expect robot.sensor.angles().heading == heading
   }
@@ -214,13 +214,13 @@ fn vibrate(edit robot: Robot, tilt: (F64, F64), by: [F64; 3], hertz: F64, millis
   var furthest = 0.0
   for step in 1..=millis * 2 {
     // It's the wave at the next tick. A staircase would have overtones near the sampling rate's.
-    seconds = F64((robot.board.tick + 1) * robot.board.flaws.tick_nanos) / 1e9
+    seconds = F64((robot.chip().tick + 1) * robot.chip().flaws.tick_nanos) / 1e9
     wave = 1e6 * (tau * hertz * seconds).sin()
     for axis in 0..3 {
-      robot.board.acceleration[axis] = about[axis] + whole(by[axis] * wave)
+      robot.chip().acceleration[axis] = about[axis] + whole(by[axis] * wave)
     }
 
-    robot.board.advance(500)
+    robot.chip().advance(500)
     if step % 40 == 0 {
       robot.read_all()
       angles = robot.sensor.angles()
@@ -234,7 +234,7 @@ fn vibrate(edit robot: Robot, tilt: (F64, F64), by: [F64; 3], hertz: F64, millis
 
 test "vibration doesn't tilt a level robot" {
   var robot = Robot.in_match()
-  robot.board.micros_per_byte = each(0, 2)
+  robot.chip().micros_per_byte = each(0, 2)
   (by, hertz) = each(([0.5, 0.0, 0.5], 37.0), ([0.0, 1.0, -1.0], 23.0))
   expect vibrate(edit robot, (0.0, 0.0), by, hertz, 30_000) <= 1.0
   expect robot.sensor.angles().heading == 0 and robot.warning() is none
@@ -242,7 +242,7 @@ test "vibration doesn't tilt a level robot" {
 
 test "gravity finds a slope through vibration" {
   var robot = Robot.in_match()
-  robot.board.micros_per_byte = each(0, 2)
+  robot.chip().micros_per_byte = each(0, 2)
   _ = vibrate(edit robot, (20.0, 0.0), [0.5, 0.0, 0.5], 37.0, 30_000)
   expect is_about(robot.sensor.angles().pitch, 20.0, within: 1.0) and robot.warning() is none
 }
@@ -263,7 +263,7 @@ test "no shaking of up to 1 g at 20 to 80 Hz tilts the robot, or stops gravity c
   tick_nanos: RealTick,
 ) {
   var robot = Robot.in_match(flaws: Flaws { tick_nanos })
-  robot.board.acceleration = gravity(F64(pitch), F64(roll))
+  robot.chip().acceleration = gravity(F64(pitch), F64(roll))
   robot.run(2100)
 
   g = 1.0 - F64(vibration.milli_g_short_of_one) / 1000.0

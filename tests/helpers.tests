@@ -2,25 +2,31 @@
 
 import motion { Event, Sensor, Settings, Side, Warning }
 import motion/simulator { Flaws, Simulator }
+import ./unsteady { BoardClock, Unsteady }
 
 // The nanoseconds in a tick of a chip that keeps to its datasheet.
 pub type RealTick = Int where 606_250 <= it <= 643_750
 
-// A sensor on a simulated board, as a user would have it.
+// A sensor on a simulated board.
 pub data Robot {
-  board: Simulator,
+  board: Unsteady,
   sensor: Sensor,
   events: List<Event> = [],  // All that it has read.
   cycle_millis: Int = 20,    // How often its control loop reads the sensor.
+  turning_since: Int = 0,    // The true time of `begin_turn`.
 }
 
+// The board has been on for `uptime` when the sensor starts. A clock needs some, to go back.
 pub fn Robot.new(
   flaws: Flaws = Flaws {},
   settings: Settings = Settings {},
   micros_per_byte: Size = 2,
+  clock: BoardClock = BoardClock {},
+  uptime: Size = 0,
 ) -> Robot {
-  var board = Simulator(flaws)
-  board.micros_per_byte = micros_per_byte
+  var board = Unsteady { chip: Simulator(flaws), clock }
+  board.chip.micros_per_byte = micros_per_byte
+  board.chip.advance(uptime)
   sensor = Sensor.start(edit board, settings)
   Robot { board, sensor }
 }
@@ -48,6 +54,8 @@ pub fn Robot.begin_match(edit self, heading: Int? = 0) {
   @sensor.begin_run()
 }
 
+pub fn Robot.chip(self) -> edit Simulator { @board.chip }
+
 pub fn Robot.next(edit self) -> Event? {
   event = try @sensor.next(edit @board)
   @events.push(event)
@@ -60,13 +68,13 @@ pub fn Robot.read_all(edit self) {
 
 // Reads one event. If there's none, this much time passes instead.
 pub fn Robot.read_or_wait(edit self, micros: Size = 20_000) {
-  if @next() is none { @board.advance(micros) }
+  if @next() is none { @chip().advance(micros) }
 }
 
 // Runs its control loop.
 pub fn Robot.run(edit self, millis: Int) {
   for _ in 0..millis / @cycle_millis {
-    @board.advance(@cycle_millis * 1000)
+    @chip().advance(@cycle_millis * 1000)
     @read_all()
   }
 }
@@ -80,11 +88,11 @@ pub fn Robot.record(edit self, millis: Int) -> List<Event> {
 
 // Tumbles the robot, and puts it down on a side.
 pub fn Robot.turn_to(edit self, side: Side) {
-  @board.rotation = [90_000, -40_000, 10_000]
+  @chip().rotation = [90_000, -40_000, 10_000]
   @run(200)
-  @board.rotation = [0; 3]
-  @board.acceleration = [0; 3]
-  @board.acceleration[Int(side) / 2] = if Int(side) % 2 == 0 { 1_000_000 } else { -1_000_000 }
+  @chip().rotation = [0; 3]
+  @chip().acceleration = [0; 3]
+  @chip().acceleration[Int(side) / 2] = if Int(side) % 2 == 0 { 1_000_000 } else { -1_000_000 }
 }
 
 pub fn Robot.rest_on(edit self, side: Side) {
@@ -95,14 +103,14 @@ pub fn Robot.rest_on(edit self, side: Side) {
 // Turns about one of its own axes, and gravity turns with it. It's still turning afterwards.
 pub fn Robot.keep_turning(edit self, axis: Int, degrees_a_second: Int, millis: Int) {
   (next, other) = ((axis + 1) % 3, (axis + 2) % 3)
-  (a, b) = (F64(@board.acceleration[next]), F64(@board.acceleration[other]))
-  @board.rotation = [0; 3]
-  @board.rotation[axis] = degrees_a_second * 1000
+  (a, b) = (F64(@chip().acceleration[next]), F64(@chip().acceleration[other]))
+  @chip().rotation = [0; 3]
+  @chip().rotation[axis] = degrees_a_second * 1000
   for done in 1..=millis {
     angle = (F64(degrees_a_second * done) / 1000.0).to_radians()
-    @board.acceleration[next] = whole(a * angle.cos() + b * angle.sin())
-    @board.acceleration[other] = whole(b * angle.cos() - a * angle.sin())
-    @board.advance(1000)
+    @chip().acceleration[next] = whole(a * angle.cos() + b * angle.sin())
+    @chip().acceleration[other] = whole(b * angle.cos() - a * angle.sin())
+    @chip().advance(1000)
     if done % 20 == 0 { @read_all() }
   }
 }
@@ -114,7 +122,7 @@ pub fn Robot.turn(edit self, axis: Int, degrees_a_second: Int, millis: Int) {
 }
 
 pub fn Robot.stop(edit self) {
-  @board.rotation = [0; 3]
+  @chip().rotation = [0; 3]
   @run(40)
 }
 

@@ -4,18 +4,18 @@ import ./helpers { Robot }
 
 fn on_edge(flaws: Flaws = Flaws {}) -> Robot {
   var robot = Robot(flaws, Settings { mounting: Mounting(forward: :plus_y, up: :minus_x) })
-  robot.board.acceleration = [-1_000_000, 0, 0]
+  robot.chip().acceleration = [-1_000_000, 0, 0]
   robot
 }
 
 test "a chip on its edge gives the robot's samples" {
   var robot = on_edge()
-  robot.board.rotation = [10_000, 20_000, 30_000]
+  robot.chip().rotation = [10_000, 20_000, 30_000]
   events = robot.record(20)
   expect events[0] is :acceleration(Sample { x: 0, y: 0, z: 1_000_000, .. })
   expect events[1] is :rotation(Sample { x: 20_000, y: -30_000, z: -10_000, is_clipped: false, .. })
 
-  robot.board.rotation = [-1_100_000, 0, 0]
+  robot.chip().rotation = [-1_100_000, 0, 0]
   expect robot.record(20).last()
     is some(:rotation(Sample { x: 0, y: 0, z: 1_024_000, is_clipped: true, .. }))
 }
@@ -61,10 +61,10 @@ fn on_chip(vector: [Int; 3], mounting: Mounting) -> [Int; 3] {
 test "every mounting gives the same events for the same movement" {
   mounting = Mounting(each(Direction.all), each(Direction.all)) catch _ { return }
   var robot = Robot(Flaws {}, Settings { mounting }), plain = Robot()
-  plain.board.acceleration = [250_000, -500_000, 750_000]
-  plain.board.rotation = [10_000, 20_000, -30_000]
-  robot.board.acceleration = on_chip(plain.board.acceleration, mounting)
-  robot.board.rotation = on_chip(plain.board.rotation, mounting)
+  plain.chip().acceleration = [250_000, -500_000, 750_000]
+  plain.chip().rotation = [10_000, 20_000, -30_000]
+  robot.chip().acceleration = on_chip(plain.chip().acceleration, mounting)
+  robot.chip().rotation = on_chip(plain.chip().rotation, mounting)
   expect robot.record(200) == plain.record(200)
 }
 
@@ -86,7 +86,7 @@ test "every mounting is guided through the robot's sides in the same order" {
     expect robot.sensor.guidance() == :turn_to(side)
     expect robot.sensor.fit() fails :missing(named) and named == side
     robot.turn_to(side)
-    robot.board.acceleration = on_chip(robot.board.acceleration, mounting)
+    robot.chip().acceleration = on_chip(robot.chip().acceleration, mounting)
     robot.run(400)
     expect robot.sensor.guidance() == :hold_still(side) and not robot.sensor.has_rested_on(side)
     robot.run(1700)

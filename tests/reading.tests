@@ -16,8 +16,8 @@ test "samples are corrected by a calibration that was saved" {
   }
 
   var robot = Robot(flaws, Settings { calibration })
-  robot.board.acceleration = [250_000, -500_000, 2_000_000]
-  robot.board.rotation = [10_000, 20_000, -90_000]
+  robot.chip().acceleration = [250_000, -500_000, 2_000_000]
+  robot.chip().rotation = [10_000, 20_000, -90_000]
   events = robot.record(20)
   expect events[0]
     is :acceleration(Sample { x: 250_000, y: -500_000, z: 2_000_000, is_clipped: false, .. })
@@ -26,7 +26,7 @@ test "samples are corrected by a calibration that was saved" {
 
 test "a collision beyond the chip's range is marked" {
   var robot = Robot()
-  robot.board.acceleration[each(0..3)] = each(9_000_000, -9_000_000)
+  robot.chip().acceleration[each(0..3)] = each(9_000_000, -9_000_000)
   events = robot.record(20)
   expect events[0] is :acceleration(Sample { is_clipped: true, .. })
   expect events[1] is :rotation(Sample { is_clipped: false, .. })
@@ -34,7 +34,7 @@ test "a collision beyond the chip's range is marked" {
 
 test "a spin beyond the chip's range is marked" {
   var robot = Robot()
-  robot.board.rotation[each(0..3)] = each(1_100_000, -1_100_000)
+  robot.chip().rotation[each(0..3)] = each(1_100_000, -1_100_000)
   events = robot.record(20)
   expect events[0] is :acceleration(Sample { is_clipped: false, .. })
   expect events[1] is :rotation(Sample { is_clipped: true, .. })
@@ -42,8 +42,8 @@ test "a spin beyond the chip's range is marked" {
 
 test "a sample that's one count inside the chip's range isn't marked" {
   var robot = Robot()
-  robot.board.acceleration = [7_999_512, -7_999_756, 0]
-  robot.board.rotation = [1_023_938, -1_023_969, 0]
+  robot.chip().acceleration = [7_999_512, -7_999_756, 0]
+  robot.chip().rotation = [1_023_938, -1_023_969, 0]
   events = robot.record(20)
   expect events[0] is :acceleration(Sample { x: 7_999_512, y: -7_999_756, is_clipped: false, .. })
   expect events[1] is :rotation(Sample { x: 1_023_938, y: -1_023_969, is_clipped: false, .. })
@@ -51,11 +51,11 @@ test "a sample that's one count inside the chip's range isn't marked" {
 
 test "ten turns add up to 3,600 degrees, though the chip's clock is 3% off" {
   var robot = Robot(Flaws { tick_nanos: each(606_250, 643_750) })
-  robot.board.micros_per_byte = 0  // So that run takes exactly as long as it's told to.
+  robot.chip().micros_per_byte = 0  // So that run takes exactly as long as it's told to.
   var events = robot.record(1000)
-  robot.board.rotation = [0, 0, 360_000]
+  robot.chip().rotation = [0, 0, 360_000]
   events.append(robot.record(10_000))
-  robot.board.rotation = [0, 0, 0]
+  robot.chip().rotation = [0, 0, 0]
   events.append(robot.record(100))
 
   var nanodegrees = 0, latest = 0
@@ -72,23 +72,23 @@ test "ten turns add up to 3,600 degrees, though the chip's clock is 3% off" {
 
 test "timestamps follow a chip that warms up, with no gap" {
   var robot = Robot(Flaws {}, Settings { rates: Rates { acceleration: :hz800, rotation: :hz800 } })
-  robot.board.micros_per_byte = 0
+  robot.chip().micros_per_byte = 0
   step = each(-2, 2)  // This comes to 1% in a minute.
   for _ in 0..3000 {
-    robot.board.flaws.tick_nanos += step
+    robot.chip().flaws.tick_nanos += step
     events = robot.record(20)
     expect not events.any(event => event is :gap(_))
 
     // Every tick has a sample, so the latest is less than a tick old.
-    expect 0 <= robot.board.time - robot.sensor.latest_time() <= 660
-    expect (events[1].time() - events[0].time() - robot.board.flaws.tick_nanos / 1000).abs() <= 10
+    expect 0 <= robot.chip().time - robot.sensor.latest_time() <= 660
+    expect (events[1].time() - events[0].time() - robot.chip().flaws.tick_nanos / 1000).abs() <= 10
   }
 }
 
 test "events carry on in order after an overflow" {
   var robot = Robot()
   before = robot.record(100)
-  robot.board.advance(3_600_000_000)
+  robot.chip().advance(3_600_000_000)
   after = robot.record(100)
   expect after[0] is :gap(gap) and gap.cause is :overflow(_)
   events = before + after

@@ -76,7 +76,7 @@ fn follow(edit robot: Robot, step: Step) {
     :rest_on_others => for side in Side.all[1..] { robot.rest_on(side) }
     :rest_in_lift => {
       robot.turn_to(:x_up)
-      robot.board.acceleration[0] = 1_280_000
+      robot.chip().acceleration[0] = 1_280_000
       robot.run(2100)
     }
     :begin_run => robot.sensor.begin_run()

@@ -68,7 +68,7 @@ test "the turn is seen from above, and the pitch, the roll and the time stay" {
 
 test "a sighting from after a gap clears its warning" {
   var robot = Robot.in_match()
-  robot.board.advance(2_000_000)
+  robot.chip().advance(2_000_000)
   robot.run(1000)
   expect robot.warning() == :gap
   expect is_about(sight(edit robot, 45_000, 200_000), 45.0) and robot.warning() is none
@@ -76,8 +76,8 @@ test "a sighting from after a gap clears its warning" {
 
 test "a sighting from before the start is too old" {
   var robot = Robot.exact()
-  robot.board.advance(each(0, 7_000_000))
-  started = robot.board.time
+  robot.chip().advance(each(0, 7_000_000))
+  started = robot.chip().time
   robot.sensor = Sensor.start(edit robot.board)
   robot.keep_turning(2, 100, 100)
   expect sight(edit robot, 0, 200_000) fails :too_old
@@ -96,7 +96,7 @@ test "a sighting of any age is right at every event, and stays right" {
   robot.keep_turning(2, 500, 600)
   var seen_at = robot.sensor.latest_time()
   robot.sensor.set_heading(0)
-  robot.board.advance(60_000)
+  robot.chip().advance(60_000)
   while robot.next() is some(event) {
     expect (robot.sensor.angles().heading - (event.time() - seen_at) / 2).abs() <= 1
     expect (sight(edit robot, 0, age) - age / 2).abs() <= 1
@@ -108,8 +108,8 @@ test "a sighting from within a gap gains what the angles made of the rest of it"
   var robot = Robot.in_match(heading: none)
   robot.keep_turning(2, 100, 500)
   (stopped, turned) = each((80_000, 5000), (200_000, 1750))
-  robot.board.brown_out()
-  robot.board.advance(stopped)
+  robot.chip().brown_out()
+  robot.chip().advance(stopped)
   robot.read_all()
   expect sight(edit robot, 0, 30_000) == 0
   robot.keep_turning(2, 100, 20)
@@ -139,14 +139,14 @@ fn time_of_warning(edit robot: Robot) -> Int {
 
 // Gives one clipped rotation sample, and returns its time.
 fn clip(edit robot: Robot) -> Int {
-  robot.board.rotation[2] = 1_100_000
+  robot.chip().rotation[2] = 1_100_000
   time = time_of_warning(edit robot)
-  robot.board.rotation[2] = 0
+  robot.chip().rotation[2] = 0
   time
 }
 
 fn brown_out(edit robot: Robot) -> Int {
-  robot.board.brown_out()
+  robot.chip().brown_out()
   time_of_warning(edit robot)
 }
 
@@ -199,7 +199,7 @@ test "a sighting from before the bias was first measured has no bias" {
 
 test "a sighting doesn't clear a failed read" {
   var robot = Robot.in_match(heading: none)
-  robot.board.next_fault = :unplugged
+  robot.chip().next_fault = :unplugged
   expect robot.run(20) fails :no_answer
   expect warning_from(edit robot, robot.sensor.latest_time() - each(0, 100_000)) == :not_answering
 }
@@ -208,12 +208,12 @@ test "a sighting doesn't clear a failed read" {
 test "for a sighting, a tip counts until the next rotation sample" {
   var robot = Robot.in_match(both_at(:hz50), heading: none)
   robot.keep_turning(1, -65, 1000)
-  robot.board.acceleration = [0; 3]
-  robot.board.rotation[1] = -1_000_000
+  robot.chip().acceleration = [0; 3]
+  robot.chip().rotation[1] = -1_000_000
   robot.run(40)
   tipped_at = robot.sensor.latest_time()
   expect is_about(robot.sensor.angles().pitch, 84.35)
-  robot.board.rotation[1] = 0
+  robot.chip().rotation[1] = 0
   robot.run(100)
   expect is_about(robot.sensor.angles().pitch, 74.35)
   expect warning_from(edit robot, tipped_at + 19_999) == :tipped
@@ -225,8 +225,8 @@ test "a tilted robot's turn is followed between two samples, though it's uneven"
   robot.keep_turning(1, -70, 1000)
   robot.stop()
   shadow = (F64(robot.sensor.angles().pitch) / 1000.0).to_radians().cos()
-  robot.board.acceleration = [0; 3]
-  robot.board.rotation[2] = 1_000_000
+  robot.chip().acceleration = [0; 3]
+  robot.chip().rotation[2] = 1_000_000
   robot.run(40)
 
   // It has turned by 30° about its own up, and had turned by 20° at the sighting.
@@ -238,20 +238,20 @@ test "a tilted robot's turn is followed between two samples, though it's uneven"
 // The last sample's turn is spread over the 20 ms before it, and swings the nose past 80° and back.
 test "a tip that's found after the heading was set, but came before, only counts for a sighting" {
   var robot = Robot.in_match(Settings { rates: Rates { acceleration: :hz800, rotation: :hz50 } })
-  robot.board.acceleration = [0; 3]
-  robot.board.rotation = [80_500, 0, 0]
+  robot.chip().acceleration = [0; 3]
+  robot.chip().rotation = [80_500, 0, 0]
   robot.run(1000)
-  robot.board.rotation = [0, 0, 85_000]
+  robot.chip().rotation = [0, 0, 85_000]
   robot.run(1000)
-  robot.board.rotation = [0; 3]
+  robot.chip().rotation = [0; 3]
   robot.run(100)
   expect is_about(robot.sensor.angles().pitch, 79.3)
 
-  robot.board.advance(19_500)
+  robot.chip().advance(19_500)
   robot.read_all()
   robot.sensor.set_heading(0)
-  robot.board.rotation[2] = 1_000_000
-  robot.board.advance(500)
+  robot.chip().rotation[2] = 1_000_000
+  robot.chip().advance(500)
   robot.read_all()
   expect is_about(robot.sensor.angles().pitch, 79.3) and robot.warning() is none
   expect warning_from(edit robot, robot.sensor.latest_time() - 100_000) == :tipped

@@ -42,7 +42,7 @@ test "a robot that's nearly upside down turns the other way" {
 
 test "a chip on its edge gives the robot's angles" {
   var robot = Robot.exact(settings: Settings { mounting: Mounting(:plus_y, :minus_x) })
-  robot.board.acceleration = [-1_000_000, 0, 0]
+  robot.chip().acceleration = [-1_000_000, 0, 0]
   robot.run(2000)
   robot.expect_angles(0.0, 0.0, 0.0)
   robot.turn(0, -90, 1000)
@@ -53,7 +53,7 @@ test "the angles are as of each event, and so is a heading that's set" {
   rates = Rates { acceleration: each(Rate.hz800, :hz50), rotation: each(Rate.hz800, :hz50) }
   var robot = Robot.in_match(Settings { rates })
   robot.keep_turning(2, 500, 100)
-  robot.board.advance(200_000)
+  robot.chip().advance(200_000)
   for _ in 0..each(1, 2, 9) { _ = robot.next() }
   robot.sensor.set_heading(0)
   set_at = robot.sensor.latest_time()
@@ -85,7 +85,7 @@ test "a typical chip drifts by a few degrees at most in a match" {
   robot.rest_on(:z_up)
   robot.sensor.set_heading(0)
   robot.sensor.begin_run()
-  robot.board.rotation = [0, 0, 24_000]
+  robot.chip().rotation = [0, 0, 24_000]
   robot.run(150_000)
   robot.stop()
   expect is_about(robot.sensor.angles().heading, 3600.0, within: 3.3) and robot.warning() is none
@@ -94,8 +94,8 @@ test "a typical chip drifts by a few degrees at most in a match" {
 // The nose gets to 72°, is guessed to go on to 92°, and has really stopped at 82°.
 test "a guess that goes over the top is taken back in full" {
   var robot = Robot.in_match(Settings { rates: Rates { acceleration: :hz800, rotation: :hz50 } })
-  robot.board.acceleration = [0; 3]
-  robot.board.rotation[1] = -1_022_000 * each(1, -1)
+  robot.chip().acceleration = [0; 3]
+  robot.chip().rotation[1] = -1_022_000 * each(1, -1)
   robot.run(80)
   robot.stop()
   expect robot.sensor.angles().heading == 0 and is_about(robot.sensor.angles().pitch.abs(), 81.8)

@@ -3,7 +3,7 @@ import motion/simulator { Flaws }
 import ./helpers { Robot, is_about }
 
 fn stall(edit robot: Robot) {
-  robot.board.advance(2_000_000)
+  robot.chip().advance(2_000_000)
   robot.run(20)
 }
 
@@ -24,9 +24,9 @@ test "the first warning stays until the heading is set again" {
   expect robot.warning() == :clipped
 
   robot.sensor.set_heading(0)
-  robot.board.acceleration[0] = 9_000_000
+  robot.chip().acceleration[0] = 9_000_000
   robot.run(20)
-  robot.board.acceleration[0] = 0
+  robot.chip().acceleration[0] = 0
   expect robot.warning() is none
   sign = each(1, -1)
   robot.turn(1, -79 * sign, 1000)
@@ -48,7 +48,7 @@ test "a saved bias isn't a measured one" {
 
 test "a heading that's set on a tipped robot is tipped at once, unless there's no bias" {
   var robot = Robot.exact()
-  robot.board.acceleration = [each(1_000_000, -1_000_000), 0, 0]
+  robot.chip().acceleration = [each(1_000_000, -1_000_000), 0, 0]
   robot.run(1000)
   expect robot.warning() == :never_set
   robot.sensor.set_heading(0)
@@ -61,8 +61,8 @@ test "a heading that's set on a tipped robot is tipped at once, unless there's n
 test "gravity alone tips the robot just when its pitch passes 80 degrees" {
   var robot = Robot.in_match()
   robot.turn(1, -79, 1000)
-  robot.board.acceleration = [1_000_000, 0, 0]
-  robot.board.advance(800_000)
+  robot.chip().acceleration = [1_000_000, 0, 0]
+  robot.chip().advance(800_000)
   for _ in 0..1000 {
     robot.read_or_wait()
     angles = robot.sensor.angles()
@@ -74,7 +74,7 @@ test "gravity alone tips the robot just when its pitch passes 80 degrees" {
 
 test "a rest can tip the robot" {
   var robot = Robot.in_match()
-  robot.board.acceleration = [1_000_000, 0, 0]
+  robot.chip().acceleration = [1_000_000, 0, 0]
   while robot.sensor.angles().pitch < 90_000 {
     expect robot.warning() is none
     robot.read_or_wait()
@@ -87,11 +87,11 @@ test "a rest can tip the robot" {
 test "a flip tips the robot, though it falls between two samples" {
   rates = Rates { acceleration: :hz50, rotation: :hz50 }
   var robot = Robot.in_match(Settings { rates }, Flaws { tick_nanos: 643_750 })
-  robot.board.acceleration = [737_277, 0, 675_590]  // 47.5°.
+  robot.chip().acceleration = [737_277, 0, 675_590]  // 47.5°.
   robot.run(2100)
-  robot.board.acceleration = [0; 3]
-  robot.board.rotation = [0, -1_023_000, 0]
-  robot.board.advance(100_000)
+  robot.chip().acceleration = [0; 3]
+  robot.chip().rotation = [0, -1_023_000, 0]
+  robot.chip().advance(100_000)
   while robot.next() is not none { expect robot.sensor.angles().pitch <= 80_000 }
 
   expect robot.warning() == :tipped
@@ -100,7 +100,7 @@ test "a flip tips the robot, though it falls between two samples" {
 test "a failed read doesn't hide another warning, and only an event clears it" {
   var robot = Robot.in_match()
   stall(edit robot)
-  robot.board.next_fault = each(:unplugged, :unacknowledged, :flipped_bit(5))
+  robot.chip().next_fault = each(:unplugged, :unacknowledged, :flipped_bit(5))
   expect not (robot.next() succeeds)
   expect robot.warning() == :gap
   robot.sensor.set_heading(0)
@@ -115,7 +115,7 @@ fn warmed_up() -> Robot {
   var robot = Robot.exact()
   robot.run(2000)
   robot.sensor.set_heading(0)
-  robot.board.flaws.bias[2] = 500
+  robot.chip().flaws.bias[2] = 500
   robot.run(1500)
   expect robot.warning() is none
   robot.run(500)
@@ -140,7 +140,7 @@ test "a doubted bias lasts through a run, behind any other warning" {
   robot.sensor.set_heading_at(0, robot.sensor.latest_time() - 100_000)
   expect robot.warning() == :doubted_bias
 
-  robot.board.next_fault = :unplugged
+  robot.chip().next_fault = :unplugged
   expect robot.run(20) fails :no_answer
   expect robot.warning() == :not_answering
   expect robot.next() is not none
@@ -159,14 +159,14 @@ test "a slow turn is doubted until the next real rest, unless it's in a run" {
   robot.sensor.set_heading(0)
   is_in_run = each(false, true)
   if is_in_run { robot.sensor.begin_run() }
-  robot.board.rotation[2] = 1500
+  robot.chip().rotation[2] = 1500
   for _ in 0..200 {
     robot.run(20)
     if is_in_run { expect robot.warning() is none }
   }
 
   expect robot.warning() == if is_in_run { none } else { Warning.doubted_bias }
-  robot.board.rotation[2] = 0
+  robot.chip().rotation[2] = 0
   robot.run(2100)
   expect robot.warning() is none and is_about(robot.sensor.angles().heading, 6.0)
 }
@@ -174,9 +174,9 @@ test "a slow turn is doubted until the next real rest, unless it's in a run" {
 // The chip's own bias hides enough of the turn that it isn't movement.
 test "a turn in the first rest passes for bias, until five real rests have agreed" {
   var robot = Robot.exact(Flaws { bias: [0, 0, 3000] })
-  robot.board.rotation[2] = -6900
+  robot.chip().rotation[2] = -6900
   robot.run(2000)
-  robot.board.rotation[2] = 0
+  robot.chip().rotation[2] = 0
   robot.sensor.set_heading(0)
   robot.run(1000)
   expect is_about(robot.sensor.angles().heading, 6.9) and robot.warning() is none
