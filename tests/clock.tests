@@ -114,7 +114,7 @@ test "a clock that goes back is noticed, even if only a failed transfer saw it a
   robot.run(1000)
   robot.chip().advance(700_000)
   robot.chip().next_fault = :unplugged
-  expect robot.suffer(:drain) == :no_answer
+  expect robot.act(:drain) == :no_answer
   var sound = copy robot
   robot.board.clock.error = -30_000
   robot.run(1000)
@@ -205,12 +205,12 @@ test "a jump at a restart only changes how long its gap seems" {
 }
 
 type Soon = Int where 0 <= it < 8
-type Mishap = wait(u16) | stall(u8) | read_some(u8) | drain | fault(Fault) | brown_out
+type Action = wait(u16) | stall(u8) | read_some(u8) | drain | fault(Fault) | brown_out
 
 // Returns the failure that ended the reading, if any.
-fn Robot.suffer(edit self, mishap: Mishap) -> ReadError? {
+fn Robot.act(edit self, action: Action) -> ReadError? {
   var limit = 0
-  match mishap {
+  match action {
     :wait(micros) => @chip().advance(micros)
     :stall(tenths) => @chip().advance(Int(tenths) * 100_000)
     :read_some(events) => limit = events
@@ -233,7 +233,7 @@ fn noisy(tick_nanos: Int) -> Flaws {
 }
 
 data AnyJump { by: Micros, is_back: Bool, is_wild: Bool, after_readings: Soon }
-type Steps = List<(AnyJump?, Mishap)> where it.size <= 30
+type Steps = List<(AnyJump?, Action)> where it.size <= 30
 
 fn AnyJump.jump(self) -> Jump {
   by = if @is_back { -@by } else { @by }
@@ -248,9 +248,9 @@ test "whatever the clock reads, the samples, gaps and failures are those of a so
   var robot =
     Robot(noisy(tick_nanos), clock: BoardClock { jump: at_start?.jump() }, uptime: 2 * hour)
   var sound = Robot(noisy(tick_nanos), uptime: 2 * hour)
-  for (jump, mishap) in steps {
+  for (jump, action) in steps {
     if jump is some(drawn) { robot.board.clock.jump = drawn.jump() }
-    expect robot.suffer(mishap) == sound.suffer(mishap)
+    expect robot.act(action) == sound.act(action)
     angles = robot.sensor.angles()
     expect angles.pitch.abs() <= 90_000 and angles.roll.abs() <= 180_000
   }
@@ -281,7 +281,7 @@ test "timestamps keep the chip's pace through jumps of any size over the limit" 
 
 type Grain = Int where 1 <= it <= 20_000
 type HoldUp = Int where 0 <= it <= 2_000_000
-type SlowSteps = List<(Mishap, HoldUp, HoldUp)> where it.size <= 30
+type SlowSteps = List<(Action, HoldUp, HoldUp)> where it.size <= 30
 
 test "a sound clock never jumps, however coarse it is and however long a transfer is held up" (
   steps: SlowSteps,
@@ -289,9 +289,9 @@ test "a sound clock never jumps, however coarse it is and however long a transfe
   grain: Grain,
 ) {
   var robot = Robot(Flaws { tick_nanos }, clock: BoardClock { grain })
-  for (mishap, before, after) in steps {
+  for (action, before, after) in steps {
     robot.board.hold_up = (before, after)
-    _ = robot.suffer(mishap)
+    _ = robot.act(action)
     expect robot.sensor.clock_offset() == 0
   }
 }
@@ -338,14 +338,23 @@ test "a low reading in every second doesn't add up" {
   robot.expect_offset(0)
 }
 
-// Its size is drawn in two parts, so that every order of magnitude comes up, to over an hour.
-data Dip { digits: Int where 1 <= it <= 999, doublings: Int where 0 <= it <= 22, after: Soon }
-
-fn Dip.jump(self) -> Jump {
-  Jump { by: -(@digits << @doublings), is_wild: true, after_readings: @after }
+// A length of time that's drawn in two parts, so that every order of magnitude comes up. It's from
+// `least` microseconds to about a millisecond that's doubled `most` times.
+data Spread<least, most> {
+  digits: Int where least <= it <= 999,
+  doublings: Int where 0 <= it <= most,
 }
 
-type Dips = List<(Dip, Mishap, (HoldUp, HoldUp)?, (HoldUp, HoldUp)?)> where it.size <= 12
+fn Spread.micros(self) -> Size { @digits << @doublings }
+
+// A reading that's too low, by up to over an hour.
+data Dip { depth: Spread<1, 22>, after: Soon }
+
+fn Dip.jump(self) -> Jump {
+  Jump { by: -@depth.micros(), is_wild: true, after_readings: @after }
+}
+
+type Dips = List<(Dip, Action, (HoldUp, HoldUp)?, (HoldUp, HoldUp)?)> where it.size <= 12
 
 test "lone low readings leave no trace, whatever their size and whenever they come" (
   at_start: Dip?,
@@ -355,14 +364,14 @@ test "lone low readings leave no trace, whatever their size and whenever they co
   var robot =
     Robot(Flaws { tick_nanos }, clock: BoardClock { jump: at_start?.jump() }, uptime: 2 * hour)
   robot.run(200)
-  for (dip, mishap, hold_up, write_hold_up) in dips {
+  for (dip, action, hold_up, write_hold_up) in dips {
     robot.board.hold_up = hold_up else (0, 0)
     robot.board.write_hold_up = write_hold_up else (0, 0)
-    _ = robot.suffer(mishap)
+    _ = robot.act(action)
     robot.board.clock.jump = dip.jump()
     for _ in 0..6 {
-      _ = robot.suffer(:wait(20_000))
-      _ = robot.suffer(:drain)
+      _ = robot.act(:wait(20_000))
+      _ = robot.act(:drain)
     }
 
     // So the timestamps have gained nothing on the true time, and lost nothing.
@@ -448,16 +457,14 @@ test "a clock that counts in steps loses little of a turn" {
 type Cycle = Int where 1 <= it <= 20
 type UnderASecond = Int where 0 <= it < 1_000_000
 
-// A stop of up to 2 s, of any order of magnitude.
-data Stop { at: UnderASecond, digits: Int where 1 <= it <= 999, doublings: Int where 0 <= it <= 11 }
-
-fn Stop.micros(self) -> Int { @digits << @doublings }
+// A stop of up to 2 s.
+data Stop { at: UnderASecond, length: Spread<1, 11> }
 
 // Runs until a second after the clock has started again.
 fn Robot.run_through(edit self, stop: Stop, returns_after: UnderASecond?) {
   from = @chip().time + stop.at
-  @board.clock.lapse = Lapse { from, micros: stop.micros(), returns_after }
-  @run((stop.at + stop.micros()) / 1000 + 1100)
+  @board.clock.lapse = Lapse { from, micros: stop.length.micros(), returns_after }
+  @run((stop.at + stop.length.micros()) / 1000 + 1100)
 }
 
 type Stops = List<(Stop, UnderASecond?)> where it.size <= 3
@@ -491,9 +498,9 @@ test "a stop that the clock runs on from costs no turn, unless it's too short to
   robot.run_through(stop, returns_after: none)
 
   // On a bus that takes no time, the clock is never seen to step by less than a cycle.
-  is_found = stop.micros() > 3000 + if is_bus_instant { cycle_millis * 1100 } else { 0 }
-  robot.end_turn(within_millidegrees: 500 + if is_found { 0 } else { stop.micros() / 10 })
-  if is_found { robot.expect_offset(stop.micros()) }
+  is_found = stop.length.micros() > 3000 + if is_bus_instant { cycle_millis * 1100 } else { 0 }
+  robot.end_turn(within_millidegrees: 500 + if is_found { 0 } else { stop.length.micros() / 10 })
+  if is_found { robot.expect_offset(stop.length.micros()) }
 }
 
 type Percent = Int where 0 <= it < 100
@@ -532,7 +539,7 @@ fn timestamps_with(grain: Int) -> Int {
       else => robot.chip().advance(rng.below(30_000))
     }
 
-    _ = robot.suffer(:drain)
+    _ = robot.act(:drain)
   }
 
   for event in robot.events {
@@ -579,11 +586,7 @@ data Restart {
   fault: Fault?,
 }
 
-// Up to 0.5 s, of any order of magnitude.
-data Stretch { digits: Int where 0 <= it <= 999, doublings: Int where 0 <= it <= 9 }
-
-fn Stretch.micros(self) -> Size { @digits << @doublings }
-
+type Stretch = Spread<0, 9>  // Up to 0.5 s.
 type Restarts = List<(Restart, Stretch)> where it.size <= 3
 
 test "no heading from before the chip started again is sound, and soon after they all are" (
@@ -602,7 +605,7 @@ test "no heading from before the chip started again is sound, and soon after the
     var has_restarted = false
     while not has_restarted {
       robot.chip().advance(1000)
-      _ = robot.suffer(:read_some(1))
+      _ = robot.act(:read_some(1))
       has_restarted = robot.chip().started_at != started_at
     }
 
