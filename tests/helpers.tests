@@ -1,11 +1,33 @@
-// What the tests share: a robot to drive, and ways to check its angles.
+// What the tests share: values to draw, a robot to drive, and ways to check it.
 
-import motion { Event, Sensor, Settings, Side, Warning }
-import motion/simulator { Flaws, Simulator }
+import motion { Event, Gap, ReadError, Sample, Sensor, Settings, Side, Warning }
+import motion/simulator { Fault, Flaws, Simulator }
 import ./unsteady { BoardClock, Unsteady }
+
+pub const hour = 3_600_000_000  // In microseconds.
 
 // The nanoseconds in a tick of a chip that keeps to its datasheet.
 pub type RealTick = Int where 606_250 <= it <= 643_750
+
+pub type Soon = Int where 0 <= it < 8             // A number of readings of the clock.
+pub type Grain = Int where 1 <= it <= 20_000      // A sound clock's step.
+pub type HoldUp = Int where 0 <= it <= 2_000_000  // Of a transfer.
+pub type Cycle = Int where 1 <= it <= 20          // Of the control loop, in milliseconds.
+pub type UnderASecond = Int where 0 <= it < 1_000_000
+
+// A length of time that's drawn in two parts, so that every order of magnitude comes up. It's from
+// `least` microseconds to about a millisecond that's doubled `most` times.
+pub data Spread<least, most> {
+  digits: Int where least <= it <= 999,
+  doublings: Int where 0 <= it <= most,
+}
+
+pub fn Spread.micros(self) -> Size { @digits << @doublings }
+
+// The noise tells one sample from another.
+pub fn noisy(tick_nanos: Int) -> Flaws {
+  Flaws { acceleration_noise: 5_000_000, rotation_noise: 900_000, tick_nanos }
+}
 
 // A sensor on a simulated board.
 pub data Robot {
@@ -86,6 +108,28 @@ pub fn Robot.record(edit self, millis: Int) -> List<Event> {
   copy @events[earlier..]
 }
 
+pub type Action = wait(u16) | stall(u8) | read_some(u8) | drain | fault(Fault) | brown_out
+
+// Returns the failure that ended the reading, if any.
+pub fn Robot.act(edit self, action: Action) -> ReadError? {
+  var limit = 0
+  match action {
+    :wait(micros) => @chip().advance(micros)
+    :stall(tenths) => @chip().advance(Int(tenths) * 100_000)
+    :read_some(events) => limit = events
+    :drain => limit = 2000
+    :fault(fault) => @chip().next_fault = fault
+    :brown_out => @chip().brown_out()
+  }
+
+  for _ in 0..limit {
+    event = @next() catch e { return e }
+    if event is none { break }
+  }
+
+  none
+}
+
 // Tumbles the robot, and puts it down on a side.
 pub fn Robot.turn_to(edit self, side: Side) {
   @chip().rotation = [90_000, -40_000, 10_000]
@@ -126,6 +170,25 @@ pub fn Robot.stop(edit self) {
   @run(40)
 }
 
+// A match begins, and it starts to turn left.
+pub fn Robot.begin_turn(edit self, degrees_a_second: Int, micros_per_byte: Size) {
+  @chip().micros_per_byte = micros_per_byte
+  @begin_match()
+  @chip().rotation[2] = degrees_a_second * 1000
+  @turning_since = @chip().time
+}
+
+// Stops, and expects the turn that was really made, with no warning and every sample once.
+pub fn Robot.end_turn(edit self, within_millidegrees: Int = 500) {
+  turned = @chip().rotation[2] * (@chip().time - @turning_since) / 1_000_000
+  @chip().rotation[2] = 0
+  @chip().micros_per_byte = 0
+  @run(40)
+  angles = @sensor.angles()
+  expect (angles.heading - turned).abs() <= within_millidegrees and angles.warning is none
+  expect @events.size == @chip().tick / 4 + (@chip().tick + 7) / 8
+}
+
 pub fn Robot.expect_angles(self, heading: F64, pitch: F64, roll: F64) {
   angles = @sensor.angles()
   expect angles.time == @sensor.latest_time()
@@ -135,6 +198,32 @@ pub fn Robot.expect_angles(self, heading: F64, pitch: F64, roll: F64) {
 }
 
 pub fn Robot.warning(self) -> Warning? { @sensor.angles().warning }
+
+pub fn Robot.expect_offset(self, offset: Int) {
+  expect (@sensor.clock_offset() - offset).abs() <= 3000
+}
+
+// Expects the events of a robot that did the same with a sound clock, at nearly the same times.
+pub fn Robot.expect_like(self, sound: Robot, within: Int = 3000) {
+  expect @events.size == sound.events.size
+  for at, event in @events {
+    expect untimed(event) == untimed(sound.events[at])
+    expect (event.time() - sound.events[at].time()).abs() <= within
+    if at > 0 { expect event.time() > @events[at - 1].time() }
+  }
+}
+
+fn untimed(event: Event) -> Event {
+  match event {
+    :acceleration(sample) => :acceleration(Sample { ..sample, time: 0 })
+    :rotation(sample) => :rotation(Sample { ..sample, time: 0 })
+    :gap(gap) => :gap(Gap { ..gap, since: 0, time: 0 })
+  }
+}
+
+pub fn Robot.has_one_overflow(self) -> Bool {
+  @events.filter(event => event is :gap(_)) is [:gap(gap)] and gap.cause is :overflow(_)
+}
 
 pub fn whole(number: F64) -> Int { number.round().to_int() else panic("it's in range") }
 
