@@ -15,6 +15,7 @@ pub trait Board {
   // Returns false if the transfer failed.
   write(edit self, register: u8, value: u8) -> Bool
 
-  // The clock may wrap or be set. README.md says what then happens to the timestamps.
+  // The clock may be coarse, wrap, be set, stand still, run slow or give a wild reading. README.md
+  // says what then happens to the timestamps, and which faults can't be noticed.
   now(edit self) -> Micros
 }

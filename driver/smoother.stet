@@ -22,7 +22,8 @@ pub fn Smoother.new(rate: Rate, first: Vector) -> Smoother {
   Smoother { weight, rough: first, smooth: first }
 }
 
-// The turns between two samples are small enough to be added up, and made as one.
+// The turns between two samples are added up, and made as one. That's only exact for small ones. A
+// bridged gap can give one of 100°, which leaves the average a little off until samples replace it.
 pub fn Smoother.add_turn(edit self, by: Vector) { @turn = @turn + by }
 
 // Takes in a sample, and returns the average.

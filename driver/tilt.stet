@@ -71,7 +71,8 @@ inline fn Tilt.turn_a_little(edit self, by: Vector) -> Swing {
   Swing { radians: angle_of(across, along), has_tipped: @is_tipped() }
 }
 
-// Where a vector that's fixed in the world lies after the robot has made a small turn.
+// Where a vector that's fixed in the world lies after the robot has turned. A large turn comes out
+// short, by 5° in 100°.
 pub inline fn seen_after(turn: Vector, vector: Vector) -> Vector {
   rotated(vector, gibbs_vector(turn) * -1.0)
 }

@@ -1,5 +1,5 @@
-// Checks the angles against a slow model, which is written from the ticket's words and shares no
-// code with the driver. It turns the robot's three axes in the world, a little at a time.
+// Checks the angles against a slow model, which is written from README.md and NOTES.md, and shares
+// no code with the driver. It turns the robot's three axes in the world, a little at a time.
 
 import motion { Angles, Event, Rate, Rates, Sample, Settings, Warning }
 import motion/simulator { Fault, typical_flaws }

@@ -44,7 +44,7 @@ test "a doubted rest still counts for its side" {
   expect "{robot.sensor.guidance()}" == "Calibrated." and z_bias(robot) == 500
 }
 
-// The ticket's rule, kept as a list of the doubted rests in the present row.
+// README.md's rule, kept as a list of the doubted rests in the present row.
 type Model { bias: [Int; 3]? = none, row: List<[Int; 3]> = [] }
 
 fn differ(one: [Int; 3], other: [Int; 3]) -> Bool {

@@ -323,7 +323,7 @@ test "ending a run that never began doesn't hold up a rest" {
 }
 
 // Whoever holds the robot goes by these words alone.
-test "the guidance names each side as the chip's axes have it" {
+test "the guidance names each of the robot's sides in plain words" {
   words = ["nose up", "nose down", "left side up", "right side up", "upright", "upside down"]
   for side in Side.all {
     expect "{Guidance.turn_to(side)}" == "Set the robot {words[Int(side)]}."

@@ -58,8 +58,8 @@ test "a picture's time is right after a jump, if it has the offset from when it 
   robot.board.clock.jump = Jump { by: each(300_000, -50_000, hour) }
   robot.run(60)
   robot.sensor.set_heading_at(90_000, taken_at)
-  angles = robot.sensor.angles()
-  expect (angles.heading - 110_000).abs() <= 500 and angles.warning is none
+  robot.expect_angles(110.0, 0.0, 0.0)
+  expect robot.warning() is none
 }
 
 test "a clock that's set back in a stall doesn't hide the overflow" {

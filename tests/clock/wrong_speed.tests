@@ -17,8 +17,8 @@ test "a clock that runs fast makes a turn that much larger, with no warning" {
   robot.begin_turn(100, micros_per_byte: 0)
   robot.board.clock.lapse = Lapse { from: robot.chip().time, micros: hour, percent: 110 }
   robot.run(3000)
-  angles = robot.sensor.angles()
-  expect (angles.heading - 330_000).abs() <= 500 and angles.warning is none
+  robot.expect_angles(330.0, 0.0, 0.0)
+  expect robot.warning() is none
   expect robot.sensor.clock_offset() == 0
 }
 
