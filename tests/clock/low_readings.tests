@@ -27,6 +27,16 @@ test "a low reading in every second doesn't add up" {
   robot.expect_offset(0)
 }
 
+// The transfer took longer than the reading is low by, so the clock doesn't seem to go back.
+test "a low reading after a slow transfer is taken again" {
+  var robot = Robot(uptime: 2 * hour)
+  robot.run(200)
+  robot.board.hold_up = (50_000, 0)
+  robot.board.clock.jump = Jump { by: -40_000, is_wild: true, after_readings: 1 }
+  robot.run(200)
+  expect robot.sensor.clock_offset() == 0
+}
+
 // A reading that's too low, by up to over an hour.
 data Dip { depth: Spread<1, 22>, after: Soon }
 
