@@ -240,7 +240,7 @@ pub fn Sensor.set_heading(edit self, heading: Int) {
 
   now = @conditions()
   @orientation.set_heading(heading)
-  @warnings.count_from(@orientation.time, now)
+  @warnings.start_over(now)
 }
 
 // Says what the heading was at a time up to 0.5 s before the latest event, as a camera does. The

@@ -151,7 +151,7 @@ fn Orientation.take_back_guess(edit self, spin: Spin) {
 }
 
 // Ends a steady turn at a rotation sample, from which the next guess begins.
-fn Orientation.end_leg(edit self, time: Time, rate: Vector, next_rate: Vector) {
+inline fn Orientation.end_leg(edit self, time: Time, rate: Vector, next_rate: Vector) {
   @trail.add(time, Leg { rate, tilt: @tilt, turned: @turned })
   @spin = Spin { time, rate: next_rate, turned: @turned, guessed_until: time }
 }

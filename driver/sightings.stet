@@ -33,7 +33,7 @@ pub type Trail {
 
 pub fn Trail.new(started_at: Time) -> Trail { Trail { started_at } }
 
-pub fn Trail.add(edit self, end: Time, leg: Leg) {
+pub inline fn Trail.add(edit self, end: Time, leg: Leg) {
   if @legs.latest() is some(latest) and latest.time > end - min_leg_micros { return }
   @legs.add(end, leg)
 }
@@ -46,7 +46,7 @@ pub fn Trail.check(self, time: Int, now: Time) fails SightingError {
 
 // The radians that the heading has swung since this time. `unfinished` is the leg that's under way,
 // as far as it has been guessed.
-pub fn Trail.turned_since(self, time: Time, unfinished: Timed<Leg>) -> F64 {
+pub inline fn Trail.turned_since(self, time: Time, unfinished: Timed<Leg>) -> F64 {
   end = @legs.first_after(time - 1) else unfinished
   if end.time < time { return 0.0 }  // It's in a gap, whose turn isn't known yet.
 

@@ -79,16 +79,20 @@ pub fn Warnings.current(self, now: Conditions) -> Warning? {
   if now.is_bias_doubted { :doubted_bias } else { none }
 }
 
-// Starts again, for a heading that was set as of this time.
+// Starts again, for a heading that was set at the latest event.
+pub fn Warnings.start_over(edit self, now: Conditions) { @mishap = now.mishap() }
+
+// The same, for one that was set as of this time.
 pub fn Warnings.count_from(edit self, time: Int, now: Conditions) {
-  @mishap = now.mishap()
+  @start_over(now)
   if now.has_bias and @history.first_after(time) is some(first) { @mishap = first.item }
 }
 
 pub fn Warnings.note_failure(edit self) { @has_failed = true }
 
-// Takes in an event, with the conditions from just before it and any tip that it showed.
-pub fn Warnings.add(edit self, event: Event, before: Conditions, tip: Tip? = none) {
+// Takes in an event, with the conditions from just before it and any tip that it showed. It's
+// inline since most events leave it next to nothing to do.
+pub inline fn Warnings.add(edit self, event: Event, before: Conditions, tip: Tip? = none) {
   require event.time() >= 0
   claim not @has_failed
 
